@@ -1,0 +1,18 @@
+# Notes
+
+## Open questions
+- **How wide can a value be?** The spec gives no limit. A layout here has at most 64 bits, of which
+  at most 48 are the exponent, so that all the arithmetic is done in machine words. Wider layouts,
+  such as the 80-bit and 128-bit ones, are refused.
+- **Is the sign of a zero part of its value?** It's taken to be, which is the cautious reading. A
+  pair of layouts that turns -0 into 0 isn't called lossless.
+- **Is the spelling of a value part of it?** It's taken not to be. A NaN's payload, how far a number
+  was unnormalized, and the contents of unused bits aren't carried over, and don't count as a loss.
+
+## Rules that always hold
+1. A value that the target can hold is always converted exactly.
+2. Any other value in range is rounded only once, straight to a neighbor that the target can hold.
+3. A pair of layouts is called lossless only if every value survives.
+4. A reserved pattern never silently becomes an ordinary number.
+5. An ordinary number in range never becomes a reserved pattern.
+6. Every value is counted once, under what really happened to it.
