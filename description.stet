@@ -1,0 +1,86 @@
+// How a user describes a layout, and which descriptions make sense.
+
+internal const max_width = 64
+
+// With this many bits, an exponent still fits in an Int once it's been turned into a power of two.
+internal const max_exponent_width = 48
+
+// A word that isn't reserved stands for
+//
+//   significand × 2^(whole_bits - precision) × base^(exponent - bias)
+//
+// where the significand is the fraction field, read as a whole number with any hidden bit in front
+// of it, and the precision is how many bits that makes.
+pub data Description {
+  // From the word's most significant bit to its least.
+  fields: List<Field>,
+  base: Int = 2,
+  bias: Int,
+  // How many of the significand's bits are before the point: 0 for 0.fff, and 1 for 1.fff.
+  whole_bits: Int = 0,
+  leading_bit: LeadingBit = :stored,
+  negatives: Negatives = :sign_magnitude,
+}
+
+// Each case holds its width in bits. A layout with no sign has no negative numbers. Unused bits are
+// ignored when a word is read, and written as zeros.
+pub type Field = sign | exponent(Int) | fraction(Int) | unused(Int)
+
+// With `stored`, the fraction is the whole significand, and needn't be normalized. The others put a
+// hidden 1 in front of it, and differ in what an exponent field of 0 means:
+//
+//   hidden_with_subnormals     there's no hidden bit, and the exponent counts as 1, as in IEEE 754
+//   hidden_with_zero_exponent  the value is zero, whatever the fraction is, as on a VAX
+//   hidden_with_zero_word      the value is zero only if the fraction is 0 too
+pub type LeadingBit =
+  | stored
+  | hidden_with_subnormals
+  | hidden_with_zero_exponent
+  | hidden_with_zero_word
+
+// What happens to the other fields when the sign bit is set. The first two complements treat the
+// exponent and the fraction as one number, and the last two leave the exponent alone.
+pub table Negatives        | complements_exponent: Bool | is_twos_complement: Bool {
+  sign_magnitude           | false                      | false
+  ones_complement          | true                       | false
+  twos_complement          | true                       | true
+  ones_complement_fraction | false                      | false
+  twos_complement_fraction | false                      | true
+}
+
+pub type BadDescription =
+  | empty_field
+  | too_wide
+  | exponent_too_wide
+  | wrong_fields
+  | base_not_power_of_two
+  | fraction_narrower_than_digit
+  | hidden_bit_needs_base_two
+  | complement_needs_sign
+  | bias_out_of_range
+  | point_outside_significand
+
+BadDescription is Shown {
+  fn text(self) -> Text {
+    match self {
+      :empty_field => "every field needs at least one bit"
+      :too_wide => "a layout can have at most {max_width} bits"
+      :exponent_too_wide => "an exponent can have at most {max_exponent_width} bits"
+      :wrong_fields => "a layout needs one exponent, one fraction and at most one sign"
+      :base_not_power_of_two => "the base has to be 2, 4, 8, 16 or a higher power of two"
+      :fraction_narrower_than_digit => "the fraction has to hold at least one digit of the base"
+      :hidden_bit_needs_base_two => "only a layout in base 2 can hide its leading bit"
+      :complement_needs_sign => "a layout with complemented negatives needs a sign field"
+      :bias_out_of_range =>
+        "the bias has to be between -2^{max_exponent_width} and 2^{max_exponent_width}"
+      :point_outside_significand => "whole_bits has to be between 0 and the significand's width"
+    }
+  }
+}
+
+internal fn Field.width(self) -> Int {
+  match self {
+    :sign => 1
+    :exponent(width) | :fraction(width) | :unused(width) => width
+  }
+}
