@@ -3,9 +3,17 @@
 pub module
 
 import ./description
+import ./layout
+import ./magnitude
 
 pub type Description = description.Description
 pub type Field = description.Field
 pub type LeadingBit = description.LeadingBit
 pub type Negatives = description.Negatives
 pub type BadDescription = description.BadDescription
+
+pub type Layout = layout.Layout
+pub type Value = layout.Value
+pub type Content = layout.Content
+pub type Magnitude = magnitude.Magnitude
+pub type WordTooWide = layout.WordTooWide

@@ -1,0 +1,157 @@
+// A checked description, with its words sorted into zeros and blocks of other numbers.
+
+import ./description { BadDescription, Description, LeadingBit, max_exponent_width }
+import ./magnitude { Magnitude }
+import ./patch { Patch, Span, carve }
+import ./wiring { Parts, Wiring }
+
+// What a word stands for.
+pub data Value { negative: Bool, content: Content }
+pub type Content = zero | number(Magnitude)
+
+pub Value is Shown {
+  fn text(self) -> Text {
+    sign = if @negative { "-" } else { "" }
+    match @content {
+      :zero => "{sign}0"
+      :number(magnitude) => "{sign}{magnitude}"
+    }
+  }
+}
+
+// The word has a bit set above its layout's width.
+pub data WordTooWide { word: u64 }
+
+pub WordTooWide is Shown {
+  fn text(self) -> Text { "0x{@word.hex(1)} has more bits than its layout" }
+}
+
+// A patch of nonzero numbers that all follow one formula.
+internal data Block {
+  patch: Patch,
+  // What's added to the fraction to make the significand.
+  hidden: u64,
+  // At the block's first exponent, the significand's last bit is worth 2^first_unit.
+  first_unit: Int,
+  // Each step of the exponent multiplies that by 2^digit_bits.
+  digit_bits: Int,
+}
+
+internal fn Block.unit_at(self, exponent: Int) -> Int {
+  @first_unit + (exponent - @patch.exponents.first) * @digit_bits
+}
+
+// Each word is in exactly one of the patches here.
+pub type Layout {
+  internal readonly wiring: Wiring,
+  internal readonly zeros: List<Patch>,
+  internal readonly blocks: List<Block>,
+}
+
+pub fn Layout.new(description: Description) -> Layout fails BadDescription {
+  wiring = Wiring.new(description.fields, description.negatives)
+  scale = Scale.new(description, wiring)
+  var free = all_words(wiring)
+
+  var zeros = List<Patch>()
+  for patch in all_words(wiring) {
+    zeros.append(carve(edit free, zeros_in(patch, scale.leading_bit)))
+  }
+
+  var blocks = List<Block>()
+  if scale.leading_bit is :hidden_with_subnormals {
+    for patch in all_words(wiring) {
+      subnormals = carve(edit free, Patch { ..patch, exponents: Span.only(0) })
+      blocks.append(subnormals.map(piece => scale.block(piece)))
+    }
+  }
+
+  blocks.append(free.map(piece => scale.block(piece)))
+  Layout { wiring, zeros, blocks }
+}
+
+// How many bits a word has.
+pub fn Layout.width(self) -> Int { @wiring.width }
+
+pub fn Layout.read(self, word: u64) -> Value fails WordTooWide {
+  @check_width(word)
+  @value_of(@wiring.split(word))
+}
+
+internal fn Layout.check_width(self, word: u64) fails WordTooWide {
+  if word.bit_width() > @wiring.width { fail WordTooWide { word } }
+}
+
+internal fn Layout.value_of(self, parts: Parts) -> Value {
+  if @zeros.any(patch => patch.has(parts)) {
+    return Value { negative: @is_negative_zero(parts), content: :zero }
+  }
+
+  block = @blocks.first_where(each => each.patch.has(parts)) else panic("every word is in a patch")
+  magnitude = Magnitude.of(u64(parts.fraction) + block.hidden, block.unit_at(parts.exponent))
+  Value { negative: parts.negative, content: :number(magnitude) }
+}
+
+// Two's complement has only one zero, though an unnormalized one may have its sign bit set.
+fn Layout.is_negative_zero(self, zero: Parts) -> Bool {
+  zero.negative and not @wiring.negatives.is_twos_complement
+}
+
+// Returns a patch for each sign that the layout has.
+fn all_words(wiring: Wiring) -> List<Patch> {
+  exponents = Span { first: 0, last: wiring.exponent_mask() }
+  positives = Patch {
+    negative: false,
+    exponents,
+    fractions: Span { first: 0, last: wiring.fraction_mask() },
+  }
+
+  if wiring.sign_bit == 0 { return [positives] }
+
+  offset = Int(wiring.negatives is :twos_complement_fraction)
+  fractions = Span { first: offset, last: wiring.fraction_mask() + offset }
+  [positives, Patch { negative: true, exponents, fractions }]
+}
+
+fn zeros_in(words: Patch, leading_bit: LeadingBit) -> Patch {
+  match leading_bit {
+    :stored => Patch { ..words, fractions: Span.only(0) }
+    :hidden_with_zero_exponent => Patch { ..words, exponents: Span.only(0) }
+    :hidden_with_subnormals | :hidden_with_zero_word => Patch {
+      ..words,
+      exponents: Span.only(0),
+      fractions: Span.only(0),
+    }
+  }
+}
+
+// How a layout's exponents and fractions turn into numbers.
+internal data Scale {
+  leading_bit: LeadingBit,
+  // The significand's width, with any hidden bit.
+  precision: Int,
+  digit_bits: Int,
+  // With an exponent of 0, and apart from subnormals, the significand's last bit is worth 2^unit.
+  unit: Int,
+}
+
+fn Scale.new(description: Description, wiring: Wiring) -> Scale fails BadDescription {
+  Description { base, bias, whole_bits, leading_bit, .. } = description
+  if base < 2 or not base.is_power_of_two() { fail :base_not_power_of_two }
+  if leading_bit is not :stored and base != 2 { fail :hidden_bit_needs_base_two }
+  if not -(1 << max_exponent_width) <= bias <= 1 << max_exponent_width { fail :bias_out_of_range }
+
+  digit_bits = base.trailing_zeros()
+  precision = wiring.fraction_width + Int(leading_bit is not :stored)
+  if precision < digit_bits { fail :fraction_narrower_than_digit }
+  if not 0 <= whole_bits <= precision { fail :point_outside_significand }
+  Scale { leading_bit, precision, digit_bits, unit: whole_bits - precision - bias * digit_bits }
+}
+
+// The patch can't mix subnormals with other numbers.
+fn Scale.block(self, patch: Patch) -> Block {
+  is_subnormal = @leading_bit is :hidden_with_subnormals and patch.exponents.first == 0
+  exponent = if is_subnormal { 1 } else { patch.exponents.first }
+  hidden = if is_subnormal or @leading_bit is :stored { 0 } else { u64(1) << (@precision - 1) }
+  Block { patch, hidden, first_unit: @unit + exponent * @digit_bits, digit_bits: @digit_bits }
+}

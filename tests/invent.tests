@@ -1,0 +1,68 @@
+// Makes up machines and words for the tests.
+
+import random { Rng }
+import ../refloat { Description, Field, LeadingBit, Negatives }
+import ./model
+
+// The most bits that the exponent and the fraction may have. A word never has more than 64.
+pub data Limits { exponent: Int, fraction: Int }
+
+// Small enough to try every word.
+pub const tiny = Limits { exponent: 3, fraction: 4 }
+pub const wide = Limits { exponent: 5, fraction: 63 }
+
+pub fn pick<T: Copy>(edit rng: Rng, choices: [T]) -> T { choices[rng.below(choices.size)] }
+
+// Returns a number from `low` to `high`, which is often at one end or next to it.
+pub fn edgy(edit rng: Rng, low: Int, high: Int) -> Int {
+  match rng.below(6) {
+    0 => low + min(rng.below(2), high - low)
+    1 => high - min(rng.below(2), high - low)
+    else => low + Int(rng.next() % (u64(high - low) + 1))
+  }
+}
+
+pub fn machine(edit rng: Rng, limits: Limits) -> Description {
+  is_signed = rng.chance(0.9)
+  exponent = edgy(edit rng, 1, limits.exponent)
+  room = 64 - Int(is_signed) - exponent
+  fraction = edgy(edit rng, 1, min(limits.fraction, room))
+
+  var fields: List<Field> = [:exponent(exponent), :fraction(fraction)]
+  if is_signed { fields.insert(0, :sign) }
+  if fraction < room and rng.chance(0.15) { fields.push(:unused(1)) }
+  if rng.chance(0.5) { rng.shuffle(edit fields) }
+
+  leading_bit = if rng.chance(0.4) { LeadingBit.stored } else { pick(edit rng, LeadingBit.all) }
+  digit_bits = if leading_bit is :stored {
+    min(pick(edit rng, [1, 1, 2, 3, 4, 4, 7]), fraction)
+  } else {
+    1
+  }
+
+  Description {
+    fields,
+    base: 1 << digit_bits,
+    bias: (1 << (exponent - 1)) + rng.between(-2, 2),
+    whole_bits: pick(edit rng, [0, 1, rng.below(fraction + 1)]),
+    leading_bit,
+    negatives: if is_signed { pick(edit rng, Negatives.all) } else { :sign_magnitude },
+  }
+}
+
+pub fn every_word(layout: Description) -> List<u64> {
+  List.filled_by(1 << model.width_of(layout), word => u64(word))
+}
+
+// Returns a word that's likely to have long runs of zeros or ones, since those make the ties, the
+// carries and the unnormalized values.
+pub fn word(edit rng: Rng, layout: Description) -> u64 {
+  width = model.width_of(layout)
+  var bits = rng.next()
+  for _ in 0..rng.below(4) {
+    run = (u64.max_value() >> rng.below(64)) <<% rng.below(width)
+    bits = if rng.chance(0.6) { bits & ~run } else { bits | run }
+  }
+
+  bits & (u64.max_value() >> (64 - width))
+}

@@ -1,0 +1,105 @@
+// A slow, plain model of what words mean. It works from descriptions alone, with numbers of any
+// size, and calls none of the package's code.
+
+import big { Nat }
+import ../refloat { Description, Field, Value }
+
+// This is count × 2^power.
+pub data Exact { count: Nat, power: Int }
+
+pub fn Exact.of(count: u64, power: Int) -> Exact { Exact { count: Nat.from_u64(count), power } }
+
+// Returns the number as a multiple of 2^power, rounded down.
+pub fn Exact.units(self, power: Int) -> Nat {
+  if @power >= power { @count.shl(@power - power) } else { @count.shr(power - @power) }
+}
+
+pub fn Exact.compare(self, other: Exact) -> Int {
+  power = min(@power, other.power)
+  @units(power).compare(other.units(power))
+}
+
+pub data Reading { negative: Bool, size: Exact }
+
+pub fn Reading.agrees_with(self, value: Value) -> Bool {
+  @negative == value.negative and match value.content {
+    :zero => @size.count.is_zero()
+    :number(magnitude) => @size.compare(Exact.of(magnitude.bits, magnitude.exponent - 63)) == 0
+  }
+}
+
+fn bits_in(field: Field) -> Int {
+  match field {
+    :sign => 1
+    :exponent(bits) | :fraction(bits) | :unused(bits) => bits
+  }
+}
+
+pub fn width_of(layout: Description) -> Int { layout.fields.sum(field => bits_in(field)) }
+
+pub fn exponent_count(layout: Description) -> i128 {
+  i128(1) << layout.fields.sum(field => if field is :exponent(bits) { bits } else { 0 })
+}
+
+pub fn fraction_bits(layout: Description) -> Int {
+  layout.fields.sum(field => if field is :fraction(bits) { bits } else { 0 })
+}
+
+pub data Fields { negative: Bool, exponent: i128, fraction: i128 }
+
+// Reads the word a bit at a time, and then undoes any complement.
+pub fn fields_of(layout: Description, word: u64) -> Fields {
+  var negative = false, exponent = i128(0), fraction = i128(0), at = width_of(layout)
+  for field in layout.fields {
+    for _ in 0..bits_in(field) {
+      at -= 1
+      bit = (word >> at) & 1
+      match field {
+        :sign => negative = bit == 1
+        :exponent(_) => exponent = 2 * exponent + bit
+        :fraction(_) => fraction = 2 * fraction + bit
+        :unused(_) => {}
+      }
+    }
+  }
+
+  if not negative { return Fields { negative, exponent, fraction } }
+  fractions = i128(1) << fraction_bits(layout)
+  total = exponent_count(layout) * fractions
+  both = exponent * fractions + fraction
+  match layout.negatives {
+    :sign_magnitude => Fields { negative, exponent, fraction }
+    :ones_complement => negative_fields(total - 1 - both, fractions)
+    :twos_complement => negative_fields((total - both) % total, fractions)
+    :ones_complement_fraction => Fields { negative, exponent, fraction: fractions - 1 - fraction }
+    :twos_complement_fraction => Fields { negative, exponent, fraction: fractions - fraction }
+  }
+}
+
+fn negative_fields(both: i128, fractions: i128) -> Fields {
+  Fields { negative: true, exponent: both / fractions, fraction: both % fractions }
+}
+
+// The power of two that the significand is multiplied by.
+pub fn power_at(layout: Description, exponent: i128) -> Int {
+  counted = if layout.leading_bit is :hidden_with_subnormals { max(exponent, 1) } else { exponent }
+  precision = fraction_bits(layout) + if layout.leading_bit is :stored { 0 } else { 1 }
+  layout.whole_bits - precision + (Int(counted) - layout.bias) * (layout.base - 1).count_ones()
+}
+
+pub fn reading(layout: Description, word: u64) -> Reading {
+  Fields { negative, exponent, fraction } = fields_of(layout, word)
+  with_hidden_bit = fraction + (i128(1) << fraction_bits(layout))
+  significand = match layout.leading_bit {
+    :stored => fraction
+    :hidden_with_subnormals => if exponent == 0 { fraction } else { with_hidden_bit }
+    :hidden_with_zero_exponent => if exponent == 0 { 0 } else { with_hidden_bit }
+    :hidden_with_zero_word => if exponent == 0 and fraction == 0 { 0 } else { with_hidden_bit }
+  }
+
+  has_one_zero = layout.negatives is :twos_complement | :twos_complement_fraction
+  Reading {
+    negative: negative and not (significand == 0 and has_one_zero),
+    size: Exact.of(u64(significand), power_at(layout, exponent)),
+  }
+}
