@@ -16,3 +16,11 @@
 4. A reserved pattern never silently becomes an ordinary number.
 5. An ordinary number in range never becomes a reserved pattern.
 6. Every value is counted once, under what really happened to it.
+
+## Other rules
+- A base that isn't a power of two is refused, since it can't be rounded by shifts. So is a fraction
+  that's narrower than one digit of its base, and a layout whose every zero is reserved.
+- A reserved pattern that's empty, runs past its field or sets an unused bit is refused.
+- In a whole-word two's complement layout, a sign bit alone is a NaN, unless the description
+  reserves it for something else.
+- A two's complement layout has no negative zero, even if an unnormalized zero has its sign bit set.

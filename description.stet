@@ -20,6 +20,8 @@ pub data Description {
   whole_bits: Int = 0,
   leading_bit: LeadingBit = :stored,
   negatives: Negatives = :sign_magnitude,
+  // If several of these match a word, the first one gives its meaning.
+  reserved: List<Reserved> = [],
 }
 
 // Each case holds its width in bits. A layout with no sign has no negative numbers. Unused bits are
@@ -48,6 +50,27 @@ pub table Negatives        | complements_exponent: Bool | is_twos_complement: Bo
   twos_complement_fraction | false                      | true
 }
 
+// Words that aren't numbers. A meaning is written as the lowest exponent and fraction of the first
+// pattern that has it.
+pub data Reserved { meaning: Meaning, pattern: Pattern }
+
+// A pattern is only ever converted to one with the same meaning. An infinity has its word's sign.
+// Anything else can be given a name, such as "missing", which two layouts have to spell alike.
+pub type Meaning = infinity | not_a_number | named(Text)
+
+// This is one word as it's stored, or all the words whose fields are in some ranges.
+pub type Pattern = word(u64) | fields(Fields)
+
+// The exponent and the fraction are the magnitude's, after any complement has been undone, so one
+// pattern can cover both signs. Under `twos_complement_fraction`, a negative's fraction then runs
+// from 1 to 2^width.
+pub data Fields { sign: Signs = :either, exponent: Range = :all, fraction: Range = :all }
+
+pub type Signs = either | positive | negative
+
+// Both ends of `between` are included.
+pub type Range = all | only(Int) | between(Int, Int)
+
 pub type BadDescription =
   | empty_field
   | too_wide
@@ -59,6 +82,9 @@ pub type BadDescription =
   | complement_needs_sign
   | bias_out_of_range
   | point_outside_significand
+  // This holds the pattern's position in `reserved`.
+  | impossible_pattern(Int)
+  | no_zero
 
 BadDescription is Shown {
   fn text(self) -> Text {
@@ -74,6 +100,8 @@ BadDescription is Shown {
       :bias_out_of_range =>
         "the bias has to be between -2^{max_exponent_width} and 2^{max_exponent_width}"
       :point_outside_significand => "whole_bits has to be between 0 and the significand's width"
+      :impossible_pattern(index) => "reserved pattern {index} is empty, or doesn't fit the fields"
+      :no_zero => "every way to write zero is reserved"
     }
   }
 }

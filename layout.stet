@@ -1,13 +1,15 @@
-// A checked description, with its words sorted into zeros and blocks of other numbers.
+// A checked description, with its words sorted into reserved patterns, zeros and other numbers.
 
-import ./description { BadDescription, Description, LeadingBit, max_exponent_width }
+import ./description {
+  BadDescription, Description, LeadingBit, Meaning, Pattern, Range, max_exponent_width,
+}
 import ./magnitude { Magnitude }
 import ./patch { Patch, Span, carve }
 import ./wiring { Parts, Wiring }
 
 // What a word stands for.
 pub data Value { negative: Bool, content: Content }
-pub type Content = zero | number(Magnitude)
+pub type Content = zero | number(Magnitude) | reserved(Meaning)
 
 pub Value is Shown {
   fn text(self) -> Text {
@@ -15,6 +17,9 @@ pub Value is Shown {
     match @content {
       :zero => "{sign}0"
       :number(magnitude) => "{sign}{magnitude}"
+      :reserved(:infinity) => "{sign}infinity"
+      :reserved(:not_a_number) => "NaN"
+      :reserved(:named(name)) => name
     }
   }
 }
@@ -41,9 +46,12 @@ internal fn Block.unit_at(self, exponent: Int) -> Int {
   @first_unit + (exponent - @patch.exponents.first) * @digit_bits
 }
 
+internal data Reservation { patch: Patch, meaning: Meaning }
+
 // Each word is in exactly one of the patches here.
 pub type Layout {
   internal readonly wiring: Wiring,
+  internal readonly reserved: List<Reservation>,
   internal readonly zeros: List<Patch>,
   internal readonly blocks: List<Block>,
 }
@@ -52,11 +60,15 @@ pub fn Layout.new(description: Description) -> Layout fails BadDescription {
   wiring = Wiring.new(description.fields, description.negatives)
   scale = Scale.new(description, wiring)
   var free = all_words(wiring)
+  reserved = reserve(edit free, description, wiring)
 
   var zeros = List<Patch>()
   for patch in all_words(wiring) {
     zeros.append(carve(edit free, zeros_in(patch, scale.leading_bit)))
   }
+
+  // Zero is what a number that's too small becomes.
+  if zeros.is_empty() { fail :no_zero }
 
   var blocks = List<Block>()
   if scale.leading_bit is :hidden_with_subnormals {
@@ -67,7 +79,7 @@ pub fn Layout.new(description: Description) -> Layout fails BadDescription {
   }
 
   blocks.append(free.map(piece => scale.block(piece)))
-  Layout { wiring, zeros, blocks }
+  Layout { wiring, reserved, zeros, blocks }
 }
 
 // How many bits a word has.
@@ -83,6 +95,10 @@ internal fn Layout.check_width(self, word: u64) fails WordTooWide {
 }
 
 internal fn Layout.value_of(self, parts: Parts) -> Value {
+  if @reserved.first_where(each => each.patch.has(parts)) is some(reservation) {
+    return Value { negative: parts.negative, content: :reserved(reservation.meaning) }
+  }
+
   if @zeros.any(patch => patch.has(parts)) {
     return Value { negative: @is_negative_zero(parts), content: :zero }
   }
@@ -111,6 +127,61 @@ fn all_words(wiring: Wiring) -> List<Patch> {
   offset = Int(wiring.negatives is :twos_complement_fraction)
   fractions = Span { first: offset, last: wiring.fraction_mask() + offset }
   [positives, Patch { negative: true, exponents, fractions }]
+}
+
+// Takes the reserved words out of `free`, in the order that the description gives them.
+fn reserve(edit free: List<Patch>, description: Description, wiring: Wiring) -> List<Reservation>
+    fails BadDescription {
+  var reservations = List<Reservation>()
+  for index, reserved in description.reserved {
+    patches = patches_of(reserved.pattern, wiring) else fail :impossible_pattern(index)
+    for patch in patches {
+      for piece in carve(edit free, patch) {
+        reservations.push(Reservation { patch: piece, meaning: reserved.meaning })
+      }
+    }
+  }
+
+  // A sign bit alone is its own two's complement, so it's the negative of no number.
+  if wiring.negatives is :twos_complement {
+    for piece in carve(edit free, Patch.only(wiring.split(wiring.sign_bit))) {
+      reservations.push(Reservation { patch: piece, meaning: :not_a_number })
+    }
+  }
+
+  reservations
+}
+
+// Returns none for a pattern that's surely a mistake, since the words that it was meant to reserve
+// would otherwise pass for numbers.
+fn patches_of(pattern: Pattern, wiring: Wiring) -> List<Patch>? {
+  match pattern {
+    :word(word) => {
+      parts = wiring.split(word)
+      if wiring.join(parts) == word { [Patch.only(parts)] } else { none }
+    }
+    :fields(fields) => {
+      signs = all_words(wiring)
+        .filter(words => fields.sign is :either or words.negative == (fields.sign is :negative))
+      largest_fraction = try signs.map(words => words.fractions.last).max()
+      exponents = try span_of(fields.exponent, wiring.exponent_mask())
+      fractions = try span_of(fields.fraction, largest_fraction)
+      patches = signs
+        .map(words => Patch { ..words, exponents, fractions: fractions.overlap(words.fractions) })
+        .filter(patch => not patch.fractions.is_empty())
+      if patches.is_empty() { none } else { patches }
+    }
+  }
+}
+
+fn span_of(range: Range, largest: Int) -> Span? {
+  (first, last) = match range {
+    :all => (0, largest)
+    :only(n) => (n, n)
+    :between(low, high) => (low, high)
+  }
+
+  if 0 <= first <= last <= largest { Span { first, last } } else { none }
 }
 
 fn zeros_in(words: Patch, leading_bit: LeadingBit) -> Patch {

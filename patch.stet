@@ -23,6 +23,14 @@ fn Span.around(self, inner: Span) -> List<Span> {
   sides
 }
 
+internal fn Patch.only(parts: Parts) -> Patch {
+  Patch {
+    negative: parts.negative,
+    exponents: Span.only(parts.exponent),
+    fractions: Span.only(parts.fraction),
+  }
+}
+
 internal fn Patch.has(self, parts: Parts) -> Bool {
   parts.negative == @negative and @exponents.has(parts.exponent) and @fractions.has(parts.fraction)
 }

@@ -10,6 +10,12 @@ pub type Description = description.Description
 pub type Field = description.Field
 pub type LeadingBit = description.LeadingBit
 pub type Negatives = description.Negatives
+pub type Reserved = description.Reserved
+pub type Meaning = description.Meaning
+pub type Pattern = description.Pattern
+pub type Fields = description.Fields
+pub type Signs = description.Signs
+pub type Range = description.Range
 pub type BadDescription = description.BadDescription
 
 pub type Layout = layout.Layout

@@ -1,7 +1,10 @@
 // Makes up machines and words for the tests.
 
 import random { Rng }
-import ../refloat { Description, Field, LeadingBit, Negatives }
+import ../refloat {
+  Description, Field, Fields, Layout, LeadingBit, Meaning, Negatives, Pattern, Range, Reserved,
+  Signs,
+}
 import ./model
 
 // The most bits that the exponent and the fraction may have. A word never has more than 64.
@@ -22,7 +25,38 @@ pub fn edgy(edit rng: Rng, low: Int, high: Int) -> Int {
   }
 }
 
+// Returns a layout that has up to four reserved patterns, anywhere among its numbers.
 pub fn machine(edit rng: Rng, limits: Limits) -> Description {
+  var layout = plain_machine(edit rng, limits)
+  for _ in 0..rng.below(5) {
+    meanings: List<Meaning> = [:infinity, :not_a_number, :named("missing"), :named("blank")]
+    meaning = pick(edit rng, meanings)
+    layout.reserved.push(Reserved { meaning, pattern: pattern(edit rng, layout) })
+    _ = Layout(layout) catch :impossible_pattern(_) | :no_zero { _ = layout.reserved.pop() }
+  }
+
+  layout
+}
+
+fn pattern(edit rng: Rng, layout: Description) -> Pattern {
+  if rng.chance(0.3) { return :word(word(edit rng, layout)) }
+  :fields(Fields {
+    sign: if rng.chance(0.6) { :either } else { pick(edit rng, Signs.all) },
+    exponent: range(edit rng, Int(model.exponent_count(layout) - 1)),
+    fraction: range(edit rng, Int((i128(1) << model.fraction_bits(layout)) - 1)),
+  })
+}
+
+fn range(edit rng: Rng, largest: Int) -> Range {
+  (a, b) = (edgy(edit rng, 0, largest), edgy(edit rng, 0, largest))
+  match rng.below(4) {
+    0 => :all
+    1 => :between(min(a, b), max(a, b))
+    else => :only(a)
+  }
+}
+
+fn plain_machine(edit rng: Rng, limits: Limits) -> Description {
   is_signed = rng.chance(0.9)
   exponent = edgy(edit rng, 1, limits.exponent)
   room = 64 - Int(is_signed) - exponent

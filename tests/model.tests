@@ -2,7 +2,7 @@
 // size, and calls none of the package's code.
 
 import big { Nat }
-import ../refloat { Description, Field, Value }
+import ../refloat { Description, Field, Meaning, Pattern, Range, Value }
 
 // This is count × 2^power.
 pub data Exact { count: Nat, power: Int }
@@ -19,12 +19,15 @@ pub fn Exact.compare(self, other: Exact) -> Int {
   @units(power).compare(other.units(power))
 }
 
-pub data Reading { negative: Bool, size: Exact }
+// A reserved word has a meaning, and its size is of no account.
+pub data Reading { negative: Bool, size: Exact, meaning: Meaning? }
 
 pub fn Reading.agrees_with(self, value: Value) -> Bool {
   @negative == value.negative and match value.content {
-    :zero => @size.count.is_zero()
-    :number(magnitude) => @size.compare(Exact.of(magnitude.bits, magnitude.exponent - 63)) == 0
+    :reserved(meaning) => @meaning == meaning
+    :zero => @meaning is none and @size.count.is_zero()
+    :number(number) =>
+      @meaning is none and @size.compare(Exact.of(number.bits, number.exponent - 63)) == 0
   }
 }
 
@@ -87,6 +90,32 @@ pub fn power_at(layout: Description, exponent: i128) -> Int {
   layout.whole_bits - precision + (Int(counted) - layout.bias) * (layout.base - 1).count_ones()
 }
 
+fn is_in(range: Range, n: i128) -> Bool {
+  match range {
+    :all => true
+    :only(wanted) => n == wanted
+    :between(low, high) => low <= n <= high
+  }
+}
+
+fn matches(layout: Description, pattern: Pattern, found: Fields) -> Bool {
+  match pattern {
+    :word(word) => fields_of(layout, word) == found
+    :fields(wanted) => wanted.sign != (if found.negative { :positive } else { :negative })
+      and is_in(wanted.exponent, found.exponent)
+      and is_in(wanted.fraction, found.fraction)
+  }
+}
+
+fn meaning_of(layout: Description, found: Fields) -> Meaning? {
+  for reserved in layout.reserved {
+    if matches(layout, reserved.pattern, found) { return reserved.meaning }
+  }
+
+  is_lone_sign = found == Fields { negative: true, exponent: 0, fraction: 0 }
+  if is_lone_sign and layout.negatives is :twos_complement { :not_a_number } else { none }
+}
+
 pub fn reading(layout: Description, word: u64) -> Reading {
   Fields { negative, exponent, fraction } = fields_of(layout, word)
   with_hidden_bit = fraction + (i128(1) << fraction_bits(layout))
@@ -97,9 +126,11 @@ pub fn reading(layout: Description, word: u64) -> Reading {
     :hidden_with_zero_word => if exponent == 0 and fraction == 0 { 0 } else { with_hidden_bit }
   }
 
+  meaning = meaning_of(layout, Fields { negative, exponent, fraction })
   has_one_zero = layout.negatives is :twos_complement | :twos_complement_fraction
   Reading {
-    negative: negative and not (significand == 0 and has_one_zero),
+    negative: negative and not (significand == 0 and has_one_zero and meaning is none),
     size: Exact.of(u64(significand), power_at(layout, exponent)),
+    meaning,
   }
 }

@@ -1,5 +1,5 @@
 import random
-import ../refloat { Description, Layout, WordTooWide }
+import ../refloat { Description, Fields, Layout, Pattern, Reserved, WordTooWide }
 import ./invent
 import ./model
 
@@ -48,4 +48,40 @@ test "a scale that makes no sense is refused" {
 
   expect Layout(Description { ..hexadecimal, bias: Int.min_value() }) fails :bias_out_of_range
   expect Layout(Description { ..hexadecimal, whole_bits: 9 }) fails :point_outside_significand
+}
+
+fn reserving(pattern: Pattern) -> Description {
+  Description { ..hexadecimal, reserved: [Reserved { meaning: :named("missing"), pattern }] }
+}
+
+test "the first pattern that matches gives the meaning" {
+  var machine = reserving(:word(0x7_ff))
+  machine.reserved.push(Reserved {
+    meaning: :infinity,
+    pattern: :fields(Fields { exponent: :only(7) }),
+  })
+
+  layout = Layout(machine)
+  expect "{layout.read(0x7_ff)}" == "missing"
+  expect "{layout.read(0xf_ff)}" == "-infinity"
+  expect "{layout.read(0x6_ff)}" == "0x1.fep+7"
+}
+
+test "a sign bit alone is no number in two's complement" {
+  expect "{Layout(Description { ..hexadecimal, negatives: :twos_complement }).read(0x800)}" == "NaN"
+}
+
+test "a pattern that can't mean what it says is refused" {
+  pattern = each(
+    Pattern.word(0x1000),
+    :fields(Fields { exponent: :only(8) }),
+    :fields(Fields { exponent: :between(3, 2) }),
+    :fields(Fields { fraction: :between(-1, 2) }),
+    :fields(Fields { fraction: :only(256) }),
+  )
+  expect Layout(reserving(pattern)) fails :impossible_pattern(0)
+}
+
+test "a layout has to keep a zero" {
+  expect Layout(reserving(:fields(Fields { fraction: :only(0) }))) fails :no_zero
 }
