@@ -1,5 +1,6 @@
 // A checked description, with its words sorted into reserved patterns, zeros and other numbers.
 
+import ./block { Block }
 import ./description {
   BadDescription, Description, LeadingBit, Meaning, Pattern, Range, max_exponent_width,
 }
@@ -29,21 +30,6 @@ pub data WordTooWide { word: u64 }
 
 pub WordTooWide is Shown {
   fn text(self) -> Text { "0x{@word.hex(1)} has more bits than its layout" }
-}
-
-// A patch of nonzero numbers that all follow one formula.
-internal data Block {
-  patch: Patch,
-  // What's added to the fraction to make the significand.
-  hidden: u64,
-  // At the block's first exponent, the significand's last bit is worth 2^first_unit.
-  first_unit: Int,
-  // Each step of the exponent multiplies that by 2^digit_bits.
-  digit_bits: Int,
-}
-
-internal fn Block.unit_at(self, exponent: Int) -> Int {
-  @first_unit + (exponent - @patch.exponents.first) * @digit_bits
 }
 
 internal data Reservation { patch: Patch, meaning: Meaning }
@@ -87,29 +73,34 @@ pub fn Layout.width(self) -> Int { @wiring.width }
 
 pub fn Layout.read(self, word: u64) -> Value fails WordTooWide {
   @check_width(word)
-  @value_of(@wiring.split(word))
+  parts = @wiring.split(word)
+  match @classify(parts) {
+    :reserved(index) => Value {
+      negative: parts.negative,
+      content: :reserved(@reserved[index].meaning),
+    }
+    :zero => Value { negative: @is_negative_zero(parts), content: :zero }
+    :number(magnitude) => Value { negative: parts.negative, content: :number(magnitude) }
+  }
 }
 
 internal fn Layout.check_width(self, word: u64) fails WordTooWide {
   if word.bit_width() > @wiring.width { fail WordTooWide { word } }
 }
 
-internal fn Layout.value_of(self, parts: Parts) -> Value {
-  if @reserved.first_where(each => each.patch.has(parts)) is some(reservation) {
-    return Value { negative: parts.negative, content: :reserved(reservation.meaning) }
-  }
+// A reserved word has its position in the layout's `reserved`.
+internal type Class = reserved(Size) | zero | number(Magnitude)
 
-  if @zeros.any(patch => patch.has(parts)) {
-    return Value { negative: @is_negative_zero(parts), content: :zero }
-  }
+internal fn Layout.classify(self, parts: Parts) -> Class {
+  if @reserved.find_where(each => each.patch.has(parts)) is some(index) { return :reserved(index) }
+  if @zeros.any(patch => patch.has(parts)) { return :zero }
 
   block = @blocks.first_where(each => each.patch.has(parts)) else panic("every word is in a patch")
-  magnitude = Magnitude.of(u64(parts.fraction) + block.hidden, block.unit_at(parts.exponent))
-  Value { negative: parts.negative, content: :number(magnitude) }
+  :number(Magnitude.of(u64(parts.fraction) + block.hidden, block.unit_at(parts.exponent)))
 }
 
 // Two's complement has only one zero, though an unnormalized one may have its sign bit set.
-fn Layout.is_negative_zero(self, zero: Parts) -> Bool {
+internal fn Layout.is_negative_zero(self, zero: Parts) -> Bool {
   zero.negative and not @wiring.negatives.is_twos_complement
 }
 

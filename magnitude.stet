@@ -14,6 +14,46 @@ internal fn Magnitude.of(significand: u64, unit: Int) -> Magnitude {
   Magnitude { exponent: unit + 63 - spare, bits: significand << spare }
 }
 
+// What a right shift leaves of a number. `half` is the first bit that was shifted out, and `sticky`
+// says whether any of the later ones was set.
+internal data Cut { kept: u64, half: Bool, sticky: Bool }
+
+internal fn Cut.is_exact(self) -> Bool { not @half and not @sticky }
+
+// Divides by 2^unit. The quotient has to fit in 64 bits.
+internal fn Magnitude.cut(self, unit: Int) -> Cut {
+  require @exponent - unit <= 63
+
+  shift = 63 - (@exponent - unit)
+  if shift == 0 { return Cut { kept: @bits, half: false, sticky: false } }
+  if shift > 64 { return Cut { kept: 0, half: false, sticky: true } }
+
+  halves = @bits >> (shift - 1)
+  Cut { kept: halves >> 1, half: (halves & 1) == 1, sticky: halves << (shift - 1) != @bits }
+}
+
+// Whether rounding to nearest picks the neighbor above. If there's none below, that one is zero.
+//
+// Reserved patterns can leave neighbors any distance apart, so this can't just read a `half` bit. A
+// tie goes to the neighbor that's a multiple of the higher power of two, which on an even grid is
+// the one with the even significand, and failing that to the lower one.
+internal fn Magnitude.is_nearer_above(self, below: Magnitude?, above: Magnitude) -> Bool {
+  require self < above
+  require if below is some(low) { low < self }
+
+  if above.exponent > @exponent + 1 { return false }
+
+  // In units of this number's last bit, `below` would be at `mirror` if this were halfway.
+  mirror = 2 * i128(@bits) - (i128(above.bits) << (above.exponent - @exponent))
+  low = below else return mirror > 0
+  cut = low.cut(@exponent - 63)
+  if mirror != cut.kept { return mirror > cut.kept }
+  cut.is_exact() and above.lowest_bit() > low.lowest_bit()
+}
+
+// The exponent of the lowest bit that's set.
+fn Magnitude.lowest_bit(self) -> Int { @exponent - 63 + @bits.trailing_zeros() }
+
 // Prints as a hexadecimal float, such as 0x1.8p+3 for 12.
 pub Magnitude is Shown {
   fn text(self) -> Text {

@@ -2,9 +2,11 @@
 
 pub module
 
+import ./converter
 import ./description
 import ./layout
 import ./magnitude
+import ./target
 
 pub type Description = description.Description
 pub type Field = description.Field
@@ -23,3 +25,10 @@ pub type Value = layout.Value
 pub type Content = layout.Content
 pub type Magnitude = magnitude.Magnitude
 pub type WordTooWide = layout.WordTooWide
+
+pub type Converter = converter.Converter
+pub type Options = converter.Options
+pub type Rounding = target.Rounding
+pub type Converted = target.Converted
+pub type Outcome = target.Outcome
+pub type NoCounterpart = converter.NoCounterpart

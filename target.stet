@@ -1,0 +1,128 @@
+// Chooses the word that a layout has for a value, and says what that loses.
+
+import ./block { Held, neighbors_of }
+import ./description { Meaning }
+import ./layout { Layout }
+import ./magnitude { Magnitude }
+
+// `nearest` breaks a tie toward the even neighbor.
+pub type Rounding = nearest | toward_zero
+
+pub type Outcome =
+  // The word has the same value.
+  | exact
+  // The value lies between two of the target's nonzero numbers, and became one of them.
+  | rounded
+  // The value is beyond the target's largest number of its sign, or the target has none.
+  | overflow
+  // The value isn't zero, but is nearer to it than the target's smallest number of its sign.
+  | underflow
+  // The value is a zero, and the target only has the zero of the other sign.
+  | zero_sign_lost
+  // A reserved pattern became one with the same meaning.
+  | reserved
+  // A reserved pattern has no counterpart in the target, and became the caller's stand-in.
+  | replaced
+
+pub data Converted { word: u64, outcome: Outcome }
+
+// What a layout holds of one sign.
+internal data Side { ends: Ends?, zero: Converted, infinity: u64? }
+
+internal data Ends { smallest: Held, largest: Held }
+
+internal data Target { layout: Layout, rounding: Rounding, positive: Side, negative: Side }
+
+internal fn Target.new(layout: Layout, rounding: Rounding) -> Target {
+  Target { layout, rounding, positive: Side.new(layout, false), negative: Side.new(layout, true) }
+}
+
+fn Side.new(layout: Layout, negative: Bool) -> Side {
+  Side {
+    ends: ends_of(layout, negative),
+    zero: zero_of(layout, negative),
+    infinity: word_meaning(layout, :infinity, negative),
+  }
+}
+
+fn ends_of(layout: Layout, negative: Bool) -> Ends? {
+  blocks = layout.blocks.filter(block => block.patch.negative == negative)
+  smallest = try blocks.map(block => block.smallest().magnitude).min()
+  largest = try blocks.map(block => block.largest().magnitude).max()
+
+  // Looking them up again finds their most normalized spellings.
+  Ends {
+    smallest: try neighbors_of(smallest, negative, blocks).below,
+    largest: try neighbors_of(largest, negative, blocks).below,
+  }
+}
+
+fn zero_of(layout: Layout, negative: Bool) -> Converted {
+  zeros = layout.zeros.map(patch => patch.first())
+  best = zeros.min_by(
+    zero => (layout.is_negative_zero(zero) != negative, zero.negative, zero.exponent, zero.fraction)
+  ) else panic("a layout has a zero")
+  outcome = if layout.is_negative_zero(best) == negative { Outcome.exact } else { :zero_sign_lost }
+  Converted { word: layout.wiring.join(best), outcome }
+}
+
+internal fn Target.side(self, negative: Bool) -> read Side {
+  if negative { @negative } else { @positive }
+}
+
+internal fn Target.write_number(self, negative: Bool, x: Magnitude) -> Converted {
+  side = @side(negative)
+  ends = side.ends else return Converted { word: @beyond(side, side.zero.word), outcome: :overflow }
+  Ends { smallest, largest } = ends
+  if x > largest.magnitude {
+    word = @word_for(largest)
+    return Converted {
+      word: if rounds_to(x, largest) { word } else { @beyond(side, word) },
+      outcome: :overflow,
+    }
+  }
+
+  if x < smallest.magnitude {
+    goes_up = @rounding is :nearest and x.is_nearer_above(none, smallest.magnitude)
+    return Converted {
+      word: if goes_up { @word_for(smallest) } else { side.zero.word },
+      outcome: :underflow,
+    }
+  }
+
+  neighbors = neighbors_of(x, negative, @layout.blocks)
+  below = neighbors.below else panic("a number in range has a neighbor below")
+  above = neighbors.above else panic("a number in range has a neighbor above")
+  if below.magnitude == x { return Converted { word: @word_for(below), outcome: :exact } }
+
+  goes_up = @rounding is :nearest and x.is_nearer_above(below.magnitude, above.magnitude)
+  Converted { word: @word_for(if goes_up { above } else { below }), outcome: :rounded }
+}
+
+// Whether x is above the largest number by less than half of its last bit. As in IEEE 754, such a
+// value becomes that number and not an infinity.
+fn rounds_to(x: Magnitude, largest: Held) -> Bool {
+  if x.exponent != largest.magnitude.exponent { return false }
+  cut = x.cut(largest.unit)
+  cut.kept == largest.magnitude.cut(largest.unit).kept and not cut.half
+}
+
+// Returns the word for a value that's well past `last`, the last number on its side.
+fn Target.beyond(self, side: Side, last: u64) -> u64 {
+  if @rounding is :nearest and side.infinity is some(word) { word } else { last }
+}
+
+fn Target.word_for(self, number: Held) -> u64 { @layout.wiring.join(number.parts) }
+
+// Returns a word with this meaning. It has the same sign if it can, and an infinity has to.
+internal fn Target.write_reserved(self, negative: Bool, meaning: Meaning) -> u64? {
+  if meaning is :infinity { return @side(negative).infinity }
+  word_meaning(@layout, meaning, negative) else word_meaning(@layout, meaning, not negative)
+}
+
+fn word_meaning(layout: Layout, meaning: Meaning, negative: Bool) -> u64? {
+  found = try layout.reserved.first_where(
+    each => each.meaning == meaning and each.patch.negative == negative
+  )
+  layout.wiring.join(found.patch.first())
+}
