@@ -117,7 +117,11 @@ fn meaning_of(layout: Description, found: Fields) -> Meaning? {
 }
 
 pub fn reading(layout: Description, word: u64) -> Reading {
-  Fields { negative, exponent, fraction } = fields_of(layout, word)
+  reading_of(layout, fields_of(layout, word))
+}
+
+pub fn reading_of(layout: Description, found: Fields) -> Reading {
+  Fields { negative, exponent, fraction } = found
   with_hidden_bit = fraction + (i128(1) << fraction_bits(layout))
   significand = match layout.leading_bit {
     :stored => fraction
@@ -126,7 +130,7 @@ pub fn reading(layout: Description, word: u64) -> Reading {
     :hidden_with_zero_word => if exponent == 0 and fraction == 0 { 0 } else { with_hidden_bit }
   }
 
-  meaning = meaning_of(layout, Fields { negative, exponent, fraction })
+  meaning = meaning_of(layout, found)
   has_one_zero = layout.negatives is :twos_complement | :twos_complement_fraction
   Reading {
     negative: negative and not (significand == 0 and has_one_zero and meaning is none),
