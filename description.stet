@@ -22,6 +22,7 @@ pub data Description {
   negatives: Negatives = :sign_magnitude,
   // If several of these match a word, the first one gives its meaning.
   reserved: List<Reserved> = [],
+  order: Order = :big_endian,
 }
 
 // Each case holds its width in bits. A layout with no sign has no negative numbers. Unused bits are
@@ -49,6 +50,14 @@ pub table Negatives        | complements_exponent: Bool | is_twos_complement: Bo
   ones_complement_fraction | false                      | false
   twos_complement_fraction | false                      | true
 }
+
+// How an array's words are packed into bytes. They follow each other with no gaps, so a word that's
+// padded to a whole number of bytes needs an `unused` field.
+//
+//   big_endian     each word's top bit comes first, and each byte is filled from its top
+//   little_endian  each word's lowest bit comes first, and each byte is filled from its bottom
+//   pdp_endian     as big_endian, with each pair of bytes swapped, as on a PDP-11 or a VAX
+pub type Order = big_endian | little_endian | pdp_endian
 
 // Words that aren't numbers. A meaning is written as the lowest exponent and fraction of the first
 // pattern that has it.
@@ -85,6 +94,7 @@ pub type BadDescription =
   // This holds the pattern's position in `reserved`.
   | impossible_pattern(Int)
   | no_zero
+  | odd_pdp_width
 
 BadDescription is Shown {
   fn text(self) -> Text {
@@ -102,6 +112,7 @@ BadDescription is Shown {
       :point_outside_significand => "whole_bits has to be between 0 and the significand's width"
       :impossible_pattern(index) => "reserved pattern {index} is empty, or doesn't fit the fields"
       :no_zero => "every way to write zero is reserved"
+      :odd_pdp_width => "pdp_endian needs a width that's a multiple of 16"
     }
   }
 }

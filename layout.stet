@@ -5,6 +5,7 @@ import ./description {
   BadDescription, Description, LeadingBit, Meaning, Pattern, Range, max_exponent_width,
 }
 import ./magnitude { Magnitude }
+import ./packing { Packing, WrongSize, batch_size, buffer_size }
 import ./patch { Patch, Span, carve }
 import ./wiring { Parts, Wiring }
 
@@ -37,6 +38,7 @@ internal data Reservation { patch: Patch, meaning: Meaning }
 // Each word is in exactly one of the patches here.
 pub type Layout {
   internal readonly wiring: Wiring,
+  internal readonly packing: Packing,
   internal readonly reserved: List<Reservation>,
   internal readonly zeros: List<Patch>,
   internal readonly blocks: List<Block>,
@@ -45,6 +47,8 @@ pub type Layout {
 pub fn Layout.new(description: Description) -> Layout fails BadDescription {
   wiring = Wiring.new(description.fields, description.negatives)
   scale = Scale.new(description, wiring)
+  if description.order is :pdp_endian and wiring.width % 16 != 0 { fail :odd_pdp_width }
+
   var free = all_words(wiring)
   reserved = reserve(edit free, description, wiring)
 
@@ -65,7 +69,8 @@ pub fn Layout.new(description: Description) -> Layout fails BadDescription {
   }
 
   blocks.append(free.map(piece => scale.block(piece)))
-  Layout { wiring, reserved, zeros, blocks }
+  packing = Packing { width: wiring.width, order: description.order }
+  Layout { wiring, packing, reserved, zeros, blocks }
 }
 
 // How many bits a word has.
@@ -82,6 +87,29 @@ pub fn Layout.read(self, word: u64) -> Value fails WordTooWide {
     :zero => Value { negative: @is_negative_zero(parts), content: :zero }
     :number(magnitude) => Value { negative: parts.negative, content: :number(magnitude) }
   }
+}
+
+// How many bytes this many words take.
+pub fn Layout.packed_size(self, count: Size) -> Int { @packing.size_of(count) }
+
+pub fn Layout.pack(self, words: [u64]) -> List<u8> fails WordTooWide {
+  for word in words { @check_width(word) }
+
+  var packed = List<u8>(), buffer = [u8(0); buffer_size]
+  for batch in words.chunks(batch_size) { @packing.pack(batch, edit packed, edit buffer) }
+  packed
+}
+
+// The count is only needed if a word is so narrow that the last byte's padding could hold one.
+pub fn Layout.unpack(self, packed: [u8], count: Size? = none) -> List<u64> fails WrongSize {
+  var words = List.filled(@packing.count_in(packed.size, count), u64(0))
+  var buffer = [u8(0); buffer_size]
+  for start in 0..words.size by batch_size {
+    end = min(start + batch_size, words.size)
+    @packing.unpack(packed, start, edit words[start..end], edit buffer)
+  }
+
+  words
 }
 
 internal fn Layout.check_width(self, word: u64) fails WordTooWide {

@@ -4,6 +4,7 @@ pub module
 
 import ./refloat { Description, Fields, Reserved }
 
+// These four are little-endian.
 pub const ieee_half: Description = ieee(5, 10)
 pub const bfloat16: Description = ieee(8, 7)
 pub const ieee_single: Description = ieee(8, 23)
@@ -52,6 +53,7 @@ fn ieee(exponent_width: Int, fraction_width: Int) -> Description {
       },
       Reserved { meaning: :not_a_number, pattern: :fields(top) },
     ],
+    order: :little_endian,
   }
 }
 
@@ -62,5 +64,6 @@ fn vax(fraction_width: Int) -> Description {
     bias: 128,
     leading_bit: :hidden_with_zero_exponent,
     reserved: [Reserved { meaning: :not_a_number, pattern: :fields(reserved_operand) }],
+    order: :pdp_endian,
   }
 }

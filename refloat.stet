@@ -6,6 +6,7 @@ import ./converter
 import ./description
 import ./layout
 import ./magnitude
+import ./packing
 import ./target
 
 pub type Description = description.Description
@@ -18,6 +19,7 @@ pub type Pattern = description.Pattern
 pub type Fields = description.Fields
 pub type Signs = description.Signs
 pub type Range = description.Range
+pub type Order = description.Order
 pub type BadDescription = description.BadDescription
 
 pub type Layout = layout.Layout
@@ -25,6 +27,7 @@ pub type Value = layout.Value
 pub type Content = layout.Content
 pub type Magnitude = magnitude.Magnitude
 pub type WordTooWide = layout.WordTooWide
+pub type WrongSize = packing.WrongSize
 
 pub type Converter = converter.Converter
 pub type Options = converter.Options

@@ -2,8 +2,8 @@
 
 import random { Rng }
 import ../refloat {
-  Description, Field, Fields, Layout, LeadingBit, Meaning, Negatives, Pattern, Range, Reserved,
-  Signs,
+  Description, Field, Fields, Layout, LeadingBit, Meaning, Negatives, Order, Pattern, Range,
+  Reserved, Signs,
 }
 import ./model
 
@@ -28,6 +28,7 @@ pub fn edgy(edit rng: Rng, low: Int, high: Int) -> Int {
 // Returns a layout that has up to four reserved patterns, anywhere among its numbers.
 pub fn machine(edit rng: Rng, limits: Limits) -> Description {
   var layout = plain_machine(edit rng, limits)
+  layout.order = pick(edit rng, Order.all[..if model.width_of(layout) % 16 == 0 { 3 } else { 2 }])
   for _ in 0..rng.below(5) {
     meanings: List<Meaning> = [:infinity, :not_a_number, :named("missing"), :named("blank")]
     meaning = pick(edit rng, meanings)

@@ -138,3 +138,21 @@ pub fn reading_of(layout: Description, found: Fields) -> Reading {
     meaning,
   }
 }
+
+// Packs the words a bit at a time.
+pub fn pack(layout: Description, words: [u64]) -> List<u8> {
+  width = width_of(layout)
+  var bytes = List.filled((words.size * width + 7) / 8, u8(0))
+  for at in 0..words.size * width {
+    (from, to) = if layout.order is :little_endian {
+      (at % width, at % 8)
+    } else {
+      (width - 1 - at % width, 7 - at % 8)
+    }
+
+    byte = if layout.order is :pdp_endian { (at / 8) ^ 1 } else { at / 8 }
+    bytes[byte] |= u8((words[at / width] >> from) & 1) << to
+  }
+
+  bytes
+}

@@ -1,0 +1,164 @@
+// Moves words into and out of packed bytes, a batch at a time.
+
+import ./description { Order }
+import ./wiring { Width }
+
+// This is a multiple of 8, so every batch starts on a byte. It's small enough that a converter's
+// working arrays stay in the fastest cache.
+internal const batch_size = 256
+
+// A batch's bytes, with room after them for a whole load or store at the last word.
+internal const buffer_size = batch_size * 8 + 16
+internal type Buffer = [u8; buffer_size]
+
+// Each case holds the number of bytes that were given, and the last also holds the count.
+pub type WrongSize = not_whole_words(Size) | needs_count(Size) | not_the_count(Size, Size)
+
+pub WrongSize is Shown {
+  fn text(self) -> Text {
+    match self {
+      :not_whole_words(size) => "{size} bytes aren't a whole number of words"
+      :needs_count(size) => "{size} bytes could end in padding or in a word, so give the count"
+      :not_the_count(size, count) => "{size} bytes aren't the size of {count} words"
+    }
+  }
+}
+
+internal data Packing { width: Width, order: Order }
+
+// The last byte is padded with zeros.
+internal fn Packing.size_of(self, count: Size) -> Int { (count * @width + 7) / 8 }
+
+// Returns how many words are in this many bytes, and checks that against the caller's count.
+internal fn Packing.count_in(self, size: Size, given: Size?) -> Size fails WrongSize {
+  if given is some(count) {
+    if @size_of(count) != size { fail :not_the_count(size, count) }
+    return count
+  }
+
+  count = size * 8 / @width
+  if @size_of(count) != size { fail :not_whole_words(size) }
+  if count > 0 and @size_of(count - 1) == size { fail :needs_count(size) }
+  count
+}
+
+// Fills `words` with the batch that begins at word number `start`.
+internal fn Packing.unpack(
+  self,
+  packed: [u8],
+  start: Size,
+  edit words: [u64],
+  edit buffer: Buffer,
+) {
+  require start % batch_size == 0, words.size <= batch_size
+
+  bytes = packed[@size_of(start)..@size_of(start + words.size)]
+  buffer[..bytes.size].copy_from(bytes)
+  if @order is :pdp_endian { swap_pairs(edit buffer[..bytes.size]) }
+  if @order is :little_endian {
+    unpack_little(buffer, @width, edit words)
+  } else {
+    unpack_big(buffer, @width, edit words)
+  }
+}
+
+// Adds a batch to the output. Only the last one may be short, and each word has to fit the width.
+internal fn Packing.pack(self, words: [u64], edit output: List<u8>, edit buffer: Buffer) {
+  require words.size <= batch_size
+
+  if @order is :little_endian {
+    pack_little(words, @width, edit buffer)
+  } else {
+    pack_big(words, @width, edit buffer)
+  }
+
+  size = @size_of(words.size)
+  if @order is :pdp_endian { swap_pairs(edit buffer[..size]) }
+  output.extend(buffer[..size])
+}
+
+simd fn swap_pairs(edit bytes: [u8]) {
+  for i in 0..bytes.size / 2 { bytes.store_be16(2 * i, bytes.load_le16(2 * i)) }
+}
+
+simd fn unpack_little(buffer: Buffer, width: Width, edit words: [u64]) {
+  require words.size <= batch_size
+
+  match width {
+    16 => for i in 0..words.size { words[i] = buffer.load_le16(2 * i) }
+    32 => for i in 0..words.size { words[i] = buffer.load_le32(4 * i) }
+    64 => for i in 0..words.size { words[i] = buffer.load_le64(8 * i) }
+    else => {
+      mask = (u64(1) << width) - 1
+      for i in 0..words.size {
+        (at, skip) = (i * width / 8, i * width % 8)
+        ninth = u64(buffer[at + 8]) <<% 1 <<% (63 - skip)
+        words[i] = ((buffer.load_le64(at) >> skip) | ninth) & mask
+      }
+    }
+  }
+}
+
+simd fn unpack_big(buffer: Buffer, width: Width, edit words: [u64]) {
+  require words.size <= batch_size
+
+  match width {
+    16 => for i in 0..words.size { words[i] = buffer.load_be16(2 * i) }
+    32 => for i in 0..words.size { words[i] = buffer.load_be32(4 * i) }
+    64 => for i in 0..words.size { words[i] = buffer.load_be64(8 * i) }
+    else => for i in 0..words.size {
+      (at, skip) = (i * width / 8, i * width % 8)
+      ninth = u64(buffer[at + 8]) >> (8 - skip)
+      words[i] = ((buffer.load_be64(at) <<% skip) | ninth) >> (64 - width)
+    }
+  }
+}
+
+simd fn pack_little(words: [u64], width: Width, edit buffer: Buffer) {
+  require words.size <= batch_size
+
+  match width {
+    16 => for i, word in words { buffer.store_le16(2 * i, u16.wrap(word)) }
+    32 => for i, word in words { buffer.store_le32(4 * i, u32.wrap(word)) }
+    64 => for i, word in words { buffer.store_le64(8 * i, word) }
+    else => {
+      var pending = u64(0), used = 0, at = 0
+      for word in words {
+        pending |= word <<% used
+        used += width
+        if used >= 64 {
+          buffer.store_le64(at, pending)
+          (at, used) = (at + 8, used - 64)
+          pending = word >> (width - used)
+        }
+      }
+
+      buffer.store_le64(at, pending)
+    }
+  }
+}
+
+simd fn pack_big(words: [u64], width: Width, edit buffer: Buffer) {
+  require words.size <= batch_size
+
+  match width {
+    16 => for i, word in words { buffer.store_be16(2 * i, u16.wrap(word)) }
+    32 => for i, word in words { buffer.store_be32(4 * i, u32.wrap(word)) }
+    64 => for i, word in words { buffer.store_be64(8 * i, word) }
+    else => {
+      var pending = u64(0), used = 0, at = 0
+      for word in words {
+        at_top = word <<% (64 - width)
+        pending |= at_top >> used
+        used += width
+        if used >= 64 {
+          buffer.store_be64(at, pending)
+          (at, used) = (at + 8, used - 64)
+          pending = at_top <<% (width - used)
+        }
+      }
+
+      buffer.store_be64(at, pending)
+    }
+  }
+}
