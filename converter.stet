@@ -1,6 +1,8 @@
-// Converts words from one layout to another.
+// Converts words, and arrays of them, from one layout to another.
 
 import ./layout { Layout, WordTooWide }
+import ./packing { WrongSize, batch_size, buffer_size }
+import ./tally { Tally }
 import ./target { Converted, Rounding, Target }
 
 pub data Options {
@@ -10,14 +12,17 @@ pub data Options {
   stand_in: u64? = none,
 }
 
-// The source's word is reserved, and the target has no pattern with its meaning.
-pub data NoCounterpart { word: u64 }
+// The source's word is reserved, and the target has no pattern with its meaning. The index is its
+// position among the words that were given.
+pub data NoCounterpart { word: u64, index: Size = 0 }
 
 pub NoCounterpart is Shown {
   fn text(self) -> Text {
-    "0x{@word.hex(1)} is reserved, and the target has no pattern for it"
+    "word {@index} is the reserved pattern 0x{@word.hex(1)}, which has no counterpart in the target"
   }
 }
+
+pub data Conversion { packed: List<u8>, tally: Tally }
 
 pub type Converter {
   source: Layout,
@@ -45,6 +50,48 @@ pub fn Converter.new(from: Layout, to: Layout, options: Options = Options {}) ->
 pub fn Converter.convert_word(self, word: u64) -> Converted fails WordTooWide | NoCounterpart {
   @source.check_width(word)
   @try_word(word) else fail NoCounterpart { word }
+}
+
+// Converts an array of packed words. The count is only needed if a word is so narrow that the last
+// byte's padding could hold one.
+pub fn Converter.convert(self, packed: [u8], count: Size? = none) -> Conversion
+    fails WrongSize | NoCounterpart {
+  var output = List<u8>()
+  tally = @convert_into(packed, edit output, count)
+  Conversion { packed: output, tally }
+}
+
+// Like `convert`, but adds the bytes to `output`, which a failure leaves as it was. Long data can
+// be converted in pieces, if each but the last has a multiple of 8 words and so ends on a byte.
+pub fn Converter.convert_into(
+  self,
+  packed: [u8],
+  edit output: List<u8>,
+  count: Size? = none,
+) -> Tally fails WrongSize | NoCounterpart {
+  total = @source.packing.count_in(packed.size, count)
+  size_before = output.size
+  output.reserve(@target.layout.packed_size(total))
+
+  var tally = Tally {}
+  var words = [u64(0); batch_size], written = [u64(0); batch_size], buffer = [u8(0); buffer_size]
+  for start in 0..total by batch_size {
+    size = min(batch_size, total - start)
+    @source.packing.unpack(packed, start, edit words[..size], edit buffer)
+    for i, word in words[..size] {
+      converted = @try_word(word) else {
+        output.truncate(size_before)
+        fail NoCounterpart { word, index: start + i }
+      }
+
+      written[i] = converted.word
+      tally.record(converted.outcome)
+    }
+
+    @target.layout.packing.pack(written[..size], edit output, edit buffer)
+  }
+
+  tally
 }
 
 fn Converter.try_word(self, word: u64) -> Converted? {

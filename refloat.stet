@@ -7,6 +7,7 @@ import ./description
 import ./layout
 import ./magnitude
 import ./packing
+import ./tally
 import ./target
 
 pub type Description = description.Description
@@ -34,4 +35,6 @@ pub type Options = converter.Options
 pub type Rounding = target.Rounding
 pub type Converted = target.Converted
 pub type Outcome = target.Outcome
+pub type Conversion = converter.Conversion
+pub type Tally = tally.Tally
 pub type NoCounterpart = converter.NoCounterpart

@@ -62,7 +62,7 @@ test "values out of range" {
 test "a reserved pattern keeps its meaning, or is refused, or becomes the caller's stand-in" {
   expect convert(vax_f, ieee_single, 0x8000_1234) == (0xffc0_0000, :reserved)
   expect convert(ieee_single, vax_f, 0x7fc0_0000) == (0x8000_0000, :reserved)
-  expect convert(ieee_single, vax_f, 0x7f80_0000) fails NoCounterpart { word: 0x7f80_0000 }
+  expect convert(ieee_single, vax_f, 0x7f80_0000) fails NoCounterpart { word: 0x7f80_0000, .. }
   expect convert(ieee_single, vax_f, 0x7f80_0000, Options { stand_in: 7 }) == (7, :replaced)
 }
 
