@@ -16,8 +16,15 @@ internal data Block {
   digit_bits: Int,
 }
 
-// A number that a layout holds, with the fields that spell it and the worth of their last bit.
-internal data Held { magnitude: Magnitude, parts: Parts, unit: Int }
+// A number that a layout holds, with the fields that spell it.
+internal data Held {
+  magnitude: Magnitude,
+  parts: Parts,
+  // The fraction's last bit is worth 2^unit.
+  unit: Int,
+  // The layout also holds every multiple of that, from this number up to here.
+  end_of_run: Magnitude,
+}
 
 internal fn Block.unit_at(self, exponent: Int) -> Int {
   @first_unit + (exponent - @patch.exponents.first) * @digit_bits
@@ -29,10 +36,11 @@ internal fn Block.greatest_significand(self) -> u64 { u64(@patch.fractions.last)
 internal fn Block.smallest(self) -> Held { @held(@patch.exponents.first, @least_significand()) }
 internal fn Block.largest(self) -> Held { @held(@patch.exponents.last, @greatest_significand()) }
 
-fn Block.held(self, exponent: Int, significand: u64) -> Held {
+internal fn Block.held(self, exponent: Int, significand: u64) -> Held {
   unit = @unit_at(exponent)
   parts = Parts { negative: @patch.negative, exponent, fraction: Int(significand - @hidden) }
-  Held { magnitude: Magnitude.of(significand, unit), parts, unit }
+  end_of_run = Magnitude.of(@greatest_significand(), unit)
+  Held { magnitude: Magnitude.of(significand, unit), parts, unit, end_of_run }
 }
 
 // Returns the lowest exponent at which the greatest significand reaches x, even if that's past the
@@ -61,7 +69,7 @@ internal fn neighbors_of(x: Magnitude, negative: Bool, blocks: [Block]) -> Neigh
       cut = x.cut(block.unit_at(exponent))
       least = block.least_significand()
       if cut.kept >= least { found.offer_below(block.held(exponent, cut.kept)) }
-      found.offer_above(block.held(exponent, max(cut.kept + u64(not cut.is_exact()), least)))
+      found.offer_above(block.held(exponent, max(cut.ceiling(), least)))
     }
   }
 

@@ -1,5 +1,6 @@
 // Converts words, and arrays of them, from one layout to another.
 
+import ./forecast { Forecast }
 import ./layout { Layout, WordTooWide }
 import ./packing { WrongSize, batch_size, buffer_size }
 import ./tally { Tally }
@@ -46,6 +47,9 @@ pub fn Converter.new(from: Layout, to: Layout, options: Options = Options {}) ->
 
   Converter { source: from, target, counterparts }
 }
+
+// Says which losses are possible at all, whatever the data and the options are.
+pub fn Converter.forecast(self) -> Forecast { Forecast.of(@source, @target) }
 
 pub fn Converter.convert_word(self, word: u64) -> Converted fails WordTooWide | NoCounterpart {
   @source.check_width(word)

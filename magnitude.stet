@@ -19,6 +19,7 @@ internal fn Magnitude.of(significand: u64, unit: Int) -> Magnitude {
 internal data Cut { kept: u64, half: Bool, sticky: Bool }
 
 internal fn Cut.is_exact(self) -> Bool { not @half and not @sticky }
+internal fn Cut.ceiling(self) -> u64 { @kept + u64(not @is_exact()) }
 
 // Divides by 2^unit. The quotient has to fit in 64 bits.
 internal fn Magnitude.cut(self, unit: Int) -> Cut {

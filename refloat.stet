@@ -4,6 +4,7 @@ pub module
 
 import ./converter
 import ./description
+import ./forecast
 import ./layout
 import ./magnitude
 import ./packing
@@ -37,4 +38,5 @@ pub type Converted = target.Converted
 pub type Outcome = target.Outcome
 pub type Conversion = converter.Conversion
 pub type Tally = tally.Tally
+pub type Forecast = forecast.Forecast
 pub type NoCounterpart = converter.NoCounterpart

@@ -29,7 +29,12 @@ pub fn edgy(edit rng: Rng, low: Int, high: Int) -> Int {
 pub fn machine(edit rng: Rng, limits: Limits) -> Description {
   var layout = plain_machine(edit rng, limits)
   layout.order = pick(edit rng, Order.all[..if model.width_of(layout) % 16 == 0 { 3 } else { 2 }])
-  for _ in 0..rng.below(5) {
+  with_patterns(edit rng, layout, rng.below(5))
+}
+
+fn with_patterns(edit rng: Rng, start: Description, tries: Int) -> Description {
+  var layout = start
+  for _ in 0..tries {
     meanings: List<Meaning> = [:infinity, :not_a_number, :named("missing"), :named("blank")]
     meaning = pick(edit rng, meanings)
     layout.reserved.push(Reserved { meaning, pattern: pattern(edit rng, layout) })
@@ -100,4 +105,32 @@ pub fn word(edit rng: Rng, layout: Description) -> u64 {
   }
 
   bits & (u64.max_value() >> (64 - width))
+}
+
+// Returns a layout that holds all or nearly all of another's values, since few pairs that are made
+// up separately come anywhere near being lossless.
+pub fn relative(edit rng: Rng, layout: Description) -> Description {
+  more_exponent = rng.between(-1, 2)
+  more_fraction = rng.between(0, 5)
+  var other = Description { ..layout, order: :big_endian }
+  for edit field in other.fields {
+    field = match field {
+      :exponent(width) => :exponent(width + more_exponent)
+      :fraction(width) => :fraction(width + more_fraction)
+      else => field
+    }
+  }
+
+  if rng.chance(0.4) {
+    (other.leading_bit, other.base) = (:stored, 1 << rng.between(1, 5))
+  }
+
+  if rng.chance(0.3) { other.negatives = pick(edit rng, Negatives.all) }
+  if rng.chance(0.7) {
+    other.bias += pick(edit rng, [1, 2, layout.bias, rng.below(layout.bias.abs() + 1)])
+  }
+
+  if rng.chance(0.5) { other.reserved.clear() }
+  _ = Layout(other) catch _ { return layout }
+  with_patterns(edit rng, other, rng.below(3))
 }

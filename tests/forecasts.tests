@@ -1,0 +1,107 @@
+import random
+import ../machines
+import ../refloat { Converter, Description, Forecast, Layout, Options, Outcome, Reserved }
+import ./invent
+
+fn converter_for(from: Description, to: Description) -> Converter {
+  Converter(Layout(from), Layout(to), Options { stand_in: 0 })
+}
+
+fn outlook(from: Description, to: Description) -> Text { "{converter_for(from, to).forecast()}" }
+
+test outlook {
+  machines.ieee_single, machines.ieee_double         => "lossless"
+  machines.ibm_single, machines.ieee_double          => "lossless"
+  machines.vax_f, machines.ieee_double               => "lossless"
+  machines.pdp10_single, machines.ieee_double        => "lossless"
+  machines.ibm_double, machines.ibm_double           => "lossless"
+  machines.vax_d, machines.ieee_double               => "at risk: rounding"
+  machines.ibm_single, machines.ieee_single          => "at risk: rounding, overflow, underflow"
+  machines.ieee_single, machines.ibm_single          => "at risk: rounding, reserved patterns"
+  machines.univac_1100_single, machines.pdp10_single => "at risk: the sign of zero"
+  machines.ieee_half, machines.vax_f                 => "at risk: the sign of zero, reserved patterns"
+}
+
+fn examples(forecast: Forecast) -> List<(Outcome, u64?)> {
+  [
+    (:rounded, forecast.rounded),
+    (:overflow, forecast.overflow),
+    (:underflow, forecast.underflow),
+    (:zero_sign_lost, forecast.zero_sign_lost),
+    (:replaced, forecast.no_counterpart),
+  ]
+}
+
+// Expects each example to suffer its loss, and each loss among the words to have been foretold.
+// Given every word, that leaves only one right forecast.
+fn check(from: Description, to: Description, words: [u64]) {
+  converter = converter_for(from, to)
+  forecast = converter.forecast()
+  seen = Set.of(words.map(word => converter.convert_word(word).outcome))
+  for (loss, example) in examples(forecast) {
+    expect if example is some(word) {
+      converter.convert_word(word).outcome == loss
+    } else {
+      not seen.has(loss)
+    }
+  }
+
+  expect forecast.is_lossless() == examples(forecast).all(((_, example)) => example is none)
+}
+
+test "the forecast for tiny layouts is what trying every word shows" (seed: u64) {
+  var rng = random.new(seed)
+  from = invent.machine(edit rng, invent.tiny)
+  check(from, invent.machine(edit rng, invent.tiny), invent.every_word(from))
+  check(from, invent.relative(edit rng, from), invent.every_word(from))
+}
+
+// These have enough exponents that the search skips most of them.
+test "so is the forecast for layouts with long exponents" (seed: u64) {
+  var rng = random.new(seed)
+  from = invent.machine(edit rng, invent.Limits { exponent: 10, fraction: 2 })
+  check(from, invent.relative(edit rng, from), invent.every_word(from))
+}
+
+test "no word of a wide layout suffers a loss that wasn't foretold" (seed: u64) {
+  var rng = random.new(seed)
+  from = invent.machine(edit rng, invent.Limits {
+    exponent: invent.pick(edit rng, [6, 48]),
+    fraction: 63,
+  })
+
+  words = List.filled_by(200, _ => invent.word(edit rng, from))
+  check(from, invent.relative(edit rng, from), words)
+  check(from, from, words)
+  expect converter_for(from, from).forecast().is_lossless()
+}
+
+test "one reserved word among 2^64 is enough for a loss" {
+  vast = Description {
+    fields: [:sign, :exponent(48), :fraction(15)],
+    bias: 1 << 47,
+    leading_bit: :hidden_with_zero_word,
+  }
+
+  word: u64 = 0xb141_5926_5358_9793
+  holed = Description {
+    ..vast,
+    reserved: [Reserved { meaning: :named("missing"), pattern: :word(word) }],
+  }
+
+  expect converter_for(vast, holed).forecast() == Forecast { rounded: word }
+  expect converter_for(holed, vast).forecast() == Forecast { no_counterpart: word }
+}
+
+test "a loss that only one exponent in each digit suffers is found" {
+  // The target's range is the wider, and its seven bits hold five unless its first digit is 1.
+  from = Description {
+    fields: [:exponent(20), :fraction(4)],
+    bias: (1 << 19) + each(0..4),
+    leading_bit: :hidden_with_zero_exponent,
+  }
+
+  to = Description { fields: [:exponent(20), :fraction(7)], base: 16, bias: 1 << 19 }
+  expect outlook(from, to) == "at risk: rounding"
+  expect outlook(from, Description { ..to, fields: [:exponent(20), :fraction(8)] }) == "lossless"
+}
