@@ -1,5 +1,6 @@
 // Converts words, and arrays of them, from one layout to another.
 
+import ./fast { Lanes, Plan }
 import ./forecast { Forecast }
 import ./layout { Layout, WordTooWide }
 import ./packing { WrongSize, batch_size, buffer_size }
@@ -30,6 +31,7 @@ pub type Converter {
   target: Target,
   // What each of the source's reservations becomes.
   counterparts: List<Converted?>,
+  plan: Plan,
 }
 
 // Fails if the stand-in doesn't fit the target.
@@ -45,7 +47,7 @@ pub fn Converter.new(from: Layout, to: Layout, options: Options = Options {}) ->
     }
   )
 
-  Converter { source: from, target, counterparts }
+  Converter { source: from, target, counterparts, plan: Plan.new(from, target) }
 }
 
 // Says which losses are possible at all, whatever the data and the options are.
@@ -77,19 +79,26 @@ pub fn Converter.convert_into(
   size_before = output.size
   output.reserve(@target.layout.packed_size(total))
 
-  var tally = Tally {}
+  var tally = Tally {}, lanes = Lanes {}
   var words = [u64(0); batch_size], written = [u64(0); batch_size], buffer = [u8(0); buffer_size]
   for start in 0..total by batch_size {
     size = min(batch_size, total - start)
     @source.packing.unpack(packed, start, edit words[..size], edit buffer)
-    for i, word in words[..size] {
-      converted = @try_word(word) else {
+    counts = @plan.run(words[..size], edit written[..size], edit lanes)
+    tally.record(:exact, size - counts.rounded - counts.hard)
+    tally.record(:rounded, counts.rounded)
+
+    var at = 0
+    for _ in 0..counts.hard {
+      at = lanes.next_hard(at)
+      converted = @try_word(words[at]) else {
         output.truncate(size_before)
-        fail NoCounterpart { word, index: start + i }
+        fail NoCounterpart { word: words[at], index: start + at }
       }
 
-      written[i] = converted.word
+      written[at] = converted.word
       tally.record(converted.outcome)
+      at += 1
     }
 
     @target.layout.packing.pack(written[..size], edit output, edit buffer)

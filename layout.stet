@@ -38,6 +38,7 @@ internal data Reservation { patch: Patch, meaning: Meaning }
 // Each word is in exactly one of the patches here.
 pub type Layout {
   internal readonly wiring: Wiring,
+  internal readonly scale: Scale,
   internal readonly packing: Packing,
   internal readonly reserved: List<Reservation>,
   internal readonly zeros: List<Patch>,
@@ -70,7 +71,7 @@ pub fn Layout.new(description: Description) -> Layout fails BadDescription {
 
   blocks.append(free.map(piece => scale.block(piece)))
   packing = Packing { width: wiring.width, order: description.order }
-  Layout { wiring, packing, reserved, zeros, blocks }
+  Layout { wiring, scale, packing, reserved, zeros, blocks }
 }
 
 // How many bits a word has.

@@ -91,7 +91,7 @@ simd fn unpack_little(buffer: Buffer, width: Width, edit words: [u64]) {
     else => {
       mask = (u64(1) << width) - 1
       for i in 0..words.size {
-        (at, skip) = (i * width / 8, i * width % 8)
+        (at, skip) = ((i * width) >> 3, (i * width) & 7)
         ninth = u64(buffer[at + 8]) <<% 1 <<% (63 - skip)
         words[i] = ((buffer.load_le64(at) >> skip) | ninth) & mask
       }
@@ -107,7 +107,7 @@ simd fn unpack_big(buffer: Buffer, width: Width, edit words: [u64]) {
     32 => for i in 0..words.size { words[i] = buffer.load_be32(4 * i) }
     64 => for i in 0..words.size { words[i] = buffer.load_be64(8 * i) }
     else => for i in 0..words.size {
-      (at, skip) = (i * width / 8, i * width % 8)
+      (at, skip) = ((i * width) >> 3, (i * width) & 7)
       ninth = u64(buffer[at + 8]) >> (8 - skip)
       words[i] = ((buffer.load_be64(at) <<% skip) | ninth) >> (64 - width)
     }

@@ -72,5 +72,35 @@ test "an array of a wide layout's words" (seed: u64, rounding: Rounding) {
   var rng = random.new(seed)
   limits = invent.Limits { exponent: invent.pick(edit rng, [4, 8, 24, 48]), fraction: 63 }
   (from, to) = (invent.machine(edit rng, limits), invent.machine(edit rng, limits))
-  check(from, to, rounding, List.filled_by(300, _ => invent.word(edit rng, from)))
+  words = List.filled_by(300, _ => invent.word(edit rng, from))
+  check(from, to, rounding, words)
+  check(from, invent.relative(edit rng, from), rounding, words)
+}
+
+// Lanes only do the 2^24 binades of a target that are nearest to 1.
+test "values at the edges of the binades that lanes do" {
+  digit_bits = each(1, 3, 7, 31)
+  bias = each(0, 1 << 29, 1 << 30)
+  from = Description {
+    fields: [:sign, :exponent(40), :fraction(23)],
+    bias: 1 << 39,
+    leading_bit: :hidden_with_zero_word,
+  }
+
+  to = Description {
+    fields: [:sign, :exponent(30), :fraction(31)],
+    base: 1 << digit_bits,
+    bias,
+    negatives: :twos_complement_fraction,
+  }
+
+  var words = List<u64>()
+  for edge in [-(1 << 24), -(1 << 23), 0, 1 << 23, 1 << 24] {
+    for exponent in edge - 130..edge + 130 {
+      word = u64((1 << 39) + exponent) << 23
+      words.extend([word, word | (1 << 63), word | 0x7f_ffff, word | 0x2a_aaab | (1 << 63)])
+    }
+  }
+
+  check(from, to, :nearest, words)
 }

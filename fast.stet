@@ -1,0 +1,355 @@
+// Converts the ordinary values of a batch in vector lanes, and marks the rest as hard.
+//
+// It rounds as if the target had no reserved patterns. That grid has all of the target's numbers,
+// so if the nearest point on it is one of them, it's the right answer. A value is hard if that
+// point is reserved, if the value itself is, or if it's in or beyond the first or last binade of
+// the target. The converter does those a word at a time.
+//
+// Each step is a loop with no branches, over constants that were worked out from the layouts. Hard
+// lanes go through every step too, and hold rubbish, which is why the arithmetic wraps and the
+// shifts are masked.
+
+import ./layout { Layout }
+import ./packing { batch_size }
+import ./patch { Patch, Span }
+import ./target { Target }
+import ./wiring { Shift, Wiring }
+
+// The bits of a lane's mark.
+const inexact: u64 = 1
+const hard: u64 = 2
+
+const top_bit: u64 = 1 << 63
+
+internal data Lanes {
+  // All ones for a negative value, and otherwise zero.
+  signs: [u64; batch_size] = [0; batch_size],
+  // These two hold a word's Parts, then its Magnitude, and then the target's Parts.
+  exponents: [Int; batch_size] = [0; batch_size],
+  fractions: [u64; batch_size] = [0; batch_size],
+  marks: [u64; batch_size] = [0; batch_size],
+}
+
+internal type Plan { source: Grid, target: Grid, rounder: Rounder, zero: Zero? }
+
+// Zeros are too common to be hard, so the source's usual one is looked for by its word.
+data Zero { from: u64, to: u64 }
+
+internal fn Plan.new(source: Layout, target: Target) -> Plan {
+  grid = Grid.new(target.layout)
+  zeros = source.zeros.map(patch => patch.first()).filter(parts => not parts.negative)
+  zero = zeros.min_by(parts => (parts.exponent, parts.fraction))
+  written = target.side(false).zero
+  Plan {
+    source: Grid.new(source),
+    target: grid,
+    rounder: Rounder.new(grid, target),
+    zero: if written.outcome is :exact and zero is some(parts) {
+      Zero { from: source.wiring.join(parts), to: written.word }
+    } else {
+      none
+    },
+  }
+}
+
+// How many of a batch's lanes were rounded, and how many are hard. The others were exact.
+internal data Counts { rounded: Int, hard: Int }
+
+// Fills in `written` for each lane that isn't hard.
+internal fn Plan.run(self, words: [u64], edit written: [u64], edit lanes: Lanes) -> Counts {
+  require words.size <= batch_size, written.size == words.size
+
+  size = words.size
+  lanes.split(words, @source.wiring)
+  for hole in @source.holes { lanes.mark(size, hole) }
+  if not lanes.scale(size, @source) { lanes.normalize(size) }
+  lanes.round(size, @rounder)
+  if @target.wiring.negatives is :twos_complement_fraction {
+    lanes.renormalize_negatives(size, @target)
+  }
+
+  for hole in @target.holes { lanes.mark(size, hole) }
+  lanes.join(edit written, @target.wiring)
+  if @zero is some(zero) { lanes.pass_zeros(words, edit written, zero) }
+  lanes.count(size)
+}
+
+// A layout's numbers, seen as one formula over a range of exponents, with some holes in it.
+data Grid {
+  wiring: Wiring,
+  exponents: Span,
+  holes: List<Patch>,
+  hidden: u64,
+  // This is 1 if exponent 0 is for subnormals, and otherwise 0.
+  first_normal: Int,
+  precision: Int,
+  digit_bits: u32,
+  // At an exponent e that isn't subnormal, the last bit is worth 2^(unit + e × digit_bits).
+  unit: Int,
+}
+
+fn Grid.new(layout: Layout) -> Grid {
+  scale = layout.scale
+  exponents = Span {
+    first: layout.blocks.map(block => block.patch.exponents.first).min() else 0,
+    last: layout.blocks.map(block => block.patch.exponents.last).max() else -1,
+  }
+
+  // Without a hidden bit, a zero shows itself by its significand, and needs no hole.
+  var holes = layout.reserved.map(each => each.patch)
+  if scale.leading_bit is :hidden_with_zero_exponent | :hidden_with_zero_word {
+    holes.extend(layout.zeros)
+  }
+
+  Grid {
+    wiring: layout.wiring,
+    exponents,
+    holes: holes.filter(patch => not patch.exponents.overlap(exponents).is_empty()),
+    hidden: if scale.leading_bit is :stored { 0 } else { u64(1) << (scale.precision - 1) },
+    first_normal: Int(scale.leading_bit is :hidden_with_subnormals),
+    precision: scale.precision,
+    digit_bits: u32(scale.digit_bits),
+    unit: scale.unit,
+  }
+}
+
+// Lanes can't divide, so they count a magnitude's digits by multiplying by a reciprocal. That's
+// exact across this many binades. If a target has more, the ones nearest to 1 are done in lanes.
+const max_binades = 1 << 24
+
+data Rounder {
+  // The magnitudes' exponents that aren't hard, for each sign.
+  positive: Span,
+  negative: Span,
+  // No lane's exponent is lower than this one, at which the last bit is worth 2^first_unit.
+  first_exponent: Int,
+  first_unit: Int,
+  precision: Int,
+  digit_bits: u32,
+  // 2^31 / digit_bits, rounded up.
+  reciprocal: u32,
+  hidden: u64,
+  // A significand goes up if the bits that were shifted out of it come to more than this.
+  threshold: u64,
+}
+
+fn Rounder.new(grid: Grid, target: Target) -> Rounder {
+  digit_bits = Int(grid.digit_bits)
+  (lowest, highest) = (max(grid.exponents.first, grid.first_normal), grid.exponents.last)
+  digits = max_binades / digit_bits
+  centered = (-grid.unit).floor_div(digit_bits) - digits / 2
+  first_exponent = max(lowest, min(centered, highest - digits))
+  first_unit = grid.unit + first_exponent * digit_bits
+
+  // Below the first exponent's own binades, there's only room for numbers if it's the target's
+  // first.
+  window = Span {
+    first: if first_exponent == lowest { first_unit } else { first_unit + grid.precision },
+    last: first_unit + grid.precision + max_binades,
+  }
+
+  Rounder {
+    positive: window.overlap(inner_binades(target, false)),
+    negative: window.overlap(inner_binades(target, true)),
+    first_exponent,
+    first_unit,
+    precision: grid.precision,
+    digit_bits: grid.digit_bits,
+    reciprocal: u32((1 << 31).ceil_div(digit_bits)),
+    hidden: grid.hidden,
+    threshold: if target.rounding is :nearest { top_bit } else { u64.max_value() },
+  }
+}
+
+// A number in one of these is in range, and so is whatever it's rounded to.
+fn inner_binades(target: Target, negative: Bool) -> Span {
+  ends = target.side(negative).ends else return Span { first: 0, last: -1 }
+  Span { first: ends.smallest.magnitude.exponent + 1, last: ends.largest.magnitude.exponent - 1 }
+}
+
+// The bits that a negative word has inverted, before any 1 is added for a two's complement.
+fn inverted_bits(wiring: Wiring) -> u64 {
+  fraction = u64(wiring.fraction_mask()) << wiring.fraction_at
+  exponent = u64(wiring.exponent_mask()) << wiring.exponent_at
+  if wiring.negatives.complements_exponent { return exponent | fraction }
+  if wiring.negatives is :sign_magnitude { 0 } else { fraction }
+}
+
+simd fn Lanes.split(edit self, words: [u64], wiring: Wiring) {
+  require words.size <= batch_size
+
+  Wiring { sign_bit, exponent_at, fraction_at, fraction_width, .. } = wiring
+  (exponent_mask, fraction_mask) = (u64(wiring.exponent_mask()), u64(wiring.fraction_mask()))
+  inverted = inverted_bits(wiring)
+  one = u64(wiring.negatives.is_twos_complement)
+  carry_bit = u64(wiring.negatives is :twos_complement) << fraction_width
+  for i, word in words {
+    sign = if (word & sign_bit) != 0 { u64.max_value() } else { 0 }
+    plain = word ^ (sign & inverted)
+    fraction = ((plain >> fraction_at) & fraction_mask) +% (sign & one)
+    carry = fraction & carry_bit
+    @signs[i] = sign
+    @exponents[i] = Int.wrap(((plain >> exponent_at) +% (carry >> fraction_width)) & exponent_mask)
+    @fractions[i] = fraction ^ carry
+    @marks[i] = 0
+  }
+}
+
+simd fn Lanes.mark(edit self, size: Size, hole: Patch) {
+  require size <= batch_size
+
+  sign = if hole.negative { u64.max_value() } else { 0 }
+  Patch { exponents, fractions, .. } = hole
+  for i in 0..size {
+    is_inside = (@signs[i] == sign)
+      & is_within(@exponents[i], exponents)
+      & is_within(Int.wrap(@fractions[i]), fractions)
+    @marks[i] |= if is_inside { hard } else { 0 }
+  }
+}
+
+inline fn is_within(n: Int, span: Span) -> Bool { (n >= span.first) & (n <= span.last) }
+
+// Turns Parts into magnitudes, and returns whether they're all normalized already.
+simd fn Lanes.scale(edit self, size: Size, grid: Grid) -> Bool {
+  require size <= batch_size
+
+  Grid { exponents, hidden, first_normal, digit_bits, .. } = grid
+
+  // A two's complement fraction has one more bit for its most negative value.
+  width = grid.precision + Int(grid.wiring.negatives is :twos_complement_fraction)
+  spare: Shift = 64 - width
+  offset = grid.unit + width - 1
+  var unnormalized = u64(0)
+  for i in 0..size {
+    exponent = @exponents[i]
+    significand = @fractions[i] +% if exponent < first_normal { 0 } else { hidden }
+    is_number = is_within(exponent, exponents) & (significand != 0)
+    bits = if is_number { significand <<% spare } else { top_bit }
+    @exponents[i] = max(exponent, first_normal) *% Int(digit_bits) +% offset
+    @fractions[i] = bits
+    @marks[i] |= if is_number { 0 } else { hard }
+    unnormalized |= ~bits
+  }
+
+  unnormalized < top_bit
+}
+
+// This is a step by itself because only AVX-512 counts leading zeros in lanes.
+simd fn Lanes.normalize(edit self, size: Size) {
+  require size <= batch_size
+
+  for i in 0..size {
+    zeros = @fractions[i].leading_zeros() & 63
+    @fractions[i] = @fractions[i] <<% zeros
+    @exponents[i] = @exponents[i] -% zeros
+  }
+}
+
+// Turns magnitudes into the target's Parts.
+simd fn Lanes.round(edit self, size: Size, rounder: Rounder) {
+  require size <= batch_size
+
+  Rounder {
+    positive,
+    negative,
+    first_exponent,
+    first_unit,
+    precision,
+    digit_bits,
+    reciprocal,
+    hidden,
+    threshold,
+  } = rounder
+
+  headroom = precision - Int(digit_bits)
+  least_normal = u64(1) << headroom
+  too_full = least_normal <<% Int(digit_bits)
+  for i in 0..size {
+    (exponent, bits) = (@exponents[i], @fractions[i])
+    is_negative = @signs[i] != 0
+    first = if is_negative { negative.first } else { positive.first }
+    last = if is_negative { negative.last } else { positive.last }
+
+    // Raise the exponent by as few digits as let the significand fit.
+    height = exponent -% first_unit
+    digits = (u64(u32.wrap(max(height -% headroom, 0))) * u64(reciprocal)) >> 31
+    top = (height -% Int.wrap(u64(u32.wrap(digits)) * u64(digit_bits))) & 63
+    kept = bits >> (63 - top)
+
+    // All of `lost` below its top bit is sticky. An odd significand adds to that, to break a tie.
+    lost = (bits <<% 1) <<% top
+    rounded = kept +% if (lost | (kept & 1)) > threshold { u64(1) } else { 0 }
+    carries = rounded == too_full
+    significand = if carries { least_normal } else { rounded }
+    is_subnormal = significand < hidden
+
+    @exponents[i] = first_exponent
+      +% Int.wrap(digits)
+      +% (if carries { 1 } else { 0 })
+      -% (if is_subnormal { 1 } else { 0 })
+    @fractions[i] = significand & ~hidden
+    @marks[i] |= (if lost != 0 { inexact } else { 0 })
+      | (if (exponent >= first) & (exponent <= last) { 0 } else { hard })
+  }
+}
+
+// A two's complement fraction reaches -1, so it writes a negative power of the base with a lower
+// exponent than the positive one.
+simd fn Lanes.renormalize_negatives(edit self, size: Size, grid: Grid) {
+  require size <= batch_size
+
+  first_exponent = grid.exponents.first
+  least_normal = (u64(1) << (grid.precision - Int(grid.digit_bits))) - grid.hidden
+  full = u64(1) << grid.wiring.fraction_width
+  for i in 0..size {
+    moves = (@signs[i] != 0) & (@fractions[i] == least_normal) & (@exponents[i] > first_exponent)
+    @exponents[i] = @exponents[i] -% if moves { 1 } else { 0 }
+    @fractions[i] = if moves { full } else { @fractions[i] }
+  }
+}
+
+simd fn Lanes.join(self, edit written: [u64], wiring: Wiring) {
+  require written.size <= batch_size
+
+  Wiring { exponent_at, fraction_at, .. } = wiring
+  fraction_mask = u64(wiring.fraction_mask())
+  inverted = inverted_bits(wiring) | wiring.sign_bit
+  one = u64(wiring.negatives.is_twos_complement)
+  for i in 0..written.size {
+    // Taking 1 away and then inverting is a two's complement. The exponent pays for any borrow.
+    fraction = @fractions[i] -% (@signs[i] & one)
+    exponent = u64.wrap(@exponents[i]) -% (fraction >> 63)
+    plain = (exponent <<% exponent_at) | ((fraction & fraction_mask) <<% fraction_at)
+    written[i] = plain ^ (@signs[i] & inverted)
+  }
+}
+
+simd fn Lanes.pass_zeros(edit self, words: [u64], edit written: [u64], zero: Zero) {
+  require words.size <= batch_size, written.size == words.size
+
+  for i, word in words {
+    written[i] = if word == zero.from { zero.to } else { written[i] }
+    @marks[i] = if word == zero.from { 0 } else { @marks[i] }
+  }
+}
+
+simd fn Lanes.count(self, size: Size) -> Counts {
+  require size <= batch_size
+
+  var inexact_lanes = u64(0), hard_lanes = u64(0)
+  for mark in @marks[..size] {
+    is_hard = (mark & hard) / hard
+    inexact_lanes += mark & inexact & ~is_hard
+    hard_lanes += is_hard
+  }
+
+  Counts { rounded: Int(inexact_lanes), hard: Int(hard_lanes) }
+}
+
+// Returns the first hard lane from `start` on. There has to be one.
+internal fn Lanes.next_hard(self, start: Size) -> Size {
+  var at = start
+  while @marks[at] < hard { at += 1 }
+  at
+}
