@@ -10,6 +10,10 @@ pub Magnitude is Ordered
 internal fn Magnitude.of(significand: u64, unit: Int) -> Magnitude {
   require significand > 0
 
+  // No bit is lost.
+  claim unit <= result.exponent <= unit + 63
+  claim result.bits == significand << (63 - (result.exponent - unit))
+
   spare = significand.leading_zeros()
   Magnitude { exponent: unit + 63 - spare, bits: significand << spare }
 }
@@ -25,9 +29,19 @@ internal fn Cut.ceiling(self) -> u64 { @kept + u64(not @is_exact()) }
 internal fn Magnitude.cut(self, unit: Int) -> Cut {
   require @exponent - unit <= 63
 
+  // The shifts give the true quotient, and the two flags say just where the remainder lies.
+  spec divisor = 1 << (63 - (@exponent - unit))
+  spec twice_remainder = 2 * (@bits % divisor)
+  claim result.kept == @bits / divisor
+  claim result.half == (twice_remainder >= divisor)
+  claim result.sticky == (twice_remainder != 0 and twice_remainder != divisor)
+
   shift = 63 - (@exponent - unit)
   if shift == 0 { return Cut { kept: @bits, half: false, sticky: false } }
-  if shift > 64 { return Cut { kept: 0, half: false, sticky: true } }
+  if shift > 64 {
+    proof shift_of_sum(65, shift - 65)
+    return Cut { kept: 0, half: false, sticky: true }
+  }
 
   halves = @bits >> (shift - 1)
   Cut { kept: halves >> 1, half: (halves & 1) == 1, sticky: halves << (shift - 1) != @bits }
@@ -42,15 +56,31 @@ internal fn Magnitude.is_nearer_above(self, below: Magnitude?, above: Magnitude)
   require self < above
   require if below is some(low) { low < self }
 
-  if above.exponent > @exponent + 1 { return false }
+  // The neighbor that's picked is never the farther one.
+  spec finest = (below?.exponent else @exponent)
+  spec down = scaled(self, finest) - (if below is some(low) { scaled(low, finest) } else { 0 })
+  spec up = scaled(above, finest) - scaled(self, finest)
+  claim if result { up <= down } else { down <= up }
+
+  if above.exponent > @exponent + 1 {
+    proof shift_of_sum(@exponent - finest, above.exponent - @exponent)
+    proof shift_of_sum(2, above.exponent - @exponent - 2)
+    prove scaled(above, finest) >= 2 * scaled(self, finest)
+    return false
+  }
 
   // In units of this number's last bit, `below` would be at `mirror` if this were halfway.
   mirror = 2 * i128(@bits) - (i128(above.bits) << (above.exponent - @exponent))
   low = below else return mirror > 0
   cut = low.cut(@exponent - 63)
+  proof shift_of_sum(@exponent - finest, above.exponent - @exponent)
+  prove down - up == mirror * (1 << (@exponent - finest)) - low.bits
   if mirror != cut.kept { return mirror > cut.kept }
   cut.is_exact() and above.lowest_bit() > low.lowest_bit()
 }
+
+// The number's exact value, in units of the last bit of a number whose exponent is `finest`.
+spec fn scaled(x: Magnitude, finest: Int) -> Int { x.bits * (1 << max(x.exponent - finest, 0)) }
 
 // The exponent of the lowest bit that's set.
 fn Magnitude.lowest_bit(self) -> Int { @exponent - 63 + @bits.trailing_zeros() }
