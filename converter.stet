@@ -33,10 +33,22 @@ pub type Converter {
   counterparts: List<Converted?>,
   plan: Plan,
 }
+  claim every each in @counterparts {
+    if each is some(converted) { converted.outcome is :reserved | :replaced }
+  }
 
 // Fails if the stand-in doesn't fit the target.
 pub fn Converter.new(from: Layout, to: Layout, options: Options = Options {}) -> Converter
     fails WordTooWide {
+  // Nothing is replaced unless the caller asked for it.
+  claim if succeeds {
+    every each in result.counterparts {
+      if each is some(converted) and converted.outcome is :replaced {
+        options.stand_in == converted.word
+      }
+    }
+  }
+
   if options.stand_in is some(word) { to.check_width(word) }
 
   target = Target.new(to, options.rounding)
@@ -54,6 +66,11 @@ pub fn Converter.new(from: Layout, to: Layout, options: Options = Options {}) ->
 pub fn Converter.forecast(self) -> Forecast { Forecast.of(@source, @target) }
 
 pub fn Converter.convert_word(self, word: u64) -> Converted fails WordTooWide | NoCounterpart {
+  // A reserved word is never reported as a number, and no other word is refused or called reserved.
+  spec is_reserved = @source.reserved.any(each => each.patch.has(@source.wiring.split(word)))
+  claim if succeeds { is_reserved == (result.outcome is :reserved | :replaced) }
+  claim if word.bit_width() <= @source.wiring.width and not is_reserved { succeeds }
+
   @source.check_width(word)
   @try_word(word) else fail NoCounterpart { word }
 }

@@ -31,7 +31,14 @@ internal data Side { ends: Ends?, zero: Converted, infinity: u64? }
 
 internal data Ends { smallest: Held, largest: Held }
 
-internal data Target { layout: Layout, rounding: Rounding, positive: Side, negative: Side }
+internal type Target {
+  internal readonly layout: Layout,
+  internal readonly rounding: Rounding,
+  positive: Side,
+  negative: Side,
+}
+  claim @positive.zero.outcome is :exact | :zero_sign_lost
+  claim @negative.zero.outcome is :exact | :zero_sign_lost
 
 internal fn Target.new(layout: Layout, rounding: Rounding) -> Target {
   Target { layout, rounding, positive: Side.new(layout, false), negative: Side.new(layout, true) }
@@ -71,6 +78,8 @@ internal fn Target.side(self, negative: Bool) -> read Side {
 }
 
 internal fn Target.write_number(self, negative: Bool, x: Magnitude) -> Converted {
+  claim result.outcome is :exact | :rounded | :overflow | :underflow
+
   side = @side(negative)
   ends = side.ends else return Converted { word: @beyond(side, side.zero.word), outcome: :overflow }
   Ends { smallest, largest } = ends
