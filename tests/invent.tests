@@ -75,7 +75,7 @@ fn plain_machine(edit rng: Rng, limits: Limits) -> Description {
 
   leading_bit = if rng.chance(0.4) { LeadingBit.stored } else { pick(edit rng, LeadingBit.all) }
   digit_bits = if leading_bit is :stored {
-    min(pick(edit rng, [1, 1, 2, 3, 4, 4, 7]), fraction)
+    min(pick(edit rng, [1, 1, 2, 3, 4, 4, 7, 62]), fraction)
   } else {
     1
   }

@@ -85,3 +85,12 @@ test "a pattern that can't mean what it says is refused" {
 test "a layout has to keep a zero" {
   expect Layout(reserving(:fields(Fields { fraction: :only(0) }))) fails :no_zero
 }
+
+test "any description is accepted or refused, and never panics" (machine: Description) {
+  layout = Layout(machine) catch e {
+    expect not "{e}".is_empty()
+    return
+  }
+
+  expect layout.width() == model.width_of(machine)
+}
