@@ -70,6 +70,7 @@ pub fn Converter.convert_word(self, word: u64) -> Converted fails WordTooWide | 
   spec is_reserved = @source.reserved.any(each => each.patch.has(@source.wiring.split(word)))
   claim if succeeds { is_reserved == (result.outcome is :reserved | :replaced) }
   claim if word.bit_width() <= @source.wiring.width and not is_reserved { succeeds }
+  claim if succeeds and is_reserved { @counterparts.has(result) }
 
   @source.check_width(word)
   @try_word(word) else fail NoCounterpart { word }
