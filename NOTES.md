@@ -22,5 +22,15 @@
   that's narrower than one digit of its base, and a layout whose every zero is reserved.
 - A reserved pattern that's empty, runs past its field or sets an unused bit is refused.
 - In a whole-word two's complement layout, a sign bit alone is a NaN, unless the description
-  reserves it for something else.
+  reserves it for something else. So that's also the word that a NaN becomes there.
 - A two's complement layout has no negative zero, even if an unnormalized zero has its sign bit set.
+- A NaN or a named pattern keeps its sign if the target allows, and it's no loss if it doesn't. An
+  infinity only ever becomes one of the same sign. No meaning is turned into another, so an infinity
+  isn't written as a NaN unless that's the stand-in.
+- Range is judged before rounding. A value just above the largest number is an overflow even though
+  it becomes that number, and one that's only rounded to a subnormal isn't an underflow.
+- A negative number overflows a target that has no negatives, and becomes zero.
+- A number that underflows to zero keeps its sign if the target has that zero.
+- Where reserved patterns leave a gap, a number in it is rounded to the gap's edge, however far that
+  is. A tie goes to the multiple of the higher power of two, and failing that toward zero.
+- Bytes that aren't a whole number of words are refused. The bits that pad the last byte are ignored.
