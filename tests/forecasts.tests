@@ -105,3 +105,53 @@ test "a loss that only one exponent in each digit suffers is found" {
   expect outlook(from, to) == "at risk: rounding"
   expect outlook(from, Description { ..to, fields: [:exponent(20), :fraction(8)] }) == "lossless"
 }
+
+fn without(layout: Description, word: u64) -> Description {
+  missing = Reserved { meaning: :named("missing"), pattern: :word(word) }
+  Description { ..layout, reserved: layout.reserved + [missing] }
+}
+
+test "a double that reserves the word for 1 can't hold every bfloat16" {
+  holed = without(machines.ieee_double, 0x3ff0_0000_0000_0000)
+  expect converter_for(machines.bfloat16, holed).forecast() == Forecast { rounded: 0x3f80 }
+}
+
+// The search finds its way by the last bits of the two significands, which these put far apart.
+test "a reserved word is found however much wider one fraction is than the other" {
+  narrow = Description {
+    fields: [:exponent(9), :fraction(1)],
+    bias: 256,
+    whole_bits: 1,
+    leading_bit: :hidden_with_zero_word,
+  }
+
+  width = each(1..=55)
+  wide = Description { ..narrow, fields: [:exponent(9), :fraction(width)] }
+  expect converter_for(narrow, without(wide, u64(256) << width)).forecast()
+    == Forecast { rounded: 256 << 1 }
+}
+
+test "reserving what one word becomes is foretold, in a target with bits to spare" (seed: u64) {
+  var rng = random.new(seed)
+  from = invent.machine(edit rng, invent.Limits { exponent: 8, fraction: 2 })
+  roomy = Description {
+    fields: [:sign, :exponent(11), :fraction(invent.edgy(edit rng, 3, 52))],
+    bias: 1024 + rng.between(-9, 9),
+    leading_bit: :hidden_with_subnormals,
+  }
+
+  word = invent.word(edit rng, from)
+  if Layout(from).read(word).content is not :number(_) { return }
+  holed = without(roomy, converter_for(from, roomy).convert_word(word).word)
+  expect converter_for(from, holed).forecast().rounded is not none
+  check(from, holed, invent.every_word(from))
+}
+
+// Three bits fit unless the target's first digit is 1, which happens to a full significand at one
+// exponent in 53. With some of these biases, the first such is over 150 bits from any edge.
+test "a loss that only comes round once in many exponents is found" {
+  from = Description { fields: [:exponent(7), :fraction(3)], base: 8, bias: each(0..53) }
+  to = Description { fields: [:exponent(8), :fraction(54)], base: 1 << 53, bias: 128 }
+  expect outlook(from, to) == "at risk: rounding"
+  expect outlook(from, Description { ..to, fields: [:exponent(8), :fraction(55)] }) == "lossless"
+}
