@@ -1,4 +1,5 @@
-import ./refloat { Layout }
+import codec
+import ./refloat { Converter, Layout }
 
 fn shown(machine: Description, word: u64) -> Text { "{Layout(machine).read(word)}" }
 
@@ -20,4 +21,42 @@ test shown {
   pdp10_single, 0o576_400_000_000       => "-0x1p+0"
   univac_1100_single, 0o576_377_777_777 => "-0x1p+0"
   univac_1100_single, 0o777_777_777_777 => "-0"
+}
+
+// What a double's -π becomes. No two of its bytes are alike, so this pins their order too.
+fn stored_minus_pi(machine: Description) -> Text {
+  minus_pi: [u8; 8] = [0x18, 0x2d, 0x44, 0x54, 0xfb, 0x21, 0x09, 0xc0]
+  codec.hex(Converter(Layout(ieee_double), Layout(machine)).convert(minus_pi).packed)
+}
+
+test stored_minus_pi {
+  ieee_half          => "48c2"
+  bfloat16           => "49c0"
+  ieee_single        => "db0f49c0"
+  ieee_double        => "182d4454fb2109c0"
+  ibm_single         => "c13243f7"
+  ibm_double         => "c13243f6a8885a30"
+  vax_f              => "49c1db0f"
+  vax_d              => "49c1da0f21a2c068"
+  pdp10_single       => "be9b7812b0"
+  univac_1100_single => "be9b7812a0"
+}
+
+// What a machine makes of a word with only its sign bit, only its last bit, and all but its sign.
+fn corners(machine: Description) -> Text {
+  sign = u64(1) << (Layout(machine).width() - 1)
+  [sign, 1, sign - 1].map(word => shown(machine, word)).join(", ")
+}
+
+test corners {
+  ieee_half          => "-0, 0x1p-24, NaN"
+  bfloat16           => "-0, 0x1p-133, NaN"
+  ieee_single        => "-0, 0x1p-149, NaN"
+  ieee_double        => "-0, 0x1p-1074, NaN"
+  ibm_single         => "-0, 0x1p-280, 0x1.fffffep+251"
+  ibm_double         => "-0, 0x1p-312, 0x1.fffffffffffffep+251"
+  vax_f              => "NaN, 0, 0x1.fffffep+126"
+  vax_d              => "NaN, 0, 0x1.fffffffffffffep+126"
+  pdp10_single       => "NaN, 0x1p-155, 0x1.ffffffcp+126"
+  univac_1100_single => "-0x1.ffffffcp+126, 0x1p-155, 0x1.ffffffcp+126"
 }
