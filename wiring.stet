@@ -1,6 +1,8 @@
 // Takes a word apart into its fields, and puts it together again. This is where negatives are
 // complemented, so the rest of the package only sees a sign and a magnitude.
 
+part proofs/wiring
+
 import ./description { BadDescription, Field, Negatives, max_exponent_width, max_width }
 
 internal type Width = Int where 1 <= it <= max_width
@@ -10,15 +12,33 @@ internal type Shift = Int where 0 <= it < max_width
 // no negative zero, so there a negative's fraction runs from 1 to one more than the field's mask.
 internal data Parts { negative: Bool, exponent: Int, fraction: Int }
 
-internal data Wiring {
-  width: Width,
+internal type Wiring {
+  internal readonly width: Width,
   // This is 0 if the layout has no sign.
-  sign_bit: u64,
-  exponent_at: Shift,
-  exponent_width: Shift,
-  fraction_at: Shift,
-  fraction_width: Shift,
-  negatives: Negatives,
+  internal readonly sign_bit: u64,
+  internal readonly exponent_at: Shift,
+  internal readonly exponent_width: Shift,
+  internal readonly fraction_at: Shift,
+  internal readonly fraction_width: Shift,
+  internal readonly negatives: Negatives,
+}
+  claim 1 <= @exponent_width <= max_exponent_width and 1 <= @fraction_width
+  claim @sign_bit != 0 or @negatives is :sign_magnitude
+  claim @exponent_width + @fraction_width + Int(@sign_bit != 0) <= @width
+  // The fields are inside the word, and none overlaps another.
+  claim @exponent_at + @exponent_width <= @width and @fraction_at + @fraction_width <= @width
+  claim @exponent_at + @exponent_width <= @fraction_at
+    or @fraction_at + @fraction_width <= @exponent_at
+  claim @sign_bit.bit_width() <= @width
+  claim field_of(@sign_bit, @exponent_at, @exponent_width) == 0
+  claim field_of(@sign_bit, @fraction_at, @fraction_width) == 0
+
+// Whether some word has these parts.
+internal spec fn Wiring.spells(self, parts: Parts) -> Bool {
+  least = Int(parts.negative and @negatives is :twos_complement_fraction)
+  (@sign_bit != 0 or not parts.negative)
+    and 0 <= parts.exponent <= @exponent_mask()
+    and least <= parts.fraction <= @fraction_mask() + least
 }
 
 internal fn Wiring.new(fields: [Field], negatives: Negatives) -> Wiring fails BadDescription {
@@ -33,7 +53,22 @@ internal fn Wiring.new(fields: [Field], negatives: Negatives) -> Wiring fails Ba
 
   var at = 0, sign_bit = u64(0)
   var exponent_at = 0, exponent_width = 0, fraction_at = 0, fraction_width = 0
-  for field in reverse fields {
+  spec var sign_at = 0
+  for i, field in reverse fields {
+    invariant at == fields[i..].sum(each => each.width())
+    invariant (sign_bit != 0) == (fields[i..].count(each => each is :sign) > 0)
+    invariant (exponent_width > 0) == (fields[i..].count(each => each is :exponent(_)) > 0)
+    invariant (fraction_width > 0) == (fields[i..].count(each => each is :fraction(_)) > 0)
+    invariant 0 <= exponent_at and 0 <= exponent_width and 0 <= fraction_at and 0 <= fraction_width
+    invariant exponent_width + fraction_width + Int(sign_bit != 0) <= at
+    invariant exponent_at + exponent_width <= at and fraction_at + fraction_width <= at
+    invariant exponent_at + exponent_width <= fraction_at
+      or fraction_at + fraction_width <= exponent_at
+    invariant sign_bit == 0 or (0 <= sign_at < at and sign_bit == u64(1) << sign_at)
+    invariant sign_bit == 0 or not exponent_at <= sign_at < exponent_at + exponent_width
+    invariant sign_bit == 0 or not fraction_at <= sign_at < fraction_at + fraction_width
+
+    spec sign_at = if field is :sign { at } else { sign_at }
     match field {
       :sign => sign_bit = u64(1) << at
       :exponent(width) => (exponent_at, exponent_width) = (at, width)
@@ -60,16 +95,28 @@ internal fn Wiring.exponent_mask(self) -> Int { Int(low_bits(@exponent_width)) }
 internal fn Wiring.fraction_mask(self) -> Int { Int(low_bits(@fraction_width)) }
 
 internal fn Wiring.split(self, word: u64) -> Parts {
+  claim never panics
+  claim @spells(result)
+
   negative = (word & @sign_bit) != 0
-  exponent = Int((word >> @exponent_at) & low_bits(@exponent_width))
-  fraction = Int((word >> @fraction_at) & low_bits(@fraction_width))
+  exponent = Int(field_of(word, @exponent_at, @exponent_width))
+  fraction = Int(field_of(word, @fraction_at, @fraction_width))
   parts = Parts { negative, exponent, fraction }
   if negative { @complement(parts) } else { parts }
 }
 
 internal fn Wiring.join(self, parts: Parts) -> u64 {
+  // The word fits its layout, and reads back.
+  claim if @spells(parts) { result.bit_width() <= @width and @split(result) == parts }
+
   stored = if parts.negative { @complement(parts) } else { parts }
   sign = if parts.negative { @sign_bit } else { 0 }
+  proof if @spells(parts) {
+    prove 0 <= stored.exponent <= @exponent_mask() and 0 <= stored.fraction <= @fraction_mask()
+    prove if parts.negative { @complement(stored) == parts }
+    fields_read_back(self, sign, u64(stored.exponent), u64(stored.fraction))
+  }
+
   sign | (u64(stored.exponent) << @exponent_at) | (u64(stored.fraction) << @fraction_at)
 }
 
@@ -89,3 +136,5 @@ fn Wiring.complement(self, parts: Parts) -> Parts {
 }
 
 internal fn low_bits(count: Shift) -> u64 { (u64(1) << count) - 1 }
+
+internal fn field_of(word: u64, at: Shift, width: Shift) -> u64 { (word >> at) & low_bits(width) }
