@@ -15,6 +15,12 @@ internal data Block {
   // Each step of the exponent multiplies that by 2^digit_bits.
   digit_bits: Int,
 }
+  where not patch.exponents.is_empty()
+    and not patch.fractions.is_empty()
+    and patch.fractions.first >= 0
+    and (patch.fractions.first > 0 or hidden > 0)
+    and u64(patch.fractions.last) <= u64.max_value() - hidden
+    and 1 <= digit_bits <= 62
 
 // A number that a layout holds, with the fields that spell it.
 internal data Held {
@@ -27,6 +33,11 @@ internal data Held {
 }
 
 internal fn Block.unit_at(self, exponent: Int) -> Int {
+  @first_unit + (exponent - @patch.exponents.first) * @digit_bits
+}
+
+// The same as `unit_at`, in numbers of any size.
+internal spec fn Block.exact_unit(self, exponent: Int) -> Int {
   @first_unit + (exponent - @patch.exponents.first) * @digit_bits
 }
 

@@ -6,7 +6,7 @@ import ./description {
 }
 import ./magnitude { Magnitude }
 import ./packing { Packing, WrongSize, batch_size, buffer_size }
-import ./patch { Patch, Span, carve }
+import ./patch { Patch, Span, carve_all, covers, none_is_empty }
 import ./wiring { Parts, Wiring }
 
 // What a word stands for.
@@ -44,8 +44,74 @@ pub type Layout {
   internal readonly zeros: List<Patch>,
   internal readonly blocks: List<Block>,
 }
+  claim @packing.width == @wiring.width
+  claim @scale.suits(@wiring)
+  claim none_is_empty(@zeros) and every each in @reserved { not each.patch.is_empty() }
+  // Each patch has only words of its own kind.
+  claim every each in @reserved {
+    every parts: Parts {
+      if each.patch.has(parts) { @wiring.spells(parts) and @meaning_of(parts) == each.meaning }
+    }
+  }
+  claim every parts: Parts {
+    covers(@zeros, parts) == (@is_ordinary(parts) and @scale.significand(parts) == 0)
+  }
+  claim every block in @blocks {
+    block.digit_bits == @scale.digit_bits and every parts: Parts {
+      if block.patch.has(parts) { @is_ordinary(parts) and @scale.agrees_with(block, parts) }
+    }
+  }
+  // No number is left out of the blocks.
+  claim every parts: Parts {
+    if @is_ordinary(parts) and @scale.significand(parts) != 0 {
+      any block in @blocks { block.patch.has(parts) }
+    }
+  }
+
+// This is none unless the parts are reserved.
+internal spec fn Layout.meaning_of(self, parts: Parts) -> Meaning? {
+  @reserved.first_where(each => each.patch.has(parts))?.meaning
+}
+
+internal spec fn Layout.is_ordinary(self, parts: Parts) -> Bool {
+  @wiring.spells(parts) and @meaning_of(parts) is none
+}
+
+// What the description says that some parts are reserved for, if anything.
+spec fn described_meaning(description: Description, wiring: Wiring, parts: Parts) -> Meaning? {
+  listed = description.reserved.first_where(each => matches(each.pattern, wiring, parts))
+  if listed is some(first) { return first.meaning }
+  is_lone_sign = parts == Parts { negative: true, exponent: 0, fraction: 0 }
+  if is_lone_sign and wiring.negatives is :twos_complement { :not_a_number } else { none }
+}
+
+spec fn matches(pattern: Pattern, wiring: Wiring, parts: Parts) -> Bool {
+  match pattern {
+    :word(word) => wiring.split(word) == parts
+    :fields(fields) => fields.sign != (if parts.negative { :positive } else { :negative })
+      and is_in(fields.exponent, parts.exponent)
+      and is_in(fields.fraction, parts.fraction)
+  }
+}
+
+spec fn is_in(range: Range, n: Int) -> Bool {
+  match range {
+    :all => true
+    :only(wanted) => n == wanted
+    :between(low, high) => low <= n <= high
+  }
+}
 
 pub fn Layout.new(description: Description) -> Layout fails BadDescription {
+  // The reserved words are just those that the description gives, with the meanings that it gives.
+  claim if succeeds {
+    every parts: Parts {
+      if result.wiring.spells(parts) {
+        result.meaning_of(parts) == described_meaning(description, result.wiring, parts)
+      }
+    }
+  }
+
   wiring = Wiring.new(description.fields, description.negatives)
   scale = Scale.new(description, wiring)
   if description.order is :pdp_endian and wiring.width % 16 != 0 { fail :odd_pdp_width }
@@ -53,23 +119,12 @@ pub fn Layout.new(description: Description) -> Layout fails BadDescription {
   var free = all_words(wiring)
   reserved = reserve(edit free, description, wiring)
 
-  var zeros = List<Patch>()
-  for patch in all_words(wiring) {
-    zeros.append(carve(edit free, zeros_in(patch, scale.leading_bit)))
-  }
+  zeros = take_zeros(edit free, wiring, scale)
 
   // Zero is what a number that's too small becomes.
   if zeros.is_empty() { fail :no_zero }
 
-  var blocks = List<Block>()
-  if scale.leading_bit is :hidden_with_subnormals {
-    for patch in all_words(wiring) {
-      subnormals = carve(edit free, Patch { ..patch, exponents: Span.only(0) })
-      blocks.append(subnormals.map(piece => scale.block(piece)))
-    }
-  }
-
-  blocks.append(free.map(piece => scale.block(piece)))
+  blocks = blocks_of(free, wiring, scale)
   packing = Packing { width: wiring.width, order: description.order }
   Layout { wiring, scale, packing, reserved, zeros, blocks }
 }
@@ -135,6 +190,9 @@ internal fn Layout.is_negative_zero(self, zero: Parts) -> Bool {
 
 // Returns a patch for each sign that the layout has.
 fn all_words(wiring: Wiring) -> List<Patch> {
+  claim none_is_empty(result)
+  claim every parts: Parts { covers(result, parts) == wiring.spells(parts) }
+
   exponents = Span { first: 0, last: wiring.exponent_mask() }
   positives = Patch {
     negative: false,
@@ -152,29 +210,83 @@ fn all_words(wiring: Wiring) -> List<Patch> {
 // Takes the reserved words out of `free`, in the order that the description gives them.
 fn reserve(edit free: List<Patch>, description: Description, wiring: Wiring) -> List<Reservation>
     fails BadDescription {
-  var reservations = List<Reservation>()
-  for index, reserved in description.reserved {
-    patches = patches_of(reserved.pattern, wiring) else fail :impossible_pattern(index)
-    for patch in patches {
-      for piece in carve(edit free, patch) {
-        reservations.push(Reservation { patch: piece, meaning: reserved.meaning })
+  proved require none_is_empty(free)
+  proved require every parts: Parts { covers(free, parts) == wiring.spells(parts) }
+  claim if succeeds {
+    none_is_empty(free) and every each in result { not each.patch.is_empty() }
+  }
+
+  claim if succeeds {
+    every parts: Parts {
+      is_listed = described_meaning(description, wiring, parts) is not none
+      covers(free, parts) == (wiring.spells(parts) and not is_listed)
+        and result.any(each => each.patch.has(parts)) == (wiring.spells(parts) and is_listed)
+    }
+  }
+
+  claim if succeeds {
+    every each in result {
+      every parts: Parts {
+        if each.patch.has(parts) {
+          described_meaning(description, wiring, parts) == each.meaning
+        }
       }
     }
   }
 
+  var reservations = List<Reservation>()
+  for index, reserved in description.reserved {
+    invariant none_is_empty(free) and every each in reservations { not each.patch.is_empty() }
+    invariant every parts: Parts {
+      is_listed = description.reserved[..index].any(each => matches(each.pattern, wiring, parts))
+      covers(free, parts) == (wiring.spells(parts) and not is_listed)
+        and reservations.any(each => each.patch.has(parts)) == (wiring.spells(parts) and is_listed)
+    }
+
+    invariant every each in reservations {
+      every parts: Parts {
+        if each.patch.has(parts) {
+          described_meaning(description, wiring, parts) == each.meaning
+        }
+      }
+    }
+
+    patches = patches_of(reserved.pattern, wiring) else fail :impossible_pattern(index)
+    reservations.append(reserve_as(reserved.meaning, edit free, patches))
+  }
+
   // A sign bit alone is its own two's complement, so it's the negative of no number.
   if wiring.negatives is :twos_complement {
-    for piece in carve(edit free, Patch.only(wiring.split(wiring.sign_bit))) {
-      reservations.push(Reservation { patch: piece, meaning: :not_a_number })
-    }
+    lone_sign = wiring.split(wiring.sign_bit)
+    prove lone_sign == Parts { negative: true, exponent: 0, fraction: 0 }
+    reservations.append(reserve_as(:not_a_number, edit free, [Patch.only(lone_sign)]))
   }
 
   reservations
 }
 
+fn reserve_as(meaning: Meaning, edit free: List<Patch>, wanted: [Patch]) -> List<Reservation> {
+  proved require none_is_empty(free)
+  claim none_is_empty(free)
+  claim every each in result { each.meaning == meaning and not each.patch.is_empty() }
+  claim every parts: Parts {
+    covers(free, parts) == (covers(old free, parts) and not covers(wanted, parts))
+      and result.any(each => each.patch.has(parts))
+        == (covers(old free, parts) and covers(wanted, parts))
+  }
+
+  carve_all(edit free, wanted).map(patch => Reservation { patch, meaning })
+}
+
 // Returns none for a pattern that's surely a mistake, since the words that it was meant to reserve
 // would otherwise pass for numbers.
 fn patches_of(pattern: Pattern, wiring: Wiring) -> List<Patch>? {
+  claim if result is some(patches) {
+    every parts: Parts {
+      if wiring.spells(parts) { covers(patches, parts) == matches(pattern, wiring, parts) }
+    }
+  }
+
   match pattern {
     :word(word) => {
       parts = wiring.split(word)
@@ -204,6 +316,21 @@ fn span_of(range: Range, largest: Int) -> Span? {
   if 0 <= first <= last <= largest { Span { first, last } } else { none }
 }
 
+fn take_zeros(edit free: List<Patch>, wiring: Wiring, scale: Scale) -> List<Patch> {
+  proved require scale.suits(wiring) and none_is_empty(free)
+  proved require every parts: Parts {
+    if covers(free, parts) { wiring.spells(parts) }
+  }
+
+  claim none_is_empty(free) and none_is_empty(result)
+  claim every parts: Parts {
+    covers(result, parts) == (covers(old free, parts) and scale.significand(parts) == 0)
+      and covers(free, parts) == (covers(old free, parts) and scale.significand(parts) != 0)
+  }
+
+  carve_all(edit free, all_words(wiring).map(words => zeros_in(words, scale.leading_bit)))
+}
+
 fn zeros_in(words: Patch, leading_bit: LeadingBit) -> Patch {
   match leading_bit {
     :stored => Patch { ..words, fractions: Span.only(0) }
@@ -216,6 +343,37 @@ fn zeros_in(words: Patch, leading_bit: LeadingBit) -> Patch {
   }
 }
 
+fn blocks_of(take numbers: List<Patch>, wiring: Wiring, scale: Scale) -> List<Block> {
+  proved require scale.suits(wiring) and none_is_empty(numbers)
+  proved require every parts: Parts {
+    if covers(numbers, parts) { wiring.spells(parts) and scale.significand(parts) != 0 }
+  }
+
+  claim every parts: Parts {
+    result.any(block => block.patch.has(parts)) == covers(numbers, parts)
+  }
+
+  claim every block in result {
+    block.digit_bits == scale.digit_bits and every parts: Parts {
+      if block.patch.has(parts) { scale.agrees_with(block, parts) }
+    }
+  }
+
+  var normals = numbers, subnormals = List<Patch>()
+  if scale.leading_bit is :hidden_with_subnormals {
+    lowest = all_words(wiring).map(words => Patch { ..words, exponents: Span.only(0) })
+    subnormals = carve_all(edit normals, lowest)
+  }
+
+  prove every patch in normals { covers(normals, patch.first()) }
+  prove every patch in subnormals {
+    covers(subnormals, patch.first())
+      and covers(subnormals, Parts { ..patch.first(), exponent: patch.exponents.last })
+  }
+
+  (subnormals + normals).map(patch => scale.block(patch))
+}
+
 // How a layout's exponents and fractions turn into numbers.
 internal data Scale {
   leading_bit: LeadingBit,
@@ -226,7 +384,38 @@ internal data Scale {
   unit: Int,
 }
 
+internal spec fn Scale.suits(self, wiring: Wiring) -> Bool {
+  @precision == wiring.fraction_width + Int(@leading_bit is not :stored)
+    and 1 <= @digit_bits <= min(@precision, 62)
+    and (@leading_bit is :stored or @digit_bits == 1)
+    and -(1 << 55) <= @unit <= 1 << 55
+}
+
+// A word that isn't reserved stands for its significand × 2^unit_at(its exponent).
+internal spec fn Scale.significand(self, parts: Parts) -> Int {
+  with_hidden_bit = parts.fraction + (1 << max(@precision - 1, 0))
+  match @leading_bit {
+    :stored => parts.fraction
+    _ if parts.exponent != 0 => with_hidden_bit
+    :hidden_with_subnormals => parts.fraction
+    :hidden_with_zero_exponent => 0
+    :hidden_with_zero_word => if parts.fraction == 0 { 0 } else { with_hidden_bit }
+  }
+}
+
+internal spec fn Scale.unit_at(self, exponent: Int) -> Int {
+  counted = if @leading_bit is :hidden_with_subnormals { max(exponent, 1) } else { exponent }
+  @unit + counted * @digit_bits
+}
+
+internal spec fn Scale.agrees_with(self, block: Block, parts: Parts) -> Bool {
+  @significand(parts) == parts.fraction + block.hidden
+    and @unit_at(parts.exponent) == block.exact_unit(parts.exponent)
+}
+
 fn Scale.new(description: Description, wiring: Wiring) -> Scale fails BadDescription {
+  claim if succeeds { result.suits(wiring) }
+
   Description { base, bias, whole_bits, leading_bit, .. } = description
   if base < 2 or not base.is_power_of_two() { fail :base_not_power_of_two }
   if leading_bit is not :stored and base != 2 { fail :hidden_bit_needs_base_two }
@@ -239,8 +428,19 @@ fn Scale.new(description: Description, wiring: Wiring) -> Scale fails BadDescrip
   Scale { leading_bit, precision, digit_bits, unit: whole_bits - precision - bias * digit_bits }
 }
 
-// The patch can't mix subnormals with other numbers.
 fn Scale.block(self, patch: Patch) -> Block {
+  // The patch has no zero, and doesn't mix subnormals with other numbers.
+  proved require 1 <= @precision <= 64 and not patch.is_empty() and patch.exponents.first >= 0
+  proved require @significand(patch.first()) != 0 and patch.fractions.first >= 0
+  proved require if @leading_bit is :hidden_with_subnormals and patch.exponents.first == 0 {
+    patch.exponents.last == 0
+  }
+
+  claim result.patch == patch and result.digit_bits == @digit_bits
+  claim every parts: Parts {
+    if patch.has(parts) { @agrees_with(result, parts) }
+  }
+
   is_subnormal = @leading_bit is :hidden_with_subnormals and patch.exponents.first == 0
   exponent = if is_subnormal { 1 } else { patch.exponents.first }
   hidden = if is_subnormal or @leading_bit is :stored { 0 } else { u64(1) << (@precision - 1) }

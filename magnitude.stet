@@ -6,13 +6,17 @@ pub data Magnitude { exponent: Int, bits: u64 } where bits >= 1 << 63
 
 pub Magnitude is Ordered
 
+// Whether this number is significand × 2^unit.
+internal spec fn Magnitude.is_product(self, significand: Int, unit: Int) -> Bool {
+  unit <= @exponent <= unit + 63 and @bits == significand << (63 - (@exponent - unit))
+}
+
 // Returns significand × 2^unit.
 internal fn Magnitude.of(significand: u64, unit: Int) -> Magnitude {
   require significand > 0
 
   // No bit is lost.
-  claim unit <= result.exponent <= unit + 63
-  claim result.bits == significand << (63 - (result.exponent - unit))
+  claim result.is_product(significand, unit)
 
   spare = significand.leading_zeros()
   Magnitude { exponent: unit + 63 - spare, bits: significand << spare }

@@ -35,14 +35,83 @@ internal fn Patch.has(self, parts: Parts) -> Bool {
   parts.negative == @negative and @exponents.has(parts.exponent) and @fractions.has(parts.fraction)
 }
 
+internal spec fn Patch.is_empty(self) -> Bool { @exponents.is_empty() or @fractions.is_empty() }
+
+internal spec fn covers(patches: [Patch], parts: Parts) -> Bool {
+  any patch in patches { patch.has(parts) }
+}
+
+internal spec fn none_is_empty(patches: [Patch]) -> Bool {
+  every patch in patches { not patch.is_empty() }
+}
+
 internal fn Patch.first(self) -> Parts {
   Parts { negative: @negative, exponent: @exponents.first, fraction: @fractions.first }
 }
 
-// Takes whatever is in `wanted` out of `free`, and returns it.
-internal fn carve(edit free: List<Patch>, wanted: Patch) -> List<Patch> {
+// Returns what's left of this patch around one that lies inside it.
+fn Patch.around(self, inner: Patch) -> List<Patch> {
+  proved require inner.negative == @negative and not inner.is_empty()
+  proved require @exponents.has(inner.exponents.first) and @exponents.has(inner.exponents.last)
+  proved require @fractions.has(inner.fractions.first) and @fractions.has(inner.fractions.last)
+  claim every parts: Parts {
+    covers(result, parts) == (@has(parts) and not inner.has(parts))
+  }
+
+  claim none_is_empty(result)
+
+  @exponents.around(inner.exponents).map(exponents => Patch { ..self, exponents })
+    + @fractions.around(inner.fractions).map(fractions => Patch { ..inner, fractions })
+}
+
+// Takes whatever is in any of the wanted patches out of `free`, and returns it.
+internal fn carve_all(edit free: List<Patch>, wanted: [Patch]) -> List<Patch> {
+  // No word is lost, made up or left on both sides.
+  claim every parts: Parts {
+    covers(result, parts) == (covers(old free, parts) and covers(wanted, parts))
+      and covers(free, parts) == (covers(old free, parts) and not covers(wanted, parts))
+  }
+
+  claim if none_is_empty(old free) { none_is_empty(free) and none_is_empty(result) }
+
+  var taken = List<Patch>()
+  for at, patch in wanted {
+    invariant every parts: Parts {
+      covers(taken, parts) == (covers(old free, parts) and covers(wanted[..at], parts))
+        and covers(free, parts) == (covers(old free, parts) and not covers(wanted[..at], parts))
+    }
+
+    invariant if none_is_empty(old free) { none_is_empty(free) and none_is_empty(taken) }
+
+    taken.append(carve(edit free, patch))
+  }
+
+  taken
+}
+
+fn carve(edit free: List<Patch>, wanted: Patch) -> List<Patch> {
+  claim every parts: Parts {
+    covers(result, parts) == (covers(old free, parts) and wanted.has(parts))
+  }
+
+  claim every parts: Parts {
+    covers(free, parts) == (covers(old free, parts) and not wanted.has(parts))
+  }
+
+  claim if none_is_empty(old free) { none_is_empty(free) and none_is_empty(result) }
+
   var taken = List<Patch>(), left = List<Patch>()
-  for patch in free {
+  for at, patch in free {
+    invariant every parts: Parts {
+      covers(taken, parts) == (covers(free[..at], parts) and wanted.has(parts))
+    }
+
+    invariant every parts: Parts {
+      covers(left, parts) == (covers(free[..at], parts) and not wanted.has(parts))
+    }
+
+    invariant if none_is_empty(free) { none_is_empty(left) and none_is_empty(taken) }
+
     exponents = patch.exponents.overlap(wanted.exponents)
     fractions = patch.fractions.overlap(wanted.fractions)
     if patch.negative != wanted.negative or exponents.is_empty() or fractions.is_empty() {
@@ -50,11 +119,9 @@ internal fn carve(edit free: List<Patch>, wanted: Patch) -> List<Patch> {
       continue
     }
 
-    taken.push(Patch { ..patch, exponents, fractions })
-    for rest in patch.exponents.around(exponents) { left.push(Patch { ..patch, exponents: rest }) }
-    for rest in patch.fractions.around(fractions) {
-      left.push(Patch { ..patch, exponents, fractions: rest })
-    }
+    inner = Patch { ..patch, exponents, fractions }
+    taken.push(inner)
+    left.append(patch.around(inner))
   }
 
   free = left

@@ -41,6 +41,8 @@ internal spec fn Wiring.spells(self, parts: Parts) -> Bool {
     and least <= parts.fraction <= @fraction_mask() + least
 }
 
+internal spec fn Wiring.fits(self, word: u64) -> Bool { word.bit_width() <= @width }
+
 internal fn Wiring.new(fields: [Field], negatives: Negatives) -> Wiring fails BadDescription {
   if fields.any(field => field.width() < 1) { fail :empty_field }
   if fields.sum(field => i128(field.width())) > max_width { fail :too_wide }
@@ -107,7 +109,7 @@ internal fn Wiring.split(self, word: u64) -> Parts {
 
 internal fn Wiring.join(self, parts: Parts) -> u64 {
   // The word fits its layout, and reads back.
-  claim if @spells(parts) { result.bit_width() <= @width and @split(result) == parts }
+  claim if @spells(parts) { @fits(result) and @split(result) == parts }
 
   stored = if parts.negative { @complement(parts) } else { parts }
   sign = if parts.negative { @sign_bit } else { 0 }
