@@ -1,6 +1,6 @@
 // Sets of words that are rectangles: a range of exponents by a range of fractions, with one sign.
 
-import ./wiring { Parts }
+import ./wiring { Parts, Wiring }
 
 // Both ends are included.
 internal data Span { first: Int, last: Int }
@@ -47,6 +47,25 @@ internal spec fn none_is_empty(patches: [Patch]) -> Bool {
 
 internal fn Patch.first(self) -> Parts {
   Parts { negative: @negative, exponent: @exponents.first, fraction: @fractions.first }
+}
+
+// Returns a patch for each sign that the layout has.
+internal fn all_words(wiring: Wiring) -> List<Patch> {
+  claim none_is_empty(result)
+  claim every parts: Parts { covers(result, parts) == wiring.spells(parts) }
+
+  exponents = Span { first: 0, last: wiring.exponent_mask() }
+  positives = Patch {
+    negative: false,
+    exponents,
+    fractions: Span { first: 0, last: wiring.fraction_mask() },
+  }
+
+  if wiring.sign_bit == 0 { return [positives] }
+
+  offset = Int(wiring.negatives is :twos_complement_fraction)
+  fractions = Span { first: offset, last: wiring.fraction_mask() + offset }
+  [positives, Patch { negative: true, exponents, fractions }]
 }
 
 // Returns what's left of this patch around one that lies inside it.

@@ -1,0 +1,148 @@
+// Turns a description's reserved patterns into patches that don't overlap.
+
+import ./description { BadDescription, Description, Meaning, Pattern, Range }
+import ./patch { Patch, Span, all_words, carve_all, covers, none_is_empty }
+import ./wiring { Parts, Wiring }
+
+internal data Reservation { patch: Patch, meaning: Meaning }
+
+// What the description says that some parts are reserved for, if anything.
+internal spec fn described_meaning(
+  description: Description,
+  wiring: Wiring,
+  parts: Parts,
+) -> Meaning? {
+  listed = description.reserved.first_where(each => matches(each.pattern, wiring, parts))
+  if listed is some(first) { return first.meaning }
+  is_lone_sign = parts == Parts { negative: true, exponent: 0, fraction: 0 }
+  if is_lone_sign and wiring.negatives is :twos_complement { :not_a_number } else { none }
+}
+
+spec fn matches(pattern: Pattern, wiring: Wiring, parts: Parts) -> Bool {
+  match pattern {
+    :word(word) => wiring.split(word) == parts
+    :fields(fields) => fields.sign != (if parts.negative { :positive } else { :negative })
+      and is_in(fields.exponent, parts.exponent)
+      and is_in(fields.fraction, parts.fraction)
+  }
+}
+
+spec fn is_in(range: Range, n: Int) -> Bool {
+  match range {
+    :all => true
+    :only(wanted) => n == wanted
+    :between(low, high) => low <= n <= high
+  }
+}
+
+// Takes the reserved words out of `free`, in the order that the description gives them.
+internal fn reserve(
+  edit free: List<Patch>,
+  description: Description,
+  wiring: Wiring,
+) -> List<Reservation> fails BadDescription {
+  proved require none_is_empty(free)
+  proved require every parts: Parts { covers(free, parts) == wiring.spells(parts) }
+  claim if succeeds {
+    none_is_empty(free) and every each in result { not each.patch.is_empty() }
+  }
+
+  claim if succeeds {
+    every parts: Parts {
+      is_listed = described_meaning(description, wiring, parts) is not none
+      covers(free, parts) == (wiring.spells(parts) and not is_listed)
+        and result.any(each => each.patch.has(parts)) == (wiring.spells(parts) and is_listed)
+    }
+  }
+
+  claim if succeeds {
+    every each in result {
+      every parts: Parts {
+        if each.patch.has(parts) {
+          described_meaning(description, wiring, parts) == each.meaning
+        }
+      }
+    }
+  }
+
+  var reservations = List<Reservation>()
+  for index, reserved in description.reserved {
+    invariant none_is_empty(free) and every each in reservations { not each.patch.is_empty() }
+    invariant every parts: Parts {
+      is_listed = description.reserved[..index].any(each => matches(each.pattern, wiring, parts))
+      covers(free, parts) == (wiring.spells(parts) and not is_listed)
+        and reservations.any(each => each.patch.has(parts)) == (wiring.spells(parts) and is_listed)
+    }
+
+    invariant every each in reservations {
+      every parts: Parts {
+        if each.patch.has(parts) {
+          described_meaning(description, wiring, parts) == each.meaning
+        }
+      }
+    }
+
+    patches = patches_of(reserved.pattern, wiring) else fail :impossible_pattern(index)
+    reservations.append(reserve_as(reserved.meaning, edit free, patches))
+  }
+
+  // A sign bit alone is its own two's complement, so it's the negative of no number.
+  if wiring.negatives is :twos_complement {
+    lone_sign = wiring.split(wiring.sign_bit)
+    prove lone_sign == Parts { negative: true, exponent: 0, fraction: 0 }
+    reservations.append(reserve_as(:not_a_number, edit free, [Patch.only(lone_sign)]))
+  }
+
+  reservations
+}
+
+fn reserve_as(meaning: Meaning, edit free: List<Patch>, wanted: [Patch]) -> List<Reservation> {
+  proved require none_is_empty(free)
+  claim none_is_empty(free)
+  claim every each in result { each.meaning == meaning and not each.patch.is_empty() }
+  claim every parts: Parts {
+    covers(free, parts) == (covers(old free, parts) and not covers(wanted, parts))
+      and result.any(each => each.patch.has(parts))
+        == (covers(old free, parts) and covers(wanted, parts))
+  }
+
+  carve_all(edit free, wanted).map(patch => Reservation { patch, meaning })
+}
+
+// Returns none for a pattern that's surely a mistake, since the words that it was meant to reserve
+// would otherwise pass for numbers.
+fn patches_of(pattern: Pattern, wiring: Wiring) -> List<Patch>? {
+  claim if result is some(patches) {
+    every parts: Parts {
+      if wiring.spells(parts) { covers(patches, parts) == matches(pattern, wiring, parts) }
+    }
+  }
+
+  match pattern {
+    :word(word) => {
+      parts = wiring.split(word)
+      if wiring.join(parts) == word { [Patch.only(parts)] } else { none }
+    }
+    :fields(fields) => {
+      signs = all_words(wiring)
+        .filter(words => fields.sign is :either or words.negative == (fields.sign is :negative))
+      largest_fraction = try signs.map(words => words.fractions.last).max()
+      exponents = try span_of(fields.exponent, wiring.exponent_mask())
+      fractions = try span_of(fields.fraction, largest_fraction)
+      patches = signs
+        .map(words => Patch { ..words, exponents, fractions: fractions.overlap(words.fractions) })
+        .filter(patch => not patch.fractions.is_empty())
+      if patches.is_empty() { none } else { patches }
+    }
+  }
+}
+
+fn span_of(range: Range, largest: Int) -> Span? {
+  (first, last) = match range {
+    :all => (0, largest)
+    :only(n) => (n, n)
+    :between(low, high) => (low, high)
+  }
+
+  if 0 <= first <= last <= largest { Span { first, last } } else { none }
+}
