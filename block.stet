@@ -1,7 +1,10 @@
 // Finds the numbers that a layout holds on each side of a given one, whatever holes its reserved
 // patterns have left.
 
-import ./magnitude { Magnitude }
+import ./magnitude {
+  Magnitude, ceiling_is_nearest, compare_by_quotient, floor_is_nearest, moves_with_unit,
+  products_in_order, reaches_after,
+}
 import ./patch { Patch }
 import ./wiring { Parts }
 
@@ -41,13 +44,95 @@ internal spec fn Block.exact_unit(self, exponent: Int) -> Int {
   @first_unit + (exponent - @patch.exponents.first) * @digit_bits
 }
 
+// Whether these parts are in the block, and spell the number x.
+internal spec fn Block.spells(self, parts: Parts, x: Magnitude) -> Bool {
+  @patch.has(parts) and x.is_product(parts.fraction + @hidden, @exact_unit(parts.exponent))
+}
+
+// Whether all that `held` says is true of this block.
+internal spec fn Block.gives(self, held: Held) -> Bool {
+  @spells(held.parts, held.magnitude)
+    and held.unit == @exact_unit(held.parts.exponent)
+    and held.end_of_run.is_product(@patch.fractions.last + @hidden, held.unit)
+}
+
 internal fn Block.least_significand(self) -> u64 { u64(@patch.fractions.first) + @hidden }
 internal fn Block.greatest_significand(self) -> u64 { u64(@patch.fractions.last) + @hidden }
 
-internal fn Block.smallest(self) -> Held { @held(@patch.exponents.first, @least_significand()) }
-internal fn Block.largest(self) -> Held { @held(@patch.exponents.last, @greatest_significand()) }
+internal fn Block.smallest(self) -> Held {
+  claim @gives(result)
+  claim every parts: Parts {
+    every y: Magnitude {
+      if @spells(parts, y) { result.magnitude <= y }
+    }
+  }
+
+  first = @held(@patch.exponents.first, @least_significand())
+  prove every parts: Parts {
+    every y: Magnitude {
+      if @spells(parts, y) { first.magnitude <= y }
+    }
+  } by {
+    fields_in_order(self, first.parts, first.magnitude, parts, y)
+  }
+
+  first
+}
+
+internal fn Block.largest(self) -> Held {
+  claim @gives(result)
+  claim every parts: Parts {
+    every y: Magnitude {
+      if @spells(parts, y) { y <= result.magnitude }
+    }
+  }
+
+  @last_at(@patch.exponents.last)
+}
+
+// Returns the largest number that has this exponent or a lower one.
+fn Block.last_at(self, exponent: Int) -> Held {
+  proved require @patch.exponents.has(exponent)
+  claim @gives(result) and result.parts.exponent == exponent
+  claim result.parts.fraction == @patch.fractions.last
+  claim every parts: Parts {
+    every y: Magnitude {
+      if @spells(parts, y) and parts.exponent <= exponent { y <= result.magnitude }
+    }
+  }
+
+  last = @held(exponent, @greatest_significand())
+  prove every parts: Parts {
+    every y: Magnitude {
+      if @spells(parts, y) and parts.exponent <= exponent { y <= last.magnitude }
+    }
+  } by {
+    fields_in_order(self, parts, y, last.parts, last.magnitude)
+  }
+
+  last
+}
+
+internal proof fn fields_in_order(
+  block: Block,
+  low: Parts,
+  x: Magnitude,
+  high: Parts,
+  y: Magnitude,
+) {
+  require block.spells(low, x), block.spells(high, y)
+  require low.exponent <= high.exponent, low.fraction <= high.fraction
+  claim x <= y
+
+  (u, v) = (block.exact_unit(low.exponent), block.exact_unit(high.exponent))
+  products_in_order(x, low.fraction + block.hidden, u, y, high.fraction + block.hidden, v)
+}
 
 internal fn Block.held(self, exponent: Int, significand: u64) -> Held {
+  claim if @patch.has(result.parts) { @gives(result) }
+  claim result.parts.negative == @patch.negative
+  claim result.parts.exponent == exponent and result.parts.fraction + @hidden == significand
+
   unit = @unit_at(exponent)
   parts = Parts { negative: @patch.negative, exponent, fraction: Int(significand - @hidden) }
   end_of_run = Magnitude.of(@greatest_significand(), unit)
@@ -57,42 +142,169 @@ internal fn Block.held(self, exponent: Int, significand: u64) -> Held {
 // Returns the lowest exponent at which the greatest significand reaches x, even if that's past the
 // end of the block. Higher ones have nothing nearer to x, since their steps are only coarser.
 fn Block.exponent_for(self, x: Magnitude) -> Int {
+  spec greatest = @patch.fractions.last + @hidden
+  claim result >= @patch.exponents.first
+  claim x.exponent - @exact_unit(result) <= 63 and x.ceiling(@exact_unit(result)) <= greatest
+  claim every y: Magnitude {
+    every exponent in @patch.exponents.first..result {
+      if y.is_product(greatest, @exact_unit(exponent)) { y < x }
+    }
+  }
+
   reach = Magnitude.of(@greatest_significand(), @first_unit)
   doublings = x.exponent - reach.exponent + Int(x.bits > reach.bits)
-  @patch.exponents.first + max(doublings, 0).ceil_div(@digit_bits)
+  steps = max(doublings, 0).ceil_div(@digit_bits)
+  proof reaches_after(x, reach, greatest, @first_unit, steps * @digit_bits)
+  prove every y: Magnitude {
+    every exponent in @patch.exponents.first..@patch.exponents.first + steps {
+      if y.is_product(greatest, @exact_unit(exponent)) { y < x }
+    }
+  } by {
+    prove @exact_unit(exponent) - @first_unit < doublings
+    moves_with_unit(reach, y, greatest, @first_unit, @exact_unit(exponent))
+  }
+
+  @patch.exponents.first + steps
 }
 
 // The nearest numbers that are at most, and at least, some number. Where one has several spellings,
 // this has the most normalized, which is the one with the lowest exponent.
 internal data Neighbors { below: Held? = none, above: Held? = none }
 
+// Whether y is no nearer to x than the neighbor on its side.
+internal spec fn Neighbors.exclude(self, x: Magnitude, y: Magnitude) -> Bool {
+  (y > x or (@below is some(low) and y <= low.magnitude))
+    and (y < x or (@above is some(high) and high.magnitude <= y))
+}
+
 internal fn neighbors_of(x: Magnitude, negative: Bool, blocks: [Block]) -> Neighbors {
+  // The blocks hold both neighbors, and nothing between them.
+  claim if result.below is some(low) { low.magnitude <= x and is_among(low, negative, blocks) }
+  claim if result.above is some(high) { high.magnitude >= x and is_among(high, negative, blocks) }
+  claim every block in blocks {
+    if block.patch.negative == negative { result.exclude_all(x, block) }
+  }
+
   var found = Neighbors {}
-  for block in blocks {
-    if block.patch.negative != negative { continue }
-    exponents = block.patch.exponents
-    exponent = block.exponent_for(x)
-    if exponent > exponents.first {
-      found.offer_below(block.held(min(exponent - 1, exponents.last), block.greatest_significand()))
+  for at, block in blocks {
+    invariant if found.below is some(low) { low.magnitude <= x and is_among(low, negative, blocks) }
+    invariant if found.above is some(high) {
+      high.magnitude >= x and is_among(high, negative, blocks)
     }
 
-    if exponent <= exponents.last {
-      cut = x.cut(block.unit_at(exponent))
-      least = block.least_significand()
-      if cut.kept >= least { found.offer_below(block.held(exponent, cut.kept)) }
-      found.offer_above(block.held(exponent, max(cut.ceiling(), least)))
+    invariant every done in blocks[..at] {
+      if done.patch.negative == negative { found.exclude_all(x, done) }
     }
+
+    if block.patch.negative == negative { found.offer_nearest(x, block) }
   }
 
   found
 }
 
+internal spec fn is_among(held: Held, negative: Bool, blocks: [Block]) -> Bool {
+  held.parts.negative == negative and any block in blocks { block.gives(held) }
+}
+
+internal spec fn Neighbors.exclude_all(self, x: Magnitude, block: Block) -> Bool {
+  every parts: Parts {
+    every y: Magnitude {
+      if block.spells(parts, y) { @exclude(x, y) }
+    }
+  }
+}
+
+// Offers the only numbers of the block that could be x's neighbors.
+inline fn Neighbors.offer_nearest(edit self, x: Magnitude, block: Block) {
+  claim @below == old @below or (@below is some(low) and low.magnitude <= x and block.gives(low))
+  claim @above == old @above or (@above is some(high) and high.magnitude >= x and block.gives(high))
+  claim every y: Magnitude {
+    if (old self).exclude(x, y) { @exclude(x, y) }
+  }
+
+  claim @exclude_all(x, block)
+
+  exponents = block.patch.exponents
+  exponent = block.exponent_for(x)
+  if exponent > exponents.first {
+    @offer_below(block.last_at(min(exponent - 1, exponents.last)))
+  }
+
+  prove every parts: Parts {
+    every y: Magnitude {
+      if block.spells(parts, y) and parts.exponent < exponent { @exclude(x, y) }
+    }
+  }
+
+  if exponent <= exponents.last { @offer_from(exponent, x, block) }
+}
+
+// The same, of the numbers that have this exponent or a higher one.
+inline fn Neighbors.offer_from(edit self, exponent: Int, x: Magnitude, block: Block) {
+  proved require block.patch.exponents.has(exponent)
+  proved require x.ceiling(block.exact_unit(exponent)) <= block.patch.fractions.last + block.hidden
+  claim @below == old @below or (@below is some(low) and low.magnitude <= x and block.gives(low))
+  claim @above == old @above or (@above is some(high) and high.magnitude >= x and block.gives(high))
+  claim every y: Magnitude {
+    if (old self).exclude(x, y) { @exclude(x, y) }
+  }
+
+  claim every parts: Parts {
+    every y: Magnitude {
+      if block.spells(parts, y) and parts.exponent >= exponent { @exclude(x, y) }
+    }
+  }
+
+  unit = block.unit_at(exponent)
+  prove unit == block.exact_unit(exponent)
+  cut = x.cut(unit)
+  least = block.least_significand()
+  if cut.kept >= least {
+    low = block.held(exponent, cut.kept)
+    prove block.gives(low) and low.magnitude.is_product(x.floor(unit), unit)
+    proof compare_by_quotient(x, low.magnitude, cut.kept, unit)
+    @offer_below(low)
+  }
+
+  prove every parts: Parts {
+    every y: Magnitude {
+      if block.spells(parts, y) and parts.exponent >= exponent and y <= x {
+        @below is some(low) and y <= low.magnitude
+      }
+    }
+  } by {
+    floor_is_nearest(x, unit, y, parts.fraction + block.hidden, block.exact_unit(parts.exponent))
+  }
+
+  significand = max(cut.ceiling(), least)
+  high = block.held(exponent, significand)
+  proof compare_by_quotient(x, high.magnitude, significand, unit)
+  prove every parts: Parts {
+    every y: Magnitude {
+      if block.spells(parts, y) and parts.exponent >= exponent and y >= x { high.magnitude <= y }
+    }
+  } by {
+    (s, v) = (parts.fraction + block.hidden, block.exact_unit(parts.exponent))
+    ceiling_is_nearest(x, unit, y, s, v, high.magnitude, significand)
+  }
+
+  @offer_above(high)
+}
+
 fn Neighbors.offer_below(edit self, offer: Held) {
+  claim @above == old @above and (@below == old @below or @below == offer)
+  claim @below is some(low) and low.magnitude >= offer.magnitude
+  claim if old @below is some(was) { @below is some(low) and low.magnitude >= was.magnitude }
+
   if @below is some(best) and (best.magnitude > offer.magnitude or best.outspells(offer)) { return }
   @below = offer
 }
 
 fn Neighbors.offer_above(edit self, offer: Held) {
+  claim @below == old @below and (@above == old @above or @above == offer)
+  claim @above is some(high) and high.magnitude <= offer.magnitude
+  claim if old @above is some(was) { @above is some(high) and high.magnitude <= was.magnitude }
+
   if @above is some(best) and (best.magnitude < offer.magnitude or best.outspells(offer)) { return }
   @above = offer
 }

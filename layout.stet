@@ -2,7 +2,7 @@
 
 import ./block { Block }
 import ./description { BadDescription, Description, LeadingBit, Meaning }
-import ./magnitude { Magnitude }
+import ./magnitude { Magnitude, products_in_order }
 import ./packing { Packing, WrongSize, batch_size, buffer_size }
 import ./patch { Patch, Span, all_words, carve_all, covers, none_is_empty }
 import ./reservation { Reservation, described_meaning, reserve }
@@ -75,6 +75,21 @@ internal spec fn Layout.is_ordinary(self, parts: Parts) -> Bool {
   @wiring.spells(parts) and @meaning_of(parts) is none
 }
 
+// Whether these parts spell the number x.
+internal spec fn Layout.holds(self, parts: Parts, x: Magnitude) -> Bool {
+  @is_ordinary(parts) and x.is_product(@scale.significand(parts), @scale.unit_at(parts.exponent))
+}
+
+// What a word means, in terms that don't depend on how the layout has sorted its numbers.
+internal spec fn Layout.stands_for(self, word: u64, value: Value) -> Bool {
+  parts = @wiring.split(word)
+  @wiring.fits(word) and match value.content {
+    :reserved(meaning) => value.negative == parts.negative and @meaning_of(parts) == meaning
+    :zero => value.negative == @is_negative_zero(parts) and covers(@zeros, parts)
+    :number(x) => value.negative == parts.negative and @holds(parts, x)
+  }
+}
+
 pub fn Layout.new(description: Description) -> Layout fails BadDescription {
   // The reserved words are just those that the description gives, with the meanings that it gives.
   claim if succeeds {
@@ -106,6 +121,13 @@ pub fn Layout.new(description: Description) -> Layout fails BadDescription {
 pub fn Layout.width(self) -> Int { @wiring.width }
 
 pub fn Layout.read(self, word: u64) -> Value fails WordTooWide {
+  // Every word of the right width has just one value, and this is it.
+  claim fails == not @wiring.fits(word)
+  claim if succeeds { @stands_for(word, result) }
+  claim every value: Value {
+    if @stands_for(word, value) { succeeds and result == value }
+  }
+
   @check_width(word)
   parts = @wiring.split(word)
   match @classify(parts) {
@@ -114,7 +136,16 @@ pub fn Layout.read(self, word: u64) -> Value fails WordTooWide {
       content: :reserved(@reserved[index].meaning),
     }
     :zero => Value { negative: @is_negative_zero(parts), content: :zero }
-    :number(magnitude) => Value { negative: parts.negative, content: :number(magnitude) }
+    :number(magnitude) => {
+      spec (significand, unit) = (@scale.significand(parts), @scale.unit_at(parts.exponent))
+      prove every x: Magnitude {
+        if @holds(parts, x) { x == magnitude }
+      } by {
+        products_in_order(x, significand, unit, magnitude, significand, unit)
+      }
+
+      Value { negative: parts.negative, content: :number(magnitude) }
+    }
   }
 }
 
@@ -149,6 +180,16 @@ internal fn Layout.check_width(self, word: u64) fails WordTooWide {
 internal type Class = reserved(Size) | zero | number(Magnitude)
 
 internal fn Layout.classify(self, parts: Parts) -> Class {
+  claim if @wiring.spells(parts) {
+    match result {
+      :reserved(index) => index < @reserved.size
+        and @reserved[index].patch.has(parts)
+        and @meaning_of(parts) == @reserved[index].meaning
+      :zero => covers(@zeros, parts)
+      :number(x) => @holds(parts, x)
+    }
+  }
+
   if @reserved.find_where(each => each.patch.has(parts)) is some(index) { return :reserved(index) }
   if @zeros.any(patch => patch.has(parts)) { return :zero }
 

@@ -1,5 +1,7 @@
 // Positive numbers of up to 64 significant bits, held exactly and apart from any layout.
 
+part proofs/magnitude
+
 // This is bits × 2^(exponent - 63). The top bit is always set, so each number has one form, and
 // comparing the fields in order compares the numbers.
 pub data Magnitude { exponent: Int, bits: u64 } where bits >= 1 << 63
@@ -8,7 +10,18 @@ pub Magnitude is Ordered
 
 // Whether this number is significand × 2^unit.
 internal spec fn Magnitude.is_product(self, significand: Int, unit: Int) -> Bool {
+  opaque
   unit <= @exponent <= unit + 63 and @bits == significand << (63 - (@exponent - unit))
+}
+
+// The number divided by 2^unit and rounded down, if that fits in 64 bits.
+internal spec fn Magnitude.floor(self, unit: Int) -> Int {
+  opaque
+  if @exponent < unit { 0 } else { @bits >> max(63 - (@exponent - unit), 0) }
+}
+
+internal spec fn Magnitude.ceiling(self, unit: Int) -> Int {
+  @floor(unit) + Int(not @is_product(@floor(unit), unit))
 }
 
 // Returns significand × 2^unit.
@@ -39,6 +52,7 @@ internal fn Magnitude.cut(self, unit: Int) -> Cut {
   claim result.kept == @bits / divisor
   claim result.half == (twice_remainder >= divisor)
   claim result.sticky == (twice_remainder != 0 and twice_remainder != divisor)
+  claim result.kept == @floor(unit) and result.is_exact() == @is_product(result.kept, unit)
 
   shift = 63 - (@exponent - unit)
   if shift == 0 { return Cut { kept: @bits, half: false, sticky: false } }
