@@ -49,6 +49,10 @@ internal spec fn Block.spells(self, parts: Parts, x: Magnitude) -> Bool {
   @patch.has(parts) and x.is_product(parts.fraction + @hidden, @exact_unit(parts.exponent))
 }
 
+internal spec fn Block.has_number(self, x: Magnitude) -> Bool {
+  any parts: Parts { @spells(parts, x) }
+}
+
 // Whether all that `held` says is true of this block.
 internal spec fn Block.gives(self, held: Held) -> Bool {
   @spells(held.parts, held.magnitude)
@@ -60,11 +64,9 @@ internal fn Block.least_significand(self) -> u64 { u64(@patch.fractions.first) +
 internal fn Block.greatest_significand(self) -> u64 { u64(@patch.fractions.last) + @hidden }
 
 internal fn Block.smallest(self) -> Held {
-  claim @gives(result)
-  claim every parts: Parts {
-    every y: Magnitude {
-      if @spells(parts, y) { result.magnitude <= y }
-    }
+  claim @gives(result) and @has_number(result.magnitude)
+  claim every y: Magnitude {
+    if @has_number(y) { result.magnitude <= y }
   }
 
   first = @held(@patch.exponents.first, @least_significand())
@@ -80,11 +82,9 @@ internal fn Block.smallest(self) -> Held {
 }
 
 internal fn Block.largest(self) -> Held {
-  claim @gives(result)
-  claim every parts: Parts {
-    every y: Magnitude {
-      if @spells(parts, y) { y <= result.magnitude }
-    }
+  claim @gives(result) and @has_number(result.magnitude)
+  claim every y: Magnitude {
+    if @has_number(y) { y <= result.magnitude }
   }
 
   @last_at(@patch.exponents.last)
@@ -207,10 +207,8 @@ internal spec fn is_among(held: Held, negative: Bool, blocks: [Block]) -> Bool {
 }
 
 internal spec fn Neighbors.exclude_all(self, x: Magnitude, block: Block) -> Bool {
-  every parts: Parts {
-    every y: Magnitude {
-      if block.spells(parts, y) { @exclude(x, y) }
-    }
+  every y: Magnitude {
+    if block.has_number(y) { @exclude(x, y) }
   }
 }
 

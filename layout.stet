@@ -1,8 +1,8 @@
 // A checked description, with its words sorted into reserved patterns, zeros and other numbers.
 
-import ./block { Block }
+import ./block { Block, Held, Neighbors, is_among, neighbors_of }
 import ./description { BadDescription, Description, LeadingBit, Meaning }
-import ./magnitude { Magnitude, products_in_order }
+import ./magnitude { Magnitude, product_has_width, products_in_order }
 import ./packing { Packing, WrongSize, batch_size, buffer_size }
 import ./patch { Patch, Span, all_words, carve_all, covers, none_is_empty }
 import ./reservation { Reservation, described_meaning, reserve }
@@ -88,6 +88,34 @@ internal spec fn Layout.stands_for(self, word: u64, value: Value) -> Bool {
     :zero => value.negative == @is_negative_zero(parts) and covers(@zeros, parts)
     :number(x) => value.negative == parts.negative and @holds(parts, x)
   }
+}
+
+internal spec fn Layout.is_number(self, word: u64, negative: Bool, x: Magnitude) -> Bool {
+  @stands_for(word, Value { negative, content: :number(x) })
+}
+
+internal spec fn Layout.is_reserved_as(self, word: u64, negative: Bool, meaning: Meaning) -> Bool {
+  @stands_for(word, Value { negative, content: :reserved(meaning) })
+}
+
+// These three say whether any word stands for a value.
+internal spec fn Layout.has_number(self, negative: Bool, x: Magnitude) -> Bool {
+  any parts: Parts { parts.negative == negative and @holds(parts, x) }
+}
+
+internal spec fn Layout.has_zero(self, negative: Bool) -> Bool {
+  any parts: Parts {
+    covers(@zeros, parts) and @is_negative_zero(parts) == negative
+  }
+}
+
+internal spec fn Layout.reserves(self, negative: Bool, meaning: Meaning) -> Bool {
+  any parts: Parts { parts.negative == negative and @meaning_of(parts) == meaning }
+}
+
+// Whether all that `held` says is true of one of the layout's numbers of this sign.
+internal spec fn Layout.gives(self, negative: Bool, held: Held) -> Bool {
+  is_among(held, negative, @blocks) and @holds(held.parts, held.magnitude)
 }
 
 pub fn Layout.new(description: Description) -> Layout fails BadDescription {
@@ -195,6 +223,43 @@ internal fn Layout.classify(self, parts: Parts) -> Class {
 
   block = @blocks.first_where(each => each.patch.has(parts)) else panic("every word is in a patch")
   :number(Magnitude.of(u64(parts.fraction) + block.hidden, block.unit_at(parts.exponent)))
+}
+
+internal fn Layout.neighbors(self, negative: Bool, x: Magnitude) -> Neighbors {
+  // The layout holds both neighbors, and nothing between them.
+  claim if result.below is some(low) { low.magnitude <= x and @gives(negative, low) }
+  claim if result.above is some(high) { high.magnitude >= x and @gives(negative, high) }
+  claim every y: Magnitude {
+    if @has_number(negative, y) { result.exclude(x, y) }
+  }
+
+  proof numbers_are_in_blocks(self, negative)
+  neighbors_of(x, negative, @blocks)
+}
+
+// The layout's numbers are just those of its blocks.
+internal proof fn numbers_are_in_blocks(layout: Layout, negative: Bool) {
+  claim every x: Magnitude {
+    if layout.has_number(negative, x) {
+      any block in layout.blocks { block.patch.negative == negative and block.has_number(x) }
+    }
+  }
+
+  claim every block in layout.blocks {
+    every x: Magnitude {
+      if block.has_number(x) { layout.has_number(block.patch.negative, x) }
+    }
+  }
+
+  prove every parts: Parts {
+    every x: Magnitude {
+      if layout.holds(parts, x) {
+        any block in layout.blocks { block.spells(parts, x) }
+      }
+    }
+  } by {
+    product_has_width(x, layout.scale.significand(parts), layout.scale.unit_at(parts.exponent))
+  }
 }
 
 // Two's complement has only one zero, though an unnormalized one may have its sign bit set.

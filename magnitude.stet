@@ -79,6 +79,14 @@ internal fn Magnitude.is_nearer_above(self, below: Magnitude?, above: Magnitude)
   spec down = scaled(self, finest) - (if below is some(low) { scaled(low, finest) } else { 0 })
   spec up = scaled(above, finest) - scaled(self, finest)
   claim if result { up <= down } else { down <= up }
+  claim if below is some(low) {
+    if result { @is_as_near(above, low) } else { @is_as_near(low, above) }
+  } by {
+    if below is some(low) {
+      scaled_in_order(low, self, finest)
+      scaled_in_order(self, above, finest)
+    }
+  }
 
   if above.exponent > @exponent + 1 {
     proof shift_of_sum(@exponent - finest, above.exponent - @exponent)
@@ -95,6 +103,16 @@ internal fn Magnitude.is_nearer_above(self, below: Magnitude?, above: Magnitude)
   prove down - up == mirror * (1 << (@exponent - finest)) - low.bits
   if mirror != cut.kept { return mirror > cut.kept }
   cut.is_exact() and above.lowest_bit() > low.lowest_bit()
+}
+
+// Whether y is at least as near to this number as z is.
+internal spec fn Magnitude.is_as_near(self, y: Magnitude, z: Magnitude) -> Bool {
+  opaque
+  is_as_near_in(min(@exponent, min(y.exponent, z.exponent)), self, y, z)
+}
+
+spec fn is_as_near_in(finest: Int, x: Magnitude, y: Magnitude, z: Magnitude) -> Bool {
+  (scaled(x, finest) - scaled(y, finest)).abs() <= (scaled(x, finest) - scaled(z, finest)).abs()
 }
 
 // The number's exact value, in units of the last bit of a number whose exponent is `finest`.

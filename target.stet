@@ -1,9 +1,10 @@
 // Chooses the word that a layout has for a value, and says what that loses.
 
-import ./block { Held, neighbors_of }
+import ./block { Held }
 import ./description { Meaning }
-import ./layout { Layout }
-import ./magnitude { Magnitude }
+import ./layout { Layout, numbers_are_in_blocks }
+import ./magnitude { Magnitude, nearer_is_nearest }
+import ./rules { has_counterpart, is_best, is_counterpart, is_right_for_number, is_right_for_zero }
 
 // `nearest` breaks a tie toward the even neighbor.
 pub type Rounding = nearest | toward_zero
@@ -37,14 +38,34 @@ internal type Target {
   positive: Side,
   negative: Side,
 }
-  claim @positive.zero.outcome is :exact | :zero_sign_lost
-  claim @negative.zero.outcome is :exact | :zero_sign_lost
+  claim @positive.describes(@layout, false) and @negative.describes(@layout, true)
+
+internal spec fn Side.describes(self, layout: Layout, negative: Bool) -> Bool {
+  are_ends(@ends, layout, negative)
+    and is_right_for_zero(layout, negative, @zero)
+    and if @infinity is some(word) {
+      layout.is_reserved_as(word, negative, :infinity)
+    } else {
+      not layout.reserves(negative, :infinity)
+    }
+}
+
+internal spec fn are_ends(found: Ends?, layout: Layout, negative: Bool) -> Bool {
+  ends = found else return every y: Magnitude { not layout.has_number(negative, y) }
+  layout.gives(negative, ends.smallest)
+    and layout.gives(negative, ends.largest)
+    and every y: Magnitude {
+      if layout.has_number(negative, y) { ends.smallest.magnitude <= y <= ends.largest.magnitude }
+    }
+}
 
 internal fn Target.new(layout: Layout, rounding: Rounding) -> Target {
   Target { layout, rounding, positive: Side.new(layout, false), negative: Side.new(layout, true) }
 }
 
 fn Side.new(layout: Layout, negative: Bool) -> Side {
+  claim result.describes(layout, negative)
+
   Side {
     ends: ends_of(layout, negative),
     zero: zero_of(layout, negative),
@@ -53,18 +74,27 @@ fn Side.new(layout: Layout, negative: Bool) -> Side {
 }
 
 fn ends_of(layout: Layout, negative: Bool) -> Ends? {
+  claim are_ends(result, layout, negative)
+
   blocks = layout.blocks.filter(block => block.patch.negative == negative)
+  proof numbers_are_in_blocks(layout, negative)
   smallest = try blocks.map(block => block.smallest().magnitude).min()
   largest = try blocks.map(block => block.largest().magnitude).max()
+  prove layout.has_number(negative, smallest) and layout.has_number(negative, largest)
+  prove every y: Magnitude {
+    if layout.has_number(negative, y) { smallest <= y <= largest }
+  }
 
   // Looking them up again finds their most normalized spellings.
   Ends {
-    smallest: try neighbors_of(smallest, negative, blocks).below,
-    largest: try neighbors_of(largest, negative, blocks).below,
+    smallest: try layout.neighbors(negative, smallest).below,
+    largest: try layout.neighbors(negative, largest).below,
   }
 }
 
 fn zero_of(layout: Layout, negative: Bool) -> Converted {
+  claim is_right_for_zero(layout, negative, result)
+
   zeros = layout.zeros.map(patch => patch.first())
   best = zeros.min_by(
     zero => (layout.is_negative_zero(zero) != negative, zero.negative, zero.exponent, zero.fraction)
@@ -78,7 +108,7 @@ internal fn Target.side(self, negative: Bool) -> read Side {
 }
 
 internal fn Target.write_number(self, negative: Bool, x: Magnitude) -> Converted {
-  claim result.outcome is :exact | :rounded | :overflow | :underflow
+  claim is_right_for_number(@layout, @rounding, negative, x, result)
 
   side = @side(negative)
   ends = side.ends else return Converted { word: @beyond(side, side.zero.word), outcome: :overflow }
@@ -99,13 +129,23 @@ internal fn Target.write_number(self, negative: Bool, x: Magnitude) -> Converted
     }
   }
 
-  neighbors = neighbors_of(x, negative, @layout.blocks)
+  neighbors = @layout.neighbors(negative, x)
   below = neighbors.below else panic("a number in range has a neighbor below")
   above = neighbors.above else panic("a number in range has a neighbor above")
   if below.magnitude == x { return Converted { word: @word_for(below), outcome: :exact } }
 
   goes_up = @rounding is :nearest and x.is_nearer_above(below.magnitude, above.magnitude)
-  Converted { word: @word_for(if goes_up { above } else { below }), outcome: :rounded }
+  chosen = if goes_up { above } else { below }
+  prove every other: Magnitude {
+    if @rounding is :nearest and @layout.has_number(negative, other) {
+      x.is_as_near(chosen.magnitude, other)
+    }
+  } by {
+    nearer_is_nearest(x, below.magnitude, above.magnitude, chosen.magnitude, other)
+  }
+
+  prove is_best(@layout, @rounding, negative, x, chosen.magnitude)
+  Converted { word: @word_for(chosen), outcome: :rounded }
 }
 
 // Whether x is above the largest number by less than half of its last bit. As in IEEE 754, such a
@@ -121,15 +161,26 @@ fn Target.beyond(self, side: Side, last: u64) -> u64 {
   if @rounding is :nearest and side.infinity is some(word) { word } else { last }
 }
 
-fn Target.word_for(self, number: Held) -> u64 { @layout.wiring.join(number.parts) }
+fn Target.word_for(self, number: Held) -> u64 {
+  proved require @layout.holds(number.parts, number.magnitude)
+  claim @layout.is_number(result, number.parts.negative, number.magnitude)
+
+  @layout.wiring.join(number.parts)
+}
 
 // Returns a word with this meaning. It has the same sign if it can, and an infinity has to.
 internal fn Target.write_reserved(self, negative: Bool, meaning: Meaning) -> u64? {
+  claim (result is not none) == has_counterpart(@layout, negative, meaning)
+  claim if result is some(word) { is_counterpart(@layout, word, negative, meaning) }
+
   if meaning is :infinity { return @side(negative).infinity }
   word_meaning(@layout, meaning, negative) else word_meaning(@layout, meaning, not negative)
 }
 
 fn word_meaning(layout: Layout, meaning: Meaning, negative: Bool) -> u64? {
+  claim (result is not none) == layout.reserves(negative, meaning)
+  claim if result is some(word) { layout.is_reserved_as(word, negative, meaning) }
+
   found = try layout.reserved.first_where(
     each => each.meaning == meaning and each.patch.negative == negative
   )

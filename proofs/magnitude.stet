@@ -89,3 +89,68 @@ internal proof fn reaches_after(x: Magnitude, y: Magnitude, s: Int, u: Int, doub
   product_has_width(y, s, u)
   cases x.exponent == y.exponent + doublings, x.exponent < u + doublings
 }
+
+proof fn scaled_in_order(x: Magnitude, y: Magnitude, finest: Int) {
+  require x <= y, finest <= x.exponent
+  claim scaled(x, finest) <= scaled(y, finest)
+
+  if x.exponent < y.exponent {
+    shift_of_sum(x.exponent - finest, y.exponent - x.exponent)
+    shift_of_sum(1, y.exponent - x.exponent - 1)
+    prove x.bits <= y.bits * (1 << (y.exponent - x.exponent))
+  }
+}
+
+proof fn rescaled(x: Magnitude, coarse: Int, fine: Int) {
+  require fine <= coarse <= x.exponent
+  claim scaled(x, fine) == scaled(x, coarse) * (1 << (coarse - fine))
+
+  shift_of_sum(x.exponent - coarse, coarse - fine)
+}
+
+// Distances compare alike in any unit that's fine enough.
+proof fn as_near_in_any_unit(x: Magnitude, y: Magnitude, z: Magnitude, fine: Int) {
+  spec coarse = min(x.exponent, min(y.exponent, z.exponent))
+
+  require fine <= coarse
+
+  claim x.is_as_near(y, z) == is_as_near_in(fine, x, y, z)
+
+  unfold x.is_as_near(y, z)
+  rescaled(x, coarse, fine)
+  rescaled(y, coarse, fine)
+  rescaled(z, coarse, fine)
+  scaling_keeps_distances(
+    scaled(x, coarse),
+    scaled(y, coarse),
+    scaled(z, coarse),
+    1 << (coarse - fine),
+  )
+}
+
+proof fn scaling_keeps_distances(x: Int, y: Int, z: Int, factor: Int) {
+  require factor >= 1
+  claim ((x - y).abs() <= (x - z).abs())
+    == ((x * factor - y * factor).abs() <= (x * factor - z * factor).abs())
+}
+
+// The nearer of two numbers on each side of x is as near as any that isn't between them.
+internal proof fn nearer_is_nearest(
+  x: Magnitude,
+  low: Magnitude,
+  high: Magnitude,
+  y: Magnitude,
+  z: Magnitude,
+) {
+  require low <= x <= high, z <= low or z >= high
+  require y == low and x.is_as_near(low, high) or y == high and x.is_as_near(high, low)
+  claim x.is_as_near(y, z)
+
+  finest = min(low.exponent, z.exponent)
+  as_near_in_any_unit(x, low, high, finest)
+  as_near_in_any_unit(x, high, low, finest)
+  as_near_in_any_unit(x, y, z, finest)
+  scaled_in_order(low, x, finest)
+  scaled_in_order(x, high, finest)
+  if z <= low { scaled_in_order(z, low, finest) } else { scaled_in_order(high, z, finest) }
+}

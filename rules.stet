@@ -1,0 +1,121 @@
+// What a conversion has to do to each value, in terms of all that the target holds. It says nothing
+// of how to find that, and none of it is compiled.
+
+import ./description { Meaning }
+import ./layout { Layout, Value }
+import ./magnitude { Magnitude }
+import ./target { Converted, Rounding }
+
+internal spec fn is_right_for_number(
+  to: Layout,
+  rounding: Rounding,
+  negative: Bool,
+  x: Magnitude,
+  converted: Converted,
+) -> Bool {
+  Converted { word, outcome } = converted
+  match outcome {
+    :exact => to.is_number(word, negative, x)
+    :rounded => not to.has_number(negative, x)
+      and not is_too_large(to, negative, x)
+      and not is_too_small(to, negative, x)
+      and any y: Magnitude {
+        to.is_number(word, negative, y) and is_best(to, rounding, negative, x, y)
+      }
+    :overflow => is_too_large(to, negative, x)
+      and (rounding is :nearest and to.is_reserved_as(word, negative, :infinity)
+        or is_zero(to, word) and is_too_small(to, negative, x)
+        or any y: Magnitude {
+          to.is_number(word, negative, y) and is_best(to, :toward_zero, negative, x, y)
+        })
+    :underflow => is_too_small(to, negative, x)
+      and not is_too_large(to, negative, x)
+      and (is_zero(to, word)
+        or rounding is :nearest and any y: Magnitude {
+          to.is_number(word, negative, y) and is_smallest(to, negative, y)
+        })
+    :zero_sign_lost | :reserved | :replaced => false
+  }
+}
+
+// Both of these are true if the target has no numbers of that sign.
+internal spec fn is_too_large(to: Layout, negative: Bool, x: Magnitude) -> Bool {
+  every y: Magnitude {
+    if to.has_number(negative, y) { y < x }
+  }
+}
+
+internal spec fn is_too_small(to: Layout, negative: Bool, x: Magnitude) -> Bool {
+  every y: Magnitude {
+    if to.has_number(negative, y) { y > x }
+  }
+}
+
+spec fn is_smallest(to: Layout, negative: Bool, x: Magnitude) -> Bool {
+  every y: Magnitude {
+    if to.has_number(negative, y) { y >= x }
+  }
+}
+
+// Whether the target has no better number than y to round x to. Rounding twice would break this.
+internal spec fn is_best(
+  to: Layout,
+  rounding: Rounding,
+  negative: Bool,
+  x: Magnitude,
+  y: Magnitude,
+) -> Bool {
+  match rounding {
+    :nearest => every other: Magnitude {
+      if to.has_number(negative, other) { x.is_as_near(y, other) }
+    }
+    :toward_zero => y <= x and every other: Magnitude {
+      if to.has_number(negative, other) { not y < other <= x }
+    }
+  }
+}
+
+internal spec fn is_right_for_zero(to: Layout, negative: Bool, converted: Converted) -> Bool {
+  match converted.outcome {
+    :exact => to.stands_for(converted.word, Value { negative, content: :zero })
+    :zero_sign_lost => is_zero(to, converted.word) and not to.has_zero(negative)
+    else => false
+  }
+}
+
+spec fn is_zero(to: Layout, word: u64) -> Bool {
+  to.stands_for(word, Value { negative: false, content: :zero })
+    or to.stands_for(word, Value { negative: true, content: :zero })
+}
+
+// `converted` is none for a word that's refused.
+internal spec fn is_right_for_reserved(
+  to: Layout,
+  stand_in: u64?,
+  negative: Bool,
+  meaning: Meaning,
+  converted: Converted?,
+) -> Bool {
+  if has_counterpart(to, negative, meaning) {
+    converted is some(found)
+      and found.outcome is :reserved
+      and is_counterpart(to, found.word, negative, meaning)
+  } else if stand_in is some(word) {
+    converted == Converted { word, outcome: :replaced }
+  } else {
+    converted is none
+  }
+}
+
+// An infinity has to keep its sign, and anything else keeps it if it can.
+internal spec fn has_counterpart(to: Layout, negative: Bool, meaning: Meaning) -> Bool {
+  to.reserves(negative, meaning) or meaning is not :infinity and to.reserves(not negative, meaning)
+}
+
+internal spec fn is_counterpart(to: Layout, word: u64, negative: Bool, meaning: Meaning) -> Bool {
+  to.is_reserved_as(
+    word,
+    if to.reserves(negative, meaning) { negative } else { not negative },
+    meaning,
+  )
+}
