@@ -2,8 +2,9 @@
 
 import ./fast { Lanes, Plan }
 import ./forecast { Forecast }
-import ./layout { Layout, WordTooWide }
+import ./layout { Layout, Value, WordTooWide }
 import ./packing { WrongSize, batch_size, buffer_size }
+import ./rules { is_right_for, is_right_for_reserved }
 import ./tally { Tally }
 import ./target { Converted, Rounding, Target }
 
@@ -27,19 +28,44 @@ pub NoCounterpart is Shown {
 pub data Conversion { packed: List<u8>, tally: Tally }
 
 pub type Converter {
-  source: Layout,
-  target: Target,
+  internal readonly source: Layout,
+  internal readonly target: Target,
+  internal readonly stand_in: ProofOnly<u64?>,
   // What each of the source's reservations becomes.
   counterparts: List<Converted?>,
   plan: Plan,
 }
-  claim every each in @counterparts {
-    if each is some(converted) { converted.outcome is :reserved | :replaced }
+  claim @counterparts.size == @source.reserved.size
+  claim every i, each in @source.reserved {
+    is_right_for_reserved(
+      @target.layout,
+      @stand_in,
+      each.patch.negative,
+      each.meaning,
+      @counterparts[i],
+    )
   }
+
+// Whether the rules allow this answer for a word, where none is a refusal.
+internal spec fn Converter.may_give(self, word: u64, converted: Converted?) -> Bool {
+  every value: Value {
+    if @source.stands_for(word, value) {
+      is_right_for(@target.layout, @target.rounding, @stand_in, value, converted)
+    }
+  }
+}
 
 // Fails if the stand-in doesn't fit the target.
 pub fn Converter.new(from: Layout, to: Layout, options: Options = Options {}) -> Converter
     fails WordTooWide {
+  claim fails == (options.stand_in is some(word) and not to.wiring.fits(word))
+  claim if succeeds {
+    identical(result.source, from)
+      and identical(result.target.layout, to)
+      and result.target.rounding == options.rounding
+      and result.stand_in == options.stand_in
+  }
+
   // Nothing is replaced unless the caller asked for it.
   claim if succeeds {
     every each in result.counterparts {
@@ -59,13 +85,22 @@ pub fn Converter.new(from: Layout, to: Layout, options: Options = Options {}) ->
     }
   )
 
-  Converter { source: from, target, counterparts, plan: Plan.new(from, target) }
+  Converter {
+    source: from,
+    target,
+    stand_in: proof_only(options.stand_in),
+    counterparts,
+    plan: Plan.new(from, target),
+  }
 }
 
 // Says which losses are possible at all, whatever the data and the options are.
 pub fn Converter.forecast(self) -> Forecast { Forecast.of(@source, @target) }
 
 pub fn Converter.convert_word(self, word: u64) -> Converted fails WordTooWide | NoCounterpart {
+  claim (fails WordTooWide) == not @source.wiring.fits(word)
+  claim if succeeds { @may_give(word, result) } else { @may_give(word, none) }
+
   // A reserved word is never reported as a number, and no other word is refused or called reserved.
   spec is_reserved = @source.reserved.any(each => each.patch.has(@source.wiring.split(word)))
   claim if succeeds { is_reserved == (result.outcome is :reserved | :replaced) }
@@ -126,6 +161,8 @@ pub fn Converter.convert_into(
 }
 
 fn Converter.try_word(self, word: u64) -> Converted? {
+  claim @may_give(word, result)
+
   parts = @source.wiring.split(word)
   match @source.classify(parts) {
     :reserved(index) => @counterparts[index]

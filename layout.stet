@@ -150,6 +150,7 @@ pub fn Layout.width(self) -> Int { @wiring.width }
 
 pub fn Layout.read(self, word: u64) -> Value fails WordTooWide {
   // Every word of the right width has just one value, and this is it.
+  claim never panics
   claim fails == not @wiring.fits(word)
   claim if succeeds { @stands_for(word, result) }
   claim every value: Value {
@@ -164,16 +165,7 @@ pub fn Layout.read(self, word: u64) -> Value fails WordTooWide {
       content: :reserved(@reserved[index].meaning),
     }
     :zero => Value { negative: @is_negative_zero(parts), content: :zero }
-    :number(magnitude) => {
-      spec (significand, unit) = (@scale.significand(parts), @scale.unit_at(parts.exponent))
-      prove every x: Magnitude {
-        if @holds(parts, x) { x == magnitude }
-      } by {
-        products_in_order(x, significand, unit, magnitude, significand, unit)
-      }
-
-      Value { negative: parts.negative, content: :number(magnitude) }
-    }
+    :number(magnitude) => Value { negative: parts.negative, content: :number(magnitude) }
   }
 }
 
@@ -208,13 +200,23 @@ internal fn Layout.check_width(self, word: u64) fails WordTooWide {
 internal type Class = reserved(Size) | zero | number(Magnitude)
 
 internal fn Layout.classify(self, parts: Parts) -> Class {
-  claim if @wiring.spells(parts) {
-    match result {
-      :reserved(index) => index < @reserved.size
-        and @reserved[index].patch.has(parts)
-        and @meaning_of(parts) == @reserved[index].meaning
-      :zero => covers(@zeros, parts)
-      :number(x) => @holds(parts, x)
+  proved require @wiring.spells(parts)
+  claim never panics
+  claim match result {
+    :reserved(index) => index < @reserved.size
+      and @reserved[index].patch.has(parts)
+      and @meaning_of(parts) == @reserved[index].meaning
+    :zero => covers(@zeros, parts)
+    :number(x) => @holds(parts, x) and not covers(@zeros, parts)
+  }
+
+  claim every x: Magnitude {
+    if @holds(parts, x) { result == :number(x) }
+  } by {
+    (significand, unit) = (@scale.significand(parts), @scale.unit_at(parts.exponent))
+    product_has_width(x, significand, unit)
+    if result is :number(y) {
+      products_in_order(x, significand, unit, y, significand, unit)
     }
   }
 
@@ -222,6 +224,7 @@ internal fn Layout.classify(self, parts: Parts) -> Class {
   if @zeros.any(patch => patch.has(parts)) { return :zero }
 
   block = @blocks.first_where(each => each.patch.has(parts)) else panic("every word is in a patch")
+  prove @wiring.spells(block.patch.first()) and @scale.agrees_with(block, parts)
   :number(Magnitude.of(u64(parts.fraction) + block.hidden, block.unit_at(parts.exponent)))
 }
 

@@ -6,6 +6,22 @@ import ./layout { Layout, Value }
 import ./magnitude { Magnitude }
 import ./target { Converted, Rounding }
 
+// `converted` is none for a word that's refused.
+internal spec fn is_right_for(
+  to: Layout,
+  rounding: Rounding,
+  stand_in: u64?,
+  value: Value,
+  converted: Converted?,
+) -> Bool {
+  match value.content {
+    :number(x) =>
+      converted is some(found) and is_right_for_number(to, rounding, value.negative, x, found)
+    :zero => converted is some(found) and is_right_for_zero(to, value.negative, found)
+    :reserved(meaning) => is_right_for_reserved(to, stand_in, value.negative, meaning, converted)
+  }
+}
+
 internal spec fn is_right_for_number(
   to: Layout,
   rounding: Rounding,
@@ -88,7 +104,6 @@ spec fn is_zero(to: Layout, word: u64) -> Bool {
     or to.stands_for(word, Value { negative: true, content: :zero })
 }
 
-// `converted` is none for a word that's refused.
 internal spec fn is_right_for_reserved(
   to: Layout,
   stand_in: u64?,

@@ -1,0 +1,120 @@
+// The package's rules, in terms of what `read` says that each word is. They check rules.stet too.
+//
+// Each is about any answer that `may_give` allows, which is what the converter's methods claim of
+// theirs. An answer of none is a refusal, and `other` is any word of the target.
+
+import ./converter { Converter }
+import ./target { Converted }
+
+// A value that the target can hold is always converted exactly.
+pub proof fn held_values_are_exact(
+  converter: Converter,
+  word: u64,
+  answer: Converted?,
+  other: u64,
+) {
+  spec (from, to) = (converter.source, converter.target.layout)
+
+  require converter.may_give(word, answer)
+
+  claim if from.read(word) returns value and to.read(other) returns held and held == value {
+    answer is some(converted)
+      and converted.outcome is :exact | :reserved
+      and to.read(converted.word) == value
+  }
+}
+
+// A value that's counted as exact is unchanged.
+pub proof fn exact_values_are_unchanged(converter: Converter, word: u64, converted: Converted) {
+  spec (from, to) = (converter.source, converter.target.layout)
+
+  require converter.may_give(word, converted), converted.outcome is :exact
+
+  claim if from.read(word) returns value { to.read(converted.word) == value }
+}
+
+// A number that's rounded keeps its sign, and goes to the nearest number that the target holds, or
+// to the nearest toward zero if that was asked for.
+pub proof fn rounding_is_done_once(
+  converter: Converter,
+  word: u64,
+  converted: Converted,
+  other: u64,
+) {
+  spec (from, to) = (converter.source, converter.target.layout)
+
+  require converter.may_give(word, converted), converted.outcome is :rounded
+
+  claim if from.read(word) returns value and to.read(other) returns held {
+    written = to.read(converted.word)
+    value.content is :number(x)
+      and written.content is :number(y)
+      and written.negative == value.negative
+      and if held.negative == value.negative and held.content is :number(z) {
+        match converter.target.rounding {
+          :nearest => x.is_as_near(y, z)
+          :toward_zero => y < x and not y < z <= x
+        }
+      }
+  }
+}
+
+// A number between two that the target holds is exact or rounded, and stays a number.
+pub proof fn numbers_in_range_stay_numbers(
+  converter: Converter,
+  word: u64,
+  answer: Converted?,
+  low: u64,
+  high: u64,
+) {
+  spec (from, to) = (converter.source, converter.target.layout)
+
+  require converter.may_give(word, answer)
+
+  claim if from.read(word) returns value
+      and to.read(low) returns below
+      and to.read(high) returns above
+      and below.negative == value.negative
+      and above.negative == value.negative
+      and (below.content, value.content, above.content) is (:number(a), :number(x), :number(b))
+      and a <= x <= b {
+    answer is some(converted)
+      and converted.outcome is :exact | :rounded
+      and to.read(converted.word).content is :number(_)
+  }
+}
+
+// A reserved pattern keeps its meaning, or becomes the caller's stand-in, or is refused.
+pub proof fn reserved_patterns_never_pass_for_numbers(
+  converter: Converter,
+  word: u64,
+  converted: Converted,
+) {
+  spec (from, to) = (converter.source, converter.target.layout)
+
+  require converter.may_give(word, converted)
+
+  claim if from.read(word) returns value and value.content is :reserved(_) {
+    converted.outcome is :reserved and to.read(converted.word).content == value.content
+      or converted.outcome is :replaced and converter.stand_in == converted.word
+  }
+}
+
+// No other word is refused. It only becomes a reserved pattern by overflowing to an infinity.
+pub proof fn numbers_never_pass_for_reserved_patterns(
+  converter: Converter,
+  word: u64,
+  answer: Converted?,
+) {
+  spec (from, to) = (converter.source, converter.target.layout)
+
+  require converter.may_give(word, answer)
+
+  claim if from.read(word) returns value and value.content is not :reserved(_) {
+    answer is some(converted)
+      and converted.outcome is not :reserved | :replaced
+      and if to.read(converted.word).content is :reserved(meaning) {
+        converted.outcome is :overflow and meaning is :infinity
+      }
+  }
+}
