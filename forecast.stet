@@ -1,9 +1,16 @@
 // Works out from two layouts alone which losses are possible, and finds a word that suffers each.
 
-import ./block { Block, Held, neighbors_of }
-import ./layout { Layout }
+part proofs/forecast
+
+import ./block { Block, Held, fields_in_order }
+import ./layout { Layout, numbers_are_in_blocks }
+import ./magnitude {
+  Magnitude, compare_by_quotient, floors_in_order, on_finer_grid, product_has_width,
+  products_in_order,
+}
 import ./patch { Span }
-import ./target { Ends, Target }
+import ./target { Ends, Target, are_ends }
+import ./wiring { Parts }
 
 // For each kind of loss, this has a word of the source that suffers it, or none if no word does.
 pub data Forecast {
@@ -62,8 +69,8 @@ internal fn Forecast.of(source: Layout, target: Target) -> Forecast {
     }
 
     if forecast.rounded is none {
-      forecast.rounded = find_rounded(block, target.layout.blocks, ends)
-        .map(found => source.wiring.join(found.parts))
+      forecast.rounded =
+        find_rounded(block, target.layout, ends).map(found => source.wiring.join(found.parts))
     }
   }
 
@@ -71,17 +78,51 @@ internal fn Forecast.of(source: Layout, target: Target) -> Forecast {
 }
 
 // Returns a number of the block that's within the target's ends, and that the target doesn't hold.
-fn find_rounded(block: Block, targets: [Block], ends: Ends) -> Held? {
+fn find_rounded(block: Block, to: Layout, ends: Ends) -> Held? {
+  spec negative = block.patch.negative
+  proved require are_ends(ends, to, negative)
+  claim if result is some(found) {
+    is_lost(found, block, to, ends)
+  } else {
+    every y: Magnitude {
+      if block.has_number(y) and ends.have(y) { to.has_number(negative, y) }
+    }
+  }
+
+  spans = windows(block, to.blocks)
   var next = block.patch.exponents.first
-  for window in windows(block, targets) {
-    for exponent in max(next, window.first)..=window.last {
-      if find_rounded_at(exponent, block, targets, ends) is some(found) { return found }
+  for at, window in spans {
+    invariant every done in spans[..at] {
+      every each in done.first..done.last + 1 { is_held_at(each, block, to, ends) }
+    }
+
+    invariant at == spans.size
+      or every each in spans[at].first..next { is_held_at(each, block, to, ends) }
+
+    for exponent in max(next, window.first)..window.last + 1 {
+      invariant every each in window.first..exponent { is_held_at(each, block, to, ends) }
+
+      if find_rounded_at(exponent, block, to, ends) is some(found) { return found }
     }
 
     next = max(next, window.last + 1)
   }
 
+  prove every parts: Parts {
+    every y: Magnitude {
+      if block.spells(parts, y) and ends.have(y) { to.has_number(negative, y) }
+    }
+  } by {
+    all_are_held(parts.exponent, block, to, ends)
+  }
+
   none
+}
+
+spec fn is_lost(number: Held, block: Block, to: Layout, ends: Ends) -> Bool {
+  block.gives(number)
+    and ends.have(number.magnitude)
+    and not to.has_number(block.patch.negative, number.magnitude)
 }
 
 // Numbers whose last bits are further apart than this can't overlap, since a significand has at
@@ -94,46 +135,172 @@ const apart = 128
 // blocks, multiplying a number by the target's base doesn't change whether it's held. So the
 // answers repeat, and it's enough to search near each of those edges, and for one period after it.
 fn windows(block: Block, targets: [Block]) -> List<Span> {
+  spec first = block.patch.exponents.first
+  spec last = block.patch.exponents.last
+  claim every window in result { window.first >= first and window.last <= last }
+  claim every i in 1..result.size { result[i - 1].first <= result[i].first }
+  claim every exponent in first..last + 1 {
+    repeats(exponent, block, targets) or any window in result { window.has(exponent) }
+  }
+
   var edges: List<Int> = [block.first_unit], period = 0
-  for target in targets {
+  for at, target in targets {
+    invariant edges.has(block.first_unit) and period >= 0
+    invariant every done in targets[..at] {
+      done.digit_bits <= period
+        and edges.has(done.first_unit)
+        and edges.has(done.exact_unit(done.patch.exponents.last))
+    }
+
     edges.extend([target.first_unit, target.unit_at(target.patch.exponents.last)])
     period = max(period, target.digit_bits)
   }
 
+  var spans = edges.map(edge => window_at(edge, block, period))
+  spans.sort_by(window => window.first)
+  prove every edge in edges {
+    any window in spans { watches(window, edge, block, period) }
+  }
+
+  spans
+}
+
+fn window_at(edge: Int, block: Block, period: Int) -> Span {
+  claim result.first >= block.patch.exponents.first and result.last <= block.patch.exponents.last
+  claim watches(result, edge, block, period)
+
   exponents = block.patch.exponents
   reach = apart / block.digit_bits + 1
-  edges.sorted().map(edge => {
-    middle = exponents.first + (edge - block.first_unit).floor_div(block.digit_bits)
-    exponents.overlap(Span { first: middle - reach, last: middle + reach + period })
-  })
+  middle = exponents.first + (edge - block.first_unit).floor_div(block.digit_bits)
+  exponents.overlap(Span { first: middle - reach, last: middle + reach + period })
 }
 
 // Searches the significands at one exponent, passing over each run that the target holds.
-fn find_rounded_at(exponent: Int, block: Block, targets: [Block], ends: Ends) -> Held? {
+fn find_rounded_at(exponent: Int, block: Block, to: Layout, ends: Ends) -> Held? {
+  spec unit = block.exact_unit(exponent)
+  proved require block.patch.exponents.first <= exponent <= block.patch.exponents.last
+  claim if result is some(found) {
+    is_lost(found, block, to, ends)
+  } else {
+    is_held_at(exponent, block, to, ends)
+  }
+
   first = block.held(exponent, block.least_significand())
-  last = min(block.held(exponent, block.greatest_significand()).magnitude, ends.largest.magnitude)
+  greatest = block.held(exponent, block.greatest_significand())
+  last = min(greatest.magnitude, ends.largest.magnitude)
   start = max(first.magnitude, ends.smallest.magnitude)
+  prove block.gives(first) and block.gives(greatest)
+  prove every parts: Parts {
+    every y: Magnitude {
+      if block.spells(parts, y) and parts.exponent == exponent and ends.have(y) {
+        start <= y <= last
+      }
+    }
+  } by {
+    fields_in_order(block, first.parts, first.magnitude, parts, y)
+    fields_in_order(block, parts, y, greatest.parts, greatest.magnitude)
+  }
+
   if start > last { return none }
 
   var significand = start.cut(first.unit).ceiling()
   final = last.cut(first.unit).kept
+  proof compare_by_quotient(start, first.magnitude, block.least_significand(), unit)
+  proof compare_by_quotient(last, greatest.magnitude, block.greatest_significand(), unit)
+  prove every y: Magnitude {
+    every s: u64 {
+      if y.is_product(s, unit) { (start <= y <= last) == (start.ceiling(unit) <= s <= final) }
+    }
+  } by {
+    compare_by_quotient(start, y, s, unit)
+    compare_by_quotient(last, y, s, unit)
+  }
+
+  prove block.least_significand() <= significand and final <= block.greatest_significand()
+  prove if is_held_up_to(final + 1, exponent, block, to, ends) {
+    is_held_at(exponent, block, to, ends)
+  }
+
   while significand <= final {
+    invariant significand >= start.ceiling(unit)
+      and is_held_up_to(significand, exponent, block, to, ends)
+
     number = block.held(exponent, significand)
-    nearest = neighbors_of(number.magnitude, block.patch.negative, targets).below
+    prove block.gives(number) and number.magnitude.is_product(significand, unit)
+    nearest = to.neighbors(block.patch.negative, number.magnitude).below
       else panic("a number in range has a neighbor below")
     if nearest.magnitude != number.magnitude { return number }
 
-    // If the target's steps are as fine as the source's here, it holds everything to the end of
-    // its run. Otherwise the next significand is odd, and so either is lost or starts such a run.
-    held_to = if nearest.unit <= number.unit {
-      min(nearest.end_of_run, last).cut(number.unit).kept
-    } else {
-      significand
-    }
-
+    held_to = end_of_held_run(significand, number, nearest, last, to)
     if held_to == final { break }
     significand = held_to + 1
   }
 
   none
+}
+
+// Given one number as the source and the target spell it, returns a significand up to which the
+// target holds all of the source's.
+//
+// If the target's steps are as fine as the source's here, it holds everything to the end of its
+// run. Otherwise the next significand is odd, and so either is lost or starts such a run.
+fn end_of_held_run(
+  significand: u64,
+  number: Held,
+  nearest: Held,
+  last: Magnitude,
+  to: Layout,
+) -> u64 {
+  spec x = number.magnitude
+  spec unit = number.unit
+  spec negative = nearest.parts.negative
+  proved require x.is_product(significand, unit) and x <= last and last.exponent - unit <= 63
+  proved require to.gives(negative, nearest) and nearest.magnitude == x
+  claim significand <= result <= last.floor(unit)
+  claim every y: Magnitude {
+    every s: u64 {
+      if y.is_product(s, unit) and significand <= s <= result { to.has_number(negative, y) }
+    }
+  }
+
+  proof compare_by_quotient(last, x, significand, unit)
+  if nearest.unit > number.unit {
+    prove every y: Magnitude {
+      if y.is_product(significand, unit) { y == x }
+    } by {
+      products_in_order(y, significand, unit, x, significand, unit)
+    }
+
+    return significand
+  }
+
+  end = min(nearest.end_of_run, last)
+  prove x <= end by {
+    if to.blocks.first_where(each => each.gives(nearest)) is some(block) {
+      products_in_order(
+        x,
+        nearest.parts.fraction + block.hidden,
+        nearest.unit,
+        nearest.end_of_run,
+        block.patch.fractions.last + block.hidden,
+        nearest.unit,
+      )
+    }
+  }
+
+  proof compare_by_quotient(end, x, significand, unit)
+  proof floors_in_order(end, last, unit)
+  prove every y: Magnitude {
+    every s: u64 {
+      if y.is_product(s, unit) and significand <= s <= end.floor(unit) {
+        to.has_number(negative, y)
+      }
+    }
+  } by {
+    products_in_order(x, significand, unit, y, s, unit)
+    compare_by_quotient(end, y, s, unit)
+    run_is_held(to, negative, nearest, y, s, unit)
+  }
+
+  end.cut(number.unit).kept
 }

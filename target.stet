@@ -32,6 +32,10 @@ internal data Side { ends: Ends?, zero: Converted, infinity: u64? }
 
 internal data Ends { smallest: Held, largest: Held }
 
+internal spec fn Ends.have(self, x: Magnitude) -> Bool {
+  @smallest.magnitude <= x <= @largest.magnitude
+}
+
 internal type Target {
   internal readonly layout: Layout,
   internal readonly rounding: Rounding,
@@ -55,7 +59,7 @@ internal spec fn are_ends(found: Ends?, layout: Layout, negative: Bool) -> Bool 
   layout.gives(negative, ends.smallest)
     and layout.gives(negative, ends.largest)
     and every y: Magnitude {
-      if layout.has_number(negative, y) { ends.smallest.magnitude <= y <= ends.largest.magnitude }
+      if layout.has_number(negative, y) { ends.have(y) }
     }
 }
 

@@ -26,6 +26,14 @@ internal proof fn compare_by_quotient(x: Magnitude, y: Magnitude, s: Int, u: Int
   cases x.exponent == y.exponent, x.exponent < y.exponent, x.exponent < u
 }
 
+internal proof fn floors_in_order(x: Magnitude, y: Magnitude, u: Int) {
+  require x <= y, y.exponent - u <= 63
+  claim x.floor(u) <= y.floor(u)
+
+  unfold x.floor(u)
+  unfold y.floor(u)
+}
+
 // A multiple of 2^v is a multiple of any lower power, if the quotient still fits.
 internal proof fn on_finer_grid(y: Magnitude, s: Int, v: Int, u: Int) {
   require y.is_product(s, v), u <= v, y.exponent - u <= 63

@@ -1,0 +1,162 @@
+part of forecast
+
+// Whether the target holds each of the block's numbers that has this exponent and is in range.
+spec fn is_held_at(exponent: Int, block: Block, to: Layout, ends: Ends) -> Bool {
+  is_held_up_to(block.patch.fractions.last + block.hidden + 1, exponent, block, to, ends)
+}
+
+// The same, of those whose significands are below a limit.
+spec fn is_held_up_to(limit: Int, exponent: Int, block: Block, to: Layout, ends: Ends) -> Bool {
+  every parts: Parts {
+    every y: Magnitude {
+      if block.spells(parts, y)
+          and parts.exponent == exponent
+          and parts.fraction + block.hidden < limit
+          and ends.have(y) {
+        to.has_number(block.patch.negative, y)
+      }
+    }
+  }
+}
+
+// Whether this exponent, and the one a period before it, are both clear of an edge on one side.
+spec fn is_clear_of(edge: Int, exponent: Int, block: Block, period: Int) -> Bool {
+  block.exact_unit(exponent) + 64 <= edge or block.exact_unit(exponent - period) >= edge + 64
+}
+
+// Whether a window has every exponent that isn't clear of this edge.
+spec fn watches(window: Span, edge: Int, block: Block, period: Int) -> Bool {
+  every exponent in block.patch.exponents.first..block.patch.exponents.last + 1 {
+    window.has(exponent) or is_clear_of(edge, exponent, block, period)
+  }
+}
+
+// Whether the search may skip this exponent, since it only repeats the one a period before it.
+spec fn repeats(exponent: Int, block: Block, targets: [Block]) -> Bool {
+  exponent > block.patch.exponents.first and every target in targets {
+    exponent - target.digit_bits >= block.patch.exponents.first
+      and is_clear_of(target.first_unit, exponent, block, target.digit_bits)
+      and is_clear_of(
+        target.exact_unit(target.patch.exponents.last),
+        exponent,
+        block,
+        target.digit_bits,
+      )
+  }
+}
+
+// Raising a number's exponent field only raises its magnitude's exponent.
+proof fn moved_by(steps: Int, block: Block, parts: Parts, x: Magnitude, y: Magnitude) {
+  require block.spells(parts, x), block.patch.exponents.has(parts.exponent + steps)
+  require y.bits == x.bits, y.exponent == x.exponent + steps * block.digit_bits
+  claim block.spells(Parts { ..parts, exponent: parts.exponent + steps }, y)
+  claim block.has_number(y)
+
+  significand = parts.fraction + block.hidden
+  unfold x.is_product(significand, block.exact_unit(parts.exponent))
+  unfold y.is_product(significand, block.exact_unit(parts.exponent + steps))
+}
+
+// The target's smallest number is at the first exponent of its block.
+proof fn smallest_is_first(to: Layout, negative: Bool, ends: Ends, target: Block) {
+  require are_ends(ends, to, negative), to.blocks.has(target), target.gives(ends.smallest)
+
+  spec smallest = ends.smallest
+  claim target.first_unit <= smallest.magnitude.exponent <= target.first_unit + 63
+
+  product_has_width(smallest.magnitude, smallest.parts.fraction + target.hidden, smallest.unit)
+  steps = target.patch.exponents.first - smallest.parts.exponent
+  first = Magnitude {
+    ..smallest.magnitude,
+    exponent: smallest.magnitude.exponent + steps * target.digit_bits,
+  }
+
+  numbers_are_in_blocks(to, negative)
+  prove to.wiring.spells(smallest.parts) and to.wiring.spells(target.patch.first())
+  moved_by(steps, target, smallest.parts, smallest.magnitude, first)
+  prove to.has_number(negative, first)
+}
+
+// A number is held if the one a period before it is.
+proof fn number_repeats(block: Block, parts: Parts, y: Magnitude, to: Layout, ends: Ends) {
+  spec (negative, period) = (block.patch.negative, to.scale.digit_bits)
+
+  require are_ends(ends, to, negative), block.spells(parts, y), ends.have(y)
+  require repeats(parts.exponent, block, to.blocks),
+    is_held_at(parts.exponent - period, block, to, ends)
+
+  claim to.has_number(negative, y)
+
+  if to.blocks.first_where(target => target.gives(ends.smallest)) is some(lowest) {
+    prove lowest.digit_bits == period
+    smallest_is_first(to, negative, ends, lowest)
+    product_has_width(y, parts.fraction + block.hidden, block.exact_unit(parts.exponent))
+    before = Magnitude { ..y, exponent: y.exponent - period * block.digit_bits }
+    moved_by(-period, block, parts, y, before)
+    prove ends.have(before)
+    prove to.has_number(negative, before)
+
+    numbers_are_in_blocks(to, negative)
+    if to.blocks.first_where(each => each.patch.negative == negative and each.has_number(before))
+        is some(target) {
+      prove target.digit_bits == period
+      prove every spelling: Parts {
+        if target.spells(spelling, before) { target.has_number(y) }
+      } by {
+        product_has_width(
+          before,
+          spelling.fraction + target.hidden,
+          target.exact_unit(spelling.exponent),
+        )
+        prove target.exact_unit(spelling.exponent + block.digit_bits)
+          <= target.exact_unit(target.patch.exponents.last)
+        prove spelling.exponent + block.digit_bits <= target.patch.exponents.last
+        moved_by(block.digit_bits, target, spelling, before, y)
+      }
+    }
+  }
+}
+
+// So searching the exponents that don't repeat is as good as searching them all.
+proof fn all_are_held(exponent: Int, block: Block, to: Layout, ends: Ends) {
+  require are_ends(ends, to, block.patch.negative)
+  require every each in block.patch.exponents.first..block.patch.exponents.last + 1 {
+    repeats(each, block, to.blocks) or is_held_at(each, block, to, ends)
+  }
+
+  decreases exponent - block.patch.exponents.first
+  claim is_held_at(exponent, block, to, ends)
+
+  if block.patch.exponents.first <= exponent <= block.patch.exponents.last
+      and repeats(exponent, block, to.blocks) {
+    prove exponent - to.scale.digit_bits >= block.patch.exponents.first
+    all_are_held(exponent - to.scale.digit_bits, block, to, ends)
+    prove every parts: Parts {
+      every y: Magnitude {
+        if block.spells(parts, y) and parts.exponent == exponent and ends.have(y) {
+          to.has_number(block.patch.negative, y)
+        }
+      }
+    } by {
+      number_repeats(block, parts, y, to, ends)
+    }
+  }
+}
+
+// A layout holds each multiple of a number's last bit, from it to the end of its run.
+proof fn run_is_held(to: Layout, negative: Bool, start: Held, y: Magnitude, s: Int, v: Int) {
+  require to.gives(negative, start), y.is_product(s, v), start.unit <= v
+  require start.magnitude <= y <= start.end_of_run
+  claim to.has_number(negative, y)
+
+  if to.blocks.first_where(each => each.gives(start)) is some(block) {
+    (u, greatest) = (start.unit, block.patch.fractions.last + block.hidden)
+    product_has_width(start.end_of_run, greatest, u)
+    on_finer_grid(y, s, v, u)
+    compare_by_quotient(y, start.magnitude, start.parts.fraction + block.hidden, u)
+    compare_by_quotient(y, start.end_of_run, greatest, u)
+    prove block.spells(Parts { ..start.parts, fraction: y.floor(u) - block.hidden }, y)
+    numbers_are_in_blocks(to, negative)
+    prove block.has_number(y)
+  }
+}
