@@ -95,7 +95,11 @@ pub fn Converter.new(from: Layout, to: Layout, options: Options = Options {}) ->
 }
 
 // Says which losses are possible at all, whatever the data and the options are.
-pub fn Converter.forecast(self) -> Forecast { Forecast.of(@source, @target) }
+pub fn Converter.forecast(self) -> Forecast {
+  claim result.is_right(@source, @target.layout)
+
+  Forecast.of(@source, @target)
+}
 
 pub fn Converter.convert_word(self, word: u64) -> Converted fails WordTooWide | NoCounterpart {
   claim (fails WordTooWide) == not @source.wiring.fits(word)

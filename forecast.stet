@@ -3,13 +3,14 @@
 part proofs/forecast
 
 import ./block { Block, Held, fields_in_order }
-import ./layout { Layout, numbers_are_in_blocks }
+import ./layout { Layout, Value, numbers_are_in_blocks }
 import ./magnitude {
   Magnitude, compare_by_quotient, floors_in_order, on_finer_grid, product_has_width,
   products_in_order,
 }
-import ./patch { Span }
-import ./target { Ends, Target, are_ends }
+import ./patch { Span, covers }
+import ./rules { fate_of, fate_of_number, has_counterpart }
+import ./target { Ends, Outcome, Target, are_ends }
 import ./wiring { Parts }
 
 // For each kind of loss, this has a word of the source that suffers it, or none if no word does.
@@ -39,42 +40,120 @@ pub Forecast is Shown {
   }
 }
 
+// Whether each example suffers its loss, and no word suffers a loss that has no example.
+internal spec fn Forecast.is_right(self, from: Layout, to: Layout) -> Bool {
+  foretells(@rounded, :rounded, from, to)
+    and foretells(@overflow, :overflow, from, to)
+    and foretells(@underflow, :underflow, from, to)
+    and foretells(@zero_sign_lost, :zero_sign_lost, from, to)
+    and foretells(@no_counterpart, :replaced, from, to)
+}
+
+spec fn foretells(example: u64?, loss: Outcome, from: Layout, to: Layout) -> Bool {
+  if example is some(word) {
+    any value: Value { from.stands_for(word, value) and fate_of(value, to) == loss }
+  } else {
+    every word: u64 {
+      every value: Value {
+        if from.stands_for(word, value) { fate_of(value, to) != loss }
+      }
+    }
+  }
+}
+
 internal fn Forecast.of(source: Layout, target: Target) -> Forecast {
-  var forecast = Forecast {}
-  for each in source.reserved {
+  claim result.is_right(source, target.layout)
+
+  Forecast {
+    rounded: find_number(:rounded, source, target),
+    overflow: find_number(:overflow, source, target),
+    underflow: find_number(:underflow, source, target),
+    zero_sign_lost: find_lost_zero(source, target),
+    no_counterpart: find_unmatched(source, target),
+  }
+}
+
+fn find_unmatched(source: Layout, target: Target) -> u64? {
+  claim foretells(result, :replaced, source, target.layout)
+
+  for at, each in source.reserved {
+    invariant every done in source.reserved[..at] {
+      has_counterpart(target.layout, done.patch.negative, done.meaning)
+    }
+
     if target.write_reserved(each.patch.negative, each.meaning) is none {
-      forecast.no_counterpart = forecast.no_counterpart else source.wiring.join(each.patch.first())
+      word = source.wiring.join(each.patch.first())
+      prove source.is_reserved_as(word, each.patch.negative, each.meaning)
+      return word
     }
   }
 
-  for patch in source.zeros {
-    if target.side(source.is_negative_zero(patch.first())).zero.outcome is not :exact {
-      forecast.zero_sign_lost = forecast.zero_sign_lost else source.wiring.join(patch.first())
+  none
+}
+
+fn find_lost_zero(source: Layout, target: Target) -> u64? {
+  claim foretells(result, :zero_sign_lost, source, target.layout)
+
+  for at, patch in source.zeros {
+    invariant every done in source.zeros[..at] {
+      target.layout.has_zero(source.is_negative_zero(done.first()))
+    }
+
+    negative = source.is_negative_zero(patch.first())
+    if target.side(negative).zero.outcome is not :exact {
+      word = source.wiring.join(patch.first())
+      prove covers(source.zeros, patch.first())
+      prove source.stands_for(word, Value { negative, content: :zero })
+      return word
     }
   }
 
-  for block in source.blocks {
-    (smallest, largest) = (block.smallest(), block.largest())
-    ends = target.side(block.patch.negative).ends else {
-      forecast.overflow = forecast.overflow else source.wiring.join(largest.parts)
-      continue
-    }
+  none
+}
 
-    if largest.magnitude > ends.largest.magnitude {
-      forecast.overflow = forecast.overflow else source.wiring.join(largest.parts)
-    }
+fn find_number(loss: Outcome, source: Layout, target: Target) -> u64? {
+  proved require loss is :rounded | :overflow | :underflow
+  claim foretells(result, loss, source, target.layout)
 
-    if smallest.magnitude < ends.smallest.magnitude {
-      forecast.underflow = forecast.underflow else source.wiring.join(smallest.parts)
-    }
+  for at, block in source.blocks {
+    invariant every done in source.blocks[..at] { escapes(loss, done, target.layout) }
 
-    if forecast.rounded is none {
-      forecast.rounded =
-        find_rounded(block, target.layout, ends).map(found => source.wiring.join(found.parts))
+    if find_in_block(loss, block, target) is some(found) {
+      word = source.wiring.join(found.parts)
+      prove source.is_number(word, block.patch.negative, found.magnitude)
+      return word
     }
   }
 
-  forecast
+  proof numbers_are_in_blocks(source, false)
+  proof numbers_are_in_blocks(source, true)
+  prove every negative: Bool {
+    every x: Magnitude {
+      if source.has_number(negative, x) { fate_of_number(target.layout, negative, x) != loss }
+    }
+  }
+
+  none
+}
+
+fn find_in_block(loss: Outcome, block: Block, target: Target) -> Held? {
+  proved require loss is :rounded | :overflow | :underflow
+  claim if result is some(found) {
+    block.gives(found)
+      and fate_of_number(target.layout, block.patch.negative, found.magnitude) == loss
+  } else {
+    escapes(loss, block, target.layout)
+  }
+
+  (smallest, largest) = (block.smallest(), block.largest())
+  ends = target.side(block.patch.negative).ends
+    else return if loss is :overflow { largest } else { none }
+  proof ends_decide_fate(target.layout, block.patch.negative, ends)
+  match loss {
+    :overflow => if largest.magnitude > ends.largest.magnitude { largest } else { none }
+    :underflow => if smallest.magnitude < ends.smallest.magnitude { smallest } else { none }
+    else => find_rounded(block, target.layout, ends)
+  }
 }
 
 // Returns a number of the block that's within the target's ends, and that the target doesn't hold.

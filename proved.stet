@@ -4,6 +4,7 @@
 // theirs. An answer of none is a refusal, and `other` is any word of the target.
 
 import ./converter { Converter }
+import ./rules { fate_of }
 import ./target { Converted }
 
 // A value that the target can hold is always converted exactly.
@@ -117,4 +118,32 @@ pub proof fn numbers_never_pass_for_reserved_patterns(
         converted.outcome is :overflow and meaning is :infinity
       }
   }
+}
+
+// Each word is counted under the one outcome that its value and the target call for.
+pub proof fn outcomes_are_true(converter: Converter, word: u64, answer: Converted?) {
+  require converter.may_give(word, answer)
+  claim if converter.source.read(word) returns value {
+    (answer?.outcome else :replaced) == fate_of(value, converter.target.layout)
+  }
+}
+
+// If a pair is called lossless, no word is refused, and each keeps its value or its meaning.
+pub proof fn lossless_pairs_lose_nothing(converter: Converter, word: u64, answer: Converted?) {
+  spec from = converter.source
+  spec to = converter.target.layout
+
+  require converter.may_give(word, answer)
+
+  claim if converter.forecast() returns forecast
+      and forecast.is_lossless()
+      and from.read(word) returns value {
+    answer is some(converted) and match converted.outcome {
+      :exact => to.read(converted.word) == value
+      :reserved => to.read(converted.word).content == value.content
+      else => false
+    }
+  }
+
+  outcomes_are_true(converter, word, answer)
 }

@@ -4,7 +4,7 @@
 import ./description { Meaning }
 import ./layout { Layout, Value }
 import ./magnitude { Magnitude }
-import ./target { Converted, Rounding }
+import ./target { Converted, Outcome, Rounding }
 
 // `converted` is none for a word that's refused.
 internal spec fn is_right_for(
@@ -20,6 +20,25 @@ internal spec fn is_right_for(
     :zero => converted is some(found) and is_right_for_zero(to, value.negative, found)
     :reserved(meaning) => is_right_for_reserved(to, stand_in, value.negative, meaning, converted)
   }
+}
+
+// What has to happen to a value. `replaced` here includes being refused.
+internal spec fn fate_of(value: Value, to: Layout) -> Outcome {
+  match value.content {
+    :number(x) => fate_of_number(to, value.negative, x)
+    :zero => if to.has_zero(value.negative) { :exact } else { :zero_sign_lost }
+    :reserved(meaning) => if has_counterpart(to, value.negative, meaning) {
+      :reserved
+    } else {
+      :replaced
+    }
+  }
+}
+
+internal spec fn fate_of_number(to: Layout, negative: Bool, x: Magnitude) -> Outcome {
+  if to.has_number(negative, x) { return :exact }
+  if is_too_large(to, negative, x) { return :overflow }
+  if is_too_small(to, negative, x) { :underflow } else { :rounded }
 }
 
 internal spec fn is_right_for_number(

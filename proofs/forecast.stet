@@ -1,5 +1,22 @@
 part of forecast
 
+spec fn escapes(loss: Outcome, block: Block, to: Layout) -> Bool {
+  every x: Magnitude {
+    if block.has_number(x) { fate_of_number(to, block.patch.negative, x) != loss }
+  }
+}
+
+proof fn ends_decide_fate(to: Layout, negative: Bool, ends: Ends) {
+  require are_ends(ends, to, negative)
+  claim every x: Magnitude {
+    (fate_of_number(to, negative, x) is :overflow) == (x > ends.largest.magnitude)
+      and (fate_of_number(to, negative, x) is :underflow) == (x < ends.smallest.magnitude)
+  }
+
+  prove to.has_number(negative, ends.smallest.magnitude)
+    and to.has_number(negative, ends.largest.magnitude)
+}
+
 // Whether the target holds each of the block's numbers that has this exponent and is in range.
 spec fn is_held_at(exponent: Int, block: Block, to: Layout, ends: Ends) -> Bool {
   is_held_up_to(block.patch.fractions.last + block.hidden + 1, exponent, block, to, ends)
