@@ -9,11 +9,14 @@
 // lanes go through every step too, and hold rubbish, which is why the arithmetic wraps and the
 // shifts are masked.
 
+part proofs/fast
+
 import ./layout { Layout }
+import ./magnitude { Magnitude, product_has_width }
 import ./packing { batch_size }
-import ./patch { Patch, Span }
+import ./patch { Patch, Span, covers }
 import ./target { Target }
-import ./wiring { Shift, Wiring }
+import ./wiring { Parts, Shift, Wiring, field_of, fields_read_back, low_bits, wraps_to_zero }
 
 // The bits of a lane's mark.
 const inexact: u64 = 1
@@ -31,6 +34,7 @@ internal data Lanes {
 }
 
 internal type Plan { source: Grid, target: Grid, rounder: Rounder, zero: Zero? }
+  claim @source.is_sound() and @target.is_sound()
 
 // Zeros are too common to be hard, so the source's usual one is looked for by its word.
 data Zero { from: u64, to: u64 }
@@ -60,15 +64,13 @@ internal fn Plan.run(self, words: [u64], edit written: [u64], edit lanes: Lanes)
   require words.size <= batch_size, written.size == words.size
 
   size = words.size
-  lanes.split(words, @source.wiring)
-  for hole in @source.holes { lanes.mark(size, hole) }
-  if not lanes.scale(size, @source) { lanes.normalize(size) }
+  lanes.read(words, @source)
   lanes.round(size, @rounder)
   if @target.wiring.negatives is :twos_complement_fraction {
     lanes.renormalize_negatives(size, @target)
   }
 
-  for hole in @target.holes { lanes.mark(size, hole) }
+  lanes.mark_all(size, @target.holes)
   lanes.join(edit written, @target.wiring)
   if @zero is some(zero) { lanes.pass_zeros(words, edit written, zero) }
   lanes.count(size)
@@ -89,6 +91,8 @@ data Grid {
 }
 
 fn Grid.new(layout: Layout) -> Grid {
+  claim result.describes(layout)
+
   scale = layout.scale
   exponents = Span {
     first: layout.blocks.map(block => block.patch.exponents.first).min() else 0,
@@ -101,7 +105,14 @@ fn Grid.new(layout: Layout) -> Grid {
     holes.extend(layout.zeros)
   }
 
-  Grid {
+  prove every block in layout.blocks {
+    layout.wiring.spells(block.patch.first()) and layout.wiring.spells(Parts {
+      ..block.patch.first(),
+      exponent: block.patch.exponents.last,
+    })
+  }
+
+  grid = Grid {
     wiring: layout.wiring,
     exponents,
     holes: holes.filter(patch => not patch.exponents.overlap(exponents).is_empty()),
@@ -111,6 +122,29 @@ fn Grid.new(layout: Layout) -> Grid {
     digit_bits: u32(scale.digit_bits),
     unit: scale.unit,
   }
+
+  prove grid.is_sound()
+  prove every parts: Parts {
+    if exponents.has(parts.exponent) { covers(grid.holes, parts) == covers(holes, parts) }
+  }
+
+  prove every parts: Parts {
+    if grid.has(parts) {
+      layout.is_ordinary(parts)
+        and scale.significand(parts) == grid.significand(parts)
+        and scale.unit_at(parts.exponent) == grid.unit_at(parts.exponent)
+    }
+  }
+
+  prove every parts: Parts {
+    every x: Magnitude {
+      if layout.holds(parts, x) { grid.has(parts) }
+    }
+  } by {
+    product_has_width(x, scale.significand(parts), scale.unit_at(parts.exponent))
+  }
+
+  grid
 }
 
 // Lanes can't divide, so they count a magnitude's digits by multiplying by a reciprocal. That's
@@ -169,14 +203,68 @@ fn inner_binades(target: Target, negative: Bool) -> Span {
 
 // The bits that a negative word has inverted, before any 1 is added for a two's complement.
 fn inverted_bits(wiring: Wiring) -> u64 {
-  fraction = u64(wiring.fraction_mask()) << wiring.fraction_at
-  exponent = u64(wiring.exponent_mask()) << wiring.exponent_at
-  if wiring.negatives.complements_exponent { return exponent | fraction }
-  if wiring.negatives is :sign_magnitude { 0 } else { fraction }
+  claim inverts(result, wiring)
+
+  exponent = if wiring.negatives.complements_exponent { low_bits(wiring.exponent_width) } else { 0 }
+  fraction = if wiring.negatives is :sign_magnitude { 0 } else { low_bits(wiring.fraction_width) }
+  proof fields_read_back(wiring, 0, exponent, fraction)
+  (exponent << wiring.exponent_at) | (fraction << wiring.fraction_at)
+}
+
+// Turns words into magnitudes, and marks those that aren't plain numbers as hard.
+fn Lanes.read(edit self, words: [u64], grid: Grid) {
+  require words.size <= batch_size
+  proved require grid.is_sound()
+  claim @has_signs(words.size)
+  claim every i, word in words {
+    parts = grid.wiring.split(word)
+    @marks[i] == hard
+      or @marks[i] == 0
+        and grid.has(parts)
+        and parts.negative == (@signs[i] != 0)
+        and @fractions[i] >= top_bit
+        and is_scaled(
+          @exponents[i],
+          @fractions[i],
+          grid.significand(parts),
+          grid.unit_at(parts.exponent),
+        )
+  }
+
+  size = words.size
+  @split(words, grid.wiring)
+  @mark_all(size, grid.holes)
+  if @scale(size, grid) { return }
+
+  spec scaled = self
+  @normalize(size)
+  prove every i, word in words {
+    parts = grid.wiring.split(word)
+    @marks[i] == hard
+      or @fractions[i] >= top_bit
+        and is_scaled(
+          @exponents[i],
+          @fractions[i],
+          grid.significand(parts),
+          grid.unit_at(parts.exponent),
+        )
+  } by {
+    spelled = grid.wiring.split(word)
+    if @marks[i] != hard {
+      normalizes(
+        scaled.exponents[i],
+        scaled.fractions[i],
+        grid.significand(spelled),
+        grid.unit_at(spelled.exponent),
+      )
+    }
+  }
 }
 
 simd fn Lanes.split(edit self, words: [u64], wiring: Wiring) {
   require words.size <= batch_size
+  claim @has_signs(words.size)
+  claim every i, word in words { @parts(i) == wiring.split(word) and @marks[i] == 0 }
 
   Wiring { sign_bit, exponent_at, fraction_at, fraction_width, .. } = wiring
   (exponent_mask, fraction_mask) = (u64(wiring.exponent_mask()), u64(wiring.fraction_mask()))
@@ -184,6 +272,11 @@ simd fn Lanes.split(edit self, words: [u64], wiring: Wiring) {
   one = u64(wiring.negatives.is_twos_complement)
   carry_bit = u64(wiring.negatives is :twos_complement) << fraction_width
   for i, word in words {
+    invariant @has_signs(i)
+    invariant every done in 0..i {
+      @parts(done) == wiring.split(words[done]) and @marks[done] == 0
+    }
+
     sign = if (word & sign_bit) != 0 { u64.max_value() } else { 0 }
     plain = word ^ (sign & inverted)
     fraction = ((plain >> fraction_at) & fraction_mask) +% (sign & one)
@@ -192,11 +285,41 @@ simd fn Lanes.split(edit self, words: [u64], wiring: Wiring) {
     @exponents[i] = Int.wrap(((plain >> exponent_at) +% (carry >> fraction_width)) & exponent_mask)
     @fractions[i] = fraction ^ carry
     @marks[i] = 0
+    prove @parts(i) == wiring.split(word) by {
+      flips_fields(wiring, word, sign, inverted)
+      prove fraction == field_of(plain, fraction_at, fraction_width) + Int(sign != 0 and one == 1)
+      carries_out(fraction, fraction_width, wiring.negatives is :twos_complement, carry)
+      carries_within_field(plain, carry >> fraction_width, exponent_at, wiring.exponent_width)
+      spec exponent =
+        field_of(plain, exponent_at, wiring.exponent_width) + (carry >> fraction_width)
+      prove @exponents[i] == if exponent > exponent_mask { 0 } else { exponent }
+      splits_by_cases(wiring, word, @parts(i), plain)
+    }
+  }
+}
+
+fn Lanes.mark_all(edit self, size: Size, holes: [Patch]) {
+  require size <= batch_size
+  proved require @has_signs(size)
+  claim every i in 0..size {
+    @marks[i] == (old self).marks[i] | if covers(holes, @parts(i)) { hard } else { 0 }
+  }
+
+  for at, hole in holes {
+    invariant every i in 0..size {
+      @marks[i] == (old self).marks[i] | if covers(holes[..at], @parts(i)) { hard } else { 0 }
+    }
+
+    @mark(size, hole)
   }
 }
 
 simd fn Lanes.mark(edit self, size: Size, hole: Patch) {
   require size <= batch_size
+  proved require @has_signs(size)
+  claim every i in 0..size {
+    @marks[i] == (old self).marks[i] | if hole.has(@parts(i)) { hard } else { 0 }
+  }
 
   sign = if hole.negative { u64.max_value() } else { 0 }
   Patch { exponents, fractions, .. } = hole
@@ -213,6 +336,15 @@ inline fn is_within(n: Int, span: Span) -> Bool { (n >= span.first) & (n <= span
 // Turns Parts into magnitudes, and returns whether they're all normalized already.
 simd fn Lanes.scale(edit self, size: Size, grid: Grid) -> Bool {
   require size <= batch_size
+  proved require grid.is_sound()
+  proved require every i in 0..size {
+    grid.wiring.spells(@parts(i)) and (@marks[i] == 0 or @marks[i] == hard)
+  }
+
+  claim every i in 0..size { @has_scaled(i, old self, grid) }
+  claim if result {
+    every i in 0..size { @fractions[i] >= top_bit }
+  }
 
   Grid { exponents, hidden, first_normal, digit_bits, .. } = grid
 
@@ -222,6 +354,14 @@ simd fn Lanes.scale(edit self, size: Size, grid: Grid) -> Bool {
   offset = grid.unit + width - 1
   var unnormalized = u64(0)
   for i in 0..size {
+    invariant every done in 0..i { @has_scaled(done, old self, grid) }
+    invariant every later in i..size { @is_same_at(later, old self) }
+    invariant if unnormalized < top_bit {
+      every done in 0..i { @fractions[done] >= top_bit }
+    }
+
+    spec parts = @parts(i)
+    prove grid.wiring.spells(parts)
     exponent = @exponents[i]
     significand = @fractions[i] +% if exponent < first_normal { 0 } else { hidden }
     is_number = is_within(exponent, exponents) & (significand != 0)
@@ -230,6 +370,10 @@ simd fn Lanes.scale(edit self, size: Size, grid: Grid) -> Bool {
     @fractions[i] = bits
     @marks[i] |= if is_number { 0 } else { hard }
     unnormalized |= ~bits
+    prove significand == grid.significand(parts) and significand < 1 << width
+    prove @exponents[i] == grid.unit_at(exponent) + width - 1
+    proof if is_number { scales_up(significand, width, grid.unit_at(exponent)) }
+    prove @has_scaled(i, old self, grid)
   }
 
   unnormalized < top_bit
@@ -238,6 +382,11 @@ simd fn Lanes.scale(edit self, size: Size, grid: Grid) -> Bool {
 // This is a step by itself because only AVX-512 counts leading zeros in lanes.
 simd fn Lanes.normalize(edit self, size: Size) {
   require size <= batch_size
+  claim every i in 0..size {
+    zeros = (old self).fractions[i].leading_zeros() & 63
+    @fractions[i] == (old self).fractions[i] <<% zeros
+      and @exponents[i] == (old self).exponents[i] -% zeros
+  }
 
   for i in 0..size {
     zeros = @fractions[i].leading_zeros() & 63

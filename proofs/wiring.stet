@@ -35,12 +35,20 @@ proof fn sign_of_union(sign: u64, b: u64, c: u64, sign_bit: u64) {
   claim ((sign | b | c) & sign_bit) == sign
 }
 
+internal proof fn wraps_to_zero(n: Int, width: Shift) {
+  spec mask = Int(low_bits(width))
+
+  require 0 <= n <= mask + 1, width <= max_exponent_width
+
+  claim n & mask == if n > mask { 0 } else { n }
+}
+
 proof fn width_of_union(a: u64, b: u64, c: u64) {
   claim (a | b | c).bit_width() == max(a.bit_width(), max(b.bit_width(), c.bit_width()))
 }
 
 // Each field of a word that's put together from three holds what was put there.
-proof fn fields_read_back(wiring: Wiring, sign: u64, exponent: u64, fraction: u64) {
+internal proof fn fields_read_back(wiring: Wiring, sign: u64, exponent: u64, fraction: u64) {
   require sign == 0 or sign == wiring.sign_bit
   require exponent <= low_bits(wiring.exponent_width), fraction <= low_bits(wiring.fraction_width)
 

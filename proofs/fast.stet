@@ -1,0 +1,186 @@
+part of fast
+
+spec fn Lanes.parts(self, i: Int) -> Parts {
+  require 0 <= i < batch_size
+
+  parts_in(@signs[i], @exponents[i], @fractions[i])
+}
+
+spec fn parts_in(sign: u64, exponent: Int, fraction: u64) -> Parts {
+  Parts { negative: sign != 0, exponent, fraction: Int.wrap(fraction) }
+}
+
+spec fn Lanes.has_signs(self, size: Int) -> Bool {
+  size <= batch_size and every i in 0..size { @signs[i] == 0 or @signs[i] == u64.max_value() }
+}
+
+// Whether a lane's exponent and bits, which needn't be normalized, make significand × 2^unit.
+spec fn is_scaled(exponent: Int, bits: u64, significand: Int, unit: Int) -> Bool {
+  opaque
+  significand > 0
+    and unit <= exponent <= unit + 63
+    and bits == significand << (63 - (exponent - unit))
+}
+
+spec fn Lanes.is_same_at(self, i: Int, other: Lanes) -> Bool {
+  require 0 <= i < batch_size
+
+  @exponents[i] == other.exponents[i]
+    and @fractions[i] == other.fractions[i]
+    and @marks[i] == other.marks[i]
+}
+
+spec fn Lanes.has_scaled(self, i: Int, before: Lanes, grid: Grid) -> Bool {
+  require 0 <= i < batch_size
+
+  parts = before.parts(i)
+  @marks[i] == hard
+    or @marks[i] == 0
+      and before.marks[i] == 0
+      and grid.exponents.has(parts.exponent)
+      and is_scaled(
+        @exponents[i],
+        @fractions[i],
+        grid.significand(parts),
+        grid.unit_at(parts.exponent),
+      )
+}
+
+spec fn Grid.significand(self, parts: Parts) -> Int {
+  parts.fraction + if parts.exponent < @first_normal { 0 } else { @hidden }
+}
+
+spec fn Grid.unit_at(self, exponent: Int) -> Int {
+  @unit + max(exponent, @first_normal) * @digit_bits
+}
+
+spec fn Grid.spells(self, parts: Parts, x: Magnitude) -> Bool {
+  x.is_product(@significand(parts), @unit_at(parts.exponent))
+}
+
+spec fn Grid.is_sound(self) -> Bool {
+  @precision == @wiring.fraction_width + Int(@hidden != 0)
+    and (@hidden == 0 or @hidden == 1 << @wiring.fraction_width and @digit_bits == 1)
+    and (@first_normal == 0 or @first_normal == 1 and @hidden != 0)
+    and 1 <= @digit_bits <= min(@precision, 62)
+    and -(1 << 55) <= @unit <= 1 << 55
+    and 0 <= @exponents.first <= @wiring.exponent_mask()
+    and -1 <= @exponents.last <= @wiring.exponent_mask()
+}
+
+// Whether the grid, less its holes, has just the layout's numbers.
+spec fn Grid.describes(self, layout: Layout) -> Bool {
+  @is_sound()
+    and @wiring == layout.wiring
+    and every parts: Parts {
+      every x: Magnitude {
+        layout.holds(parts, x) == (@has(parts) and @spells(parts, x))
+      }
+    }
+    and every parts: Parts {
+      if @has(parts) { layout.is_ordinary(parts) }
+    }
+}
+
+spec fn Grid.has(self, parts: Parts) -> Bool {
+  @wiring.spells(parts) and @exponents.has(parts.exponent) and not covers(@holes, parts)
+}
+
+proof fn field_of_flipped(word: u64, flips: u64, at: Shift, width: Shift) {
+  spec field = field_of(word, at, width)
+  claim if field_of(flips, at, width) == 0 { field_of(word ^ flips, at, width) == field }
+  claim if field_of(flips, at, width) == low_bits(width) {
+    field_of(word ^ flips, at, width) == low_bits(width) - field
+  }
+
+  prove field_of(word ^ flips, at, width) == field ^ field_of(flips, at, width)
+  prove field ^ low_bits(width) == low_bits(width) - field
+}
+
+spec fn inverts(bits: u64, wiring: Wiring) -> Bool {
+  exponent = if wiring.negatives.complements_exponent { wiring.exponent_mask() } else { 0 }
+  fraction = if wiring.negatives is :sign_magnitude { 0 } else { wiring.fraction_mask() }
+  wiring.fits(bits)
+    and field_of(bits, wiring.exponent_at, wiring.exponent_width) == exponent
+    and field_of(bits, wiring.fraction_at, wiring.fraction_width) == fraction
+}
+
+// Whether `after` has the fields of `before`, inverted as a word of this sign has them.
+spec fn is_flipped(wiring: Wiring, before: u64, negative: Bool, after: u64) -> Bool {
+  exponent = Int(field_of(before, wiring.exponent_at, wiring.exponent_width))
+  fraction = Int(field_of(before, wiring.fraction_at, wiring.fraction_width))
+  flips_exponent = negative and wiring.negatives.complements_exponent
+  flips_fraction = negative and wiring.negatives is not :sign_magnitude
+  field_of(after, wiring.exponent_at, wiring.exponent_width)
+      == (if flips_exponent { wiring.exponent_mask() - exponent } else { exponent })
+    and field_of(after, wiring.fraction_at, wiring.fraction_width)
+      == (if flips_fraction { wiring.fraction_mask() - fraction } else { fraction })
+}
+
+proof fn flips_fields(wiring: Wiring, word: u64, sign: u64, inverted: u64) {
+  require sign == 0 or sign == u64.max_value(), inverts(inverted, wiring)
+  claim is_flipped(wiring, word, sign != 0, word ^ (sign & inverted))
+
+  if sign == 0 {
+    prove word ^ (sign & inverted) == word
+  } else {
+    prove sign & inverted == inverted
+    field_of_flipped(word, inverted, wiring.exponent_at, wiring.exponent_width)
+    field_of_flipped(word, inverted, wiring.fraction_at, wiring.fraction_width)
+  }
+}
+
+proof fn carries_within_field(word: u64, carry: u64, at: Shift, width: Shift) {
+  require carry <= 1
+
+  spec field = field_of(word, at, width)
+  claim ((word >> at) +% carry) & low_bits(width)
+    == if field + carry > low_bits(width) { 0 } else { field + carry }
+}
+
+proof fn carries_out(fraction: u64, width: Shift, may_carry: Bool, carry: u64) {
+  require fraction <= low_bits(width) + 1, carry == fraction & (u64(may_carry) << width)
+
+  spec carries = may_carry and fraction > low_bits(width)
+  claim carry >> width == Int(carries)
+  claim fraction ^ carry == if carries { 0 } else { fraction }
+
+  cases may_carry
+}
+
+// Inverting a negative's fields, and adding 1 for a two's complement, is what `split` does.
+proof fn splits_by_cases(wiring: Wiring, word: u64, parts: Parts, plain: u64) {
+  spec negative = (word & wiring.sign_bit) != 0
+  spec fraction = field_of(plain, wiring.fraction_at, wiring.fraction_width)
+    + Int(negative and wiring.negatives.is_twos_complement)
+  spec carries = wiring.negatives is :twos_complement and fraction > wiring.fraction_mask()
+  spec exponent = field_of(plain, wiring.exponent_at, wiring.exponent_width) + Int(carries)
+
+  require is_flipped(wiring, word, negative, plain), parts.negative == negative
+  require parts.fraction == if carries { 0 } else { fraction }
+  require parts.exponent == if exponent > wiring.exponent_mask() { 0 } else { exponent }
+
+  claim parts == wiring.split(word)
+
+  stored = Int(field_of(word, wiring.exponent_at, wiring.exponent_width))
+  wraps_to_zero(wiring.exponent_mask() - stored + 1, wiring.exponent_width)
+  cases negative, wiring.negatives
+}
+
+proof fn scales_up(significand: u64, width: Int, unit: Int) {
+  require 1 <= width <= 64, 0 < significand < 1 << width
+  claim is_scaled(unit + width - 1, significand <<% (64 - width), significand, unit)
+
+  unfold is_scaled(unit + width - 1, significand <<% (64 - width), significand, unit)
+}
+
+proof fn normalizes(exponent: Int, bits: u64, significand: Int, unit: Int) {
+  require is_scaled(exponent, bits, significand, unit)
+
+  spec zeros = bits.leading_zeros() & 63
+  claim is_scaled(exponent - zeros, bits <<% zeros, significand, unit)
+  claim bits <<% zeros >= top_bit and exponent - zeros >= unit
+
+  unfold is_scaled(exponent, bits, significand, unit)
+  unfold is_scaled(exponent - zeros, bits <<% zeros, significand, unit)
+}
