@@ -9,14 +9,22 @@
 // lanes go through every step too, and hold rubbish, which is why the arithmetic wraps and the
 // shifts are masked.
 
-part proofs/fast
+part proofs/fast, proofs/rounding
 
-import ./layout { Layout }
-import ./magnitude { Magnitude, product_has_width }
+import ./layout { Layout, Value }
+import ./magnitude {
+  Magnitude, ceiling_is_nearest, floor_is_nearest, nearer_is_nearest, product, product_has_width,
+  product_in_binade, products_in_order, quotients_fit, rounded_is_nearer, rounded_stays_near,
+  same_power_of_two,
+}
 import ./packing { batch_size }
 import ./patch { Patch, Span, covers }
-import ./target { Target }
-import ./wiring { Parts, Shift, Wiring, field_of, fields_read_back, low_bits, wraps_to_zero }
+import ./rules { is_best, is_right_for_number, is_right_for_zero, is_too_large, is_too_small }
+import ./target { Converted, Target, are_ends }
+import ./wiring {
+  Parts, Shift, Wiring, field_of, field_of_union, fields_read_back, low_bits, width_of_union,
+  wraps_to_zero,
+}
 
 // The bits of a lane's mark.
 const inexact: u64 = 1
@@ -33,27 +41,70 @@ internal data Lanes {
   marks: [u64; batch_size] = [0; batch_size],
 }
 
-internal type Plan { source: Grid, target: Grid, rounder: Rounder, zero: Zero? }
-  claim @source.is_sound() and @target.is_sound()
+internal type Plan {
+  source: Grid,
+  target: Grid,
+  rounder: Rounder,
+  zero: Zero?,
+  internal readonly from: ProofOnly<Layout>,
+  internal readonly to: ProofOnly<Target>,
+}
+  claim @source.describes(@from) and @target.describes(@to.layout) and @rounder.suits(@target, @to)
+  claim if @zero is some(zero) {
+    is_right_in_lane(@from, @to, zero.from, Converted { word: zero.to, outcome: :exact })
+  }
+
+// Whether the word isn't reserved, and the rules allow this answer for it.
+internal spec fn is_right_in_lane(
+  from: Layout,
+  to: Target,
+  word: u64,
+  converted: Converted,
+) -> Bool {
+  every value: Value {
+    if from.stands_for(word, value) {
+      match value.content {
+        :number(x) => is_right_for_number(to.layout, to.rounding, value.negative, x, converted)
+        :zero => is_right_for_zero(to.layout, value.negative, converted)
+        :reserved(_) => false
+      }
+    }
+  }
+}
 
 // Zeros are too common to be hard, so the source's usual one is looked for by its word.
 data Zero { from: u64, to: u64 }
 
 internal fn Plan.new(source: Layout, target: Target) -> Plan {
+  claim identical(result.from, source) and identical(result.to, target)
+
   grid = Grid.new(target.layout)
-  zeros = source.zeros.map(patch => patch.first()).filter(parts => not parts.negative)
-  zero = zeros.min_by(parts => (parts.exponent, parts.fraction))
-  written = target.side(false).zero
   Plan {
     source: Grid.new(source),
     target: grid,
     rounder: Rounder.new(grid, target),
-    zero: if written.outcome is :exact and zero is some(parts) {
-      Zero { from: source.wiring.join(parts), to: written.word }
-    } else {
-      none
-    },
+    zero: usual_zero(source, target),
+    from: proof_only(source),
+    to: proof_only(target),
   }
+}
+
+fn usual_zero(source: Layout, target: Target) -> Zero? {
+  claim if result is some(zero) {
+    is_right_in_lane(source, target, zero.from, Converted { word: zero.to, outcome: :exact })
+  }
+
+  zeros = source.zeros.map(patch => patch.first()).filter(parts => not parts.negative)
+  usual = try zeros.min_by(parts => (parts.exponent, parts.fraction))
+  written = target.side(false).zero
+  if written.outcome is not :exact { return none }
+
+  prove covers(source.zeros, usual)
+  prove every x: Magnitude { not source.holds(usual, x) } by {
+    product_has_width(x, source.scale.significand(usual), source.scale.unit_at(usual.exponent))
+  }
+
+  Zero { from: source.wiring.join(usual), to: written.word }
 }
 
 // How many of a batch's lanes were rounded, and how many are hard. The others were exact.
@@ -63,17 +114,71 @@ internal data Counts { rounded: Int, hard: Int }
 internal fn Plan.run(self, words: [u64], edit written: [u64], edit lanes: Lanes) -> Counts {
   require words.size <= batch_size, written.size == words.size
 
-  size = words.size
+  // Each lane that isn't hard has an answer that the rules allow, and so isn't a reserved word's.
+  claim every i, word in words {
+    lanes.is_hard(i) or is_right_in_lane(@from, @to, word, lanes.answer(i, written[i]))
+  }
+
+  claim result.hard == range_list(0, words.size).count(i => lanes.is_hard(i))
+  claim result.rounded == range_list(0, words.size).count(i => lanes.is_rounded(i))
+
   lanes.read(words, @source)
+  spec read = lanes
+  @write(edit lanes, edit written)
+  prove every i, word in words {
+    lanes.is_hard(i) or is_right_in_lane(@from, @to, word, lanes.answer(i, written[i]))
+  } by {
+    if not lanes.is_hard(i) {
+      only_value(@from, @source, word, Magnitude {
+        exponent: read.exponents[i],
+        bits: read.fractions[i],
+      })
+    }
+  }
+
+  if @zero is some(zero) { lanes.pass_zeros(words, edit written, zero) }
+  lanes.count(words.size)
+}
+
+internal spec fn Lanes.is_hard(self, i: Int) -> Bool { 0 <= i < batch_size and @marks[i] >= hard }
+
+internal spec fn Lanes.is_rounded(self, i: Int) -> Bool {
+  0 <= i < batch_size and @marks[i] == inexact
+}
+
+internal spec fn Lanes.answer(self, i: Int, word: u64) -> Converted {
+  Converted { word, outcome: if @is_rounded(i) { :rounded } else { :exact } }
+}
+
+// Turns magnitudes into the target's words, and marks those that it can't do as hard.
+fn Plan.write(self, edit lanes: Lanes, edit written: [u64]) {
+  require written.size <= batch_size
+  proved require lanes.has_signs(written.size)
+  proved require every i in 0..written.size {
+    lanes.marks[i] == hard or lanes.marks[i] == 0 and lanes.fractions[i] >= top_bit
+  }
+
+  claim every i in 0..written.size { lanes.marks[i] <= hard | inexact }
+  claim every i, word in written {
+    lanes.is_hard(i) or @has_written(i, old lanes, lanes.answer(i, word))
+  }
+
+  size = written.size
   lanes.round(size, @rounder)
+  spec rounded = lanes
   if @target.wiring.negatives is :twos_complement_fraction {
     lanes.renormalize_negatives(size, @target)
   }
 
   lanes.mark_all(size, @target.holes)
   lanes.join(edit written, @target.wiring)
-  if @zero is some(zero) { lanes.pass_zeros(words, edit written, zero) }
-  lanes.count(size)
+  prove every i, word in written {
+    lanes.is_hard(i) or @has_written(i, old lanes, lanes.answer(i, word))
+  } by {
+    if not lanes.is_hard(i) {
+      written_lane_is_right(self, i, old lanes, rounded, lanes, word)
+    }
+  }
 }
 
 // A layout's numbers, seen as one formula over a range of exponents, with some holes in it.
@@ -168,6 +273,9 @@ data Rounder {
 }
 
 fn Rounder.new(grid: Grid, target: Target) -> Rounder {
+  proved require grid.is_sound()
+  claim result.suits(grid, target)
+
   digit_bits = Int(grid.digit_bits)
   (lowest, highest) = (max(grid.exponents.first, grid.first_normal), grid.exponents.last)
   digits = max_binades / digit_bits
@@ -398,60 +506,90 @@ simd fn Lanes.normalize(edit self, size: Size) {
 // Turns magnitudes into the target's Parts.
 simd fn Lanes.round(edit self, size: Size, rounder: Rounder) {
   require size <= batch_size
+  proved require rounder.is_sound() and every i in 0..size { @marks[i] == 0 or @marks[i] == hard }
+  claim every i in 0..size { @has_rounded(i, old self, rounder) }
 
-  Rounder {
-    positive,
-    negative,
-    first_exponent,
-    first_unit,
-    precision,
-    digit_bits,
-    reciprocal,
-    hidden,
-    threshold,
-  } = rounder
-
-  headroom = precision - Int(digit_bits)
-  least_normal = u64(1) << headroom
-  too_full = least_normal <<% Int(digit_bits)
+  Rounder { positive, negative, .. } = rounder
   for i in 0..size {
-    (exponent, bits) = (@exponents[i], @fractions[i])
+    invariant every done in 0..i { @has_rounded(done, old self, rounder) }
+    invariant every later in i..size { @is_same_at(later, old self) }
+
+    exponent = @exponents[i]
     is_negative = @signs[i] != 0
     first = if is_negative { negative.first } else { positive.first }
     last = if is_negative { negative.last } else { positive.last }
-
-    // Raise the exponent by as few digits as let the significand fit.
-    height = exponent -% first_unit
-    digits = (u64(u32.wrap(max(height -% headroom, 0))) * u64(reciprocal)) >> 31
-    top = (height -% Int.wrap(u64(u32.wrap(digits)) * u64(digit_bits))) & 63
-    kept = bits >> (63 - top)
-
-    // All of `lost` below its top bit is sticky. An odd significand adds to that, to break a tie.
-    lost = (bits <<% 1) <<% top
-    rounded = kept +% if (lost | (kept & 1)) > threshold { u64(1) } else { 0 }
-    carries = rounded == too_full
-    significand = if carries { least_normal } else { rounded }
-    is_subnormal = significand < hidden
-
-    @exponents[i] = first_exponent
-      +% Int.wrap(digits)
-      +% (if carries { 1 } else { 0 })
-      -% (if is_subnormal { 1 } else { 0 })
-    @fractions[i] = significand & ~hidden
-    @marks[i] |= (if lost != 0 { inexact } else { 0 })
+    (field, fraction, is_inexact) = rounder.round(exponent, @fractions[i])
+    @exponents[i] = field
+    @fractions[i] = fraction
+    @marks[i] |= (if is_inexact { inexact } else { 0 })
       | (if (exponent >= first) & (exponent <= last) { 0 } else { hard })
   }
+}
+
+// Returns one magnitude's exponent and fraction in the target, and whether it lost any bits.
+inline fn Rounder.round(self, exponent: Int, bits: u64) -> (Int, u64, Bool) {
+  claim if @is_sound() and @can_count(exponent) and bits >= top_bit {
+    @gives(Magnitude { exponent, bits }, result.0, result.1, result.2)
+  }
+
+  headroom = @precision -% Int(@digit_bits)
+  least_normal = u64(1) <<% (headroom & 63)
+  too_full = least_normal <<% (Int(@digit_bits) & 63)
+
+  // Raise the exponent by as few digits as let the significand fit.
+  height = exponent -% @first_unit
+  digits = (u64(u32.wrap(max(height -% headroom, 0))) * u64(@reciprocal)) >> 31
+  top = (height -% Int.wrap(u64(u32.wrap(digits)) * u64(@digit_bits))) & 63
+  kept = bits >> (63 - top)
+
+  // All of `lost` below its top bit is sticky. An odd significand adds to that, to break a tie.
+  lost = (bits <<% 1) <<% top
+  rounded = kept +% if (lost | (kept & 1)) > @threshold { u64(1) } else { 0 }
+  carries = rounded == too_full
+  significand = if carries { least_normal } else { rounded }
+  is_subnormal = significand < @hidden
+  field = @first_exponent
+    +% Int.wrap(digits)
+    +% (if carries { 1 } else { 0 })
+    -% (if is_subnormal { 1 } else { 0 })
+
+  proof if @is_sound() and @can_count(exponent) and bits >= top_bit {
+    (x, unit) = (Magnitude { exponent, bits }, @unit_for(exponent))
+    prove headroom == @precision - @digit_bits and height == exponent - @first_unit
+    prove digits == @digits_for(exponent) by {
+      unfold @digits_for(exponent)
+      divides_by_reciprocal(max(height - headroom, 0), @digit_bits)
+    }
+
+    digits_make_room(self, exponent)
+    prove u64(u32.wrap(digits)) * u64(@digit_bits) == unit - @first_unit
+    prove top == exponent - unit
+    rounds_by_shifts(x, unit, top, @threshold)
+    quotients_fit(x, unit, @threshold == top_bit)
+    prove rounded == @quotient(x) and 1 <= rounded <= 1 << @precision
+    prove least_normal == 1 << headroom
+    prove carries == (rounded == 1 << @precision)
+    drops_hidden_bit(significand, @hidden, @precision)
+    unfold @gives(x, field, significand & ~@hidden, lost != 0)
+  }
+
+  (field, significand & ~@hidden, lost != 0)
 }
 
 // A two's complement fraction reaches -1, so it writes a negative power of the base with a lower
 // exponent than the positive one.
 simd fn Lanes.renormalize_negatives(edit self, size: Size, grid: Grid) {
   require size <= batch_size
+  proved require grid.is_sound() and grid.wiring.negatives is :twos_complement_fraction
+  claim every i in 0..size { @parts(i) == grid.renormalized((old self).parts(i)) }
 
   first_exponent = grid.exponents.first
   least_normal = (u64(1) << (grid.precision - Int(grid.digit_bits))) - grid.hidden
   full = u64(1) << grid.wiring.fraction_width
   for i in 0..size {
+    invariant every done in 0..i { @parts(done) == grid.renormalized((old self).parts(done)) }
+    invariant every later in i..size { @is_same_at(later, old self) }
+
     moves = (@signs[i] != 0) & (@fractions[i] == least_normal) & (@exponents[i] > first_exponent)
     @exponents[i] = @exponents[i] -% if moves { 1 } else { 0 }
     @fractions[i] = if moves { full } else { @fractions[i] }
@@ -460,22 +598,47 @@ simd fn Lanes.renormalize_negatives(edit self, size: Size, grid: Grid) {
 
 simd fn Lanes.join(self, edit written: [u64], wiring: Wiring) {
   require written.size <= batch_size
+  proved require @has_signs(written.size)
+  claim every i, word in written { is_joined(wiring, @parts(i), word) }
 
   Wiring { exponent_at, fraction_at, .. } = wiring
   fraction_mask = u64(wiring.fraction_mask())
   inverted = inverted_bits(wiring) | wiring.sign_bit
   one = u64(wiring.negatives.is_twos_complement)
   for i in 0..written.size {
+    invariant every done in 0..i { is_joined(wiring, @parts(done), written[done]) }
+
     // Taking 1 away and then inverting is a two's complement. The exponent pays for any borrow.
     fraction = @fractions[i] -% (@signs[i] & one)
     exponent = u64.wrap(@exponents[i]) -% (fraction >> 63)
     plain = (exponent <<% exponent_at) | ((fraction & fraction_mask) <<% fraction_at)
     written[i] = plain ^ (@signs[i] & inverted)
+    prove is_joined(wiring, @parts(i), written[i]) by {
+      if wiring.spells(@parts(i)) and (@exponents[i] != 0 or @fractions[i] != 0) {
+        prove @signs[i] & one == Int(@signs[i] != 0 and wiring.negatives.is_twos_complement)
+        borrows(@fractions[i], @signs[i] & one, wiring.fraction_width)
+        joins_by_flipping(
+          wiring,
+          @parts(i),
+          @signs[i],
+          inverted_bits(wiring),
+          exponent,
+          fraction & fraction_mask,
+        )
+      }
+    }
   }
 }
 
 simd fn Lanes.pass_zeros(edit self, words: [u64], edit written: [u64], zero: Zero) {
   require words.size <= batch_size, written.size == words.size
+  claim every i, word in words {
+    if word == zero.from {
+      written[i] == zero.to and @marks[i] == 0
+    } else {
+      written[i] == (old written)[i] and @marks[i] == (old self).marks[i]
+    }
+  }
 
   for i, word in words {
     written[i] = if word == zero.from { zero.to } else { written[i] }
@@ -485,9 +648,15 @@ simd fn Lanes.pass_zeros(edit self, words: [u64], edit written: [u64], zero: Zer
 
 simd fn Lanes.count(self, size: Size) -> Counts {
   require size <= batch_size
+  proved require every i in 0..size { @marks[i] <= hard | inexact }
+  claim result.hard == range_list(0, size).count(i => @is_hard(i))
+  claim result.rounded == range_list(0, size).count(i => @is_rounded(i))
 
   var inexact_lanes = u64(0), hard_lanes = u64(0)
-  for mark in @marks[..size] {
+  for at, mark in @marks[..size] {
+    invariant hard_lanes == range_list(0, at).count(i => @is_hard(i))
+    invariant inexact_lanes == range_list(0, at).count(i => @is_rounded(i))
+
     is_hard = (mark & hard) / hard
     inexact_lanes += mark & inexact & ~is_hard
     hard_lanes += is_hard

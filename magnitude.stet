@@ -24,6 +24,15 @@ internal spec fn Magnitude.ceiling(self, unit: Int) -> Int {
   @floor(unit) + Int(not @is_product(@floor(unit), unit))
 }
 
+// The same quotient, rounded toward zero, or else to nearest with ties to even.
+internal spec fn Magnitude.rounded(self, unit: Int, is_nearest: Bool) -> Int {
+  opaque
+  shift = max(63 - (@exponent - unit), 0)
+  twice_remainder = 2 * (@bits - (@floor(unit) << shift))
+  is_over = twice_remainder + @floor(unit) % 2 > 1 << shift
+  @floor(unit) + Int(is_nearest and twice_remainder != 0 and is_over)
+}
+
 // Returns significand × 2^unit.
 internal fn Magnitude.of(significand: u64, unit: Int) -> Magnitude {
   require significand > 0

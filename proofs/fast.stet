@@ -184,3 +184,127 @@ proof fn normalizes(exponent: Int, bits: u64, significand: Int, unit: Int) {
   unfold is_scaled(exponent, bits, significand, unit)
   unfold is_scaled(exponent - zeros, bits <<% zeros, significand, unit)
 }
+
+// Whether this is the word that has these parts. That's all but 0 and a sign bit alone.
+spec fn is_joined(wiring: Wiring, parts: Parts, word: u64) -> Bool {
+  if wiring.spells(parts) and (parts.exponent != 0 or parts.fraction != 0) {
+    wiring.fits(word) and wiring.split(word) == parts
+  }
+}
+
+proof fn flips_sign(wiring: Wiring, plain: u64, sign: u64, inverted: u64) {
+  require sign == 0 or sign == u64.max_value(), wiring.fits(plain), wiring.fits(inverted)
+  require plain & wiring.sign_bit == 0
+
+  spec word = plain ^ (sign & (inverted | wiring.sign_bit))
+  claim wiring.fits(word)
+  claim word & wiring.sign_bit == if sign == 0 { 0 } else { wiring.sign_bit }
+
+  cases sign == 0
+}
+
+// Taking 1 from a two's complement's fields, and then inverting them, makes a word that splits
+// back.
+proof fn joins_by_flipping(
+  wiring: Wiring,
+  parts: Parts,
+  sign: u64,
+  inverted: u64,
+  exponent: u64,
+  fraction: u64,
+) {
+  spec less = parts.fraction - Int(parts.negative and wiring.negatives.is_twos_complement)
+  spec plain = (exponent <<% wiring.exponent_at) | (fraction <<% wiring.fraction_at)
+  spec word = plain ^ (sign & (inverted | wiring.sign_bit))
+
+  require wiring.spells(parts),
+    parts.exponent != 0 or parts.fraction != 0,
+    inverts(inverted, wiring)
+  require sign == if parts.negative { u64.max_value() } else { 0 }
+  require exponent == parts.exponent - Int(less < 0)
+  require fraction == if less < 0 { wiring.fraction_mask() } else { less }
+
+  claim wiring.fits(word) and wiring.split(word) == parts
+
+  fields_read_back(wiring, 0, exponent, fraction)
+  flips_sign(wiring, plain, sign, inverted)
+  field_of_union(0, inverted, wiring.sign_bit, wiring.exponent_at, wiring.exponent_width)
+  field_of_union(0, inverted, wiring.sign_bit, wiring.fraction_at, wiring.fraction_width)
+  width_of_union(0, inverted, wiring.sign_bit)
+  flips_fields(wiring, plain, sign, inverted | wiring.sign_bit)
+  prove is_flipped(wiring, word, parts.negative, plain)
+  splits_by_cases(wiring, word, parts, plain)
+}
+
+proof fn borrows(fraction: u64, taken: u64, width: Shift) {
+  require taken <= 1, fraction <= low_bits(width) + taken
+  claim (fraction -% taken) >> 63 == Int(fraction < taken)
+  claim (fraction -% taken) & low_bits(width)
+    == if fraction < taken { low_bits(width) } else { fraction - taken }
+}
+
+spec fn Lanes.has_rounded(self, i: Int, before: Lanes, rounder: Rounder) -> Bool {
+  require 0 <= i < batch_size
+
+  (exponent, bits) = (before.exponents[i], before.fractions[i])
+  @marks[i] <= hard | inexact
+    and if @marks[i] < hard {
+      before.marks[i] == 0
+        and rounder.takes(@signs[i] != 0, exponent)
+        and if rounder.can_count(exponent) and bits >= top_bit {
+          rounder.gives(
+            Magnitude { exponent, bits },
+            @exponents[i],
+            @fractions[i],
+            @marks[i] == inexact,
+          )
+        }
+    }
+}
+
+proof fn fraction_is_small(
+  rounder: Rounder,
+  x: Magnitude,
+  exponent: Int,
+  fraction: Int,
+  is_inexact: Bool,
+) {
+  require rounder.is_sound(),
+    rounder.can_count(x.exponent),
+    rounder.gives(x, exponent, fraction, is_inexact)
+  require rounder.hidden != 0 or rounder.precision < 64
+  claim 0 <= fraction < 1 << 63 and exponent >= -1
+
+  unfold rounder.gives(x, exponent, fraction, is_inexact)
+  digits_make_room(rounder, x.exponent)
+  quotients_fit(x, rounder.unit_for(x.exponent), rounder.threshold == top_bit)
+  prove rounder.quotient(x) <= 1 << rounder.precision
+}
+
+// A lane that was read as the number x has no other value.
+proof fn only_value(layout: Layout, grid: Grid, word: u64, x: Magnitude) {
+  spec parts = grid.wiring.split(word)
+
+  require grid.describes(layout), grid.has(parts)
+  require is_scaled(x.exponent, x.bits, grid.significand(parts), grid.unit_at(parts.exponent))
+
+  claim every value: Value {
+    if layout.stands_for(word, value) {
+      value == Value { negative: parts.negative, content: :number(x) }
+    }
+  }
+
+  prove grid.spells(parts, x) by {
+    unfold is_scaled(x.exponent, x.bits, grid.significand(parts), grid.unit_at(parts.exponent))
+    unfold x.is_product(grid.significand(parts), grid.unit_at(parts.exponent))
+  }
+
+  prove layout.holds(parts, x)
+  (significand, unit) = (layout.scale.significand(parts), layout.scale.unit_at(parts.exponent))
+  product_has_width(x, significand, unit)
+  prove every y: Magnitude {
+    if layout.holds(parts, y) { y == x }
+  } by {
+    products_in_order(x, significand, unit, y, significand, unit)
+  }
+}

@@ -1,5 +1,16 @@
 part of magnitude
 
+// The same as `Magnitude.of`, for a proof that needs to name a number.
+internal spec fn product(significand: Int, unit: Int) -> Magnitude {
+  opaque
+
+  require 1 <= significand <= u64.max_value(), -(1 << 62) <= unit <= 1 << 62
+  claim result.is_product(significand, unit)
+
+  spare = u64(significand).leading_zeros()
+  Magnitude { exponent: unit + 63 - spare, bits: u64(significand) <<% spare }
+}
+
 // Raising a significand or its unit never makes the number smaller.
 internal proof fn products_in_order(x: Magnitude, s: Int, u: Int, y: Magnitude, t: Int, v: Int) {
   require x.is_product(s, u), y.is_product(t, v), s <= t, u <= v
@@ -161,4 +172,90 @@ internal proof fn nearer_is_nearest(
   scaled_in_order(low, x, finest)
   scaled_in_order(x, high, finest)
   if z <= low { scaled_in_order(z, low, finest) } else { scaled_in_order(high, z, finest) }
+}
+
+// How a significand compares with a power of two shows in the product's exponent.
+internal proof fn product_in_binade(x: Magnitude, s: Int, u: Int, power: Int) {
+  require x.is_product(s, u), 0 <= power <= 64
+  claim (s < 1 << power) == (x.exponent < u + power)
+  claim (s == 1 << power) == (x.exponent == u + power and x.bits == 1 << 63)
+
+  product_has_width(x, s, u)
+  unfold x.is_product(s, u)
+  cases power
+}
+
+internal proof fn same_power_of_two(x: Magnitude, high: Int, u: Int, low: Int, v: Int) {
+  require 0 <= low <= high <= 64, u + high == v + low
+  claim if x.is_product(1 << high, u) { x.is_product(1 << low, v) }
+  claim if x.is_product(1 << low, v) and high < 64 { x.is_product(1 << high, u) }
+
+  unfold x.is_product(1 << high, u)
+  unfold x.is_product(1 << low, v)
+}
+
+internal proof fn quotients_fit(x: Magnitude, u: Int, is_nearest: Bool) {
+  require u <= x.exponent <= u + 63
+  claim 1 <= x.floor(u) <= x.rounded(u, is_nearest) <= x.ceiling(u) <= u64.max_value()
+  claim x.floor(u) < 2 << (x.exponent - u) and x.floor(u) >= 1 << (x.exponent - u)
+
+  unfold x.floor(u)
+  unfold x.is_product(x.floor(u), u)
+  unfold x.rounded(u, is_nearest)
+  cases x.exponent - u
+}
+
+// Rounding leaves a number in its binade, or takes it to the start of the next.
+internal proof fn rounded_stays_near(x: Magnitude, u: Int, is_nearest: Bool, y: Magnitude) {
+  require u <= x.exponent <= u + 63, y.is_product(x.rounded(u, is_nearest), u)
+  claim y.exponent == x.exponent or y.exponent == x.exponent + 1 and y.bits == 1 << 63
+
+  quotients_fit(x, u, is_nearest)
+  product_in_binade(y, x.rounded(u, is_nearest), u, x.exponent - u)
+  product_in_binade(y, x.rounded(u, is_nearest), u, x.exponent - u + 1)
+}
+
+// A number that's off the grid is rounded to the point that it should be, of the two beside it.
+internal proof fn rounded_is_nearer(
+  x: Magnitude,
+  u: Int,
+  is_nearest: Bool,
+  low: Magnitude,
+  high: Magnitude,
+  y: Magnitude,
+) {
+  require u <= x.exponent <= u + 63, not x.is_product(x.floor(u), u)
+  require low.is_product(x.floor(u), u),
+    high.is_product(x.ceiling(u), u),
+    y.is_product(x.rounded(u, is_nearest), u)
+  claim low < x < high and low.exponent == x.exponent
+  claim if is_nearest {
+    y == low and x.is_as_near(low, high) or y == high and x.is_as_near(high, low)
+  } else {
+    y == low
+  }
+
+  (floor, shift) = (x.floor(u), 63 - (x.exponent - u))
+  quotients_fit(x, u, is_nearest)
+  compare_by_quotient(x, low, floor, u)
+  compare_by_quotient(x, high, floor + 1, u)
+  product_in_binade(low, floor, u, x.exponent - u)
+  product_in_binade(high, floor + 1, u, x.exponent - u + 1)
+  products_in_order(low, floor, u, y, x.rounded(u, is_nearest), u)
+  products_in_order(y, x.rounded(u, is_nearest), u, high, floor + 1, u)
+  prove scaled(low, x.exponent) == floor << shift by { unfold low.is_product(floor, u) }
+  prove scaled(high, x.exponent) == (floor << shift) + (1 << shift) by {
+    unfold high.is_product(floor + 1, u)
+    cases shift
+  }
+
+  prove shift > 0 by {
+    unfold x.floor(u)
+    unfold x.is_product(floor, u)
+  }
+
+  prove 1 << shift == 2 * (1 << (shift - 1))
+  as_near_in_any_unit(x, low, high, x.exponent)
+  as_near_in_any_unit(x, high, low, x.exponent)
+  unfold x.rounded(u, is_nearest)
 }

@@ -25,7 +25,7 @@ proof fn misses_sign(value: u64, at: Shift, width: Shift, sign_bit: u64) {
   claim ((value <<% at) & sign_bit) == 0
 }
 
-proof fn field_of_union(a: u64, b: u64, c: u64, at: Shift, width: Shift) {
+internal proof fn field_of_union(a: u64, b: u64, c: u64, at: Shift, width: Shift) {
   claim field_of(a | b | c, at, width)
     == (field_of(a, at, width) | field_of(b, at, width) | field_of(c, at, width))
 }
@@ -43,7 +43,7 @@ internal proof fn wraps_to_zero(n: Int, width: Shift) {
   claim n & mask == if n > mask { 0 } else { n }
 }
 
-proof fn width_of_union(a: u64, b: u64, c: u64) {
+internal proof fn width_of_union(a: u64, b: u64, c: u64) {
   claim (a | b | c).bit_width() == max(a.bit_width(), max(b.bit_width(), c.bit_width()))
 }
 
