@@ -3,7 +3,7 @@
 import ./block { Block, Held, Neighbors, is_among, neighbors_of }
 import ./description { BadDescription, Description, LeadingBit, Meaning }
 import ./magnitude { Magnitude, product_has_width, products_in_order }
-import ./packing { Packing, WrongSize, batch_size, buffer_size }
+import ./packing { Packing, WrongSize, batch_size, buffer_size, goes_on }
 import ./patch { Patch, Span, all_words, carve_all, covers, none_is_empty }
 import ./reservation { Reservation, described_meaning, reserve }
 import ./scale { Scale }
@@ -182,11 +182,21 @@ pub fn Layout.pack(self, words: [u64]) -> List<u8> fails WordTooWide {
 
 // The count is only needed if a word is so narrow that the last byte's padding could hold one.
 pub fn Layout.unpack(self, packed: [u8], count: Size? = none) -> List<u64> fails WrongSize {
+  claim if succeeds {
+    @packing.spells(packed, result) and (count is none or count == result.size)
+  }
+
   var words = List.filled(@packing.count_in(packed.size, count), u64(0))
   var buffer = [u8(0); buffer_size]
   for start in 0..words.size by batch_size {
+    invariant start % batch_size == 0
+    invariant @packing.begins_with(packed, words[..min(start, words.size)])
+
     end = min(start + batch_size, words.size)
+    spec done = words[..start]
     @packing.unpack(packed, start, edit words[start..end], edit buffer)
+    proof goes_on(@packing, packed, done, words[start..end])
+    prove words[..end] == done + words[start..end]
   }
 
   words

@@ -1,5 +1,7 @@
 // Moves words into and out of packed bytes, a batch at a time.
 
+part proofs/packing
+
 import ./description { Order }
 import ./wiring { Width }
 
@@ -25,12 +27,42 @@ pub WrongSize is Shown {
 }
 
 internal data Packing { width: Width, order: Order }
+  where order is not :pdp_endian or width % 16 == 0
+
+// Whether the bytes are these words, packed. It says nothing of the bits that pad the last byte.
+internal spec fn Packing.spells(self, bytes: [u8], words: [u64]) -> Bool {
+  bytes.size == (words.size * @width + 7) / 8
+    and every i, word in words { @has_word(bytes, i, word) }
+}
+
+spec fn Packing.has_word(self, bytes: [u8], index: Int, word: u64) -> Bool {
+  word.bit_width() <= @width and every k in 0..@width {
+    bit_in_order(word, @width, @order is :little_endian, k) == @bit(bytes, index * @width + k)
+  }
+}
+
+// The kth bit of a word to be packed.
+spec fn bit_in_order(word: u64, width: Int, is_little: Bool, k: Int) -> Bool {
+  has_bit(word, if is_little { k } else { width - 1 - k })
+}
+
+spec fn Packing.bit(self, bytes: [u8], at: Int) -> Bool {
+  bit_in_order(bytes.get(@byte_for(at / 8)) else 0, 8, @order is :little_endian, at % 8)
+}
+
+spec fn Packing.byte_for(self, at: Int) -> Int {
+  if @order is not :pdp_endian { at } else if at % 2 == 0 { at + 1 } else { at - 1 }
+}
 
 // The last byte is padded with zeros.
 internal fn Packing.size_of(self, count: Size) -> Int { (count * @width + 7) / 8 }
 
 // Returns how many words are in this many bytes, and checks that against the caller's count.
 internal fn Packing.count_in(self, size: Size, given: Size?) -> Size fails WrongSize {
+  claim if succeeds {
+    @size_of(result) == size and (given is none or given == result)
+  }
+
   if given is some(count) {
     if @size_of(count) != size { fail :not_the_count(size, count) }
     return count
@@ -51,8 +83,12 @@ internal fn Packing.unpack(
   edit buffer: Buffer,
 ) {
   require start % batch_size == 0, words.size <= batch_size
+  claim @spells(packed[@size_of(start)..@size_of(start + words.size)], words)
 
   bytes = packed[@size_of(start)..@size_of(start + words.size)]
+  prove start * @width == 8 * (start / 8 * @width)
+  prove bytes.size == (words.size * @width + 7) / 8
+  prove if @order is :pdp_endian { bytes.size == 2 * (words.size * (@width / 16)) }
   buffer[..bytes.size].copy_from(bytes)
   if @order is :pdp_endian { swap_pairs(edit buffer[..bytes.size]) }
   if @order is :little_endian {
@@ -60,6 +96,8 @@ internal fn Packing.unpack(
   } else {
     unpack_big(buffer, @width, edit words)
   }
+
+  proof staged_words(self, bytes, buffer, words)
 }
 
 // Adds a batch to the output. Only the last one may be short, and each word has to fit the width.
@@ -78,12 +116,26 @@ internal fn Packing.pack(self, words: [u64], edit output: List<u8>, edit buffer:
 }
 
 simd fn swap_pairs(edit bytes: [u8]) {
-  for i in 0..bytes.size / 2 { bytes.store_be16(2 * i, bytes.load_le16(2 * i)) }
+  claim every at in 0..bytes.size / 2 * 2 {
+    bytes[at] == (old bytes)[if at % 2 == 0 { at + 1 } else { at - 1 }]
+  }
+
+  for i in 0..bytes.size / 2 {
+    invariant every at in 0..2 * i {
+      bytes[at] == (old bytes)[if at % 2 == 0 { at + 1 } else { at - 1 }]
+    }
+
+    invariant every at in 2 * i..bytes.size { bytes[at] == (old bytes)[at] }
+
+    bytes.store_be16(2 * i, bytes.load_le16(2 * i))
+  }
 }
 
 simd fn unpack_little(buffer: Buffer, width: Width, edit words: [u64]) {
   require words.size <= batch_size
+  claim are_words_in(buffer, true, width, words)
 
+  prove every at in 0..buffer_size - 8 { are_loads(buffer, at) } by { loads(buffer, at) }
   match width {
     16 => for i in 0..words.size { words[i] = buffer.load_le16(2 * i) }
     32 => for i in 0..words.size { words[i] = buffer.load_le32(4 * i) }
@@ -91,9 +143,14 @@ simd fn unpack_little(buffer: Buffer, width: Width, edit words: [u64]) {
     else => {
       mask = (u64(1) << width) - 1
       for i in 0..words.size {
+        invariant are_words_in(buffer, true, width, words[..i])
+
         (at, skip) = ((i * width) >> 3, (i * width) & 7)
         ninth = u64(buffer[at + 8]) <<% 1 <<% (63 - skip)
         words[i] = ((buffer.load_le64(at) >> skip) | ninth) & mask
+        prove is_word_at(buffer, true, i * width, width, words[i]) by {
+          reads_little(buffer, at, skip, width)
+        }
       }
     }
   }
@@ -101,15 +158,22 @@ simd fn unpack_little(buffer: Buffer, width: Width, edit words: [u64]) {
 
 simd fn unpack_big(buffer: Buffer, width: Width, edit words: [u64]) {
   require words.size <= batch_size
+  claim are_words_in(buffer, false, width, words)
 
+  prove every at in 0..buffer_size - 8 { are_loads(buffer, at) } by { loads(buffer, at) }
   match width {
     16 => for i in 0..words.size { words[i] = buffer.load_be16(2 * i) }
     32 => for i in 0..words.size { words[i] = buffer.load_be32(4 * i) }
     64 => for i in 0..words.size { words[i] = buffer.load_be64(8 * i) }
     else => for i in 0..words.size {
+      invariant are_words_in(buffer, false, width, words[..i])
+
       (at, skip) = ((i * width) >> 3, (i * width) & 7)
       ninth = u64(buffer[at + 8]) >> (8 - skip)
       words[i] = ((buffer.load_be64(at) <<% skip) | ninth) >> (64 - width)
+      prove is_word_at(buffer, false, i * width, width, words[i]) by {
+        reads_big(buffer, at, skip, width)
+      }
     }
   }
 }
