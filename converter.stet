@@ -1,12 +1,14 @@
 // Converts words, and arrays of them, from one layout to another.
 
-import ./fast { Lanes, Plan }
+part proofs/converter
+
+import ./fast { Lanes, Plan, is_right_in_lane }
 import ./forecast { Forecast }
 import ./layout { Layout, Value, WordTooWide }
-import ./packing { WrongSize, batch_size, buffer_size }
-import ./rules { is_right_for, is_right_for_reserved }
+import ./packing { WrongSize, all_fit, batch_size, buffer_size, goes_on, is_found_in, joins_up }
+import ./rules { fate_of, is_right_for, is_right_for_reserved }
 import ./tally { Tally }
-import ./target { Converted, Rounding, Target }
+import ./target { Converted, Outcome, Rounding, Target }
 
 pub data Options {
   rounding: Rounding = :nearest,
@@ -35,6 +37,8 @@ pub type Converter {
   counterparts: List<Converted?>,
   plan: Plan,
 }
+  claim identical(@plan.from, @source) and identical(@plan.to, @target)
+  claim if @stand_in is some(word) { @target.layout.wiring.fits(word) }
   claim @counterparts.size == @source.reserved.size
   claim every i, each in @source.reserved {
     is_right_for_reserved(
@@ -53,6 +57,50 @@ internal spec fn Converter.may_give(self, word: u64, converted: Converted?) -> B
       is_right_for(@target.layout, @target.rounding, @stand_in, value, converted)
     }
   }
+}
+
+internal spec fn Converter.fate(self, word: u64) -> Outcome {
+  opaque
+  fate_of(@source.value_of(word), @target.layout)
+}
+
+// Whether each of the words was written as the rules allow.
+internal spec fn Converter.may_write(self, words: [u64], written: [u64]) -> Bool {
+  written.size == words.size and every i, word in words {
+    @may_give(word, Converted { word: written[i], outcome: @fate(word) })
+  }
+}
+
+// The words of an array, and those that they became.
+spec data Words { given: List<u64>, written: List<u64> }
+
+// Whether the output is the packed words converted, and the tally has each once, under its outcome.
+internal spec fn Converter.may_convert(
+  self,
+  packed: [u8],
+  count: Size?,
+  output: [u8],
+  tally: Tally,
+) -> Bool {
+  any words: Words {
+    @source.packing.is_count(words.given.size, packed.size, count)
+      and @source.packing.spells(packed, words.given)
+      and @target.layout.packing.spells(output, words.written)
+      and @accounts_for(words, tally)
+  }
+}
+
+spec fn Converter.accounts_for(self, words: Words, tally: Tally) -> Bool {
+  @may_write(words.given, words.written)
+    and tally.total() == words.given.size
+    and every outcome: Outcome {
+      tally.count(outcome) == words.given.count(word => @fate(word) == outcome)
+    }
+}
+
+// Whether the word that a refusal names is in the data, and has to be refused.
+internal spec fn Converter.may_refuse(self, packed: [u8], refusal: NoCounterpart) -> Bool {
+  @source.packing.has_word(packed, refusal.index, refusal.word) and @may_give(refusal.word, none)
 }
 
 // Fails if the stand-in doesn't fit the target.
@@ -119,6 +167,12 @@ pub fn Converter.convert_word(self, word: u64) -> Converted fails WordTooWide | 
 // byte's padding could hold one.
 pub fn Converter.convert(self, packed: [u8], count: Size? = none) -> Conversion
     fails WrongSize | NoCounterpart {
+  claim if succeeds { @may_convert(packed, count, result.packed, result.tally) }
+  claim if fails NoCounterpart(refusal) { @may_refuse(packed, refusal) }
+  claim every n: Size {
+    if @source.packing.is_count(n, packed.size, count) { never fails WrongSize }
+  }
+
   var output = List<u8>()
   tally = @convert_into(packed, edit output, count)
   Conversion { packed: output, tally }
@@ -132,36 +186,127 @@ pub fn Converter.convert_into(
   edit output: List<u8>,
   count: Size? = none,
 ) -> Tally fails WrongSize | NoCounterpart {
+  claim if succeeds {
+    (old output).is_prefix_of(output)
+      and @may_convert(packed, count, output[old output.size..], result)
+  }
+
+  claim if fails { output == old output }
+  claim if fails NoCounterpart(refusal) { @may_refuse(packed, refusal) }
+  claim every n: Size {
+    if @source.packing.is_count(n, packed.size, count) { never fails WrongSize }
+  }
+
   total = @source.packing.count_in(packed.size, count)
   size_before = output.size
   output.reserve(@target.layout.packed_size(total))
 
   var tally = Tally {}, lanes = Lanes {}
   var words = [u64(0); batch_size], written = [u64(0); batch_size], buffer = [u8(0); buffer_size]
+  spec var done = Words { given: [], written: [] }
   for start in 0..total by batch_size {
+    invariant start % batch_size == 0 and done.given.size == min(start, total)
+    invariant (old output).is_prefix_of(output) and @source.packing.begins_with(packed, done.given)
+    invariant @target.layout.packing.spells(output[size_before..], done.written)
+    invariant @accounts_for(done, tally)
+
     size = min(batch_size, total - start)
     @source.packing.unpack(packed, start, edit words[..size], edit buffer)
-    counts = @plan.run(words[..size], edit written[..size], edit lanes)
-    tally.record(:exact, size - counts.rounded - counts.hard)
-    tally.record(:rounded, counts.rounded)
-
-    var at = 0
-    for _ in 0..counts.hard {
-      at = lanes.next_hard(at)
-      converted = @try_word(words[at]) else {
-        output.truncate(size_before)
-        fail NoCounterpart { word: words[at], index: start + at }
-      }
-
-      written[at] = converted.word
-      tally.record(converted.outcome)
-      at += 1
+    proof goes_on(@source.packing, packed, done.given, words[..size])
+    if @convert_batch(words[..size], edit written[..size], edit lanes, edit tally) is some(at) {
+      proof is_found_in(@source.packing, packed, done.given + words[..size], start + at)
+      output.truncate(size_before)
+      fail NoCounterpart { word: words[at], index: start + at }
     }
 
+    spec before = output
     @target.layout.packing.pack(written[..size], edit output, edit buffer)
+    proof joins_up(
+      @target.layout.packing,
+      before[size_before..],
+      done.written,
+      output[before.size..],
+      written[..size],
+    )
+    prove output[size_before..] == before[size_before..] + output[before.size..]
+    spec done = Words { given: done.given + words[..size], written: done.written + written[..size] }
   }
 
+  prove @source.packing.spells(packed, done.given) and @accounts_for(done, tally)
   tally
+}
+
+// Fills in `written`, and adds to the tally. If a word is refused, this stops and returns its
+// index.
+inline fn Converter.convert_batch(
+  self,
+  words: [u64],
+  edit written: [u64],
+  edit lanes: Lanes,
+  edit tally: Tally,
+) -> Size? {
+  require words.size <= batch_size, written.size == words.size
+  proved require all_fit(words, @source.wiring.width)
+  claim if result is some(at) { at < words.size and @may_give(words[at], none) }
+  claim if result is none {
+    @may_write(words, written) and all_fit(written, @target.layout.wiring.width)
+  }
+
+  claim if result is none { tally.total() == (old tally).total() + words.size }
+  claim if result is none {
+    every outcome: Outcome {
+      tally.count(outcome)
+        == (old tally).count(outcome) + words.count(word => @fate(word) == outcome)
+    }
+  }
+
+  counts = @plan.run(words, edit written, edit lanes)
+  prove every i, word in words {
+    lanes.is_hard(i) or @is_done(word, written[i]) and @fate(word) == lanes.answer(i, 0).outcome
+  } by {
+    if not lanes.is_hard(i) {
+      lane_is_allowed(self, word, lanes.answer(i, written[i]))
+      answer_is_settled(self, word, lanes.answer(i, written[i]))
+    }
+  }
+
+  var at = 0
+  for done in 0..counts.hard {
+    invariant 0 <= at <= words.size and range_list(0, at).count(i => lanes.is_hard(i)) == done
+    invariant every i, word in words { lanes.is_hard(i) and i >= at or @is_done(word, written[i]) }
+    invariant tally.total() == (old tally).total() + done
+    invariant every outcome: Outcome {
+      tally.count(outcome) == (old tally).count(outcome) + @hard_with(outcome, words, lanes, at)
+    }
+
+    spec start = at
+    at = lanes.next_hard(at)
+    proof counts_hard_lanes(lanes, start, at)
+    converted = @try_word(words[at]) else return at
+    proof answer_is_settled(self, words[at], converted)
+    prove every outcome: Outcome {
+      @hard_with(outcome, words, lanes, at + 1)
+        == @hard_with(outcome, words, lanes, start) + Int(outcome == converted.outcome)
+    } by {
+      passes_easy_lanes(self, outcome, words, lanes, start, at)
+    }
+
+    written[at] = converted.word
+    tally.record(converted.outcome)
+    at += 1
+  }
+
+  proof counts_hard_lanes(lanes, at, words.size)
+  tally.record(:exact, words.size - counts.rounded - counts.hard)
+  tally.record(:rounded, counts.rounded)
+  prove every outcome: Outcome {
+    tally.count(outcome) == (old tally).count(outcome) + words.count(word => @fate(word) == outcome)
+  } by {
+    passes_easy_lanes(self, outcome, words, lanes, at, words.size)
+    counts_add_up(self, outcome, words, lanes, words.size)
+  }
+
+  none
 }
 
 fn Converter.try_word(self, word: u64) -> Converted? {

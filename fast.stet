@@ -667,6 +667,9 @@ simd fn Lanes.count(self, size: Size) -> Counts {
 
 // Returns the first hard lane from `start` on. There has to be one.
 internal fn Lanes.next_hard(self, start: Size) -> Size {
+  claim result >= start and @is_hard(result)
+  claim every i in start..result { not @is_hard(i) }
+
   var at = start
   while @marks[at] < hard { at += 1 }
   at

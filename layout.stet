@@ -3,7 +3,7 @@
 import ./block { Block, Held, Neighbors, is_among, neighbors_of }
 import ./description { BadDescription, Description, LeadingBit, Meaning }
 import ./magnitude { Magnitude, product_has_width, products_in_order }
-import ./packing { Packing, WrongSize, batch_size, buffer_size, goes_on }
+import ./packing { Packing, WrongSize, batch_size, buffer_size, all_fit, goes_on, joins_up }
 import ./patch { Patch, Span, all_words, carve_all, covers, none_is_empty }
 import ./reservation { Reservation, described_meaning, reserve }
 import ./scale { Scale }
@@ -158,6 +158,16 @@ pub fn Layout.read(self, word: u64) -> Value fails WordTooWide {
   }
 
   @check_width(word)
+  @value_of(word)
+}
+
+internal fn Layout.value_of(self, word: u64) -> Value {
+  claim never panics
+  claim if @wiring.fits(word) { @stands_for(word, result) }
+  claim every value: Value {
+    if @stands_for(word, value) { result == value }
+  }
+
   parts = @wiring.split(word)
   match @classify(parts) {
     :reserved(index) => Value {
@@ -173,10 +183,23 @@ pub fn Layout.read(self, word: u64) -> Value fails WordTooWide {
 pub fn Layout.packed_size(self, count: Size) -> Int { @packing.size_of(count) }
 
 pub fn Layout.pack(self, words: [u64]) -> List<u8> fails WordTooWide {
+  claim fails == not all_fit(words, @wiring.width)
+  claim if succeeds { @packing.spells(result, words) }
+
   for word in words { @check_width(word) }
 
   var packed = List<u8>(), buffer = [u8(0); buffer_size]
-  for batch in words.chunks(batch_size) { @packing.pack(batch, edit packed, edit buffer) }
+  for start in 0..words.size by batch_size {
+    invariant start % batch_size == 0 and @packing.spells(packed, words[..min(start, words.size)])
+
+    end = min(start + batch_size, words.size)
+    spec before = packed
+    @packing.pack(words[start..end], edit packed, edit buffer)
+    proof joins_up(@packing, before, words[..start], packed[before.size..], words[start..end])
+    prove packed == before + packed[before.size..]
+      and words[..end] == words[..start] + words[start..end]
+  }
+
   packed
 }
 

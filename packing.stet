@@ -3,7 +3,7 @@
 part proofs/packing
 
 import ./description { Order }
-import ./wiring { Width }
+import ./wiring { Shift, Width }
 
 // This is a multiple of 8, so every batch starts on a byte. It's small enough that a converter's
 // working arrays stay in the fastest cache.
@@ -35,7 +35,7 @@ internal spec fn Packing.spells(self, bytes: [u8], words: [u64]) -> Bool {
     and every i, word in words { @has_word(bytes, i, word) }
 }
 
-spec fn Packing.has_word(self, bytes: [u8], index: Int, word: u64) -> Bool {
+internal spec fn Packing.has_word(self, bytes: [u8], index: Int, word: u64) -> Bool {
   word.bit_width() <= @width and every k in 0..@width {
     bit_in_order(word, @width, @order is :little_endian, k) == @bit(bytes, index * @width + k)
   }
@@ -57,10 +57,23 @@ spec fn Packing.byte_for(self, at: Int) -> Int {
 // The last byte is padded with zeros.
 internal fn Packing.size_of(self, count: Size) -> Int { (count * @width + 7) / 8 }
 
+// Whether this many words take just that many bytes, and either the caller said so or no other
+// number of words does.
+internal spec fn Packing.is_count(self, count: Int, size: Int, given: Size?) -> Bool {
+  (count * @width + 7) / 8 == size
+    and if given is some(wanted) {
+      count == wanted
+    } else {
+      (count == 0 or ((count - 1) * @width + 7) / 8 < size)
+        and ((count + 1) * @width + 7) / 8 > size
+    }
+}
+
 // Returns how many words are in this many bytes, and checks that against the caller's count.
 internal fn Packing.count_in(self, size: Size, given: Size?) -> Size fails WrongSize {
-  claim if succeeds {
-    @size_of(result) == size and (given is none or given == result)
+  claim if succeeds { @is_count(result, size, given) }
+  claim every count: Size {
+    if @is_count(count, size, given) { succeeds and result == count }
   }
 
   if given is some(count) {
@@ -103,6 +116,8 @@ internal fn Packing.unpack(
 // Adds a batch to the output. Only the last one may be short, and each word has to fit the width.
 internal fn Packing.pack(self, words: [u64], edit output: List<u8>, edit buffer: Buffer) {
   require words.size <= batch_size
+  proved require all_fit(words, @width)
+  claim (old output).is_prefix_of(output) and @spells(output[old output.size..], words)
 
   if @order is :little_endian {
     pack_little(words, @width, edit buffer)
@@ -111,8 +126,12 @@ internal fn Packing.pack(self, words: [u64], edit output: List<u8>, edit buffer:
   }
 
   size = @size_of(words.size)
+  spec staged = buffer
+  prove if @order is :pdp_endian { size == 2 * (words.size * (@width / 16)) }
   if @order is :pdp_endian { swap_pairs(edit buffer[..size]) }
+  proof staged_words(self, buffer[..size], staged, words)
   output.extend(buffer[..size])
+  prove output[old output.size..] == buffer[..size]
 }
 
 simd fn swap_pairs(edit bytes: [u8]) {
@@ -180,6 +199,8 @@ simd fn unpack_big(buffer: Buffer, width: Width, edit words: [u64]) {
 
 simd fn pack_little(words: [u64], width: Width, edit buffer: Buffer) {
   require words.size <= batch_size
+  proved require all_fit(words, width)
+  claim are_words_in(buffer, true, width, words)
 
   match width {
     16 => for i, word in words { buffer.store_le16(2 * i, u16.wrap(word)) }
@@ -187,7 +208,11 @@ simd fn pack_little(words: [u64], width: Width, edit buffer: Buffer) {
     64 => for i, word in words { buffer.store_le64(8 * i, word) }
     else => {
       var pending = u64(0), used = 0, at = 0
-      for word in words {
+      for i, word in words {
+        invariant at >= 0 and 0 <= used < 64 and 8 * at + used == i * width
+        invariant has_packed(buffer, true, width, words[..i], at, used, pending)
+
+        spec (before, was_at, was_used, was_pending) = (buffer, at, used, pending)
         pending |= word <<% used
         used += width
         if used >= 64 {
@@ -195,15 +220,35 @@ simd fn pack_little(words: [u64], width: Width, edit buffer: Buffer) {
           (at, used) = (at + 8, used - 64)
           pending = word >> (width - used)
         }
+
+        proof packs_one_more(
+          before,
+          buffer,
+          true,
+          width,
+          words[..i],
+          word,
+          was_at,
+          was_used,
+          was_pending,
+        )
+        prove words[..i + 1] == words[..i] + [word]
       }
 
+      spec before = buffer
       buffer.store_le64(at, pending)
+      proof packs_the_rest(before, buffer, true, width, words, at, used, pending)
     }
   }
+
+  prove if width is 16 | 32 | 64 { are_aligned_in(buffer, true, width, words) }
+  proof aligned_words(buffer, true, width, words)
 }
 
 simd fn pack_big(words: [u64], width: Width, edit buffer: Buffer) {
   require words.size <= batch_size
+  proved require all_fit(words, width)
+  claim are_words_in(buffer, false, width, words)
 
   match width {
     16 => for i, word in words { buffer.store_be16(2 * i, u16.wrap(word)) }
@@ -211,7 +256,11 @@ simd fn pack_big(words: [u64], width: Width, edit buffer: Buffer) {
     64 => for i, word in words { buffer.store_be64(8 * i, word) }
     else => {
       var pending = u64(0), used = 0, at = 0
-      for word in words {
+      for i, word in words {
+        invariant at >= 0 and 0 <= used < 64 and 8 * at + used == i * width
+        invariant has_packed(buffer, false, width, words[..i], at, used, pending)
+
+        spec (before, was_at, was_used, was_pending) = (buffer, at, used, pending)
         at_top = word <<% (64 - width)
         pending |= at_top >> used
         used += width
@@ -220,9 +269,27 @@ simd fn pack_big(words: [u64], width: Width, edit buffer: Buffer) {
           (at, used) = (at + 8, used - 64)
           pending = at_top <<% (width - used)
         }
+
+        proof packs_one_more(
+          before,
+          buffer,
+          false,
+          width,
+          words[..i],
+          word,
+          was_at,
+          was_used,
+          was_pending,
+        )
+        prove words[..i + 1] == words[..i] + [word]
       }
 
+      spec before = buffer
       buffer.store_be64(at, pending)
+      proof packs_the_rest(before, buffer, false, width, words, at, used, pending)
     }
   }
+
+  prove if width is 16 | 32 | 64 { are_aligned_in(buffer, false, width, words) }
+  proof aligned_words(buffer, false, width, words)
 }

@@ -37,6 +37,8 @@ pub fn Tally.record(edit self, outcome: Outcome, times: Size = 1) {
     @count(each) == (old self).count(each) + if each == outcome { times } else { 0 }
   }
 
+  claim @total() == (old self).total() + times
+
   match outcome {
     :exact => @exact += times
     :rounded => @rounded += times
@@ -50,6 +52,8 @@ pub fn Tally.record(edit self, outcome: Outcome, times: Size = 1) {
 
 // Adds in the tally of another piece of the data.
 pub fn Tally.add(edit self, other: Tally) {
+  claim every each: Outcome { @count(each) == (old self).count(each) + other.count(each) }
+
   for outcome in Outcome.all { @record(outcome, other.count(outcome)) }
 }
 

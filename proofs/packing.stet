@@ -190,3 +190,210 @@ internal proof fn goes_on(packing: Packing, bytes: [u8], done: [u64], batch: [u6
   joins_up(packing, bytes[..start], done, bytes[start..end], batch)
   prove bytes[..end] == bytes[..start] + bytes[start..end]
 }
+
+internal proof fn is_found_in(packing: Packing, bytes: [u8], words: [u64], index: Int) {
+  require packing.begins_with(bytes, words), 0 <= index < words.size
+  claim packing.has_word(bytes, index, words[index])
+
+  size = (words.size * packing.width + 7) / 8
+  prove if packing.order is :pdp_endian { size == 2 * (words.size * (packing.width / 16)) }
+  prove every at in 0..8 * size { packing.bit(bytes, at) == packing.bit(bytes[..size], at) }
+  prove (index + 1) * packing.width <= words.size * packing.width
+  prove packing.has_word(bytes[..size], index, words[index])
+}
+
+internal spec fn all_fit(words: [u64], width: Int) -> Bool {
+  every word in words { word.bit_width() <= width }
+}
+
+// A bit of what's been packed so far, which is `at` bytes and then the pending bits.
+spec fn bit_so_far(bytes: [u8], is_little: Bool, at: Int, pending: u64, p: Int) -> Bool {
+  if p < 8 * at {
+    bit_at(bytes, is_little, p)
+  } else {
+    bit_in_order(pending, 64, is_little, p - 8 * at)
+  }
+}
+
+// Whether `at` bytes, and then `used` of the pending bits, are these words.
+spec fn has_packed(
+  bytes: [u8],
+  is_little: Bool,
+  width: Int,
+  words: [u64],
+  at: Int,
+  used: Int,
+  pending: u64,
+) -> Bool {
+  opaque
+  (every k in used..64 { not bit_in_order(pending, 64, is_little, k) }) and every i, word in words {
+    every k in 0..width {
+      bit_in_order(word, width, is_little, k)
+        == bit_so_far(bytes, is_little, at, pending, i * width + k)
+    }
+  }
+}
+
+// Whether the eight bytes at `at` now hold this word, and those before them are as they were.
+spec fn is_stored(before: [u8], after: [u8], is_little: Bool, at: Int, word: u64) -> Bool {
+  0 <= at
+    and at + 8 <= after.size
+    and before.size == after.size
+    and (every i in 0..at { after[i] == before[i] })
+    and word == if is_little { after.load_le64(at) } else { after.load_be64(at) }
+}
+
+proof fn storing_keeps_bits(before: [u8], after: [u8], is_little: Bool, at: Int, word: u64) {
+  require is_stored(before, after, is_little, at, word)
+  claim every p in 0..8 * at + 64 {
+    bit_at(after, is_little, p) == bit_so_far(before, is_little, at, word, p)
+  }
+
+  loads(after, at)
+  prove is_word_at(after, is_little, 8 * at, 64, word)
+  unfold is_word_at(after, is_little, 8 * at, 64, word)
+  prove every p in 8 * at..8 * at + 64 {
+    bit_at(after, is_little, p) == bit_in_order(word, 64, is_little, p - 8 * at)
+  } by {
+    prove bit_in_order(word, 64, is_little, p - 8 * at)
+      == bit_at(after, is_little, 8 * at + (p - 8 * at))
+  }
+}
+
+// The pending bits with as much of a word as there's room for, and the rest of that word.
+spec fn filled(is_little: Bool, width: Width, word: u64, used: Shift, pending: u64) -> u64 {
+  pending | if is_little { word <<% used } else { (word <<% (64 - width)) >> used }
+}
+
+spec fn left_over(is_little: Bool, width: Width, word: u64, used: Shift) -> u64 {
+  if used == 0 {
+    0
+  } else if is_little {
+    word >> (64 - used)
+  } else {
+    (word <<% (64 - width)) <<% (64 - used)
+  }
+}
+
+proof fn splits_word(is_little: Bool, width: Width, word: u64, used: Shift, pending: u64) {
+  require word.bit_width() <= width
+
+  spec first = filled(is_little, width, word, used, pending)
+  spec rest = left_over(is_little, width, word, used)
+  claim every k in 0..64 {
+    bit_in_order(first, 64, is_little, k)
+      == (bit_in_order(pending, 64, is_little, k)
+        or used <= k < used + width and bit_in_order(word, width, is_little, k - used))
+  } by {
+    cases is_little
+  }
+
+  claim every k in 0..64 {
+    bit_in_order(rest, 64, is_little, k)
+      == (k + 64 - used < width and bit_in_order(word, width, is_little, k + 64 - used))
+  } by {
+    cases is_little
+  }
+}
+
+proof fn packs_one_more(
+  before: [u8],
+  after: [u8],
+  is_little: Bool,
+  width: Width,
+  words: [u64],
+  word: u64,
+  at: Int,
+  used: Shift,
+  pending: u64,
+) {
+  spec first = filled(is_little, width, word, used, pending)
+  spec is_full = used + width >= 64
+  spec next_at = if is_full { at + 8 } else { at }
+  spec next_used = if is_full { used + width - 64 } else { used + width }
+  spec next = if is_full { left_over(is_little, width, word, used) } else { first }
+
+  require has_packed(before, is_little, width, words, at, used, pending), word.bit_width() <= width
+  require at >= 0, 8 * at + used == words.size * width
+  require if is_full { is_stored(before, after, is_little, at, first) } else { after == before }
+
+  claim has_packed(after, is_little, width, words + [word], next_at, next_used, next)
+
+  unfold has_packed(before, is_little, width, words, at, used, pending)
+  unfold has_packed(after, is_little, width, words + [word], next_at, next_used, next)
+  splits_word(is_little, width, word, used, pending)
+  if is_full { storing_keeps_bits(before, after, is_little, at, first) }
+  end = 8 * at + used
+  prove every p in 0..end {
+    bit_so_far(after, is_little, next_at, next, p) == bit_so_far(before, is_little, at, pending, p)
+  }
+
+  prove every k in 0..width {
+    bit_so_far(after, is_little, next_at, next, end + k) == bit_in_order(word, width, is_little, k)
+  }
+
+  prove every k in next_used..64 { not bit_in_order(next, 64, is_little, k) }
+  prove every i, each in words + [word] {
+    every k in 0..width {
+      bit_in_order(each, width, is_little, k)
+        == bit_so_far(after, is_little, next_at, next, i * width + k)
+    }
+  } by {
+    if i < words.size {
+      prove (i + 1) * width <= end and each == words[i]
+    } else {
+      prove i * width == end
+    }
+  }
+}
+
+proof fn packs_the_rest(
+  before: [u8],
+  after: [u8],
+  is_little: Bool,
+  width: Width,
+  words: [u64],
+  at: Int,
+  used: Shift,
+  pending: u64,
+) {
+  require has_packed(before, is_little, width, words, at, used, pending), all_fit(words, width)
+  require 8 * at + used == words.size * width, is_stored(before, after, is_little, at, pending)
+  claim are_words_in(after, is_little, width, words)
+
+  unfold has_packed(before, is_little, width, words, at, used, pending)
+  storing_keeps_bits(before, after, is_little, at, pending)
+  prove every i, word in words { is_word_at(after, is_little, i * width, width, word) } by {
+    prove (i + 1) * width <= words.size * width
+    unfold is_word_at(after, is_little, i * width, width, word)
+  }
+}
+
+// Whether words of 16, 32 or 64 bits load back from their places.
+spec fn are_aligned_in(bytes: [u8], is_little: Bool, width: Int, words: [u64]) -> Bool {
+  8 * words.size + 8 <= bytes.size and every i, word in words {
+    word == match width {
+      16 => u64(if is_little { bytes.load_le16(2 * i) } else { bytes.load_be16(2 * i) })
+      32 => u64(if is_little { bytes.load_le32(4 * i) } else { bytes.load_be32(4 * i) })
+      else => if is_little { bytes.load_le64(8 * i) } else { bytes.load_be64(8 * i) }
+    }
+  }
+}
+
+proof fn aligned_words(bytes: [u8], is_little: Bool, width: Int, words: [u64]) {
+  claim if width is 16 | 32 | 64 and are_aligned_in(bytes, is_little, width, words) {
+    are_words_in(bytes, is_little, width, words)
+  }
+
+  if width is 16 | 32 | 64 and are_aligned_in(bytes, is_little, width, words) {
+    prove every i, word in words { is_word_at(bytes, is_little, i * width, width, word) } by {
+      if width == 16 {
+        loads(bytes, 2 * i)
+      } else if width == 32 {
+        loads(bytes, 4 * i)
+      } else {
+        loads(bytes, 8 * i)
+      }
+    }
+  }
+}
