@@ -106,7 +106,10 @@ fn reserve_as(meaning: Meaning, edit free: List<Patch>, wanted: [Patch]) -> List
         == (covers(old free, parts) and covers(wanted, parts))
   }
 
-  carve_all(edit free, wanted).map(patch => Reservation { patch, meaning })
+  // A meaning is written as the first word of its first piece, so the lowest has to come first.
+  var pieces = carve_all(edit free, wanted)
+  pieces.sort_by(piece => (piece.exponents.first, piece.fractions.first))
+  pieces.map(patch => Reservation { patch, meaning })
 }
 
 // Returns none for a pattern that's surely a mistake, since the words that it was meant to reserve

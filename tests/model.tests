@@ -98,7 +98,7 @@ fn is_in(range: Range, n: i128) -> Bool {
   }
 }
 
-fn matches(layout: Description, pattern: Pattern, found: Fields) -> Bool {
+pub fn matches(layout: Description, pattern: Pattern, found: Fields) -> Bool {
   match pattern {
     :word(word) => fields_of(layout, word) == found
     :fields(wanted) => wanted.sign != (if found.negative { :positive } else { :negative })
