@@ -60,3 +60,23 @@ test corners {
   pdp10_single       => "NaN, 0x1p-155, 0x1.ffffffcp+126"
   univac_1100_single => "-0x1.ffffffcp+126, 0x1p-155, 0x1.ffffffcp+126"
 }
+
+// The words for a double's infinity and its NaN, if the machine has them.
+fn specials(machine: Description) -> Text {
+  converter = Converter(Layout(ieee_double), Layout(machine))
+  words: List<u64> = [0x7ff0_0000_0000_0000, 0x7ff0_0000_0000_0001]
+  words.map(word => converter.convert_word(word).word.hex(1) catch _ { "none" }).join(", ")
+}
+
+test specials {
+  ieee_half          => "7c00, 7e00"
+  bfloat16           => "7f80, 7fc0"
+  ieee_single        => "7f800000, 7fc00000"
+  ieee_double        => "7ff0000000000000, 7ff8000000000000"
+  ibm_single         => "none, none"
+  ibm_double         => "none, none"
+  vax_f              => "none, 80000000"
+  vax_d              => "none, 8000000000000000"
+  pdp10_single       => "none, 800000000"
+  univac_1100_single => "none, none"
+}

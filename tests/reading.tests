@@ -46,8 +46,15 @@ test "a scale that makes no sense is refused" {
     leading_bit: :hidden_with_zero_word,
   }) fails :hidden_bit_needs_base_two
 
-  expect Layout(Description { ..hexadecimal, bias: Int.min_value() }) fails :bias_out_of_range
-  expect Layout(Description { ..hexadecimal, whole_bits: 9 }) fails :point_outside_significand
+  expect Layout(Description {
+    ..hexadecimal,
+    bias: each(Int.min_value(), -(1 << 48) - 1, (1 << 48) + 1),
+  }) fails :bias_out_of_range
+
+  expect Layout(Description {
+    ..hexadecimal,
+    whole_bits: each(-1, 9),
+  }) fails :point_outside_significand
 }
 
 fn reserving(pattern: Pattern) -> Description {
@@ -80,6 +87,28 @@ test "a pattern that can't mean what it says is refused" {
     :fields(Fields { fraction: :only(256) }),
   )
   expect Layout(reserving(pattern)) fails :impossible_pattern(0)
+}
+
+test "so is one that no word of its layout could match" {
+  padded = Description {
+    ..reserving(:word(0x400)),
+    fields: [:sign, :unused(1), :exponent(2), :fraction(8)],
+  }
+
+  expect Layout(padded) fails :impossible_pattern(0)
+
+  // No negative has a fraction of 0 here.
+  negative_zeros = reserving(:fields(Fields { sign: :negative, fraction: :only(0) }))
+  expect Layout(Description {
+    ..negative_zeros,
+    negatives: :twos_complement_fraction,
+  }) fails :impossible_pattern(0)
+
+  negatives = reserving(:fields(Fields { sign: :negative }))
+  expect Layout(Description {
+    ..negatives,
+    fields: [:exponent(3), :fraction(8)],
+  }) fails :impossible_pattern(0)
 }
 
 test "a layout has to keep a zero" {

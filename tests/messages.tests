@@ -1,0 +1,19 @@
+import ../refloat { Forecast, NoCounterpart, WordTooWide, WrongSize }
+
+test "a refusal says what was wrong" {
+  expect "{NoCounterpart { word: 0x7c00, index: 3 }}"
+    == "word 3 is the reserved pattern 0x7c00, which has no counterpart in the target"
+  expect "{WordTooWide { word: 0x100 }}" == "0x100 has more bits than its layout"
+  expect "{WrongSize.not_whole_words(5)}" == "5 bytes aren't a whole number of words"
+  expect "{WrongSize.needs_count(3)}"
+    == "3 bytes could end in padding or in a word, so give the count"
+  expect "{WrongSize.not_the_count(4, 2)}" == "4 bytes aren't the size of 2 words"
+}
+
+test "a forecast names each risk by itself" {
+  expect "{Forecast { rounded: 0 }}" == "at risk: rounding"
+  expect "{Forecast { overflow: 0 }}" == "at risk: overflow"
+  expect "{Forecast { underflow: 0 }}" == "at risk: underflow"
+  expect "{Forecast { zero_sign_lost: 0 }}" == "at risk: the sign of zero"
+  expect "{Forecast { no_counterpart: 0 }}" == "at risk: reserved patterns"
+}
