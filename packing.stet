@@ -54,6 +54,10 @@ spec fn Packing.byte_for(self, at: Int) -> Int {
   if @order is not :pdp_endian { at } else if at % 2 == 0 { at + 1 } else { at - 1 }
 }
 
+internal spec fn all_fit(words: [u64], width: Int) -> Bool {
+  every word in words { word.bit_width() <= width }
+}
+
 // The last byte is padded with zeros.
 internal fn Packing.size_of(self, count: Size) -> Int { (count * @width + 7) / 8 }
 

@@ -202,10 +202,6 @@ internal proof fn is_found_in(packing: Packing, bytes: [u8], words: [u64], index
   prove packing.has_word(bytes[..size], index, words[index])
 }
 
-internal spec fn all_fit(words: [u64], width: Int) -> Bool {
-  every word in words { word.bit_width() <= width }
-}
-
 // A bit of what's been packed so far, which is `at` bytes and then the pending bits.
 spec fn bit_so_far(bytes: [u8], is_little: Bool, at: Int, pending: u64, p: Int) -> Bool {
   if p < 8 * at {
