@@ -2,8 +2,7 @@
 // patterns have left.
 
 import ./magnitude {
-  Magnitude, ceiling_is_nearest, compare_by_quotient, floor_is_nearest, moves_with_unit,
-  products_in_order, reaches_after,
+  Magnitude, ceiling_is_nearest, compare_by_quotient, floor_is_nearest, reaches_after,
 }
 import ./patch { Patch }
 import ./wiring { Parts }
@@ -123,9 +122,6 @@ internal proof fn fields_in_order(
   require block.spells(low, x), block.spells(high, y)
   require low.exponent <= high.exponent, low.fraction <= high.fraction
   claim x <= y
-
-  (u, v) = (block.exact_unit(low.exponent), block.exact_unit(high.exponent))
-  products_in_order(x, low.fraction + block.hidden, u, y, high.fraction + block.hidden, v)
 }
 
 internal fn Block.held(self, exponent: Int, significand: u64) -> Held {
@@ -155,14 +151,6 @@ fn Block.exponent_for(self, x: Magnitude) -> Int {
   doublings = x.exponent - reach.exponent + Int(x.bits > reach.bits)
   steps = max(doublings, 0).ceil_div(@digit_bits)
   proof reaches_after(x, reach, greatest, @first_unit, steps * @digit_bits)
-  prove every y: Magnitude {
-    every exponent in @patch.exponents.first..@patch.exponents.first + steps {
-      if y.is_product(greatest, @exact_unit(exponent)) { y < x }
-    }
-  } by {
-    prove @exact_unit(exponent) - @first_unit < doublings
-    moves_with_unit(reach, y, greatest, @first_unit, @exact_unit(exponent))
-  }
 
   @patch.exponents.first + steps
 }
@@ -186,16 +174,7 @@ internal fn neighbors_of(x: Magnitude, negative: Bool, blocks: [Block]) -> Neigh
   }
 
   var found = Neighbors {}
-  for at, block in blocks {
-    invariant if found.below is some(low) { low.magnitude <= x and is_among(low, negative, blocks) }
-    invariant if found.above is some(high) {
-      high.magnitude >= x and is_among(high, negative, blocks)
-    }
-
-    invariant every done in blocks[..at] {
-      if done.patch.negative == negative { found.exclude_all(x, done) }
-    }
-
+  for block in blocks {
     if block.patch.negative == negative { found.offer_nearest(x, block) }
   }
 
@@ -228,12 +207,6 @@ inline fn Neighbors.offer_nearest(edit self, x: Magnitude, block: Block) {
     @offer_below(block.last_at(min(exponent - 1, exponents.last)))
   }
 
-  prove every parts: Parts {
-    every y: Magnitude {
-      if block.spells(parts, y) and parts.exponent < exponent { @exclude(x, y) }
-    }
-  }
-
   if exponent <= exponents.last { @offer_from(exponent, x, block) }
 }
 
@@ -254,7 +227,6 @@ inline fn Neighbors.offer_from(edit self, exponent: Int, x: Magnitude, block: Bl
   }
 
   unit = block.unit_at(exponent)
-  prove unit == block.exact_unit(exponent)
   cut = x.cut(unit)
   least = block.least_significand()
   if cut.kept >= least {

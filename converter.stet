@@ -2,7 +2,7 @@
 
 part proofs/converter
 
-import ./fast { Lanes, Plan, is_right_in_lane }
+import ./fast { Lanes, Plan }
 import ./forecast { Forecast }
 import ./layout { Layout, Value, WordTooWide }
 import ./packing { WrongSize, all_fit, batch_size, buffer_size, goes_on, is_found_in, joins_up }
@@ -144,12 +144,14 @@ pub fn Converter.new(from: Layout, to: Layout, options: Options = Options {}) ->
 
 // Says which losses are possible at all, whatever the data and the options are.
 pub fn Converter.forecast(self) -> Forecast {
+  // Each example suffers its loss, and no word suffers a loss that has no example.
   claim result.is_right(@source, @target.layout)
 
   Forecast.of(@source, @target)
 }
 
 pub fn Converter.convert_word(self, word: u64) -> Converted fails WordTooWide | NoCounterpart {
+  // Each word of the right width is converted or refused as rules.stet says.
   claim (fails WordTooWide) == not @source.wiring.fits(word)
   claim if succeeds { @may_give(word, result) } else { @may_give(word, none) }
 
@@ -167,6 +169,7 @@ pub fn Converter.convert_word(self, word: u64) -> Converted fails WordTooWide | 
 // byte's padding could hold one.
 pub fn Converter.convert(self, packed: [u8], count: Size? = none) -> Conversion
     fails WrongSize | NoCounterpart {
+  // Each word is converted or refused as rules.stet says, and is counted once.
   claim if succeeds { @may_convert(packed, count, result.packed, result.tally) }
   claim if fails NoCounterpart(refusal) { @may_refuse(packed, refusal) }
   claim every n: Size {
@@ -186,6 +189,7 @@ pub fn Converter.convert_into(
   edit output: List<u8>,
   count: Size? = none,
 ) -> Tally fails WrongSize | NoCounterpart {
+  // Each word is converted or refused as rules.stet says, and is counted once.
   claim if succeeds {
     (old output).is_prefix_of(output)
       and @may_convert(packed, count, output[old output.size..], result)
@@ -205,7 +209,7 @@ pub fn Converter.convert_into(
   var words = [u64(0); batch_size], written = [u64(0); batch_size], buffer = [u8(0); buffer_size]
   spec var done = Words { given: [], written: [] }
   for start in 0..total by batch_size {
-    invariant start % batch_size == 0 and done.given.size == min(start, total)
+    // The input so far is the words that are done, and the output is what they became.
     invariant (old output).is_prefix_of(output) and @source.packing.begins_with(packed, done.given)
     invariant @target.layout.packing.spells(output[size_before..], done.written)
     invariant @accounts_for(done, tally)
@@ -228,7 +232,6 @@ pub fn Converter.convert_into(
       output[before.size..],
       written[..size],
     )
-    prove output[size_before..] == before[size_before..] + output[before.size..]
     spec done = Words { given: done.given + words[..size], written: done.written + written[..size] }
   }
 
@@ -264,10 +267,7 @@ inline fn Converter.convert_batch(
   prove every i, word in words {
     lanes.is_hard(i) or @is_done(word, written[i]) and @fate(word) == lanes.answer(i, 0).outcome
   } by {
-    if not lanes.is_hard(i) {
-      lane_is_allowed(self, word, lanes.answer(i, written[i]))
-      answer_is_settled(self, word, lanes.answer(i, written[i]))
-    }
+    if not lanes.is_hard(i) { answer_is_settled(self, word, lanes.answer(i, written[i])) }
   }
 
   var at = 0

@@ -55,12 +55,7 @@ internal type Plan {
   }
 
 // Whether the word isn't reserved, and the rules allow this answer for it.
-internal spec fn is_right_in_lane(
-  from: Layout,
-  to: Target,
-  word: u64,
-  converted: Converted,
-) -> Bool {
+spec fn is_right_in_lane(from: Layout, to: Target, word: u64, converted: Converted) -> Bool {
   every value: Value {
     if from.stands_for(word, value) {
       match value.content {
@@ -99,10 +94,7 @@ fn usual_zero(source: Layout, target: Target) -> Zero? {
   written = target.side(false).zero
   if written.outcome is not :exact { return none }
 
-  prove covers(source.zeros, usual)
-  prove every x: Magnitude { not source.holds(usual, x) } by {
-    product_has_width(x, source.scale.significand(usual), source.scale.unit_at(usual.exponent))
-  }
+  prove every x: Magnitude { not source.holds(usual, x) }
 
   Zero { from: source.wiring.join(usual), to: written.word }
 }
@@ -380,11 +372,6 @@ simd fn Lanes.split(edit self, words: [u64], wiring: Wiring) {
   one = u64(wiring.negatives.is_twos_complement)
   carry_bit = u64(wiring.negatives is :twos_complement) << fraction_width
   for i, word in words {
-    invariant @has_signs(i)
-    invariant every done in 0..i {
-      @parts(done) == wiring.split(words[done]) and @marks[done] == 0
-    }
-
     sign = if (word & sign_bit) != 0 { u64.max_value() } else { 0 }
     plain = word ^ (sign & inverted)
     fraction = ((plain >> fraction_at) & fraction_mask) +% (sign & one)
@@ -561,16 +548,13 @@ inline fn Rounder.round(self, exponent: Int, bits: u64) -> (Int, u64, Bool) {
       divides_by_reciprocal(max(height - headroom, 0), @digit_bits)
     }
 
-    digits_make_room(self, exponent)
     prove u64(u32.wrap(digits)) * u64(@digit_bits) == unit - @first_unit
-    prove top == exponent - unit
     rounds_by_shifts(x, unit, top, @threshold)
     quotients_fit(x, unit, @threshold == top_bit)
     prove rounded == @quotient(x) and 1 <= rounded <= 1 << @precision
     prove least_normal == 1 << headroom
     prove carries == (rounded == 1 << @precision)
     drops_hidden_bit(significand, @hidden, @precision)
-    unfold @gives(x, field, significand & ~@hidden, lost != 0)
   }
 
   (field, significand & ~@hidden, lost != 0)
@@ -588,7 +572,6 @@ simd fn Lanes.renormalize_negatives(edit self, size: Size, grid: Grid) {
   full = u64(1) << grid.wiring.fraction_width
   for i in 0..size {
     invariant every done in 0..i { @parts(done) == grid.renormalized((old self).parts(done)) }
-    invariant every later in i..size { @is_same_at(later, old self) }
 
     moves = (@signs[i] != 0) & (@fractions[i] == least_normal) & (@exponents[i] > first_exponent)
     @exponents[i] = @exponents[i] -% if moves { 1 } else { 0 }
@@ -606,8 +589,6 @@ simd fn Lanes.join(self, edit written: [u64], wiring: Wiring) {
   inverted = inverted_bits(wiring) | wiring.sign_bit
   one = u64(wiring.negatives.is_twos_complement)
   for i in 0..written.size {
-    invariant every done in 0..i { is_joined(wiring, @parts(done), written[done]) }
-
     // Taking 1 away and then inverting is a two's complement. The exponent pays for any borrow.
     fraction = @fractions[i] -% (@signs[i] & one)
     exponent = u64.wrap(@exponents[i]) -% (fraction >> 63)

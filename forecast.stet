@@ -8,7 +8,7 @@ import ./magnitude {
   Magnitude, compare_by_quotient, floors_in_order, on_finer_grid, product_has_width,
   products_in_order,
 }
-import ./patch { Span, covers }
+import ./patch { Span }
 import ./rules { fate_of, fate_of_number, has_counterpart }
 import ./target { Ends, Outcome, Target, are_ends }
 import ./wiring { Parts }
@@ -94,15 +94,10 @@ fn find_unmatched(source: Layout, target: Target) -> u64? {
 fn find_lost_zero(source: Layout, target: Target) -> u64? {
   claim foretells(result, :zero_sign_lost, source, target.layout)
 
-  for at, patch in source.zeros {
-    invariant every done in source.zeros[..at] {
-      target.layout.has_zero(source.is_negative_zero(done.first()))
-    }
-
+  for patch in source.zeros {
     negative = source.is_negative_zero(patch.first())
     if target.side(negative).zero.outcome is not :exact {
       word = source.wiring.join(patch.first())
-      prove covers(source.zeros, patch.first())
       prove source.stands_for(word, Value { negative, content: :zero })
       return word
     }
@@ -127,11 +122,6 @@ fn find_number(loss: Outcome, source: Layout, target: Target) -> u64? {
 
   proof numbers_are_in_blocks(source, false)
   proof numbers_are_in_blocks(source, true)
-  prove every negative: Bool {
-    every x: Magnitude {
-      if source.has_number(negative, x) { fate_of_number(target.layout, negative, x) != loss }
-    }
-  }
 
   none
 }
@@ -268,7 +258,6 @@ fn find_rounded_at(exponent: Int, block: Block, to: Layout, ends: Ends) -> Held?
   greatest = block.held(exponent, block.greatest_significand())
   last = min(greatest.magnitude, ends.largest.magnitude)
   start = max(first.magnitude, ends.smallest.magnitude)
-  prove block.gives(first) and block.gives(greatest)
   prove every parts: Parts {
     every y: Magnitude {
       if block.spells(parts, y) and parts.exponent == exponent and ends.have(y) {
@@ -293,11 +282,6 @@ fn find_rounded_at(exponent: Int, block: Block, to: Layout, ends: Ends) -> Held?
   } by {
     compare_by_quotient(start, y, s, unit)
     compare_by_quotient(last, y, s, unit)
-  }
-
-  prove block.least_significand() <= significand and final <= block.greatest_significand()
-  prove if is_held_up_to(final + 1, exponent, block, to, ends) {
-    is_held_at(exponent, block, to, ends)
   }
 
   while significand <= final {
@@ -342,12 +326,9 @@ fn end_of_held_run(
     }
   }
 
-  proof compare_by_quotient(last, x, significand, unit)
   if nearest.unit > number.unit {
     prove every y: Magnitude {
       if y.is_product(significand, unit) { y == x }
-    } by {
-      products_in_order(y, significand, unit, x, significand, unit)
     }
 
     return significand

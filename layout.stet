@@ -196,8 +196,6 @@ pub fn Layout.pack(self, words: [u64]) -> List<u8> fails WordTooWide {
     spec before = packed
     @packing.pack(words[start..end], edit packed, edit buffer)
     proof joins_up(@packing, before, words[..start], packed[before.size..], words[start..end])
-    prove packed == before + packed[before.size..]
-      and words[..end] == words[..start] + words[start..end]
   }
 
   packed
@@ -212,14 +210,10 @@ pub fn Layout.unpack(self, packed: [u8], count: Size? = none) -> List<u64> fails
   var words = List.filled(@packing.count_in(packed.size, count), u64(0))
   var buffer = [u8(0); buffer_size]
   for start in 0..words.size by batch_size {
-    invariant start % batch_size == 0
-    invariant @packing.begins_with(packed, words[..min(start, words.size)])
-
     end = min(start + batch_size, words.size)
     spec done = words[..start]
     @packing.unpack(packed, start, edit words[start..end], edit buffer)
     proof goes_on(@packing, packed, done, words[start..end])
-    prove words[..end] == done + words[start..end]
   }
 
   words
@@ -269,7 +263,6 @@ internal fn Layout.neighbors(self, negative: Bool, x: Magnitude) -> Neighbors {
     if @has_number(negative, y) { result.exclude(x, y) }
   }
 
-  proof numbers_are_in_blocks(self, negative)
   neighbors_of(x, negative, @blocks)
 }
 
@@ -285,16 +278,6 @@ internal proof fn numbers_are_in_blocks(layout: Layout, negative: Bool) {
     every x: Magnitude {
       if block.has_number(x) { layout.has_number(block.patch.negative, x) }
     }
-  }
-
-  prove every parts: Parts {
-    every x: Magnitude {
-      if layout.holds(parts, x) {
-        any block in layout.blocks { block.spells(parts, x) }
-      }
-    }
-  } by {
-    product_has_width(x, layout.scale.significand(parts), layout.scale.unit_at(parts.exponent))
   }
 }
 

@@ -91,15 +91,14 @@ internal fn Magnitude.is_nearer_above(self, below: Magnitude?, above: Magnitude)
   claim if below is some(low) {
     if result { @is_as_near(above, low) } else { @is_as_near(low, above) }
   } by {
-    if below is some(low) {
-      scaled_in_order(low, self, finest)
-      scaled_in_order(self, above, finest)
-    }
+    if below is some(low) { scaled_in_order(low, self, finest) }
   }
 
   if above.exponent > @exponent + 1 {
     proof shift_of_sum(@exponent - finest, above.exponent - @exponent)
     proof shift_of_sum(2, above.exponent - @exponent - 2)
+
+    // It's at least twice this number, and so no nearer than zero is.
     prove scaled(above, finest) >= 2 * scaled(self, finest)
     return false
   }
@@ -108,6 +107,8 @@ internal fn Magnitude.is_nearer_above(self, below: Magnitude?, above: Magnitude)
   mirror = 2 * i128(@bits) - (i128(above.bits) << (above.exponent - @exponent))
   low = below else return mirror > 0
   cut = low.cut(@exponent - 63)
+
+  // So comparing `below` with `mirror` compares the two distances.
   proof shift_of_sum(@exponent - finest, above.exponent - @exponent)
   prove down - up == mirror * (1 << (@exponent - finest)) - low.bits
   if mirror != cut.kept { return mirror > cut.kept }

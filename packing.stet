@@ -103,9 +103,6 @@ internal fn Packing.unpack(
   claim @spells(packed[@size_of(start)..@size_of(start + words.size)], words)
 
   bytes = packed[@size_of(start)..@size_of(start + words.size)]
-  prove start * @width == 8 * (start / 8 * @width)
-  prove bytes.size == (words.size * @width + 7) / 8
-  prove if @order is :pdp_endian { bytes.size == 2 * (words.size * (@width / 16)) }
   buffer[..bytes.size].copy_from(bytes)
   if @order is :pdp_endian { swap_pairs(edit buffer[..bytes.size]) }
   if @order is :little_endian {
@@ -131,11 +128,9 @@ internal fn Packing.pack(self, words: [u64], edit output: List<u8>, edit buffer:
 
   size = @size_of(words.size)
   spec staged = buffer
-  prove if @order is :pdp_endian { size == 2 * (words.size * (@width / 16)) }
   if @order is :pdp_endian { swap_pairs(edit buffer[..size]) }
   proof staged_words(self, buffer[..size], staged, words)
   output.extend(buffer[..size])
-  prove output[old output.size..] == buffer[..size]
 }
 
 simd fn swap_pairs(edit bytes: [u8]) {
@@ -143,15 +138,7 @@ simd fn swap_pairs(edit bytes: [u8]) {
     bytes[at] == (old bytes)[if at % 2 == 0 { at + 1 } else { at - 1 }]
   }
 
-  for i in 0..bytes.size / 2 {
-    invariant every at in 0..2 * i {
-      bytes[at] == (old bytes)[if at % 2 == 0 { at + 1 } else { at - 1 }]
-    }
-
-    invariant every at in 2 * i..bytes.size { bytes[at] == (old bytes)[at] }
-
-    bytes.store_be16(2 * i, bytes.load_le16(2 * i))
-  }
+  for i in 0..bytes.size / 2 { bytes.store_be16(2 * i, bytes.load_le16(2 * i)) }
 }
 
 simd fn unpack_little(buffer: Buffer, width: Width, edit words: [u64]) {
@@ -166,8 +153,6 @@ simd fn unpack_little(buffer: Buffer, width: Width, edit words: [u64]) {
     else => {
       mask = (u64(1) << width) - 1
       for i in 0..words.size {
-        invariant are_words_in(buffer, true, width, words[..i])
-
         (at, skip) = ((i * width) >> 3, (i * width) & 7)
         ninth = u64(buffer[at + 8]) <<% 1 <<% (63 - skip)
         words[i] = ((buffer.load_le64(at) >> skip) | ninth) & mask
@@ -189,8 +174,6 @@ simd fn unpack_big(buffer: Buffer, width: Width, edit words: [u64]) {
     32 => for i in 0..words.size { words[i] = buffer.load_be32(4 * i) }
     64 => for i in 0..words.size { words[i] = buffer.load_be64(8 * i) }
     else => for i in 0..words.size {
-      invariant are_words_in(buffer, false, width, words[..i])
-
       (at, skip) = ((i * width) >> 3, (i * width) & 7)
       ninth = u64(buffer[at + 8]) >> (8 - skip)
       words[i] = ((buffer.load_be64(at) <<% skip) | ninth) >> (64 - width)
@@ -213,6 +196,7 @@ simd fn pack_little(words: [u64], width: Width, edit buffer: Buffer) {
     else => {
       var pending = u64(0), used = 0, at = 0
       for i, word in words {
+        // The words so far are in the first `at` bytes, and then in `used` of the pending bits.
         invariant at >= 0 and 0 <= used < 64 and 8 * at + used == i * width
         invariant has_packed(buffer, true, width, words[..i], at, used, pending)
 
@@ -236,7 +220,6 @@ simd fn pack_little(words: [u64], width: Width, edit buffer: Buffer) {
           was_used,
           was_pending,
         )
-        prove words[..i + 1] == words[..i] + [word]
       }
 
       spec before = buffer
@@ -261,6 +244,7 @@ simd fn pack_big(words: [u64], width: Width, edit buffer: Buffer) {
     else => {
       var pending = u64(0), used = 0, at = 0
       for i, word in words {
+        // The words so far are in the first `at` bytes, and then in `used` of the pending bits.
         invariant at >= 0 and 0 <= used < 64 and 8 * at + used == i * width
         invariant has_packed(buffer, false, width, words[..i], at, used, pending)
 
@@ -285,7 +269,6 @@ simd fn pack_big(words: [u64], width: Width, edit buffer: Buffer) {
           was_used,
           was_pending,
         )
-        prove words[..i + 1] == words[..i] + [word]
       }
 
       spec before = buffer

@@ -94,16 +94,7 @@ internal fn carve_all(edit free: List<Patch>, wanted: [Patch]) -> List<Patch> {
   claim if none_is_empty(old free) { none_is_empty(free) and none_is_empty(result) }
 
   var taken = List<Patch>()
-  for at, patch in wanted {
-    invariant every parts: Parts {
-      covers(taken, parts) == (covers(old free, parts) and covers(wanted[..at], parts))
-        and covers(free, parts) == (covers(old free, parts) and not covers(wanted[..at], parts))
-    }
-
-    invariant if none_is_empty(old free) { none_is_empty(free) and none_is_empty(taken) }
-
-    taken.append(carve(edit free, patch))
-  }
+  for patch in wanted { taken.append(carve(edit free, patch)) }
 
   taken
 }
@@ -120,17 +111,7 @@ fn carve(edit free: List<Patch>, wanted: Patch) -> List<Patch> {
   claim if none_is_empty(old free) { none_is_empty(free) and none_is_empty(result) }
 
   var taken = List<Patch>(), left = List<Patch>()
-  for at, patch in free {
-    invariant every parts: Parts {
-      covers(taken, parts) == (covers(free[..at], parts) and wanted.has(parts))
-    }
-
-    invariant every parts: Parts {
-      covers(left, parts) == (covers(free[..at], parts) and not wanted.has(parts))
-    }
-
-    invariant if none_is_empty(free) { none_is_empty(left) and none_is_empty(taken) }
-
+  for patch in free {
     exponents = patch.exponents.overlap(wanted.exponents)
     fractions = patch.fractions.overlap(wanted.fractions)
     if patch.negative != wanted.negative or exponents.is_empty() or fractions.is_empty() {

@@ -10,12 +10,6 @@ proof fn answer_is_settled(converter: Converter, word: u64, converted: Converted
   prove is_right_for(
     converter.target.layout, converter.target.rounding, converter.stand_in, value, converted,
   )
-  unfold converter.fate(word)
-}
-
-proof fn lane_is_allowed(converter: Converter, word: u64, converted: Converted) {
-  require is_right_in_lane(converter.source, converter.target, word, converted)
-  claim converter.may_give(word, converted)
 }
 
 spec fn Converter.is_done(self, word: u64, written: u64) -> Bool {

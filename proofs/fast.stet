@@ -92,9 +92,6 @@ proof fn field_of_flipped(word: u64, flips: u64, at: Shift, width: Shift) {
   claim if field_of(flips, at, width) == low_bits(width) {
     field_of(word ^ flips, at, width) == low_bits(width) - field
   }
-
-  prove field_of(word ^ flips, at, width) == field ^ field_of(flips, at, width)
-  prove field ^ low_bits(width) == low_bits(width) - field
 }
 
 spec fn inverts(bits: u64, wiring: Wiring) -> Bool {
@@ -124,7 +121,6 @@ proof fn flips_fields(wiring: Wiring, word: u64, sign: u64, inverted: u64) {
   if sign == 0 {
     prove word ^ (sign & inverted) == word
   } else {
-    prove sign & inverted == inverted
     field_of_flipped(word, inverted, wiring.exponent_at, wiring.exponent_width)
     field_of_flipped(word, inverted, wiring.fraction_at, wiring.fraction_width)
   }
@@ -144,8 +140,6 @@ proof fn carries_out(fraction: u64, width: Shift, may_carry: Bool, carry: u64) {
   spec carries = may_carry and fraction > low_bits(width)
   claim carry >> width == Int(carries)
   claim fraction ^ carry == if carries { 0 } else { fraction }
-
-  cases may_carry
 }
 
 // Inverting a negative's fields, and adding 1 for a two's complement, is what `split` does.
@@ -164,14 +158,11 @@ proof fn splits_by_cases(wiring: Wiring, word: u64, parts: Parts, plain: u64) {
 
   stored = Int(field_of(word, wiring.exponent_at, wiring.exponent_width))
   wraps_to_zero(wiring.exponent_mask() - stored + 1, wiring.exponent_width)
-  cases negative, wiring.negatives
 }
 
 proof fn scales_up(significand: u64, width: Int, unit: Int) {
   require 1 <= width <= 64, 0 < significand < 1 << width
   claim is_scaled(unit + width - 1, significand <<% (64 - width), significand, unit)
-
-  unfold is_scaled(unit + width - 1, significand <<% (64 - width), significand, unit)
 }
 
 proof fn normalizes(exponent: Int, bits: u64, significand: Int, unit: Int) {
@@ -274,11 +265,6 @@ proof fn fraction_is_small(
     rounder.gives(x, exponent, fraction, is_inexact)
   require rounder.hidden != 0 or rounder.precision < 64
   claim 0 <= fraction < 1 << 63 and exponent >= -1
-
-  unfold rounder.gives(x, exponent, fraction, is_inexact)
-  digits_make_room(rounder, x.exponent)
-  quotients_fit(x, rounder.unit_for(x.exponent), rounder.threshold == top_bit)
-  prove rounder.quotient(x) <= 1 << rounder.precision
 }
 
 // A lane that was read as the number x has no other value.
@@ -294,14 +280,9 @@ proof fn only_value(layout: Layout, grid: Grid, word: u64, x: Magnitude) {
     }
   }
 
-  prove grid.spells(parts, x) by {
-    unfold is_scaled(x.exponent, x.bits, grid.significand(parts), grid.unit_at(parts.exponent))
-    unfold x.is_product(grid.significand(parts), grid.unit_at(parts.exponent))
-  }
+  prove grid.spells(parts, x)
 
-  prove layout.holds(parts, x)
   (significand, unit) = (layout.scale.significand(parts), layout.scale.unit_at(parts.exponent))
-  product_has_width(x, significand, unit)
   prove every y: Magnitude {
     if layout.holds(parts, y) { y == x }
   } by {

@@ -12,9 +12,6 @@ proof fn ends_decide_fate(to: Layout, negative: Bool, ends: Ends) {
     (fate_of_number(to, negative, x) is :overflow) == (x > ends.largest.magnitude)
       and (fate_of_number(to, negative, x) is :underflow) == (x < ends.smallest.magnitude)
   }
-
-  prove to.has_number(negative, ends.smallest.magnitude)
-    and to.has_number(negative, ends.largest.magnitude)
 }
 
 // Whether the target holds each of the block's numbers that has this exponent and is in range.
@@ -68,10 +65,6 @@ proof fn moved_by(steps: Int, block: Block, parts: Parts, x: Magnitude, y: Magni
   require y.bits == x.bits, y.exponent == x.exponent + steps * block.digit_bits
   claim block.spells(Parts { ..parts, exponent: parts.exponent + steps }, y)
   claim block.has_number(y)
-
-  significand = parts.fraction + block.hidden
-  unfold x.is_product(significand, block.exact_unit(parts.exponent))
-  unfold y.is_product(significand, block.exact_unit(parts.exponent + steps))
 }
 
 // The target's smallest number is at the first exponent of its block.
@@ -81,7 +74,6 @@ proof fn smallest_is_first(to: Layout, negative: Bool, ends: Ends, target: Block
   spec smallest = ends.smallest
   claim target.first_unit <= smallest.magnitude.exponent <= target.first_unit + 63
 
-  product_has_width(smallest.magnitude, smallest.parts.fraction + target.hidden, smallest.unit)
   steps = target.patch.exponents.first - smallest.parts.exponent
   first = Magnitude {
     ..smallest.magnitude,
@@ -91,7 +83,6 @@ proof fn smallest_is_first(to: Layout, negative: Bool, ends: Ends, target: Block
   numbers_are_in_blocks(to, negative)
   prove to.wiring.spells(smallest.parts) and to.wiring.spells(target.patch.first())
   moved_by(steps, target, smallest.parts, smallest.magnitude, first)
-  prove to.has_number(negative, first)
 }
 
 // A number is held if the one a period before it is.
@@ -111,7 +102,6 @@ proof fn number_repeats(block: Block, parts: Parts, y: Magnitude, to: Layout, en
     before = Magnitude { ..y, exponent: y.exponent - period * block.digit_bits }
     moved_by(-period, block, parts, y, before)
     prove ends.have(before)
-    prove to.has_number(negative, before)
 
     numbers_are_in_blocks(to, negative)
     if to.blocks.first_where(each => each.patch.negative == negative and each.has_number(before))
@@ -146,7 +136,6 @@ proof fn all_are_held(exponent: Int, block: Block, to: Layout, ends: Ends) {
 
   if block.patch.exponents.first <= exponent <= block.patch.exponents.last
       and repeats(exponent, block, to.blocks) {
-    prove exponent - to.scale.digit_bits >= block.patch.exponents.first
     all_are_held(exponent - to.scale.digit_bits, block, to, ends)
     prove every parts: Parts {
       every y: Magnitude {
@@ -168,12 +157,10 @@ proof fn run_is_held(to: Layout, negative: Bool, start: Held, y: Magnitude, s: I
 
   if to.blocks.first_where(each => each.gives(start)) is some(block) {
     (u, greatest) = (start.unit, block.patch.fractions.last + block.hidden)
-    product_has_width(start.end_of_run, greatest, u)
     on_finer_grid(y, s, v, u)
     compare_by_quotient(y, start.magnitude, start.parts.fraction + block.hidden, u)
     compare_by_quotient(y, start.end_of_run, greatest, u)
     prove block.spells(Parts { ..start.parts, fraction: y.floor(u) - block.hidden }, y)
     numbers_are_in_blocks(to, negative)
-    prove block.has_number(y)
   }
 }

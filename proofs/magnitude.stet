@@ -32,17 +32,11 @@ internal proof fn compare_by_quotient(x: Magnitude, y: Magnitude, s: Int, u: Int
   require y.is_product(s, u), x.exponent - u <= 63
   claim (y <= x) == (s <= x.floor(u))
   claim (y >= x) == (s >= x.ceiling(u))
-
-  product_has_width(y, s, u)
-  cases x.exponent == y.exponent, x.exponent < y.exponent, x.exponent < u
 }
 
 internal proof fn floors_in_order(x: Magnitude, y: Magnitude, u: Int) {
   require x <= y, y.exponent - u <= 63
   claim x.floor(u) <= y.floor(u)
-
-  unfold x.floor(u)
-  unfold y.floor(u)
 }
 
 // A multiple of 2^v is a multiple of any lower power, if the quotient still fits.
@@ -65,8 +59,6 @@ internal proof fn floor_is_nearest(x: Magnitude, u: Int, y: Magnitude, s: Int, v
   compare_by_quotient(x, y, y.floor(u), u)
   prove every low: Magnitude {
     if low.is_product(x.floor(u), u) { y <= low }
-  } by {
-    products_in_order(y, y.floor(u), u, low, x.floor(u), u)
   }
 }
 
@@ -91,40 +83,22 @@ internal proof fn ceiling_is_nearest(
   }
 }
 
-// Changing the unit only changes the exponent.
-internal proof fn moves_with_unit(x: Magnitude, y: Magnitude, s: Int, u: Int, v: Int) {
-  require x.is_product(s, u), y.is_product(s, v)
-  claim y.bits == x.bits and y.exponent - x.exponent == v - u
-
-  product_has_width(x, s, u)
-  product_has_width(y, s, v)
-}
-
 // If doubling y so many times takes it to x or beyond, its significand is enough for x's quotient.
 internal proof fn reaches_after(x: Magnitude, y: Magnitude, s: Int, u: Int, doublings: Int) {
   require y.is_product(s, u), doublings >= x.exponent - y.exponent + Int(x.bits > y.bits)
   claim x.exponent - (u + doublings) <= 63 and x.ceiling(u + doublings) <= s
-
-  product_has_width(y, s, u)
-  cases x.exponent == y.exponent + doublings, x.exponent < u + doublings
 }
 
 proof fn scaled_in_order(x: Magnitude, y: Magnitude, finest: Int) {
   require x <= y, finest <= x.exponent
   claim scaled(x, finest) <= scaled(y, finest)
 
-  if x.exponent < y.exponent {
-    shift_of_sum(x.exponent - finest, y.exponent - x.exponent)
-    shift_of_sum(1, y.exponent - x.exponent - 1)
-    prove x.bits <= y.bits * (1 << (y.exponent - x.exponent))
-  }
+  if x.exponent < y.exponent { prove x.bits <= y.bits * (1 << (y.exponent - x.exponent)) }
 }
 
 proof fn rescaled(x: Magnitude, coarse: Int, fine: Int) {
   require fine <= coarse <= x.exponent
   claim scaled(x, fine) == scaled(x, coarse) * (1 << (coarse - fine))
-
-  shift_of_sum(x.exponent - coarse, coarse - fine)
 }
 
 // Distances compare alike in any unit that's fine enough.
@@ -135,8 +109,6 @@ proof fn as_near_in_any_unit(x: Magnitude, y: Magnitude, z: Magnitude, fine: Int
 
   claim x.is_as_near(y, z) == is_as_near_in(fine, x, y, z)
 
-  unfold x.is_as_near(y, z)
-  rescaled(x, coarse, fine)
   rescaled(y, coarse, fine)
   rescaled(z, coarse, fine)
   scaling_keeps_distances(
@@ -166,7 +138,6 @@ internal proof fn nearer_is_nearest(
   claim x.is_as_near(y, z)
 
   finest = min(low.exponent, z.exponent)
-  as_near_in_any_unit(x, low, high, finest)
   as_near_in_any_unit(x, high, low, finest)
   as_near_in_any_unit(x, y, z, finest)
   scaled_in_order(low, x, finest)
@@ -182,27 +153,18 @@ internal proof fn product_in_binade(x: Magnitude, s: Int, u: Int, power: Int) {
 
   product_has_width(x, s, u)
   unfold x.is_product(s, u)
-  cases power
 }
 
 internal proof fn same_power_of_two(x: Magnitude, high: Int, u: Int, low: Int, v: Int) {
   require 0 <= low <= high <= 64, u + high == v + low
   claim if x.is_product(1 << high, u) { x.is_product(1 << low, v) }
   claim if x.is_product(1 << low, v) and high < 64 { x.is_product(1 << high, u) }
-
-  unfold x.is_product(1 << high, u)
-  unfold x.is_product(1 << low, v)
 }
 
 internal proof fn quotients_fit(x: Magnitude, u: Int, is_nearest: Bool) {
   require u <= x.exponent <= u + 63
   claim 1 <= x.floor(u) <= x.rounded(u, is_nearest) <= x.ceiling(u) <= u64.max_value()
   claim x.floor(u) < 2 << (x.exponent - u) and x.floor(u) >= 1 << (x.exponent - u)
-
-  unfold x.floor(u)
-  unfold x.is_product(x.floor(u), u)
-  unfold x.rounded(u, is_nearest)
-  cases x.exponent - u
 }
 
 // Rounding leaves a number in its binade, or takes it to the start of the next.
@@ -246,16 +208,7 @@ internal proof fn rounded_is_nearer(
   prove scaled(low, x.exponent) == floor << shift by { unfold low.is_product(floor, u) }
   prove scaled(high, x.exponent) == (floor << shift) + (1 << shift) by {
     unfold high.is_product(floor + 1, u)
-    cases shift
   }
 
-  prove shift > 0 by {
-    unfold x.floor(u)
-    unfold x.is_product(floor, u)
-  }
-
-  prove 1 << shift == 2 * (1 << (shift - 1))
-  as_near_in_any_unit(x, low, high, x.exponent)
-  as_near_in_any_unit(x, high, low, x.exponent)
-  unfold x.rounded(u, is_nearest)
+  prove shift > 0
 }

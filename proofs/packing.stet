@@ -32,20 +32,14 @@ proof fn loads_little(bytes: [u8], at: Int) {
 
   prove every k in 0..16 {
     has_bit(bytes.load_le16(at), k) == bit_at(bytes, true, 8 * at + k)
-  } by {
-    cases k
   }
 
   prove every k in 0..32 {
     has_bit(bytes.load_le32(at), k) == bit_at(bytes, true, 8 * at + k)
-  } by {
-    cases k
   }
 
   prove every k in 0..64 {
     has_bit(bytes.load_le64(at), k) == bit_at(bytes, true, 8 * at + k)
-  } by {
-    cases k
   }
 }
 
@@ -54,16 +48,11 @@ proof fn reversed_bytes(bytes: [u8], at: Int, width: Int, little: u64, big: u64)
   require big == little.swap_bytes() >> (64 - width)
   claim is_word_at(bytes, false, 8 * at, width, big)
 
-  unfold is_word_at(bytes, true, 8 * at, width, little)
-  unfold is_word_at(bytes, false, 8 * at, width, big)
   prove every k in 0..width {
     bit_in_order(big, width, false, k) == bit_at(bytes, false, 8 * at + k)
   } by {
     mirror = k + 7 - 2 * (k % 8)
-    prove has_bit(big, width - 1 - k) == has_bit(little, mirror) by { cases width }
-    prove bit_in_order(little, width, true, mirror) == bit_at(bytes, true, 8 * at + mirror)
-    prove (8 * at + mirror) / 8 == (8 * at + k) / 8
-      and (8 * at + mirror) % 8 == 7 - (8 * at + k) % 8
+    prove has_bit(big, width - 1 - k) == has_bit(little, mirror)
   }
 }
 
@@ -87,13 +76,7 @@ proof fn reads_little(bytes: [u8], at: Int, skip: Int, width: Width) {
   claim is_word_at(bytes, true, 8 * at + skip, width, word)
 
   loads(bytes, at)
-  prove every k in 0..width { has_bit(word, k) == bit_at(bytes, true, 8 * at + skip + k) } by {
-    prove has_bit(word, k)
-      == if skip + k < 64 { has_bit(eight, skip + k) } else { has_bit(ninth, skip + k - 64) }
-    if skip + k < 64 {
-      prove bit_in_order(eight, 64, true, skip + k) == bit_at(bytes, true, 8 * at + (skip + k))
-    }
-  }
+  prove every k in 0..width { has_bit(word, k) == bit_at(bytes, true, 8 * at + skip + k) }
 }
 
 proof fn reads_big(bytes: [u8], at: Int, skip: Int, width: Width) {
@@ -107,17 +90,6 @@ proof fn reads_big(bytes: [u8], at: Int, skip: Int, width: Width) {
   loads(bytes, at)
   prove every k in 0..width {
     has_bit(word, width - 1 - k) == bit_at(bytes, false, 8 * at + skip + k)
-  } by {
-    prove has_bit(word, width - 1 - k)
-      == if skip + k < 64 {
-        has_bit(eight, 63 - (skip + k))
-      } else {
-        has_bit(ninth, 71 - (skip + k))
-      }
-
-    if skip + k < 64 {
-      prove bit_in_order(eight, 64, false, skip + k) == bit_at(bytes, false, 8 * at + (skip + k))
-    }
   }
 }
 
@@ -137,12 +109,6 @@ proof fn staged_words(packing: Packing, bytes: [u8], buffer: [u8], words: [u64])
   require bytes.size == (words.size * packing.width + 7) / 8
 
   claim packing.spells(bytes, words)
-
-  prove every at in 0..8 * bytes.size { packing.bit(bytes, at) == bit_at(buffer, is_little, at) }
-  prove every i, word in words { packing.has_word(bytes, i, word) } by {
-    prove (i + 1) * packing.width <= words.size * packing.width
-    prove is_word_at(buffer, is_little, i * packing.width, packing.width, word)
-  }
 }
 
 // Packed bytes can be joined after any multiple of 8 words.
@@ -150,27 +116,11 @@ internal proof fn joins_up(packing: Packing, a: [u8], in_a: [u64], b: [u8], in_b
   require packing.spells(a, in_a), packing.spells(b, in_b), in_a.size % 8 == 0
   claim packing.spells(a + b, in_a + in_b)
 
-  width = packing.width
-  prove a.size == in_a.size / 8 * width
-  prove 8 * a.size == in_a.size * width
-  prove if packing.order is :pdp_endian { a.size % 2 == 0 } by {
-    prove if width % 16 == 0 { a.size == 16 * (in_a.size / 8 * (width / 16)) }
-  }
-
-  prove every at in 0..8 * a.size { packing.bit(a + b, at) == packing.bit(a, at) }
   prove every at in 8 * a.size..8 * (a + b).size {
     packing.bit(a + b, at) == packing.bit(b, at - 8 * a.size)
   }
 
-  prove every i, word in in_a + in_b { packing.has_word(a + b, i, word) } by {
-    if i < in_a.size {
-      prove packing.has_word(a, i, word) and (i + 1) * width <= 8 * a.size
-    } else {
-      j = i - in_a.size
-      prove packing.has_word(b, j, word) and (j + 1) * width <= 8 * b.size
-      prove i * width == 8 * a.size + j * width
-    }
-  }
+  prove every i, word in in_a + in_b { packing.has_word(a + b, i, word) }
 }
 
 internal spec fn Packing.begins_with(self, bytes: [u8], words: [u64]) -> Bool {
@@ -188,7 +138,6 @@ internal proof fn goes_on(packing: Packing, bytes: [u8], done: [u64], batch: [u6
   claim packing.begins_with(bytes, done + batch)
 
   joins_up(packing, bytes[..start], done, bytes[start..end], batch)
-  prove bytes[..end] == bytes[..start] + bytes[start..end]
 }
 
 internal proof fn is_found_in(packing: Packing, bytes: [u8], words: [u64], index: Int) {
@@ -196,10 +145,7 @@ internal proof fn is_found_in(packing: Packing, bytes: [u8], words: [u64], index
   claim packing.has_word(bytes, index, words[index])
 
   size = (words.size * packing.width + 7) / 8
-  prove if packing.order is :pdp_endian { size == 2 * (words.size * (packing.width / 16)) }
   prove every at in 0..8 * size { packing.bit(bytes, at) == packing.bit(bytes[..size], at) }
-  prove (index + 1) * packing.width <= words.size * packing.width
-  prove packing.has_word(bytes[..size], index, words[index])
 }
 
 // A bit of what's been packed so far, which is `at` bytes and then the pending bits.
@@ -246,14 +192,6 @@ proof fn storing_keeps_bits(before: [u8], after: [u8], is_little: Bool, at: Int,
   }
 
   loads(after, at)
-  prove is_word_at(after, is_little, 8 * at, 64, word)
-  unfold is_word_at(after, is_little, 8 * at, 64, word)
-  prove every p in 8 * at..8 * at + 64 {
-    bit_at(after, is_little, p) == bit_in_order(word, 64, is_little, p - 8 * at)
-  } by {
-    prove bit_in_order(word, 64, is_little, p - 8 * at)
-      == bit_at(after, is_little, 8 * at + (p - 8 * at))
-  }
 }
 
 // The pending bits with as much of a word as there's room for, and the rest of that word.
@@ -280,15 +218,11 @@ proof fn splits_word(is_little: Bool, width: Width, word: u64, used: Shift, pend
     bit_in_order(first, 64, is_little, k)
       == (bit_in_order(pending, 64, is_little, k)
         or used <= k < used + width and bit_in_order(word, width, is_little, k - used))
-  } by {
-    cases is_little
   }
 
   claim every k in 0..64 {
     bit_in_order(rest, 64, is_little, k)
       == (k + 64 - used < width and bit_in_order(word, width, is_little, k + 64 - used))
-  } by {
-    cases is_little
   }
 }
 
@@ -316,31 +250,8 @@ proof fn packs_one_more(
   claim has_packed(after, is_little, width, words + [word], next_at, next_used, next)
 
   unfold has_packed(before, is_little, width, words, at, used, pending)
-  unfold has_packed(after, is_little, width, words + [word], next_at, next_used, next)
   splits_word(is_little, width, word, used, pending)
   if is_full { storing_keeps_bits(before, after, is_little, at, first) }
-  end = 8 * at + used
-  prove every p in 0..end {
-    bit_so_far(after, is_little, next_at, next, p) == bit_so_far(before, is_little, at, pending, p)
-  }
-
-  prove every k in 0..width {
-    bit_so_far(after, is_little, next_at, next, end + k) == bit_in_order(word, width, is_little, k)
-  }
-
-  prove every k in next_used..64 { not bit_in_order(next, 64, is_little, k) }
-  prove every i, each in words + [word] {
-    every k in 0..width {
-      bit_in_order(each, width, is_little, k)
-        == bit_so_far(after, is_little, next_at, next, i * width + k)
-    }
-  } by {
-    if i < words.size {
-      prove (i + 1) * width <= end and each == words[i]
-    } else {
-      prove i * width == end
-    }
-  }
 }
 
 proof fn packs_the_rest(
@@ -357,12 +268,7 @@ proof fn packs_the_rest(
   require 8 * at + used == words.size * width, is_stored(before, after, is_little, at, pending)
   claim are_words_in(after, is_little, width, words)
 
-  unfold has_packed(before, is_little, width, words, at, used, pending)
   storing_keeps_bits(before, after, is_little, at, pending)
-  prove every i, word in words { is_word_at(after, is_little, i * width, width, word) } by {
-    prove (i + 1) * width <= words.size * width
-    unfold is_word_at(after, is_little, i * width, width, word)
-  }
 }
 
 // Whether words of 16, 32 or 64 bits load back from their places.

@@ -99,17 +99,6 @@ proof fn divides_by_reciprocal(n: Int, divisor: Int) {
   cases divisor
 }
 
-proof fn digits_make_room(rounder: Rounder, binade: Int) {
-  require rounder.is_sound(), rounder.can_count(binade)
-
-  spec digits = rounder.digits_for(binade)
-  spec top = binade - rounder.unit_for(binade)
-  claim 0 <= digits <= max_binades + 64 and 0 <= top < rounder.precision
-  claim digits == 0 or top >= rounder.precision - rounder.digit_bits
-
-  unfold rounder.digits_for(binade)
-}
-
 proof fn rounds_by_shifts(x: Magnitude, unit: Int, top: Int, threshold: u64) {
   require 0 <= top <= 63,
     top == x.exponent - unit,
@@ -119,11 +108,6 @@ proof fn rounds_by_shifts(x: Magnitude, unit: Int, top: Int, threshold: u64) {
   spec lost = (x.bits <<% 1) <<% top
   claim (lost != 0) == not x.is_product(x.floor(unit), unit)
   claim x.rounded(unit, threshold == top_bit) == kept + Int((lost | (kept & 1)) > threshold)
-
-  unfold x.floor(unit)
-  unfold x.is_product(x.floor(unit), unit)
-  unfold x.rounded(unit, threshold == top_bit)
-  cases top
 }
 
 proof fn drops_hidden_bit(significand: u64, hidden: u64, precision: Int) {
@@ -165,7 +149,6 @@ proof fn inner_binade_is_surrounded(grid: Grid, target: Target, negative: Bool, 
     prove are_ends(ends, target.layout, negative)
     binade_of(grid, ends.smallest.parts, ends.smallest.magnitude)
     binade_of(grid, ends.largest.parts, ends.largest.magnitude)
-    prove grid.top_binade(ends.largest.parts.exponent) <= grid.top_binade(grid.exponents.last)
   }
 }
 
@@ -190,7 +173,6 @@ proof fn is_placed(rounder: Rounder, grid: Grid, target: Target, negative: Bool,
     rounder.takes(negative, binade)
   claim rounder.places(grid, negative, binade)
 
-  digits_make_room(rounder, binade)
   inner_binade_is_surrounded(grid, target, negative, binade)
 }
 
@@ -212,24 +194,13 @@ proof fn fields_spell_quotient(
 
   claim grid.wiring.spells(final) and grid.exponents.has(final.exponent) and grid.spells(final, y)
 
-  unfold rounder.gives(x, parts.exponent, parts.fraction, is_inexact)
   (quotient, digit_bits) = (rounder.quotient(x), Int(grid.digit_bits))
   headroom = grid.precision - digit_bits
-  exponent = rounder.first_exponent + rounder.digits_for(x.exponent)
   rounded_stays_near(x, unit, rounder.threshold == top_bit, y)
   product_in_binade(y, quotient, unit, grid.precision)
   product_in_binade(y, quotient, unit, headroom)
-  product_has_width(y, quotient, unit)
-  prove quotient <= 1 << grid.precision
   same_power_of_two(y, grid.precision, unit, headroom, unit + digit_bits)
-  prove grid.unit_at(exponent + 1) == unit + digit_bits
-  prove 0 <= parts.fraction <= grid.wiring.fraction_mask()
   prove parts.exponent >= grid.exponents.first
-  prove grid.spells(parts, y)
-  prove parts.exponent == grid.exponents.first
-    or parts.exponent < grid.first_normal
-    or parts.exponent == grid.first_normal
-    or grid.significand(parts) >= 1 << headroom
   renormalizing_keeps_value(grid, parts, y)
   fields_are_in_range(grid, parts, x.exponent, y)
 }
@@ -260,15 +231,9 @@ proof fn fields_are_in_range(grid: Grid, parts: Parts, binade: Int, y: Magnitude
   claim grid.wiring.spells(final) and grid.exponents.has(final.exponent)
 
   (significand, unit) = (grid.significand(parts), grid.unit_at(parts.exponent))
-  product_has_width(y, significand, unit)
   product_in_binade(y, significand, unit, headroom)
   if parts.exponent > grid.exponents.last {
     prove unit + headroom == grid.top_binade(parts.exponent - 1) + 1
-    prove grid.top_binade(parts.exponent - 1) >= grid.top_binade(grid.exponents.last)
-    prove y.exponent == unit + headroom
-      and y.bits == top_bit
-      and grid.reaches_minus_one(parts.negative)
-    prove parts.exponent == grid.exponents.last + 1
   }
 }
 
@@ -290,13 +255,9 @@ proof fn none_is_between(
 
   claim z <= low or z >= high
 
-  exponent = rounder.first_exponent + rounder.digits_for(x.exponent)
   (s, v) = (grid.significand(parts), grid.unit_at(parts.exponent))
   if v < unit {
-    prove parts.exponent < exponent and exponent != grid.lowest()
     binade_of(grid, parts, z)
-    prove grid.top_binade(parts.exponent) <= grid.top_binade(exponent - 1)
-    prove grid.top_binade(exponent - 1) < x.exponent
   } else if z <= x {
     floor_is_nearest(x, unit, z, s, v)
   } else {
@@ -428,7 +389,6 @@ proof fn written_lane_is_right(
   claim plan.has_written(i, before, after.answer(i, word))
 
   x = Magnitude { exponent: before.exponents[i], bits: before.fractions[i] }
-  prove plan.rounder.can_count(x.exponent)
   fraction_is_small(
     plan.rounder,
     x,
