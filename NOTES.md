@@ -33,4 +33,7 @@
 - A number that underflows to zero keeps its sign if the target has that zero.
 - Where reserved patterns leave a gap, a number in it is rounded to the gap's edge, however far that
   is. A tie goes to the multiple of the higher power of two, and failing that toward zero.
+- A meaning is written as the lowest exponent and fraction that its first pattern has of that sign,
+  leaving out what earlier patterns took. A zero is written with the lowest ones too, and without a
+  sign bit that it doesn't need.
 - Bytes that aren't a whole number of words are refused. The bits that pad the last byte are ignored.
