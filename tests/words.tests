@@ -59,6 +59,40 @@ test "values out of range" {
   expect convert(ieee_half, unsigned, 0xbc00) == (0, :overflow)
 }
 
+test "a tie just past the largest number goes to it if it's even, and not to infinity" {
+  // The last word of each sign is infinity, so the numbers end 192, 208, 224.
+  last_word = Fields { exponent: :only(15), fraction: :only(7) }
+  eight_bits = Description {
+    fields: [:sign, :exponent(4), :fraction(3)],
+    bias: 8,
+    whole_bits: 1,
+    leading_bit: :hidden_with_subnormals,
+    reserved: [Reserved { meaning: :infinity, pattern: :fields(last_word) }],
+  }
+
+  expect convert(ieee_double, eight_bits, F64(232).bits()) == (0x7e, :overflow)
+  expect convert(ieee_double, eight_bits, F64(232).bits() + 1) == (0x7f, :overflow)
+
+  // A half's largest number, 65504, is odd.
+  expect convert(ieee_double, ieee_half, F64(65520).bits() - 1) == (0x7bff, :overflow)
+  expect convert(ieee_double, ieee_half, F64(65520).bits()) == (0x7c00, :overflow)
+}
+
+test "past a two's complement fraction of -1, the steps are a digit longer" {
+  // The negatives end -254, -255, -256, and with another exponent the next would be -272.
+  machine = Description {
+    fields: [:sign, :exponent(2), :fraction(8)],
+    base: 16,
+    bias: 0,
+    negatives: :twos_complement_fraction,
+    reserved: [Reserved { meaning: :infinity, pattern: :fields(Fields { exponent: :only(3) }) }],
+  }
+
+  expect convert(ieee_double, machine, F64(-257).bits()) == (0x6_00, :overflow)
+  expect convert(ieee_double, machine, F64(-264).bits()) == (0x6_00, :overflow)
+  expect convert(ieee_double, machine, F64(-265).bits()) == (0x7_ff, :overflow)
+}
+
 test "a reserved pattern keeps its meaning, or is refused, or becomes the caller's stand-in" {
   expect convert(vax_f, ieee_single, 0x8000_1234) == (0xffc0_0000, :reserved)
   expect convert(ieee_single, vax_f, 0x7fc0_0000) == (0x8000_0000, :reserved)
