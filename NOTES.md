@@ -29,6 +29,8 @@
   isn't written as a NaN unless that's the stand-in.
 - Range is judged before rounding. A value just above the largest number is an overflow even though
   it becomes that number, and one that's only rounded to a subnormal isn't an underflow.
+- An overflow becomes an infinity only if it would be rounded past the largest number, were nothing
+  reserved and the exponent unlimited. So a tie stays finite if the largest number is even.
 - A negative number overflows a target that has no negatives, and becomes zero.
 - A number that underflows to zero keeps its sign if the target has that zero.
 - Where reserved patterns leave a gap, a number in it is rounded to the gap's edge, however far that

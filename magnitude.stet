@@ -51,6 +51,9 @@ internal data Cut { kept: u64, half: Bool, sticky: Bool }
 internal fn Cut.is_exact(self) -> Bool { not @half and not @sticky }
 internal fn Cut.ceiling(self) -> u64 { @kept + u64(not @is_exact()) }
 
+// Whether rounding to nearest, with ties to even, adds 1 to what's kept.
+internal fn Cut.rounds_up(self) -> Bool { @half and (@sticky or (@kept & 1) == 1) }
+
 // Divides by 2^unit. The quotient has to fit in 64 bits.
 internal fn Magnitude.cut(self, unit: Int) -> Cut {
   require @exponent - unit <= 63

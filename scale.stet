@@ -2,6 +2,7 @@
 
 import ./block { Block }
 import ./description { BadDescription, Description, LeadingBit, max_exponent_width }
+import ./magnitude { Magnitude }
 import ./patch { Patch }
 import ./wiring { Parts, Wiring }
 
@@ -56,6 +57,14 @@ internal fn Scale.new(description: Description, wiring: Wiring) -> Scale fails B
   if precision < digit_bits { fail :fraction_narrower_than_digit }
   if not 0 <= whole_bits <= precision { fail :point_outside_significand }
   Scale { leading_bit, precision, digit_bits, unit: whole_bits - precision - bias * digit_bits }
+}
+
+// If nothing were reserved and there were no highest exponent, the numbers in x's binade would be
+// 2^result apart.
+internal fn Scale.unit_for(self, x: Magnitude) -> Int {
+  lowest = Int(@leading_bit is :hidden_with_subnormals)
+  finest = x.exponent - (@precision - 1)
+  @unit + max((finest - @unit).ceil_div(@digit_bits), lowest) * @digit_bits
 }
 
 internal fn Scale.block(self, patch: Patch) -> Block {

@@ -120,7 +120,7 @@ internal fn Target.write_number(self, negative: Bool, x: Magnitude) -> Converted
   if x > largest.magnitude {
     word = @word_for(largest)
     return Converted {
-      word: if rounds_to(x, largest) { word } else { @beyond(side, word) },
+      word: if @rounds_back(x, largest.magnitude) { word } else { @beyond(side, word) },
       outcome: :overflow,
     }
   }
@@ -152,12 +152,13 @@ internal fn Target.write_number(self, negative: Bool, x: Magnitude) -> Converted
   Converted { word: @word_for(chosen), outcome: :rounded }
 }
 
-// Whether x is above the largest number by less than half of its last bit. As in IEEE 754, such a
-// value becomes that number and not an infinity.
-fn rounds_to(x: Magnitude, largest: Held) -> Bool {
-  if x.exponent != largest.magnitude.exponent { return false }
-  cut = x.cut(largest.unit)
-  cut.kept == largest.magnitude.cut(largest.unit).kept and not cut.half
+// Whether x, which is above the largest number, would be rounded to it even if the layout's numbers
+// went on. As in IEEE 754, such a value becomes that number and not an infinity.
+fn Target.rounds_back(self, x: Magnitude, largest: Magnitude) -> Bool {
+  if x.exponent != largest.exponent { return false }
+  unit = @layout.scale.unit_for(x)
+  cut = x.cut(unit)
+  cut.kept == largest.cut(unit).kept and not cut.rounds_up()
 }
 
 // Returns the word for a value that's well past `last`, the last number on its side.

@@ -8,7 +8,7 @@ import ./model { Exact, Fields, Reading }
 data Expected { outcome: Outcome, reading: Reading }
 
 // Returns none if the conversion has to be refused.
-fn expected(value: Reading, held: [Reading], rounding: Rounding) -> Expected? {
+fn expected(value: Reading, to: Description, held: [Reading], rounding: Rounding) -> Expected? {
   if value.meaning is some(meaning) {
     alike = held.filter(
       each => each.meaning == meaning
@@ -53,17 +53,24 @@ fn expected(value: Reading, held: [Reading], rounding: Rounding) -> Expected? {
     }
   }
 
-  half_past = Exact {
-    count: low.size.count.shl(1).add(Exact.of(1, 0).count),
-    power: low.size.power - 1,
-  }
-
-  stays = rounding is :toward_zero or (below is not none and value.size.compare(half_past) < 0)
+  stays = rounding is :toward_zero
+    or (below is not none and not is_nearer_high(value.size, low.size, one_past(to, low.size)))
   infinity = held.first_where(each => each.meaning == :infinity and each.negative == value.negative)
   Expected {
     outcome: :overflow,
     reading: if not stays and infinity is some(word) { word } else { low },
   }
+}
+
+// The number that would follow the largest, if nothing were reserved and the exponent went on.
+fn one_past(layout: Description, largest: Exact) -> Exact {
+  var exponent = 0
+  while largest.units(model.power_at(layout, exponent)).bit_length() > model.precision(layout) {
+    exponent += 1
+  }
+
+  power = model.power_at(layout, exponent)
+  Exact { count: largest.units(power).add(Exact.of(1, 0).count), power }
 }
 
 fn is_nearer_high(x: Exact, low: Exact, high: Exact) -> Bool {
@@ -97,7 +104,7 @@ test "every word of a tiny layout converts as the model says" (seed: u64, roundi
   converter = Converter(Layout(from), Layout(to), Options { rounding })
   held = invent.every_word(to).map(word => model.reading(to, word))
   for word in invent.every_word(from) {
-    check(converter, to, word, expected(model.reading(from, word), held, rounding))
+    check(converter, to, word, expected(model.reading(from, word), to, held, rounding))
   }
 }
 
@@ -150,6 +157,6 @@ test "words of a wide layout convert as the model says" (seed: u64, rounding: Ro
   for _ in 0..20 {
     word = invent.word(edit rng, from)
     value = model.reading(from, word)
-    check(converter, to, word, expected(value, candidates(to, value.size), rounding))
+    check(converter, to, word, expected(value, to, candidates(to, value.size), rounding))
   }
 }

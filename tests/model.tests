@@ -48,6 +48,10 @@ pub fn fraction_bits(layout: Description) -> Int {
   layout.fields.sum(field => if field is :fraction(bits) { bits } else { 0 })
 }
 
+pub fn precision(layout: Description) -> Int {
+  fraction_bits(layout) + if layout.leading_bit is :stored { 0 } else { 1 }
+}
+
 pub data Fields { negative: Bool, exponent: i128, fraction: i128 }
 
 // Reads the word a bit at a time, and then undoes any complement.
@@ -86,8 +90,9 @@ fn negative_fields(both: i128, fractions: i128) -> Fields {
 // The power of two that the significand is multiplied by.
 pub fn power_at(layout: Description, exponent: i128) -> Int {
   counted = if layout.leading_bit is :hidden_with_subnormals { max(exponent, 1) } else { exponent }
-  precision = fraction_bits(layout) + if layout.leading_bit is :stored { 0 } else { 1 }
-  layout.whole_bits - precision + (Int(counted) - layout.bias) * (layout.base - 1).count_ones()
+  layout.whole_bits
+    - precision(layout)
+    + (Int(counted) - layout.bias) * (layout.base - 1).count_ones()
 }
 
 fn is_in(range: Range, n: i128) -> Bool {
