@@ -93,6 +93,13 @@ test "past a two's complement fraction of -1, the steps are a digit longer" {
   expect convert(ieee_double, machine, F64(-265).bits()) == (0x7_ff, :overflow)
 }
 
+test "a negative becomes zero in a target with no negative numbers, even if it has -infinity" {
+  flags = Reserved { meaning: :named("flag"), pattern: :fields(Fields { sign: :negative }) }
+  flagged = Description { ..ieee_half, reserved: ieee_half.reserved + [flags] }
+  expect convert(ieee_double, flagged, each(-1e-300, -1.0, -1e300).bits()) == (0, :overflow)
+  expect convert(ieee_half, flagged, 0xfc00) == (0xfc00, :reserved)
+}
+
 test "a reserved pattern keeps its meaning, or is refused, or becomes the caller's stand-in" {
   expect convert(vax_f, ieee_single, 0x8000_1234) == (0xffc0_0000, :reserved)
   expect convert(ieee_single, vax_f, 0x7fc0_0000) == (0x8000_0000, :reserved)
