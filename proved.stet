@@ -4,6 +4,7 @@
 // theirs. An answer of none is a refusal, and `other` is any word of the target.
 
 import ./converter { Converter }
+import ./magnitude { Magnitude }
 import ./rules { fate_of }
 import ./target { Converted }
 
@@ -101,7 +102,8 @@ pub proof fn reserved_patterns_never_pass_for_numbers(
   }
 }
 
-// No other word is refused. It only becomes a reserved pattern by overflowing to an infinity.
+// No other word is refused. It only becomes a reserved pattern by overflowing to an infinity, past
+// some number that the target holds.
 pub proof fn numbers_never_pass_for_reserved_patterns(
   converter: Converter,
   word: u64,
@@ -115,7 +117,10 @@ pub proof fn numbers_never_pass_for_reserved_patterns(
     answer is some(converted)
       and converted.outcome is not :reserved | :replaced
       and if to.read(converted.word).content is :reserved(meaning) {
-        converted.outcome is :overflow and meaning is :infinity
+        converted.outcome is :overflow
+          and meaning is :infinity
+          and value.content is :number(x)
+          and any y: Magnitude { to.has_number(value.negative, y) and y < x }
       }
   }
 }

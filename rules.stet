@@ -58,11 +58,13 @@ internal spec fn is_right_for_number(
         to.is_number(word, negative, y) and is_best(to, rounding, negative, x, y)
       }
     :overflow => is_too_large(to, negative, x)
-      and (rounding is :nearest and to.is_reserved_as(word, negative, :infinity)
-        or is_zero(to, word) and is_too_small(to, negative, x)
-        or any y: Magnitude {
+      and if is_too_small(to, negative, x) {
+        is_zero(to, word)
+      } else {
+        rounding is :nearest and to.is_reserved_as(word, negative, :infinity) or any y: Magnitude {
           to.is_number(word, negative, y) and is_best(to, :toward_zero, negative, x, y)
-        })
+        }
+      }
     :underflow => is_too_small(to, negative, x)
       and not is_too_large(to, negative, x)
       and (is_zero(to, word)
