@@ -31,7 +31,8 @@
   it becomes that number, and one that's only rounded to a subnormal isn't an underflow.
 - An overflow becomes an infinity only if it would be rounded past the largest number, were nothing
   reserved and the exponent unlimited. So a tie stays finite if the largest number is even.
-- A negative number overflows a target that has no negatives, and becomes zero.
+- A negative number overflows a target that has no negative numbers, and becomes zero, even if the
+  target has -infinity. The same goes for positives.
 - A number that underflows to zero keeps its sign if the target has that zero.
 - Where reserved patterns leave a gap, a number in it is rounded to the gap's edge, however far that
   is. A tie goes to the multiple of the higher power of two, and failing that toward zero.

@@ -115,12 +115,12 @@ internal fn Target.write_number(self, negative: Bool, x: Magnitude) -> Converted
   claim is_right_for_number(@layout, @rounding, negative, x, result)
 
   side = @side(negative)
-  ends = side.ends else return Converted { word: @beyond(side, side.zero.word), outcome: :overflow }
+  ends = side.ends else return Converted { word: side.zero.word, outcome: :overflow }
   Ends { smallest, largest } = ends
   if x > largest.magnitude {
-    word = @word_for(largest)
+    goes_past = @rounding is :nearest and not @rounds_back(x, largest.magnitude)
     return Converted {
-      word: if @rounds_back(x, largest.magnitude) { word } else { @beyond(side, word) },
+      word: if goes_past and side.infinity is some(word) { word } else { @word_for(largest) },
       outcome: :overflow,
     }
   }
@@ -159,11 +159,6 @@ fn Target.rounds_back(self, x: Magnitude, largest: Magnitude) -> Bool {
   unit = @layout.scale.unit_for(x)
   cut = x.cut(unit)
   cut.kept == largest.cut(unit).kept and not cut.rounds_up()
-}
-
-// Returns the word for a value that's well past `last`, the last number on its side.
-fn Target.beyond(self, side: Side, last: u64) -> u64 {
-  if @rounding is :nearest and side.infinity is some(word) { word } else { last }
 }
 
 fn Target.word_for(self, number: Held) -> u64 {

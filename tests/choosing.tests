@@ -54,7 +54,8 @@ fn expected(value: Reading, to: Description, held: [Reading], rounding: Rounding
   }
 
   stays = rounding is :toward_zero
-    or (below is not none and not is_nearer_high(value.size, low.size, one_past(to, low.size)))
+    or below is none
+    or not is_nearer_high(value.size, low.size, one_past(to, low.size))
   infinity = held.first_where(each => each.meaning == :infinity and each.negative == value.negative)
   Expected {
     outcome: :overflow,
