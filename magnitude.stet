@@ -91,6 +91,7 @@ internal fn Magnitude.is_nearer_above(self, below: Magnitude?, above: Magnitude)
   spec down = scaled(self, finest) - (if below is some(low) { scaled(low, finest) } else { 0 })
   spec up = scaled(above, finest) - scaled(self, finest)
   claim if result { up <= down } else { down <= up }
+  claim if below is none { result == @is_over_half_of(above) }
   claim if below is some(low) {
     if result { @is_as_near(above, low) } else { @is_as_near(low, above) }
   } by {
@@ -116,6 +117,11 @@ internal fn Magnitude.is_nearer_above(self, below: Magnitude?, above: Magnitude)
   prove down - up == mirror * (1 << (@exponent - finest)) - low.bits
   if mirror != cut.kept { return mirror > cut.kept }
   cut.is_exact() and above.lowest_bit() > low.lowest_bit()
+}
+
+// Whether twice this number is more than y.
+internal spec fn Magnitude.is_over_half_of(self, y: Magnitude) -> Bool {
+  @exponent + 1 > y.exponent or @exponent + 1 == y.exponent and @bits > y.bits
 }
 
 // Whether y is at least as near to this number as z is.

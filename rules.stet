@@ -59,7 +59,7 @@ internal spec fn is_right_for_number(
       }
     :overflow => is_too_large(to, negative, x)
       and if is_too_small(to, negative, x) {
-        is_zero(to, word)
+        is_zero_for(to, negative, word)
       } else {
         rounding is :nearest and to.is_reserved_as(word, negative, :infinity) or any y: Magnitude {
           to.is_number(word, negative, y) and is_best(to, :toward_zero, negative, x, y)
@@ -67,10 +67,15 @@ internal spec fn is_right_for_number(
       }
     :underflow => is_too_small(to, negative, x)
       and not is_too_large(to, negative, x)
-      and (is_zero(to, word)
-        or rounding is :nearest and any y: Magnitude {
-          to.is_number(word, negative, y) and is_smallest(to, negative, y)
-        })
+      and any y: Magnitude {
+        to.has_number(negative, y)
+          and is_smallest(to, negative, y)
+          and if rounding is :nearest and x.is_over_half_of(y) {
+            to.is_number(word, negative, y)
+          } else {
+            is_zero_for(to, negative, word)
+          }
+      }
     :zero_sign_lost | :reserved | :replaced => false
   }
 }
@@ -118,6 +123,12 @@ internal spec fn is_right_for_zero(to: Layout, negative: Bool, converted: Conver
     :zero_sign_lost => is_zero(to, converted.word) and not to.has_zero(negative)
     else => false
   }
+}
+
+// Whether the word is a zero, and has this sign if the target has a zero that does.
+spec fn is_zero_for(to: Layout, negative: Bool, word: u64) -> Bool {
+  to.stands_for(word, Value { negative, content: :zero })
+    or is_zero(to, word) and not to.has_zero(negative)
 }
 
 spec fn is_zero(to: Layout, word: u64) -> Bool {
