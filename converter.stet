@@ -99,8 +99,17 @@ spec fn Converter.accounts_for(self, words: Words, tally: Tally) -> Bool {
 }
 
 // Whether the word that a refusal names is in the data, and has to be refused.
-internal spec fn Converter.may_refuse(self, packed: [u8], refusal: NoCounterpart) -> Bool {
-  @source.packing.has_word(packed, refusal.index, refusal.word) and @may_give(refusal.word, none)
+internal spec fn Converter.may_refuse(
+  self,
+  packed: [u8],
+  count: Size?,
+  refusal: NoCounterpart,
+) -> Bool {
+  @source.packing.has_word(packed, refusal.index, refusal.word)
+    and @may_give(refusal.word, none)
+    and any total: Size {
+      @source.packing.is_count(total, packed.size, count) and refusal.index < total
+    }
 }
 
 // Fails if the stand-in doesn't fit the target.
@@ -171,7 +180,7 @@ pub fn Converter.convert(self, packed: [u8], count: Size? = none) -> Conversion
     fails WrongSize | NoCounterpart {
   // Each word is converted or refused as rules.stet says, and is counted once.
   claim if succeeds { @may_convert(packed, count, result.packed, result.tally) }
-  claim if fails NoCounterpart(refusal) { @may_refuse(packed, refusal) }
+  claim if fails NoCounterpart(refusal) { @may_refuse(packed, count, refusal) }
   claim every n: Size {
     if @source.packing.is_count(n, packed.size, count) { never fails WrongSize }
   }
@@ -196,7 +205,7 @@ pub fn Converter.convert_into(
   }
 
   claim if fails { output == old output }
-  claim if fails NoCounterpart(refusal) { @may_refuse(packed, refusal) }
+  claim if fails NoCounterpart(refusal) { @may_refuse(packed, count, refusal) }
   claim every n: Size {
     if @source.packing.is_count(n, packed.size, count) { never fails WrongSize }
   }

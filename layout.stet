@@ -128,6 +128,8 @@ pub fn Layout.new(description: Description) -> Layout fails BadDescription {
     }
   }
 
+  claim if succeeds { result.packing.order == description.order }
+
   wiring = Wiring.new(description.fields, description.negatives)
   scale = Scale.new(description, wiring)
   if description.order is :pdp_endian and wiring.width % 16 != 0 { fail :odd_pdp_width }
