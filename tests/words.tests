@@ -93,6 +93,20 @@ test "past a two's complement fraction of -1, the steps are a digit longer" {
   expect convert(ieee_double, machine, F64(-265).bits()) == (0x7_ff, :overflow)
 }
 
+test "past a largest number that's subnormal, the steps stay the same" {
+  // The numbers are the eighths, up to 7/8.
+  machine = Description {
+    fields: [:exponent(1), :fraction(3)],
+    bias: 1,
+    whole_bits: 1,
+    leading_bit: :hidden_with_subnormals,
+    reserved: [Reserved { meaning: :infinity, pattern: :fields(Fields { exponent: :only(1) }) }],
+  }
+
+  expect convert(ieee_double, machine, F64(0.9375).bits() - 1) == (0x7, :overflow)
+  expect convert(ieee_double, machine, F64(0.9375).bits()) == (0x8, :overflow)
+}
+
 test "a negative becomes zero in a target with no negative numbers, even if it has -infinity" {
   flags = Reserved { meaning: :named("flag"), pattern: :fields(Fields { sign: :negative }) }
   flagged = Description { ..ieee_half, reserved: ieee_half.reserved + [flags] }
