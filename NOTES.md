@@ -8,6 +8,22 @@
   pair of layouts that turns -0 into 0 isn't called lossless.
 - **Is the spelling of a value part of it?** It's taken not to be. A NaN's payload, how far a number
   was unnormalized, and the contents of unused bits aren't carried over, and don't count as a loss.
+  So a double's NaN with a code in its payload comes out as the plain NaN, from a "lossless" pair,
+  unless the descriptions give that word a name of its own.
+- **Is the sign of a named pattern part of it?** It's taken not to be. If the source has "off scale"
+  with both signs and the target with one, the two are merged, and the pair can still be lossless.
+- **Should a two's complement machine have a NaN that its description doesn't list?** The sign bit
+  alone is taken to be one. So a NaN is written to the PDP-10 as that word and counted as no loss,
+  though the machine itself had no NaN. The alternative is to read that word as a NaN, but refuse to
+  write one unless the description reserves it.
+- **Should padding that isn't zero be refused?** It's ignored, since old tapes may have anything
+  there. But then data that's cut inside a word can pass for whole: 2,048-byte blocks of 36-bit
+  words are accepted, and the words of the later blocks are misread and counted as exact. Refusing
+  would catch most such cuts. Only a converter that kept its place between pieces would mend them.
+- **Is a number in a wide reserved gap "in range"?** It's taken to be, and is counted as rounded. If
+  a target reserves a hundred exponents around 1, then 1 may become about 2^-29, with no other warning.
+- **Are decimal machines wanted?** A base that isn't a power of two is refused, since it can't be
+  rounded by shifts. Nor can an exponent have a sign or a complement of its own.
 
 ## Rules that always hold
 1. A value that the target can hold is always converted exactly.
@@ -18,8 +34,8 @@
 6. Every value is counted once, under what really happened to it.
 
 ## Other rules
-- A base that isn't a power of two is refused, since it can't be rounded by shifts. So is a fraction
-  that's narrower than one digit of its base, and a layout whose every zero is reserved.
+- A fraction that's narrower than one digit of its base is refused, and so is a layout whose every
+  zero is reserved.
 - A reserved pattern that's empty, runs past its field or sets an unused bit is refused.
 - In a whole-word two's complement layout, a sign bit alone is a NaN, unless the description
   reserves it for something else. So that's also the word that a NaN becomes there.
