@@ -1,17 +1,6 @@
 # Notes
 
 ## Open questions
-- **How wide can a value be?** The spec gives no limit. A layout here has at most 64 bits, of which
-  at most 48 are the exponent, so that all the arithmetic is done in machine words. Wider layouts,
-  such as the 80-bit and 128-bit ones, are refused.
-- **Is the sign of a zero part of its value?** It's taken to be, which is the cautious reading. A
-  pair of layouts that turns -0 into 0 isn't called lossless.
-- **Is the spelling of a value part of it?** It's taken not to be. A NaN's payload, how far a number
-  was unnormalized, and the contents of unused bits aren't carried over, and don't count as a loss.
-  So a double's NaN with a code in its payload comes out as the plain NaN, from a "lossless" pair,
-  unless the descriptions give that word a name of its own.
-- **Is the sign of a named pattern part of it?** It's taken not to be. If the source has "off scale"
-  with both signs and the target with one, the two are merged, and the pair can still be lossless.
 - **Should a two's complement machine have a NaN that its description doesn't list?** The sign bit
   alone is taken to be one. So a NaN is written to the PDP-10 as that word and counted as no loss,
   though the machine itself had no NaN. The alternative is to read that word as a NaN, but refuse to
@@ -20,20 +9,22 @@
   there. But then data that's cut inside a word can pass for whole: 2,048-byte blocks of 36-bit
   words are accepted, and the words of the later blocks are misread and counted as exact. Refusing
   would catch most such cuts. Only a converter that kept its place between pieces would mend them.
-- **Is a number in a wide reserved gap "in range"?** It's taken to be, and is counted as rounded. If
-  a target reserves a hundred exponents around 1, then 1 may become about 2^-29, with no other warning.
-- **Are decimal machines wanted?** A base that isn't a power of two is refused, since it can't be
-  rounded by shifts. Nor can an exponent have a sign or a complement of its own.
 
 ## Rules that always hold
 1. A value that the target can hold is always converted exactly.
 2. Any other value in range is rounded only once, straight to a neighbor that the target can hold.
-3. A pair of layouts is called lossless only if every value survives.
+3. A pair of layouts is called lossless only if every word converts and keeps its value or its
+   meaning. The sign of a zero is part of a value. A NaN's payload, an unnormalized spelling and the
+   sign of a named pattern aren't.
 4. A reserved pattern never silently becomes an ordinary number.
 5. An ordinary number in range never becomes a reserved pattern.
 6. Every value is counted once, under what really happened to it.
 
 ## Other rules
+- A word has at most 64 bits, of which at most 48 are the exponent. Wider layouts are refused.
+- A base that isn't a power of two is refused, so there are no decimal machines. An exponent can't
+  have a sign or a complement of its own.
+- The contents of unused bits aren't carried over, and don't count as a loss.
 - A fraction that's narrower than one digit of its base is refused, and so is a layout whose every
   zero is reserved.
 - A reserved pattern that's empty, runs past its field or sets an unused bit is refused.
@@ -50,8 +41,9 @@
 - A negative number overflows a target that has no negative numbers, and becomes zero, even if the
   target has -infinity. The same goes for positives.
 - A number that underflows to zero keeps its sign if the target has that zero.
-- Where reserved patterns leave a gap, a number in it is rounded to the gap's edge, however far that
-  is. A tie goes to the multiple of the higher power of two, and failing that toward zero.
+- Where reserved patterns leave a gap, a number in it is in range, and counts as rounded however wide
+  the gap is. It goes to the gap's edge. A tie goes to the multiple of the higher power of two, and
+  failing that toward zero.
 - A meaning is written as the lowest exponent and fraction that its first pattern has of that sign,
   leaving out what earlier patterns took. A zero is written with the lowest ones too, and without a
   sign bit that it doesn't need.

@@ -111,6 +111,30 @@ fn without(layout: Description, word: u64) -> Description {
   Description { ..layout, reserved: layout.reserved + [missing] }
 }
 
+test "a lossless pair drops a NaN's payload, unless both descriptions name it" {
+  (half, single) = (machines.ieee_half, machines.ieee_single)
+  plain = converter_for(half, single)
+  expect plain.forecast().is_lossless() and plain.convert_word(0x7e05).word == 0x7fc0_0000
+
+  named = converter_for(naming(half, "jammed", 0x7e05), naming(single, "jammed", 0x7fc0_0005))
+  expect named.forecast().is_lossless() and named.convert_word(0x7e05).word == 0x7fc0_0005
+}
+
+test "a lossless pair merges the signs of a named pattern, unless each has a name of its own" {
+  high = naming(machines.ieee_half, "off scale", 0x7e05)
+  merged = converter_for(naming(high, "off scale", 0xfe05), high)
+  expect merged.forecast().is_lossless() and merged.convert_word(0xfe05).word == 0x7e05
+
+  both = naming(high, "below scale", 0xfe05)
+  expect converter_for(both, high).forecast() == Forecast { no_counterpart: 0xfe05 }
+  expect converter_for(both, both).convert_word(0xfe05).word == 0xfe05
+}
+
+fn naming(layout: Description, name: Str, word: u64) -> Description {
+  first = Reserved { meaning: :named(name), pattern: :word(word) }
+  Description { ..layout, reserved: [first] + layout.reserved }
+}
+
 test "a double that reserves the word for 1 can't hold every bfloat16" {
   holed = without(machines.ieee_double, 0x3ff0_0000_0000_0000)
   expect converter_for(machines.bfloat16, holed).forecast() == Forecast { rounded: 0x3f80 }
