@@ -185,6 +185,11 @@ pub fn Converter.convert(self, packed: [u8], count: Size? = none) -> Conversion
     if @source.packing.is_count(n, packed.size, count) { never fails WrongSize }
   }
 
+  // With no count, no set bit is dropped as padding.
+  claim if succeeds and count is none {
+    @source.packing.is_clear_after(packed, result.tally.total())
+  }
+
   var output = List<u8>()
   tally = @convert_into(packed, edit output, count)
   Conversion { packed: output, tally }
@@ -209,6 +214,9 @@ pub fn Converter.convert_into(
   claim every n: Size {
     if @source.packing.is_count(n, packed.size, count) { never fails WrongSize }
   }
+
+  // With no count, no set bit is dropped as padding.
+  claim if succeeds and count is none { @source.packing.is_clear_after(packed, result.total()) }
 
   total = @source.packing.count_in(packed.size, count)
   size_before = output.size

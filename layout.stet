@@ -209,6 +209,9 @@ pub fn Layout.unpack(self, packed: [u8], count: Size? = none) -> List<u64> fails
     @packing.spells(packed, result) and (count is none or count == result.size)
   }
 
+  // With no count, no set bit is dropped as padding.
+  claim if succeeds and count is none { @packing.is_clear_after(packed, result.size) }
+
   var words = List.filled(@packing.count_in(packed.size, count), u64(0))
   var buffer = [u8(0); buffer_size]
   for start in 0..words.size by batch_size {

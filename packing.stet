@@ -35,6 +35,11 @@ internal spec fn Packing.spells(self, bytes: [u8], words: [u64]) -> Bool {
     and every i, word in words { @has_word(bytes, i, word) }
 }
 
+// Whether every bit that's set in the bytes belongs to one of the first `count` words.
+internal spec fn Packing.is_clear_after(self, bytes: [u8], count: Int) -> Bool {
+  every at in count * @width..8 * bytes.size { not @bit(bytes, at) }
+}
+
 internal spec fn Packing.has_word(self, bytes: [u8], index: Int, word: u64) -> Bool {
   word.bit_width() <= @width and every k in 0..@width {
     bit_in_order(word, @width, @order is :little_endian, k) == @bit(bytes, index * @width + k)
