@@ -5,10 +5,6 @@
   alone is taken to be one. So a NaN is written to the PDP-10 as that word and counted as no loss,
   though the machine itself had no NaN. The alternative is to read that word as a NaN, but refuse to
   write one unless the description reserves it.
-- **Should padding that isn't zero be refused?** It's ignored, since old tapes may have anything
-  there. But then data that's cut inside a word can pass for whole: 2,048-byte blocks of 36-bit
-  words are accepted, and the words of the later blocks are misread and counted as exact. Refusing
-  would catch most such cuts. Only a converter that kept its place between pieces would mend them.
 
 ## Rules that always hold
 1. A value that the target can hold is always converted exactly.
@@ -19,6 +15,7 @@
 4. A reserved pattern never silently becomes an ordinary number.
 5. An ordinary number in range never becomes a reserved pattern.
 6. Every value is counted once, under what really happened to it.
+7. Unless the caller gives a count, no set bit of the data is dropped as padding.
 
 ## Other rules
 - A word has at most 64 bits, of which at most 48 are the exponent. Wider layouts are refused.
@@ -47,4 +44,5 @@
 - A meaning is written as the lowest exponent and fraction that its first pattern has of that sign,
   leaving out what earlier patterns took. A zero is written with the lowest ones too, and without a
   sign bit that it doesn't need.
-- Bytes that aren't a whole number of words are refused. The bits that pad the last byte are ignored.
+- Bytes that aren't a whole number of words are refused. That and the other refusals of a size come
+  before the refusal of a cut, which comes before that of any word.

@@ -174,15 +174,21 @@ pub fn Converter.convert_word(self, word: u64) -> Converted fails WordTooWide | 
   @try_word(word) else fail NoCounterpart { word }
 }
 
-// Converts an array of packed words. The count is only needed if a word is so narrow that the last
-// byte's padding could hold one.
+// Converts an array of packed words. The count is only needed if the last byte's padding isn't
+// zeros, or could hold a word.
 pub fn Converter.convert(self, packed: [u8], count: Size? = none) -> Conversion
     fails WrongSize | NoCounterpart {
   // Each word is converted or refused as rules.stet says, and is counted once.
   claim if succeeds { @may_convert(packed, count, result.packed, result.tally) }
   claim if fails NoCounterpart(refusal) { @may_refuse(packed, count, refusal) }
   claim every n: Size {
-    if @source.packing.is_count(n, packed.size, count) { never fails WrongSize }
+    if @source.packing.is_count(n, packed.size, count) {
+      if @source.packing.is_cut(packed, n, count) {
+        fails WrongSize(:cut_inside_word(_))
+      } else {
+        never fails WrongSize
+      }
+    }
   }
 
   // With no count, no set bit is dropped as padding.
@@ -212,13 +218,19 @@ pub fn Converter.convert_into(
   claim if fails { output == old output }
   claim if fails NoCounterpart(refusal) { @may_refuse(packed, count, refusal) }
   claim every n: Size {
-    if @source.packing.is_count(n, packed.size, count) { never fails WrongSize }
+    if @source.packing.is_count(n, packed.size, count) {
+      if @source.packing.is_cut(packed, n, count) {
+        fails WrongSize(:cut_inside_word(_))
+      } else {
+        never fails WrongSize
+      }
+    }
   }
 
   // With no count, no set bit is dropped as padding.
   claim if succeeds and count is none { @source.packing.is_clear_after(packed, result.total()) }
 
-  total = @source.packing.count_in(packed.size, count)
+  total = @source.packing.count_in(packed, count)
   size_before = output.size
   output.reserve(@target.layout.packed_size(total))
 

@@ -203,7 +203,7 @@ pub fn Layout.pack(self, words: [u64]) -> List<u8> fails WordTooWide {
   packed
 }
 
-// The count is only needed if a word is so narrow that the last byte's padding could hold one.
+// The count is only needed if the last byte's padding isn't zeros, or could hold a word.
 pub fn Layout.unpack(self, packed: [u8], count: Size? = none) -> List<u64> fails WrongSize {
   claim if succeeds {
     @packing.spells(packed, result) and (count is none or count == result.size)
@@ -211,8 +211,13 @@ pub fn Layout.unpack(self, packed: [u8], count: Size? = none) -> List<u64> fails
 
   // With no count, no set bit is dropped as padding.
   claim if succeeds and count is none { @packing.is_clear_after(packed, result.size) }
+  claim every n: Size {
+    if @packing.is_count(n, packed.size, count) {
+      if @packing.is_cut(packed, n, count) { fails :cut_inside_word(_) } else { succeeds }
+    }
+  }
 
-  var words = List.filled(@packing.count_in(packed.size, count), u64(0))
+  var words = List.filled(@packing.count_in(packed, count), u64(0))
   var buffer = [u8(0); buffer_size]
   for start in 0..words.size by batch_size {
     end = min(start + batch_size, words.size)

@@ -13,8 +13,13 @@ internal const batch_size = 256
 internal const buffer_size = batch_size * 8 + 16
 internal type Buffer = [u8; buffer_size]
 
-// Each case holds the number of bytes that were given, and the last also holds the count.
-pub type WrongSize = not_whole_words(Size) | needs_count(Size) | not_the_count(Size, Size)
+// Each case holds the number of bytes that were given, and `not_the_count` also holds the count.
+pub type WrongSize =
+  | not_whole_words(Size)
+  | needs_count(Size)
+  | not_the_count(Size, Size)
+  // No count was given, and a bit after the last whole word is set.
+  | cut_inside_word(Size)
 
 pub WrongSize is Shown {
   fn text(self) -> Text {
@@ -22,6 +27,9 @@ pub WrongSize is Shown {
       :not_whole_words(size) => "{size} bytes aren't a whole number of words"
       :needs_count(size) => "{size} bytes could end in padding or in a word, so give the count"
       :not_the_count(size, count) => "{size} bytes aren't the size of {count} words"
+      :cut_inside_word(size) =>
+        "the data may be cut inside a word, since its {size} bytes have a bit set after the last "
+          + "whole word; giving the count accepts it"
     }
   }
 }
@@ -78,13 +86,28 @@ internal spec fn Packing.is_count(self, count: Int, size: Int, given: Size?) -> 
     }
 }
 
-// Returns how many words are in this many bytes, and checks that against the caller's count.
-internal fn Packing.count_in(self, size: Size, given: Size?) -> Size fails WrongSize {
-  claim if succeeds { @is_count(result, size, given) }
-  claim every count: Size {
-    if @is_count(count, size, given) { succeeds and result == count }
+// Whether bytes that are the size of `count` words have to be refused all the same.
+internal spec fn Packing.is_cut(self, bytes: [u8], count: Int, given: Size?) -> Bool {
+  given is none and not @is_clear_after(bytes, count)
+}
+
+// Returns how many words are in the bytes, and checks that against the caller's count.
+internal fn Packing.count_in(self, packed: [u8], given: Size?) -> Size fails WrongSize {
+  claim if succeeds {
+    @is_count(result, packed.size, given) and not @is_cut(packed, result, given)
   }
 
+  claim every count: Size {
+    if @is_count(count, packed.size, given) {
+      if @is_cut(packed, count, given) {
+        fails :cut_inside_word(_)
+      } else {
+        succeeds and result == count
+      }
+    }
+  }
+
+  size = packed.size
   if given is some(count) {
     if @size_of(count) != size { fail :not_the_count(size, count) }
     return count
@@ -93,7 +116,22 @@ internal fn Packing.count_in(self, size: Size, given: Size?) -> Size fails Wrong
   count = size * 8 / @width
   if @size_of(count) != size { fail :not_whole_words(size) }
   if count > 0 and @size_of(count - 1) == size { fail :needs_count(size) }
+
+  // If those bits began another word, the next piece of the data would be misread from its start.
+  if @has_bit_after(packed, count) { fail :cut_inside_word(size) }
   count
+}
+
+// Whether any bit that's left over in the last byte is set.
+fn Packing.has_bit_after(self, packed: [u8], count: Size) -> Bool {
+  proved require packed.size == (count * @width + 7) / 8
+  claim result == not @is_clear_after(packed, count)
+
+  used = count * @width % 8
+  if used == 0 { return false }
+  last = packed[packed.size - 1]
+  proof ends_with_zeros(packed, @order is :little_endian, used)
+  (if @order is :little_endian { last >> used } else { last <<% used }) != 0
 }
 
 // Fills `words` with the batch that begins at word number `start`.

@@ -148,6 +148,22 @@ internal proof fn is_found_in(packing: Packing, bytes: [u8], words: [u64], index
   prove every at in 0..8 * size { packing.bit(bytes, at) == packing.bit(bytes[..size], at) }
 }
 
+// Shifting out the first bits of the last byte leaves zero just if none of the others is set.
+proof fn ends_with_zeros(bytes: [u8], is_little: Bool, used: Int) {
+  require bytes.size > 0, 0 < used < 8
+
+  spec last = bytes[bytes.size - 1]
+  spec start = 8 * (bytes.size - 1)
+  spec rest = if is_little { last >> used } else { last <<% used }
+  claim (rest == 0) == every at in start + used..start + 8 { not bit_at(bytes, is_little, at) }
+
+  if rest != 0 {
+    final = if is_little { last.bit_width() - 1 } else { 7 - last.trailing_zeros() }
+    prove used <= final < 8 and bit_in_order(last, 8, is_little, final)
+    prove bit_at(bytes, is_little, start + final)
+  }
+}
+
 // A bit of what's been packed so far, which is `at` bytes and then the pending bits.
 spec fn bit_so_far(bytes: [u8], is_little: Bool, at: Int, pending: u64, p: Int) -> Bool {
   if p < 8 * at {

@@ -1,8 +1,8 @@
 // Data that ends partway through a word.
 
 import random
-import ../machines { ieee_double, pdp10_single }
-import ../refloat { Converter, Description, Layout, Order, WrongSize }
+import ../machines { ibm_single, ieee_double, ieee_single, pdp10_single }
+import ../refloat { Conversion, Converter, Description, Layout, NoCounterpart, Order, Tally }
 import ./model
 
 test "a block of tape that ends inside a word is refused" {
@@ -12,8 +12,46 @@ test "a block of tape that ends inside a word is refused" {
   expect tape.size == 9216
 
   var output: List<u8> = [1, 2]
-  expect converter.convert_into(tape[..2048], edit output) fails WrongSize(_)
+  expect converter.convert_into(tape[..2048], edit output) fails :cut_inside_word(2048)
   expect output == [1, 2]
+
+  output.clear()
+  var tally = Tally {}
+  for piece in tape.chunks(2016) { tally.add(converter.convert_into(piece, edit output)) }
+
+  expect Layout(ieee_double).unpack(output) == List.filled(2048, F64(1).bits())
+  expect tally == Tally { exact: 2048 }
+}
+
+test "a set bit after the last word is refused, unless there's a count" {
+  from = Layout(pdp10_single)
+  converter = Converter(from, Layout(ieee_double))
+  one = Conversion { packed: Layout(ieee_double).pack([F64(1).bits()]), tally: Tally { exact: 1 } }
+  expect converter.convert([0x40, 0xc0, 0, 0, 0]) == one
+
+  cut: List<u8> = [0x40, 0xc0, 0, 0, 4]
+  expect converter.convert(cut) fails :cut_inside_word(5)
+  expect from.unpack(cut) fails :cut_inside_word(5)
+  expect converter.convert(cut, 1) == one and from.unpack(cut, 1) == [0o201_400_000_000]
+}
+
+test "a little-endian layout's leftover bits are at the top of the last byte" {
+  from = Description { fields: [:sign, :exponent(4), :fraction(7)], bias: 8, order: :little_endian }
+  converter = Converter(Layout(from), Layout(ieee_single))
+  expect Layout(ieee_single).unpack(converter.convert([0xc0, 0x04]).packed) == [0x3f80_0000]
+  expect converter.convert([0xc0, 0x14]) fails :cut_inside_word(2)
+}
+
+test "a cut is refused after a wrong size, and before any word" {
+  converter = Converter(Layout(pdp10_single), Layout(ibm_single))
+  expect converter.convert([0x80, 0, 0, 0, 0, 1]) fails :not_whole_words(6)
+  expect converter.convert([0x80, 0, 0, 0, 1], 2) fails :not_the_count(5, 2)
+  expect converter.convert([0x80, 0, 0, 0, 1]) fails :cut_inside_word(5)
+  expect converter.convert([0x80, 0, 0, 0, 0]) fails NoCounterpart { index: 0, .. }
+
+  // A byte holds one word of three bits, or two, and has its last bit left over either way.
+  narrow = Layout(Description { fields: [:exponent(1), :fraction(2)], bias: 0 })
+  expect narrow.unpack([1]) fails :needs_count(1)
 }
 
 test "with no count, bytes are accepted just if their words pack back into them" {
@@ -36,8 +74,8 @@ test "with no count, bytes are accepted just if their words pack back into them"
       if whole == bytes {
         expect layout.unpack(bytes) == words
       } else {
-        expect layout.unpack(bytes) fails WrongSize(_)
-        expect converter.convert(bytes) fails WrongSize(_)
+        expect layout.unpack(bytes) fails :cut_inside_word(_)
+        expect converter.convert(bytes) fails :cut_inside_word(_)
       }
     }
   }

@@ -8,6 +8,9 @@ test "a refusal says what was wrong" {
   expect "{WrongSize.needs_count(3)}"
     == "3 bytes could end in padding or in a word, so give the count"
   expect "{WrongSize.not_the_count(4, 2)}" == "4 bytes aren't the size of 2 words"
+  expect "{WrongSize.cut_inside_word(5)}"
+    == "the data may be cut inside a word, since its 5 bytes have a bit set after the last whole "
+      + "word; giving the count accepts it"
 }
 
 test "a forecast names each risk by itself" {
