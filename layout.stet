@@ -5,7 +5,7 @@ import ./description { BadDescription, Description, LeadingBit, Meaning }
 import ./magnitude { Magnitude, product_has_width, products_in_order }
 import ./packing { Packing, WrongSize, batch_size, buffer_size, all_fit, goes_on, joins_up }
 import ./patch { Patch, Span, all_words, carve_all, covers, none_is_empty }
-import ./reservation { Reservation, described_meaning, reserve }
+import ./reservation { Reservation, described_meaning, is_unlisted_sign, reserve }
 import ./scale { Scale }
 import ./wiring { Parts, Wiring }
 
@@ -48,7 +48,11 @@ pub type Layout {
   // Each patch has only words of its own kind.
   claim every each in @reserved {
     every parts: Parts {
-      if each.patch.has(parts) { @wiring.spells(parts) and @meaning_of(parts) == each.meaning }
+      if each.patch.has(parts) {
+        @wiring.spells(parts)
+          and @meaning_of(parts) == each.meaning
+          and @are_unlisted(parts) == each.is_unlisted
+      }
     }
   }
   claim every parts: Parts {
@@ -70,6 +74,13 @@ pub type Layout {
 internal spec fn Layout.meaning_of(self, parts: Parts) -> Meaning? {
   @reserved.first_where(each => each.patch.has(parts))?.meaning
 }
+
+// Whether the parts are reserved, though the description doesn't list them.
+spec fn Layout.are_unlisted(self, parts: Parts) -> Bool {
+  @reserved.first_where(each => each.patch.has(parts))?.is_unlisted else false
+}
+
+internal spec fn Layout.is_unlisted(self, word: u64) -> Bool { @are_unlisted(@wiring.split(word)) }
 
 internal spec fn Layout.is_ordinary(self, parts: Parts) -> Bool {
   @wiring.spells(parts) and @meaning_of(parts) is none
@@ -124,6 +135,7 @@ pub fn Layout.new(description: Description) -> Layout fails BadDescription {
     every parts: Parts {
       if result.wiring.spells(parts) {
         result.meaning_of(parts) == described_meaning(description, result.wiring, parts)
+          and result.are_unlisted(parts) == is_unlisted_sign(description, result.wiring, parts)
       }
     }
   }

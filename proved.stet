@@ -102,7 +102,19 @@ pub proof fn reserved_patterns_never_pass_for_numbers(
   }
 }
 
-// No other word is refused. It only becomes a reserved pattern by overflowing to an infinity, past
+// Apart from the stand-in, only an unlisted sign bit can become one. So any other reserved word that's
+// written is one that the target's description lists.
+pub proof fn unlisted_words_are_never_made_up(converter: Converter, word: u64, converted: Converted) {
+  spec (from, to) = (converter.source, converter.target.layout)
+
+  require converter.may_give(word, converted)
+
+  claim if from.read(word) returns _ and to.is_unlisted(converted.word) {
+    from.is_unlisted(word) or converted.outcome is :replaced and converter.stand_in == converted.word
+  }
+}
+
+// A number or a zero is never refused. It only becomes a reserved pattern by overflowing to an infinity, past
 // some number that the target holds.
 pub proof fn numbers_never_pass_for_reserved_patterns(
   converter: Converter,

@@ -4,7 +4,8 @@ import ./description { BadDescription, Description, Meaning, Pattern, Range }
 import ./patch { Patch, Span, all_words, carve_all, covers, none_is_empty }
 import ./wiring { Parts, Wiring }
 
-internal data Reservation { patch: Patch, meaning: Meaning }
+// The only one that can be unlisted is a two's complement's sign bit alone.
+internal data Reservation { patch: Patch, meaning: Meaning, is_unlisted: Bool }
 
 // What the description says that some parts are reserved for, if anything.
 internal spec fn described_meaning(
@@ -14,8 +15,14 @@ internal spec fn described_meaning(
 ) -> Meaning? {
   listed = description.reserved.first_where(each => matches(each.pattern, wiring, parts))
   if listed is some(first) { return first.meaning }
-  is_lone_sign = parts == Parts { negative: true, exponent: 0, fraction: 0 }
-  if is_lone_sign and wiring.negatives is :twos_complement { :not_a_number } else { none }
+  if is_unlisted_sign(description, wiring, parts) { :not_a_number } else { none }
+}
+
+// Whether the parts are a whole-word two's complement's sign bit alone, and no pattern matches them.
+internal spec fn is_unlisted_sign(description: Description, wiring: Wiring, parts: Parts) -> Bool {
+  wiring.negatives is :twos_complement
+    and parts == Parts { negative: true, exponent: 0, fraction: 0 }
+    and not description.reserved.any(each => matches(each.pattern, wiring, parts))
 }
 
 spec fn matches(pattern: Pattern, wiring: Wiring, parts: Parts) -> Bool {
@@ -49,9 +56,9 @@ internal fn reserve(
 
   claim if succeeds {
     every parts: Parts {
-      is_listed = described_meaning(description, wiring, parts) is not none
-      covers(free, parts) == (wiring.spells(parts) and not is_listed)
-        and result.any(each => each.patch.has(parts)) == (wiring.spells(parts) and is_listed)
+      is_reserved = described_meaning(description, wiring, parts) is not none
+      covers(free, parts) == (wiring.spells(parts) and not is_reserved)
+        and result.any(each => each.patch.has(parts)) == (wiring.spells(parts) and is_reserved)
     }
   }
 
@@ -60,6 +67,7 @@ internal fn reserve(
       every parts: Parts {
         if each.patch.has(parts) {
           described_meaning(description, wiring, parts) == each.meaning
+            and is_unlisted_sign(description, wiring, parts) == each.is_unlisted
         }
       }
     }
@@ -78,6 +86,7 @@ internal fn reserve(
       every parts: Parts {
         if each.patch.has(parts) {
           described_meaning(description, wiring, parts) == each.meaning
+            and is_unlisted_sign(description, wiring, parts) == each.is_unlisted
         }
       }
     }
@@ -90,16 +99,16 @@ internal fn reserve(
   if wiring.negatives is :twos_complement {
     lone_sign = wiring.split(wiring.sign_bit)
     prove lone_sign == Parts { negative: true, exponent: 0, fraction: 0 }
-    reservations.append(reserve_as(:not_a_number, edit free, [Patch.only(lone_sign)]))
+    reservations.append(reserve_as(:not_a_number, edit free, [Patch.only(lone_sign)], is_unlisted: true))
   }
 
   reservations
 }
 
-fn reserve_as(meaning: Meaning, edit free: List<Patch>, wanted: [Patch]) -> List<Reservation> {
+fn reserve_as(meaning: Meaning, edit free: List<Patch>, wanted: [Patch], is_unlisted: Bool = false) -> List<Reservation> {
   proved require none_is_empty(free)
   claim none_is_empty(free)
-  claim every each in result { each.meaning == meaning and not each.patch.is_empty() }
+  claim every each in result { each.meaning == meaning and each.is_unlisted == is_unlisted and not each.patch.is_empty() }
   claim every parts: Parts {
     covers(free, parts) == (covers(old free, parts) and not covers(wanted, parts))
       and result.any(each => each.patch.has(parts))
@@ -109,7 +118,7 @@ fn reserve_as(meaning: Meaning, edit free: List<Patch>, wanted: [Patch]) -> List
   // A meaning is written as the first word of its first piece, so the lowest has to come first.
   var pieces = carve_all(edit free, wanted)
   pieces.sort_by(piece => (piece.exponents.first, piece.fractions.first))
-  pieces.map(patch => Reservation { patch, meaning })
+  pieces.map(patch => Reservation { patch, meaning, is_unlisted })
 }
 
 // Returns none for a pattern that's surely a mistake, since the words that it was meant to reserve

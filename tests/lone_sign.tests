@@ -1,9 +1,12 @@
 // The sign bit alone of a two's complement layout, which reads as a NaN even if it isn't listed.
 
+import random { Rng }
 import ../machines { ieee_single, pdp10_single, vax_f }
 import ../refloat {
-  Converted, Converter, Description, Forecast, Layout, NoCounterpart, Options, Reserved,
+  Converted, Converter, Description, Forecast, Layout, Meaning, NoCounterpart, Options, Reserved,
 }
+import ./invent
+import ./model
 
 const lone_sign: u64 = 0o400_000_000_000
 
@@ -29,4 +32,33 @@ test "a NaN of either sign becomes the one that's listed" {
   converter = Converter(Layout(ieee_single), pdp10_with_nan(0o377_777_777_777))
   expect converter.convert_word(each(0x7fc0_0000, 0xffc0_0000))
     == Converted { word: 0o377_777_777_777, outcome: :reserved }
+}
+
+fn listed_meaning(layout: Description, word: u64) -> Meaning? {
+  fields = model.fields_of(layout, word)
+  layout.reserved.first_where(each => model.matches(layout, each.pattern, fields))?.meaning
+}
+
+// Half of these are in two's complement, which few invented machines would be.
+fn invented(edit rng: Rng) -> Description {
+  wants_twos = rng.chance(0.5)
+  loop {
+    machine = invent.machine(edit rng, invent.tiny)
+    if (machine.negatives is :twos_complement) == wants_twos { return machine }
+  }
+}
+
+test "a listed pattern only becomes a word that the target lists with its meaning" (seed: u64) {
+  var rng = random.new(seed)
+  (from, to) = (invented(edit rng), invented(edit rng))
+  converter = Converter(Layout(from), Layout(to))
+  for word in invent.every_word(from) {
+    meaning = listed_meaning(from, word) else continue
+    converted = converter.convert_word(word) catch NoCounterpart(_) {
+      expect not converter.forecast().is_lossless()
+      continue
+    }
+
+    expect listed_meaning(to, converted.word) == meaning
+  }
 }
