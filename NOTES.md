@@ -1,10 +1,7 @@
 # Notes
 
 ## Open questions
-- **Should a two's complement machine have a NaN that its description doesn't list?** The sign bit
-  alone is taken to be one. So a NaN is written to the PDP-10 as that word and counted as no loss,
-  though the machine itself had no NaN. The alternative is to read that word as a NaN, but refuse to
-  write one unless the description reserves it.
+None.
 
 ## Rules that always hold
 1. A value that the target can hold is always converted exactly.
@@ -16,6 +13,9 @@
 5. An ordinary number in range never becomes a reserved pattern.
 6. Every value is counted once, under what really happened to it.
 7. Unless the caller gives a count, no set bit of the data is dropped as padding.
+8. Apart from the stand-in, and one unlisted sign bit becoming another, a reserved pattern only
+   becomes a word that the target's description lists with the same meaning. So for rule 1, a target
+   doesn't hold a listed NaN just by having an unlisted sign bit.
 
 ## Other rules
 - A word has at most 64 bits, of which at most 48 are the exponent. Wider layouts are refused.
@@ -25,8 +25,8 @@
 - A fraction that's narrower than one digit of its base is refused, and so is a layout whose every
   zero is reserved.
 - A reserved pattern that's empty, runs past its field or sets an unused bit is refused.
-- In a whole-word two's complement layout, a sign bit alone is a NaN, unless the description
-  reserves it for something else. So that's also the word that a NaN becomes there.
+- An unlisted sign bit is a negative NaN. It becomes the target's listed negative NaN if there is one,
+  or else the target's unlisted sign bit, or else a listed positive NaN.
 - A two's complement layout has no negative zero, even if an unnormalized zero has its sign bit set.
 - A NaN or a named pattern keeps its sign if the target allows, and it's no loss if it doesn't. An
   infinity only ever becomes one of the same sign. No meaning is turned into another, so an infinity

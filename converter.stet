@@ -46,6 +46,7 @@ pub type Converter {
       @stand_in,
       each.patch.negative,
       each.meaning,
+      each.is_unlisted,
       @counterparts[i],
     )
   }
@@ -54,14 +55,21 @@ pub type Converter {
 internal spec fn Converter.may_give(self, word: u64, converted: Converted?) -> Bool {
   every value: Value {
     if @source.stands_for(word, value) {
-      is_right_for(@target.layout, @target.rounding, @stand_in, value, converted)
+      is_right_for(
+        @target.layout,
+        @target.rounding,
+        @stand_in,
+        value,
+        @source.is_unlisted(word),
+        converted,
+      )
     }
   }
 }
 
 internal spec fn Converter.fate(self, word: u64) -> Outcome {
   opaque
-  fate_of(@source.value_of(word), @target.layout)
+  fate_of(@source.value_of(word), @source.is_unlisted(word), @target.layout)
 }
 
 // Whether each of the words was written as the rules allow.
@@ -135,12 +143,10 @@ pub fn Converter.new(from: Layout, to: Layout, options: Options = Options {}) ->
   if options.stand_in is some(word) { to.check_width(word) }
 
   target = Target.new(to, options.rounding)
-  counterparts = from.reserved.map(
-    each => match target.write_reserved(each.patch.negative, each.meaning) {
-      some(word) => Converted { word, outcome: :reserved }
-      none => options.stand_in.map(word => Converted { word, outcome: :replaced })
-    }
-  )
+  counterparts = from.reserved.map(each => match target.write_reserved(each) {
+    some(word) => Converted { word, outcome: :reserved }
+    none => options.stand_in.map(word => Converted { word, outcome: :replaced })
+  })
 
   Converter {
     source: from,

@@ -51,11 +51,13 @@ internal spec fn Forecast.is_right(self, from: Layout, to: Layout) -> Bool {
 
 spec fn foretells(example: u64?, loss: Outcome, from: Layout, to: Layout) -> Bool {
   if example is some(word) {
-    any value: Value { from.stands_for(word, value) and fate_of(value, to) == loss }
+    any value: Value {
+      from.stands_for(word, value) and fate_of(value, from.is_unlisted(word), to) == loss
+    }
   } else {
     every word: u64 {
       every value: Value {
-        if from.stands_for(word, value) { fate_of(value, to) != loss }
+        if from.stands_for(word, value) { fate_of(value, from.is_unlisted(word), to) != loss }
       }
     }
   }
@@ -78,10 +80,10 @@ fn find_unmatched(source: Layout, target: Target) -> u64? {
 
   for at, each in source.reserved {
     invariant every done in source.reserved[..at] {
-      has_counterpart(target.layout, done.patch.negative, done.meaning)
+      has_counterpart(target.layout, done.patch.negative, done.meaning, done.is_unlisted)
     }
 
-    if target.write_reserved(each.patch.negative, each.meaning) is none {
+    if target.write_reserved(each) is none {
       word = source.wiring.join(each.patch.first())
       prove source.is_reserved_as(word, each.patch.negative, each.meaning)
       return word

@@ -45,6 +45,9 @@ pub type Layout {
   claim @packing.width == @wiring.width
   claim @scale.suits(@wiring)
   claim none_is_empty(@zeros) and every each in @reserved { not each.patch.is_empty() }
+  claim every each in @reserved {
+    if each.is_unlisted { each.meaning is :not_a_number }
+  }
   // Each patch has only words of its own kind.
   claim every each in @reserved {
     every parts: Parts {
@@ -120,8 +123,18 @@ internal spec fn Layout.has_zero(self, negative: Bool) -> Bool {
   }
 }
 
-internal spec fn Layout.reserves(self, negative: Bool, meaning: Meaning) -> Bool {
-  any parts: Parts { parts.negative == negative and @meaning_of(parts) == meaning }
+// An unlisted sign bit only counts if `or_unlisted` is true.
+internal spec fn Layout.reserves(
+  self,
+  negative: Bool,
+  meaning: Meaning,
+  or_unlisted: Bool,
+) -> Bool {
+  any parts: Parts {
+    parts.negative == negative
+      and @meaning_of(parts) == meaning
+      and (or_unlisted or not @are_unlisted(parts))
+  }
 }
 
 // Whether all that `held` says is true of one of the layout's numbers of this sign.

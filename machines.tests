@@ -77,6 +77,6 @@ test specials {
   ibm_double         => "none, none"
   vax_f              => "none, 80000000"
   vax_d              => "none, 8000000000000000"
-  pdp10_single       => "none, 800000000"
+  pdp10_single       => "none, none"
   univac_1100_single => "none, none"
 }

@@ -8,7 +8,8 @@ import ./magnitude { Magnitude }
 import ./rules { fate_of }
 import ./target { Converted }
 
-// A value that the target can hold is always converted exactly.
+// A value that the target can hold is always converted exactly. An unlisted sign bit only counts as
+// holding another.
 pub proof fn held_values_are_exact(
   converter: Converter,
   word: u64,
@@ -19,7 +20,10 @@ pub proof fn held_values_are_exact(
 
   require converter.may_give(word, answer)
 
-  claim if from.read(word) returns value and to.read(other) returns held and held == value {
+  claim if from.read(word) returns value
+      and to.read(other) returns held
+      and held == value
+      and (from.is_unlisted(word) or not to.is_unlisted(other)) {
     answer is some(converted)
       and converted.outcome is :exact | :reserved
       and to.read(converted.word) == value
@@ -102,20 +106,25 @@ pub proof fn reserved_patterns_never_pass_for_numbers(
   }
 }
 
-// Apart from the stand-in, only an unlisted sign bit can become one. So any other reserved word that's
-// written is one that the target's description lists.
-pub proof fn unlisted_words_are_never_made_up(converter: Converter, word: u64, converted: Converted) {
+// Apart from the stand-in, only an unlisted sign bit can become one. So any other reserved word
+// that's written is one that the target's description lists.
+pub proof fn unlisted_words_are_never_made_up(
+  converter: Converter,
+  word: u64,
+  converted: Converted,
+) {
   spec (from, to) = (converter.source, converter.target.layout)
 
   require converter.may_give(word, converted)
 
   claim if from.read(word) returns _ and to.is_unlisted(converted.word) {
-    from.is_unlisted(word) or converted.outcome is :replaced and converter.stand_in == converted.word
+    from.is_unlisted(word)
+      or converted.outcome is :replaced and converter.stand_in == converted.word
   }
 }
 
-// A number or a zero is never refused. It only becomes a reserved pattern by overflowing to an infinity, past
-// some number that the target holds.
+// A number or a zero is never refused. It only becomes a reserved pattern by overflowing to an
+// infinity, past some number that the target holds.
 pub proof fn numbers_never_pass_for_reserved_patterns(
   converter: Converter,
   word: u64,
@@ -141,7 +150,8 @@ pub proof fn numbers_never_pass_for_reserved_patterns(
 pub proof fn outcomes_are_true(converter: Converter, word: u64, answer: Converted?) {
   require converter.may_give(word, answer)
   claim if converter.source.read(word) returns value {
-    (answer?.outcome else :replaced) == fate_of(value, converter.target.layout)
+    (answer?.outcome else :replaced)
+      == fate_of(value, converter.source.is_unlisted(word), converter.target.layout)
   }
 }
 

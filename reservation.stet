@@ -18,7 +18,7 @@ internal spec fn described_meaning(
   if is_unlisted_sign(description, wiring, parts) { :not_a_number } else { none }
 }
 
-// Whether the parts are a whole-word two's complement's sign bit alone, and no pattern matches them.
+// Whether the parts are the sign bit alone in whole-word two's complement, and match no pattern.
 internal spec fn is_unlisted_sign(description: Description, wiring: Wiring, parts: Parts) -> Bool {
   wiring.negatives is :twos_complement
     and parts == Parts { negative: true, exponent: 0, fraction: 0 }
@@ -99,16 +99,26 @@ internal fn reserve(
   if wiring.negatives is :twos_complement {
     lone_sign = wiring.split(wiring.sign_bit)
     prove lone_sign == Parts { negative: true, exponent: 0, fraction: 0 }
-    reservations.append(reserve_as(:not_a_number, edit free, [Patch.only(lone_sign)], is_unlisted: true))
+    reservations.append(
+      reserve_as(:not_a_number, edit free, [Patch.only(lone_sign)], is_unlisted: true)
+    )
   }
 
   reservations
 }
 
-fn reserve_as(meaning: Meaning, edit free: List<Patch>, wanted: [Patch], is_unlisted: Bool = false) -> List<Reservation> {
+fn reserve_as(
+  meaning: Meaning,
+  edit free: List<Patch>,
+  wanted: [Patch],
+  is_unlisted: Bool = false,
+) -> List<Reservation> {
   proved require none_is_empty(free)
   claim none_is_empty(free)
-  claim every each in result { each.meaning == meaning and each.is_unlisted == is_unlisted and not each.patch.is_empty() }
+  claim every each in result {
+    each.meaning == meaning and each.is_unlisted == is_unlisted and not each.patch.is_empty()
+  }
+
   claim every parts: Parts {
     covers(free, parts) == (covers(old free, parts) and not covers(wanted, parts))
       and result.any(each => each.patch.has(parts))

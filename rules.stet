@@ -6,28 +6,31 @@ import ./layout { Layout, Value }
 import ./magnitude { Magnitude }
 import ./target { Converted, Outcome, Rounding }
 
-// `converted` is none for a word that's refused.
+// `is_unlisted` says whether the value was read from an unlisted sign bit, and `converted` is none
+// for a word that's refused.
 internal spec fn is_right_for(
   to: Layout,
   rounding: Rounding,
   stand_in: u64?,
   value: Value,
+  is_unlisted: Bool,
   converted: Converted?,
 ) -> Bool {
   match value.content {
     :number(x) =>
       converted is some(found) and is_right_for_number(to, rounding, value.negative, x, found)
     :zero => converted is some(found) and is_right_for_zero(to, value.negative, found)
-    :reserved(meaning) => is_right_for_reserved(to, stand_in, value.negative, meaning, converted)
+    :reserved(meaning) =>
+      is_right_for_reserved(to, stand_in, value.negative, meaning, is_unlisted, converted)
   }
 }
 
 // What has to happen to a value. `replaced` here includes being refused.
-internal spec fn fate_of(value: Value, to: Layout) -> Outcome {
+internal spec fn fate_of(value: Value, is_unlisted: Bool, to: Layout) -> Outcome {
   match value.content {
     :number(x) => fate_of_number(to, value.negative, x)
     :zero => if to.has_zero(value.negative) { :exact } else { :zero_sign_lost }
-    :reserved(meaning) => if has_counterpart(to, value.negative, meaning) {
+    :reserved(meaning) => if has_counterpart(to, value.negative, meaning, is_unlisted) {
       :reserved
     } else {
       :replaced
@@ -141,12 +144,13 @@ internal spec fn is_right_for_reserved(
   stand_in: u64?,
   negative: Bool,
   meaning: Meaning,
+  is_unlisted: Bool,
   converted: Converted?,
 ) -> Bool {
-  if has_counterpart(to, negative, meaning) {
+  if has_counterpart(to, negative, meaning, is_unlisted) {
     converted is some(found)
       and found.outcome is :reserved
-      and is_counterpart(to, found.word, negative, meaning)
+      and is_counterpart(to, found.word, negative, meaning, is_unlisted)
   } else if stand_in is some(word) {
     converted == Converted { word, outcome: :replaced }
   } else {
@@ -154,15 +158,25 @@ internal spec fn is_right_for_reserved(
   }
 }
 
-// An infinity has to keep its sign, and anything else keeps it if it can.
-internal spec fn has_counterpart(to: Layout, negative: Bool, meaning: Meaning) -> Bool {
-  to.reserves(negative, meaning) or meaning is not :infinity and to.reserves(not negative, meaning)
+// An infinity has to keep its sign, and anything else keeps it if it can. The target's unlisted
+// sign bit is only a counterpart of another.
+internal spec fn has_counterpart(
+  to: Layout,
+  negative: Bool,
+  meaning: Meaning,
+  is_unlisted: Bool,
+) -> Bool {
+  to.reserves(negative, meaning, is_unlisted)
+    or meaning is not :infinity and to.reserves(not negative, meaning, is_unlisted)
 }
 
-internal spec fn is_counterpart(to: Layout, word: u64, negative: Bool, meaning: Meaning) -> Bool {
-  to.is_reserved_as(
-    word,
-    if to.reserves(negative, meaning) { negative } else { not negative },
-    meaning,
-  )
+internal spec fn is_counterpart(
+  to: Layout,
+  word: u64,
+  negative: Bool,
+  meaning: Meaning,
+  is_unlisted: Bool,
+) -> Bool {
+  sign = if to.reserves(negative, meaning, is_unlisted) { negative } else { not negative }
+  to.is_reserved_as(word, sign, meaning) and (is_unlisted or not to.is_unlisted(word))
 }

@@ -4,6 +4,7 @@ import ./block { Held }
 import ./description { Meaning }
 import ./layout { Layout, numbers_are_in_blocks }
 import ./magnitude { Magnitude, nearer_is_nearest }
+import ./reservation { Reservation }
 import ./rules { has_counterpart, is_best, is_counterpart, is_right_for_number, is_right_for_zero }
 
 // `nearest` breaks a tie toward the even neighbor.
@@ -50,7 +51,7 @@ internal spec fn Side.describes(self, layout: Layout, negative: Bool) -> Bool {
     and if @infinity is some(word) {
       layout.is_reserved_as(word, negative, :infinity)
     } else {
-      not layout.reserves(negative, :infinity)
+      not layout.reserves(negative, :infinity, false)
     }
 }
 
@@ -73,7 +74,7 @@ fn Side.new(layout: Layout, negative: Bool) -> Side {
   Side {
     ends: ends_of(layout, negative),
     zero: zero_of(layout, negative),
-    infinity: word_meaning(layout, :infinity, negative),
+    infinity: word_meaning(layout, :infinity, negative, false),
   }
 }
 
@@ -168,21 +169,31 @@ fn Target.word_for(self, number: Held) -> u64 {
   @layout.wiring.join(number.parts)
 }
 
-// Returns a word with this meaning. It has the same sign if it can, and an infinity has to.
-internal fn Target.write_reserved(self, negative: Bool, meaning: Meaning) -> u64? {
-  claim (result is not none) == has_counterpart(@layout, negative, meaning)
-  claim if result is some(word) { is_counterpart(@layout, word, negative, meaning) }
+// Returns a word with the same meaning as another layout's reserved words. It has the same sign if
+// it can, and an infinity has to. It's one that the description lists, unless they're unlisted too.
+internal fn Target.write_reserved(self, given: Reservation) -> u64? {
+  claim (result is not none)
+    == has_counterpart(@layout, given.patch.negative, given.meaning, given.is_unlisted)
+  claim if result is some(word) {
+    is_counterpart(@layout, word, given.patch.negative, given.meaning, given.is_unlisted)
+  }
 
-  if meaning is :infinity { return @side(negative).infinity }
-  word_meaning(@layout, meaning, negative) else word_meaning(@layout, meaning, not negative)
+  negative = given.patch.negative
+  if given.meaning is :infinity { return @side(negative).infinity }
+  word_meaning(@layout, given.meaning, negative, given.is_unlisted)
+    else word_meaning(@layout, given.meaning, not negative, given.is_unlisted)
 }
 
-fn word_meaning(layout: Layout, meaning: Meaning, negative: Bool) -> u64? {
-  claim (result is not none) == layout.reserves(negative, meaning)
-  claim if result is some(word) { layout.is_reserved_as(word, negative, meaning) }
+fn word_meaning(layout: Layout, meaning: Meaning, negative: Bool, or_unlisted: Bool) -> u64? {
+  claim (result is not none) == layout.reserves(negative, meaning, or_unlisted)
+  claim if result is some(word) {
+    layout.is_reserved_as(word, negative, meaning) and (or_unlisted or not layout.is_unlisted(word))
+  }
 
   found = try layout.reserved.first_where(
-    each => each.meaning == meaning and each.patch.negative == negative
+    each => each.meaning == meaning
+      and each.patch.negative == negative
+      and (or_unlisted or not each.is_unlisted)
   )
   layout.wiring.join(found.patch.first())
 }

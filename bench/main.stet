@@ -59,7 +59,9 @@ fn main() -> u8 {
   Console.print("{"".pad_end(28)}  in arrays    singly")
   var agreed = true
   for (name, from, to) in pairs {
-    packed = Converter(Layout(machines.ieee_double), Layout(from), Options { stand_in: 0 })
+    // The PDP-10 lists no NaN, but its sign bit alone is read as one.
+    stand_in: u64 = if from == machines.pdp10_single { 1 << 35 } else { 0 }
+    packed = Converter(Layout(machines.ieee_double), Layout(from), Options { stand_in })
       .convert(doubles).packed
     agreed &= compare(name, Layout(from), Layout(to), packed)
   }

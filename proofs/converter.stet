@@ -8,7 +8,12 @@ proof fn answer_is_settled(converter: Converter, word: u64, converted: Converted
 
   value = converter.source.value_of(word)
   prove is_right_for(
-    converter.target.layout, converter.target.rounding, converter.stand_in, value, converted,
+    converter.target.layout,
+    converter.target.rounding,
+    converter.stand_in,
+    value,
+    converter.source.is_unlisted(word),
+    converted,
   )
 }
 

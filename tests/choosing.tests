@@ -13,6 +13,7 @@ fn expected(value: Reading, to: Description, held: [Reading], rounding: Rounding
     alike = held.filter(
       each => each.meaning == meaning
         and (meaning is not :infinity or each.negative == value.negative)
+        and (value.is_unlisted or not each.is_unlisted)
     )
     return Expected {
       outcome: :reserved,

@@ -1,7 +1,7 @@
 // The sign bit alone of a two's complement layout, which reads as a NaN even if it isn't listed.
 
 import random { Rng }
-import ../machines { ieee_single, pdp10_single, vax_f }
+import ../machines { ieee_double, ieee_single, pdp10_single, vax_f }
 import ../refloat {
   Converted, Converter, Description, Forecast, Layout, Meaning, NoCounterpart, Options, Reserved,
 }
@@ -34,6 +34,33 @@ test "a NaN of either sign becomes the one that's listed" {
     == Converted { word: 0o377_777_777_777, outcome: :reserved }
 }
 
+test "a sign bit that's listed as a NaN is a counterpart like any other" {
+  converter = Converter(Layout(vax_f), pdp10_with_nan(lone_sign))
+  expect converter.forecast().is_lossless()
+  expect converter.convert_word(0x8000_0000) == Converted { word: lone_sign, outcome: :reserved }
+
+  // So it doesn't become one that isn't listed.
+  expect Converter(pdp10_with_nan(lone_sign), Layout(pdp10_single)).forecast()
+    == Forecast { no_counterpart: lone_sign }
+}
+
+// What the PDP-10's unlisted sign bit becomes, in a pair that has to be lossless.
+fn unlisted_in(to: Layout) -> u64 {
+  converter = Converter(Layout(pdp10_single), to)
+  converted = converter.convert_word(lone_sign)
+  expect converted.outcome is :reserved and converter.forecast().is_lossless()
+  converted.word
+}
+
+test "an unlisted sign bit is a negative NaN, and can become another" {
+  expect unlisted_in(Layout(pdp10_single)) == lone_sign
+  expect unlisted_in(Layout(ieee_double)) == 0xfff8_0000_0000_0000
+
+  // It keeps its sign before anything else, and then prefers a word that's listed.
+  expect unlisted_in(pdp10_with_nan(0o201_000_000_000)) == lone_sign
+  expect unlisted_in(pdp10_with_nan(0o576_777_777_777)) == 0o576_777_777_777
+}
+
 fn listed_meaning(layout: Description, word: u64) -> Meaning? {
   fields = model.fields_of(layout, word)
   layout.reserved.first_where(each => model.matches(layout, each.pattern, fields))?.meaning
@@ -61,4 +88,10 @@ test "a listed pattern only becomes a word that the target lists with its meanin
 
     expect listed_meaning(to, converted.word) == meaning
   }
+}
+
+test "a layout is lossless to itself, whatever it lists" (seed: u64) {
+  var rng = random.new(seed)
+  layout = Layout(invented(edit rng))
+  expect Converter(layout, layout).forecast().is_lossless()
 }

@@ -19,8 +19,9 @@ pub fn Exact.compare(self, other: Exact) -> Int {
   @units(power).compare(other.units(power))
 }
 
-// A reserved word has a meaning, and its size is of no account.
-pub data Reading { negative: Bool, size: Exact, meaning: Meaning? }
+// A reserved word has a meaning, and its size is of no account. It's unlisted if no pattern matches
+// it.
+pub data Reading { negative: Bool, size: Exact, meaning: Meaning?, is_unlisted: Bool }
 
 pub fn Reading.agrees_with(self, value: Value) -> Bool {
   @negative == value.negative and match value.content {
@@ -141,6 +142,8 @@ pub fn reading_of(layout: Description, found: Fields) -> Reading {
     negative: negative and not (significand == 0 and has_one_zero and meaning is none),
     size: Exact.of(u64(significand), power_at(layout, exponent)),
     meaning,
+    is_unlisted: meaning is not none
+      and not layout.reserved.any(each => matches(layout, each.pattern, found)),
   }
 }
 
