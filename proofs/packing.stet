@@ -159,7 +159,6 @@ proof fn ends_with_zeros(bytes: [u8], is_little: Bool, used: Int) {
 
   if rest != 0 {
     final = if is_little { last.bit_width() - 1 } else { 7 - last.trailing_zeros() }
-    prove used <= final < 8 and bit_in_order(last, 8, is_little, final)
     prove bit_at(bytes, is_little, start + final)
   }
 }
