@@ -16,11 +16,14 @@ None.
 8. Apart from the stand-in, and one unlisted sign bit becoming another, a reserved pattern only
    becomes a word that the target's description lists with the same meaning. So for rule 1, a target
    doesn't hold a listed NaN just by having an unlisted sign bit.
+9. Cutting a field into pieces, or moving the exponent's sign, moves those bits and changes no value
+   or outcome.
 
 ## Other rules
-- A word has at most 64 bits, of which at most 48 are the exponent. Wider layouts are refused.
-- A base that isn't a power of two is refused, so there are no decimal machines. An exponent can't
-  have a sign or a complement of its own.
+- A word has at most 64 bits, of which at most 48 are the exponent, with all its pieces and its
+  sign. Wider layouts are refused.
+- A description with two signs of the exponent, or with no other bit of exponent, is refused.
+- A base that isn't a power of two is refused, so there are no decimal machines.
 - The contents of unused bits aren't carried over, and don't count as a loss.
 - A fraction that's narrower than one digit of its base is refused, and so is a layout whose every
   zero is reserved.
@@ -41,8 +44,10 @@ None.
 - Where reserved patterns leave a gap, a number in it is in range, and counts as rounded however wide
   the gap is. It goes to the gap's edge. A tie goes to the multiple of the higher power of two, and
   failing that toward zero.
-- A meaning is written as the lowest exponent and fraction that its first pattern has of that sign,
-  leaving out what earlier patterns took. A zero is written with the lowest ones too, and without a
-  sign bit that it doesn't need.
+- A meaning is written as the lowest exponent code and fraction that its first pattern has of that
+  sign, leaving out what earlier patterns took. A zero is written with the lowest ones too, even if
+  that code is -0, and without a sign bit that it doesn't need.
+- A number's most normalized word has the lowest exponent by value, not by code. It's written with
+  an exponent of -0 only if the same word with +0 is reserved, which an unlisted sign bit is.
 - Bytes that aren't a whole number of words are refused. That and the other refusals of a size come
   before the refusal of a cut, which comes before that of any word.
