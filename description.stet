@@ -26,7 +26,8 @@ pub data Description {
 }
 
 // Each case holds its width in bits. A layout with no sign has no negative numbers. Unused bits are
-// ignored when a word is read, and written as zeros.
+// ignored when a word is read, and written as zeros. Several exponents or fractions are the pieces
+// of one, with the first on top.
 pub type Field = sign | exponent(Int) | fraction(Int) | unused(Int)
 
 // With `stored`, the fraction is the whole significand, and needn't be normalized. The others put a
@@ -102,7 +103,7 @@ BadDescription is Shown {
       :empty_field => "every field needs at least one bit"
       :too_wide => "a layout can have at most {max_width} bits"
       :exponent_too_wide => "an exponent can have at most {max_exponent_width} bits"
-      :wrong_fields => "a layout needs one exponent, one fraction and at most one sign"
+      :wrong_fields => "a layout needs an exponent, a fraction and at most one sign"
       :base_not_power_of_two => "the base has to be 2, 4, 8, 16 or a higher power of two"
       :fraction_narrower_than_digit => "the fraction has to hold at least one digit of the base"
       :hidden_bit_needs_base_two => "only a layout in base 2 can hide its leading bit"

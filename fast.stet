@@ -19,6 +19,7 @@ import ./magnitude {
 }
 import ./packing { batch_size }
 import ./patch { Patch, Span, covers }
+import ./pieces { gather_all, scatter_all }
 import ./rules { is_best, is_right_for_number, is_right_for_zero, is_too_large, is_too_small }
 import ./target { Converted, Target, are_ends }
 import ./wiring {
@@ -114,7 +115,7 @@ internal fn Plan.run(self, words: [u64], edit written: [u64], edit lanes: Lanes)
   claim result.hard == range_list(0, words.size).count(i => lanes.is_hard(i))
   claim result.rounded == range_list(0, words.size).count(i => lanes.is_rounded(i))
 
-  lanes.read(words, @source)
+  lanes.read(words, @source, scratch: edit written)
   spec read = lanes
   @write(edit lanes, edit written)
   prove every i, word in words {
@@ -164,6 +165,7 @@ fn Plan.write(self, edit lanes: Lanes, edit written: [u64]) {
 
   lanes.mark_all(size, @target.holes)
   lanes.join(edit written, @target.wiring)
+  scatter_all(edit written, @target.wiring.swaps)
   prove every i, word in written {
     lanes.is_hard(i) or @has_written(i, old lanes, lanes.answer(i, word))
   } by {
@@ -312,8 +314,8 @@ fn inverted_bits(wiring: Wiring) -> u64 {
 }
 
 // Turns words into magnitudes, and marks those that aren't plain numbers as hard.
-fn Lanes.read(edit self, words: [u64], grid: Grid) {
-  require words.size <= batch_size
+fn Lanes.read(edit self, words: [u64], grid: Grid, edit scratch: [u64]) {
+  require words.size <= batch_size, scratch.size == words.size
   proved require grid.is_sound()
   claim @has_signs(words.size)
   claim every i, word in words {
@@ -332,7 +334,7 @@ fn Lanes.read(edit self, words: [u64], grid: Grid) {
   }
 
   size = words.size
-  @split(words, grid.wiring)
+  @split(words, grid.wiring, edit scratch)
   @mark_all(size, grid.holes)
   if @scale(size, grid) { return }
 
@@ -361,10 +363,24 @@ fn Lanes.read(edit self, words: [u64], grid: Grid) {
   }
 }
 
-simd fn Lanes.split(edit self, words: [u64], wiring: Wiring) {
-  require words.size <= batch_size
+fn Lanes.split(edit self, words: [u64], wiring: Wiring, edit scratch: [u64]) {
+  require words.size <= batch_size, scratch.size == words.size
   claim @has_signs(words.size)
   claim every i, word in words { @parts(i) == wiring.split(word) and @marks[i] == 0 }
+
+  if wiring.swaps.is_empty() {
+    @split_gathered(words, wiring)
+  } else {
+    scratch.copy_from(words)
+    gather_all(edit scratch, wiring.swaps)
+    @split_gathered(scratch, wiring)
+  }
+}
+
+simd fn Lanes.split_gathered(edit self, words: [u64], wiring: Wiring) {
+  require words.size <= batch_size
+  claim @has_signs(words.size)
+  claim every i, word in words { @parts(i) == wiring.split_gathered(word) and @marks[i] == 0 }
 
   Wiring { sign_bit, exponent_at, fraction_at, fraction_width, .. } = wiring
   (exponent_mask, fraction_mask) = (u64(wiring.exponent_mask()), u64(wiring.fraction_mask()))
@@ -380,7 +396,7 @@ simd fn Lanes.split(edit self, words: [u64], wiring: Wiring) {
     @exponents[i] = Int.wrap(((plain >> exponent_at) +% (carry >> fraction_width)) & exponent_mask)
     @fractions[i] = fraction ^ carry
     @marks[i] = 0
-    prove @parts(i) == wiring.split(word) by {
+    prove @parts(i) == wiring.split_gathered(word) by {
       flips_fields(wiring, word, sign, inverted)
       prove fraction == field_of(plain, fraction_at, fraction_width) + Int(sign != 0 and one == 1)
       carries_out(fraction, fraction_width, wiring.negatives is :twos_complement, carry)

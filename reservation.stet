@@ -97,7 +97,7 @@ internal fn reserve(
 
   // A sign bit alone is its own two's complement, so it's the negative of no number.
   if wiring.negatives is :twos_complement {
-    lone_sign = wiring.split(wiring.sign_bit)
+    lone_sign = wiring.split_gathered(wiring.sign_bit)
     prove lone_sign == Parts { negative: true, exponent: 0, fraction: 0 }
     reservations.append(
       reserve_as(:not_a_number, edit free, [Patch.only(lone_sign)], is_unlisted: true)

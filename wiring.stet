@@ -4,6 +4,7 @@
 part proofs/wiring
 
 import ./description { BadDescription, Field, Negatives, max_exponent_width, max_width }
+import ./pieces { Swap, gather, scatter, unite }
 
 internal type Width = Int where 1 <= it <= max_width
 internal type Shift = Int where 0 <= it < max_width
@@ -14,6 +15,8 @@ internal data Parts { negative: Bool, exponent: Int, fraction: Int }
 
 internal type Wiring {
   internal readonly width: Width,
+  // These gather the pieces of each field. The positions below are those in the gathered word.
+  internal readonly swaps: List<Swap>,
   // This is 0 if the layout has no sign.
   internal readonly sign_bit: u64,
   internal readonly exponent_at: Shift,
@@ -43,10 +46,11 @@ internal spec fn Wiring.spells(self, parts: Parts) -> Bool {
 
 internal spec fn Wiring.fits(self, word: u64) -> Bool { word.bit_width() <= @width }
 
-internal fn Wiring.new(fields: [Field], negatives: Negatives) -> Wiring fails BadDescription {
-  if fields.any(field => field.width() < 1) { fail :empty_field }
-  if fields.sum(field => i128(field.width())) > max_width { fail :too_wide }
+internal fn Wiring.new(listed: [Field], negatives: Negatives) -> Wiring fails BadDescription {
+  if listed.any(field => field.width() < 1) { fail :empty_field }
+  if listed.sum(field => i128(field.width())) > max_width { fail :too_wide }
 
+  (fields, swaps) = unite(listed)
   signs = fields.count(field => field is :sign)
   exponents = fields.count(field => field is :exponent(_))
   fractions = fields.count(field => field is :fraction(_))
@@ -84,6 +88,7 @@ internal fn Wiring.new(fields: [Field], negatives: Negatives) -> Wiring fails Ba
   if exponent_width > max_exponent_width { fail :exponent_too_wide }
   Wiring {
     width: at,
+    swaps,
     sign_bit,
     exponent_at,
     exponent_width,
@@ -100,6 +105,20 @@ internal fn Wiring.split(self, word: u64) -> Parts {
   claim never panics
   claim @spells(result)
 
+  @split_gathered(gather(word, @swaps))
+}
+
+internal fn Wiring.join(self, parts: Parts) -> u64 {
+  // The word fits its layout, and reads back.
+  claim if @spells(parts) { @fits(result) and @split(result) == parts }
+
+  scatter(@join_gathered(parts), @swaps)
+}
+
+internal fn Wiring.split_gathered(self, word: u64) -> Parts {
+  claim never panics
+  claim @spells(result)
+
   negative = (word & @sign_bit) != 0
   exponent = Int(field_of(word, @exponent_at, @exponent_width))
   fraction = Int(field_of(word, @fraction_at, @fraction_width))
@@ -107,9 +126,8 @@ internal fn Wiring.split(self, word: u64) -> Parts {
   if negative { @complement(parts) } else { parts }
 }
 
-internal fn Wiring.join(self, parts: Parts) -> u64 {
-  // The word fits its layout, and reads back.
-  claim if @spells(parts) { @fits(result) and @split(result) == parts }
+fn Wiring.join_gathered(self, parts: Parts) -> u64 {
+  claim if @spells(parts) { @fits(result) and @split_gathered(result) == parts }
 
   stored = if parts.negative { @complement(parts) } else { parts }
   sign = if parts.negative { @sign_bit } else { 0 }

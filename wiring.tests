@@ -34,7 +34,7 @@ test "fields that make no sense are refused" {
   huge = Int.max_value()
   expect Wiring.new([], :sign_magnitude) fails :wrong_fields
   expect Wiring.new([:sign, :sign, :exponent(3), :fraction(4)], :sign_magnitude) fails :wrong_fields
-  expect Wiring.new([:exponent(3), :fraction(4), :fraction(4)], :sign_magnitude) fails :wrong_fields
+  expect Wiring.new([:fraction(4), :fraction(4)], :sign_magnitude) fails :wrong_fields
   expect Wiring.new([:exponent(0), :fraction(4)], :sign_magnitude) fails :empty_field
   expect Wiring.new([:sign, :exponent(11), :fraction(53)], :sign_magnitude) fails :too_wide
   expect Wiring.new([:exponent(huge), :fraction(huge)], :sign_magnitude) fails :too_wide

@@ -154,7 +154,7 @@ proof fn splits_by_cases(wiring: Wiring, word: u64, parts: Parts, plain: u64) {
   require parts.fraction == if carries { 0 } else { fraction }
   require parts.exponent == if exponent > wiring.exponent_mask() { 0 } else { exponent }
 
-  claim parts == wiring.split(word)
+  claim parts == wiring.split_gathered(word)
 
   stored = Int(field_of(word, wiring.exponent_at, wiring.exponent_width))
   wraps_to_zero(wiring.exponent_mask() - stored + 1, wiring.exponent_width)
@@ -179,7 +179,7 @@ proof fn normalizes(exponent: Int, bits: u64, significand: Int, unit: Int) {
 // Whether this is the word that has these parts. That's all but 0 and a sign bit alone.
 spec fn is_joined(wiring: Wiring, parts: Parts, word: u64) -> Bool {
   if wiring.spells(parts) and (parts.exponent != 0 or parts.fraction != 0) {
-    wiring.fits(word) and wiring.split(word) == parts
+    wiring.fits(word) and wiring.split_gathered(word) == parts
   }
 }
 
@@ -215,7 +215,7 @@ proof fn joins_by_flipping(
   require exponent == parts.exponent - Int(less < 0)
   require fraction == if less < 0 { wiring.fraction_mask() } else { less }
 
-  claim wiring.fits(word) and wiring.split(word) == parts
+  claim wiring.fits(word) and wiring.split_gathered(word) == parts
 
   fields_read_back(wiring, 0, exponent, fraction)
   flips_sign(wiring, plain, sign, inverted)

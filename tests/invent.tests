@@ -72,6 +72,7 @@ fn plain_machine(edit rng: Rng, limits: Limits) -> Description {
   if is_signed { fields.insert(0, :sign) }
   if fraction < room and rng.chance(0.15) { fields.push(:unused(1)) }
   if rng.chance(0.5) { rng.shuffle(edit fields) }
+  if rng.chance(0.3) { fields = recut(edit rng, fields) }
 
   leading_bit = if rng.chance(0.4) { LeadingBit.stored } else { pick(edit rng, LeadingBit.all) }
   digit_bits = if leading_bit is :stored {
@@ -88,6 +89,37 @@ fn plain_machine(edit rng: Rng, limits: Limits) -> Description {
     leading_bit,
     negatives: if is_signed { pick(edit rng, Negatives.all) } else { :sign_magnitude },
   }
+}
+
+// Returns the same bits in any order, with the exponent and the fraction cut into pieces.
+pub fn recut(edit rng: Rng, fields: [Field]) -> List<Field> {
+  var pieces = List<Field>()
+  for field in fields {
+    match field {
+      :exponent(width) => pieces.extend(cuts(edit rng, width).map(n => Field.exponent(n)))
+      :fraction(width) => pieces.extend(cuts(edit rng, width).map(n => Field.fraction(n)))
+      else => pieces.push(field)
+    }
+  }
+
+  rng.shuffle(edit pieces)
+  pieces
+}
+
+fn cuts(edit rng: Rng, width: Int) -> List<Int> {
+  first = edgy(edit rng, 1, width)
+  if first == width { [width] } else { cuts(edit rng, width - first) + [first] }
+}
+
+// Returns the fields with more bits in one piece of the exponent, and in one of the fraction.
+pub fn widened(fields: [Field], more_exponent: Int, more_fraction: Int) -> List<Field> {
+  exponent = fields.find_where(field => field is :exponent(_))
+  fraction = fields.find_where(field => field is :fraction(_))
+  List.filled_by(fields.size, i => match fields[i] {
+    :exponent(width) if exponent == i => :exponent(width + more_exponent)
+    :fraction(width) if fraction == i => :fraction(width + more_fraction)
+    else => fields[i]
+  })
 }
 
 pub fn every_word(layout: Description) -> List<u64> {
@@ -110,17 +142,8 @@ pub fn word(edit rng: Rng, layout: Description) -> u64 {
 // Returns a layout that holds all or nearly all of another's values, since few pairs that are made
 // up separately come anywhere near being lossless.
 pub fn relative(edit rng: Rng, layout: Description) -> Description {
-  more_exponent = rng.between(-1, 2)
-  more_fraction = rng.between(0, 5)
-  var other = Description { ..layout, order: :big_endian }
-  for edit field in other.fields {
-    field = match field {
-      :exponent(width) => :exponent(width + more_exponent)
-      :fraction(width) => :fraction(width + more_fraction)
-      else => field
-    }
-  }
-
+  fields = widened(layout.fields, rng.between(-1, 2), rng.between(0, 5))
+  var other = Description { ..layout, fields, order: :big_endian }
   if rng.chance(0.4) {
     (other.leading_bit, other.base) = (:stored, 1 << rng.between(1, 5))
   }

@@ -32,7 +32,7 @@ pub fn Reading.agrees_with(self, value: Value) -> Bool {
   }
 }
 
-fn bits_in(field: Field) -> Int {
+pub fn bits_in(field: Field) -> Int {
   match field {
     :sign => 1
     :exponent(bits) | :fraction(bits) | :unused(bits) => bits

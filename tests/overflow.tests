@@ -7,12 +7,7 @@ import ./invent
 
 // Returns the same layout with wider fields, and nothing reserved.
 fn widened(layout: Description, more_exponent: Int, more_fraction: Int) -> Description {
-  fields = layout.fields.map(field => match field {
-    :exponent(width) => :exponent(width + more_exponent)
-    :fraction(width) => :fraction(width + more_fraction)
-    else => field
-  })
-
+  fields = invent.widened(layout.fields, more_exponent, more_fraction)
   Description { ..layout, fields, reserved: [], order: :big_endian }
 }
 
