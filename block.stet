@@ -279,7 +279,8 @@ fn Neighbors.offer_above(edit self, offer: Held) {
   @above = offer
 }
 
-// Whether this is the same number as the other, and at least as normalized.
+// Whether this is the same number as the other, and at least as normalized. Of two with the same
+// unit, the lower rank is a subnormal's, or is +0 where the other is -0.
 fn Held.outspells(self, other: Held) -> Bool {
-  @magnitude == other.magnitude and @parts.exponent <= other.parts.exponent
+  @magnitude == other.magnitude and (@unit, @parts.exponent) <= (other.unit, other.parts.exponent)
 }

@@ -25,15 +25,34 @@ pub data Description {
   order: Order = :big_endian,
 }
 
-// Each case holds its width in bits. A layout with no sign has no negative numbers. Unused bits are
-// ignored when a word is read, and written as zeros. Several exponents or fractions are the pieces
-// of one, with the first on top.
-pub type Field = sign | exponent(Int) | fraction(Int) | unused(Int)
+// A sign is one bit, and the others hold their widths. A layout with no sign has no negative
+// numbers. Unused bits are ignored when a word is read, and written as zeros. Several exponents or
+// fractions are the pieces of one, with the first on top.
+pub type Field =
+  | sign
+  | exponent_sign(NegativeExponents)
+  | exponent(Int)
+  | fraction(Int)
+  | unused(Int)
+
+// If an exponent's other n bits hold m, then it's m unless its sign makes it negative:
+//
+//   sign_magnitude            -m if the sign is set
+//   twos_complement           m - 2^n if the sign is set
+//   ones_complement           m - (2^n - 1) if the sign is set
+//   inverted_ones_complement  m - (2^n - 1) if the sign is clear
+//
+// An exponent's code is its bits, with any sign on top, read as unsigned.
+pub type NegativeExponents =
+  | sign_magnitude
+  | twos_complement
+  | ones_complement
+  | inverted_ones_complement
 
 // With `stored`, the fraction is the whole significand, and needn't be normalized. The others put a
-// hidden 1 in front of it, and differ in what an exponent field of 0 means:
+// hidden 1 in front of it, and differ in what the lowest exponent by value means:
 //
-//   hidden_with_subnormals     there's no hidden bit, and the exponent counts as 1, as in IEEE 754
+//   hidden_with_subnormals     there's no hidden bit, and it counts as the next up, as in IEEE 754
 //   hidden_with_zero_exponent  the value is zero, whatever the fraction is, as on a VAX
 //   hidden_with_zero_word      the value is zero only if the fraction is 0 too
 pub type LeadingBit =
@@ -43,7 +62,7 @@ pub type LeadingBit =
   | hidden_with_zero_word
 
 // What happens to the other fields when the sign bit is set. The first two complements treat the
-// exponent and the fraction as one number, and the last two leave the exponent alone.
+// exponent's code and the fraction as one number, and the last two leave the exponent alone.
 pub table Negatives        | complements_exponent: Bool | is_twos_complement: Bool {
   sign_magnitude           | false                      | false
   ones_complement          | true                       | false
@@ -60,7 +79,7 @@ pub table Negatives        | complements_exponent: Bool | is_twos_complement: Bo
 //   pdp_endian     as big_endian, with each pair of bytes swapped, as on a PDP-11 or a VAX
 pub type Order = big_endian | little_endian | pdp_endian
 
-// Words that aren't numbers. A meaning is written as the lowest exponent and fraction of the first
+// Words that aren't numbers. A meaning is written as the lowest code and fraction of the first
 // pattern that has it.
 pub data Reserved { meaning: Meaning, pattern: Pattern }
 
@@ -73,7 +92,7 @@ pub type Pattern = word(u64) | fields(Fields)
 
 // The exponent and the fraction are the magnitude's, after any complement has been undone, so one
 // pattern can cover both signs. Under `twos_complement_fraction`, a negative's fraction then runs
-// from 1 to 2^width.
+// from 1 to 2^width. The exponent's range is of codes, so it can have -0 without +0.
 pub data Fields { sign: Signs = :either, exponent: Range = :all, fraction: Range = :all }
 
 pub type Signs = either | positive | negative
@@ -102,8 +121,8 @@ BadDescription is Shown {
     match self {
       :empty_field => "every field needs at least one bit"
       :too_wide => "a layout can have at most {max_width} bits"
-      :exponent_too_wide => "an exponent can have at most {max_exponent_width} bits"
-      :wrong_fields => "a layout needs an exponent, a fraction and at most one sign"
+      :exponent_too_wide => "an exponent can have at most {max_exponent_width} bits, with any sign"
+      :wrong_fields => "a layout needs an exponent and a fraction, with at most one sign for each"
       :base_not_power_of_two => "the base has to be 2, 4, 8, 16 or a higher power of two"
       :fraction_narrower_than_digit => "the fraction has to hold at least one digit of the base"
       :hidden_bit_needs_base_two => "only a layout in base 2 can hide its leading bit"
@@ -120,7 +139,7 @@ BadDescription is Shown {
 
 internal fn Field.width(self) -> Int {
   match self {
-    :sign => 1
+    :sign | :exponent_sign(_) => 1
     :exponent(width) | :fraction(width) | :unused(width) => width
   }
 }

@@ -11,6 +11,7 @@
 
 part proofs/fast, proofs/rounding
 
+import ./coding { Coding }
 import ./layout { Layout, Value }
 import ./magnitude {
   Magnitude, ceiling_is_nearest, floor_is_nearest, nearer_is_nearest, product, product_has_width,
@@ -90,8 +91,9 @@ fn usual_zero(source: Layout, target: Target) -> Zero? {
     is_right_in_lane(source, target, zero.from, Converted { word: zero.to, outcome: :exact })
   }
 
-  zeros = source.zeros.map(patch => patch.first()).filter(parts => not parts.negative)
-  usual = try zeros.min_by(parts => (parts.exponent, parts.fraction))
+  coding = source.wiring.coding
+  zeros = source.zeros.map(patch => patch.lowest(coding)).filter(parts => not parts.negative)
+  usual = try zeros.min_by(parts => (coding.code_of(parts.exponent), parts.fraction))
   written = target.side(false).zero
   if written.outcome is not :exact { return none }
 
@@ -164,13 +166,13 @@ fn Plan.write(self, edit lanes: Lanes, edit written: [u64]) {
   }
 
   lanes.mark_all(size, @target.holes)
+  spec final = lanes
   lanes.join(edit written, @target.wiring)
-  scatter_all(edit written, @target.wiring.swaps)
   prove every i, word in written {
     lanes.is_hard(i) or @has_written(i, old lanes, lanes.answer(i, word))
   } by {
     if not lanes.is_hard(i) {
-      written_lane_is_right(self, i, old lanes, rounded, lanes, word)
+      written_lane_is_right(self, i, old lanes, rounded, final, word)
     }
   }
 }
@@ -179,6 +181,8 @@ fn Plan.write(self, edit lanes: Lanes, edit written: [u64]) {
 data Grid {
   wiring: Wiring,
   exponents: Span,
+  // Whether any number has an exponent of -0, which the formula then takes as +0.
+  has_minus_zero: Bool,
   holes: List<Patch>,
   hidden: u64,
   // This is 1 if exponent 0 is for subnormals, and otherwise 0.
@@ -192,11 +196,13 @@ data Grid {
 fn Grid.new(layout: Layout) -> Grid {
   claim result.describes(layout)
 
-  scale = layout.scale
+  (scale, coding) = (layout.scale, layout.wiring.coding)
   exponents = Span {
-    first: layout.blocks.map(block => block.patch.exponents.first).min() else 0,
-    last: layout.blocks.map(block => block.patch.exponents.last).max() else -1,
+    first: layout.blocks.map(block => coding.level(block.patch.exponents.first)).min() else 0,
+    last: layout.blocks.map(block => coding.level(block.patch.exponents.last)).max() else -1,
   }
+
+  has_minus_zero = layout.blocks.any(block => block.patch.exponents.has(coding.minus_zero()))
 
   // Without a hidden bit, a zero shows itself by its significand, and needs no hole.
   var holes = layout.reserved.map(each => each.patch)
@@ -214,7 +220,11 @@ fn Grid.new(layout: Layout) -> Grid {
   grid = Grid {
     wiring: layout.wiring,
     exponents,
-    holes: holes.filter(patch => not patch.exponents.overlap(exponents).is_empty()),
+    has_minus_zero,
+    holes: holes.filter(
+      patch => not patch.exponents.overlap(exponents).is_empty()
+        or has_minus_zero and patch.exponents.has(coding.minus_zero())
+    ),
     hidden: if scale.leading_bit is :stored { 0 } else { u64(1) << (scale.precision - 1) },
     first_normal: Int(scale.leading_bit is :hidden_with_subnormals),
     precision: scale.precision,
@@ -336,6 +346,7 @@ fn Lanes.read(edit self, words: [u64], grid: Grid, edit scratch: [u64]) {
   size = words.size
   @split(words, grid.wiring, edit scratch)
   @mark_all(size, grid.holes)
+  if grid.has_minus_zero { @level(size, grid.wiring.coding) }
   if @scale(size, grid) { return }
 
   spec scaled = self
@@ -375,6 +386,22 @@ fn Lanes.split(edit self, words: [u64], wiring: Wiring, edit scratch: [u64]) {
     gather_all(edit scratch, wiring.swaps)
     @split_gathered(scratch, wiring)
   }
+
+  if wiring.coding.is_signed() { @rank(words.size, wiring.coding) }
+}
+
+simd fn Lanes.rank(edit self, size: Size, coding: Coding) {
+  require size <= batch_size
+  claim every i in 0..size { @exponents[i] == coding.rank_of((old self).exponents[i]) }
+
+  for i in 0..size { @exponents[i] = coding.rank_of(@exponents[i]) }
+}
+
+simd fn Lanes.level(edit self, size: Size, coding: Coding) {
+  require size <= batch_size
+  claim every i in 0..size { @exponents[i] == coding.level((old self).exponents[i]) }
+
+  for i in 0..size { @exponents[i] = coding.level(@exponents[i]) }
 }
 
 simd fn Lanes.split_gathered(edit self, words: [u64], wiring: Wiring) {
@@ -595,7 +622,28 @@ simd fn Lanes.renormalize_negatives(edit self, size: Size, grid: Grid) {
   }
 }
 
-simd fn Lanes.join(self, edit written: [u64], wiring: Wiring) {
+fn Lanes.join(edit self, edit written: [u64], wiring: Wiring) {
+  require written.size <= batch_size
+  proved require @has_signs(written.size)
+  claim every i, word in written {
+    if wiring.spells((old self).parts(i)) {
+      wiring.fits(word) and wiring.split(word) == (old self).parts(i)
+    }
+  }
+
+  if wiring.coding.is_signed() { @encode(written.size, wiring.coding) }
+  @join_gathered(edit written, wiring)
+  scatter_all(edit written, wiring.swaps)
+}
+
+simd fn Lanes.encode(edit self, size: Size, coding: Coding) {
+  require size <= batch_size
+  claim every i in 0..size { @exponents[i] == coding.code_of((old self).exponents[i]) }
+
+  for i in 0..size { @exponents[i] = coding.code_of(@exponents[i]) }
+}
+
+simd fn Lanes.join_gathered(self, edit written: [u64], wiring: Wiring) {
   require written.size <= batch_size
   proved require @has_signs(written.size)
   claim every i, word in written { is_joined(wiring, @parts(i), word) }

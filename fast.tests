@@ -11,6 +11,11 @@ const vast = Description {
   negatives: :twos_complement_fraction,
 }
 
+const in_pieces = Description {
+  fields: [:fraction(9), :exponent(6), :sign, :fraction(15), :exponent_sign(:ones_complement)],
+  bias: 0,
+}
+
 test "ordinary values aren't hard" {
   layouts: List<Description> = [
     machines.ieee_half,
@@ -20,6 +25,7 @@ test "ordinary values aren't hard" {
     machines.pdp10_single,
     machines.univac_1100_single,
     vast,
+    in_pieces,
   ]
   (from, to) = (Layout(each(layouts)), Layout(each(layouts)))
   reader = Converter(Layout(machines.ieee_double), from)
@@ -27,4 +33,11 @@ test "ordinary values aren't hard" {
 
   var written = List.filled(words.size, u64(0)), lanes = Lanes {}
   expect Plan.new(from, Target.new(to, :nearest)).run(words, edit written, edit lanes).hard == 0
+}
+
+test "nor is a number whose exponent is -0" {
+  var written = [u64(0)], lanes = Lanes {}
+  plan = Plan.new(Layout(in_pieces), Target.new(Layout(machines.ieee_double), :nearest))
+  expect plan.run([0x807e_0001], edit written, edit lanes).hard == 0
+  expect F64.from_bits(written[0]) == 0.5
 }

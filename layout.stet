@@ -66,6 +66,7 @@ pub type Layout {
       if block.patch.has(parts) { @is_ordinary(parts) and @scale.agrees_with(block, parts) }
     }
   }
+  claim every block in @blocks { block.patch.keeps_minus_zero_apart(@wiring.coding) }
   // No number is left out of the blocks.
   claim every parts: Parts {
     if @is_ordinary(parts) and @scale.significand(parts) != 0 {
@@ -364,11 +365,14 @@ fn blocks_of(take numbers: List<Patch>, wiring: Wiring, scale: Scale) -> List<Bl
     }
   }
 
+  claim every block in result { block.patch.keeps_minus_zero_apart(wiring.coding) }
+
   var normals = numbers, subnormals = List<Patch>()
   if scale.leading_bit is :hidden_with_subnormals {
-    lowest = all_words(wiring).map(words => Patch { ..words, exponents: Span.only(0) })
-    subnormals = carve_all(edit normals, lowest)
+    subnormals = take_exponent(edit normals, 0, wiring)
   }
+
+  with_minus_zero = take_exponent(edit normals, wiring.coding.minus_zero(), wiring)
 
   prove every patch in normals { covers(normals, patch.first()) }
   prove every patch in subnormals {
@@ -376,5 +380,10 @@ fn blocks_of(take numbers: List<Patch>, wiring: Wiring, scale: Scale) -> List<Bl
       and covers(subnormals, Parts { ..patch.first(), exponent: patch.exponents.last })
   }
 
-  (subnormals + normals).map(patch => scale.block(patch))
+  (subnormals + normals + with_minus_zero).map(patch => scale.block(patch))
+}
+
+fn take_exponent(edit free: List<Patch>, exponent: Int, wiring: Wiring) -> List<Patch> {
+  carve_all(edit free, all_words(wiring)
+    .map(words => Patch { ..words, exponents: Span.only(exponent) }))
 }

@@ -1,5 +1,6 @@
 // Sets of words that are rectangles: a range of exponents by a range of fractions, with one sign.
 
+import ./coding { Coding }
 import ./wiring { Parts, Wiring }
 
 // Both ends are included.
@@ -8,6 +9,7 @@ internal data Span { first: Int, last: Int }
 internal data Patch { negative: Bool, exponents: Span, fractions: Span }
 
 internal fn Span.only(n: Int) -> Span { Span { first: n, last: n } }
+internal fn Span.between(a: Int, b: Int) -> Span { Span { first: min(a, b), last: max(a, b) } }
 internal fn Span.has(self, n: Int) -> Bool { @first <= n <= @last }
 internal fn Span.is_empty(self) -> Bool { @first > @last }
 
@@ -47,6 +49,25 @@ internal spec fn none_is_empty(patches: [Patch]) -> Bool {
 
 internal fn Patch.first(self) -> Parts {
   Parts { negative: @negative, exponent: @exponents.first, fraction: @fractions.first }
+}
+
+// Whether an exponent of -0 is the patch's only one, or else isn't among them.
+internal spec fn Patch.keeps_minus_zero_apart(self, coding: Coding) -> Bool {
+  @exponents.last < coding.minus_zero() or @exponents == Span.only(coding.minus_zero())
+}
+
+// Returns the word that has the lowest code and fraction.
+internal fn Patch.lowest(self, coding: Coding) -> Parts {
+  claim if not @is_empty() { @has(result) }
+
+  // The codes run one way on each side of +0, and -0 can only be at the end.
+  Span { first, last } = @exponents
+  var exponent = first
+  for other in [min(max(coding.zero, first), last), last] {
+    if coding.code_of(other) < coding.code_of(exponent) { exponent = other }
+  }
+
+  Parts { ..@first(), exponent }
 }
 
 // Returns a patch for each sign that the layout has.

@@ -19,20 +19,23 @@ fn Swap.inverse(self) -> Swap {
 }
 
 // Returns the fields with the pieces of each joined, and the swaps that put a word in that order.
+// An exponent's sign becomes the exponent's top bit.
 internal fn unite(fields: [Field]) -> (List<Field>, List<Swap>) {
   var whole = List<Field>(), swaps = List<Swap>()
   var at = fields.sum(field => field.width())
-  for piece in fields {
+  for listed in fields {
+    is_top = listed is :exponent_sign(_)
+    piece = if is_top { Field.exponent(1) } else { listed }
     at -= piece.width()
     index = whole.find_where(field => joined(field, piece) is not none) else {
       whole.push(piece)
       continue
     }
 
-    // The piece moves up past the fields that are between it and the rest of its own.
-    between = whole[index + 1..].sum(field => field.width())
-    if between > 0 {
-      swaps.push(Swap { at, low_width: piece.width(), high_width: between })
+    // The piece moves up to just under the rest of its field, or else to just over it.
+    passed = whole[if is_top { index } else { index + 1 }..].sum(field => field.width())
+    if passed > 0 {
+      swaps.push(Swap { at, low_width: piece.width(), high_width: passed })
     }
 
     whole[index] = joined(whole[index], piece) else panic("they were found to join")

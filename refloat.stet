@@ -15,6 +15,7 @@ pub type Description = description.Description
 pub type Field = description.Field
 pub type LeadingBit = description.LeadingBit
 pub type Negatives = description.Negatives
+pub type NegativeExponents = description.NegativeExponents
 pub type Reserved = description.Reserved
 pub type Meaning = description.Meaning
 pub type Pattern = description.Pattern

@@ -1,5 +1,6 @@
 // Turns a description's reserved patterns into patches that don't overlap.
 
+import ./coding { Coding }
 import ./description { BadDescription, Description, Meaning, Pattern, Range }
 import ./patch { Patch, Span, all_words, carve_all, covers, none_is_empty }
 import ./wiring { Parts, Wiring }
@@ -21,7 +22,9 @@ internal spec fn described_meaning(
 // Whether the parts are the sign bit alone in whole-word two's complement, and match no pattern.
 internal spec fn is_unlisted_sign(description: Description, wiring: Wiring, parts: Parts) -> Bool {
   wiring.negatives is :twos_complement
-    and parts == Parts { negative: true, exponent: 0, fraction: 0 }
+    and parts.negative
+    and wiring.coding.code_of(parts.exponent) == 0
+    and parts.fraction == 0
     and not description.reserved.any(each => matches(each.pattern, wiring, parts))
 }
 
@@ -29,7 +32,7 @@ spec fn matches(pattern: Pattern, wiring: Wiring, parts: Parts) -> Bool {
   match pattern {
     :word(word) => wiring.split(word) == parts
     :fields(fields) => fields.sign != (if parts.negative { :positive } else { :negative })
-      and is_in(fields.exponent, parts.exponent)
+      and is_in(fields.exponent, wiring.coding.code_of(parts.exponent))
       and is_in(fields.fraction, parts.fraction)
   }
 }
@@ -92,15 +95,20 @@ internal fn reserve(
     }
 
     patches = patches_of(reserved.pattern, wiring) else fail :impossible_pattern(index)
-    reservations.append(reserve_as(reserved.meaning, edit free, patches))
+    reservations.append(reserve_as(reserved.meaning, edit free, patches, wiring.coding))
   }
 
   // A sign bit alone is its own two's complement, so it's the negative of no number.
   if wiring.negatives is :twos_complement {
-    lone_sign = wiring.split_gathered(wiring.sign_bit)
-    prove lone_sign == Parts { negative: true, exponent: 0, fraction: 0 }
+    lone_sign = Parts { negative: true, exponent: wiring.coding.rank_of(0), fraction: 0 }
     reservations.append(
-      reserve_as(:not_a_number, edit free, [Patch.only(lone_sign)], is_unlisted: true)
+      reserve_as(
+        :not_a_number,
+        edit free,
+        [Patch.only(lone_sign)],
+        wiring.coding,
+        is_unlisted: true,
+      )
     )
   }
 
@@ -111,6 +119,7 @@ fn reserve_as(
   meaning: Meaning,
   edit free: List<Patch>,
   wanted: [Patch],
+  coding: Coding,
   is_unlisted: Bool = false,
 ) -> List<Reservation> {
   proved require none_is_empty(free)
@@ -125,9 +134,9 @@ fn reserve_as(
         == (covers(old free, parts) and covers(wanted, parts))
   }
 
-  // A meaning is written as the first word of its first piece, so the lowest has to come first.
+  // A meaning is written as the lowest word of its first piece, so the lowest has to come first.
   var pieces = carve_all(edit free, wanted)
-  pieces.sort_by(piece => (piece.exponents.first, piece.fractions.first))
+  pieces.sort_by(piece => (coding.code_of(piece.lowest(coding).exponent), piece.fractions.first))
   pieces.map(patch => Reservation { patch, meaning, is_unlisted })
 }
 
@@ -149,14 +158,30 @@ fn patches_of(pattern: Pattern, wiring: Wiring) -> List<Patch>? {
       signs = all_words(wiring)
         .filter(words => fields.sign is :either or words.negative == (fields.sign is :negative))
       largest_fraction = try signs.map(words => words.fractions.last).max()
-      exponents = try span_of(fields.exponent, wiring.exponent_mask())
+      ranks = ranks_of(try span_of(fields.exponent, wiring.exponent_mask()), wiring.coding)
       fractions = try span_of(fields.fraction, largest_fraction)
       patches = signs
-        .map(words => Patch { ..words, exponents, fractions: fractions.overlap(words.fractions) })
-        .filter(patch => not patch.fractions.is_empty())
+        .map(words => Patch { ..words, fractions: fractions.overlap(words.fractions) })
+        .filter(words => not words.fractions.is_empty())
+        .flat_map(words => ranks.map(exponents => Patch { ..words, exponents }))
       if patches.is_empty() { none } else { patches }
     }
   }
+}
+
+// Returns the ranks that have these codes. The codes count up or down through the negative
+// exponents, and up through the others, and -0 is by itself.
+fn ranks_of(codes: Span, coding: Coding) -> List<Span> {
+  runs = [
+    Span { first: 0, last: coding.zero - 1 },
+    Span { first: coding.zero, last: coding.minus_zero() - 1 },
+    Span.only(coding.minus_zero()),
+  ]
+  runs.filter(run => not run.is_empty()).filter_map(run => {
+    shared = codes.overlap(Span.between(coding.code_of(run.first), coding.code_of(run.last)))
+    if shared.is_empty() { return none }
+    Span.between(coding.rank_of(shared.first), coding.rank_of(shared.last))
+  })
 }
 
 fn span_of(range: Range, largest: Int) -> Span? {

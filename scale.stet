@@ -1,6 +1,7 @@
 // How a layout's exponents and fractions turn into numbers.
 
 import ./block { Block }
+import ./coding { Coding }
 import ./description { BadDescription, Description, LeadingBit, max_exponent_width }
 import ./magnitude { Magnitude }
 import ./patch { Patch }
@@ -11,12 +12,14 @@ internal data Scale {
   // The significand's width, with any hidden bit.
   precision: Int,
   digit_bits: Int,
-  // With an exponent of 0, and apart from subnormals, the significand's last bit is worth 2^unit.
+  coding: Coding,
+  // At the lowest exponent, and apart from subnormals, the significand's last bit is worth 2^unit.
   unit: Int,
 }
 
 internal spec fn Scale.suits(self, wiring: Wiring) -> Bool {
   @precision == wiring.fraction_width + Int(@leading_bit is not :stored)
+    and @coding == wiring.coding
     and 1 <= @digit_bits <= min(@precision, 62)
     and (@leading_bit is :stored or @digit_bits == 1)
     and -(1 << 55) <= @unit <= 1 << 55
@@ -35,7 +38,8 @@ internal spec fn Scale.significand(self, parts: Parts) -> Int {
 }
 
 internal spec fn Scale.unit_at(self, exponent: Int) -> Int {
-  counted = if @leading_bit is :hidden_with_subnormals { max(exponent, 1) } else { exponent }
+  level = @coding.level(exponent)
+  counted = if @leading_bit is :hidden_with_subnormals { max(level, 1) } else { level }
   @unit + counted * @digit_bits
 }
 
@@ -56,7 +60,9 @@ internal fn Scale.new(description: Description, wiring: Wiring) -> Scale fails B
   precision = wiring.fraction_width + Int(leading_bit is not :stored)
   if precision < digit_bits { fail :fraction_narrower_than_digit }
   if not 0 <= whole_bits <= precision { fail :point_outside_significand }
-  Scale { leading_bit, precision, digit_bits, unit: whole_bits - precision - bias * digit_bits }
+
+  unit = whole_bits - precision - (bias + wiring.coding.zero) * digit_bits
+  Scale { leading_bit, precision, digit_bits, coding: wiring.coding, unit }
 }
 
 // If nothing were reserved and there were no highest exponent, the numbers in x's binade would be
@@ -68,12 +74,14 @@ internal fn Scale.unit_for(self, x: Magnitude) -> Int {
 }
 
 internal fn Scale.block(self, patch: Patch) -> Block {
-  // The patch has no zero, and doesn't mix subnormals with other numbers.
+  // The patch has no zero, and doesn't mix subnormals or -0 with other exponents.
   proved require 1 <= @precision <= 64 and not patch.is_empty() and patch.exponents.first >= 0
   proved require @significand(patch.first()) != 0 and patch.fractions.first >= 0
   proved require if @leading_bit is :hidden_with_subnormals and patch.exponents.first == 0 {
     patch.exponents.last == 0
   }
+
+  proved require patch.keeps_minus_zero_apart(@coding)
 
   claim result.patch == patch and result.digit_bits == @digit_bits
   claim every parts: Parts {
@@ -81,7 +89,7 @@ internal fn Scale.block(self, patch: Patch) -> Block {
   }
 
   is_subnormal = @leading_bit is :hidden_with_subnormals and patch.exponents.first == 0
-  exponent = if is_subnormal { 1 } else { patch.exponents.first }
+  exponent = if is_subnormal { 1 } else { @coding.level(patch.exponents.first) }
   hidden = if is_subnormal or @leading_bit is :stored { 0 } else { u64(1) << (@precision - 1) }
   Block { patch, hidden, first_unit: @unit + exponent * @digit_bits, digit_bits: @digit_bits }
 }

@@ -100,9 +100,15 @@ fn ends_of(layout: Layout, negative: Bool) -> Ends? {
 fn zero_of(layout: Layout, negative: Bool) -> Converted {
   claim is_right_for_zero(layout, negative, result)
 
-  zeros = layout.zeros.map(patch => patch.first())
+  coding = layout.wiring.coding
+  zeros = layout.zeros.map(patch => patch.lowest(coding))
   best = zeros.min_by(
-    zero => (layout.is_negative_zero(zero) != negative, zero.negative, zero.exponent, zero.fraction)
+    zero => (
+      layout.is_negative_zero(zero) != negative,
+      zero.negative,
+      coding.code_of(zero.exponent),
+      zero.fraction,
+    )
   ) else panic("a layout has a zero")
   outcome = if layout.is_negative_zero(best) == negative { Outcome.exact } else { :zero_sign_lost }
   Converted { word: layout.wiring.join(best), outcome }
@@ -195,5 +201,5 @@ fn word_meaning(layout: Layout, meaning: Meaning, negative: Bool, or_unlisted: B
       and each.patch.negative == negative
       and (or_unlisted or not each.is_unlisted)
   )
-  layout.wiring.join(found.patch.first())
+  layout.wiring.join(found.patch.lowest(layout.wiring.coding))
 }

@@ -3,6 +3,7 @@
 
 part proofs/wiring
 
+import ./coding { Coding }
 import ./description { BadDescription, Field, Negatives, max_exponent_width, max_width }
 import ./pieces { Swap, gather, scatter, unite }
 
@@ -11,6 +12,8 @@ internal type Shift = Int where 0 <= it < max_width
 
 // A word's fields, with any complement undone. A fraction that's in two's complement by itself has
 // no negative zero, so there a negative's fraction runs from 1 to one more than the field's mask.
+// The exponent is a rank, as coding.stet has it, except in a gathered word's parts, where it's a
+// code.
 internal data Parts { negative: Bool, exponent: Int, fraction: Int }
 
 internal type Wiring {
@@ -24,6 +27,7 @@ internal type Wiring {
   internal readonly fraction_at: Shift,
   internal readonly fraction_width: Shift,
   internal readonly negatives: Negatives,
+  internal readonly coding: Coding,
 }
   claim 1 <= @exponent_width <= max_exponent_width and 1 <= @fraction_width
   claim @sign_bit != 0 or @negatives is :sign_magnitude
@@ -49,6 +53,11 @@ internal spec fn Wiring.fits(self, word: u64) -> Bool { word.bit_width() <= @wid
 internal fn Wiring.new(listed: [Field], negatives: Negatives) -> Wiring fails BadDescription {
   if listed.any(field => field.width() < 1) { fail :empty_field }
   if listed.sum(field => i128(field.width())) > max_width { fail :too_wide }
+
+  exponent_signs = listed.filter_map(field => if field is :exponent_sign(way) { way } else { none })
+  if exponent_signs.size > 1 or not listed.any(field => field is :exponent(_)) {
+    fail :wrong_fields
+  }
 
   (fields, swaps) = unite(listed)
   signs = fields.count(field => field is :sign)
@@ -79,6 +88,7 @@ internal fn Wiring.new(listed: [Field], negatives: Negatives) -> Wiring fails Ba
       :sign => sign_bit = u64(1) << at
       :exponent(width) => (exponent_at, exponent_width) = (at, width)
       :fraction(width) => (fraction_at, fraction_width) = (at, width)
+      :exponent_sign(_) => panic("an exponent's sign has been joined to it")
       :unused(_) => {}
     }
 
@@ -95,6 +105,7 @@ internal fn Wiring.new(listed: [Field], negatives: Negatives) -> Wiring fails Ba
     fraction_at,
     fraction_width,
     negatives,
+    coding: Coding.new(exponent_width, exponent_signs.first()),
   }
 }
 
@@ -105,14 +116,15 @@ internal fn Wiring.split(self, word: u64) -> Parts {
   claim never panics
   claim @spells(result)
 
-  @split_gathered(gather(word, @swaps))
+  coded = @split_gathered(gather(word, @swaps))
+  Parts { ..coded, exponent: @coding.rank_of(coded.exponent) }
 }
 
 internal fn Wiring.join(self, parts: Parts) -> u64 {
   // The word fits its layout, and reads back.
   claim if @spells(parts) { @fits(result) and @split(result) == parts }
 
-  scatter(@join_gathered(parts), @swaps)
+  scatter(@join_gathered(Parts { ..parts, exponent: @coding.code_of(parts.exponent) }), @swaps)
 }
 
 internal fn Wiring.split_gathered(self, word: u64) -> Parts {

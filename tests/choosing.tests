@@ -33,9 +33,9 @@ fn expected(value: Reading, to: Description, held: [Reading], rounding: Rounding
     }
   }
 
-  // The most normalized spellings come first, and so win among equals.
+  // The most normalized spellings come first, with +0 before -0, and so win among equals.
   var below: Reading? = none, above: Reading? = none
-  for each in numbers.sorted_by(number => number.size.power) {
+  for each in numbers.sorted_by(number => (number.size.power, number.has_minus_zero)) {
     if each.negative != value.negative or each.size.count.is_zero() { continue }
     order = each.size.compare(value.size)
     if order == 0 { return Expected { outcome: :exact, reading: each } }
@@ -66,7 +66,7 @@ fn expected(value: Reading, to: Description, held: [Reading], rounding: Rounding
 
 // The number that would follow the largest, if nothing were reserved and the exponent went on.
 fn one_past(layout: Description, largest: Exact) -> Exact {
-  var exponent = 0
+  var exponent = model.lowest_exponent(layout)
   while largest.units(model.power_at(layout, exponent)).bit_length() > model.precision(layout) {
     exponent += 1
   }
@@ -97,6 +97,7 @@ fn check(converter: Converter, to: Description, word: u64, wanted: Expected?) {
   if reading.meaning is none { expect written.size.compare(reading.size) == 0 }
   if reading.meaning is none and not reading.size.count.is_zero() {
     expect written.size.power == reading.size.power
+    expect written.has_minus_zero == reading.has_minus_zero
   }
 }
 
@@ -129,7 +130,8 @@ fn candidates(layout: Description, x: Exact) -> List<Reading> {
 
   var readings = List<Reading>()
   for exponent in 0..Int(model.exponent_count(layout)) {
-    significand = i128(x.units(model.power_at(layout, exponent)).to_u64() else 0)
+    power = model.power_at(layout, model.decode(layout, exponent).0)
+    significand = i128(x.units(power).to_u64() else 0)
     for mark in marks + [significand, significand - count] {
       for fraction in [mark - 1, mark, mark + 1] {
         if 0 <= fraction < count {

@@ -24,6 +24,12 @@ fn extreme(shape: Int, bias: Int) -> Description {
       bias,
       negatives: :twos_complement,
     }
+    3 => Description {
+      fields: [:exponent(40), :fraction(15), :sign, :exponent(7), :exponent_sign(:sign_magnitude)],
+      base: 1 << 15,
+      bias,
+      negatives: :twos_complement,
+    }
     else => Description {
       fields: [:exponent(1), :fraction(1)],
       bias,
@@ -34,7 +40,7 @@ fn extreme(shape: Int, bias: Int) -> Description {
 
 test "the widest fields, bases and biases" {
   biases = [-(1 << 48), 0, 1 << 48]
-  (from, to) = (extreme(each(0..4), each(biases)), extreme(each(0..4), each(biases)))
+  (from, to) = (extreme(each(0..5), each(biases)), extreme(each(0..5), each(biases)))
   converter = Converter(Layout(from), Layout(to), Options { stand_in: 0 })
 
   var rng = random.new(1)

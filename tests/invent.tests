@@ -2,8 +2,8 @@
 
 import random { Rng }
 import ../refloat {
-  Description, Field, Fields, Layout, LeadingBit, Meaning, Negatives, Order, Pattern, Range,
-  Reserved, Signs,
+  Description, Field, Fields, Layout, LeadingBit, Meaning, NegativeExponents, Negatives, Order,
+  Pattern, Range, Reserved, Signs,
 }
 import ./model
 
@@ -68,7 +68,12 @@ fn plain_machine(edit rng: Rng, limits: Limits) -> Description {
   room = 64 - Int(is_signed) - exponent
   fraction = edgy(edit rng, 1, min(limits.fraction, room))
 
-  var fields: List<Field> = [:exponent(exponent), :fraction(fraction)]
+  has_exponent_sign = exponent > 1 and rng.chance(0.6)
+  var fields: List<Field> = [:exponent(exponent - Int(has_exponent_sign)), :fraction(fraction)]
+  if has_exponent_sign {
+    fields.insert(0, :exponent_sign(pick(edit rng, NegativeExponents.all)))
+  }
+
   if is_signed { fields.insert(0, :sign) }
   if fraction < room and rng.chance(0.15) { fields.push(:unused(1)) }
   if rng.chance(0.5) { rng.shuffle(edit fields) }
@@ -84,7 +89,7 @@ fn plain_machine(edit rng: Rng, limits: Limits) -> Description {
   Description {
     fields,
     base: 1 << digit_bits,
-    bias: (1 << (exponent - 1)) + rng.between(-2, 2),
+    bias: (if has_exponent_sign { 0 } else { 1 << (exponent - 1) }) + rng.between(-2, 2),
     whole_bits: pick(edit rng, [0, 1, rng.below(fraction + 1)]),
     leading_bit,
     negatives: if is_signed { pick(edit rng, Negatives.all) } else { :sign_magnitude },
@@ -149,6 +154,12 @@ pub fn relative(edit rng: Rng, layout: Description) -> Description {
   }
 
   if rng.chance(0.3) { other.negatives = pick(edit rng, Negatives.all) }
+  for edit field in other.fields {
+    if field is :exponent_sign(_) {
+      field = :exponent_sign(pick(edit rng, NegativeExponents.all))
+    }
+  }
+
   if rng.chance(0.7) {
     other.bias += pick(edit rng, [1, 2, layout.bias, rng.below(layout.bias.abs() + 1)])
   }

@@ -2,7 +2,7 @@
 // size, and calls none of the package's code.
 
 import big { Nat }
-import ../refloat { Description, Field, Meaning, Pattern, Range, Value }
+import ../refloat { Description, Field, Meaning, NegativeExponents, Pattern, Range, Value }
 
 // This is count × 2^power.
 pub data Exact { count: Nat, power: Int }
@@ -20,8 +20,14 @@ pub fn Exact.compare(self, other: Exact) -> Int {
 }
 
 // A reserved word has a meaning, and its size is of no account. It's unlisted if no pattern matches
-// it.
-pub data Reading { negative: Bool, size: Exact, meaning: Meaning?, is_unlisted: Bool }
+// it. `has_minus_zero` is about the exponent.
+pub data Reading {
+  negative: Bool,
+  size: Exact,
+  meaning: Meaning?,
+  is_unlisted: Bool,
+  has_minus_zero: Bool,
+}
 
 pub fn Reading.agrees_with(self, value: Value) -> Bool {
   @negative == value.negative and match value.content {
@@ -34,15 +40,45 @@ pub fn Reading.agrees_with(self, value: Value) -> Bool {
 
 pub fn bits_in(field: Field) -> Int {
   match field {
-    :sign => 1
+    :sign | :exponent_sign(_) => 1
     :exponent(bits) | :fraction(bits) | :unused(bits) => bits
   }
 }
 
 pub fn width_of(layout: Description) -> Int { layout.fields.sum(field => bits_in(field)) }
 
+fn exponent_sign(layout: Description) -> NegativeExponents? {
+  layout.fields.filter_map(field => if field is :exponent_sign(way) { way } else { none }).first()
+}
+
+// This leaves out the exponent's sign.
+fn exponent_bits(layout: Description) -> Int {
+  layout.fields.sum(field => if field is :exponent(bits) { bits } else { 0 })
+}
+
+// How many codes the exponent has.
 pub fn exponent_count(layout: Description) -> i128 {
-  i128(1) << layout.fields.sum(field => if field is :exponent(bits) { bits } else { 0 })
+  i128(1) << (exponent_bits(layout) + Int(exponent_sign(layout) is not none))
+}
+
+// Returns the exponent that a code stands for, and whether it's spelled as a negative one.
+pub fn decode(layout: Description, code: i128) -> (Int, Bool) {
+  power = 1 << exponent_bits(layout)
+  (is_set, m) = (code >= power, Int(code % power))
+  way = exponent_sign(layout) else return (m, false)
+  match way {
+    :sign_magnitude if is_set => (-m, true)
+    :twos_complement if is_set => (m - power, true)
+    :ones_complement if is_set => (m - (power - 1), true)
+    :inverted_ones_complement if not is_set => (m - (power - 1), true)
+    else => (m, false)
+  }
+}
+
+pub fn lowest_exponent(layout: Description) -> Int {
+  way = exponent_sign(layout) else return 0
+  power = 1 << exponent_bits(layout)
+  if way is :twos_complement { -power } else { -(power - 1) }
 }
 
 pub fn fraction_bits(layout: Description) -> Int {
@@ -53,17 +89,20 @@ pub fn precision(layout: Description) -> Int {
   fraction_bits(layout) + if layout.leading_bit is :stored { 0 } else { 1 }
 }
 
+// The exponent here is its code.
 pub data Fields { negative: Bool, exponent: i128, fraction: i128 }
 
 // Reads the word a bit at a time, and then undoes any complement.
 pub fn fields_of(layout: Description, word: u64) -> Fields {
   var negative = false, exponent = i128(0), fraction = i128(0), at = width_of(layout)
+  var top = i128(0)
   for field in layout.fields {
     for _ in 0..bits_in(field) {
       at -= 1
       bit = (word >> at) & 1
       match field {
         :sign => negative = bit == 1
+        :exponent_sign(_) => top = i128(bit) << exponent_bits(layout)
         :exponent(_) => exponent = 2 * exponent + bit
         :fraction(_) => fraction = 2 * fraction + bit
         :unused(_) => {}
@@ -71,6 +110,7 @@ pub fn fields_of(layout: Description, word: u64) -> Fields {
     }
   }
 
+  exponent += top
   if not negative { return Fields { negative, exponent, fraction } }
   fractions = i128(1) << fraction_bits(layout)
   total = exponent_count(layout) * fractions
@@ -89,11 +129,11 @@ fn negative_fields(both: i128, fractions: i128) -> Fields {
 }
 
 // The power of two that the significand is multiplied by.
-pub fn power_at(layout: Description, exponent: i128) -> Int {
-  counted = if layout.leading_bit is :hidden_with_subnormals { max(exponent, 1) } else { exponent }
-  layout.whole_bits
-    - precision(layout)
-    + (Int(counted) - layout.bias) * (layout.base - 1).count_ones()
+pub fn power_at(layout: Description, exponent: Int) -> Int {
+  is_subnormal =
+    layout.leading_bit is :hidden_with_subnormals and exponent == lowest_exponent(layout)
+  counted = if is_subnormal { exponent + 1 } else { exponent }
+  layout.whole_bits - precision(layout) + (counted - layout.bias) * (layout.base - 1).count_ones()
 }
 
 fn is_in(range: Range, n: i128) -> Bool {
@@ -127,13 +167,15 @@ pub fn reading(layout: Description, word: u64) -> Reading {
 }
 
 pub fn reading_of(layout: Description, found: Fields) -> Reading {
-  Fields { negative, exponent, fraction } = found
+  Fields { negative, exponent: code, fraction } = found
+  (exponent, has_minus) = decode(layout, code)
+  is_lowest = exponent == lowest_exponent(layout)
   with_hidden_bit = fraction + (i128(1) << fraction_bits(layout))
   significand = match layout.leading_bit {
     :stored => fraction
-    :hidden_with_subnormals => if exponent == 0 { fraction } else { with_hidden_bit }
-    :hidden_with_zero_exponent => if exponent == 0 { 0 } else { with_hidden_bit }
-    :hidden_with_zero_word => if exponent == 0 and fraction == 0 { 0 } else { with_hidden_bit }
+    :hidden_with_subnormals => if is_lowest { fraction } else { with_hidden_bit }
+    :hidden_with_zero_exponent => if is_lowest { 0 } else { with_hidden_bit }
+    :hidden_with_zero_word => if is_lowest and fraction == 0 { 0 } else { with_hidden_bit }
   }
 
   meaning = meaning_of(layout, found)
@@ -144,6 +186,7 @@ pub fn reading_of(layout: Description, found: Fields) -> Reading {
     meaning,
     is_unlisted: meaning is not none
       and not layout.reserved.any(each => matches(layout, each.pattern, found)),
+    has_minus_zero: has_minus and exponent == 0,
   }
 }
 

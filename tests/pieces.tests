@@ -88,9 +88,10 @@ fn moved(word: u64, from: [Field], to: [Field]) -> u64 {
 fn places(fields: [Field]) -> List<Int> {
   kinds = fields.flat_map(field => List.filled(model.bits_in(field), match field {
     :sign => 0
-    :exponent(_) => 1
-    :fraction(_) => 2
-    :unused(_) => 3
+    :exponent_sign(_) => 1
+    :exponent(_) => 2
+    :fraction(_) => 3
+    :unused(_) => 4
   }))
 
   List.filled_by(kinds.size, i => i).sorted_by(i => kinds[i]).map(i => kinds.size - 1 - i)

@@ -1,5 +1,5 @@
 import random
-import ../refloat { Description, Fields, Layout, Pattern, Reserved, WordTooWide }
+import ../refloat { Description, Field, Fields, Layout, Pattern, Reserved, WordTooWide }
 import ./invent
 import ./model
 
@@ -115,11 +115,30 @@ test "a layout has to keep a zero" {
   expect Layout(reserving(:fields(Fields { fraction: :only(0) }))) fails :no_zero
 }
 
-test "any description is accepted or refused, and never panics" (machine: Description) {
+fn is_accepted(machine: Description) -> Bool {
   layout = Layout(machine) catch e {
     expect not "{e}".is_empty()
-    return
+    return false
   }
 
   expect layout.width() == model.width_of(machine)
+  true
+}
+
+test "any description is accepted or refused, and never panics" (machine: Description) {
+  _ = is_accepted(machine)
+}
+
+test "fields are accepted if there's an exponent, a fraction and at most one sign for each" {
+  kinds: List<Field> = [
+    :sign,
+    :exponent_sign(:ones_complement),
+    :exponent(2),
+    :fraction(3),
+    :unused(1),
+  ]
+  fields: List<Field> = [each(kinds), each(kinds), each(kinds), each(kinds)]
+  counts = kinds.map(kind => fields.count(field => field == kind))
+  expect is_accepted(Description { fields, bias: 0 })
+    == (counts[0] <= 1 and counts[1] <= 1 and counts[2] >= 1 and counts[3] >= 1)
 }

@@ -5,12 +5,20 @@ import ../refloat { Converter, Description, Fields, Layout, Reserved }
 import ./invent
 import ./model
 
-// Lower is better: the first pattern, no needless sign bit, and then the lowest fields. Words that
-// only differ in their unused bits are told apart by the word itself.
-fn rank(layout: Description, word: u64) -> (Int, Bool, i128, i128, u64) {
+// Lower is better: the first pattern, no needless sign bit, and then the lowest fields. A number's
+// exponent goes by its value, with +0 before -0, and any other by its code. Words that only differ
+// in their unused bits are told apart by the word itself.
+fn rank(layout: Description, word: u64) -> (Int, Bool, (Int, Bool), i128, u64) {
   fields = model.fields_of(layout, word)
   pattern = layout.reserved.find_where(each => model.matches(layout, each.pattern, fields))
-  (pattern else layout.reserved.size, fields.negative, fields.exponent, fields.fraction, word)
+  reading = model.reading(layout, word)
+  exponent = if reading.meaning is none and not reading.size.count.is_zero() {
+    model.decode(layout, fields.exponent)
+  } else {
+    (Int(fields.exponent), false)
+  }
+
+  (pattern else layout.reserved.size, fields.negative, exponent, fields.fraction, word)
 }
 
 fn are_alike(a: model.Reading, b: model.Reading) -> Bool {

@@ -1,0 +1,62 @@
+// Puts an exponent's codes in order of value, so that the rest of the package can count them up
+// from the most negative exponent, whatever kind of sign they have.
+//
+// A code's position in that order is its rank. With no sign, that's the code itself. A -0 is only
+// another spelling of +0, and is ranked last, out of the way of the others.
+
+import ./description { NegativeExponents, max_exponent_width }
+
+internal type Coding {
+  // How many exponents aren't negative. If there's a sign, that's also what its bit adds to a code.
+  internal readonly count: Int,
+  // The rank of +0, which is how many exponents are below it.
+  internal readonly zero: Int,
+  // Whether a clear sign bit means negative.
+  is_inverted: Bool,
+  // Whether a negative exponent goes down as its other bits go up.
+  is_magnitude: Bool,
+}
+
+// The width includes any sign.
+internal fn Coding.new(width: Int, negatives: NegativeExponents?) -> Coding {
+  way = negatives
+    else return Coding { count: 1 << width, zero: 0, is_inverted: false, is_magnitude: false }
+  count = 1 << (width - 1)
+  Coding {
+    count,
+    zero: if way is :twos_complement { count } else { count - 1 },
+    is_inverted: way is :inverted_ones_complement,
+    is_magnitude: way is :sign_magnitude,
+  }
+}
+
+internal fn Coding.is_signed(self) -> Bool { @zero != 0 }
+
+// The rank of -0. If there's no such code, this is past the last rank.
+internal fn Coding.minus_zero(self) -> Int { @zero + @count }
+
+// How far an exponent's value is above the most negative one's.
+internal inline fn Coding.level(self, rank: Int) -> Int {
+  if rank == @minus_zero() { @zero } else { rank }
+}
+
+// These two run in lanes too, where they may be given rubbish, so their arithmetic wraps.
+internal inline fn Coding.rank_of(self, code: Int) -> Int {
+  is_set = code >= @count
+  bits = if is_set { code -% @count } else { code }
+  negative = if @is_magnitude { @zero -% bits } else { bits }
+  if is_set == @is_inverted {
+    @zero +% bits
+  } else if negative == @zero {
+    @minus_zero()
+  } else {
+    negative
+  }
+}
+
+internal inline fn Coding.code_of(self, rank: Int) -> Int {
+  is_negative = (rank < @zero) | (rank == @minus_zero())
+  negative = if @is_magnitude { @zero -% @level(rank) } else { @level(rank) }
+  bits = if is_negative { negative } else { rank -% @zero }
+  if is_negative == @is_inverted { bits } else { bits +% @count }
+}

@@ -1,0 +1,138 @@
+// Exponents that have a sign of their own.
+
+import ../machines { ieee_double }
+import ../refloat {
+  Converted, Converter, Description, Field, Fields, Layout, LeadingBit, NegativeExponents, Outcome,
+  Pattern, Reserved,
+}
+
+// Its numbers are a 4-bit whole number times a power of two.
+fn byte(way: NegativeExponents) -> Description {
+  Description {
+    fields: [:sign, :exponent_sign(way), :exponent(2), :fraction(4)],
+    bias: 0,
+    whole_bits: 4,
+  }
+}
+
+fn reserving(machine: Description, patterns: [Pattern]) -> Description {
+  Description {
+    ..machine,
+    reserved: patterns.map(pattern => Reserved { meaning: :not_a_number, pattern }),
+  }
+}
+
+fn shown(machine: Description, word: u64) -> Text { "{Layout(machine).read(word)}" }
+
+// What a double becomes, both by itself and in an array.
+fn written(to: Description, x: F64) -> (u64, Outcome) {
+  converter = Converter(Layout(ieee_double), Layout(to))
+  Converted { word, outcome } = converter.convert_word(x.bits())
+  result = converter.convert(x.bits().le_bytes())
+  expect result.packed == Layout(to).pack([word]) and result.tally.count(outcome) == 1
+  (word, outcome)
+}
+
+// The exponent that each code stands for.
+fn exponents(way: NegativeExponents) -> Text {
+  List
+    .filled_by(8, code => shown(byte(way), u64(code * 16 + 1)).trim_prefix("0x1p").replace("+", ""))
+    .join(" ")
+}
+
+test exponents {
+  :sign_magnitude           => "0 1 2 3 0 -1 -2 -3"
+  :twos_complement          => "0 1 2 3 -4 -3 -2 -1"
+  :ones_complement          => "0 1 2 3 -3 -2 -1 0"
+  :inverted_ones_complement => "-3 -2 -1 0 0 1 2 3"
+}
+
+test "the bias is taken from the signed exponent" {
+  expect shown(Description { ..byte(:sign_magnitude), bias: 5 }, 0x61) == "0x1p-7"
+}
+
+test "a number has the lowest exponent by value, and -0 only if +0 is reserved" {
+  machine = byte(:sign_magnitude)
+  expect written(machine, 1.0) == (0x78, :exact)
+  expect written(machine, 9.0) == (0x09, :exact)
+  expect written(reserving(machine, [:word(0x09)]), 9.0) == (0x49, :exact)
+  expect written(reserving(machine, [:word(0x09), :word(0x49)]), 9.0) == (0x08, :rounded)
+
+  // A -0 is still more normalized than a 1.
+  expect written(reserving(machine, [:word(0x08)]), 8.0) == (0x48, :exact)
+
+  // Here -0 has the lower code.
+  expect written(byte(:inverted_ones_complement), 9.0) == (0x49, :exact)
+}
+
+test "a pattern's range is of codes, and its meaning is written with the lowest" {
+  machine = reserving(byte(:sign_magnitude), [:fields(Fields { exponent: :between(3, 5) })])
+  expect [0x21, 0x31, 0x41, 0x51, 0x61, 0x01].map(word => shown(machine, u64(word)))
+    == ["0x1p+2", "NaN", "NaN", "NaN", "0x1p-2", "0x1p+0"]
+  expect written(machine, 0.0 / 0.0) == (0x30, :reserved)
+
+  negatives = reserving(byte(:sign_magnitude), [:fields(Fields { exponent: :between(5, 7) })])
+  expect written(negatives, 0.0 / 0.0) == (0x50, :reserved)
+}
+
+test "a zero is written with the lowest code, even if that's -0" {
+  machine = byte(each(NegativeExponents.all))
+  expect written(machine, 0.0) == (0x00, :exact)
+
+  last = each(0..7)
+  expect written(reserving(machine, [:fields(Fields { exponent: :between(0, last) })]), 0.0)
+    == (u64(last + 1) << 4, :exact)
+}
+
+test "a whole-word complement works on the code" {
+  machine = Description { ..byte(:sign_magnitude), negatives: :twos_complement }
+  expect written(machine, -1.0) == (0x88, :exact)
+
+  // The 1 that's added carries through the exponent, and into its sign.
+  hidden = Description { ..machine, leading_bit: :hidden_with_zero_word, whole_bits: 1 }
+  expect shown(hidden, 0xc0) == "-0x1p+0"
+
+  // With +0, that number would be the sign bit alone.
+  expect shown(hidden, 0x80) == "NaN"
+  expect written(hidden, -1.0) == (0xc0, :exact)
+}
+
+// The two first words of the most negative exponent, and the first of +0.
+fn lowest_words(leading_bit: LeadingBit) -> Text {
+  machine = Description { ..byte(:sign_magnitude), leading_bit, whole_bits: 1 }
+  [0x70, 0x71, 0x00].map(word => shown(machine, u64(word))).join(", ")
+}
+
+test lowest_words {
+  :hidden_with_subnormals    => "0, 0x1p-6, 0x1p+0"
+  :hidden_with_zero_exponent => "0, 0, 0x1p+0"
+  :hidden_with_zero_word     => "0, 0x1.1p-3, 0x1p+0"
+}
+
+const sign_in_the_middle = Description {
+  fields: [:exponent_sign(:twos_complement), :exponent(7), :sign, :fraction(23)],
+  bias: 0,
+  whole_bits: 1,
+  leading_bit: :hidden_with_zero_exponent,
+  negatives: :twos_complement_fraction,
+}
+
+test "a word of zeros can be 1" {
+  expect written(sign_in_the_middle, 1.0) == (0x0000_0000, :exact)
+  expect written(sign_in_the_middle, 0.0) == (0x8000_0000, :exact)
+  expect written(sign_in_the_middle, -1.0) == (0xff80_0000, :exact)
+  expect shown(sign_in_the_middle, 0x8012_3456) == "0"
+}
+
+test "an exponent has at most one sign, some other bit, and 48 bits in all" {
+  (machine, sign) = (sign_in_the_middle, Field.exponent_sign(:twos_complement))
+  expect Layout(Description { ..machine, fields: machine.fields + [sign] }) fails :wrong_fields
+  expect Layout(Description { ..machine, fields: [sign, :sign, :fraction(23)] }) fails :wrong_fields
+  expect Layout(Description { ..machine, fields: [sign, :exponent(47), :sign, :fraction(8)] })
+      .width()
+    == 57
+  expect Layout(Description {
+    ..machine,
+    fields: [sign, :exponent(48), :sign, :fraction(8)],
+  }) fails :exponent_too_wide
+}
