@@ -24,6 +24,11 @@ test "ordinary values aren't hard" {
     machines.vax_d,
     machines.pdp10_single,
     machines.univac_1100_single,
+    machines.mil_1750a_single,
+    machines.mil_1750a_extended,
+    machines.hp_2100,
+    machines.burroughs_b5500,
+    machines.cdc_6600,
     vast,
     in_pieces,
   ]

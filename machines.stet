@@ -36,6 +36,41 @@ pub const univac_1100_single: Description = Description {
   negatives: :ones_complement,
 }
 
+pub const mil_1750a_single: Description = Description {
+  fields: [:sign, :fraction(23), :exponent_sign(:twos_complement), :exponent(7)],
+  bias: 0,
+  negatives: :twos_complement_fraction,
+}
+
+pub const mil_1750a_extended: Description = Description {
+  ..mil_1750a_single,
+  fields: [:sign, :fraction(23), :exponent_sign(:twos_complement), :exponent(7), :fraction(16)],
+}
+
+pub const hp_2100: Description = Description {
+  ..mil_1750a_single,
+  fields: [:sign, :fraction(23), :exponent(7), :exponent_sign(:twos_complement)],
+}
+
+pub const burroughs_b5500: Description = Description {
+  fields: [:unused(1), :sign, :exponent_sign(:sign_magnitude), :exponent(6), :fraction(39)],
+  base: 8,
+  bias: 0,
+  whole_bits: 39,
+}
+
+pub const cdc_6600: Description = Description {
+  fields: [:sign, :exponent_sign(:inverted_ones_complement), :exponent(10), :fraction(48)],
+  bias: 0,
+  whole_bits: 48,
+  negatives: :ones_complement,
+  reserved: [
+    Reserved { meaning: :infinity, pattern: :fields(Fields { exponent: :only(0o3777) }) },
+    // This is the code for -0.
+    Reserved { meaning: :not_a_number, pattern: :fields(Fields { exponent: :only(0o1777) }) },
+  ],
+}
+
 fn ieee(exponent_width: Int, fraction_width: Int) -> Description {
   top = Fields { exponent: :only((1 << exponent_width) - 1) }
   quiet_bit = 1 << (fraction_width - 1)

@@ -40,12 +40,17 @@ test stored_minus_pi {
   vax_d              => "49c1da0f21a2c068"
   pdp10_single       => "be9b7812b0"
   univac_1100_single => "be9b7812a0"
+  mil_1750a_single   => "9b781302"
+  mil_1750a_extended => "9b781202aeef"
+  hp_2100            => "9b781304"
+  burroughs_b5500    => "663243f6a888"
+  cdc_6600           => "c2e36f0255dde960"
 }
 
-// What a machine makes of a word with only its sign bit, only its last bit, and all but its sign.
+// What a machine makes of a word with only its top bit, only its last bit, and all but its top.
 fn corners(machine: Description) -> Text {
-  sign = u64(1) << (Layout(machine).width() - 1)
-  [sign, 1, sign - 1].map(word => shown(machine, word)).join(", ")
+  top = u64(1) << (Layout(machine).width() - 1)
+  [top, 1, top - 1].map(word => shown(machine, word)).join(", ")
 }
 
 test corners {
@@ -59,6 +64,11 @@ test corners {
   vax_d              => "NaN, 0, 0x1.fffffffffffffep+126"
   pdp10_single       => "NaN, 0x1p-155, 0x1.ffffffcp+126"
   univac_1100_single => "-0x1.ffffffcp+126, 0x1p-155, 0x1.ffffffcp+126"
+  mil_1750a_single   => "-0x1p+0, 0, 0x1.fffffcp-2"
+  mil_1750a_extended => "-0x1p+0, 0x1p-39, 0x1.fffffffffcp-2"
+  hp_2100            => "-0x1p+0, 0, 0x1.fffffcp-2"
+  burroughs_b5500    => "0, 0x1p+0, -0x1.fffffffffcp-151"
+  cdc_6600           => "-infinity, 0x1p-1023, infinity"
 }
 
 // The words for a double's infinity and its NaN, if the machine has them.
@@ -79,4 +89,9 @@ test specials {
   vax_d              => "none, 8000000000000000"
   pdp10_single       => "none, none"
   univac_1100_single => "none, none"
+  mil_1750a_single   => "none, none"
+  mil_1750a_extended => "none, none"
+  hp_2100            => "none, none"
+  burroughs_b5500    => "none, none"
+  cdc_6600           => "7ff000000000000, 3ff000000000000"
 }

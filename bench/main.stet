@@ -54,6 +54,14 @@ fn main() -> u8 {
     ("IEEE double to IEEE half", machines.ieee_double, machines.ieee_half),
     ("VAX D to IEEE double", machines.vax_d, machines.ieee_double),
     ("PDP-10 to UNIVAC 1100", machines.pdp10_single, machines.univac_1100_single),
+    ("1750A single to IEEE single", machines.mil_1750a_single, machines.ieee_single),
+    ("IEEE double to 1750A ext.", machines.ieee_double, machines.mil_1750a_extended),
+    ("1750A ext. to HP 2100", machines.mil_1750a_extended, machines.hp_2100),
+    ("HP 2100 to IEEE single", machines.hp_2100, machines.ieee_single),
+    ("Burroughs to IEEE double", machines.burroughs_b5500, machines.ieee_double),
+    ("IEEE double to Burroughs", machines.ieee_double, machines.burroughs_b5500),
+    ("CDC 6600 to IEEE double", machines.cdc_6600, machines.ieee_double),
+    ("IEEE double to CDC 6600", machines.ieee_double, machines.cdc_6600),
   ]
 
   Console.print("{"".pad_end(28)}  in arrays    singly")
