@@ -112,10 +112,14 @@ internal fn Wiring.new(listed: [Field], negatives: Negatives) -> Wiring fails Ba
 internal fn Wiring.exponent_mask(self) -> Int { Int(low_bits(@exponent_width)) }
 internal fn Wiring.fraction_mask(self) -> Int { Int(low_bits(@fraction_width)) }
 
+// Whether a word is gathered already, and its code is its rank. Skipping those steps saves time.
+fn Wiring.is_plain(self) -> Bool { @swaps.is_empty() and not @coding.is_signed() }
+
 internal fn Wiring.split(self, word: u64) -> Parts {
   claim never panics
   claim @spells(result)
 
+  if @is_plain() { return @split_gathered(word) }
   coded = @split_gathered(gather(word, @swaps))
   Parts { ..coded, exponent: @coding.rank_of(coded.exponent) }
 }
@@ -124,6 +128,7 @@ internal fn Wiring.join(self, parts: Parts) -> u64 {
   // The word fits its layout, and reads back.
   claim if @spells(parts) { @fits(result) and @split(result) == parts }
 
+  if @is_plain() { return @join_gathered(parts) }
   scatter(@join_gathered(Parts { ..parts, exponent: @coding.code_of(parts.exponent) }), @swaps)
 }
 
