@@ -16,9 +16,39 @@ internal type Coding {
   // Whether a negative exponent goes down as its other bits go up.
   is_magnitude: Bool,
 }
+  claim 1 <= @count <= 1 << max_exponent_width
+  claim @zero == @count - 1 and @zero > 0
+    or (@zero == 0 or @zero == @count) and not @is_inverted and not @is_magnitude
+
+// How many codes there are, and so how many ranks.
+internal spec fn Coding.size(self) -> Int {
+  if @is_signed() { 2 * @count } else { @count }
+}
+
+// The exponent that a code stands for, as description.stet gives it.
+spec fn exponent_for(code: Int, width: Int, negatives: NegativeExponents?) -> Int {
+  way = negatives else return code
+  power = 1 << max(width - 1, 0)
+  is_set = code >= power
+  m = if is_set { code - power } else { code }
+  match way {
+    :sign_magnitude => if is_set { -m } else { m }
+    :twos_complement => if is_set { m - power } else { m }
+    :ones_complement => if is_set { m - (power - 1) } else { m }
+    :inverted_ones_complement => if is_set { m } else { m - (power - 1) }
+  }
+}
 
 // The width includes any sign.
 internal fn Coding.new(width: Int, negatives: NegativeExponents?) -> Coding {
+  require 1 + Int(negatives is not none) <= width <= max_exponent_width
+  claim result.size() == 1 << width
+
+  // Each code is ranked by the exponent that it stands for.
+  claim every code in 0..1 << width {
+    result.level(result.rank_of(code)) - result.zero == exponent_for(code, width, negatives)
+  }
+
   way = negatives
     else return Coding { count: 1 << width, zero: 0, is_inverted: false, is_magnitude: false }
   count = 1 << (width - 1)

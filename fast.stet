@@ -234,14 +234,16 @@ fn Grid.new(layout: Layout) -> Grid {
 
   prove grid.is_sound()
   prove every parts: Parts {
-    if exponents.has(parts.exponent) { covers(grid.holes, parts) == covers(holes, parts) }
+    if exponents.has(grid.level(parts.exponent)) {
+      covers(grid.holes, parts) == covers(holes, parts)
+    }
   }
 
   prove every parts: Parts {
     if grid.has(parts) {
       layout.is_ordinary(parts)
-        and scale.significand(parts) == grid.significand(parts)
-        and scale.unit_at(parts.exponent) == grid.unit_at(parts.exponent)
+        and scale.significand(parts) == grid.significand(grid.leveled(parts))
+        and scale.unit_at(parts.exponent) == grid.unit_at(grid.level(parts.exponent))
     }
   }
 
@@ -329,10 +331,10 @@ fn Lanes.read(edit self, words: [u64], grid: Grid, edit scratch: [u64]) {
   proved require grid.is_sound()
   claim @has_signs(words.size)
   claim every i, word in words {
-    parts = grid.wiring.split(word)
+    parts = grid.leveled(grid.wiring.split(word))
     @marks[i] == hard
       or @marks[i] == 0
-        and grid.has(parts)
+        and grid.has(grid.wiring.split(word))
         and parts.negative == (@signs[i] != 0)
         and @fractions[i] >= top_bit
         and is_scaled(
@@ -352,7 +354,7 @@ fn Lanes.read(edit self, words: [u64], grid: Grid, edit scratch: [u64]) {
   spec scaled = self
   @normalize(size)
   prove every i, word in words {
-    parts = grid.wiring.split(word)
+    parts = grid.leveled(grid.wiring.split(word))
     @marks[i] == hard
       or @fractions[i] >= top_bit
         and is_scaled(
@@ -362,7 +364,7 @@ fn Lanes.read(edit self, words: [u64], grid: Grid, edit scratch: [u64]) {
           grid.unit_at(parts.exponent),
         )
   } by {
-    spelled = grid.wiring.split(word)
+    spelled = grid.leveled(grid.wiring.split(word))
     if @marks[i] != hard {
       normalizes(
         scaled.exponents[i],
@@ -625,11 +627,7 @@ simd fn Lanes.renormalize_negatives(edit self, size: Size, grid: Grid) {
 fn Lanes.join(edit self, edit written: [u64], wiring: Wiring) {
   require written.size <= batch_size
   proved require @has_signs(written.size)
-  claim every i, word in written {
-    if wiring.spells((old self).parts(i)) {
-      wiring.fits(word) and wiring.split(word) == (old self).parts(i)
-    }
-  }
+  claim every i, word in written { is_word_for(wiring, (old self).parts(i), word) }
 
   if wiring.coding.is_signed() { @encode(written.size, wiring.coding) }
   @join_gathered(edit written, wiring)
@@ -649,25 +647,27 @@ simd fn Lanes.join_gathered(self, edit written: [u64], wiring: Wiring) {
   claim every i, word in written { is_joined(wiring, @parts(i), word) }
 
   Wiring { exponent_at, fraction_at, .. } = wiring
-  fraction_mask = u64(wiring.fraction_mask())
+  (exponent_mask, fraction_mask) = (u64(wiring.exponent_mask()), u64(wiring.fraction_mask()))
   inverted = inverted_bits(wiring) | wiring.sign_bit
   one = u64(wiring.negatives.is_twos_complement)
   for i in 0..written.size {
     // Taking 1 away and then inverting is a two's complement. The exponent pays for any borrow.
     fraction = @fractions[i] -% (@signs[i] & one)
     exponent = u64.wrap(@exponents[i]) -% (fraction >> 63)
-    plain = (exponent <<% exponent_at) | ((fraction & fraction_mask) <<% fraction_at)
+    plain =
+      ((exponent & exponent_mask) <<% exponent_at) | ((fraction & fraction_mask) <<% fraction_at)
     written[i] = plain ^ (@signs[i] & inverted)
     prove is_joined(wiring, @parts(i), written[i]) by {
-      if wiring.spells(@parts(i)) and (@exponents[i] != 0 or @fractions[i] != 0) {
+      if wiring.spells(@parts(i)) {
         prove @signs[i] & one == Int(@signs[i] != 0 and wiring.negatives.is_twos_complement)
         borrows(@fractions[i], @signs[i] & one, wiring.fraction_width)
+        borrows(u64(@exponents[i]), fraction >> 63, wiring.exponent_width)
         joins_by_flipping(
           wiring,
           @parts(i),
           @signs[i],
           inverted_bits(wiring),
-          exponent,
+          exponent & exponent_mask,
           fraction & fraction_mask,
         )
       }

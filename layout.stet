@@ -375,15 +375,35 @@ fn blocks_of(take numbers: List<Patch>, wiring: Wiring, scale: Scale) -> List<Bl
   with_minus_zero = take_exponent(edit normals, wiring.coding.minus_zero(), wiring)
 
   prove every patch in normals { covers(normals, patch.first()) }
-  prove every patch in subnormals {
-    covers(subnormals, patch.first())
-      and covers(subnormals, Parts { ..patch.first(), exponent: patch.exponents.last })
+  prove every patch in normals {
+    covers(normals, Parts { ..patch.first(), exponent: patch.exponents.last })
   }
 
+  prove every patch in normals { patch.exponents.last < wiring.coding.minus_zero() }
+  prove every patch in subnormals { covers(subnormals, patch.first()) }
+  prove every patch in with_minus_zero { covers(with_minus_zero, patch.first()) }
   (subnormals + normals + with_minus_zero).map(patch => scale.block(patch))
 }
 
 fn take_exponent(edit free: List<Patch>, exponent: Int, wiring: Wiring) -> List<Patch> {
-  carve_all(edit free, all_words(wiring)
-    .map(words => Patch { ..words, exponents: Span.only(exponent) }))
+  proved require none_is_empty(free)
+  proved require every parts: Parts {
+    if covers(free, parts) { wiring.spells(parts) }
+  }
+
+  claim none_is_empty(free) and none_is_empty(result)
+  claim every patch in result { patch.exponents == Span.only(exponent) }
+  claim every parts: Parts {
+    covers(result, parts) == (covers(old free, parts) and parts.exponent == exponent)
+      and covers(free, parts) == (covers(old free, parts) and parts.exponent != exponent)
+  }
+
+  wanted = all_words(wiring).map(words => Patch { ..words, exponents: Span.only(exponent) })
+  taken = carve_all(edit free, wanted)
+  prove every patch in taken {
+    covers(taken, patch.first())
+      and covers(taken, Parts { ..patch.first(), exponent: patch.exponents.last })
+  }
+
+  taken
 }

@@ -160,18 +160,38 @@ fn patches_of(pattern: Pattern, wiring: Wiring) -> List<Patch>? {
       largest_fraction = try signs.map(words => words.fractions.last).max()
       ranks = ranks_of(try span_of(fields.exponent, wiring.exponent_mask()), wiring.coding)
       fractions = try span_of(fields.fraction, largest_fraction)
-      patches = signs
+      columns = signs
         .map(words => Patch { ..words, fractions: fractions.overlap(words.fractions) })
-        .filter(words => not words.fractions.is_empty())
-        .flat_map(words => ranks.map(exponents => Patch { ..words, exponents }))
-      if patches.is_empty() { none } else { patches }
+        .filter(patch => not patch.fractions.is_empty())
+      if columns.is_empty() { none } else { with_exponents(columns, ranks) }
     }
   }
+}
+
+fn with_exponents(patches: [Patch], spans: [Span]) -> List<Patch> {
+  claim every parts: Parts {
+    covers(result, parts)
+      == (patches.any(
+        patch => patch.negative == parts.negative and patch.fractions.has(parts.fraction)
+      ) and spans.any(span => span.has(parts.exponent)))
+  }
+
+  var crossed = List<Patch>()
+  for patch in patches {
+    crossed.append(spans.map(exponents => Patch { ..patch, exponents }))
+  }
+
+  crossed
 }
 
 // Returns the ranks that have these codes. The codes count up or down through the negative
 // exponents, and up through the others, and -0 is by itself.
 fn ranks_of(codes: Span, coding: Coding) -> List<Span> {
+  proved require 0 <= codes.first and codes.last < coding.size()
+  claim every rank in 0..coding.size() {
+    result.any(span => span.has(rank)) == codes.has(coding.code_of(rank))
+  }
+
   runs = [
     Span { first: 0, last: coding.zero - 1 },
     Span { first: coding.zero, last: coding.minus_zero() - 1 },

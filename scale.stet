@@ -81,7 +81,7 @@ internal fn Scale.block(self, patch: Patch) -> Block {
     patch.exponents.last == 0
   }
 
-  proved require patch.keeps_minus_zero_apart(@coding)
+  proved require patch.keeps_minus_zero_apart(@coding) and patch.exponents.last < @coding.size()
 
   claim result.patch == patch and result.digit_bits == @digit_bits
   claim every parts: Parts {

@@ -5,7 +5,7 @@ part proofs/wiring
 
 import ./coding { Coding }
 import ./description { BadDescription, Field, Negatives, max_exponent_width, max_width }
-import ./pieces { Swap, gather, scatter, unite }
+import ./pieces { Swap, are_within, gather, scatter, unite }
 
 internal type Width = Int where 1 <= it <= max_width
 internal type Shift = Int where 0 <= it < max_width
@@ -30,6 +30,8 @@ internal type Wiring {
   internal readonly coding: Coding,
 }
   claim 1 <= @exponent_width <= max_exponent_width and 1 <= @fraction_width
+  claim @coding.size() == @exponent_mask() + 1
+  claim are_within(@swaps, @width)
   claim @sign_bit != 0 or @negatives is :sign_magnitude
   claim @exponent_width + @fraction_width + Int(@sign_bit != 0) <= @width
   // The fields are inside the word, and none overlaps another.
@@ -96,6 +98,11 @@ internal fn Wiring.new(listed: [Field], negatives: Negatives) -> Wiring fails Ba
   }
 
   if exponent_width > max_exponent_width { fail :exponent_too_wide }
+  proof if sign_bit != 0 {
+    bit_is_outside(sign_at, exponent_at, exponent_width)
+    bit_is_outside(sign_at, fraction_at, fraction_width)
+  }
+
   Wiring {
     width: at,
     swaps,

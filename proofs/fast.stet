@@ -58,6 +58,15 @@ spec fn Grid.spells(self, parts: Parts, x: Magnitude) -> Bool {
   x.is_product(@significand(parts), @unit_at(parts.exponent))
 }
 
+spec fn Grid.level(self, exponent: Int) -> Int {
+  if @has_minus_zero { @wiring.coding.level(exponent) } else { exponent }
+}
+
+// The parts that the formula is given, which have +0 in place of -0.
+spec fn Grid.leveled(self, parts: Parts) -> Parts {
+  Parts { ..parts, exponent: @level(parts.exponent) }
+}
+
 spec fn Grid.is_sound(self) -> Bool {
   @precision == @wiring.fraction_width + Int(@hidden != 0)
     and (@hidden == 0 or @hidden == 1 << @wiring.fraction_width and @digit_bits == 1)
@@ -65,7 +74,7 @@ spec fn Grid.is_sound(self) -> Bool {
     and 1 <= @digit_bits <= min(@precision, 62)
     and -(1 << 55) <= @unit <= 1 << 55
     and 0 <= @exponents.first <= @wiring.exponent_mask()
-    and -1 <= @exponents.last <= @wiring.exponent_mask()
+    and -1 <= @exponents.last < @wiring.coding.minus_zero()
 }
 
 // Whether the grid, less its holes, has just the layout's numbers.
@@ -74,7 +83,7 @@ spec fn Grid.describes(self, layout: Layout) -> Bool {
     and @wiring == layout.wiring
     and every parts: Parts {
       every x: Magnitude {
-        layout.holds(parts, x) == (@has(parts) and @spells(parts, x))
+        layout.holds(parts, x) == (@has(parts) and @spells(@leveled(parts), x))
       }
     }
     and every parts: Parts {
@@ -83,7 +92,7 @@ spec fn Grid.describes(self, layout: Layout) -> Bool {
 }
 
 spec fn Grid.has(self, parts: Parts) -> Bool {
-  @wiring.spells(parts) and @exponents.has(parts.exponent) and not covers(@holes, parts)
+  @wiring.spells(parts) and @exponents.has(@level(parts.exponent)) and not covers(@holes, parts)
 }
 
 proof fn field_of_flipped(word: u64, flips: u64, at: Shift, width: Shift) {
@@ -176,11 +185,14 @@ proof fn normalizes(exponent: Int, bits: u64, significand: Int, unit: Int) {
   unfold is_scaled(exponent - zeros, bits <<% zeros, significand, unit)
 }
 
-// Whether this is the word that has these parts. That's all but 0 and a sign bit alone.
+// Whether this is the word that has these parts.
+spec fn is_word_for(wiring: Wiring, parts: Parts, word: u64) -> Bool {
+  if wiring.spells(parts) { wiring.fits(word) and wiring.split(word) == parts }
+}
+
+// The same, of a gathered word.
 spec fn is_joined(wiring: Wiring, parts: Parts, word: u64) -> Bool {
-  if wiring.spells(parts) and (parts.exponent != 0 or parts.fraction != 0) {
-    wiring.fits(word) and wiring.split_gathered(word) == parts
-  }
+  if wiring.spells(parts) { wiring.fits(word) and wiring.split_gathered(word) == parts }
 }
 
 proof fn flips_sign(wiring: Wiring, plain: u64, sign: u64, inverted: u64) {
@@ -205,14 +217,13 @@ proof fn joins_by_flipping(
   fraction: u64,
 ) {
   spec less = parts.fraction - Int(parts.negative and wiring.negatives.is_twos_complement)
+  spec lower = parts.exponent - Int(less < 0)
   spec plain = (exponent <<% wiring.exponent_at) | (fraction <<% wiring.fraction_at)
   spec word = plain ^ (sign & (inverted | wiring.sign_bit))
 
-  require wiring.spells(parts),
-    parts.exponent != 0 or parts.fraction != 0,
-    inverts(inverted, wiring)
+  require wiring.spells(parts), inverts(inverted, wiring)
   require sign == if parts.negative { u64.max_value() } else { 0 }
-  require exponent == parts.exponent - Int(less < 0)
+  require exponent == if lower < 0 { wiring.exponent_mask() } else { lower }
   require fraction == if less < 0 { wiring.fraction_mask() } else { less }
 
   claim wiring.fits(word) and wiring.split_gathered(word) == parts
@@ -270,9 +281,10 @@ proof fn fraction_is_small(
 // A lane that was read as the number x has no other value.
 proof fn only_value(layout: Layout, grid: Grid, word: u64, x: Magnitude) {
   spec parts = grid.wiring.split(word)
+  spec leveled = grid.leveled(parts)
 
   require grid.describes(layout), grid.has(parts)
-  require is_scaled(x.exponent, x.bits, grid.significand(parts), grid.unit_at(parts.exponent))
+  require is_scaled(x.exponent, x.bits, grid.significand(leveled), grid.unit_at(leveled.exponent))
 
   claim every value: Value {
     if layout.stands_for(word, value) {
@@ -280,7 +292,7 @@ proof fn only_value(layout: Layout, grid: Grid, word: u64, x: Magnitude) {
     }
   }
 
-  prove grid.spells(parts, x)
+  prove grid.spells(leveled, x)
 
   (significand, unit) = (layout.scale.significand(parts), layout.scale.unit_at(parts.exponent))
   prove every y: Magnitude {

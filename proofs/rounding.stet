@@ -147,8 +147,8 @@ proof fn inner_binade_is_surrounded(grid: Grid, target: Target, negative: Bool, 
 
   if target.side(negative).ends is some(ends) {
     prove are_ends(ends, target.layout, negative)
-    binade_of(grid, ends.smallest.parts, ends.smallest.magnitude)
-    binade_of(grid, ends.largest.parts, ends.largest.magnitude)
+    binade_of(grid, grid.leveled(ends.smallest.parts), ends.smallest.magnitude)
+    binade_of(grid, grid.leveled(ends.largest.parts), ends.largest.magnitude)
   }
 }
 
@@ -249,7 +249,8 @@ proof fn none_is_between(
 ) {
   spec unit = rounder.unit_for(x.exponent)
 
-  require rounder.places(grid, parts.negative, x.exponent), grid.has(parts), grid.spells(parts, z)
+  require rounder.places(grid, parts.negative, x.exponent), grid.spells(parts, z)
+  require grid.wiring.spells(parts), grid.exponents.has(parts.exponent)
   require low.is_product(x.floor(unit), unit), high.is_product(x.ceiling(unit), unit)
   require low.exponent == x.exponent
 
@@ -292,7 +293,7 @@ proof fn quotient_is_best(
       if parts.negative == negative and target.layout.holds(parts, z) { z <= low or z >= high }
     }
   } by {
-    none_is_between(rounder, grid, x, low, high, parts, z)
+    none_is_between(rounder, grid, x, low, high, grid.leveled(parts), z)
   }
 
   prove every z: Magnitude {
@@ -318,7 +319,6 @@ proof fn lane_is_right(
     rounder.gives(x, parts.exponent, parts.fraction, is_inexact)
 
   claim grid.wiring.spells(final) and grid.exponents.has(final.exponent)
-  claim covers(grid.holes, final) or final.exponent != 0 or final.fraction != 0
   claim every word: u64 {
     if grid.wiring.fits(word)
         and grid.wiring.split(word) == final
@@ -385,7 +385,7 @@ proof fn written_lane_is_right(
   require after.parts(i) == plan.target.renormalized(rounded.parts(i))
   require after.marks[i] == rounded.marks[i], after.marks[i] < hard
   require not covers(plan.target.holes, after.parts(i)),
-    is_joined(plan.target.wiring, after.parts(i), word)
+    is_word_for(plan.target.wiring, after.parts(i), word)
   claim plan.has_written(i, before, after.answer(i, word))
 
   x = Magnitude { exponent: before.exponents[i], bits: before.fractions[i] }

@@ -20,6 +20,11 @@ proof fn misses_other_field(
   claim field_of(value <<% at, other_at, other_width) == 0
 }
 
+proof fn bit_is_outside(bit: Shift, at: Shift, width: Shift) {
+  require not at <= bit < at + width
+  claim field_of(u64(1) << bit, at, width) == 0
+}
+
 proof fn misses_sign(value: u64, at: Shift, width: Shift, sign_bit: u64) {
   require value <= low_bits(width), field_of(sign_bit, at, width) == 0
   claim ((value <<% at) & sign_bit) == 0
