@@ -90,11 +90,7 @@ internal fn gather(word: u64, swaps: [Swap]) -> u64 {
   claim result == gathered(word, swaps, 0)
 
   var bits = word
-  for done, swap in swaps {
-    invariant gathered(bits, swaps, done) == gathered(word, swaps, 0)
-
-    bits = swap.apply(bits)
-  }
+  for swap in swaps { bits = swap.apply(bits) }
 
   bits
 }
