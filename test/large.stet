@@ -17,6 +17,11 @@ fn main() -> u8 {
   doubles = Converter(ibm, double).convert(tape)
   singles = Converter(ibm, single).convert(tape)
   back = Converter(double, ibm).convert(doubles.packed)
+  extended = Layout(machines.mil_1750a_extended)
+  flight_data = rng.bytes(extended.packed_size(count))
+  readings = extended.unpack(flight_data).map(word => extended_value(word))
+  widened = Converter(extended, double).convert(flight_data)
+  narrowed = Converter(double, extended).convert(widened.packed)
   checks: List<(Str, Bool)> = [
     ("doubles", double.unpack(doubles.packed) == expected.map(x => x.bits())),
     ("doubles' tally", doubles.tally.exact == count),
@@ -25,6 +30,12 @@ fn main() -> u8 {
     ("singles' total", singles.tally.total() == count),
     ("round trip", ibm.unpack(back.packed).map(word => ibm_value(word)) == expected),
     ("round trip's tally", back.tally.exact == count),
+    ("1750A's doubles", double.unpack(widened.packed) == readings.map(x => x.bits())),
+    (
+      "1750A's round trip",
+      extended.unpack(narrowed.packed).map(word => extended_value(word)) == readings,
+    ),
+    ("1750A's tallies", widened.tally.exact == count and narrowed.tally.exact == count),
   ]
 
   for (name, passed) in checks {
@@ -32,6 +43,12 @@ fn main() -> u8 {
   }
 
   if checks.all(((_, passed)) => passed) { 0 } else { 1 }
+}
+
+// The sign and the fraction's two pieces are one number in two's complement, as the exponent is.
+fn extended_value(word: u64) -> F64 {
+  fraction = (Int(i32.wrap(word >> 16)) >> 8) * 0x1_0000 + Int(word & 0xffff)
+  F64(fraction) * F64(2).powi(Int(i8.wrap(word >> 16)) - 39)
 }
 
 // A double holds every IBM single, so this is exact.
