@@ -1,5 +1,5 @@
-// Runs five million values through the built package, and compares them with the processor's
-// floats.
+// Runs five million values of each of two machines through the built package, and compares them
+// with the processor's floats.
 
 import random
 import ../machines
