@@ -1,7 +1,11 @@
 # Notes
 
 ## Open questions
-None.
+- What should a NaN become if its payload would spell something else in the target? Kept as it is,
+  the payload of the double 0x7ff0000000000001 would make a single's infinity, and on other machines
+  a payload could make a number, a named pattern or an unlisted sign bit. Rules 4 and 8 forbid those.
+  So for now that NaN gets the word that it has with the option off, and still counts as `reserved`.
+  Nothing tells the caller that its payload was lost.
 
 ## Rules that always hold
 1. A value that the target can hold is always converted exactly.
@@ -18,6 +22,10 @@ None.
    doesn't hold a listed NaN just by having an unlisted sign bit.
 9. Cutting a field into pieces, or moving the exponent's sign, moves those bits and changes no value
    or outcome.
+10. Keeping payloads changes nothing but the fraction of a listed NaN that becomes a NaN. It's off
+    unless the caller asks, and slows no other word.
+11. An array's words get the same answers as they do singly.
+12. With payloads kept, an IEEE single NaN that goes to IEEE double and back is the same word.
 
 ## Other rules
 - A word has at most 64 bits, of which at most 48 are the exponent, with all its pieces and its
@@ -47,6 +55,8 @@ None.
 - A meaning is written as the lowest exponent code and fraction that its first pattern has of that
   sign, leaving out what earlier patterns took. A zero is written with the lowest ones too, even if
   that code is -0, and without a sign bit that it doesn't need.
+- A payload that's kept replaces only that fraction. If the target lists no NaN with that sign, code
+  and payload, the payload is dropped, even if a NaN with another sign or code could have held it.
 - A number's most normalized word has the lowest exponent by value, not by code. It's written with
   an exponent of -0 only if the same word with +0 is reserved, which an unlisted sign bit is.
 - Bytes that aren't a whole number of words are refused. That and the other refusals of a size come
