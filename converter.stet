@@ -15,6 +15,9 @@ pub data Options {
   // The target's word to write for a reserved pattern that it has no counterpart for. Without one,
   // converting such a pattern fails.
   stand_in: u64? = none,
+  // Whether a NaN that becomes a NaN keeps its fraction, lined up at the top. It doesn't if that
+  // would make a word that the target doesn't list as a NaN.
+  keep_payloads: Bool = false,
 }
 
 // The source's word is reserved, and the target has no pattern with its meaning. The index is its
@@ -33,7 +36,8 @@ pub type Converter {
   internal readonly source: Layout,
   internal readonly target: Target,
   internal readonly stand_in: ProofOnly<u64?>,
-  // What each of the source's reservations becomes.
+  internal readonly keeps_payloads: Bool,
+  // What each of the source's reservations becomes, apart from any payload.
   counterparts: List<Converted?>,
   plan: Plan,
 }
@@ -152,6 +156,7 @@ pub fn Converter.new(from: Layout, to: Layout, options: Options = Options {}) ->
     source: from,
     target,
     stand_in: proof_only(options.stand_in),
+    keeps_payloads: options.keep_payloads,
     counterparts,
     plan: Plan.new(from, target),
   }
@@ -349,8 +354,16 @@ fn Converter.try_word(self, word: u64) -> Converted? {
 
   parts = @source.wiring.split(word)
   match @source.classify(parts) {
+    :reserved(index) if @keeps_payloads and @source.reserved[index].is_listed_nan() =>
+      @carry(@source.wiring.payload_of(parts), try @counterparts[index])
     :reserved(index) => @counterparts[index]
     :zero => @target.side(@source.is_negative_zero(parts)).zero
     :number(magnitude) => @target.write_number(parts.negative, magnitude)
   }
+}
+
+// Puts a NaN's payload in what it has become, unless that's the stand-in.
+fn Converter.carry(self, payload: u64, counterpart: Converted) -> Converted {
+  if counterpart.outcome is :replaced { return counterpart }
+  Converted { ..counterpart, word: @target.write_payload(counterpart.word, payload) }
 }

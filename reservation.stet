@@ -8,6 +8,11 @@ import ./wiring { Parts, Wiring }
 // The only one that can be unlisted is a two's complement's sign bit alone.
 internal data Reservation { patch: Patch, meaning: Meaning, is_unlisted: Bool }
 
+// Only these have payloads.
+internal fn Reservation.is_listed_nan(self) -> Bool {
+  @meaning is :not_a_number and not @is_unlisted
+}
+
 // What the description says that some parts are reserved for, if anything.
 internal spec fn described_meaning(
   description: Description,

@@ -190,6 +190,15 @@ internal fn Target.write_reserved(self, given: Reservation) -> u64? {
     else word_meaning(@layout, given.meaning, not negative, given.is_unlisted)
 }
 
+// Returns the NaN with the payload as its fraction. If the description doesn't list that word as a
+// NaN, it could pass for an infinity or a number, so the NaN is left as it is.
+internal fn Target.write_payload(self, nan: u64, payload: u64) -> u64 {
+  wiring = @layout.wiring
+  parts = wiring.with_payload(wiring.split(nan), payload)
+  stays_nan = @layout.reserved.any(each => each.is_listed_nan() and each.patch.has(parts))
+  if stays_nan { wiring.join(parts) } else { nan }
+}
+
 fn word_meaning(layout: Layout, meaning: Meaning, negative: Bool, or_unlisted: Bool) -> u64? {
   claim (result is not none) == layout.reserves(negative, meaning, or_unlisted)
   claim if result is some(word) {

@@ -179,6 +179,18 @@ fn Wiring.complement(self, parts: Parts) -> Parts {
   }
 }
 
+// Returns the fraction, lined up at the top of 64 bits. A fraction of 2^width wraps to 0.
+internal fn Wiring.payload_of(self, parts: Parts) -> u64 {
+  u64(parts.fraction) <<% (64 - @fraction_width)
+}
+
+// Replaces the fraction with as many of the payload's top bits as fit.
+internal fn Wiring.with_payload(self, parts: Parts, payload: u64) -> Parts {
+  fraction = Int(payload >> (64 - @fraction_width))
+  wraps = fraction == 0 and parts.negative and @negatives is :twos_complement_fraction
+  Parts { ..parts, fraction: if wraps { @fraction_mask() + 1 } else { fraction } }
+}
+
 internal fn low_bits(count: Shift) -> u64 { (u64(1) << count) - 1 }
 
 internal fn field_of(word: u64, at: Shift, width: Shift) -> u64 { (word >> at) & low_bits(width) }

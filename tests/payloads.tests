@@ -1,0 +1,117 @@
+// Carrying a NaN's payload across.
+
+import ../machines {
+  cdc_6600, ibm_single, ieee_double, ieee_half, ieee_single, mil_1750a_extended, pdp10_single,
+  vax_f,
+}
+import ../refloat {
+  Converted, Converter, Description, Fields, Layout, Meaning, NoCounterpart, Options, Pattern,
+  Reserved, Rounding, Tally,
+}
+
+const keeping = Options { keep_payloads: true }
+const lone_sign: u64 = 0o400_000_000_000
+
+fn convert(from: Description, to: Description, word: u64, options: Options) -> Converted {
+  Converter(Layout(from), Layout(to), options).convert_word(word)
+}
+
+// What a reserved word becomes, in a target that has a counterpart for it.
+fn carried(from: Description, to: Description, word: u64) -> u64 {
+  converted = convert(from, to, word, keeping)
+  expect converted.outcome is :reserved
+  converted.word
+}
+
+// Returns the layout with one more pattern, ahead of its others.
+fn listing(layout: Description, meaning: Meaning, pattern: Pattern) -> Description {
+  Description { ..layout, reserved: [Reserved { meaning, pattern }] + layout.reserved }
+}
+
+test carried {
+  ieee_single, ieee_double, 0x7fc0_0001             => 0x7ff8_0000_2000_0000
+  ieee_single, ieee_double, 0xffc1_2345             => 0xfff8_2468_a000_0000
+  ieee_single, ieee_double, 0x7fa0_0000             => 0x7ff4_0000_0000_0000
+  vax_f, ieee_single, 0x8001_2345                   => 0xff81_2345
+  ieee_single, vax_f, 0x7fc0_0007                   => 0x8040_0007
+  ieee_double, cdc_6600, 0x7ff8_0000_0000_0050      => 0o1777_4000_0000_0000_0005
+  ieee_double, cdc_6600, 0xfff8_0000_0000_0050      => 0o6000_3777_7777_7777_7772
+  cdc_6600, ieee_double, 0o1777_4000_0000_0000_0005 => 0x7ff8_0000_0000_0050
+  cdc_6600, ieee_double, 0o6000_3777_7777_7777_7772 => 0xfff8_0000_0000_0050
+}
+
+test "a payload isn't kept unless the caller asks" {
+  expect convert(ieee_single, ieee_double, each(0x7fc0_0001, 0x7fa0_0000), Options {})
+    == Converted { word: 0x7ff8_0000_0000_0000, outcome: :reserved }
+}
+
+test "a narrower fraction drops the low bits, with no rounding" {
+  options = Options { ..keeping, rounding: each(Rounding.all) }
+  expect convert(ieee_double, ieee_single, 0x7ff8_2468_bfff_ffff, options)
+    == Converted { word: 0x7fc1_2345, outcome: :reserved }
+}
+
+test "a payload in pieces, in two's complement" {
+  flagged = listing(mil_1750a_extended, :not_a_number, :fields(Fields { exponent: :only(0x7f) }))
+  pairs: List<(u64, u64)> = [
+    (0x7ff8_0000_0000_2000, 0x400000_7f_0001),
+    (0xfff8_0000_0000_2000, 0xbfffff_7f_ffff),
+  ]
+  for (double, word) in pairs {
+    expect carried(ieee_double, flagged, double) == word
+    expect carried(flagged, ieee_double, word) == double
+  }
+
+  // A negative's fraction of 2^39 and a payload of 0 stand for each other.
+  expect carried(flagged, cdc_6600, 0x800000_7f_0000) == 0o6000_7777_7777_7777_7777
+  expect carried(vax_f, flagged, 0x8000_0000) == 0x800000_7f_0000
+  expect carried(ieee_double, flagged, 0xfff0_0000_0000_0001) == 0x800000_7f_0000
+}
+
+test "an array keeps its payloads" {
+  (from, to) = (Layout(ieee_single), Layout(ieee_half))
+  packed = from.pack([0x3f80_0000, 0x7fc0_2000, 0xff80_0000, 0xffd5_5fff])
+  result = Converter(from, to, keeping).convert(packed)
+  expect to.unpack(result.packed) == [0x3c00, 0x7e01, 0xfc00, 0xfeaa]
+  expect result.tally == Tally { exact: 1, reserved: 3 }
+}
+
+test "a NaN with no counterpart is refused, or becomes the stand-in just as it was given" {
+  expect convert(ieee_single, ibm_single, 0x7fc0_0001, keeping) fails NoCounterpart {
+    word: 0x7fc0_0001,
+    ..,
+  }
+
+  expect convert(ieee_single, ibm_single, 0x7fc0_0001, Options { ..keeping, stand_in: 0x7fff_ffff })
+    == Converted { word: 0x7fff_ffff, outcome: :replaced }
+}
+
+test "infinities, named patterns and an unlisted sign bit have no payload" {
+  expect carried(cdc_6600, cdc_6600, 0o3777_4000_0000_0000_0005) == 0o3777_0000_0000_0000_0000
+
+  blanks = listing(ibm_single, :named("blank"), :fields(Fields { exponent: :only(0x7f) }))
+  expect carried(blanks, blanks, 0x7f12_3456) == 0x7f00_0000
+
+  // This target tells a payload of 0 from none, since its usual NaN has a fraction of 1.
+  to = listing(vax_f, :not_a_number, :word(0x8000_0001))
+  listed = listing(pdp10_single, :not_a_number, :word(lone_sign))
+  expect carried(pdp10_single, to, lone_sign) == 0x8000_0001
+  expect carried(listed, to, lone_sign) == 0x8000_0000
+}
+
+test "a payload is dropped if it would make an infinity" {
+  expect carried(ieee_double, ieee_single, 0x7ff0_0000_0000_0001) == 0x7fc0_0000
+  expect carried(vax_f, ieee_single, 0x8000_0000) == 0xffc0_0000
+}
+
+test "a payload is dropped if it would make a number, a named pattern or an unlisted sign bit" {
+  one_nan = listing(ibm_single, :not_a_number, :word(0x7fff_ffff))
+  expect carried(ieee_single, one_nan, 0x7fc0_0001) == 0x7fff_ffff
+
+  jammed = listing(ieee_half, :named("jammed"), :word(0x7e05))
+  expect carried(ieee_half, jammed, 0x7e05) == 0x7e00
+
+  low_codes = Fields { exponent: :only(0), fraction: :between(1, 7) }
+  flagged = listing(pdp10_single, :not_a_number, :fields(low_codes))
+  expect carried(vax_f, flagged, 0x8000_0000) == 0o777_777_777_777
+}
