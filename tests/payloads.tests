@@ -1,5 +1,6 @@
 // Carrying a NaN's payload across.
 
+import random { Rng }
 import ../machines {
   cdc_6600, ibm_single, ieee_double, ieee_half, ieee_single, mil_1750a_extended, pdp10_single,
   vax_f,
@@ -8,6 +9,8 @@ import ../refloat {
   Converted, Converter, Description, Fields, Layout, Meaning, NoCounterpart, Options, Pattern,
   Reserved, Rounding, Tally,
 }
+import ./invent
+import ./model
 
 const keeping = Options { keep_payloads: true }
 const lone_sign: u64 = 0o400_000_000_000
@@ -114,4 +117,77 @@ test "a payload is dropped if it would make a number, a named pattern or an unli
   low_codes = Fields { exponent: :only(0), fraction: :between(1, 7) }
   flagged = listing(pdp10_single, :not_a_number, :fields(low_codes))
   expect carried(vax_f, flagged, 0x8000_0000) == 0o777_777_777_777
+}
+
+// Few invented machines would have room for a payload, so most of these get an exponent for NaNs,
+// less whatever their other patterns took.
+fn invented(edit rng: Rng, limits: invent.Limits) -> Description {
+  machine = invent.machine(edit rng, limits)
+  if rng.chance(0.2) { return machine }
+
+  code = invent.edgy(edit rng, 0, Int(model.exponent_count(machine) - 1))
+  nans = Reserved { meaning: :not_a_number, pattern: :fields(Fields { exponent: :only(code) }) }
+  flagged = Description { ..machine, reserved: machine.reserved + [nans] }
+  _ = Layout(flagged) catch :no_zero { return machine }
+  flagged
+}
+
+fn is_listed_nan(layout: Description, fields: model.Fields) -> Bool {
+  reading = model.reading_of(layout, fields)
+  reading.meaning == :not_a_number and not reading.is_unlisted
+}
+
+// The fields that a word has to get, given what it becomes with the option off. This is none if the
+// option mustn't change it.
+fn expected(from: Description, to: Description, word: u64, usual: Converted) -> model.Fields? {
+  given = model.fields_of(from, word)
+  if usual.outcome is :replaced or not is_listed_nan(from, given) { return none }
+
+  (had, has) = (i128(1) << model.fraction_bits(from), i128(1) << model.fraction_bits(to))
+  var fields = model.fields_of(to, usual.word)
+  fields.fraction = (given.fraction % had) * has / had
+  if fields.fraction == 0 and fields.negative and to.negatives is :twos_complement_fraction {
+    fields.fraction = has
+  }
+
+  if is_listed_nan(to, fields) { fields } else { none }
+}
+
+// Expects the option to change just what the model says, singly and in an array.
+fn check(from: Description, to: Description, options: Options, words: [u64]) {
+  plain = Converter(Layout(from), Layout(to), options)
+  keeper = Converter(Layout(from), Layout(to), Options { ..options, keep_payloads: true })
+  for word in words {
+    (usual, kept) = (plain.convert_word(word), keeper.convert_word(word))
+    if expected(from, to, word, usual) is some(fields) {
+      expect kept.outcome is :reserved and model.fields_of(to, kept.word) == fields
+    } else {
+      expect kept == usual
+    }
+  }
+
+  packed = model.pack(from, words)
+  result = keeper.convert(packed, words.size)
+  expect result.packed == model.pack(to, words.map(word => keeper.convert_word(word).word))
+  expect result.tally == plain.convert(packed, words.size).tally
+  expect keeper.forecast() == plain.forecast()
+}
+
+test "every word of a tiny layout keeps what the model says" (seed: u64, rounding: Rounding) {
+  var rng = random.new(seed)
+  (from, to) = (invented(edit rng, invent.tiny), invented(edit rng, invent.tiny))
+  check(
+    from,
+    to,
+    Options { rounding, stand_in: invent.word(edit rng, to) },
+    invent.every_word(from),
+  )
+}
+
+test "so do words with wide fractions" (seed: u64, rounding: Rounding) {
+  var rng = random.new(seed)
+  limits = invent.Limits { exponent: 3, fraction: 63 }
+  (from, to) = (invented(edit rng, limits), invented(edit rng, limits))
+  words = List.filled_by(100, _ => invent.word(edit rng, from))
+  check(from, to, Options { rounding, stand_in: invent.word(edit rng, to) }, words)
 }
