@@ -6,9 +6,10 @@ import ./fast { Lanes, Plan }
 import ./forecast { Forecast }
 import ./layout { Layout, Value, WordTooWide }
 import ./packing { WrongSize, all_fit, batch_size, buffer_size, goes_on, is_found_in, joins_up }
-import ./rules { fate_of, is_right_for, is_right_for_reserved }
+import ./rules { fate_of, is_right_for, is_right_for_payload, is_right_for_reserved }
 import ./tally { Tally }
 import ./target { Converted, Outcome, Rounding, Target }
+import ./wiring { Parts, payload_is_carried }
 
 pub data Options {
   rounding: Rounding = :nearest,
@@ -69,6 +70,13 @@ internal spec fn Converter.may_give(self, word: u64, converted: Converted?) -> B
       )
     }
   }
+    and if @carries_payload(word) and converted is some(found) and found.outcome is :reserved {
+      is_right_for_payload(@source.wiring, @source.wiring.split(word), @target.layout, found.word)
+    }
+}
+
+internal spec fn Converter.carries_payload(self, word: u64) -> Bool {
+  @keeps_payloads and @source.lists_as_nan(@source.wiring.split(word))
 }
 
 internal spec fn Converter.fate(self, word: u64) -> Outcome {
@@ -133,6 +141,7 @@ pub fn Converter.new(from: Layout, to: Layout, options: Options = Options {}) ->
       and identical(result.target.layout, to)
       and result.target.rounding == options.rounding
       and result.stand_in == options.stand_in
+      and result.keeps_payloads == options.keep_payloads
   }
 
   // Nothing is replaced unless the caller asked for it.
@@ -179,7 +188,18 @@ pub fn Converter.convert_word(self, word: u64) -> Converted fails WordTooWide | 
   spec is_reserved = @source.reserved.any(each => each.patch.has(@source.wiring.split(word)))
   claim if succeeds { is_reserved == (result.outcome is :reserved | :replaced) }
   claim if word.bit_width() <= @source.wiring.width and not is_reserved { succeeds }
-  claim if succeeds and is_reserved { @counterparts.has(result) }
+  claim if succeeds and is_reserved and not @carries_payload(word) { @counterparts.has(result) }
+
+  // A payload changes nothing but the fraction.
+  spec wiring = @target.layout.wiring
+  claim if succeeds and @carries_payload(word) {
+    any each in @counterparts {
+      each is some(usual)
+        and usual.outcome == result.outcome
+        and wiring.split(usual.word).negative == wiring.split(result.word).negative
+        and wiring.split(usual.word).exponent == wiring.split(result.word).exponent
+    }
+  }
 
   @source.check_width(word)
   @try_word(word) else fail NoCounterpart { word }
@@ -355,7 +375,7 @@ fn Converter.try_word(self, word: u64) -> Converted? {
   parts = @source.wiring.split(word)
   match @source.classify(parts) {
     :reserved(index) if @keeps_payloads and @source.reserved[index].is_listed_nan() =>
-      @carry(@source.wiring.payload_of(parts), try @counterparts[index])
+      @carry(parts, try @counterparts[index])
     :reserved(index) => @counterparts[index]
     :zero => @target.side(@source.is_negative_zero(parts)).zero
     :number(magnitude) => @target.write_number(parts.negative, magnitude)
@@ -363,7 +383,15 @@ fn Converter.try_word(self, word: u64) -> Converted? {
 }
 
 // Puts a NaN's payload in what it has become, unless that's the stand-in.
-fn Converter.carry(self, payload: u64, counterpart: Converted) -> Converted {
+fn Converter.carry(self, nan: Parts, counterpart: Converted) -> Converted {
+  spec to = @target.layout
+  proved require @source.wiring.spells(nan)
+  claim if result.outcome is :reserved {
+    is_right_for_payload(@source.wiring, nan, to, result.word)
+  }
+
   if counterpart.outcome is :replaced { return counterpart }
+  payload = @source.wiring.payload_of(nan)
+  proof payload_is_carried(@source.wiring, nan, to.wiring, to.wiring.split(counterpart.word))
   Converted { ..counterpart, word: @target.write_payload(counterpart.word, payload) }
 }

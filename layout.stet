@@ -86,6 +86,10 @@ spec fn Layout.are_unlisted(self, parts: Parts) -> Bool {
 
 internal spec fn Layout.is_unlisted(self, word: u64) -> Bool { @are_unlisted(@wiring.split(word)) }
 
+internal spec fn Layout.lists_as_nan(self, parts: Parts) -> Bool {
+  @meaning_of(parts) == :not_a_number and not @are_unlisted(parts)
+}
+
 internal spec fn Layout.is_ordinary(self, parts: Parts) -> Bool {
   @wiring.spells(parts) and @meaning_of(parts) is none
 }

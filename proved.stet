@@ -7,6 +7,7 @@ import ./converter { Converter }
 import ./magnitude { Magnitude }
 import ./rules { fate_of }
 import ./target { Converted }
+import ./wiring { Parts, widening_loses_nothing }
 
 // A value that the target can hold is always converted exactly. An unlisted sign bit only counts as
 // holding another.
@@ -121,6 +122,32 @@ pub proof fn unlisted_words_are_never_made_up(
     from.is_unlisted(word)
       or converted.outcome is :replaced and converter.stand_in == converted.word
   }
+}
+
+// With payloads kept, two NaNs with different codes never become one word, if the target has room:
+// a fraction that's as wide, and a NaN for each fraction but 0 at the sign and exponent it uses.
+pub proof fn codes_stay_apart(converter: Converter, first: u64, second: u64, converted: Converted) {
+  spec (from, to) = (converter.source, converter.target.layout)
+  spec (a, b) = (from.wiring.split(first), from.wiring.split(second))
+  spec written = to.wiring.split(converted.word)
+
+  require converter.keeps_payloads, converted.outcome is :reserved
+  require converter.may_give(first, converted), converter.may_give(second, converted)
+  require from.lists_as_nan(a), 1 <= a.fraction <= from.wiring.fraction_mask()
+  require from.lists_as_nan(b), 1 <= b.fraction <= from.wiring.fraction_mask()
+  require to.wiring.fraction_width >= from.wiring.fraction_width
+  require every parts: Parts {
+    if parts.negative == written.negative
+        and parts.exponent == written.exponent
+        and 1 <= parts.fraction <= to.wiring.fraction_mask() {
+      to.lists_as_nan(parts)
+    }
+  }
+
+  claim a.fraction == b.fraction
+
+  widening_loses_nothing(from.wiring, a.fraction, to.wiring, written.negative)
+  widening_loses_nothing(from.wiring, b.fraction, to.wiring, written.negative)
 }
 
 // A number or a zero is never refused. It only becomes a reserved pattern by overflowing to an

@@ -5,6 +5,7 @@ import ./description { Meaning }
 import ./layout { Layout, Value }
 import ./magnitude { Magnitude }
 import ./target { Converted, Outcome, Rounding }
+import ./wiring { Parts, Wiring }
 
 // `is_unlisted` says whether the value was read from an unlisted sign bit, and `converted` is none
 // for a word that's refused.
@@ -179,4 +180,28 @@ internal spec fn is_counterpart(
 ) -> Bool {
   sign = if to.reserves(negative, meaning, is_unlisted) { negative } else { not negative }
   to.is_reserved_as(word, sign, meaning) and (is_unlisted or not to.is_unlisted(word))
+}
+
+// A NaN that's written has the source's payload, lined up at the top, if the target lists a NaN
+// with that sign, exponent and payload.
+internal spec fn is_right_for_payload(
+  from: Wiring,
+  given: Parts,
+  to: Layout,
+  written: u64,
+) -> Bool {
+  parts = to.wiring.split(written)
+  fraction = carried(from, given.fraction, to.wiring, parts.negative)
+  if to.lists_as_nan(Parts { ..parts, fraction }) { parts.fraction == fraction }
+}
+
+// The fraction that a NaN of this sign needs in the target, to have the payload of the source's.
+internal spec fn carried(from: Wiring, fraction: Int, to: Wiring, negative: Bool) -> Int {
+  claim 0 <= result <= Int.max_value()
+
+  payload = if 0 < fraction < 1 << from.fraction_width { fraction } else { 0 }
+  extra = to.fraction_width - from.fraction_width
+  lined_up = if extra >= 0 { payload << extra } else { payload >> -extra }
+  is_full = lined_up == 0 and negative and to.negatives is :twos_complement_fraction
+  if is_full { 1 << to.fraction_width } else { lined_up }
 }

@@ -193,6 +193,13 @@ internal fn Target.write_reserved(self, given: Reservation) -> u64? {
 // Returns the NaN with the payload as its fraction. If the description doesn't list that word as a
 // NaN, it could pass for an infinity or a number, so the NaN is left as it is.
 internal fn Target.write_payload(self, nan: u64, payload: u64) -> u64 {
+  spec wanted = @layout.wiring.with_payload(@layout.wiring.split(nan), payload)
+  claim if @layout.lists_as_nan(wanted) {
+    @layout.wiring.fits(result) and @layout.wiring.split(result) == wanted
+  } else {
+    result == nan
+  }
+
   wiring = @layout.wiring
   parts = wiring.with_payload(wiring.split(nan), payload)
   stays_nan = @layout.reserved.any(each => each.is_listed_nan() and each.patch.has(parts))

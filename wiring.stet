@@ -6,6 +6,7 @@ part proofs/wiring
 import ./coding { Coding }
 import ./description { BadDescription, Field, Negatives, max_exponent_width, max_width }
 import ./pieces { Swap, are_within, gather, scatter, unite }
+import ./rules { carried }
 
 internal type Width = Int where 1 <= it <= max_width
 internal type Shift = Int where 0 <= it < max_width

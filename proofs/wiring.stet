@@ -77,3 +77,31 @@ internal proof fn fields_read_back(wiring: Wiring, sign: u64, exponent: u64, fra
   sign_of_union(sign, high, low, sign_bit)
   width_of_union(sign, high, low)
 }
+
+// Going by way of the top of a word is one shift, by the difference of the widths.
+proof fn lines_up(bits: u64, from: Shift, to: Shift) {
+  spec moved = (bits <<% (64 - from)) >> (64 - to)
+
+  require from >= 1, to >= 1, bits <= u64(1) << from
+
+  claim if bits == u64(1) << from { moved == 0 }
+  claim if bits < u64(1) << from and to >= from { moved == bits << (to - from) }
+  claim if bits < u64(1) << from and to < from { moved == bits >> (from - to) }
+}
+
+internal proof fn payload_is_carried(from: Wiring, given: Parts, to: Wiring, nan: Parts) {
+  require from.spells(given)
+  claim to.with_payload(nan, from.payload_of(given)).fraction
+    == carried(from, given.fraction, to, nan.negative)
+
+  lines_up(u64(given.fraction), from.fraction_width, to.fraction_width)
+}
+
+internal proof fn widening_loses_nothing(from: Wiring, fraction: Int, to: Wiring, negative: Bool) {
+  spec widened = carried(from, fraction, to, negative)
+
+  require 1 <= fraction <= from.fraction_mask(), to.fraction_width >= from.fraction_width
+
+  claim 1 <= widened <= to.fraction_mask()
+  claim widened >> (to.fraction_width - from.fraction_width) == fraction
+}
