@@ -246,6 +246,12 @@ pub fn Converter.convert_into(
       and @may_convert(packed, count, output[old output.size..], result)
   }
 
+  // The output reads back as the words that it had, and then the new ones. Narrower words can't be
+  // told from padding.
+  claim if succeeds and @target.layout.packing.width >= 8 {
+    @target.layout.packing.can_join(old output, output[old output.size..])
+  }
+
   claim if fails { output == old output }
   claim if fails NoCounterpart(refusal) { @may_refuse(packed, count, refusal) }
   claim every n: Size {

@@ -43,6 +43,15 @@ internal spec fn Packing.spells(self, bytes: [u8], words: [u64]) -> Bool {
     and every i, word in words { @has_word(bytes, i, word) }
 }
 
+// Whether any words that `a` is, and then any that `b` is, are what the two are once joined.
+internal spec fn Packing.can_join(self, a: [u8], b: [u8]) -> Bool {
+  every in_a: List<u64> {
+    every in_b: List<u64> {
+      if @spells(a, in_a) and @spells(b, in_b) { @spells(a + b, in_a + in_b) }
+    }
+  }
+}
+
 // Whether every bit that's set in the bytes belongs to one of the first `count` words.
 internal spec fn Packing.is_clear_after(self, bytes: [u8], count: Int) -> Bool {
   every at in count * @width..8 * bytes.size { not @bit(bytes, at) }
