@@ -26,6 +26,8 @@
     unless the caller asks, and slows no other word.
 11. An array's words get the same answers as they do singly.
 12. With payloads kept, an IEEE single NaN that goes to IEEE double and back is the same word.
+13. If the target's words have at least 8 bits, pieces that are accepted onto one output, empty at
+    first, read back as all their words in order.
 
 ## Other rules
 - A word has at most 64 bits, of which at most 48 are the exponent, with all its pieces and its
@@ -60,4 +62,5 @@
 - A number's most normalized word has the lowest exponent by value, not by code. It's written with
   an exponent of -0 only if the same word with +0 is reserved, which an unlisted sign bit is.
 - Bytes that aren't a whole number of words are refused. That and the other refusals of a size come
-  before the refusal of a cut, which comes before that of any word.
+  before the refusal of a cut. Next is that of an output that ends inside a word, and last is that
+  of any word.

@@ -5,7 +5,10 @@ part proofs/converter
 import ./fast { Lanes, Plan }
 import ./forecast { Forecast }
 import ./layout { Layout, Value, WordTooWide }
-import ./packing { WrongSize, all_fit, batch_size, buffer_size, goes_on, is_found_in, joins_up }
+import ./packing {
+  WrongSize, all_fit, batch_size, buffer_size, goes_on, is_found_in, joins_after_whole_words,
+  joins_up,
+}
 import ./rules { fate_of, is_right_for, is_right_for_payload, is_right_for_reserved }
 import ./tally { Tally }
 import ./target { Converted, Outcome, Rounding, Target }
@@ -233,7 +236,8 @@ pub fn Converter.convert(self, packed: [u8], count: Size? = none) -> Conversion
 }
 
 // Like `convert`, but adds the bytes to `output`, which a failure leaves as it was. Long data can
-// be converted in pieces, if each but the last has a multiple of 8 words and so ends on a byte.
+// be converted in pieces, if each but the last has a multiple of 8 words and so ends on a byte. If
+// the target's words aren't whole bytes, none can be added to an output that ends inside one.
 pub fn Converter.convert_into(
   self,
   packed: [u8],
@@ -248,7 +252,8 @@ pub fn Converter.convert_into(
 
   // The output reads back as the words that it had, and then the new ones. Narrower words can't be
   // told from padding.
-  claim if succeeds and @target.layout.packing.width >= 8 {
+  spec width = @target.layout.wiring.width
+  claim if succeeds and width >= 8 {
     @target.layout.packing.can_join(old output, output[old output.size..])
   }
 
@@ -258,6 +263,8 @@ pub fn Converter.convert_into(
     if @source.packing.is_count(n, packed.size, count) {
       if @source.packing.is_cut(packed, n, count) {
         fails WrongSize(:cut_inside_word(_))
+      } else if n > 0 and width % 8 != 0 and 8 * old output.size % width != 0 {
+        fails WrongSize(:output_ends_inside_word(_))
       } else {
         never fails WrongSize
       }
@@ -269,6 +276,10 @@ pub fn Converter.convert_into(
 
   total = @source.packing.count_in(packed, count)
   size_before = output.size
+  if total > 0 and @target.layout.packing.ends_inside_word(size_before) {
+    fail WrongSize.output_ends_inside_word(size_before)
+  }
+
   output.reserve(@target.layout.packed_size(total))
 
   var tally = Tally {}, lanes = Lanes {}
@@ -302,6 +313,7 @@ pub fn Converter.convert_into(
   }
 
   prove @source.packing.spells(packed, done.given) and @accounts_for(done, tally)
+  proof joins_after_whole_words(@target.layout.packing, old output, output[size_before..])
   tally
 }
 

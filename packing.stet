@@ -13,13 +13,15 @@ internal const batch_size = 256
 internal const buffer_size = batch_size * 8 + 16
 internal type Buffer = [u8; buffer_size]
 
-// Each case holds the number of bytes that were given, and `not_the_count` also holds the count.
+// Each case holds the number of bytes that are at fault, and `not_the_count` also holds the count.
 pub type WrongSize =
   | not_whole_words(Size)
   | needs_count(Size)
   | not_the_count(Size, Size)
   // No count was given, and a bit after the last whole word is set.
   | cut_inside_word(Size)
+  // Words that were added to this output wouldn't start where a reader looks for one.
+  | output_ends_inside_word(Size)
 
 pub WrongSize is Shown {
   fn text(self) -> Text {
@@ -30,6 +32,9 @@ pub WrongSize is Shown {
       :cut_inside_word(size) =>
         "the data may be cut inside a word, since its {size} bytes have a bit set after the last "
           + "whole word; giving the count accepts it"
+      :output_ends_inside_word(size) =>
+        "the output ends inside a word, after {size} bytes, so no words can be added to it; cut "
+          + "the data at multiples of 8 words"
     }
   }
 }
@@ -141,6 +146,12 @@ fn Packing.has_bit_after(self, packed: [u8], count: Size) -> Bool {
   last = packed[packed.size - 1]
   proof ends_with_zeros(packed, @order is :little_endian, used)
   (if @order is :little_endian { last >> used } else { last <<% used }) != 0
+}
+
+// Whether words can't be added after this many bytes. Words that are whole bytes can follow
+// anything, such as a header.
+internal fn Packing.ends_inside_word(self, size: Size) -> Bool {
+  @width % 8 != 0 and 8 * size % @width != 0
 }
 
 // Fills `words` with the batch that begins at word number `start`.

@@ -111,9 +111,10 @@ proof fn staged_words(packing: Packing, bytes: [u8], buffer: [u8], words: [u64])
   claim packing.spells(bytes, words)
 }
 
-// Packed bytes can be joined after any multiple of 8 words.
+// Packed bytes can be joined wherever there's no padding, as after any multiple of 8 words.
 internal proof fn joins_up(packing: Packing, a: [u8], in_a: [u64], b: [u8], in_b: [u64]) {
-  require packing.spells(a, in_a), packing.spells(b, in_b), in_a.size % 8 == 0
+  require packing.spells(a, in_a), packing.spells(b, in_b)
+  require in_a.size % 8 == 0 or in_a.size * packing.width == 8 * a.size
   claim packing.spells(a + b, in_a + in_b)
 
   prove every at in 8 * a.size..8 * (a + b).size {
@@ -121,6 +122,30 @@ internal proof fn joins_up(packing: Packing, a: [u8], in_a: [u64], b: [u8], in_b
   }
 
   prove every i, word in in_a + in_b { packing.has_word(a + b, i, word) }
+}
+
+// Padding is under 8 bits, so with words of at least 8, bytes that end with a word have none.
+internal proof fn joins_after_whole_words(packing: Packing, a: [u8], b: [u8]) {
+  spec is_whole = packing.width % 8 == 0 or 8 * a.size % packing.width == 0
+  claim if packing.width >= 8 and (is_whole or b.size == 0) { packing.can_join(a, b) }
+
+  prove every in_a: List<u64> {
+    every in_b: List<u64> {
+      if packing.width >= 8
+          and (is_whole or b.size == 0)
+          and packing.spells(a, in_a)
+          and packing.spells(b, in_b) {
+        packing.spells(a + b, in_a + in_b)
+      }
+    }
+  } by {
+    if b.size == 0 {
+      prove a + b == a and in_a + in_b == in_a
+    } else {
+      prove in_a.size * packing.width == 8 * a.size
+      joins_up(packing, a, in_a, b, in_b)
+    }
+  }
 }
 
 internal spec fn Packing.begins_with(self, bytes: [u8], words: [u64]) -> Bool {

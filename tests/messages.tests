@@ -11,6 +11,9 @@ test "a refusal says what was wrong" {
   expect "{WrongSize.cut_inside_word(5)}"
     == "the data may be cut inside a word, since its 5 bytes have a bit set after the last whole "
       + "word; giving the count accepts it"
+  expect "{WrongSize.output_ends_inside_word(5)}"
+    == "the output ends inside a word, after 5 bytes, so no words can be added to it; cut the data "
+      + "at multiples of 8 words"
 }
 
 test "a forecast names each risk by itself" {
