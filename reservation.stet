@@ -1,7 +1,7 @@
 // Turns a description's reserved patterns into patches that don't overlap.
 
 import ./coding { Coding }
-import ./description { BadDescription, Description, Meaning, Pattern, Range }
+import ./description { BadDescription, Description, Meaning, Pattern, Range, Reserved }
 import ./patch { Patch, Span, all_words, carve_all, covers, none_is_empty }
 import ./wiring { Parts, Wiring }
 
@@ -31,6 +31,19 @@ internal spec fn is_unlisted_sign(description: Description, wiring: Wiring, part
     and wiring.coding.code_of(parts.exponent) == 0
     and parts.fraction == 0
     and not description.reserved.any(each => matches(each.pattern, wiring, parts))
+}
+
+// Whether the pattern matches a word to which the description gives its meaning.
+internal spec fn takes_effect(
+  reserved: Reserved,
+  description: Description,
+  wiring: Wiring,
+) -> Bool {
+  any parts: Parts {
+    wiring.spells(parts)
+      and matches(reserved.pattern, wiring, parts)
+      and described_meaning(description, wiring, parts) == reserved.meaning
+  }
 }
 
 spec fn matches(pattern: Pattern, wiring: Wiring, parts: Parts) -> Bool {

@@ -35,13 +35,18 @@ pub fn machine(edit rng: Rng, limits: Limits) -> Description {
 fn with_patterns(edit rng: Rng, start: Description, tries: Int) -> Description {
   var layout = start
   for _ in 0..tries {
-    meanings: List<Meaning> = [:infinity, :not_a_number, :named("missing"), :named("blank")]
-    meaning = pick(edit rng, meanings)
-    layout.reserved.push(Reserved { meaning, pattern: pattern(edit rng, layout) })
+    layout.reserved.push(reserved(edit rng, layout))
     _ = Layout(layout) catch :impossible_pattern(_) | :no_zero { _ = layout.reserved.pop() }
   }
 
   layout
+}
+
+// Returns a pattern and a meaning, which the layout may refuse.
+pub fn reserved(edit rng: Rng, layout: Description) -> Reserved {
+  meanings: List<Meaning> = [:infinity, :not_a_number, :named("missing"), :named("blank")]
+  meaning = pick(edit rng, meanings)
+  Reserved { meaning, pattern: pattern(edit rng, layout) }
 }
 
 fn pattern(edit rng: Rng, layout: Description) -> Pattern {
