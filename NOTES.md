@@ -28,6 +28,7 @@
 12. With payloads kept, an IEEE single NaN that goes to IEEE double and back is the same word.
 13. If the target's words have at least 8 bits, pieces that are accepted onto one output, empty at
     first, read back as all their words in order.
+14. Every pattern of an accepted description matches a word that has its meaning.
 
 ## Other rules
 - A word has at most 64 bits, of which at most 48 are the exponent, with all its pieces and its
@@ -37,7 +38,9 @@
 - The contents of unused bits aren't carried over, and don't count as a loss.
 - A fraction that's narrower than one digit of its base is refused, and so is a layout whose every
   zero is reserved.
-- A reserved pattern that's empty, runs past its field or sets an unused bit is refused.
+- A reserved pattern that's empty, runs past its field or sets an unused bit is refused. One that
+  only repeats what earlier patterns say is accepted.
+- If a description has several faults, any one may be named.
 - An unlisted sign bit is a negative NaN. It becomes the target's listed negative NaN if there is one,
   or else the target's unlisted sign bit, or else a listed positive NaN.
 - A two's complement layout has no negative zero, even if an unnormalized zero has its sign bit set.

@@ -20,7 +20,8 @@ pub data Description {
   whole_bits: Int = 0,
   leading_bit: LeadingBit = :stored,
   negatives: Negatives = :sign_magnitude,
-  // If several of these match a word, the first one gives its meaning.
+  // If several of these match a word, the first one gives its meaning. Each has to match some word
+  // that ends up with its meaning.
   reserved: List<Reserved> = [],
   order: Order = :big_endian,
 }
@@ -111,8 +112,9 @@ pub type BadDescription =
   | complement_needs_sign
   | bias_out_of_range
   | point_outside_significand
-  // This holds the pattern's position in `reserved`.
+  // These hold the pattern's position in `reserved`.
   | impossible_pattern(Int)
+  | hidden_pattern(Int)
   | no_zero
   | odd_pdp_width
 
@@ -131,6 +133,9 @@ BadDescription is Shown {
         "the bias has to be between -2^{max_exponent_width} and 2^{max_exponent_width}"
       :point_outside_significand => "whole_bits has to be between 0 and the significand's width"
       :impossible_pattern(index) => "reserved pattern {index} is empty, or doesn't fit the fields"
+      :hidden_pattern(index) =>
+        "earlier patterns give other meanings to every word of reserved pattern {index}, so list "
+          + "it earlier"
       :no_zero => "every way to write zero is reserved"
       :odd_pdp_width => "pdp_endian needs a width that's a multiple of 16"
     }

@@ -37,6 +37,17 @@ internal fn Patch.has(self, parts: Parts) -> Bool {
   parts.negative == @negative and @exponents.has(parts.exponent) and @fractions.has(parts.fraction)
 }
 
+internal fn Patch.meets(self, other: Patch) -> Bool {
+  claim result == any parts: Parts { @has(parts) and other.has(parts) }
+
+  (exponents, fractions) =
+    (@exponents.overlap(other.exponents), @fractions.overlap(other.fractions))
+  spec corner = Patch { ..self, exponents, fractions }.first()
+  is_shared = @negative == other.negative and not exponents.is_empty() and not fractions.is_empty()
+  prove is_shared == (@has(corner) and other.has(corner))
+  is_shared
+}
+
 internal spec fn Patch.is_empty(self) -> Bool { @exponents.is_empty() or @fractions.is_empty() }
 
 internal spec fn covers(patches: [Patch], parts: Parts) -> Bool {

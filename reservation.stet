@@ -94,9 +94,30 @@ internal fn reserve(
     }
   }
 
+  claim if succeeds {
+    every each in result {
+      if each.is_unlisted { each.meaning is :not_a_number }
+    }
+  }
+
+  // A pattern is only refused as hidden if it would be ignored, and no other is ignored.
+  claim if succeeds {
+    every each in description.reserved { takes_effect(each, description, wiring) }
+  }
+
+  claim if fails :hidden_pattern(index) {
+    description.reserved.get(index) is some(hidden)
+      and not takes_effect(hidden, description, wiring)
+  }
+
   var reservations = List<Reservation>()
   for index, reserved in description.reserved {
+    invariant every each in description.reserved[..index] {
+      takes_effect(each, description, wiring)
+    }
+
     invariant none_is_empty(free) and every each in reservations { not each.patch.is_empty() }
+    invariant every each in reservations { not each.is_unlisted }
     invariant every parts: Parts {
       is_listed = description.reserved[..index].any(each => matches(each.pattern, wiring, parts))
       covers(free, parts) == (wiring.spells(parts) and not is_listed)
@@ -114,6 +135,7 @@ internal fn reserve(
 
     patches = patches_of(reserved.pattern, wiring) else fail :impossible_pattern(index)
     reservations.append(reserve_as(reserved.meaning, edit free, patches, wiring.coding))
+    if not gives_meaning(reservations, patches, reserved.meaning) { fail :hidden_pattern(index) }
   }
 
   // A sign bit alone is its own two's complement, so it's the negative of no number.
@@ -131,6 +153,18 @@ internal fn reserve(
   }
 
   reservations
+}
+
+// Whether any word of the patches is reserved with this meaning.
+fn gives_meaning(reservations: [Reservation], patches: [Patch], meaning: Meaning) -> Bool {
+  claim result == any parts: Parts {
+    covers(patches, parts)
+      and any each in reservations { each.patch.has(parts) and each.meaning == meaning }
+  }
+
+  reservations.any(
+    each => patches.any(patch => patch.meets(each.patch)) and each.meaning == meaning
+  )
 }
 
 fn reserve_as(

@@ -36,7 +36,9 @@ fn with_patterns(edit rng: Rng, start: Description, tries: Int) -> Description {
   var layout = start
   for _ in 0..tries {
     layout.reserved.push(reserved(edit rng, layout))
-    _ = Layout(layout) catch :impossible_pattern(_) | :no_zero { _ = layout.reserved.pop() }
+    _ = Layout(layout) catch :impossible_pattern(_) | :hidden_pattern(_) | :no_zero {
+      _ = layout.reserved.pop()
+    }
   }
 
   layout

@@ -1,4 +1,4 @@
-import ../refloat { Forecast, NoCounterpart, WordTooWide, WrongSize }
+import ../refloat { BadDescription, Forecast, NoCounterpart, WordTooWide, WrongSize }
 
 test "a refusal says what was wrong" {
   expect "{NoCounterpart { word: 0x7c00, index: 3 }}"
@@ -14,6 +14,8 @@ test "a refusal says what was wrong" {
   expect "{WrongSize.output_ends_inside_word(5)}"
     == "the output ends inside a word, after 5 bytes, so no words can be added to it; cut the data "
       + "at multiples of 8 words"
+  expect "{BadDescription.hidden_pattern(3)}"
+    == "earlier patterns give other meanings to every word of reserved pattern 3, so list it earlier"
 }
 
 test "a forecast names each risk by itself" {

@@ -1,8 +1,10 @@
 // Patterns that would miss the words that they're meant to reserve.
 
 import random
-import ../machines { ieee_single }
-import ../refloat { BadDescription, Description, Layout, Meaning, Pattern, Reserved }
+import ../machines { ieee_double, ieee_single }
+import ../refloat {
+  BadDescription, Converted, Converter, Description, Fields, Layout, Meaning, Pattern, Reserved,
+}
 import ./invent
 import ./model
 
@@ -11,14 +13,32 @@ fn adding(layout: Description, meaning: Meaning, pattern: Pattern) -> Descriptio
   Description { ..layout, reserved: layout.reserved + [Reserved { meaning, pattern }] }
 }
 
-test "a name that's added for a NaN is refused, or read" {
-  layout = Layout(
-    adding(ieee_single, :named("missing"), :word(0x7fc0_0001))
-  ) catch BadDescription(_) {
-    return
-  }
+const missing = Meaning.named("missing")
 
-  expect "{layout.read(0x7fc0_0001)}" == "missing"
+test "a pattern is refused if earlier ones give other meanings to all its words" {
+  // The IEEE single's code 255 is shared among its three patterns.
+  pattern = each(Pattern.word(0x7fc0_0001), :fields(Fields { exponent: :only(255) }))
+  expect Layout(adding(ieee_single, missing, pattern)) fails :hidden_pattern(3)
+}
+
+test "a pattern is accepted if any of its words ends up with its meaning" {
+  repeated = Layout(adding(ieee_single, :not_a_number, :word(0x7fc0_0001)))
+  expect "{repeated.read(0x7fc0_0001)}" == "NaN"
+
+  wider = Layout(adding(ieee_single, missing, :fields(Fields { exponent: :between(254, 255) })))
+  expect "{wider.read(0x7f00_0000)}" == "missing" and "{wider.read(0x7f80_0000)}" == "infinity"
+}
+
+test "a name that's listed first is carried across" {
+  (single, double) = (u64(0x7fc0_0001), u64(0x7ff8_0000_0000_0001))
+  converter = Converter(naming_first(ieee_single, single), naming_first(ieee_double, double))
+  expect converter.forecast().is_lossless()
+  expect converter.convert_word(single) == Converted { word: double, outcome: :reserved }
+}
+
+fn naming_first(layout: Description, word: u64) -> Layout {
+  first = Reserved { meaning: missing, pattern: :word(word) }
+  Layout(Description { ..layout, reserved: [first] + layout.reserved })
 }
 
 // Returns each word of a tiny layout that the pattern matches.
@@ -35,5 +55,28 @@ test "each pattern of an accepted description matches a word that has its meanin
   for each in machine.reserved {
     expect matched(machine, each.pattern)
       .any(word => layout.read(word).content == :reserved(each.meaning))
+  }
+}
+
+test "a pattern is refused as hidden just if the model gives none of its words its meaning" (
+  seed: u64,
+) {
+  var rng = random.new(seed)
+  start = invent.machine(edit rng, invent.tiny)
+  for _ in 0..10 {
+    Reserved { meaning, pattern } = invent.reserved(edit rng, start)
+    machine = adding(start, meaning, pattern)
+    words = matched(machine, pattern)
+    is_hidden = words.all(word => model.reading(machine, word).meaning != meaning)
+    _ = Layout(machine) catch refusal {
+      match refusal {
+        :hidden_pattern(index) => expect is_hidden and index == start.reserved.size
+        else => expect refusal is :impossible_pattern(_) | :no_zero
+      }
+
+      continue
+    }
+
+    expect not is_hidden
   }
 }

@@ -128,7 +128,7 @@ fn invented(edit rng: Rng, limits: invent.Limits) -> Description {
   code = invent.edgy(edit rng, 0, Int(model.exponent_count(machine) - 1))
   nans = Reserved { meaning: :not_a_number, pattern: :fields(Fields { exponent: :only(code) }) }
   flagged = Description { ..machine, reserved: machine.reserved + [nans] }
-  _ = Layout(flagged) catch :no_zero { return machine }
+  _ = Layout(flagged) catch :hidden_pattern(_) | :no_zero { return machine }
   flagged
 }
 
