@@ -1,7 +1,7 @@
 // Patterns that would miss the words that they're meant to reserve.
 
 import random
-import ../machines { ieee_double, ieee_single }
+import ../machines { ieee_double, ieee_single, mil_1750a_single }
 import ../refloat {
   BadDescription, Converted, Converter, Description, Fields, Layout, Meaning, Pattern, Reserved,
 }
@@ -79,4 +79,14 @@ test "a pattern is refused as hidden just if the model gives none of its words i
 
     expect not is_hidden
   }
+}
+
+test "a 1750A's infinity for either sign is refused, or has both" {
+  top = Fields { exponent: :only(0x7f), fraction: :only(0) }
+  layout = Layout(adding(mil_1750a_single, :infinity, :fields(top))) catch BadDescription(_) {
+    return
+  }
+
+  expect "{layout.read(0x0000_007f)}" == "infinity"
+  expect "{layout.read(0x8000_007f)}" == "-infinity"
 }
