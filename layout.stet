@@ -5,7 +5,9 @@ import ./description { BadDescription, Description, LeadingBit, Meaning }
 import ./magnitude { Magnitude, product_has_width, products_in_order }
 import ./packing { Packing, WrongSize, batch_size, buffer_size, all_fit, goes_on, joins_up }
 import ./patch { Patch, Span, all_words, carve_all, covers, none_is_empty }
-import ./reservation { Reservation, described_meaning, is_unlisted_sign, reserve, takes_effect }
+import ./reservation {
+  Reservation, described_meaning, is_unlisted_sign, misses_a_sign, reserve, takes_effect,
+}
 import ./scale { Scale }
 import ./wiring { Parts, Wiring }
 
@@ -161,6 +163,11 @@ pub fn Layout.new(description: Description) -> Layout fails BadDescription {
   // No pattern is ignored.
   claim if succeeds {
     every each in description.reserved { takes_effect(each, description, result.wiring) }
+  }
+
+  // Nor is half of one.
+  claim if succeeds {
+    every each in description.reserved { not misses_a_sign(each.pattern, result.wiring) }
   }
 
   claim if succeeds { result.packing.order == description.order }

@@ -46,6 +46,20 @@ internal spec fn takes_effect(
   }
 }
 
+// Whether a pattern that's for either sign matches no word of one that the layout has.
+internal spec fn misses_a_sign(pattern: Pattern, wiring: Wiring) -> Bool {
+  pattern is :fields(fields)
+    and fields.sign is :either
+    and (not matches_sign(pattern, wiring, false)
+      or wiring.sign_bit != 0 and not matches_sign(pattern, wiring, true))
+}
+
+spec fn matches_sign(pattern: Pattern, wiring: Wiring, negative: Bool) -> Bool {
+  any parts: Parts {
+    parts.negative == negative and wiring.spells(parts) and matches(pattern, wiring, parts)
+  }
+}
+
 spec fn matches(pattern: Pattern, wiring: Wiring, parts: Parts) -> Bool {
   match pattern {
     :word(word) => wiring.split(word) == parts

@@ -3,7 +3,8 @@
 import random
 import ../machines { ieee_double, ieee_single, mil_1750a_single }
 import ../refloat {
-  BadDescription, Converted, Converter, Description, Fields, Layout, Meaning, Pattern, Reserved,
+  BadDescription, Converted, Converter, Description, Fields, Layout, Meaning, Negatives, Pattern,
+  Range, Reserved, Value,
 }
 import ./invent
 import ./model
@@ -89,4 +90,24 @@ test "a 1750A's infinity for either sign is refused, or has both" {
 
   expect "{layout.read(0x0000_007f)}" == "infinity"
   expect "{layout.read(0x8000_007f)}" == "-infinity"
+}
+
+test "an accepted pattern for either sign matches words of both, however negatives are written" {
+  machine = Description {
+    fields: [:sign, :exponent(2), :fraction(2)],
+    bias: 2,
+    leading_bit: :hidden_with_zero_exponent,
+    negatives: each(Negatives.all),
+  }
+
+  pattern = Pattern.fields(Fields {
+    exponent: each(Range.all, :only(0), :only(3), :between(1, 3)),
+    fraction: :between(each(0..=4), each(0..=4)),
+  })
+
+  layout = Layout(adding(machine, missing, pattern)) catch BadDescription(_) { return }
+  values = invent.every_word(machine).map(word => layout.read(word))
+  for negative in [false, true] {
+    expect values.has(Value { negative, content: :reserved(missing) })
+  }
 }
