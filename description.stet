@@ -93,7 +93,8 @@ pub type Pattern = word(u64) | fields(Fields)
 
 // The exponent and the fraction are the magnitude's, after any complement has been undone, so one
 // pattern can cover both signs. Under `twos_complement_fraction`, a negative's fraction then runs
-// from 1 to 2^width. The exponent's range is of codes, so it can have -0 without +0.
+// from 1 to 2^width. The exponent's range is of codes, so it can have -0 without +0. A pattern for
+// either sign has to match a word of each that the layout has.
 pub data Fields { sign: Signs = :either, exponent: Range = :all, fraction: Range = :all }
 
 pub type Signs = either | positive | negative
@@ -115,6 +116,7 @@ pub type BadDescription =
   // These hold the pattern's position in `reserved`.
   | impossible_pattern(Int)
   | hidden_pattern(Int)
+  | one_sided_pattern(Int)
   | no_zero
   | odd_pdp_width
 
@@ -136,6 +138,9 @@ BadDescription is Shown {
       :hidden_pattern(index) =>
         "earlier patterns give other meanings to every word of reserved pattern {index}, so list "
           + "it earlier"
+      :one_sided_pattern(index) =>
+        "reserved pattern {index} is for either sign, but matches words of only one, so give each "
+          + "sign its own pattern"
       :no_zero => "every way to write zero is reserved"
       :odd_pdp_width => "pdp_endian needs a width that's a multiple of 16"
     }

@@ -124,10 +124,19 @@ internal fn reserve(
       and not takes_effect(hidden, description, wiring)
   }
 
+  // The same goes for one that misses a sign.
+  claim if succeeds {
+    every each in description.reserved { not misses_a_sign(each.pattern, wiring) }
+  }
+
+  claim if fails :one_sided_pattern(index) {
+    description.reserved.get(index) is some(refused) and misses_a_sign(refused.pattern, wiring)
+  }
+
   var reservations = List<Reservation>()
   for index, reserved in description.reserved {
     invariant every each in description.reserved[..index] {
-      takes_effect(each, description, wiring)
+      takes_effect(each, description, wiring) and not misses_a_sign(each.pattern, wiring)
     }
 
     invariant none_is_empty(free) and every each in reservations { not each.patch.is_empty() }
@@ -148,6 +157,9 @@ internal fn reserve(
     }
 
     patches = patches_of(reserved.pattern, wiring) else fail :impossible_pattern(index)
+    is_for_either = reserved.pattern is :fields(fields) and fields.sign is :either
+    if is_for_either and not has_every_sign(patches, wiring) { fail :one_sided_pattern(index) }
+
     reservations.append(reserve_as(reserved.meaning, edit free, patches, wiring.coding))
     if not gives_meaning(reservations, patches, reserved.meaning) { fail :hidden_pattern(index) }
   }
@@ -167,6 +179,19 @@ internal fn reserve(
   }
 
   reservations
+}
+
+// Whether the patches have a word of each sign that the layout has.
+fn has_every_sign(patches: [Patch], wiring: Wiring) -> Bool {
+  claim result == every negative: Bool {
+    if wiring.sign_bit != 0 or not negative {
+      any parts: Parts {
+        parts.negative == negative and wiring.spells(parts) and covers(patches, parts)
+      }
+    }
+  }
+
+  all_words(wiring).all(words => patches.any(patch => patch.meets(words)))
 }
 
 // Whether any word of the patches is reserved with this meaning.

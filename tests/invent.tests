@@ -36,7 +36,10 @@ fn with_patterns(edit rng: Rng, start: Description, tries: Int) -> Description {
   var layout = start
   for _ in 0..tries {
     layout.reserved.push(reserved(edit rng, layout))
-    _ = Layout(layout) catch :impossible_pattern(_) | :hidden_pattern(_) | :no_zero {
+    _ = Layout(layout) catch :impossible_pattern(_)
+        | :hidden_pattern(_)
+        | :one_sided_pattern(_)
+        | :no_zero {
       _ = layout.reserved.pop()
     }
   }
@@ -53,10 +56,11 @@ pub fn reserved(edit rng: Rng, layout: Description) -> Reserved {
 
 fn pattern(edit rng: Rng, layout: Description) -> Pattern {
   if rng.chance(0.3) { return :word(word(edit rng, layout)) }
+  past_the_top = Int(layout.negatives is :twos_complement_fraction)
   :fields(Fields {
     sign: if rng.chance(0.6) { :either } else { pick(edit rng, Signs.all) },
     exponent: range(edit rng, Int(model.exponent_count(layout) - 1)),
-    fraction: range(edit rng, Int((i128(1) << model.fraction_bits(layout)) - 1)),
+    fraction: range(edit rng, Int((i128(1) << model.fraction_bits(layout)) - 1) + past_the_top),
   })
 }
 

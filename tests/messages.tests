@@ -16,6 +16,9 @@ test "a refusal says what was wrong" {
       + "at multiples of 8 words"
   expect "{BadDescription.hidden_pattern(3)}"
     == "earlier patterns give other meanings to every word of reserved pattern 3, so list it earlier"
+  expect "{BadDescription.one_sided_pattern(0)}"
+    == "reserved pattern 0 is for either sign, but matches words of only one, so give each sign its "
+      + "own pattern"
 }
 
 test "a forecast names each risk by itself" {

@@ -4,7 +4,7 @@ import random
 import ../machines { ieee_double, ieee_single, mil_1750a_single }
 import ../refloat {
   BadDescription, Converted, Converter, Description, Fields, Layout, Meaning, Negatives, Pattern,
-  Range, Reserved, Value,
+  Range, Reserved, Signs, Value,
 }
 import ./invent
 import ./model
@@ -72,7 +72,7 @@ test "a pattern is refused as hidden just if the model gives none of its words i
     _ = Layout(machine) catch refusal {
       match refusal {
         :hidden_pattern(index) => expect is_hidden and index == start.reserved.size
-        else => expect refusal is :impossible_pattern(_) | :no_zero
+        else => expect refusal is :impossible_pattern(_) | :one_sided_pattern(_) | :no_zero
       }
 
       continue
@@ -82,14 +82,40 @@ test "a pattern is refused as hidden just if the model gives none of its words i
   }
 }
 
-test "a 1750A's infinity for either sign is refused, or has both" {
-  top = Fields { exponent: :only(0x7f), fraction: :only(0) }
-  layout = Layout(adding(mil_1750a_single, :infinity, :fields(top))) catch BadDescription(_) {
-    return
-  }
+// Returns the 1750A single with an infinity at its largest exponent, for each sign and fraction.
+fn with_infinities(patterns: [(Signs, Range)]) -> Layout {
+  reserved = patterns.map(((sign, fraction)) => Reserved {
+    meaning: :infinity,
+    pattern: :fields(Fields { sign, exponent: :only(0x7f), fraction }),
+  })
 
-  expect "{layout.read(0x0000_007f)}" == "infinity"
-  expect "{layout.read(0x8000_007f)}" == "-infinity"
+  Layout(Description { ..mil_1750a_single, reserved })
+}
+
+test "a pattern for either sign is refused if only one has its fractions" {
+  expect with_infinities([(:either, :only(each(0, 1 << 23)))]) fails :one_sided_pattern(0)
+}
+
+test "a pattern for each sign reserves both of a 1750A's infinities" {
+  from = with_infinities([(:positive, :only(0)), (:negative, :only(1 << 23))])
+  converter = Converter(from, Layout(ieee_double))
+  expect converter.convert_word(0x0000_007f)
+    == Converted { word: 0x7ff0_0000_0000_0000, outcome: :reserved }
+  expect converter.convert_word(0x8000_007f)
+    == Converted { word: 0xfff0_0000_0000_0000, outcome: :reserved }
+}
+
+test "a range that has words of both signs is accepted, though it starts at 0" {
+  layout = with_infinities([(:either, :between(0, 5))])
+  expect "{layout.read(0xffff_ff7f)}" == "-infinity" and "{layout.read(0x8000_007f)}" == "-0x1p+127"
+}
+
+test "it's what a pattern matches by itself that has to have both signs" {
+  // An earlier pattern can neither take a sign from it, nor make up for one.
+  expect with_infinities([(:negative, :all), (:either, :only(0))]) fails :one_sided_pattern(1)
+  negatives = adding(ieee_single, missing, :fields(Fields { sign: :negative, exponent: :only(1) }))
+  layout = Layout(adding(negatives, :infinity, :fields(Fields { exponent: :only(1) })))
+  expect "{layout.read(0x0080_0000)}" == "infinity" and "{layout.read(0x8080_0000)}" == "missing"
 }
 
 test "an accepted pattern for either sign matches words of both, however negatives are written" {
@@ -105,7 +131,16 @@ test "an accepted pattern for either sign matches words of both, however negativ
     fraction: :between(each(0..=4), each(0..=4)),
   })
 
-  layout = Layout(adding(machine, missing, pattern)) catch BadDescription(_) { return }
+  layout = Layout(adding(machine, missing, pattern)) catch refusal {
+    signs = Set.of(matched(machine, pattern).map(word => model.fields_of(machine, word).negative))
+    match refusal {
+      :one_sided_pattern(_) => expect signs.size == 1
+      else => expect refusal is :impossible_pattern(_) | :no_zero
+    }
+
+    return
+  }
+
   values = invent.every_word(machine).map(word => layout.read(word))
   for negative in [false, true] {
     expect values.has(Value { negative, content: :reserved(missing) })
