@@ -155,6 +155,40 @@ fn Block.exponent_for(self, x: Magnitude) -> Int {
   @patch.exponents.first + steps
 }
 
+// Spells x in steps of at most 2^unit, if the block can. This takes the highest exponent that will
+// do, since its run goes furthest.
+fn Block.run_from(self, x: Magnitude, unit: Int) -> Held? {
+  claim if result is some(held) { @gives(held) and held.magnitude == x }
+
+  least = Magnitude.of(@least_significand(), @first_unit)
+  doublings = min(x.exponent - least.exponent - Int(x.bits < least.bits), unit - @first_unit)
+  if doublings < 0 { return none }
+
+  exponent = min(@patch.exponents.first + doublings / @digit_bits, @patch.exponents.last)
+  step = @unit_at(exponent)
+  if x.exponent - step > 63 { return none }
+
+  cut = x.cut(step)
+  is_held = cut.is_exact() and @least_significand() <= cut.kept <= @greatest_significand()
+  if is_held { @held(exponent, cut.kept) } else { none }
+}
+
+// Returns the spelling of x whose run goes furthest in steps of at most 2^unit.
+internal fn longest_run(x: Magnitude, unit: Int, blocks: [Block]) -> Held? {
+  claim if result is some(run) {
+    run.magnitude == x and any block in blocks { block.gives(run) }
+  }
+
+  var longest: Held? = none
+  for block in blocks {
+    run = block.run_from(x, unit) else continue
+    if longest is some(best) and best.end_of_run >= run.end_of_run { continue }
+    longest = run
+  }
+
+  longest
+}
+
 // The nearest numbers that are at most, and at least, some number. Where one has several spellings,
 // this has the most normalized, which is the one with the lowest exponent.
 internal data Neighbors { below: Held? = none, above: Held? = none }

@@ -2,7 +2,7 @@
 
 part proofs/forecast
 
-import ./block { Block, Held, fields_in_order }
+import ./block { Block, Held, fields_in_order, longest_run, neighbors_of }
 import ./layout { Layout, Value, numbers_are_in_blocks }
 import ./magnitude {
   Magnitude, compare_by_quotient, floors_in_order, on_finer_grid, product_has_width,
@@ -170,13 +170,16 @@ fn find_rounded(block: Block, to: Layout, ends: Ends) -> Held? {
     invariant at == spans.size
       or every each in spans[at].first..next { is_held_at(each, block, to, ends) }
 
+    if window.last < next { continue }
+
+    nearby = blocks_near(window, block, to)
     for exponent in max(next, window.first)..window.last + 1 {
       invariant every each in window.first..exponent { is_held_at(each, block, to, ends) }
 
-      if find_rounded_at(exponent, block, to, ends) is some(found) { return found }
+      if find_rounded_at(exponent, block, to, nearby, ends) is some(found) { return found }
     }
 
-    next = max(next, window.last + 1)
+    next = window.last + 1
   }
 
   prove every parts: Parts {
@@ -197,8 +200,8 @@ spec fn is_lost(number: Held, block: Block, to: Layout, ends: Ends) -> Bool {
 }
 
 // Numbers whose last bits are further apart than this can't overlap, since a significand has at
-// most 64 bits. That holds even if one of them is moved by a digit, which has fewer.
-const apart = 128
+// most 64 bits.
+const apart = 64
 
 // Returns, in order, the ranges of the block's exponents that have to be searched.
 //
@@ -227,10 +230,14 @@ fn windows(block: Block, targets: [Block]) -> List<Span> {
     period = max(period, target.digit_bits)
   }
 
+  // Most edges are nowhere near this block.
   var spans = edges.map(edge => window_at(edge, block, period))
+  spans.retain(window => not window.is_empty())
   spans.sort_by(window => window.first)
   prove every edge in edges {
-    any window in spans { watches(window, edge, block, period) }
+    every exponent in first..last + 1 {
+      is_clear_of(edge, exponent, block, period) or any window in spans { window.has(exponent) }
+    }
   }
 
   spans
@@ -246,10 +253,23 @@ fn window_at(edge: Int, block: Block, period: Int) -> Span {
   exponents.overlap(Span { first: middle - reach, last: middle + reach + period })
 }
 
+// Returns the target's blocks that could share a number with these exponents of the source's.
+fn blocks_near(window: Span, block: Block, to: Layout) -> List<Block> {
+  claim every exponent in window.first..window.last + 1 { are_near(result, exponent, block, to) }
+
+  (low, high) = (block.unit_at(window.first) - apart, block.unit_at(window.last) + apart)
+  to.blocks.filter(
+    target => target.patch.negative == block.patch.negative
+      and target.first_unit < high
+      and target.unit_at(target.patch.exponents.last) > low
+  )
+}
+
 // Searches the significands at one exponent, passing over each run that the target holds.
-fn find_rounded_at(exponent: Int, block: Block, to: Layout, ends: Ends) -> Held? {
+fn find_rounded_at(exponent: Int, block: Block, to: Layout, nearby: [Block], ends: Ends) -> Held? {
   spec unit = block.exact_unit(exponent)
   proved require block.patch.exponents.first <= exponent <= block.patch.exponents.last
+  proved require are_near(nearby, exponent, block, to)
   claim if result is some(found) {
     is_lost(found, block, to, ends)
   } else {
@@ -292,16 +312,33 @@ fn find_rounded_at(exponent: Int, block: Block, to: Layout, ends: Ends) -> Held?
 
     number = block.held(exponent, significand)
     prove block.gives(number) and number.magnitude.is_product(significand, unit)
-    nearest = to.neighbors(block.patch.negative, number.magnitude).below
-      else panic("a number in range has a neighbor below")
-    if nearest.magnitude != number.magnitude { return number }
-
-    held_to = end_of_held_run(significand, number, nearest, last, to)
+    spelling = spelling_of(number, exponent, block, to, nearby) else return number
+    held_to = end_of_held_run(significand, number, spelling, last, to)
     if held_to == final { break }
     significand = held_to + 1
   }
 
   none
+}
+
+// Returns a way that the target spells one of the block's numbers, if it has any. Where it has
+// several, the most normalized would often have the shortest run.
+fn spelling_of(number: Held, exponent: Int, block: Block, to: Layout, nearby: [Block]) -> Held? {
+  spec negative = block.patch.negative
+  proved require block.gives(number) and number.parts.exponent == exponent
+  proved require are_near(nearby, exponent, block, to)
+  claim if result is some(spelling) {
+    to.gives(negative, spelling) and spelling.magnitude == number.magnitude
+  } else {
+    not to.has_number(negative, number.magnitude)
+  }
+
+  x = number.magnitude
+  if longest_run(x, number.unit, nearby) is some(run) { return run }
+
+  // The target can still have it, in steps that are coarser than the source's.
+  below = try neighbors_of(x, block.patch.negative, nearby).below
+  if below.magnitude == x { below } else { none }
 }
 
 // Given one number as the source and the target spell it, returns a significand up to which the

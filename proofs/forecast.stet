@@ -164,3 +164,18 @@ proof fn run_is_held(to: Layout, negative: Bool, start: Held, y: Magnitude, s: I
     numbers_are_in_blocks(to, negative)
   }
 }
+
+// Whether these are blocks of the target, and include each that has a number of the source's block
+// at this exponent.
+spec fn are_near(nearby: [Block], exponent: Int, block: Block, to: Layout) -> Bool {
+  (every target in nearby {
+    to.blocks.has(target) and target.patch.negative == block.patch.negative
+  })
+    and every target in to.blocks {
+      if target.patch.negative == block.patch.negative
+          and target.first_unit < block.exact_unit(exponent) + 64
+          and target.exact_unit(target.patch.exponents.last) > block.exact_unit(exponent) - 64 {
+        nearby.has(target)
+      }
+    }
+}
