@@ -132,6 +132,14 @@ test "a number steps around a reserved pattern" {
     == (0x407f_ffff, :rounded)
 }
 
+test "naming a word leaves its value's other spellings as numbers" {
+  missing = Reserved { meaning: :named("missing"), pattern: :word(0xc427_0f00) }
+  flagged = Description { ..ibm_single, reserved: [missing] }
+  expect F32(-9999).bits() == 0xc61c_3c00
+  expect convert(flagged, ieee_single, 0xc502_70f0) == (0xc61c_3c00, :exact)
+  expect convert(ieee_single, flagged, 0xc61c_3c00) == (0xc502_70f0, :exact)
+}
+
 test "a word or a stand-in that's too wide is refused" {
   expect convert(ieee_half, ieee_single, 0x1_0000) fails WordTooWide { word: 0x1_0000 }
   expect convert(ieee_single, ieee_half, 0, Options { stand_in: 0x1_0000 }) fails WordTooWide {
