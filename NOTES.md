@@ -1,11 +1,7 @@
 # Notes
 
 ## Open questions
-- What should a NaN become if its payload would spell something else in the target? Kept as it is,
-  the payload of the double 0x7ff0000000000001 would make a single's infinity, and on other machines
-  a payload could make a number, a named pattern or an unlisted sign bit. Rules 4 and 8 forbid those.
-  So for now that NaN gets the word that it has with the option off, and still counts as `reserved`.
-  Nothing tells the caller that its payload was lost.
+None.
 
 ## Rules that always hold
 1. A value that the target can hold is always converted exactly.
@@ -29,6 +25,8 @@
 13. If the target's words have at least 8 bits, pieces that are accepted onto one output, empty at
     first, read back as all their words in order.
 14. Every pattern of an accepted description matches a word that has its meaning.
+15. With payloads kept, a NaN whose payload would spell something else in the target gets the word
+    that it has with the option off, and counts as `reserved`.
 
 ## Other rules
 - A word has at most 64 bits, of which at most 48 are the exponent, with all its pieces and its

@@ -107,6 +107,12 @@ test "a payload is dropped if it would make an infinity" {
   expect carried(vax_f, ieee_single, 0x8000_0000) == 0xffc0_0000
 }
 
+test "a NaN whose payload was dropped can look like another code" {
+  double = carried(vax_f, ieee_double, 0x8000_0000)
+  expect carried(ieee_double, vax_f, double) == 0x8040_0000
+  expect carried(vax_f, ieee_double, 0x8040_0000) == double
+}
+
 test "a payload is dropped if it would make a number, a named pattern or an unlisted sign bit" {
   one_nan = listing(ibm_single, :not_a_number, :word(0x7fff_ffff))
   expect carried(ieee_single, one_nan, 0x7fc0_0001) == 0x7fff_ffff
