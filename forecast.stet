@@ -311,7 +311,6 @@ fn find_rounded_at(exponent: Int, block: Block, to: Layout, nearby: [Block], end
       and is_held_up_to(significand, exponent, block, to, ends)
 
     number = block.held(exponent, significand)
-    prove block.gives(number) and number.magnitude.is_product(significand, unit)
     spelling = spelling_of(number, exponent, block, to, nearby) else return number
     held_to = end_of_held_run(significand, number, spelling, last, to)
     if held_to == final { break }

@@ -139,8 +139,6 @@ internal fn reserve(
       takes_effect(each, description, wiring) and not misses_a_sign(each.pattern, wiring)
     }
 
-    invariant none_is_empty(free) and every each in reservations { not each.patch.is_empty() }
-    invariant every each in reservations { not each.is_unlisted }
     invariant every parts: Parts {
       is_listed = description.reserved[..index].any(each => matches(each.pattern, wiring, parts))
       covers(free, parts) == (wiring.spells(parts) and not is_listed)

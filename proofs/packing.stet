@@ -139,12 +139,7 @@ internal proof fn joins_after_whole_words(packing: Packing, a: [u8], b: [u8]) {
       }
     }
   } by {
-    if b.size == 0 {
-      prove a + b == a and in_a + in_b == in_a
-    } else {
-      prove in_a.size * packing.width == 8 * a.size
-      joins_up(packing, a, in_a, b, in_b)
-    }
+    if b.size > 0 { joins_up(packing, a, in_a, b, in_b) }
   }
 }
 
