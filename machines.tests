@@ -1,7 +1,6 @@
 import codec
 import ./refloat { Converter, Layout }
-
-fn shown(machine: Description, word: u64) -> Text { "{Layout(machine).read(word)}" }
+import ./tests/helpers { shown }
 
 test shown {
   ieee_half, 0x7bff                     => "0x1.ffcp+15"

@@ -5,6 +5,7 @@ import ../refloat {
   Converted, Converter, Description, Field, Fields, Layout, LeadingBit, NegativeExponents, Outcome,
   Pattern, Reserved,
 }
+import ./helpers { convert_double, shown }
 
 // Its numbers are a 4-bit whole number times a power of two.
 fn byte(way: NegativeExponents) -> Description {
@@ -20,17 +21,6 @@ fn reserving(machine: Description, patterns: [Pattern]) -> Description {
     ..machine,
     reserved: patterns.map(pattern => Reserved { meaning: :not_a_number, pattern }),
   }
-}
-
-fn shown(machine: Description, word: u64) -> Text { "{Layout(machine).read(word)}" }
-
-// What a double becomes, both by itself and in an array.
-fn written(to: Description, x: F64) -> (u64, Outcome) {
-  converter = Converter(Layout(ieee_double), Layout(to))
-  Converted { word, outcome } = converter.convert_word(x.bits())
-  result = converter.convert(x.bits().le_bytes())
-  expect result.packed == Layout(to).pack([word]) and result.tally.count(outcome) == 1
-  (word, outcome)
 }
 
 // The exponent that each code stands for.
@@ -53,40 +43,40 @@ test "the bias is taken from the signed exponent" {
 
 test "a number has the lowest exponent by value, and -0 only if +0 is reserved" {
   machine = byte(:sign_magnitude)
-  expect written(machine, 1.0) == (0x78, :exact)
-  expect written(machine, 9.0) == (0x09, :exact)
-  expect written(reserving(machine, [:word(0x09)]), 9.0) == (0x49, :exact)
-  expect written(reserving(machine, [:word(0x09), :word(0x49)]), 9.0) == (0x08, :rounded)
+  expect convert_double(machine, 1.0) == (0x78, :exact)
+  expect convert_double(machine, 9.0) == (0x09, :exact)
+  expect convert_double(reserving(machine, [:word(0x09)]), 9.0) == (0x49, :exact)
+  expect convert_double(reserving(machine, [:word(0x09), :word(0x49)]), 9.0) == (0x08, :rounded)
 
   // A -0 is still more normalized than a 1.
-  expect written(reserving(machine, [:word(0x08)]), 8.0) == (0x48, :exact)
+  expect convert_double(reserving(machine, [:word(0x08)]), 8.0) == (0x48, :exact)
 
   // Here -0 has the lower code.
-  expect written(byte(:inverted_ones_complement), 9.0) == (0x49, :exact)
+  expect convert_double(byte(:inverted_ones_complement), 9.0) == (0x49, :exact)
 }
 
 test "a pattern's range is of codes, and its meaning is written with the lowest" {
   machine = reserving(byte(:sign_magnitude), [:fields(Fields { exponent: :between(3, 5) })])
   expect [0x21, 0x31, 0x41, 0x51, 0x61, 0x01].map(word => shown(machine, u64(word)))
     == ["0x1p+2", "NaN", "NaN", "NaN", "0x1p-2", "0x1p+0"]
-  expect written(machine, 0.0 / 0.0) == (0x30, :reserved)
+  expect convert_double(machine, 0.0 / 0.0) == (0x30, :reserved)
 
   negatives = reserving(byte(:sign_magnitude), [:fields(Fields { exponent: :between(5, 7) })])
-  expect written(negatives, 0.0 / 0.0) == (0x50, :reserved)
+  expect convert_double(negatives, 0.0 / 0.0) == (0x50, :reserved)
 }
 
 test "a zero is written with the lowest code, even if that's -0" {
   machine = byte(each(NegativeExponents.all))
-  expect written(machine, 0.0) == (0x00, :exact)
+  expect convert_double(machine, 0.0) == (0x00, :exact)
 
   last = each(0..7)
-  expect written(reserving(machine, [:fields(Fields { exponent: :between(0, last) })]), 0.0)
+  expect convert_double(reserving(machine, [:fields(Fields { exponent: :between(0, last) })]), 0.0)
     == (u64(last + 1) << 4, :exact)
 }
 
 test "a whole-word complement works on the code" {
   machine = Description { ..byte(:sign_magnitude), negatives: :twos_complement }
-  expect written(machine, -1.0) == (0x88, :exact)
+  expect convert_double(machine, -1.0) == (0x88, :exact)
 
   // The 1 that's added carries through the exponent, and into its sign.
   hidden = Description { ..machine, leading_bit: :hidden_with_zero_word, whole_bits: 1 }
@@ -94,7 +84,7 @@ test "a whole-word complement works on the code" {
 
   // With +0, that number would be the sign bit alone.
   expect shown(hidden, 0x80) == "NaN"
-  expect written(hidden, -1.0) == (0xc0, :exact)
+  expect convert_double(hidden, -1.0) == (0xc0, :exact)
 }
 
 // The two first words of the most negative exponent, and the first of +0.
@@ -118,9 +108,9 @@ const sign_in_the_middle = Description {
 }
 
 test "a word of zeros can be 1" {
-  expect written(sign_in_the_middle, 1.0) == (0x0000_0000, :exact)
-  expect written(sign_in_the_middle, 0.0) == (0x8000_0000, :exact)
-  expect written(sign_in_the_middle, -1.0) == (0xff80_0000, :exact)
+  expect convert_double(sign_in_the_middle, 1.0) == (0x0000_0000, :exact)
+  expect convert_double(sign_in_the_middle, 0.0) == (0x8000_0000, :exact)
+  expect convert_double(sign_in_the_middle, -1.0) == (0xff80_0000, :exact)
   expect shown(sign_in_the_middle, 0x8012_3456) == "0"
 }
 

@@ -9,21 +9,18 @@ import ../refloat {
   Converted, Converter, Description, Fields, Layout, Meaning, NoCounterpart, Options, Pattern,
   Reserved, Rounding, Tally,
 }
+import ./helpers { convert }
 import ./invent
 import ./model
 
 const keeping = Options { keep_payloads: true }
 const lone_sign: u64 = 0o400_000_000_000
 
-fn convert(from: Description, to: Description, word: u64, options: Options) -> Converted {
-  Converter(Layout(from), Layout(to), options).convert_word(word)
-}
-
 // What a reserved word becomes, in a target that has a counterpart for it.
 fn carried(from: Description, to: Description, word: u64) -> u64 {
-  converted = convert(from, to, word, keeping)
-  expect converted.outcome is :reserved
-  converted.word
+  (written, outcome) = convert(from, to, word, keeping)
+  expect outcome is :reserved
+  written
 }
 
 // Returns the layout with one more pattern, ahead of its others.
@@ -44,14 +41,14 @@ test carried {
 }
 
 test "a payload isn't kept unless the caller asks" {
-  expect convert(ieee_single, ieee_double, each(0x7fc0_0001, 0x7fa0_0000), Options {})
-    == Converted { word: 0x7ff8_0000_0000_0000, outcome: :reserved }
+  expect convert(ieee_single, ieee_double, each(0x7fc0_0001, 0x7fa0_0000))
+    == (0x7ff8_0000_0000_0000, :reserved)
 }
 
 test "a narrower fraction drops the low bits, with no rounding" {
   options = Options { ..keeping, rounding: each(Rounding.all) }
   expect convert(ieee_double, ieee_single, 0x7ff8_2468_bfff_ffff, options)
-    == Converted { word: 0x7fc1_2345, outcome: :reserved }
+    == (0x7fc1_2345, :reserved)
 }
 
 test "a payload in pieces, in two's complement" {
@@ -86,7 +83,7 @@ test "a NaN with no counterpart is refused, or becomes the stand-in just as it w
   }
 
   expect convert(ieee_single, ibm_single, 0x7fc0_0001, Options { ..keeping, stand_in: 0x7fff_ffff })
-    == Converted { word: 0x7fff_ffff, outcome: :replaced }
+    == (0x7fff_ffff, :replaced)
 }
 
 test "infinities, named patterns and an unlisted sign bit have no payload" {

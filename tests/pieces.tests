@@ -2,6 +2,7 @@
 
 import random
 import ../refloat { Converter, Description, Field, Layout, Negatives, Options, Rounding }
+import ./helpers { shown }
 import ./invent
 import ./model
 
@@ -11,12 +12,12 @@ const interleaved = Description {
   whole_bits: 4,
 }
 
-fn shown(negatives: Negatives, word: u64) -> Text {
-  "{Layout(Description { ..interleaved, negatives }).read(word)}"
+fn interleaved_value(negatives: Negatives, word: u64) -> Text {
+  shown(Description { ..interleaved, negatives }, word)
 }
 
 // The first piece is on top, and a complement carries from one piece to the next.
-test shown {
+test interleaved_value {
   :sign_magnitude, 0b10_0_0_01_0_00           => "0x1.2p+3"
   :sign_magnitude, 0b00_1_0_01_1_01           => "0x1p+5"
   :ones_complement, 0b01_0_1_10_0_11          => "-0x1.2p+7"

@@ -1,18 +1,18 @@
 import random
 import ../refloat { Description, Field, Fields, Layout, Pattern, Reserved, WordTooWide }
+import ./helpers { shown }
 import ./invent
 import ./model
 
 const hexadecimal = Description { fields: [:sign, :exponent(3), :fraction(8)], base: 16, bias: 4 }
 
 test "words in base 16, worked by hand" {
-  layout = Layout(hexadecimal)
-  expect "{layout.read(0x5_10)}" == "0x1p+0"
-  expect "{layout.read(0x6_01)}" == "0x1p+0"
-  expect "{layout.read(0xd_c8)}" == "-0x1.9p+3"
-  expect "{layout.read(0x3_80)}" == "0x1p-5"
-  expect "{layout.read(0xb_00)}" == "-0"
-  expect layout.read(0x1000) fails WordTooWide { word: 0x1000 }
+  expect shown(hexadecimal, 0x5_10) == "0x1p+0"
+  expect shown(hexadecimal, 0x6_01) == "0x1p+0"
+  expect shown(hexadecimal, 0xd_c8) == "-0x1.9p+3"
+  expect shown(hexadecimal, 0x3_80) == "0x1p-5"
+  expect shown(hexadecimal, 0xb_00) == "-0"
+  expect Layout(hexadecimal).read(0x1000) fails WordTooWide { word: 0x1000 }
 }
 
 test "every word of a tiny layout reads as the model says" (seed: u64) {
@@ -68,14 +68,13 @@ test "the first pattern that matches gives the meaning" {
     pattern: :fields(Fields { exponent: :only(7) }),
   })
 
-  layout = Layout(machine)
-  expect "{layout.read(0x7_ff)}" == "missing"
-  expect "{layout.read(0xf_ff)}" == "-infinity"
-  expect "{layout.read(0x6_ff)}" == "0x1.fep+7"
+  expect shown(machine, 0x7_ff) == "missing"
+  expect shown(machine, 0xf_ff) == "-infinity"
+  expect shown(machine, 0x6_ff) == "0x1.fep+7"
 }
 
 test "a sign bit alone is no number in two's complement" {
-  expect "{Layout(Description { ..hexadecimal, negatives: :twos_complement }).read(0x800)}" == "NaN"
+  expect shown(Description { ..hexadecimal, negatives: :twos_complement }, 0x800) == "NaN"
 }
 
 test "a pattern that can't mean what it says is refused" {

@@ -6,18 +6,8 @@ import ../refloat {
   Converted, Converter, Description, Fields, Layout, NoCounterpart, Options, Outcome, Reserved,
   WordTooWide,
 }
+import ./helpers { convert, convert_double }
 import ./invent
-
-fn convert(
-  from: Description,
-  to: Description,
-  word: u64,
-  options: Options = Options {},
-) -> (u64, Outcome) {
-  Converted { word: written, outcome } =
-    Converter(Layout(from), Layout(to), options).convert_word(word)
-  (written, outcome)
-}
 
 test "a value that the target holds is exact" {
   expect convert(ibm_single, ieee_single, 0xc276_a000) == (0xc2ed_4000, :exact)
@@ -70,12 +60,12 @@ test "a tie just past the largest number goes to it if it's even, and not to inf
     reserved: [Reserved { meaning: :infinity, pattern: :fields(last_word) }],
   }
 
-  expect convert(ieee_double, eight_bits, F64(232).bits()) == (0x7e, :overflow)
+  expect convert_double(eight_bits, 232.0) == (0x7e, :overflow)
   expect convert(ieee_double, eight_bits, F64(232).bits() + 1) == (0x7f, :overflow)
 
   // A half's largest number, 65504, is odd.
   expect convert(ieee_double, ieee_half, F64(65520).bits() - 1) == (0x7bff, :overflow)
-  expect convert(ieee_double, ieee_half, F64(65520).bits()) == (0x7c00, :overflow)
+  expect convert_double(ieee_half, 65520.0) == (0x7c00, :overflow)
 }
 
 test "past a two's complement fraction of -1, the steps are a digit longer" {
@@ -88,9 +78,9 @@ test "past a two's complement fraction of -1, the steps are a digit longer" {
     reserved: [Reserved { meaning: :infinity, pattern: :fields(Fields { exponent: :only(3) }) }],
   }
 
-  expect convert(ieee_double, machine, F64(-257).bits()) == (0x6_00, :overflow)
-  expect convert(ieee_double, machine, F64(-264).bits()) == (0x6_00, :overflow)
-  expect convert(ieee_double, machine, F64(-265).bits()) == (0x7_ff, :overflow)
+  expect convert_double(machine, -257.0) == (0x6_00, :overflow)
+  expect convert_double(machine, -264.0) == (0x6_00, :overflow)
+  expect convert_double(machine, -265.0) == (0x7_ff, :overflow)
 }
 
 test "past a largest number that's subnormal, the steps stay the same" {
@@ -104,13 +94,13 @@ test "past a largest number that's subnormal, the steps stay the same" {
   }
 
   expect convert(ieee_double, machine, F64(0.9375).bits() - 1) == (0x7, :overflow)
-  expect convert(ieee_double, machine, F64(0.9375).bits()) == (0x8, :overflow)
+  expect convert_double(machine, 0.9375) == (0x8, :overflow)
 }
 
 test "a negative becomes zero in a target with no negative numbers, even if it has -infinity" {
   flags = Reserved { meaning: :named("flag"), pattern: :fields(Fields { sign: :negative }) }
   flagged = Description { ..ieee_half, reserved: ieee_half.reserved + [flags] }
-  expect convert(ieee_double, flagged, each(-1e-300, -1.0, -1e300).bits()) == (0, :overflow)
+  expect convert_double(flagged, each(-1e-300, -1.0, -1e300)) == (0, :overflow)
   expect convert(ieee_half, flagged, 0xfc00) == (0xfc00, :reserved)
 }
 

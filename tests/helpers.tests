@@ -1,0 +1,32 @@
+// What the tests of several subjects share.
+
+import ../machines { ieee_double }
+import ../refloat { Converter, Description, Layout, NoCounterpart, Options, Outcome }
+
+// Returns what a word becomes, or fails as its conversion does. It also expects an array of that
+// one word to get the same answer, so every line that calls this tests both.
+pub fn convert(
+  from: Description,
+  to: Description,
+  word: u64,
+  options: Options = Options {},
+) -> (u64, Outcome) {
+  converter = Converter(Layout(from), Layout(to), options)
+  converted = converter.convert_word(word) catch NoCounterpart(refusal) {
+    expect converter.convert(Layout(from).pack([word]), 1) fails NoCounterpart { index: 0, .. }
+    fail refusal
+  }
+
+  array = converter.convert(Layout(from).pack([word]), 1)
+  expect array.packed == Layout(to).pack([converted.word])
+  expect array.tally.count(converted.outcome) == 1
+  (converted.word, converted.outcome)
+}
+
+// The same as `convert`, from an IEEE double.
+pub fn convert_double(to: Description, x: F64, options: Options = Options {}) -> (u64, Outcome) {
+  convert(ieee_double, to, x.bits(), options)
+}
+
+// Returns a word's value, as it prints.
+pub fn shown(machine: Description, word: u64) -> Text { "{Layout(machine).read(word)}" }
