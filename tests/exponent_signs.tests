@@ -1,11 +1,7 @@
 // Exponents that have a sign of their own.
 
-import ../machines { ieee_double }
-import ../refloat {
-  Converted, Converter, Description, Field, Fields, Layout, LeadingBit, NegativeExponents, Outcome,
-  Pattern, Reserved,
-}
-import ./helpers { convert_double, shown }
+import ../refloat { Description, Field, Fields, Layout, LeadingBit, NegativeExponents }
+import ./helpers { convert_double, shown, with_last }
 
 // Its numbers are a 4-bit whole number times a power of two.
 fn byte(way: NegativeExponents) -> Description {
@@ -13,13 +9,6 @@ fn byte(way: NegativeExponents) -> Description {
     fields: [:sign, :exponent_sign(way), :exponent(2), :fraction(4)],
     bias: 0,
     whole_bits: 4,
-  }
-}
-
-fn reserving(machine: Description, patterns: [Pattern]) -> Description {
-  Description {
-    ..machine,
-    reserved: patterns.map(pattern => Reserved { meaning: :not_a_number, pattern }),
   }
 }
 
@@ -45,23 +34,27 @@ test "a number has the lowest exponent by value, and -0 only if +0 is reserved" 
   machine = byte(:sign_magnitude)
   expect convert_double(machine, 1.0) == (0x78, :exact)
   expect convert_double(machine, 9.0) == (0x09, :exact)
-  expect convert_double(reserving(machine, [:word(0x09)]), 9.0) == (0x49, :exact)
-  expect convert_double(reserving(machine, [:word(0x09), :word(0x49)]), 9.0) == (0x08, :rounded)
+
+  no_plus_zero = with_last(machine, :not_a_number, :word(0x09))
+  expect convert_double(no_plus_zero, 9.0) == (0x49, :exact)
+  expect convert_double(with_last(no_plus_zero, :not_a_number, :word(0x49)), 9.0)
+    == (0x08, :rounded)
 
   // A -0 is still more normalized than a 1.
-  expect convert_double(reserving(machine, [:word(0x08)]), 8.0) == (0x48, :exact)
+  expect convert_double(with_last(machine, :not_a_number, :word(0x08)), 8.0) == (0x48, :exact)
 
   // Here -0 has the lower code.
   expect convert_double(byte(:inverted_ones_complement), 9.0) == (0x49, :exact)
 }
 
 test "a pattern's range is of codes, and its meaning is written with the lowest" {
-  machine = reserving(byte(:sign_magnitude), [:fields(Fields { exponent: :between(3, 5) })])
+  plain = byte(:sign_magnitude)
+  machine = with_last(plain, :not_a_number, :fields(Fields { exponent: :between(3, 5) }))
   expect [0x21, 0x31, 0x41, 0x51, 0x61, 0x01].map(word => shown(machine, u64(word)))
     == ["0x1p+2", "NaN", "NaN", "NaN", "0x1p-2", "0x1p+0"]
   expect convert_double(machine, 0.0 / 0.0) == (0x30, :reserved)
 
-  negatives = reserving(byte(:sign_magnitude), [:fields(Fields { exponent: :between(5, 7) })])
+  negatives = with_last(plain, :not_a_number, :fields(Fields { exponent: :between(5, 7) }))
   expect convert_double(negatives, 0.0 / 0.0) == (0x50, :reserved)
 }
 
@@ -70,8 +63,8 @@ test "a zero is written with the lowest code, even if that's -0" {
   expect convert_double(machine, 0.0) == (0x00, :exact)
 
   last = each(0..7)
-  expect convert_double(reserving(machine, [:fields(Fields { exponent: :between(0, last) })]), 0.0)
-    == (u64(last + 1) << 4, :exact)
+  holed = with_last(machine, :not_a_number, :fields(Fields { exponent: :between(0, last) }))
+  expect convert_double(holed, 0.0) == (u64(last + 1) << 4, :exact)
 }
 
 test "a whole-word complement works on the code" {

@@ -1,6 +1,7 @@
 import random
 import ../machines
-import ../refloat { Converter, Description, Forecast, Layout, Options, Outcome, Reserved }
+import ../refloat { Converter, Description, Forecast, Layout, Options, Outcome }
+import ./helpers { missing, with_first, with_last }
 import ./invent
 
 fn converter_for(from: Description, to: Description) -> Converter {
@@ -84,11 +85,7 @@ test "one reserved word among 2^64 is enough for a loss" {
   }
 
   word: u64 = 0xb141_5926_5358_9793
-  holed = Description {
-    ..vast,
-    reserved: [Reserved { meaning: :named("missing"), pattern: :word(word) }],
-  }
-
+  holed = with_last(vast, missing, :word(word))
   expect converter_for(vast, holed).forecast() == Forecast { rounded: word }
   expect converter_for(holed, vast).forecast() == Forecast { no_counterpart: word }
 }
@@ -106,37 +103,30 @@ test "a loss that only one exponent in each digit suffers is found" {
   expect outlook(from, Description { ..to, fields: [:exponent(20), :fraction(8)] }) == "lossless"
 }
 
-fn without(layout: Description, word: u64) -> Description {
-  missing = Reserved { meaning: :named("missing"), pattern: :word(word) }
-  Description { ..layout, reserved: layout.reserved + [missing] }
-}
-
 test "a lossless pair drops a NaN's payload, unless both descriptions name it" {
   (half, single) = (machines.ieee_half, machines.ieee_single)
   plain = converter_for(half, single)
   expect plain.forecast().is_lossless() and plain.convert_word(0x7e05).word == 0x7fc0_0000
 
-  named = converter_for(naming(half, "jammed", 0x7e05), naming(single, "jammed", 0x7fc0_0005))
+  named = converter_for(
+    with_first(half, :named("jammed"), :word(0x7e05)),
+    with_first(single, :named("jammed"), :word(0x7fc0_0005)),
+  )
   expect named.forecast().is_lossless() and named.convert_word(0x7e05).word == 0x7fc0_0005
 }
 
 test "a lossless pair merges the signs of a named pattern, unless each has a name of its own" {
-  high = naming(machines.ieee_half, "off scale", 0x7e05)
-  merged = converter_for(naming(high, "off scale", 0xfe05), high)
+  high = with_first(machines.ieee_half, :named("off scale"), :word(0x7e05))
+  merged = converter_for(with_first(high, :named("off scale"), :word(0xfe05)), high)
   expect merged.forecast().is_lossless() and merged.convert_word(0xfe05).word == 0x7e05
 
-  both = naming(high, "below scale", 0xfe05)
+  both = with_first(high, :named("below scale"), :word(0xfe05))
   expect converter_for(both, high).forecast() == Forecast { no_counterpart: 0xfe05 }
   expect converter_for(both, both).convert_word(0xfe05).word == 0xfe05
 }
 
-fn naming(layout: Description, name: Str, word: u64) -> Description {
-  first = Reserved { meaning: :named(name), pattern: :word(word) }
-  Description { ..layout, reserved: [first] + layout.reserved }
-}
-
 test "a double that reserves the word for 1 can't hold every bfloat16" {
-  holed = without(machines.ieee_double, 0x3ff0_0000_0000_0000)
+  holed = with_last(machines.ieee_double, missing, :word(0x3ff0_0000_0000_0000))
   expect converter_for(machines.bfloat16, holed).forecast() == Forecast { rounded: 0x3f80 }
 }
 
@@ -151,7 +141,7 @@ test "a reserved word is found however much wider one fraction is than the other
 
   width = each(1..=55)
   wide = Description { ..narrow, fields: [:exponent(9), :fraction(width)] }
-  expect converter_for(narrow, without(wide, u64(256) << width)).forecast()
+  expect converter_for(narrow, with_last(wide, missing, :word(u64(256) << width))).forecast()
     == Forecast { rounded: 256 << 1 }
 }
 
@@ -166,7 +156,7 @@ test "reserving what one word becomes is foretold, in a target with bits to spar
 
   word = invent.word(edit rng, from)
   if Layout(from).read(word).content is not :number(_) { return }
-  holed = without(roomy, converter_for(from, roomy).convert_word(word).word)
+  holed = with_last(roomy, missing, :word(converter_for(from, roomy).convert_word(word).word))
   expect converter_for(from, holed).forecast().rounded is not none
   check(from, holed, invent.every_word(from))
 }

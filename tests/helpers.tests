@@ -1,7 +1,11 @@
 // What the tests of several subjects share.
 
 import ../machines { ieee_double }
-import ../refloat { Converter, Description, Layout, NoCounterpart, Options, Outcome }
+import ../refloat {
+  Converter, Description, Layout, Meaning, NoCounterpart, Options, Outcome, Pattern, Reserved,
+}
+
+pub const missing: Meaning = :named("missing")
 
 // Returns what a word becomes, or fails as its conversion does. It also expects an array of that
 // one word to get the same answer, so every line that calls this tests both.
@@ -30,3 +34,13 @@ pub fn convert_double(to: Description, x: F64, options: Options = Options {}) ->
 
 // Returns a word's value, as it prints.
 pub fn shown(machine: Description, word: u64) -> Text { "{Layout(machine).read(word)}" }
+
+// Returns the machine with one more pattern, ahead of its others.
+pub fn with_first(machine: Description, meaning: Meaning, pattern: Pattern) -> Description {
+  Description { ..machine, reserved: [Reserved { meaning, pattern }] + machine.reserved }
+}
+
+// Returns the machine with one more pattern, after its others.
+pub fn with_last(machine: Description, meaning: Meaning, pattern: Pattern) -> Description {
+  Description { ..machine, reserved: machine.reserved + [Reserved { meaning, pattern }] }
+}

@@ -2,18 +2,12 @@
 
 import random { Rng }
 import ../machines { ieee_double, ieee_single, pdp10_single, vax_f }
-import ../refloat {
-  Converted, Converter, Description, Forecast, Layout, Meaning, NoCounterpart, Options, Reserved,
-}
+import ../refloat { Converter, Description, Forecast, Layout, Meaning, NoCounterpart, Options }
+import ./helpers { convert, with_last }
 import ./invent
 import ./model
 
 const lone_sign: u64 = 0o400_000_000_000
-
-fn pdp10_with_nan(word: u64) -> Layout {
-  nan = Reserved { meaning: :not_a_number, pattern: :word(word) }
-  Layout(Description { ..pdp10_single, reserved: [nan] })
-}
 
 test "a NaN has no counterpart on a machine that lists none" {
   (from, to) = (Layout(vax_f), Layout(pdp10_single))
@@ -24,41 +18,41 @@ test "a NaN has no counterpart on a machine that lists none" {
   expect not converter.forecast().is_lossless()
 
   stand_in = each(0, lone_sign)
-  expect Converter(from, to, Options { stand_in }).convert_word(0x8000_0000)
-    == Converted { word: stand_in, outcome: :replaced }
+  expect convert(vax_f, pdp10_single, 0x8000_0000, Options { stand_in }) == (stand_in, :replaced)
 }
 
 test "a NaN of either sign becomes the one that's listed" {
-  converter = Converter(Layout(ieee_single), pdp10_with_nan(0o377_777_777_777))
-  expect converter.convert_word(each(0x7fc0_0000, 0xffc0_0000))
-    == Converted { word: 0o377_777_777_777, outcome: :reserved }
+  to = with_last(pdp10_single, :not_a_number, :word(0o377_777_777_777))
+  expect convert(ieee_single, to, each(0x7fc0_0000, 0xffc0_0000)) == (0o377_777_777_777, :reserved)
 }
 
 test "a sign bit that's listed as a NaN is a counterpart like any other" {
-  converter = Converter(Layout(vax_f), pdp10_with_nan(lone_sign))
-  expect converter.forecast().is_lossless()
-  expect converter.convert_word(0x8000_0000) == Converted { word: lone_sign, outcome: :reserved }
+  listed = with_last(pdp10_single, :not_a_number, :word(lone_sign))
+  expect Converter(Layout(vax_f), Layout(listed)).forecast().is_lossless()
+  expect convert(vax_f, listed, 0x8000_0000) == (lone_sign, :reserved)
 
   // So it doesn't become one that isn't listed.
-  expect Converter(pdp10_with_nan(lone_sign), Layout(pdp10_single)).forecast()
+  expect Converter(Layout(listed), Layout(pdp10_single)).forecast()
     == Forecast { no_counterpart: lone_sign }
 }
 
 // What the PDP-10's unlisted sign bit becomes, in a pair that has to be lossless.
-fn unlisted_in(to: Layout) -> u64 {
-  converter = Converter(Layout(pdp10_single), to)
-  converted = converter.convert_word(lone_sign)
-  expect converted.outcome is :reserved and converter.forecast().is_lossless()
-  converted.word
+fn unlisted_in(to: Description) -> u64 {
+  (written, outcome) = convert(pdp10_single, to, lone_sign)
+  expect outcome is :reserved
+  expect Converter(Layout(pdp10_single), Layout(to)).forecast().is_lossless()
+  written
 }
 
 test "an unlisted sign bit is a negative NaN, and can become another" {
-  expect unlisted_in(Layout(pdp10_single)) == lone_sign
-  expect unlisted_in(Layout(ieee_double)) == 0xfff8_0000_0000_0000
+  expect unlisted_in(pdp10_single) == lone_sign
+  expect unlisted_in(ieee_double) == 0xfff8_0000_0000_0000
 
   // It keeps its sign before anything else, and then prefers a word that's listed.
-  expect unlisted_in(pdp10_with_nan(0o201_000_000_000)) == lone_sign
-  expect unlisted_in(pdp10_with_nan(0o576_777_777_777)) == 0o576_777_777_777
+  positive = with_last(pdp10_single, :not_a_number, :word(0o201_000_000_000))
+  negative = with_last(pdp10_single, :not_a_number, :word(0o576_777_777_777))
+  expect unlisted_in(positive) == lone_sign
+  expect unlisted_in(negative) == 0o576_777_777_777
 }
 
 fn listed_meaning(layout: Description, word: u64) -> Meaning? {

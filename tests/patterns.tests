@@ -3,43 +3,32 @@
 import random
 import ../machines { ieee_double, ieee_single, mil_1750a_single }
 import ../refloat {
-  BadDescription, Converted, Converter, Description, Fields, Layout, Meaning, Negatives, Pattern,
-  Range, Reserved, Signs, Value,
+  BadDescription, Converter, Description, Fields, Layout, Negatives, Pattern, Range, Reserved,
+  Signs, Value,
 }
+import ./helpers { convert, missing, shown, with_first, with_last }
 import ./invent
 import ./model
-
-// Returns the layout with one more pattern, after its others.
-fn adding(layout: Description, meaning: Meaning, pattern: Pattern) -> Description {
-  Description { ..layout, reserved: layout.reserved + [Reserved { meaning, pattern }] }
-}
-
-const missing = Meaning.named("missing")
 
 test "a pattern is refused if earlier ones give other meanings to all its words" {
   // The IEEE single's code 255 is shared among its three patterns.
   pattern = each(Pattern.word(0x7fc0_0001), :fields(Fields { exponent: :only(255) }))
-  expect Layout(adding(ieee_single, missing, pattern)) fails :hidden_pattern(3)
+  expect Layout(with_last(ieee_single, missing, pattern)) fails :hidden_pattern(3)
 }
 
 test "a pattern is accepted if any of its words ends up with its meaning" {
-  repeated = Layout(adding(ieee_single, :not_a_number, :word(0x7fc0_0001)))
-  expect "{repeated.read(0x7fc0_0001)}" == "NaN"
+  repeated = with_last(ieee_single, :not_a_number, :word(0x7fc0_0001))
+  expect shown(repeated, 0x7fc0_0001) == "NaN"
 
-  wider = Layout(adding(ieee_single, missing, :fields(Fields { exponent: :between(254, 255) })))
-  expect "{wider.read(0x7f00_0000)}" == "missing" and "{wider.read(0x7f80_0000)}" == "infinity"
+  wider = with_last(ieee_single, missing, :fields(Fields { exponent: :between(254, 255) }))
+  expect shown(wider, 0x7f00_0000) == "missing" and shown(wider, 0x7f80_0000) == "infinity"
 }
 
 test "a name that's listed first is carried across" {
-  (single, double) = (u64(0x7fc0_0001), u64(0x7ff8_0000_0000_0001))
-  converter = Converter(naming_first(ieee_single, single), naming_first(ieee_double, double))
-  expect converter.forecast().is_lossless()
-  expect converter.convert_word(single) == Converted { word: double, outcome: :reserved }
-}
-
-fn naming_first(layout: Description, word: u64) -> Layout {
-  first = Reserved { meaning: missing, pattern: :word(word) }
-  Layout(Description { ..layout, reserved: [first] + layout.reserved })
+  single = with_first(ieee_single, missing, :word(0x7fc0_0001))
+  double = with_first(ieee_double, missing, :word(0x7ff8_0000_0000_0001))
+  expect Converter(Layout(single), Layout(double)).forecast().is_lossless()
+  expect convert(single, double, 0x7fc0_0001) == (0x7ff8_0000_0000_0001, :reserved)
 }
 
 // Returns each word of a tiny layout that the pattern matches.
@@ -50,8 +39,9 @@ fn matched(layout: Description, pattern: Pattern) -> List<u64> {
 
 test "each pattern of an accepted description matches a word that has its meaning" (seed: u64) {
   var rng = random.new(seed)
-  var machine = invent.machine(edit rng, invent.tiny)
-  machine.reserved.push(invent.reserved(edit rng, machine))
+  start = invent.machine(edit rng, invent.tiny)
+  Reserved { meaning, pattern } = invent.reserved(edit rng, start)
+  machine = with_last(start, meaning, pattern)
   layout = Layout(machine) catch BadDescription(_) { return }
   for each in machine.reserved {
     expect matched(machine, each.pattern)
@@ -66,7 +56,7 @@ test "a pattern is refused as hidden just if the model gives none of its words i
   start = invent.machine(edit rng, invent.tiny)
   for _ in 0..10 {
     Reserved { meaning, pattern } = invent.reserved(edit rng, start)
-    machine = adding(start, meaning, pattern)
+    machine = with_last(start, meaning, pattern)
     words = matched(machine, pattern)
     is_hidden = words.all(word => model.reading(machine, word).meaning != meaning)
     _ = Layout(machine) catch refusal {
@@ -82,40 +72,39 @@ test "a pattern is refused as hidden just if the model gives none of its words i
   }
 }
 
-// Returns the 1750A single with an infinity at its largest exponent, for each sign and fraction.
-fn with_infinities(patterns: [(Signs, Range)]) -> Layout {
-  reserved = patterns.map(((sign, fraction)) => Reserved {
-    meaning: :infinity,
-    pattern: :fields(Fields { sign, exponent: :only(0x7f), fraction }),
-  })
-
-  Layout(Description { ..mil_1750a_single, reserved })
+// Some of the words that have a 1750A's largest exponent.
+fn at_top(sign: Signs, fraction: Range) -> Pattern {
+  :fields(Fields { sign, exponent: :only(0x7f), fraction })
 }
 
 test "a pattern for either sign is refused if only one has its fractions" {
-  expect with_infinities([(:either, :only(each(0, 1 << 23)))]) fails :one_sided_pattern(0)
+  pattern = at_top(:either, :only(each(0, 1 << 23)))
+  expect Layout(with_last(mil_1750a_single, :infinity, pattern)) fails :one_sided_pattern(0)
 }
 
 test "a pattern for each sign reserves both of a 1750A's infinities" {
-  from = with_infinities([(:positive, :only(0)), (:negative, :only(1 << 23))])
-  converter = Converter(from, Layout(ieee_double))
-  expect converter.convert_word(0x0000_007f)
-    == Converted { word: 0x7ff0_0000_0000_0000, outcome: :reserved }
-  expect converter.convert_word(0x8000_007f)
-    == Converted { word: 0xfff0_0000_0000_0000, outcome: :reserved }
+  positive = with_last(mil_1750a_single, :infinity, at_top(:positive, :only(0)))
+  both = with_last(positive, :infinity, at_top(:negative, :only(1 << 23)))
+  expect convert(both, ieee_double, 0x0000_007f) == (0x7ff0_0000_0000_0000, :reserved)
+  expect convert(both, ieee_double, 0x8000_007f) == (0xfff0_0000_0000_0000, :reserved)
 }
 
 test "a range that has words of both signs is accepted, though it starts at 0" {
-  layout = with_infinities([(:either, :between(0, 5))])
-  expect "{layout.read(0xffff_ff7f)}" == "-infinity" and "{layout.read(0x8000_007f)}" == "-0x1p+127"
+  machine = with_last(mil_1750a_single, :infinity, at_top(:either, :between(0, 5)))
+  expect shown(machine, 0xffff_ff7f) == "-infinity" and shown(machine, 0x8000_007f) == "-0x1p+127"
 }
 
 test "it's what a pattern matches by itself that has to have both signs" {
-  // An earlier pattern can neither take a sign from it, nor make up for one.
-  expect with_infinities([(:negative, :all), (:either, :only(0))]) fails :one_sided_pattern(1)
-  negatives = adding(ieee_single, missing, :fields(Fields { sign: :negative, exponent: :only(1) }))
-  layout = Layout(adding(negatives, :infinity, :fields(Fields { exponent: :only(1) })))
-  expect "{layout.read(0x0080_0000)}" == "infinity" and "{layout.read(0x8080_0000)}" == "missing"
+  // An earlier pattern can't make up for a sign.
+  negative_top = with_last(mil_1750a_single, :infinity, at_top(:negative, :all))
+  one_sided = with_last(negative_top, :infinity, at_top(:either, :only(0)))
+  expect Layout(one_sided) fails :one_sided_pattern(1)
+
+  // Nor can it take one away.
+  negatives =
+    with_last(ieee_single, missing, :fields(Fields { sign: :negative, exponent: :only(1) }))
+  machine = with_last(negatives, :infinity, :fields(Fields { exponent: :only(1) }))
+  expect shown(machine, 0x0080_0000) == "infinity" and shown(machine, 0x8080_0000) == "missing"
 }
 
 test "an accepted pattern for either sign matches words of both, however negatives are written" {
@@ -131,7 +120,7 @@ test "an accepted pattern for either sign matches words of both, however negativ
     fraction: :between(each(0..=4), each(0..=4)),
   })
 
-  layout = Layout(adding(machine, missing, pattern)) catch refusal {
+  layout = Layout(with_last(machine, missing, pattern)) catch refusal {
     signs = Set.of(matched(machine, pattern).map(word => model.fields_of(machine, word).negative))
     match refusal {
       :one_sided_pattern(_) => expect signs.size == 1

@@ -6,10 +6,9 @@ import ../machines {
   vax_f,
 }
 import ../refloat {
-  Converted, Converter, Description, Fields, Layout, Meaning, NoCounterpart, Options, Pattern,
-  Reserved, Rounding, Tally,
+  Converted, Converter, Description, Fields, Layout, NoCounterpart, Options, Rounding, Tally,
 }
-import ./helpers { convert }
+import ./helpers { convert, with_first, with_last }
 import ./invent
 import ./model
 
@@ -21,11 +20,6 @@ fn carried(from: Description, to: Description, word: u64) -> u64 {
   (written, outcome) = convert(from, to, word, keeping)
   expect outcome is :reserved
   written
-}
-
-// Returns the layout with one more pattern, ahead of its others.
-fn listing(layout: Description, meaning: Meaning, pattern: Pattern) -> Description {
-  Description { ..layout, reserved: [Reserved { meaning, pattern }] + layout.reserved }
 }
 
 test carried {
@@ -52,7 +46,7 @@ test "a narrower fraction drops the low bits, with no rounding" {
 }
 
 test "a payload in pieces, in two's complement" {
-  flagged = listing(mil_1750a_extended, :not_a_number, :fields(Fields { exponent: :only(0x7f) }))
+  flagged = with_first(mil_1750a_extended, :not_a_number, :fields(Fields { exponent: :only(0x7f) }))
   pairs: List<(u64, u64)> = [
     (0x7ff8_0000_0000_2000, 0x400000_7f_0001),
     (0xfff8_0000_0000_2000, 0xbfffff_7f_ffff),
@@ -89,12 +83,12 @@ test "a NaN with no counterpart is refused, or becomes the stand-in just as it w
 test "infinities, named patterns and an unlisted sign bit have no payload" {
   expect carried(cdc_6600, cdc_6600, 0o3777_4000_0000_0000_0005) == 0o3777_0000_0000_0000_0000
 
-  blanks = listing(ibm_single, :named("blank"), :fields(Fields { exponent: :only(0x7f) }))
+  blanks = with_first(ibm_single, :named("blank"), :fields(Fields { exponent: :only(0x7f) }))
   expect carried(blanks, blanks, 0x7f12_3456) == 0x7f00_0000
 
   // This target tells a payload of 0 from none, since its usual NaN has a fraction of 1.
-  to = listing(vax_f, :not_a_number, :word(0x8000_0001))
-  listed = listing(pdp10_single, :not_a_number, :word(lone_sign))
+  to = with_first(vax_f, :not_a_number, :word(0x8000_0001))
+  listed = with_first(pdp10_single, :not_a_number, :word(lone_sign))
   expect carried(pdp10_single, to, lone_sign) == 0x8000_0001
   expect carried(listed, to, lone_sign) == 0x8000_0000
 }
@@ -111,14 +105,14 @@ test "a NaN whose payload was dropped can look like another code" {
 }
 
 test "a payload is dropped if it would make a number, a named pattern or an unlisted sign bit" {
-  one_nan = listing(ibm_single, :not_a_number, :word(0x7fff_ffff))
+  one_nan = with_first(ibm_single, :not_a_number, :word(0x7fff_ffff))
   expect carried(ieee_single, one_nan, 0x7fc0_0001) == 0x7fff_ffff
 
-  jammed = listing(ieee_half, :named("jammed"), :word(0x7e05))
+  jammed = with_first(ieee_half, :named("jammed"), :word(0x7e05))
   expect carried(ieee_half, jammed, 0x7e05) == 0x7e00
 
   low_codes = Fields { exponent: :only(0), fraction: :between(1, 7) }
-  flagged = listing(pdp10_single, :not_a_number, :fields(low_codes))
+  flagged = with_first(pdp10_single, :not_a_number, :fields(low_codes))
   expect carried(vax_f, flagged, 0x8000_0000) == 0o777_777_777_777
 }
 
@@ -129,8 +123,7 @@ fn invented(edit rng: Rng, limits: invent.Limits) -> Description {
   if rng.chance(0.2) { return machine }
 
   code = invent.edgy(edit rng, 0, Int(model.exponent_count(machine) - 1))
-  nans = Reserved { meaning: :not_a_number, pattern: :fields(Fields { exponent: :only(code) }) }
-  flagged = Description { ..machine, reserved: machine.reserved + [nans] }
+  flagged = with_last(machine, :not_a_number, :fields(Fields { exponent: :only(code) }))
   _ = Layout(flagged) catch :hidden_pattern(_) | :no_zero { return machine }
   flagged
 }

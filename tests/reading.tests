@@ -1,6 +1,6 @@
 import random
-import ../refloat { Description, Field, Fields, Layout, Pattern, Reserved, WordTooWide }
-import ./helpers { shown }
+import ../refloat { Description, Field, Fields, Layout, Pattern, WordTooWide }
+import ./helpers { missing, shown, with_last }
 import ./invent
 import ./model
 
@@ -57,17 +57,9 @@ test "a scale that makes no sense is refused" {
   }) fails :point_outside_significand
 }
 
-fn reserving(pattern: Pattern) -> Description {
-  Description { ..hexadecimal, reserved: [Reserved { meaning: :named("missing"), pattern }] }
-}
-
 test "the first pattern that matches gives the meaning" {
-  var machine = reserving(:word(0x7_ff))
-  machine.reserved.push(Reserved {
-    meaning: :infinity,
-    pattern: :fields(Fields { exponent: :only(7) }),
-  })
-
+  named = with_last(hexadecimal, missing, :word(0x7_ff))
+  machine = with_last(named, :infinity, :fields(Fields { exponent: :only(7) }))
   expect shown(machine, 0x7_ff) == "missing"
   expect shown(machine, 0xf_ff) == "-infinity"
   expect shown(machine, 0x6_ff) == "0x1.fep+7"
@@ -85,33 +77,26 @@ test "a pattern that can't mean what it says is refused" {
     :fields(Fields { fraction: :between(-1, 2) }),
     :fields(Fields { fraction: :only(256) }),
   )
-  expect Layout(reserving(pattern)) fails :impossible_pattern(0)
+  expect Layout(with_last(hexadecimal, missing, pattern)) fails :impossible_pattern(0)
 }
 
 test "so is one that no word of its layout could match" {
-  padded = Description {
-    ..reserving(:word(0x400)),
-    fields: [:sign, :unused(1), :exponent(2), :fraction(8)],
-  }
-
-  expect Layout(padded) fails :impossible_pattern(0)
+  padded = Description { ..hexadecimal, fields: [:sign, :unused(1), :exponent(2), :fraction(8)] }
+  expect Layout(with_last(padded, missing, :word(0x400))) fails :impossible_pattern(0)
 
   // No negative has a fraction of 0 here.
-  negative_zeros = reserving(:fields(Fields { sign: :negative, fraction: :only(0) }))
-  expect Layout(Description {
-    ..negative_zeros,
-    negatives: :twos_complement_fraction,
-  }) fails :impossible_pattern(0)
+  complemented = Description { ..hexadecimal, negatives: :twos_complement_fraction }
+  negative_zeros = Pattern.fields(Fields { sign: :negative, fraction: :only(0) })
+  expect Layout(with_last(complemented, missing, negative_zeros)) fails :impossible_pattern(0)
 
-  negatives = reserving(:fields(Fields { sign: :negative }))
-  expect Layout(Description {
-    ..negatives,
-    fields: [:exponent(3), :fraction(8)],
-  }) fails :impossible_pattern(0)
+  unsigned = Description { ..hexadecimal, fields: [:exponent(3), :fraction(8)] }
+  negatives = Pattern.fields(Fields { sign: :negative })
+  expect Layout(with_last(unsigned, missing, negatives)) fails :impossible_pattern(0)
 }
 
 test "a layout has to keep a zero" {
-  expect Layout(reserving(:fields(Fields { fraction: :only(0) }))) fails :no_zero
+  zeros = Pattern.fields(Fields { fraction: :only(0) })
+  expect Layout(with_last(hexadecimal, missing, zeros)) fails :no_zero
 }
 
 fn is_accepted(machine: Description) -> Bool {

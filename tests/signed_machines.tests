@@ -4,7 +4,7 @@ import ../machines {
   burroughs_b5500, cdc_6600, hp_2100, ieee_double, ieee_single, mil_1750a_extended,
   mil_1750a_single,
 }
-import ../refloat { Converted, Converter, Description, Layout, Options, Outcome, Rounding }
+import ../refloat { Converter, Description, Layout, Options }
 import ./helpers { convert, convert_double, shown }
 
 // Returns the double that holds a word's value exactly.

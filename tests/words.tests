@@ -3,10 +3,9 @@
 import random
 import ../machines { ibm_single, ieee_double, ieee_half, ieee_single, pdp10_single, vax_f }
 import ../refloat {
-  Converted, Converter, Description, Fields, Layout, NoCounterpart, Options, Outcome, Reserved,
-  WordTooWide,
+  Converter, Description, Fields, Layout, NoCounterpart, Options, Reserved, WordTooWide,
 }
-import ./helpers { convert, convert_double }
+import ./helpers { convert, convert_double, missing, with_last }
 import ./invent
 
 test "a value that the target holds is exact" {
@@ -98,8 +97,7 @@ test "past a largest number that's subnormal, the steps stay the same" {
 }
 
 test "a negative becomes zero in a target with no negative numbers, even if it has -infinity" {
-  flags = Reserved { meaning: :named("flag"), pattern: :fields(Fields { sign: :negative }) }
-  flagged = Description { ..ieee_half, reserved: ieee_half.reserved + [flags] }
+  flagged = with_last(ieee_half, :named("flag"), :fields(Fields { sign: :negative }))
   expect convert_double(flagged, each(-1e-300, -1.0, -1e300)) == (0, :overflow)
   expect convert(ieee_half, flagged, 0xfc00) == (0xfc00, :reserved)
 }
@@ -112,19 +110,17 @@ test "a reserved pattern keeps its meaning, or is refused, or becomes the caller
 }
 
 test "a number steps around a reserved pattern" {
-  one_is_missing = [Reserved { meaning: :named("missing"), pattern: :word(0x4110_0000) }]
-  expect convert(ieee_single, Description { ..ibm_single, reserved: one_is_missing }, 0x3f80_0000)
-    == (0x4201_0000, :exact)
+  one_is_missing = with_last(ibm_single, missing, :word(0x4110_0000))
+  expect convert(ieee_single, one_is_missing, 0x3f80_0000) == (0x4201_0000, :exact)
 
   // With no other spelling, it takes the nearest number, which is the one just under 1.
-  one_is_blank = [Reserved { meaning: :named("blank"), pattern: :word(0x4080_0000) }]
-  expect convert(ieee_single, Description { ..vax_f, reserved: one_is_blank }, 0x3f80_0000)
-    == (0x407f_ffff, :rounded)
+  one_is_blank =
+    with_last(Description { ..vax_f, reserved: [] }, :named("blank"), :word(0x4080_0000))
+  expect convert(ieee_single, one_is_blank, 0x3f80_0000) == (0x407f_ffff, :rounded)
 }
 
 test "naming a word leaves its value's other spellings as numbers" {
-  missing = Reserved { meaning: :named("missing"), pattern: :word(0xc427_0f00) }
-  flagged = Description { ..ibm_single, reserved: [missing] }
+  flagged = with_last(ibm_single, missing, :word(0xc427_0f00))
   expect F32(-9999).bits() == 0xc61c_3c00
   expect convert(flagged, ieee_single, 0xc502_70f0) == (0xc61c_3c00, :exact)
   expect convert(ieee_single, flagged, 0xc61c_3c00) == (0xc502_70f0, :exact)
