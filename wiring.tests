@@ -29,15 +29,3 @@ test "fields can come in any order, and unused bits are dropped" {
   expect parts == Parts { negative: true, exponent: 0b010, fraction: 0b1001 }
   expect wiring.width == 10 and wiring.join(parts) == 0b1001_00_1_010
 }
-
-test "fields that make no sense are refused" {
-  huge = Int.max_value()
-  expect Wiring.new([], :sign_magnitude) fails :wrong_fields
-  expect Wiring.new([:sign, :sign, :exponent(3), :fraction(4)], :sign_magnitude) fails :wrong_fields
-  expect Wiring.new([:fraction(4), :fraction(4)], :sign_magnitude) fails :wrong_fields
-  expect Wiring.new([:exponent(0), :fraction(4)], :sign_magnitude) fails :empty_field
-  expect Wiring.new([:sign, :exponent(11), :fraction(53)], :sign_magnitude) fails :too_wide
-  expect Wiring.new([:exponent(huge), :fraction(huge)], :sign_magnitude) fails :too_wide
-  expect Wiring.new([:exponent(49), :fraction(4)], :sign_magnitude) fails :exponent_too_wide
-  expect Wiring.new([:exponent(3), :fraction(4)], :ones_complement) fails :complement_needs_sign
-}

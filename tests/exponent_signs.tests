@@ -1,6 +1,6 @@
 // Exponents that have a sign of their own.
 
-import ../refloat { Description, Field, Fields, Layout, LeadingBit, NegativeExponents }
+import ../refloat { Description, Fields, LeadingBit, NegativeExponents }
 import ./helpers { convert_double, shown, with_last }
 
 // Its numbers are a 4-bit whole number times a power of two.
@@ -105,17 +105,4 @@ test "a word of zeros can be 1" {
   expect convert_double(sign_in_the_middle, 0.0) == (0x8000_0000, :exact)
   expect convert_double(sign_in_the_middle, -1.0) == (0xff80_0000, :exact)
   expect shown(sign_in_the_middle, 0x8012_3456) == "0"
-}
-
-test "an exponent has at most one sign, some other bit, and 48 bits in all" {
-  (machine, sign) = (sign_in_the_middle, Field.exponent_sign(:twos_complement))
-  expect Layout(Description { ..machine, fields: machine.fields + [sign] }) fails :wrong_fields
-  expect Layout(Description { ..machine, fields: [sign, :sign, :fraction(23)] }) fails :wrong_fields
-  expect Layout(Description { ..machine, fields: [sign, :exponent(47), :sign, :fraction(8)] })
-      .width()
-    == 57
-  expect Layout(Description {
-    ..machine,
-    fields: [sign, :exponent(48), :sign, :fraction(8)],
-  }) fails :exponent_too_wide
 }

@@ -7,6 +7,13 @@ import ../refloat {
 
 pub const missing: Meaning = :named("missing")
 
+// Its fields are whole hexadecimal digits, so its words are easy to work by hand.
+pub const hexadecimal: Description = Description {
+  fields: [:sign, :exponent(3), :fraction(8)],
+  base: 16,
+  bias: 4,
+}
+
 // Returns what a word becomes, or fails as its conversion does. It also expects an array of that
 // one word to get the same answer, so every line that calls this tests both.
 pub fn convert(

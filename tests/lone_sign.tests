@@ -3,11 +3,15 @@
 import random { Rng }
 import ../machines { ieee_double, ieee_single, pdp10_single, vax_f }
 import ../refloat { Converter, Description, Forecast, Layout, Meaning, NoCounterpart, Options }
-import ./helpers { convert, with_last }
+import ./helpers { convert, hexadecimal, shown, with_last }
 import ./invent
 import ./model
 
 const lone_sign: u64 = 0o400_000_000_000
+
+test "a sign bit alone is no number in two's complement" {
+  expect shown(Description { ..hexadecimal, negatives: :twos_complement }, 0x800) == "NaN"
+}
 
 test "a NaN has no counterpart on a machine that lists none" {
   (from, to) = (Layout(vax_f), Layout(pdp10_single))

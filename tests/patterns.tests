@@ -1,4 +1,4 @@
-// Patterns that would miss the words that they're meant to reserve.
+// Which words a reserved pattern takes, and which patterns are refused.
 
 import random
 import ../machines { ieee_double, ieee_single, mil_1750a_single }
@@ -6,9 +6,47 @@ import ../refloat {
   BadDescription, Converter, Description, Fields, Layout, Negatives, Pattern, Range, Reserved,
   Signs, Value,
 }
-import ./helpers { convert, missing, shown, with_first, with_last }
+import ./helpers { convert, hexadecimal, missing, shown, with_first, with_last }
 import ./invent
 import ./model
+
+test "the first pattern that matches gives the meaning" {
+  named = with_last(hexadecimal, missing, :word(0x7_ff))
+  machine = with_last(named, :infinity, :fields(Fields { exponent: :only(7) }))
+  expect shown(machine, 0x7_ff) == "missing"
+  expect shown(machine, 0xf_ff) == "-infinity"
+  expect shown(machine, 0x6_ff) == "0x1.fep+7"
+}
+
+test "a pattern that can't mean what it says is refused" {
+  pattern = each(
+    Pattern.word(0x1000),
+    :fields(Fields { exponent: :only(8) }),
+    :fields(Fields { exponent: :between(3, 2) }),
+    :fields(Fields { fraction: :between(-1, 2) }),
+    :fields(Fields { fraction: :only(256) }),
+  )
+  expect Layout(with_last(hexadecimal, missing, pattern)) fails :impossible_pattern(0)
+}
+
+test "so is one that no word of its layout could match" {
+  padded = Description { ..hexadecimal, fields: [:sign, :unused(1), :exponent(2), :fraction(8)] }
+  expect Layout(with_last(padded, missing, :word(0x400))) fails :impossible_pattern(0)
+
+  // No negative has a fraction of 0 here.
+  complemented = Description { ..hexadecimal, negatives: :twos_complement_fraction }
+  negative_zeros = Pattern.fields(Fields { sign: :negative, fraction: :only(0) })
+  expect Layout(with_last(complemented, missing, negative_zeros)) fails :impossible_pattern(0)
+
+  unsigned = Description { ..hexadecimal, fields: [:exponent(3), :fraction(8)] }
+  negatives = Pattern.fields(Fields { sign: :negative })
+  expect Layout(with_last(unsigned, missing, negatives)) fails :impossible_pattern(0)
+}
+
+test "a layout has to keep a zero" {
+  zeros = Pattern.fields(Fields { fraction: :only(0) })
+  expect Layout(with_last(hexadecimal, missing, zeros)) fails :no_zero
+}
 
 test "a pattern is refused if earlier ones give other meanings to all its words" {
   // The IEEE single's code 255 is shared among its three patterns.

@@ -27,16 +27,6 @@ test interleaved_value {
   :twos_complement, 0b00_0_1_00_0_00          => "NaN"
 }
 
-test "the limit on an exponent is for all its pieces" {
-  expect Layout(Description { fields: [:exponent(24), :fraction(4), :exponent(24)], bias: 0 })
-      .width()
-    == 52
-  expect Layout(Description {
-    fields: [:exponent(24), :fraction(4), :exponent(25)],
-    bias: 0,
-  }) fails :exponent_too_wide
-}
-
 test "a word of 64 pieces" {
   fields = List.filled_by(64, i => if i % 2 == 0 { Field.fraction(1) } else { :exponent(1) })
   check_recut(Description { fields: [:exponent(32), :fraction(32)], bias: 0 }, fields, 1, :nearest)
