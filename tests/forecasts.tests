@@ -1,5 +1,10 @@
+// What a forecast foretells. test/forecast_times.stet checks how long it takes.
+
 import random
-import ../machines
+import ../machines {
+  bfloat16, burroughs_b5500, cdc_6600, hp_2100, ibm_double, ibm_single, ieee_double, ieee_half,
+  ieee_single, mil_1750a_extended, mil_1750a_single, pdp10_single, univac_1100_single, vax_d, vax_f,
+}
 import ../refloat { Converter, Description, Forecast, Layout, Options, Outcome }
 import ./helpers { missing, with_first, with_last }
 import ./invent
@@ -8,19 +13,32 @@ fn converter_for(from: Description, to: Description) -> Converter {
   Converter(Layout(from), Layout(to), Options { stand_in: 0 })
 }
 
-fn outlook(from: Description, to: Description) -> Text { "{converter_for(from, to).forecast()}" }
+// Returns the forecast as it prints, and expects a stand-in to make no difference to it.
+fn outlook(from: Description, to: Description) -> Text {
+  forecast = Converter(Layout(from), Layout(to)).forecast()
+  expect converter_for(from, to).forecast() == forecast
+  "{forecast}"
+}
 
 test outlook {
-  machines.ieee_single, machines.ieee_double         => "lossless"
-  machines.ibm_single, machines.ieee_double          => "lossless"
-  machines.vax_f, machines.ieee_double               => "lossless"
-  machines.pdp10_single, machines.ieee_double        => "lossless"
-  machines.ibm_double, machines.ibm_double           => "lossless"
-  machines.vax_d, machines.ieee_double               => "at risk: rounding"
-  machines.ibm_single, machines.ieee_single          => "at risk: rounding, overflow, underflow"
-  machines.ieee_single, machines.ibm_single          => "at risk: rounding, reserved patterns"
-  machines.univac_1100_single, machines.pdp10_single => "at risk: the sign of zero"
-  machines.ieee_half, machines.vax_f                 => "at risk: the sign of zero, reserved patterns"
+  ieee_single, ieee_double             => "lossless"
+  ibm_single, ieee_double              => "lossless"
+  vax_f, ieee_double                   => "lossless"
+  pdp10_single, ieee_double            => "lossless"
+  ibm_double, ibm_double               => "lossless"
+  vax_d, ieee_double                   => "at risk: rounding"
+  ibm_single, ieee_single              => "at risk: rounding, overflow, underflow"
+  ieee_single, ibm_single              => "at risk: rounding, reserved patterns"
+  univac_1100_single, pdp10_single     => "at risk: the sign of zero"
+  ieee_half, vax_f                     => "at risk: the sign of zero, reserved patterns"
+  mil_1750a_single, ieee_double        => "lossless"
+  mil_1750a_single, ieee_single        => "at risk: rounding, underflow"
+  mil_1750a_single, hp_2100            => "lossless"
+  hp_2100, mil_1750a_single            => "lossless"
+  mil_1750a_single, mil_1750a_extended => "lossless"
+  mil_1750a_extended, mil_1750a_single => "at risk: rounding, overflow, underflow"
+  burroughs_b5500, ieee_double         => "lossless"
+  cdc_6600, ieee_double                => "at risk: overflow"
 }
 
 fn examples(forecast: Forecast) -> List<(Outcome, u64?)> {
@@ -104,19 +122,18 @@ test "a loss that only one exponent in each digit suffers is found" {
 }
 
 test "a lossless pair drops a NaN's payload, unless both descriptions name it" {
-  (half, single) = (machines.ieee_half, machines.ieee_single)
-  plain = converter_for(half, single)
+  plain = converter_for(ieee_half, ieee_single)
   expect plain.forecast().is_lossless() and plain.convert_word(0x7e05).word == 0x7fc0_0000
 
   named = converter_for(
-    with_first(half, :named("jammed"), :word(0x7e05)),
-    with_first(single, :named("jammed"), :word(0x7fc0_0005)),
+    with_first(ieee_half, :named("jammed"), :word(0x7e05)),
+    with_first(ieee_single, :named("jammed"), :word(0x7fc0_0005)),
   )
   expect named.forecast().is_lossless() and named.convert_word(0x7e05).word == 0x7fc0_0005
 }
 
 test "a lossless pair merges the signs of a named pattern, unless each has a name of its own" {
-  high = with_first(machines.ieee_half, :named("off scale"), :word(0x7e05))
+  high = with_first(ieee_half, :named("off scale"), :word(0x7e05))
   merged = converter_for(with_first(high, :named("off scale"), :word(0xfe05)), high)
   expect merged.forecast().is_lossless() and merged.convert_word(0xfe05).word == 0x7e05
 
@@ -126,8 +143,8 @@ test "a lossless pair merges the signs of a named pattern, unless each has a nam
 }
 
 test "a double that reserves the word for 1 can't hold every bfloat16" {
-  holed = with_last(machines.ieee_double, missing, :word(0x3ff0_0000_0000_0000))
-  expect converter_for(machines.bfloat16, holed).forecast() == Forecast { rounded: 0x3f80 }
+  holed = with_last(ieee_double, missing, :word(0x3ff0_0000_0000_0000))
+  expect converter_for(bfloat16, holed).forecast() == Forecast { rounded: 0x3f80 }
 }
 
 // The search finds its way by the last bits of the two significands, which these put far apart.
