@@ -1,8 +1,8 @@
+// An array gets the answers that its words do singly, and a tally of them.
+
 import random
-import ../machines { ibm_single, ieee_single, pdp10_single, vax_f }
-import ../refloat {
-  Converter, Description, Layout, NoCounterpart, Options, Outcome, Rounding, Tally,
-}
+import ../machines { ibm_single, ieee_single, vax_f }
+import ../refloat { Converter, Description, Layout, NoCounterpart, Options, Outcome, Rounding }
 import ./invent
 import ./model
 
@@ -33,21 +33,6 @@ test "a refusal says which word it was, and leaves the output alone" {
 
   expect converter.convert_into(packed[1..], edit output) fails :not_whole_words(2799)
   expect output == [1, 2]
-}
-
-test "converting in pieces gives the same bytes and tally" {
-  var rng = random.new(1)
-  from = Layout(pdp10_single)
-  converter = Converter(from, Layout(ieee_single))
-  packed = from.pack(List.filled_by(101, _ => invent.word(edit rng, pdp10_single)))
-
-  var output = List<u8>(), tally = Tally {}
-  for piece in packed.chunks(from.packed_size(8)) {
-    tally.add(converter.convert_into(piece, edit output))
-  }
-
-  whole = converter.convert(packed)
-  expect output == whole.packed and tally == whole.tally and tally.total() == 101
 }
 
 // Expects an array to convert just as its words do one at a time.

@@ -2,7 +2,8 @@
 
 import ../machines { ieee_double }
 import ../refloat {
-  Converter, Description, Layout, Meaning, NoCounterpart, Options, Outcome, Pattern, Reserved,
+  Converter, Description, Layout, Meaning, NoCounterpart, Options, Order, Outcome, Pattern,
+  Reserved,
 }
 
 pub const missing: Meaning = :named("missing")
@@ -12,6 +13,11 @@ pub const hexadecimal: Description = Description {
   fields: [:sign, :exponent(3), :fraction(8)],
   base: 16,
   bias: 4,
+}
+
+// Returns a machine for tests in which only the words' width and order matter.
+pub fn of_width(width: Int, order: Order = :big_endian) -> Description {
+  Description { fields: [:exponent(1), :fraction(width - 1)], bias: 0, order }
 }
 
 // Returns what a word becomes, or fails as its conversion does. It also expects an array of that

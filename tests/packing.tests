@@ -1,11 +1,10 @@
+// Moving between words and bytes.
+
 import random
 import ../machines { ibm_single, ieee_single, pdp10_single, vax_f }
-import ../refloat { Description, Layout, Order, WordTooWide }
+import ../refloat { Layout, Order, WordTooWide }
+import ./helpers { of_width }
 import ./model
-
-fn of_width(width: Int, order: Order = :big_endian) -> Description {
-  Description { fields: [:exponent(1), :fraction(width - 1)], bias: 0, order }
-}
 
 test "the number 1, as each machine stores it" {
   expect Layout(ibm_single).pack([0x4110_0000]) == [0x41, 0x10, 0, 0]
