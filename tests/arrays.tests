@@ -36,7 +36,7 @@ test "a refusal says which word it was, and leaves the output alone" {
 }
 
 // Expects an array to convert just as its words do one at a time.
-fn check(from: Description, to: Description, rounding: Rounding, words: [u64]) {
+fn check_array(from: Description, to: Description, rounding: Rounding, words: [u64]) {
   converter = Converter(Layout(from), Layout(to), Options { rounding, stand_in: 1 })
   singly = words.map(word => converter.convert_word(word))
   result = converter.convert(model.pack(from, words), words.size)
@@ -50,7 +50,7 @@ test "an array of every word of a tiny layout" (seed: u64, rounding: Rounding) {
   var rng = random.new(seed)
   limits = invent.Limits { exponent: 4, fraction: 5 }
   (from, to) = (invent.machine(edit rng, limits), invent.machine(edit rng, limits))
-  check(from, to, rounding, invent.every_word(from))
+  check_array(from, to, rounding, invent.every_word(from))
 }
 
 test "an array of a wide layout's words" (seed: u64, rounding: Rounding) {
@@ -58,8 +58,8 @@ test "an array of a wide layout's words" (seed: u64, rounding: Rounding) {
   limits = invent.Limits { exponent: invent.pick(edit rng, [4, 8, 24, 48]), fraction: 63 }
   (from, to) = (invent.machine(edit rng, limits), invent.machine(edit rng, limits))
   words = List.filled_by(300, _ => invent.word(edit rng, from))
-  check(from, to, rounding, words)
-  check(from, invent.relative(edit rng, from), rounding, words)
+  check_array(from, to, rounding, words)
+  check_array(from, invent.relative(edit rng, from), rounding, words)
 }
 
 // Lanes only do the 2^24 binades of a target that are nearest to 1.
@@ -87,5 +87,5 @@ test "values at the edges of the binades that lanes do" {
     }
   }
 
-  check(from, to, :nearest, words)
+  check_array(from, to, :nearest, words)
 }

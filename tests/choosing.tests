@@ -83,7 +83,7 @@ fn is_nearer_high(x: Exact, low: Exact, high: Exact) -> Bool {
   (high.units(power).trailing_zeros() else 0) > low_zeros
 }
 
-fn check(converter: Converter, to: Description, word: u64, wanted: Expected?) {
+fn check_word(converter: Converter, to: Description, word: u64, wanted: Expected?) {
   Expected { outcome, reading } = wanted else {
     expect converter.convert_word(word) fails NoCounterpart { .. }
     return
@@ -107,7 +107,7 @@ test "every word of a tiny layout converts as the model says" (seed: u64, roundi
   converter = Converter(Layout(from), Layout(to), Options { rounding })
   held = invent.every_word(to).map(word => model.reading(to, word))
   for word in invent.every_word(from) {
-    check(converter, to, word, expected(model.reading(from, word), to, held, rounding))
+    check_word(converter, to, word, expected(model.reading(from, word), to, held, rounding))
   }
 }
 
@@ -161,6 +161,6 @@ test "words of a wide layout convert as the model says" (seed: u64, rounding: Ro
   for _ in 0..20 {
     word = invent.word(edit rng, from)
     value = model.reading(from, word)
-    check(converter, to, word, expected(value, to, candidates(to, value.size), rounding))
+    check_word(converter, to, word, expected(value, to, candidates(to, value.size), rounding))
   }
 }

@@ -53,7 +53,7 @@ fn examples(forecast: Forecast) -> List<(Outcome, u64?)> {
 
 // Expects each example to suffer its loss, and each loss among the words to have been foretold.
 // Given every word, that leaves only one right forecast.
-fn check(from: Description, to: Description, words: [u64]) {
+fn check_forecast(from: Description, to: Description, words: [u64]) {
   converter = converter_for(from, to)
   forecast = converter.forecast()
   seen = Set.of(words.map(word => converter.convert_word(word).outcome))
@@ -71,15 +71,15 @@ fn check(from: Description, to: Description, words: [u64]) {
 test "the forecast for tiny layouts is what trying every word shows" (seed: u64) {
   var rng = random.new(seed)
   from = invent.machine(edit rng, invent.tiny)
-  check(from, invent.machine(edit rng, invent.tiny), invent.every_word(from))
-  check(from, invent.relative(edit rng, from), invent.every_word(from))
+  check_forecast(from, invent.machine(edit rng, invent.tiny), invent.every_word(from))
+  check_forecast(from, invent.relative(edit rng, from), invent.every_word(from))
 }
 
 // These have enough exponents that the search skips most of them.
 test "so is the forecast for layouts with long exponents" (seed: u64) {
   var rng = random.new(seed)
   from = invent.machine(edit rng, invent.Limits { exponent: 10, fraction: 2 })
-  check(from, invent.relative(edit rng, from), invent.every_word(from))
+  check_forecast(from, invent.relative(edit rng, from), invent.every_word(from))
 }
 
 test "no word of a wide layout suffers a loss that wasn't foretold" (seed: u64) {
@@ -90,8 +90,8 @@ test "no word of a wide layout suffers a loss that wasn't foretold" (seed: u64) 
   })
 
   words = List.filled_by(200, _ => invent.word(edit rng, from))
-  check(from, invent.relative(edit rng, from), words)
-  check(from, from, words)
+  check_forecast(from, invent.relative(edit rng, from), words)
+  check_forecast(from, from, words)
   expect converter_for(from, from).forecast().is_lossless()
 }
 
@@ -175,7 +175,7 @@ test "reserving what one word becomes is foretold, in a target with bits to spar
   if Layout(from).read(word).content is not :number(_) { return }
   holed = with_last(roomy, missing, :word(converter_for(from, roomy).convert_word(word).word))
   expect converter_for(from, holed).forecast().rounded is not none
-  check(from, holed, invent.every_word(from))
+  check_forecast(from, holed, invent.every_word(from))
 }
 
 // Three bits fit unless the target's first digit is 1, which happens to a full significand at one

@@ -158,8 +158,8 @@ fn meaning_of(layout: Description, found: Fields) -> Meaning? {
     if matches(layout, reserved.pattern, found) { return reserved.meaning }
   }
 
-  is_lone_sign = found == Fields { negative: true, exponent: 0, fraction: 0 }
-  if is_lone_sign and layout.negatives is :twos_complement { :not_a_number } else { none }
+  is_sign_bit_alone = found == Fields { negative: true, exponent: 0, fraction: 0 }
+  if is_sign_bit_alone and layout.negatives is :twos_complement { :not_a_number } else { none }
 }
 
 pub fn reading(layout: Description, word: u64) -> Reading {

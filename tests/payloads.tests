@@ -8,12 +8,11 @@ import ../machines {
 import ../refloat {
   Converted, Converter, Description, Fields, Layout, NoCounterpart, Options, Rounding, Tally,
 }
-import ./helpers { convert, with_first, with_last }
+import ./helpers { convert, pdp10_sign_bit, with_first, with_last }
 import ./invent
 import ./model
 
 const keeping = Options { keep_payloads: true }
-const lone_sign: u64 = 0o400_000_000_000
 
 // What a reserved word becomes, in a target that has a counterpart for it.
 fn carried(from: Description, to: Description, word: u64) -> u64 {
@@ -88,9 +87,9 @@ test "infinities, named patterns and an unlisted sign bit have no payload" {
 
   // This target tells a payload of 0 from none, since its usual NaN has a fraction of 1.
   to = with_first(vax_f, :not_a_number, :word(0x8000_0001))
-  listed = with_first(pdp10_single, :not_a_number, :word(lone_sign))
-  expect carried(pdp10_single, to, lone_sign) == 0x8000_0001
-  expect carried(listed, to, lone_sign) == 0x8000_0000
+  listed = with_first(pdp10_single, :not_a_number, :word(pdp10_sign_bit))
+  expect carried(pdp10_single, to, pdp10_sign_bit) == 0x8000_0001
+  expect carried(listed, to, pdp10_sign_bit) == 0x8000_0000
 }
 
 test "a payload is dropped if it would make an infinity" {
@@ -118,7 +117,7 @@ test "a payload is dropped if it would make a number, a named pattern or an unli
 
 // Few invented machines would have room for a payload, so most of these get an exponent for NaNs,
 // less whatever their other patterns took.
-fn invented(edit rng: Rng, limits: invent.Limits) -> Description {
+fn machine_with_nans(edit rng: Rng, limits: invent.Limits) -> Description {
   machine = invent.machine(edit rng, limits)
   if rng.chance(0.2) { return machine }
 
@@ -150,7 +149,7 @@ fn expected(from: Description, to: Description, word: u64, usual: Converted) -> 
 }
 
 // Expects the option to change just what the model says, singly and in an array.
-fn check(from: Description, to: Description, options: Options, words: [u64]) {
+fn check_payloads(from: Description, to: Description, options: Options, words: [u64]) {
   plain = Converter(Layout(from), Layout(to), options)
   keeper = Converter(Layout(from), Layout(to), Options { ..options, keep_payloads: true })
   for word in words {
@@ -171,8 +170,8 @@ fn check(from: Description, to: Description, options: Options, words: [u64]) {
 
 test "every word of a tiny layout keeps what the model says" (seed: u64, rounding: Rounding) {
   var rng = random.new(seed)
-  (from, to) = (invented(edit rng, invent.tiny), invented(edit rng, invent.tiny))
-  check(
+  (from, to) = (machine_with_nans(edit rng, invent.tiny), machine_with_nans(edit rng, invent.tiny))
+  check_payloads(
     from,
     to,
     Options { rounding, stand_in: invent.word(edit rng, to) },
@@ -183,7 +182,7 @@ test "every word of a tiny layout keeps what the model says" (seed: u64, roundin
 test "so do words with wide fractions" (seed: u64, rounding: Rounding) {
   var rng = random.new(seed)
   limits = invent.Limits { exponent: 3, fraction: 63 }
-  (from, to) = (invented(edit rng, limits), invented(edit rng, limits))
+  (from, to) = (machine_with_nans(edit rng, limits), machine_with_nans(edit rng, limits))
   words = List.filled_by(100, _ => invent.word(edit rng, from))
-  check(from, to, Options { rounding, stand_in: invent.word(edit rng, to) }, words)
+  check_payloads(from, to, Options { rounding, stand_in: invent.word(edit rng, to) }, words)
 }

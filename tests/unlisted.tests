@@ -3,11 +3,9 @@
 import random { Rng }
 import ../machines { ieee_double, ieee_single, pdp10_single, vax_f }
 import ../refloat { Converter, Description, Forecast, Layout, Meaning, NoCounterpart, Options }
-import ./helpers { convert, hexadecimal, shown, with_last }
+import ./helpers { convert, hexadecimal, pdp10_sign_bit, shown, with_last }
 import ./invent
 import ./model
-
-const lone_sign: u64 = 0o400_000_000_000
 
 test "a sign bit alone is no number in two's complement" {
   expect shown(Description { ..hexadecimal, negatives: :twos_complement }, 0x800) == "NaN"
@@ -21,7 +19,7 @@ test "a NaN has no counterpart on a machine that lists none" {
   expect converter.forecast() == Forecast { no_counterpart: 0x8000_0000 }
   expect not converter.forecast().is_lossless()
 
-  stand_in = each(0, lone_sign)
+  stand_in = each(0, pdp10_sign_bit)
   expect convert(vax_f, pdp10_single, 0x8000_0000, Options { stand_in }) == (stand_in, :replaced)
 }
 
@@ -31,31 +29,31 @@ test "a NaN of either sign becomes the one that's listed" {
 }
 
 test "a sign bit that's listed as a NaN is a counterpart like any other" {
-  listed = with_last(pdp10_single, :not_a_number, :word(lone_sign))
+  listed = with_last(pdp10_single, :not_a_number, :word(pdp10_sign_bit))
   expect Converter(Layout(vax_f), Layout(listed)).forecast().is_lossless()
-  expect convert(vax_f, listed, 0x8000_0000) == (lone_sign, :reserved)
+  expect convert(vax_f, listed, 0x8000_0000) == (pdp10_sign_bit, :reserved)
 
   // So it doesn't become one that isn't listed.
   expect Converter(Layout(listed), Layout(pdp10_single)).forecast()
-    == Forecast { no_counterpart: lone_sign }
+    == Forecast { no_counterpart: pdp10_sign_bit }
 }
 
 // What the PDP-10's unlisted sign bit becomes, in a pair that has to be lossless.
 fn unlisted_in(to: Description) -> u64 {
-  (written, outcome) = convert(pdp10_single, to, lone_sign)
+  (written, outcome) = convert(pdp10_single, to, pdp10_sign_bit)
   expect outcome is :reserved
   expect Converter(Layout(pdp10_single), Layout(to)).forecast().is_lossless()
   written
 }
 
 test "an unlisted sign bit is a negative NaN, and can become another" {
-  expect unlisted_in(pdp10_single) == lone_sign
+  expect unlisted_in(pdp10_single) == pdp10_sign_bit
   expect unlisted_in(ieee_double) == 0xfff8_0000_0000_0000
 
   // It keeps its sign before anything else, and then prefers a word that's listed.
   positive = with_last(pdp10_single, :not_a_number, :word(0o201_000_000_000))
   negative = with_last(pdp10_single, :not_a_number, :word(0o576_777_777_777))
-  expect unlisted_in(positive) == lone_sign
+  expect unlisted_in(positive) == pdp10_sign_bit
   expect unlisted_in(negative) == 0o576_777_777_777
 }
 
@@ -65,7 +63,7 @@ fn listed_meaning(layout: Description, word: u64) -> Meaning? {
 }
 
 // Half of these are in two's complement, which few invented machines would be.
-fn invented(edit rng: Rng) -> Description {
+fn machine_often_in_twos(edit rng: Rng) -> Description {
   wants_twos = rng.chance(0.5)
   loop {
     machine = invent.machine(edit rng, invent.tiny)
@@ -75,7 +73,7 @@ fn invented(edit rng: Rng) -> Description {
 
 test "a listed pattern only becomes a word that the target lists with its meaning" (seed: u64) {
   var rng = random.new(seed)
-  (from, to) = (invented(edit rng), invented(edit rng))
+  (from, to) = (machine_often_in_twos(edit rng), machine_often_in_twos(edit rng))
   converter = Converter(Layout(from), Layout(to))
   for word in invent.every_word(from) {
     meaning = listed_meaning(from, word) else continue
@@ -90,6 +88,6 @@ test "a listed pattern only becomes a word that the target lists with its meanin
 
 test "a layout is lossless to itself, whatever it lists" (seed: u64) {
   var rng = random.new(seed)
-  layout = Layout(invented(edit rng))
+  layout = Layout(machine_often_in_twos(edit rng))
   expect Converter(layout, layout).forecast().is_lossless()
 }
