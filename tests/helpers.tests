@@ -7,6 +7,7 @@ import ../refloat {
 }
 
 pub const missing: Meaning = :named("missing")
+pub const toward_zero: Options = Options { rounding: :toward_zero }
 pub const pdp10_sign_bit: u64 = 0o400_000_000_000
 
 // Its fields are whole hexadecimal digits, so its words are easy to work by hand.

@@ -1,7 +1,7 @@
 // Long data that's converted in pieces: where it may be cut, and how the output joins up.
 
 import random
-import ../machines { ibm_single, ieee_double, ieee_single, pdp10_single }
+import ../machines { ibm_single, ieee_double, ieee_single, pdp10_single, vax_f }
 import ../refloat {
   Conversion, Converter, Description, Layout, NoCounterpart, Options, Order, Tally, WrongSize,
 }
@@ -138,6 +138,33 @@ test "the output is refused after a wrong size or a cut, and before any word" {
   copier = Converter(Layout(pdp10_single), Layout(pdp10_single))
   expect copier.convert_into([0x40, 0xc0, 0, 0, 4], edit output) fails :cut_inside_word(5)
   expect output == [0x40, 0xc0, 0, 0, 0]
+}
+
+test "a refused word's index counts from the start of its piece" {
+  converter = Converter(Layout(ieee_single), Layout(vax_f))
+  infinity: List<u8> = [0, 0, 0x80, 0x7f]
+  var output = List<u8>()
+  _ = converter.convert_into(Layout(ieee_single).pack([0x3f80_0000; 8]), edit output)
+  expect output.size == 32
+
+  before = copy output
+  expect converter.convert_into(one + one + infinity, edit output) fails NoCounterpart {
+    word: 0x7f80_0000,
+    index: 2,
+  }
+
+  expect output == before
+}
+
+test "padding that's as long as a narrow word reads back as one" {
+  to = Layout(Description { fields: [:exponent(2), :fraction(2)], bias: 1 })
+  converter = Converter(Layout(ieee_single), to)
+  var output = List<u8>()
+  for _ in 0..2 { _ = converter.convert_into(one, edit output) }
+
+  expect output == [0xa0, 0xa0]
+  expect to.unpack(output, 4) == [10, 0, 10, 0]
+  expect to.unpack(output) fails :needs_count(2)
 }
 
 test "words that are whole bytes can follow any header" {

@@ -5,8 +5,8 @@ import ../machines {
   bfloat16, burroughs_b5500, cdc_6600, hp_2100, ibm_double, ibm_single, ieee_double, ieee_half,
   ieee_single, mil_1750a_extended, mil_1750a_single, pdp10_single, univac_1100_single, vax_d, vax_f,
 }
-import ../refloat { Converter, Description, Layout, Options }
-import ./helpers { convert, convert_double, shown }
+import ../refloat { Converter, Description, Layout }
+import ./helpers { convert, convert_double, shown, toward_zero }
 
 test shown {
   ieee_half, 0x7bff                     => "0x1.ffcp+15"
@@ -134,8 +134,7 @@ test "to the 1750A extended" {
   // Rounding this up carries from one piece of the fraction to the other.
   x = 1.0 + power(-22) - power(-40)
   expect convert_double(mil_1750a_extended, x) == (0x4000_0101_0000, :rounded)
-  expect convert_double(mil_1750a_extended, x, Options { rounding: :toward_zero })
-    == (0x4000_0001_ffff, :rounded)
+  expect convert_double(mil_1750a_extended, x, toward_zero) == (0x4000_0001_ffff, :rounded)
 }
 
 test "the HP 2100 only moves the 1750A's exponent's sign" {
@@ -150,6 +149,15 @@ test "from and to the Burroughs" {
   expect as_double(burroughs_b5500, word) == 1.0
   expect convert_double(burroughs_b5500, 1.0) == (0o1141_0000_0000_0000, :exact)
   expect convert_double(burroughs_b5500, power(36)) == (0o0001_0000_0000_0000, :exact)
+}
+
+test "the Burroughs's unused bit is dropped, and that's no loss" {
+  word: u64 = 0o4000_0000_0000_0001
+  expect as_double(burroughs_b5500, word) == 1.0
+  expect convert(burroughs_b5500, burroughs_b5500, word) == (0o1141_0000_0000_0000, :exact)
+
+  to = each(ieee_double, burroughs_b5500)
+  expect Converter(Layout(burroughs_b5500), Layout(to)).forecast().is_lossless()
 }
 
 test "to the CDC" {

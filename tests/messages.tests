@@ -1,4 +1,10 @@
-import ../refloat { BadDescription, Forecast, NoCounterpart, WordTooWide, WrongSize }
+// The text of refusals and forecasts.
+
+import ../machines { ibm_single, pdp10_single }
+import ../refloat {
+  BadDescription, Description, Fields, Forecast, Layout, NoCounterpart, WordTooWide, WrongSize,
+}
+import ./helpers { missing, with_last }
 
 test "a refusal says what was wrong" {
   expect "{NoCounterpart { word: 0x7c00, index: 3 }}"
@@ -19,6 +25,22 @@ test "a refusal says what was wrong" {
   expect "{BadDescription.one_sided_pattern(0)}"
     == "reserved pattern 0 is for either sign, but matches words of only one, so give each sign its "
       + "own pattern"
+}
+
+fn refusal_of(machine: Description) -> Text {
+  _ = Layout(machine) catch refusal { return "{refusal}" }
+  "accepted"
+}
+
+test "a description that's refused is told why" {
+  expect refusal_of(Description { ..ibm_single, base: 10 })
+    == "the base has to be 2, 4, 8, 16 or a higher power of two"
+  expect refusal_of(Description { fields: [:sign, :exponent(15), :fraction(64)], bias: 0 })
+    == "a layout can have at most 64 bits"
+  expect refusal_of(Description { ..pdp10_single, order: :pdp_endian })
+    == "pdp_endian needs a width that's a multiple of 16"
+  expect refusal_of(with_last(ibm_single, missing, :fields(Fields { fraction: :only(0) })))
+    == "every way to write zero is reserved"
 }
 
 test "a forecast names each risk by itself" {

@@ -2,14 +2,15 @@
 
 import random
 import ../machines { ibm_single, ieee_double, ieee_half, ieee_single, vax_f }
-import ../refloat { Converter, Description, Fields, Layout, Magnitude, Options, Reserved, Value }
-import ./helpers { convert, convert_double, with_last }
+import ../refloat {
+  Converter, Description, Fields, Layout, Magnitude, NoCounterpart, Reserved, Value,
+}
+import ./helpers { convert, convert_double, toward_zero, with_last }
 import ./invent
 
 test "values out of range" {
   expect convert(ibm_single, ieee_single, 0xffff_ffff) == (0xff80_0000, :overflow)
-  expect convert(ibm_single, ieee_single, 0xffff_ffff, Options { rounding: :toward_zero })
-    == (0xff7f_ffff, :overflow)
+  expect convert(ibm_single, ieee_single, 0xffff_ffff, toward_zero) == (0xff7f_ffff, :overflow)
   expect convert(ibm_single, vax_f, 0x7fff_ffff) == (0x7fff_ffff, :overflow)
   expect convert(ibm_single, ieee_single, 0x8010_0000) == (0x8000_0000, :underflow)
 
@@ -19,6 +20,23 @@ test "values out of range" {
 
   unsigned = Description { fields: [:exponent(4), :fraction(4)], bias: 8 }
   expect convert(ieee_half, unsigned, 0xbc00) == (0, :overflow)
+}
+
+test "an infinity of one sign is no use to the other" {
+  machine = with_last(ibm_single, :infinity, :word(0x7fff_ffff))
+  expect convert_double(machine, 1e300) == (0x7fff_ffff, :overflow)
+  expect convert_double(machine, 1e300, toward_zero) == (0x7fff_fffe, :overflow)
+  expect convert_double(machine, -1e300) == (0xffff_ffff, :overflow)
+  expect convert_double(machine, F64.infinity()) == (0x7fff_ffff, :reserved)
+  expect convert_double(machine, -F64.infinity()) fails NoCounterpart { .. }
+}
+
+test "a number only underflows if it's short of the smallest subnormal" {
+  smallest = F64(2).powi(-24)
+  expect convert_double(ieee_half, 0.5 * smallest) == (0x0000, :underflow)
+  expect convert_double(ieee_half, -0.75 * smallest) == (0x8001, :underflow)
+  expect convert_double(ieee_half, -0.75 * smallest, toward_zero) == (0x8000, :underflow)
+  expect convert_double(ieee_half, 1.5 * smallest) == (0x0002, :rounded)
 }
 
 test "a tie just past the largest number goes to it if it's even, and not to infinity" {

@@ -2,8 +2,8 @@
 
 import random
 import ../machines { ibm_single, ieee_double, ieee_half, ieee_single, pdp10_single, vax_f }
-import ../refloat { Converter, Description, Layout, NoCounterpart, Options, WordTooWide }
-import ./helpers { convert, missing, with_last }
+import ../refloat { Converter, Description, Fields, Layout, NoCounterpart, Options, WordTooWide }
+import ./helpers { convert, convert_double, missing, toward_zero, with_last }
 import ./invent
 
 test "a value that the target holds is exact" {
@@ -19,8 +19,7 @@ test "base 16 loses up to three bits, and ties go to even" {
   expect convert(ieee_single, ibm_single, 0x3f80_0004) == (0x4110_0000, :rounded)
   expect convert(ieee_single, ibm_single, 0x3f80_0005) == (0x4110_0001, :rounded)
   expect convert(ieee_single, ibm_single, 0x3f80_000c) == (0x4110_0002, :rounded)
-  expect convert(ieee_single, ibm_single, 0x3f80_000f, Options { rounding: :toward_zero })
-    == (0x4110_0001, :rounded)
+  expect convert(ieee_single, ibm_single, 0x3f80_000f, toward_zero) == (0x4110_0001, :rounded)
 }
 
 test "a value is rounded only once" {
@@ -46,6 +45,15 @@ test "a number steps around a reserved pattern" {
   one_is_blank =
     with_last(Description { ..vax_f, reserved: [] }, :named("blank"), :word(0x4080_0000))
   expect convert(ieee_single, one_is_blank, 0x3f80_0000) == (0x407f_ffff, :rounded)
+}
+
+test "a number in a reserved gap is rounded to the gap's edge" {
+  // The numbers jump from 1.9990234375, which is 0x3fff, to 8, which is 0x4800.
+  gapped = with_last(ieee_half, missing, :fields(Fields { exponent: :between(16, 17) }))
+  expect convert_double(gapped, 3.0) == (0x3fff, :rounded)
+  expect convert_double(gapped, 4.99951171875) == (0x4800, :rounded)
+  expect convert_double(gapped, 7.5) == (0x4800, :rounded)
+  expect convert_double(gapped, 7.5, toward_zero) == (0x3fff, :rounded)
 }
 
 test "naming a word leaves its value's other spellings as numbers" {
