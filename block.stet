@@ -12,12 +12,12 @@ internal data Block {
   patch: Patch,
   // What's added to the fraction to make the significand.
   hidden: u64,
-  // At the block's first exponent, the significand's last bit is worth 2^first_unit.
+  // At the block's first rank, the significand's last bit is worth 2^first_unit.
   first_unit: Int,
-  // Each step of the exponent multiplies that by 2^digit_bits.
+  // Each step of the rank multiplies that by 2^digit_bits.
   digit_bits: Int,
 }
-  where not patch.exponents.is_empty()
+  where not patch.ranks.is_empty()
     and not patch.fractions.is_empty()
     and patch.fractions.first >= 0
     and (patch.fractions.first > 0 or hidden > 0)
@@ -34,18 +34,18 @@ internal data Held {
   end_of_run: Magnitude,
 }
 
-internal fn Block.unit_at(self, exponent: Int) -> Int {
-  @first_unit + (exponent - @patch.exponents.first) * @digit_bits
+internal fn Block.unit_at(self, rank: Int) -> Int {
+  @first_unit + (rank - @patch.ranks.first) * @digit_bits
 }
 
 // The same as `unit_at`, in numbers of any size.
-internal spec fn Block.exact_unit(self, exponent: Int) -> Int {
-  @first_unit + (exponent - @patch.exponents.first) * @digit_bits
+internal spec fn Block.exact_unit(self, rank: Int) -> Int {
+  @first_unit + (rank - @patch.ranks.first) * @digit_bits
 }
 
 // Whether these parts are in the block, and spell the number x.
 internal spec fn Block.spells(self, parts: Parts, x: Magnitude) -> Bool {
-  @patch.has(parts) and x.is_product(parts.fraction + @hidden, @exact_unit(parts.exponent))
+  @patch.has(parts) and x.is_product(parts.fraction + @hidden, @exact_unit(parts.rank))
 }
 
 internal spec fn Block.has_number(self, x: Magnitude) -> Bool {
@@ -55,7 +55,7 @@ internal spec fn Block.has_number(self, x: Magnitude) -> Bool {
 // Whether all that `held` says is true of this block.
 internal spec fn Block.gives(self, held: Held) -> Bool {
   @spells(held.parts, held.magnitude)
-    and held.unit == @exact_unit(held.parts.exponent)
+    and held.unit == @exact_unit(held.parts.rank)
     and held.end_of_run.is_product(@patch.fractions.last + @hidden, held.unit)
 }
 
@@ -68,7 +68,7 @@ internal fn Block.smallest(self) -> Held {
     if @has_number(y) { result.magnitude <= y }
   }
 
-  first = @held(@patch.exponents.first, @least_significand())
+  first = @held(@patch.ranks.first, @least_significand())
   prove every parts: Parts {
     every y: Magnitude {
       if @spells(parts, y) { first.magnitude <= y }
@@ -86,24 +86,24 @@ internal fn Block.largest(self) -> Held {
     if @has_number(y) { y <= result.magnitude }
   }
 
-  @last_at(@patch.exponents.last)
+  @last_at(@patch.ranks.last)
 }
 
-// Returns the largest number that has this exponent or a lower one.
-fn Block.last_at(self, exponent: Int) -> Held {
-  proved require @patch.exponents.has(exponent)
-  claim @gives(result) and result.parts.exponent == exponent
+// Returns the largest number that has this rank or a lower one.
+fn Block.last_at(self, rank: Int) -> Held {
+  proved require @patch.ranks.has(rank)
+  claim @gives(result) and result.parts.rank == rank
   claim result.parts.fraction == @patch.fractions.last
   claim every parts: Parts {
     every y: Magnitude {
-      if @spells(parts, y) and parts.exponent <= exponent { y <= result.magnitude }
+      if @spells(parts, y) and parts.rank <= rank { y <= result.magnitude }
     }
   }
 
-  last = @held(exponent, @greatest_significand())
+  last = @held(rank, @greatest_significand())
   prove every parts: Parts {
     every y: Magnitude {
-      if @spells(parts, y) and parts.exponent <= exponent { y <= last.magnitude }
+      if @spells(parts, y) and parts.rank <= rank { y <= last.magnitude }
     }
   } by {
     fields_in_order(self, parts, y, last.parts, last.magnitude)
@@ -120,30 +120,30 @@ internal proof fn fields_in_order(
   y: Magnitude,
 ) {
   require block.spells(low, x), block.spells(high, y)
-  require low.exponent <= high.exponent, low.fraction <= high.fraction
+  require low.rank <= high.rank, low.fraction <= high.fraction
   claim x <= y
 }
 
-internal fn Block.held(self, exponent: Int, significand: u64) -> Held {
+internal fn Block.held(self, rank: Int, significand: u64) -> Held {
   claim if @patch.has(result.parts) { @gives(result) }
   claim result.parts.negative == @patch.negative
-  claim result.parts.exponent == exponent and result.parts.fraction + @hidden == significand
+  claim result.parts.rank == rank and result.parts.fraction + @hidden == significand
 
-  unit = @unit_at(exponent)
-  parts = Parts { negative: @patch.negative, exponent, fraction: Int(significand - @hidden) }
+  unit = @unit_at(rank)
+  parts = Parts { negative: @patch.negative, rank, fraction: Int(significand - @hidden) }
   end_of_run = Magnitude.of(@greatest_significand(), unit)
   Held { magnitude: Magnitude.of(significand, unit), parts, unit, end_of_run }
 }
 
-// Returns the lowest exponent at which the greatest significand reaches x, even if that's past the
+// Returns the lowest rank at which the greatest significand reaches x, even if that's past the
 // end of the block. Higher ones have nothing nearer to x, since their steps are only coarser.
-fn Block.exponent_for(self, x: Magnitude) -> Int {
+fn Block.rank_for(self, x: Magnitude) -> Int {
   spec greatest = @patch.fractions.last + @hidden
-  claim result >= @patch.exponents.first
+  claim result >= @patch.ranks.first
   claim x.exponent - @exact_unit(result) <= 63 and x.ceiling(@exact_unit(result)) <= greatest
   claim every y: Magnitude {
-    every exponent in @patch.exponents.first..result {
-      if y.is_product(greatest, @exact_unit(exponent)) { y < x }
+    every rank in @patch.ranks.first..result {
+      if y.is_product(greatest, @exact_unit(rank)) { y < x }
     }
   }
 
@@ -152,10 +152,10 @@ fn Block.exponent_for(self, x: Magnitude) -> Int {
   steps = max(doublings, 0).ceil_div(@digit_bits)
   proof reaches_after(x, reach, greatest, @first_unit, steps * @digit_bits)
 
-  @patch.exponents.first + steps
+  @patch.ranks.first + steps
 }
 
-// Spells x in steps of at most 2^unit, if the block can. This takes the highest exponent that will
+// Spells x in steps of at most 2^unit, if the block can. This takes the highest rank that will
 // do, since its run goes furthest.
 fn Block.run_from(self, x: Magnitude, unit: Int) -> Held? {
   claim if result is some(held) { @gives(held) and held.magnitude == x }
@@ -164,13 +164,13 @@ fn Block.run_from(self, x: Magnitude, unit: Int) -> Held? {
   doublings = min(x.exponent - least.exponent - Int(x.bits < least.bits), unit - @first_unit)
   if doublings < 0 { return none }
 
-  exponent = min(@patch.exponents.first + doublings / @digit_bits, @patch.exponents.last)
-  step = @unit_at(exponent)
+  rank = min(@patch.ranks.first + doublings / @digit_bits, @patch.ranks.last)
+  step = @unit_at(rank)
   if x.exponent - step > 63 { return none }
 
   cut = x.cut(step)
   is_held = cut.is_exact() and @least_significand() <= cut.kept <= @greatest_significand()
-  if is_held { @held(exponent, cut.kept) } else { none }
+  if is_held { @held(rank, cut.kept) } else { none }
 }
 
 // Returns the spelling of x whose run goes furthest in steps of at most 2^unit.
@@ -235,19 +235,17 @@ inline fn Neighbors.offer_nearest(edit self, x: Magnitude, block: Block) {
 
   claim @exclude_all(x, block)
 
-  exponents = block.patch.exponents
-  exponent = block.exponent_for(x)
-  if exponent > exponents.first {
-    @offer_below(block.last_at(min(exponent - 1, exponents.last)))
-  }
+  ranks = block.patch.ranks
+  rank = block.rank_for(x)
+  if rank > ranks.first { @offer_below(block.last_at(min(rank - 1, ranks.last))) }
 
-  if exponent <= exponents.last { @offer_from(exponent, x, block) }
+  if rank <= ranks.last { @offer_from(rank, x, block) }
 }
 
-// The same, of the numbers that have this exponent or a higher one.
-inline fn Neighbors.offer_from(edit self, exponent: Int, x: Magnitude, block: Block) {
-  proved require block.patch.exponents.has(exponent)
-  proved require x.ceiling(block.exact_unit(exponent)) <= block.patch.fractions.last + block.hidden
+// The same, of the numbers that have this rank or a higher one.
+inline fn Neighbors.offer_from(edit self, rank: Int, x: Magnitude, block: Block) {
+  proved require block.patch.ranks.has(rank)
+  proved require x.ceiling(block.exact_unit(rank)) <= block.patch.fractions.last + block.hidden
   claim @below == old @below or (@below is some(low) and low.magnitude <= x and block.gives(low))
   claim @above == old @above or (@above is some(high) and high.magnitude >= x and block.gives(high))
   claim every y: Magnitude {
@@ -256,15 +254,15 @@ inline fn Neighbors.offer_from(edit self, exponent: Int, x: Magnitude, block: Bl
 
   claim every parts: Parts {
     every y: Magnitude {
-      if block.spells(parts, y) and parts.exponent >= exponent { @exclude(x, y) }
+      if block.spells(parts, y) and parts.rank >= rank { @exclude(x, y) }
     }
   }
 
-  unit = block.unit_at(exponent)
+  unit = block.unit_at(rank)
   cut = x.cut(unit)
   least = block.least_significand()
   if cut.kept >= least {
-    low = block.held(exponent, cut.kept)
+    low = block.held(rank, cut.kept)
     prove block.gives(low) and low.magnitude.is_product(x.floor(unit), unit)
     proof compare_by_quotient(x, low.magnitude, cut.kept, unit)
     @offer_below(low)
@@ -272,23 +270,23 @@ inline fn Neighbors.offer_from(edit self, exponent: Int, x: Magnitude, block: Bl
 
   prove every parts: Parts {
     every y: Magnitude {
-      if block.spells(parts, y) and parts.exponent >= exponent and y <= x {
+      if block.spells(parts, y) and parts.rank >= rank and y <= x {
         @below is some(low) and y <= low.magnitude
       }
     }
   } by {
-    floor_is_nearest(x, unit, y, parts.fraction + block.hidden, block.exact_unit(parts.exponent))
+    floor_is_nearest(x, unit, y, parts.fraction + block.hidden, block.exact_unit(parts.rank))
   }
 
   significand = max(cut.ceiling(), least)
-  high = block.held(exponent, significand)
+  high = block.held(rank, significand)
   proof compare_by_quotient(x, high.magnitude, significand, unit)
   prove every parts: Parts {
     every y: Magnitude {
-      if block.spells(parts, y) and parts.exponent >= exponent and y >= x { high.magnitude <= y }
+      if block.spells(parts, y) and parts.rank >= rank and y >= x { high.magnitude <= y }
     }
   } by {
-    (s, v) = (parts.fraction + block.hidden, block.exact_unit(parts.exponent))
+    (s, v) = (parts.fraction + block.hidden, block.exact_unit(parts.rank))
     ceiling_is_nearest(x, unit, y, s, v, high.magnitude, significand)
   }
 
@@ -316,5 +314,5 @@ fn Neighbors.offer_above(edit self, offer: Held) {
 // Whether this is the same number as the other, and at least as normalized. Of two with the same
 // unit, the lower rank is a subnormal's, or is +0 where the other is -0.
 fn Held.outspells(self, other: Held) -> Bool {
-  @magnitude == other.magnitude and (@unit, @parts.exponent) <= (other.unit, other.parts.exponent)
+  @magnitude == other.magnitude and (@unit, @parts.rank) <= (other.unit, other.parts.rank)
 }

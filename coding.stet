@@ -1,8 +1,13 @@
 // Puts an exponent's codes in order of value, so that the rest of the package can count them up
 // from the most negative exponent, whatever kind of sign they have.
 //
-// A code's position in that order is its rank. With no sign, that's the code itself. A -0 is only
-// another spelling of +0, and is ranked last, out of the way of the others.
+// The package sees an exponent in four ways, and names each value for the one that it is:
+//
+//   code    its bits, with any sign on top, read as unsigned
+//   rank    its code's position in order of value, which with no sign is the code itself. A -0 is
+//           only another spelling of +0, and is ranked last, out of the way of the others.
+//   level   how far its value is above the most negative one's. That's its rank, unless it's -0.
+//   binade  the power of two of a number's top bit, in any layout. A Magnitude's `exponent` is this.
 
 import ./description { NegativeExponents, max_exponent_width }
 
@@ -65,7 +70,6 @@ internal fn Coding.is_signed(self) -> Bool { @zero != 0 }
 // The rank of -0. If there's no such code, this is past the last rank.
 internal fn Coding.minus_zero(self) -> Int { @zero + @count }
 
-// How far an exponent's value is above the most negative one's.
 internal inline fn Coding.level(self, rank: Int) -> Int {
   if rank == @minus_zero() { @zero } else { rank }
 }

@@ -200,7 +200,7 @@ pub fn Converter.convert_word(self, word: u64) -> Converted fails WordTooWide | 
       each is some(usual)
         and usual.outcome == result.outcome
         and wiring.split(usual.word).negative == wiring.split(result.word).negative
-        and wiring.split(usual.word).exponent == wiring.split(result.word).exponent
+        and wiring.split(usual.word).rank == wiring.split(result.word).rank
     }
   }
 

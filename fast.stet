@@ -93,7 +93,7 @@ fn usual_zero(source: Layout, target: Target) -> Zero? {
 
   coding = source.wiring.coding
   zeros = source.zeros.map(patch => patch.lowest(coding)).filter(parts => not parts.negative)
-  usual = try zeros.min_by(parts => (coding.code_of(parts.exponent), parts.fraction))
+  usual = try zeros.min_by(parts => (coding.code_of(parts.rank), parts.fraction))
   written = target.side(false).zero
   if written.outcome is not :exact { return none }
 
@@ -198,11 +198,11 @@ fn Grid.new(layout: Layout) -> Grid {
 
   (scale, coding) = (layout.scale, layout.wiring.coding)
   exponents = Span {
-    first: layout.blocks.map(block => coding.level(block.patch.exponents.first)).min() else 0,
-    last: layout.blocks.map(block => coding.level(block.patch.exponents.last)).max() else -1,
+    first: layout.blocks.map(block => coding.level(block.patch.ranks.first)).min() else 0,
+    last: layout.blocks.map(block => coding.level(block.patch.ranks.last)).max() else -1,
   }
 
-  has_minus_zero = layout.blocks.any(block => block.patch.exponents.has(coding.minus_zero()))
+  has_minus_zero = layout.blocks.any(block => block.patch.ranks.has(coding.minus_zero()))
 
   // Without a hidden bit, a zero shows itself by its significand, and needs no hole.
   var holes = layout.reserved.map(each => each.patch)
@@ -211,10 +211,8 @@ fn Grid.new(layout: Layout) -> Grid {
   }
 
   prove every block in layout.blocks {
-    layout.wiring.spells(block.patch.first()) and layout.wiring.spells(Parts {
-      ..block.patch.first(),
-      exponent: block.patch.exponents.last,
-    })
+    layout.wiring.spells(block.patch.first())
+      and layout.wiring.spells(Parts { ..block.patch.first(), rank: block.patch.ranks.last })
   }
 
   grid = Grid {
@@ -222,8 +220,8 @@ fn Grid.new(layout: Layout) -> Grid {
     exponents,
     has_minus_zero,
     holes: holes.filter(
-      patch => not patch.exponents.overlap(exponents).is_empty()
-        or has_minus_zero and patch.exponents.has(coding.minus_zero())
+      patch => not patch.ranks.overlap(exponents).is_empty()
+        or has_minus_zero and patch.ranks.has(coding.minus_zero())
     ),
     hidden: if scale.leading_bit is :stored { 0 } else { u64(1) << (scale.precision - 1) },
     first_normal: Int(scale.leading_bit is :hidden_with_subnormals),
@@ -234,16 +232,14 @@ fn Grid.new(layout: Layout) -> Grid {
 
   prove grid.is_sound()
   prove every parts: Parts {
-    if exponents.has(grid.level(parts.exponent)) {
-      covers(grid.holes, parts) == covers(holes, parts)
-    }
+    if exponents.has(grid.level(parts.rank)) { covers(grid.holes, parts) == covers(holes, parts) }
   }
 
   prove every parts: Parts {
     if grid.has(parts) {
       layout.is_ordinary(parts)
         and scale.significand(parts) == grid.significand(grid.leveled(parts))
-        and scale.unit_at(parts.exponent) == grid.unit_at(grid.level(parts.exponent))
+        and scale.unit_at(parts.rank) == grid.unit_at(grid.level(parts.rank))
     }
   }
 
@@ -252,7 +248,7 @@ fn Grid.new(layout: Layout) -> Grid {
       if layout.holds(parts, x) { grid.has(parts) }
     }
   } by {
-    product_has_width(x, scale.significand(parts), scale.unit_at(parts.exponent))
+    product_has_width(x, scale.significand(parts), scale.unit_at(parts.rank))
   }
 
   grid
@@ -341,7 +337,7 @@ fn Lanes.read(edit self, words: [u64], grid: Grid, edit scratch: [u64]) {
           @exponents[i],
           @fractions[i],
           grid.significand(parts),
-          grid.unit_at(parts.exponent),
+          grid.unit_at(parts.rank),
         )
   }
 
@@ -361,7 +357,7 @@ fn Lanes.read(edit self, words: [u64], grid: Grid, edit scratch: [u64]) {
           @exponents[i],
           @fractions[i],
           grid.significand(parts),
-          grid.unit_at(parts.exponent),
+          grid.unit_at(parts.rank),
         )
   } by {
     spelled = grid.leveled(grid.wiring.split(word))
@@ -370,7 +366,7 @@ fn Lanes.read(edit self, words: [u64], grid: Grid, edit scratch: [u64]) {
         scaled.exponents[i],
         scaled.fractions[i],
         grid.significand(spelled),
-        grid.unit_at(spelled.exponent),
+        grid.unit_at(spelled.rank),
       )
     }
   }
@@ -462,7 +458,7 @@ simd fn Lanes.mark(edit self, size: Size, hole: Patch) {
   }
 
   sign = if hole.negative { u64.max_value() } else { 0 }
-  Patch { exponents, fractions, .. } = hole
+  Patch { ranks: exponents, fractions, .. } = hole
   for i in 0..size {
     is_inside = (@signs[i] == sign)
       & is_within(@exponents[i], exponents)

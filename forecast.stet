@@ -161,7 +161,7 @@ fn find_rounded(block: Block, to: Layout, ends: Ends) -> Held? {
   }
 
   spans = windows(block, to.blocks)
-  var next = block.patch.exponents.first
+  var next = block.patch.ranks.first
   for at, window in spans {
     invariant every done in spans[..at] {
       every each in done.first..done.last + 1 { is_held_at(each, block, to, ends) }
@@ -173,10 +173,10 @@ fn find_rounded(block: Block, to: Layout, ends: Ends) -> Held? {
     if window.last < next { continue }
 
     nearby = blocks_near(window, block, to)
-    for exponent in max(next, window.first)..window.last + 1 {
-      invariant every each in window.first..exponent { is_held_at(each, block, to, ends) }
+    for rank in max(next, window.first)..window.last + 1 {
+      invariant every each in window.first..rank { is_held_at(each, block, to, ends) }
 
-      if find_rounded_at(exponent, block, to, nearby, ends) is some(found) { return found }
+      if find_rounded_at(rank, block, to, nearby, ends) is some(found) { return found }
     }
 
     next = window.last + 1
@@ -187,7 +187,7 @@ fn find_rounded(block: Block, to: Layout, ends: Ends) -> Held? {
       if block.spells(parts, y) and ends.have(y) { to.has_number(negative, y) }
     }
   } by {
-    all_are_held(parts.exponent, block, to, ends)
+    all_are_held(parts.rank, block, to, ends)
   }
 
   none
@@ -203,18 +203,18 @@ spec fn is_lost(number: Held, block: Block, to: Layout, ends: Ends) -> Bool {
 // most 64 bits.
 const apart = 64
 
-// Returns, in order, the ranges of the block's exponents that have to be searched.
+// Returns, in order, the ranges of the block's ranks that have to be searched.
 //
-// A block may have 2^48 exponents. But away from the first and last exponents of the target's
+// A block may have 2^48 ranks. But away from the first and last ranks of the target's
 // blocks, multiplying a number by the target's base doesn't change whether it's held. So the
 // answers repeat, and it's enough to search near each of those edges, and for one period after it.
 fn windows(block: Block, targets: [Block]) -> List<Span> {
-  spec first = block.patch.exponents.first
-  spec last = block.patch.exponents.last
+  spec first = block.patch.ranks.first
+  spec last = block.patch.ranks.last
   claim every window in result { window.first >= first and window.last <= last }
   claim every i in 1..result.size { result[i - 1].first <= result[i].first }
-  claim every exponent in first..last + 1 {
-    repeats(exponent, block, targets) or any window in result { window.has(exponent) }
+  claim every rank in first..last + 1 {
+    repeats(rank, block, targets) or any window in result { window.has(rank) }
   }
 
   var edges: List<Int> = [block.first_unit], period = 0
@@ -223,10 +223,10 @@ fn windows(block: Block, targets: [Block]) -> List<Span> {
     invariant every done in targets[..at] {
       done.digit_bits <= period
         and edges.has(done.first_unit)
-        and edges.has(done.exact_unit(done.patch.exponents.last))
+        and edges.has(done.exact_unit(done.patch.ranks.last))
     }
 
-    edges.extend([target.first_unit, target.unit_at(target.patch.exponents.last)])
+    edges.extend([target.first_unit, target.unit_at(target.patch.ranks.last)])
     period = max(period, target.digit_bits)
   }
 
@@ -235,8 +235,8 @@ fn windows(block: Block, targets: [Block]) -> List<Span> {
   spans.retain(window => not window.is_empty())
   spans.sort_by(window => window.first)
   prove every edge in edges {
-    every exponent in first..last + 1 {
-      is_clear_of(edge, exponent, block, period) or any window in spans { window.has(exponent) }
+    every rank in first..last + 1 {
+      is_clear_of(edge, rank, block, period) or any window in spans { window.has(rank) }
     }
   }
 
@@ -244,47 +244,45 @@ fn windows(block: Block, targets: [Block]) -> List<Span> {
 }
 
 fn window_at(edge: Int, block: Block, period: Int) -> Span {
-  claim result.first >= block.patch.exponents.first and result.last <= block.patch.exponents.last
+  claim result.first >= block.patch.ranks.first and result.last <= block.patch.ranks.last
   claim watches(result, edge, block, period)
 
-  exponents = block.patch.exponents
+  ranks = block.patch.ranks
   reach = apart / block.digit_bits + 1
-  middle = exponents.first + (edge - block.first_unit).floor_div(block.digit_bits)
-  exponents.overlap(Span { first: middle - reach, last: middle + reach + period })
+  middle = ranks.first + (edge - block.first_unit).floor_div(block.digit_bits)
+  ranks.overlap(Span { first: middle - reach, last: middle + reach + period })
 }
 
-// Returns the target's blocks that could share a number with these exponents of the source's.
+// Returns the target's blocks that could share a number with these ranks of the source's.
 fn blocks_near(window: Span, block: Block, to: Layout) -> List<Block> {
-  claim every exponent in window.first..window.last + 1 { are_near(result, exponent, block, to) }
+  claim every rank in window.first..window.last + 1 { are_near(result, rank, block, to) }
 
   (low, high) = (block.unit_at(window.first) - apart, block.unit_at(window.last) + apart)
   to.blocks.filter(
     target => target.patch.negative == block.patch.negative
       and target.first_unit < high
-      and target.unit_at(target.patch.exponents.last) > low
+      and target.unit_at(target.patch.ranks.last) > low
   )
 }
 
-// Searches the significands at one exponent, passing over each run that the target holds.
-fn find_rounded_at(exponent: Int, block: Block, to: Layout, nearby: [Block], ends: Ends) -> Held? {
-  spec unit = block.exact_unit(exponent)
-  proved require block.patch.exponents.first <= exponent <= block.patch.exponents.last
-  proved require are_near(nearby, exponent, block, to)
+// Searches the significands at one rank, passing over each run that the target holds.
+fn find_rounded_at(rank: Int, block: Block, to: Layout, nearby: [Block], ends: Ends) -> Held? {
+  spec unit = block.exact_unit(rank)
+  proved require block.patch.ranks.first <= rank <= block.patch.ranks.last
+  proved require are_near(nearby, rank, block, to)
   claim if result is some(found) {
     is_lost(found, block, to, ends)
   } else {
-    is_held_at(exponent, block, to, ends)
+    is_held_at(rank, block, to, ends)
   }
 
-  first = block.held(exponent, block.least_significand())
-  greatest = block.held(exponent, block.greatest_significand())
+  first = block.held(rank, block.least_significand())
+  greatest = block.held(rank, block.greatest_significand())
   last = min(greatest.magnitude, ends.largest.magnitude)
   start = max(first.magnitude, ends.smallest.magnitude)
   prove every parts: Parts {
     every y: Magnitude {
-      if block.spells(parts, y) and parts.exponent == exponent and ends.have(y) {
-        start <= y <= last
-      }
+      if block.spells(parts, y) and parts.rank == rank and ends.have(y) { start <= y <= last }
     }
   } by {
     fields_in_order(block, first.parts, first.magnitude, parts, y)
@@ -308,10 +306,10 @@ fn find_rounded_at(exponent: Int, block: Block, to: Layout, nearby: [Block], end
 
   while significand <= final {
     invariant significand >= start.ceiling(unit)
-      and is_held_up_to(significand, exponent, block, to, ends)
+      and is_held_up_to(significand, rank, block, to, ends)
 
-    number = block.held(exponent, significand)
-    spelling = spelling_of(number, exponent, block, to, nearby) else return number
+    number = block.held(rank, significand)
+    spelling = spelling_of(number, rank, block, to, nearby) else return number
     held_to = end_of_held_run(significand, number, spelling, last, to)
     if held_to == final { break }
     significand = held_to + 1
@@ -322,10 +320,10 @@ fn find_rounded_at(exponent: Int, block: Block, to: Layout, nearby: [Block], end
 
 // Returns a way that the target spells one of the block's numbers, if it has any. Where it has
 // several, the most normalized would often have the shortest run.
-fn spelling_of(number: Held, exponent: Int, block: Block, to: Layout, nearby: [Block]) -> Held? {
+fn spelling_of(number: Held, rank: Int, block: Block, to: Layout, nearby: [Block]) -> Held? {
   spec negative = block.patch.negative
-  proved require block.gives(number) and number.parts.exponent == exponent
-  proved require are_near(nearby, exponent, block, to)
+  proved require block.gives(number) and number.parts.rank == rank
+  proved require are_near(nearby, rank, block, to)
   claim if result is some(spelling) {
     to.gives(negative, spelling) and spelling.magnitude == number.magnitude
   } else {

@@ -98,7 +98,7 @@ internal spec fn Layout.is_ordinary(self, parts: Parts) -> Bool {
 
 // Whether these parts spell the number x.
 internal spec fn Layout.holds(self, parts: Parts, x: Magnitude) -> Bool {
-  @is_ordinary(parts) and x.is_product(@scale.significand(parts), @scale.unit_at(parts.exponent))
+  @is_ordinary(parts) and x.is_product(@scale.significand(parts), @scale.unit_at(parts.rank))
 }
 
 // What a word means, in terms that don't depend on how the layout has sorted its numbers.
@@ -292,7 +292,7 @@ internal fn Layout.classify(self, parts: Parts) -> Class {
   claim every x: Magnitude {
     if @holds(parts, x) { result == :number(x) }
   } by {
-    (significand, unit) = (@scale.significand(parts), @scale.unit_at(parts.exponent))
+    (significand, unit) = (@scale.significand(parts), @scale.unit_at(parts.rank))
     product_has_width(x, significand, unit)
     if result is :number(y) {
       products_in_order(x, significand, unit, y, significand, unit)
@@ -304,7 +304,7 @@ internal fn Layout.classify(self, parts: Parts) -> Class {
 
   block = @blocks.first_where(each => each.patch.has(parts)) else panic("every word is in a patch")
   prove @wiring.spells(block.patch.first()) and @scale.agrees_with(block, parts)
-  :number(Magnitude.of(u64(parts.fraction) + block.hidden, block.unit_at(parts.exponent)))
+  :number(Magnitude.of(u64(parts.fraction) + block.hidden, block.unit_at(parts.rank)))
 }
 
 internal fn Layout.neighbors(self, negative: Bool, x: Magnitude) -> Neighbors {
@@ -356,10 +356,10 @@ fn take_zeros(edit free: List<Patch>, wiring: Wiring, scale: Scale) -> List<Patc
 fn zeros_in(words: Patch, leading_bit: LeadingBit) -> Patch {
   match leading_bit {
     :stored => Patch { ..words, fractions: Span.only(0) }
-    :hidden_with_zero_exponent => Patch { ..words, exponents: Span.only(0) }
+    :hidden_with_zero_exponent => Patch { ..words, ranks: Span.only(0) }
     :hidden_with_subnormals | :hidden_with_zero_word => Patch {
       ..words,
-      exponents: Span.only(0),
+      ranks: Span.only(0),
       fractions: Span.only(0),
     }
   }
@@ -385,40 +385,40 @@ fn blocks_of(take numbers: List<Patch>, wiring: Wiring, scale: Scale) -> List<Bl
 
   var normals = numbers, subnormals = List<Patch>()
   if scale.leading_bit is :hidden_with_subnormals {
-    subnormals = take_exponent(edit normals, 0, wiring)
+    subnormals = take_rank(edit normals, 0, wiring)
   }
 
-  with_minus_zero = take_exponent(edit normals, wiring.coding.minus_zero(), wiring)
+  with_minus_zero = take_rank(edit normals, wiring.coding.minus_zero(), wiring)
 
   prove every patch in normals { covers(normals, patch.first()) }
   prove every patch in normals {
-    covers(normals, Parts { ..patch.first(), exponent: patch.exponents.last })
+    covers(normals, Parts { ..patch.first(), rank: patch.ranks.last })
   }
 
-  prove every patch in normals { patch.exponents.last < wiring.coding.minus_zero() }
+  prove every patch in normals { patch.ranks.last < wiring.coding.minus_zero() }
   prove every patch in subnormals { covers(subnormals, patch.first()) }
   prove every patch in with_minus_zero { covers(with_minus_zero, patch.first()) }
   (subnormals + normals + with_minus_zero).map(patch => scale.block(patch))
 }
 
-fn take_exponent(edit free: List<Patch>, exponent: Int, wiring: Wiring) -> List<Patch> {
+fn take_rank(edit free: List<Patch>, rank: Int, wiring: Wiring) -> List<Patch> {
   proved require none_is_empty(free)
   proved require every parts: Parts {
     if covers(free, parts) { wiring.spells(parts) }
   }
 
   claim none_is_empty(free) and none_is_empty(result)
-  claim every patch in result { patch.exponents == Span.only(exponent) }
+  claim every patch in result { patch.ranks == Span.only(rank) }
   claim every parts: Parts {
-    covers(result, parts) == (covers(old free, parts) and parts.exponent == exponent)
-      and covers(free, parts) == (covers(old free, parts) and parts.exponent != exponent)
+    covers(result, parts) == (covers(old free, parts) and parts.rank == rank)
+      and covers(free, parts) == (covers(old free, parts) and parts.rank != rank)
   }
 
-  wanted = all_words(wiring).map(words => Patch { ..words, exponents: Span.only(exponent) })
+  wanted = all_words(wiring).map(words => Patch { ..words, ranks: Span.only(rank) })
   taken = carve_all(edit free, wanted)
   prove every patch in taken {
     covers(taken, patch.first())
-      and covers(taken, Parts { ..patch.first(), exponent: patch.exponents.last })
+      and covers(taken, Parts { ..patch.first(), rank: patch.ranks.last })
   }
 
   taken

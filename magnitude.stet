@@ -2,8 +2,8 @@
 
 part proofs/magnitude
 
-// This is bits × 2^(exponent - 63). The top bit is always set, so each number has one form, and
-// comparing the fields in order compares the numbers.
+// This is bits × 2^(exponent - 63). The top bit is always set, so the exponent is the number's
+// binade, each number has one form, and comparing the fields in order compares the numbers.
 pub data Magnitude { exponent: Int, bits: u64 } where bits >= 1 << 63
 
 pub Magnitude is Ordered

@@ -1,4 +1,4 @@
-// Sets of words that are rectangles: a range of exponents by a range of fractions, with one sign.
+// Sets of words that are rectangles: a range of ranks by a range of fractions, with one sign.
 
 import ./coding { Coding }
 import ./wiring { Parts, Wiring }
@@ -6,7 +6,7 @@ import ./wiring { Parts, Wiring }
 // Both ends are included.
 internal data Span { first: Int, last: Int }
 
-internal data Patch { negative: Bool, exponents: Span, fractions: Span }
+internal data Patch { negative: Bool, ranks: Span, fractions: Span }
 
 internal fn Span.only(n: Int) -> Span { Span { first: n, last: n } }
 internal fn Span.between(a: Int, b: Int) -> Span { Span { first: min(a, b), last: max(a, b) } }
@@ -28,27 +28,26 @@ fn Span.around(self, inner: Span) -> List<Span> {
 internal fn Patch.only(parts: Parts) -> Patch {
   Patch {
     negative: parts.negative,
-    exponents: Span.only(parts.exponent),
+    ranks: Span.only(parts.rank),
     fractions: Span.only(parts.fraction),
   }
 }
 
 internal fn Patch.has(self, parts: Parts) -> Bool {
-  parts.negative == @negative and @exponents.has(parts.exponent) and @fractions.has(parts.fraction)
+  parts.negative == @negative and @ranks.has(parts.rank) and @fractions.has(parts.fraction)
 }
 
 internal fn Patch.meets(self, other: Patch) -> Bool {
   claim result == any parts: Parts { @has(parts) and other.has(parts) }
 
-  (exponents, fractions) =
-    (@exponents.overlap(other.exponents), @fractions.overlap(other.fractions))
-  spec corner = Patch { ..self, exponents, fractions }.first()
-  is_shared = @negative == other.negative and not exponents.is_empty() and not fractions.is_empty()
+  (ranks, fractions) = (@ranks.overlap(other.ranks), @fractions.overlap(other.fractions))
+  spec corner = Patch { ..self, ranks, fractions }.first()
+  is_shared = @negative == other.negative and not ranks.is_empty() and not fractions.is_empty()
   prove is_shared == (@has(corner) and other.has(corner))
   is_shared
 }
 
-internal spec fn Patch.is_empty(self) -> Bool { @exponents.is_empty() or @fractions.is_empty() }
+internal spec fn Patch.is_empty(self) -> Bool { @ranks.is_empty() or @fractions.is_empty() }
 
 internal spec fn covers(patches: [Patch], parts: Parts) -> Bool {
   any patch in patches { patch.has(parts) }
@@ -59,12 +58,12 @@ internal spec fn none_is_empty(patches: [Patch]) -> Bool {
 }
 
 internal fn Patch.first(self) -> Parts {
-  Parts { negative: @negative, exponent: @exponents.first, fraction: @fractions.first }
+  Parts { negative: @negative, rank: @ranks.first, fraction: @fractions.first }
 }
 
-// Whether an exponent of -0 is the patch's only one, or else isn't among them.
+// Whether the rank of -0 is the patch's only one, or else isn't among them.
 internal spec fn Patch.keeps_minus_zero_apart(self, coding: Coding) -> Bool {
-  @exponents.last < coding.minus_zero() or @exponents == Span.only(coding.minus_zero())
+  @ranks.last < coding.minus_zero() or @ranks == Span.only(coding.minus_zero())
 }
 
 // Returns the word that has the lowest code and fraction.
@@ -72,13 +71,13 @@ internal fn Patch.lowest(self, coding: Coding) -> Parts {
   claim if not @is_empty() { @has(result) }
 
   // The codes run one way on each side of +0, and -0 can only be at the end.
-  Span { first, last } = @exponents
-  var exponent = first
+  Span { first, last } = @ranks
+  var rank = first
   for other in [min(max(coding.zero, first), last), last] {
-    if coding.code_of(other) < coding.code_of(exponent) { exponent = other }
+    if coding.code_of(other) < coding.code_of(rank) { rank = other }
   }
 
-  Parts { ..@first(), exponent }
+  Parts { ..@first(), rank }
 }
 
 // Returns a patch for each sign that the layout has.
@@ -86,10 +85,10 @@ internal fn all_words(wiring: Wiring) -> List<Patch> {
   claim none_is_empty(result)
   claim every parts: Parts { covers(result, parts) == wiring.spells(parts) }
 
-  exponents = Span { first: 0, last: wiring.exponent_mask() }
+  ranks = Span { first: 0, last: wiring.exponent_mask() }
   positives = Patch {
     negative: false,
-    exponents,
+    ranks,
     fractions: Span { first: 0, last: wiring.fraction_mask() },
   }
 
@@ -97,13 +96,13 @@ internal fn all_words(wiring: Wiring) -> List<Patch> {
 
   offset = Int(wiring.negatives is :twos_complement_fraction)
   fractions = Span { first: offset, last: wiring.fraction_mask() + offset }
-  [positives, Patch { negative: true, exponents, fractions }]
+  [positives, Patch { negative: true, ranks, fractions }]
 }
 
 // Returns what's left of this patch around one that lies inside it.
 fn Patch.around(self, inner: Patch) -> List<Patch> {
   proved require inner.negative == @negative and not inner.is_empty()
-  proved require @exponents.has(inner.exponents.first) and @exponents.has(inner.exponents.last)
+  proved require @ranks.has(inner.ranks.first) and @ranks.has(inner.ranks.last)
   proved require @fractions.has(inner.fractions.first) and @fractions.has(inner.fractions.last)
   claim every parts: Parts {
     covers(result, parts) == (@has(parts) and not inner.has(parts))
@@ -111,7 +110,7 @@ fn Patch.around(self, inner: Patch) -> List<Patch> {
 
   claim none_is_empty(result)
 
-  @exponents.around(inner.exponents).map(exponents => Patch { ..self, exponents })
+  @ranks.around(inner.ranks).map(ranks => Patch { ..self, ranks })
     + @fractions.around(inner.fractions).map(fractions => Patch { ..inner, fractions })
 }
 
@@ -144,14 +143,14 @@ fn carve(edit free: List<Patch>, wanted: Patch) -> List<Patch> {
 
   var taken = List<Patch>(), left = List<Patch>()
   for patch in free {
-    exponents = patch.exponents.overlap(wanted.exponents)
+    ranks = patch.ranks.overlap(wanted.ranks)
     fractions = patch.fractions.overlap(wanted.fractions)
-    if patch.negative != wanted.negative or exponents.is_empty() or fractions.is_empty() {
+    if patch.negative != wanted.negative or ranks.is_empty() or fractions.is_empty() {
       left.push(patch)
       continue
     }
 
-    inner = Patch { ..patch, exponents, fractions }
+    inner = Patch { ..patch, ranks, fractions }
     taken.push(inner)
     left.append(patch.around(inner))
   }

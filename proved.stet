@@ -138,7 +138,7 @@ pub proof fn codes_stay_apart(converter: Converter, first: u64, second: u64, con
   require to.wiring.fraction_width >= from.wiring.fraction_width
   require every parts: Parts {
     if parts.negative == written.negative
-        and parts.exponent == written.exponent
+        and parts.rank == written.rank
         and 1 <= parts.fraction <= to.wiring.fraction_mask() {
       to.lists_as_nan(parts)
     }

@@ -28,7 +28,7 @@ internal spec fn described_meaning(
 internal spec fn is_unlisted_sign(description: Description, wiring: Wiring, parts: Parts) -> Bool {
   wiring.negatives is :twos_complement
     and parts.negative
-    and wiring.coding.code_of(parts.exponent) == 0
+    and wiring.coding.code_of(parts.rank) == 0
     and parts.fraction == 0
     and not description.reserved.any(each => matches(each.pattern, wiring, parts))
 }
@@ -64,7 +64,7 @@ spec fn matches(pattern: Pattern, wiring: Wiring, parts: Parts) -> Bool {
   match pattern {
     :word(word) => wiring.split(word) == parts
     :fields(fields) => fields.sign != (if parts.negative { :positive } else { :negative })
-      and is_in(fields.exponent, wiring.coding.code_of(parts.exponent))
+      and is_in(fields.exponent, wiring.coding.code_of(parts.rank))
       and is_in(fields.fraction, parts.fraction)
   }
 }
@@ -164,7 +164,7 @@ internal fn reserve(
 
   // A sign bit alone is its own two's complement, so it's the negative of no number.
   if wiring.negatives is :twos_complement {
-    lone_sign = Parts { negative: true, exponent: wiring.coding.rank_of(0), fraction: 0 }
+    lone_sign = Parts { negative: true, rank: wiring.coding.rank_of(0), fraction: 0 }
     reservations.append(
       reserve_as(
         :not_a_number,
@@ -225,7 +225,7 @@ fn reserve_as(
 
   // A meaning is written as the lowest word of its first piece, so the lowest has to come first.
   var pieces = carve_all(edit free, wanted)
-  pieces.sort_by(piece => (coding.code_of(piece.lowest(coding).exponent), piece.fractions.first))
+  pieces.sort_by(piece => (coding.code_of(piece.lowest(coding).rank), piece.fractions.first))
   pieces.map(patch => Reservation { patch, meaning, is_unlisted })
 }
 
@@ -252,23 +252,21 @@ fn patches_of(pattern: Pattern, wiring: Wiring) -> List<Patch>? {
       columns = signs
         .map(words => Patch { ..words, fractions: fractions.overlap(words.fractions) })
         .filter(patch => not patch.fractions.is_empty())
-      if columns.is_empty() { none } else { with_exponents(columns, ranks) }
+      if columns.is_empty() { none } else { with_ranks(columns, ranks) }
     }
   }
 }
 
-fn with_exponents(patches: [Patch], spans: [Span]) -> List<Patch> {
+fn with_ranks(patches: [Patch], spans: [Span]) -> List<Patch> {
   claim every parts: Parts {
     covers(result, parts)
       == (patches.any(
         patch => patch.negative == parts.negative and patch.fractions.has(parts.fraction)
-      ) and spans.any(span => span.has(parts.exponent)))
+      ) and spans.any(span => span.has(parts.rank)))
   }
 
   var crossed = List<Patch>()
-  for patch in patches {
-    crossed.append(spans.map(exponents => Patch { ..patch, exponents }))
-  }
+  for patch in patches { crossed.append(spans.map(ranks => Patch { ..patch, ranks })) }
 
   crossed
 }

@@ -13,7 +13,7 @@ internal data Scale {
   precision: Int,
   digit_bits: Int,
   coding: Coding,
-  // At the lowest exponent, and apart from subnormals, the significand's last bit is worth 2^unit.
+  // At level 0, and apart from subnormals, the significand's last bit is worth 2^unit.
   unit: Int,
 }
 
@@ -25,27 +25,27 @@ internal spec fn Scale.suits(self, wiring: Wiring) -> Bool {
     and -(1 << 55) <= @unit <= 1 << 55
 }
 
-// A word that isn't reserved stands for its significand × 2^unit_at(its exponent).
+// A word that isn't reserved stands for its significand × 2^unit_at(its rank).
 internal spec fn Scale.significand(self, parts: Parts) -> Int {
   with_hidden_bit = parts.fraction + (1 << max(@precision - 1, 0))
   match @leading_bit {
     :stored => parts.fraction
-    _ if parts.exponent != 0 => with_hidden_bit
+    _ if parts.rank != 0 => with_hidden_bit
     :hidden_with_subnormals => parts.fraction
     :hidden_with_zero_exponent => 0
     :hidden_with_zero_word => if parts.fraction == 0 { 0 } else { with_hidden_bit }
   }
 }
 
-internal spec fn Scale.unit_at(self, exponent: Int) -> Int {
-  level = @coding.level(exponent)
+internal spec fn Scale.unit_at(self, rank: Int) -> Int {
+  level = @coding.level(rank)
   counted = if @leading_bit is :hidden_with_subnormals { max(level, 1) } else { level }
   @unit + counted * @digit_bits
 }
 
 internal spec fn Scale.agrees_with(self, block: Block, parts: Parts) -> Bool {
   @significand(parts) == parts.fraction + block.hidden
-    and @unit_at(parts.exponent) == block.exact_unit(parts.exponent)
+    and @unit_at(parts.rank) == block.exact_unit(parts.rank)
 }
 
 internal fn Scale.new(description: Description, wiring: Wiring) -> Scale fails BadDescription {
@@ -74,22 +74,22 @@ internal fn Scale.unit_for(self, x: Magnitude) -> Int {
 }
 
 internal fn Scale.block(self, patch: Patch) -> Block {
-  // The patch has no zero, and doesn't mix subnormals or -0 with other exponents.
-  proved require 1 <= @precision <= 64 and not patch.is_empty() and patch.exponents.first >= 0
+  // The patch has no zero, and doesn't mix subnormals or -0 with other ranks.
+  proved require 1 <= @precision <= 64 and not patch.is_empty() and patch.ranks.first >= 0
   proved require @significand(patch.first()) != 0 and patch.fractions.first >= 0
-  proved require if @leading_bit is :hidden_with_subnormals and patch.exponents.first == 0 {
-    patch.exponents.last == 0
+  proved require if @leading_bit is :hidden_with_subnormals and patch.ranks.first == 0 {
+    patch.ranks.last == 0
   }
 
-  proved require patch.keeps_minus_zero_apart(@coding) and patch.exponents.last < @coding.size()
+  proved require patch.keeps_minus_zero_apart(@coding) and patch.ranks.last < @coding.size()
 
   claim result.patch == patch and result.digit_bits == @digit_bits
   claim every parts: Parts {
     if patch.has(parts) { @agrees_with(result, parts) }
   }
 
-  is_subnormal = @leading_bit is :hidden_with_subnormals and patch.exponents.first == 0
-  exponent = if is_subnormal { 1 } else { @coding.level(patch.exponents.first) }
+  is_subnormal = @leading_bit is :hidden_with_subnormals and patch.ranks.first == 0
+  level = if is_subnormal { 1 } else { @coding.level(patch.ranks.first) }
   hidden = if is_subnormal or @leading_bit is :stored { 0 } else { u64(1) << (@precision - 1) }
-  Block { patch, hidden, first_unit: @unit + exponent * @digit_bits, digit_bits: @digit_bits }
+  Block { patch, hidden, first_unit: @unit + level * @digit_bits, digit_bits: @digit_bits }
 }

@@ -106,7 +106,7 @@ fn zero_of(layout: Layout, negative: Bool) -> Converted {
     zero => (
       layout.is_negative_zero(zero) != negative,
       zero.negative,
-      coding.code_of(zero.exponent),
+      coding.code_of(zero.rank),
       zero.fraction,
     )
   ) else panic("a layout has a zero")

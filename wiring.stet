@@ -13,9 +13,8 @@ internal type Shift = Int where 0 <= it < max_width
 
 // A word's fields, with any complement undone. A fraction that's in two's complement by itself has
 // no negative zero, so there a negative's fraction runs from 1 to one more than the field's mask.
-// The exponent is a rank, as coding.stet has it, except in a gathered word's parts, where it's a
-// code.
-internal data Parts { negative: Bool, exponent: Int, fraction: Int }
+// coding.stet says what a rank is. In a gathered word's parts, it's still a code.
+internal data Parts { negative: Bool, rank: Int, fraction: Int }
 
 internal type Wiring {
   internal readonly width: Width,
@@ -47,7 +46,7 @@ internal type Wiring {
 internal spec fn Wiring.spells(self, parts: Parts) -> Bool {
   least = Int(parts.negative and @negatives is :twos_complement_fraction)
   (@sign_bit != 0 or not parts.negative)
-    and 0 <= parts.exponent <= @exponent_mask()
+    and 0 <= parts.rank <= @exponent_mask()
     and least <= parts.fraction <= @fraction_mask() + least
 }
 
@@ -129,7 +128,7 @@ internal fn Wiring.split(self, word: u64) -> Parts {
 
   if @is_plain() { return @split_gathered(word) }
   coded = @split_gathered(gather(word, @swaps))
-  Parts { ..coded, exponent: @coding.rank_of(coded.exponent) }
+  Parts { ..coded, rank: @coding.rank_of(coded.rank) }
 }
 
 internal fn Wiring.join(self, parts: Parts) -> u64 {
@@ -137,7 +136,7 @@ internal fn Wiring.join(self, parts: Parts) -> u64 {
   claim if @spells(parts) { @fits(result) and @split(result) == parts }
 
   if @is_plain() { return @join_gathered(parts) }
-  scatter(@join_gathered(Parts { ..parts, exponent: @coding.code_of(parts.exponent) }), @swaps)
+  scatter(@join_gathered(Parts { ..parts, rank: @coding.code_of(parts.rank) }), @swaps)
 }
 
 internal fn Wiring.split_gathered(self, word: u64) -> Parts {
@@ -147,7 +146,7 @@ internal fn Wiring.split_gathered(self, word: u64) -> Parts {
   negative = (word & @sign_bit) != 0
   exponent = Int(field_of(word, @exponent_at, @exponent_width))
   fraction = Int(field_of(word, @fraction_at, @fraction_width))
-  parts = Parts { negative, exponent, fraction }
+  parts = Parts { negative, rank: exponent, fraction }
   if negative { @complement(parts) } else { parts }
 }
 
@@ -157,26 +156,30 @@ fn Wiring.join_gathered(self, parts: Parts) -> u64 {
   stored = if parts.negative { @complement(parts) } else { parts }
   sign = if parts.negative { @sign_bit } else { 0 }
   proof if @spells(parts) {
-    prove 0 <= stored.exponent <= @exponent_mask() and 0 <= stored.fraction <= @fraction_mask()
+    prove 0 <= stored.rank <= @exponent_mask() and 0 <= stored.fraction <= @fraction_mask()
     prove if parts.negative { @complement(stored) == parts }
-    fields_read_back(self, sign, u64(stored.exponent), u64(stored.fraction))
+    fields_read_back(self, sign, u64(stored.rank), u64(stored.fraction))
   }
 
-  sign | (u64(stored.exponent) << @exponent_at) | (u64(stored.fraction) << @fraction_at)
+  sign | (u64(stored.rank) << @exponent_at) | (u64(stored.fraction) << @fraction_at)
 }
 
 // Turns a negative's stored fields into its magnitude's, or the other way around.
 fn Wiring.complement(self, parts: Parts) -> Parts {
-  exponent = @exponent_mask() - parts.exponent
+  exponent = @exponent_mask() - parts.rank
   fraction = @fraction_mask() - parts.fraction
   match @negatives {
     :sign_magnitude => parts
-    :ones_complement => Parts { ..parts, exponent, fraction }
+    :ones_complement => Parts { ..parts, rank: exponent, fraction }
     :ones_complement_fraction => Parts { ..parts, fraction }
     :twos_complement_fraction => Parts { ..parts, fraction: fraction + 1 }
-    :twos_complement if parts.fraction != 0 => Parts { ..parts, exponent, fraction: fraction + 1 }
+    :twos_complement if parts.fraction != 0 => Parts {
+      ..parts,
+      rank: exponent,
+      fraction: fraction + 1,
+    }
     // The added 1 carries into the exponent, and any carry out of that is dropped.
-    :twos_complement => Parts { ..parts, exponent: (exponent + 1) & @exponent_mask() }
+    :twos_complement => Parts { ..parts, rank: (exponent + 1) & @exponent_mask() }
   }
 }
 

@@ -7,7 +7,7 @@ spec fn Lanes.parts(self, i: Int) -> Parts {
 }
 
 spec fn parts_in(sign: u64, exponent: Int, fraction: u64) -> Parts {
-  Parts { negative: sign != 0, exponent, fraction: Int.wrap(fraction) }
+  Parts { negative: sign != 0, rank: exponent, fraction: Int.wrap(fraction) }
 }
 
 spec fn Lanes.has_signs(self, size: Int) -> Bool {
@@ -37,17 +37,12 @@ spec fn Lanes.has_scaled(self, i: Int, before: Lanes, grid: Grid) -> Bool {
   @marks[i] == hard
     or @marks[i] == 0
       and before.marks[i] == 0
-      and grid.exponents.has(parts.exponent)
-      and is_scaled(
-        @exponents[i],
-        @fractions[i],
-        grid.significand(parts),
-        grid.unit_at(parts.exponent),
-      )
+      and grid.exponents.has(parts.rank)
+      and is_scaled(@exponents[i], @fractions[i], grid.significand(parts), grid.unit_at(parts.rank))
 }
 
 spec fn Grid.significand(self, parts: Parts) -> Int {
-  parts.fraction + if parts.exponent < @first_normal { 0 } else { @hidden }
+  parts.fraction + if parts.rank < @first_normal { 0 } else { @hidden }
 }
 
 spec fn Grid.unit_at(self, exponent: Int) -> Int {
@@ -55,7 +50,7 @@ spec fn Grid.unit_at(self, exponent: Int) -> Int {
 }
 
 spec fn Grid.spells(self, parts: Parts, x: Magnitude) -> Bool {
-  x.is_product(@significand(parts), @unit_at(parts.exponent))
+  x.is_product(@significand(parts), @unit_at(parts.rank))
 }
 
 spec fn Grid.level(self, exponent: Int) -> Int {
@@ -63,9 +58,7 @@ spec fn Grid.level(self, exponent: Int) -> Int {
 }
 
 // The parts that the formula is given, which have +0 in place of -0.
-spec fn Grid.leveled(self, parts: Parts) -> Parts {
-  Parts { ..parts, exponent: @level(parts.exponent) }
-}
+spec fn Grid.leveled(self, parts: Parts) -> Parts { Parts { ..parts, rank: @level(parts.rank) } }
 
 spec fn Grid.is_sound(self) -> Bool {
   @precision == @wiring.fraction_width + Int(@hidden != 0)
@@ -92,7 +85,7 @@ spec fn Grid.describes(self, layout: Layout) -> Bool {
 }
 
 spec fn Grid.has(self, parts: Parts) -> Bool {
-  @wiring.spells(parts) and @exponents.has(@level(parts.exponent)) and not covers(@holes, parts)
+  @wiring.spells(parts) and @exponents.has(@level(parts.rank)) and not covers(@holes, parts)
 }
 
 proof fn field_of_flipped(word: u64, flips: u64, at: Shift, width: Shift) {
@@ -161,7 +154,7 @@ proof fn splits_by_cases(wiring: Wiring, word: u64, parts: Parts, plain: u64) {
 
   require is_flipped(wiring, word, negative, plain), parts.negative == negative
   require parts.fraction == if carries { 0 } else { fraction }
-  require parts.exponent == if exponent > wiring.exponent_mask() { 0 } else { exponent }
+  require parts.rank == if exponent > wiring.exponent_mask() { 0 } else { exponent }
 
   claim parts == wiring.split_gathered(word)
 
@@ -217,7 +210,7 @@ proof fn joins_by_flipping(
   fraction: u64,
 ) {
   spec less = parts.fraction - Int(parts.negative and wiring.negatives.is_twos_complement)
-  spec lower = parts.exponent - Int(less < 0)
+  spec lower = parts.rank - Int(less < 0)
   spec plain = (exponent <<% wiring.exponent_at) | (fraction <<% wiring.fraction_at)
   spec word = plain ^ (sign & (inverted | wiring.sign_bit))
 
@@ -284,7 +277,7 @@ proof fn only_value(layout: Layout, grid: Grid, word: u64, x: Magnitude) {
   spec leveled = grid.leveled(parts)
 
   require grid.describes(layout), grid.has(parts)
-  require is_scaled(x.exponent, x.bits, grid.significand(leveled), grid.unit_at(leveled.exponent))
+  require is_scaled(x.exponent, x.bits, grid.significand(leveled), grid.unit_at(leveled.rank))
 
   claim every value: Value {
     if layout.stands_for(word, value) {
@@ -294,7 +287,7 @@ proof fn only_value(layout: Layout, grid: Grid, word: u64, x: Magnitude) {
 
   prove grid.spells(leveled, x)
 
-  (significand, unit) = (layout.scale.significand(parts), layout.scale.unit_at(parts.exponent))
+  (significand, unit) = (layout.scale.significand(parts), layout.scale.unit_at(parts.rank))
   prove every y: Magnitude {
     if layout.holds(parts, y) { y == x }
   } by {

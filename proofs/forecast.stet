@@ -14,17 +14,17 @@ proof fn ends_decide_fate(to: Layout, negative: Bool, ends: Ends) {
   }
 }
 
-// Whether the target holds each of the block's numbers that has this exponent and is in range.
-spec fn is_held_at(exponent: Int, block: Block, to: Layout, ends: Ends) -> Bool {
-  is_held_up_to(block.patch.fractions.last + block.hidden + 1, exponent, block, to, ends)
+// Whether the target holds each of the block's numbers that has this rank and is in range.
+spec fn is_held_at(rank: Int, block: Block, to: Layout, ends: Ends) -> Bool {
+  is_held_up_to(block.patch.fractions.last + block.hidden + 1, rank, block, to, ends)
 }
 
 // The same, of those whose significands are below a limit.
-spec fn is_held_up_to(limit: Int, exponent: Int, block: Block, to: Layout, ends: Ends) -> Bool {
+spec fn is_held_up_to(limit: Int, rank: Int, block: Block, to: Layout, ends: Ends) -> Bool {
   every parts: Parts {
     every y: Magnitude {
       if block.spells(parts, y)
-          and parts.exponent == exponent
+          and parts.rank == rank
           and parts.fraction + block.hidden < limit
           and ends.have(y) {
         to.has_number(block.patch.negative, y)
@@ -33,48 +33,43 @@ spec fn is_held_up_to(limit: Int, exponent: Int, block: Block, to: Layout, ends:
   }
 }
 
-// Whether this exponent, and the one a period before it, are both clear of an edge on one side.
-spec fn is_clear_of(edge: Int, exponent: Int, block: Block, period: Int) -> Bool {
-  block.exact_unit(exponent) + 64 <= edge or block.exact_unit(exponent - period) >= edge + 64
+// Whether this rank, and the one a period before it, are both clear of an edge on one side.
+spec fn is_clear_of(edge: Int, rank: Int, block: Block, period: Int) -> Bool {
+  block.exact_unit(rank) + 64 <= edge or block.exact_unit(rank - period) >= edge + 64
 }
 
-// Whether a window has every exponent that isn't clear of this edge.
+// Whether a window has every rank that isn't clear of this edge.
 spec fn watches(window: Span, edge: Int, block: Block, period: Int) -> Bool {
-  every exponent in block.patch.exponents.first..block.patch.exponents.last + 1 {
-    window.has(exponent) or is_clear_of(edge, exponent, block, period)
+  every rank in block.patch.ranks.first..block.patch.ranks.last + 1 {
+    window.has(rank) or is_clear_of(edge, rank, block, period)
   }
 }
 
-// Whether the search may skip this exponent, since it only repeats the one a period before it.
-spec fn repeats(exponent: Int, block: Block, targets: [Block]) -> Bool {
-  exponent > block.patch.exponents.first and every target in targets {
-    exponent - target.digit_bits >= block.patch.exponents.first
-      and is_clear_of(target.first_unit, exponent, block, target.digit_bits)
-      and is_clear_of(
-        target.exact_unit(target.patch.exponents.last),
-        exponent,
-        block,
-        target.digit_bits,
-      )
+// Whether the search may skip this rank, since it only repeats the one a period before it.
+spec fn repeats(rank: Int, block: Block, targets: [Block]) -> Bool {
+  rank > block.patch.ranks.first and every target in targets {
+    rank - target.digit_bits >= block.patch.ranks.first
+      and is_clear_of(target.first_unit, rank, block, target.digit_bits)
+      and is_clear_of(target.exact_unit(target.patch.ranks.last), rank, block, target.digit_bits)
   }
 }
 
-// Raising a number's exponent field only raises its magnitude's exponent.
+// Raising a number's rank only raises its binade.
 proof fn moved_by(steps: Int, block: Block, parts: Parts, x: Magnitude, y: Magnitude) {
-  require block.spells(parts, x), block.patch.exponents.has(parts.exponent + steps)
+  require block.spells(parts, x), block.patch.ranks.has(parts.rank + steps)
   require y.bits == x.bits, y.exponent == x.exponent + steps * block.digit_bits
-  claim block.spells(Parts { ..parts, exponent: parts.exponent + steps }, y)
+  claim block.spells(Parts { ..parts, rank: parts.rank + steps }, y)
   claim block.has_number(y)
 }
 
-// The target's smallest number is at the first exponent of its block.
+// The target's smallest number is at the first rank of its block.
 proof fn smallest_is_first(to: Layout, negative: Bool, ends: Ends, target: Block) {
   require are_ends(ends, to, negative), to.blocks.has(target), target.gives(ends.smallest)
 
   spec smallest = ends.smallest
   claim target.first_unit <= smallest.magnitude.exponent <= target.first_unit + 63
 
-  steps = target.patch.exponents.first - smallest.parts.exponent
+  steps = target.patch.ranks.first - smallest.parts.rank
   first = Magnitude {
     ..smallest.magnitude,
     exponent: smallest.magnitude.exponent + steps * target.digit_bits,
@@ -90,15 +85,14 @@ proof fn number_repeats(block: Block, parts: Parts, y: Magnitude, to: Layout, en
   spec (negative, period) = (block.patch.negative, to.scale.digit_bits)
 
   require are_ends(ends, to, negative), block.spells(parts, y), ends.have(y)
-  require repeats(parts.exponent, block, to.blocks),
-    is_held_at(parts.exponent - period, block, to, ends)
+  require repeats(parts.rank, block, to.blocks), is_held_at(parts.rank - period, block, to, ends)
 
   claim to.has_number(negative, y)
 
   if to.blocks.first_where(target => target.gives(ends.smallest)) is some(lowest) {
     prove lowest.digit_bits == period
     smallest_is_first(to, negative, ends, lowest)
-    product_has_width(y, parts.fraction + block.hidden, block.exact_unit(parts.exponent))
+    product_has_width(y, parts.fraction + block.hidden, block.exact_unit(parts.rank))
     before = Magnitude { ..y, exponent: y.exponent - period * block.digit_bits }
     moved_by(-period, block, parts, y, before)
     prove ends.have(before)
@@ -113,33 +107,32 @@ proof fn number_repeats(block: Block, parts: Parts, y: Magnitude, to: Layout, en
         product_has_width(
           before,
           spelling.fraction + target.hidden,
-          target.exact_unit(spelling.exponent),
+          target.exact_unit(spelling.rank),
         )
-        prove target.exact_unit(spelling.exponent + block.digit_bits)
-          <= target.exact_unit(target.patch.exponents.last)
-        prove spelling.exponent + block.digit_bits <= target.patch.exponents.last
+        prove target.exact_unit(spelling.rank + block.digit_bits)
+          <= target.exact_unit(target.patch.ranks.last)
+        prove spelling.rank + block.digit_bits <= target.patch.ranks.last
         moved_by(block.digit_bits, target, spelling, before, y)
       }
     }
   }
 }
 
-// So searching the exponents that don't repeat is as good as searching them all.
-proof fn all_are_held(exponent: Int, block: Block, to: Layout, ends: Ends) {
+// So searching the ranks that don't repeat is as good as searching them all.
+proof fn all_are_held(rank: Int, block: Block, to: Layout, ends: Ends) {
   require are_ends(ends, to, block.patch.negative)
-  require every each in block.patch.exponents.first..block.patch.exponents.last + 1 {
+  require every each in block.patch.ranks.first..block.patch.ranks.last + 1 {
     repeats(each, block, to.blocks) or is_held_at(each, block, to, ends)
   }
 
-  decreases exponent - block.patch.exponents.first
-  claim is_held_at(exponent, block, to, ends)
+  decreases rank - block.patch.ranks.first
+  claim is_held_at(rank, block, to, ends)
 
-  if block.patch.exponents.first <= exponent <= block.patch.exponents.last
-      and repeats(exponent, block, to.blocks) {
-    all_are_held(exponent - to.scale.digit_bits, block, to, ends)
+  if block.patch.ranks.first <= rank <= block.patch.ranks.last and repeats(rank, block, to.blocks) {
+    all_are_held(rank - to.scale.digit_bits, block, to, ends)
     prove every parts: Parts {
       every y: Magnitude {
-        if block.spells(parts, y) and parts.exponent == exponent and ends.have(y) {
+        if block.spells(parts, y) and parts.rank == rank and ends.have(y) {
           to.has_number(block.patch.negative, y)
         }
       }
@@ -166,15 +159,15 @@ proof fn run_is_held(to: Layout, negative: Bool, start: Held, y: Magnitude, s: I
 }
 
 // Whether these are blocks of the target, and include each that has a number of the source's block
-// at this exponent.
-spec fn are_near(nearby: [Block], exponent: Int, block: Block, to: Layout) -> Bool {
+// at this rank.
+spec fn are_near(nearby: [Block], rank: Int, block: Block, to: Layout) -> Bool {
   (every target in nearby {
     to.blocks.has(target) and target.patch.negative == block.patch.negative
   })
     and every target in to.blocks {
       if target.patch.negative == block.patch.negative
-          and target.first_unit < block.exact_unit(exponent) + 64
-          and target.exact_unit(target.patch.exponents.last) > block.exact_unit(exponent) - 64 {
+          and target.first_unit < block.exact_unit(rank) + 64
+          and target.exact_unit(target.patch.ranks.last) > block.exact_unit(rank) - 64 {
         nearby.has(target)
       }
     }

@@ -17,8 +17,8 @@ spec fn Grid.renormalized(self, parts: Parts) -> Parts {
   least_normal = (1 << max(@precision - @digit_bits, 0)) - @hidden
   if @reaches_minus_one(parts.negative)
       and parts.fraction == least_normal
-      and parts.exponent > @exponents.first {
-    Parts { ..parts, exponent: parts.exponent - 1, fraction: @wiring.fraction_mask() + 1 }
+      and parts.rank > @exponents.first {
+    Parts { ..parts, rank: parts.rank - 1, fraction: @wiring.fraction_mask() + 1 }
   } else {
     parts
   }
@@ -121,14 +121,14 @@ proof fn drops_hidden_bit(significand: u64, hidden: u64, precision: Int) {
 proof fn binade_of(grid: Grid, parts: Parts, x: Magnitude) {
   require grid.is_sound(), grid.wiring.spells(parts), grid.spells(parts, x)
 
-  spec top = grid.top_binade(parts.exponent)
+  spec top = grid.top_binade(parts.rank)
   claim x.exponent <= top
     or grid.reaches_minus_one(parts.negative) and x.exponent == top + 1 and x.bits == top_bit
-  claim x.exponent >= grid.unit_at(parts.exponent)
-  claim if grid.hidden != 0 and parts.exponent >= grid.first_normal { x.exponent >= top }
+  claim x.exponent >= grid.unit_at(parts.rank)
+  claim if grid.hidden != 0 and parts.rank >= grid.first_normal { x.exponent >= top }
 
-  product_in_binade(x, grid.significand(parts), grid.unit_at(parts.exponent), grid.precision)
-  product_in_binade(x, grid.significand(parts), grid.unit_at(parts.exponent), grid.precision - 1)
+  product_in_binade(x, grid.significand(parts), grid.unit_at(parts.rank), grid.precision)
+  product_in_binade(x, grid.significand(parts), grid.unit_at(parts.rank), grid.precision - 1)
 }
 
 // Where an inner binade lies among the grid's exponents.
@@ -189,10 +189,10 @@ proof fn fields_spell_quotient(
   spec final = grid.renormalized(parts)
 
   require rounder.places(grid, parts.negative, x.exponent)
-  require rounder.gives(x, parts.exponent, parts.fraction, is_inexact)
+  require rounder.gives(x, parts.rank, parts.fraction, is_inexact)
   require y.is_product(rounder.quotient(x), unit)
 
-  claim grid.wiring.spells(final) and grid.exponents.has(final.exponent) and grid.spells(final, y)
+  claim grid.wiring.spells(final) and grid.exponents.has(final.rank) and grid.spells(final, y)
 
   (quotient, digit_bits) = (rounder.quotient(x), Int(grid.digit_bits))
   headroom = grid.precision - digit_bits
@@ -200,7 +200,7 @@ proof fn fields_spell_quotient(
   product_in_binade(y, quotient, unit, grid.precision)
   product_in_binade(y, quotient, unit, headroom)
   same_power_of_two(y, grid.precision, unit, headroom, unit + digit_bits)
-  prove parts.exponent >= grid.exponents.first
+  prove parts.rank >= grid.exponents.first
   renormalizing_keeps_value(grid, parts, y)
   fields_are_in_range(grid, parts, x.exponent, y)
 }
@@ -209,7 +209,7 @@ proof fn renormalizing_keeps_value(grid: Grid, parts: Parts, y: Magnitude) {
   require grid.is_sound(), grid.spells(parts, y)
   claim grid.spells(grid.renormalized(parts), y)
 
-  unit = grid.unit_at(parts.exponent)
+  unit = grid.unit_at(parts.rank)
   same_power_of_two(
     y,
     grid.precision,
@@ -225,15 +225,15 @@ proof fn fields_are_in_range(grid: Grid, parts: Parts, binade: Int, y: Magnitude
 
   require grid.is_sound(), grid.surrounds(parts.negative, binade), grid.spells(parts, y)
   require y.exponent == binade or y.exponent == binade + 1 and y.bits == top_bit
-  require 0 <= parts.fraction <= grid.wiring.fraction_mask(), parts.exponent >= grid.exponents.first
-  require parts.exponent == grid.exponents.first or grid.significand(parts) >= 1 << headroom
+  require 0 <= parts.fraction <= grid.wiring.fraction_mask(), parts.rank >= grid.exponents.first
+  require parts.rank == grid.exponents.first or grid.significand(parts) >= 1 << headroom
 
-  claim grid.wiring.spells(final) and grid.exponents.has(final.exponent)
+  claim grid.wiring.spells(final) and grid.exponents.has(final.rank)
 
-  (significand, unit) = (grid.significand(parts), grid.unit_at(parts.exponent))
+  (significand, unit) = (grid.significand(parts), grid.unit_at(parts.rank))
   product_in_binade(y, significand, unit, headroom)
-  if parts.exponent > grid.exponents.last {
-    prove unit + headroom == grid.top_binade(parts.exponent - 1) + 1
+  if parts.rank > grid.exponents.last {
+    prove unit + headroom == grid.top_binade(parts.rank - 1) + 1
   }
 }
 
@@ -250,13 +250,13 @@ proof fn none_is_between(
   spec unit = rounder.unit_for(x.exponent)
 
   require rounder.places(grid, parts.negative, x.exponent), grid.spells(parts, z)
-  require grid.wiring.spells(parts), grid.exponents.has(parts.exponent)
+  require grid.wiring.spells(parts), grid.exponents.has(parts.rank)
   require low.is_product(x.floor(unit), unit), high.is_product(x.ceiling(unit), unit)
   require low.exponent == x.exponent
 
   claim z <= low or z >= high
 
-  (s, v) = (grid.significand(parts), grid.unit_at(parts.exponent))
+  (s, v) = (grid.significand(parts), grid.unit_at(parts.rank))
   if v < unit {
     binade_of(grid, parts, z)
   } else if z <= x {
@@ -316,9 +316,9 @@ proof fn lane_is_right(
 
   require grid.describes(target.layout), rounder.suits(grid, target)
   require rounder.takes(parts.negative, x.exponent),
-    rounder.gives(x, parts.exponent, parts.fraction, is_inexact)
+    rounder.gives(x, parts.rank, parts.fraction, is_inexact)
 
-  claim grid.wiring.spells(final) and grid.exponents.has(final.exponent)
+  claim grid.wiring.spells(final) and grid.exponents.has(final.rank)
   claim every word: u64 {
     if grid.wiring.fits(word)
         and grid.wiring.split(word) == final
@@ -338,11 +338,11 @@ proof fn lane_is_right(
   fields_spell_quotient(rounder, grid, x, parts, is_inexact, y)
   prove if not covers(grid.holes, final) { to.holds(final, y) }
   if not covers(grid.holes, final) {
-    product_has_width(y, to.scale.significand(final), to.scale.unit_at(final.exponent))
+    product_has_width(y, to.scale.significand(final), to.scale.unit_at(final.rank))
   }
 
   prove is_inexact == not x.is_product(x.floor(unit), unit) by {
-    unfold rounder.gives(x, parts.exponent, parts.fraction, is_inexact)
+    unfold rounder.gives(x, parts.rank, parts.fraction, is_inexact)
   }
 
   if not is_inexact {
