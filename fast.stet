@@ -24,7 +24,7 @@ import ./pieces { gather_all, scatter_all }
 import ./rules { is_best, is_right_for_number, is_right_for_zero, is_too_large, is_too_small }
 import ./target { Converted, Target, are_ends }
 import ./wiring {
-  Parts, Shift, Wiring, field_of, field_of_union, fields_read_back, low_bits, width_of_union,
+  Coded, Parts, Shift, Wiring, field_of, field_of_union, fields_read_back, low_bits, width_of_union,
   wraps_to_zero,
 }
 
@@ -315,10 +315,10 @@ fn inner_binades(target: Target, negative: Bool) -> Span {
 fn inverted_bits(wiring: Wiring) -> u64 {
   claim inverts(result, wiring)
 
-  exponent = if wiring.negatives.complements_exponent { low_bits(wiring.exponent_width) } else { 0 }
+  code = if wiring.negatives.complements_exponent { low_bits(wiring.exponent_width) } else { 0 }
   fraction = if wiring.negatives is :sign_magnitude { 0 } else { low_bits(wiring.fraction_width) }
-  proof fields_read_back(wiring, 0, exponent, fraction)
-  (exponent << wiring.exponent_at) | (fraction << wiring.fraction_at)
+  proof fields_read_back(wiring, 0, code, fraction)
+  (code << wiring.exponent_at) | (fraction << wiring.fraction_at)
 }
 
 // Turns words into magnitudes, and marks those that aren't plain numbers as hard.
@@ -385,10 +385,10 @@ fn Lanes.split(edit self, words: [u64], wiring: Wiring, edit scratch: [u64]) {
     @split_gathered(scratch, wiring)
   }
 
-  if wiring.coding.is_signed() { @rank(words.size, wiring.coding) }
+  if wiring.coding.is_signed() { @codes_to_ranks(words.size, wiring.coding) }
 }
 
-simd fn Lanes.rank(edit self, size: Size, coding: Coding) {
+simd fn Lanes.codes_to_ranks(edit self, size: Size, coding: Coding) {
   require size <= batch_size
   claim every i in 0..size { @exponents[i] == coding.rank_of((old self).exponents[i]) }
 
@@ -405,7 +405,7 @@ simd fn Lanes.level(edit self, size: Size, coding: Coding) {
 simd fn Lanes.split_gathered(edit self, words: [u64], wiring: Wiring) {
   require words.size <= batch_size
   claim @has_signs(words.size)
-  claim every i, word in words { @parts(i) == wiring.split_gathered(word) and @marks[i] == 0 }
+  claim every i, word in words { @coded(i) == wiring.split_gathered(word) and @marks[i] == 0 }
 
   Wiring { sign_bit, exponent_at, fraction_at, fraction_width, .. } = wiring
   (exponent_mask, fraction_mask) = (u64(wiring.exponent_mask()), u64(wiring.fraction_mask()))
@@ -417,19 +417,19 @@ simd fn Lanes.split_gathered(edit self, words: [u64], wiring: Wiring) {
     plain = word ^ (sign & inverted)
     fraction = ((plain >> fraction_at) & fraction_mask) +% (sign & one)
     carry = fraction & carry_bit
+    code = ((plain >> exponent_at) +% (carry >> fraction_width)) & exponent_mask
     @signs[i] = sign
-    @exponents[i] = Int.wrap(((plain >> exponent_at) +% (carry >> fraction_width)) & exponent_mask)
+    @exponents[i] = Int.wrap(code)
     @fractions[i] = fraction ^ carry
     @marks[i] = 0
-    prove @parts(i) == wiring.split_gathered(word) by {
+    prove @coded(i) == wiring.split_gathered(word) by {
       flips_fields(wiring, word, sign, inverted)
       prove fraction == field_of(plain, fraction_at, fraction_width) + Int(sign != 0 and one == 1)
       carries_out(fraction, fraction_width, wiring.negatives is :twos_complement, carry)
       carries_within_field(plain, carry >> fraction_width, exponent_at, wiring.exponent_width)
-      spec exponent =
-        field_of(plain, exponent_at, wiring.exponent_width) + (carry >> fraction_width)
-      prove @exponents[i] == if exponent > exponent_mask { 0 } else { exponent }
-      splits_by_cases(wiring, word, @parts(i), plain)
+      spec sum = field_of(plain, exponent_at, wiring.exponent_width) + (carry >> fraction_width)
+      prove @exponents[i] == if sum > exponent_mask { 0 } else { sum }
+      splits_by_cases(wiring, word, @coded(i), plain)
     }
   }
 }
@@ -625,12 +625,12 @@ fn Lanes.join(edit self, edit written: [u64], wiring: Wiring) {
   proved require @has_signs(written.size)
   claim every i, word in written { is_word_for(wiring, (old self).parts(i), word) }
 
-  if wiring.coding.is_signed() { @encode(written.size, wiring.coding) }
+  if wiring.coding.is_signed() { @ranks_to_codes(written.size, wiring.coding) }
   @join_gathered(edit written, wiring)
   scatter_all(edit written, wiring.swaps)
 }
 
-simd fn Lanes.encode(edit self, size: Size, coding: Coding) {
+simd fn Lanes.ranks_to_codes(edit self, size: Size, coding: Coding) {
   require size <= batch_size
   claim every i in 0..size { @exponents[i] == coding.code_of((old self).exponents[i]) }
 
@@ -640,30 +640,29 @@ simd fn Lanes.encode(edit self, size: Size, coding: Coding) {
 simd fn Lanes.join_gathered(self, edit written: [u64], wiring: Wiring) {
   require written.size <= batch_size
   proved require @has_signs(written.size)
-  claim every i, word in written { is_joined(wiring, @parts(i), word) }
+  claim every i, word in written { is_joined(wiring, @coded(i), word) }
 
   Wiring { exponent_at, fraction_at, .. } = wiring
   (exponent_mask, fraction_mask) = (u64(wiring.exponent_mask()), u64(wiring.fraction_mask()))
   inverted = inverted_bits(wiring) | wiring.sign_bit
   one = u64(wiring.negatives.is_twos_complement)
   for i in 0..written.size {
-    // Taking 1 away and then inverting is a two's complement. The exponent pays for any borrow.
+    // Taking 1 away and then inverting is a two's complement. The code pays for any borrow.
     fraction = @fractions[i] -% (@signs[i] & one)
-    exponent = u64.wrap(@exponents[i]) -% (fraction >> 63)
-    plain =
-      ((exponent & exponent_mask) <<% exponent_at) | ((fraction & fraction_mask) <<% fraction_at)
+    code = u64.wrap(@exponents[i]) -% (fraction >> 63)
+    plain = ((code & exponent_mask) <<% exponent_at) | ((fraction & fraction_mask) <<% fraction_at)
     written[i] = plain ^ (@signs[i] & inverted)
-    prove is_joined(wiring, @parts(i), written[i]) by {
-      if wiring.spells(@parts(i)) {
+    prove is_joined(wiring, @coded(i), written[i]) by {
+      if wiring.spells_coded(@coded(i)) {
         prove @signs[i] & one == Int(@signs[i] != 0 and wiring.negatives.is_twos_complement)
         borrows(@fractions[i], @signs[i] & one, wiring.fraction_width)
         borrows(u64(@exponents[i]), fraction >> 63, wiring.exponent_width)
         joins_by_flipping(
           wiring,
-          @parts(i),
+          @coded(i),
           @signs[i],
           inverted_bits(wiring),
-          exponent & exponent_mask,
+          code & exponent_mask,
           fraction & fraction_mask,
         )
       }

@@ -13,8 +13,11 @@ internal type Shift = Int where 0 <= it < max_width
 
 // A word's fields, with any complement undone. A fraction that's in two's complement by itself has
 // no negative zero, so there a negative's fraction runs from 1 to one more than the field's mask.
-// coding.stet says what a rank is. In a gathered word's parts, it's still a code.
+// coding.stet says what a rank is.
 internal data Parts { negative: Bool, rank: Int, fraction: Int }
+
+// The same as Parts, with the exponent as a word spells it.
+internal data Coded { negative: Bool, code: Int, fraction: Int }
 
 internal type Wiring {
   internal readonly width: Width,
@@ -44,10 +47,16 @@ internal type Wiring {
 
 // Whether some word has these parts.
 internal spec fn Wiring.spells(self, parts: Parts) -> Bool {
-  least = Int(parts.negative and @negatives is :twos_complement_fraction)
-  (@sign_bit != 0 or not parts.negative)
-    and 0 <= parts.rank <= @exponent_mask()
-    and least <= parts.fraction <= @fraction_mask() + least
+  0 <= parts.rank <= @exponent_mask() and @spells_fraction(parts.negative, parts.fraction)
+}
+
+internal spec fn Wiring.spells_coded(self, coded: Coded) -> Bool {
+  0 <= coded.code <= @exponent_mask() and @spells_fraction(coded.negative, coded.fraction)
+}
+
+spec fn Wiring.spells_fraction(self, negative: Bool, fraction: Int) -> Bool {
+  least = Int(negative and @negatives is :twos_complement_fraction)
+  (@sign_bit != 0 or not negative) and least <= fraction <= @fraction_mask() + least
 }
 
 internal spec fn Wiring.fits(self, word: u64) -> Bool { word.bit_width() <= @width }
@@ -126,60 +135,64 @@ internal fn Wiring.split(self, word: u64) -> Parts {
   claim never panics
   claim @spells(result)
 
-  if @is_plain() { return @split_gathered(word) }
-  coded = @split_gathered(gather(word, @swaps))
-  Parts { ..coded, rank: @coding.rank_of(coded.rank) }
+  if @is_plain() {
+    Coded { negative, code, fraction } = @split_gathered(word)
+    return Parts { negative, rank: code, fraction }
+  }
+
+  Coded { negative, code, fraction } = @split_gathered(gather(word, @swaps))
+  Parts { negative, rank: @coding.rank_of(code), fraction }
 }
 
 internal fn Wiring.join(self, parts: Parts) -> u64 {
   // The word fits its layout, and reads back.
   claim if @spells(parts) { @fits(result) and @split(result) == parts }
 
-  if @is_plain() { return @join_gathered(parts) }
-  scatter(@join_gathered(Parts { ..parts, rank: @coding.code_of(parts.rank) }), @swaps)
-}
-
-internal fn Wiring.split_gathered(self, word: u64) -> Parts {
-  claim never panics
-  claim @spells(result)
-
-  negative = (word & @sign_bit) != 0
-  exponent = Int(field_of(word, @exponent_at, @exponent_width))
-  fraction = Int(field_of(word, @fraction_at, @fraction_width))
-  parts = Parts { negative, rank: exponent, fraction }
-  if negative { @complement(parts) } else { parts }
-}
-
-fn Wiring.join_gathered(self, parts: Parts) -> u64 {
-  claim if @spells(parts) { @fits(result) and @split_gathered(result) == parts }
-
-  stored = if parts.negative { @complement(parts) } else { parts }
-  sign = if parts.negative { @sign_bit } else { 0 }
-  proof if @spells(parts) {
-    prove 0 <= stored.rank <= @exponent_mask() and 0 <= stored.fraction <= @fraction_mask()
-    prove if parts.negative { @complement(stored) == parts }
-    fields_read_back(self, sign, u64(stored.rank), u64(stored.fraction))
+  Parts { negative, rank, fraction } = parts
+  if @is_plain() {
+    return @join_gathered(Coded { negative, code: rank, fraction })
   }
 
-  sign | (u64(stored.rank) << @exponent_at) | (u64(stored.fraction) << @fraction_at)
+  scatter(@join_gathered(Coded { negative, code: @coding.code_of(rank), fraction }), @swaps)
+}
+
+internal fn Wiring.split_gathered(self, word: u64) -> Coded {
+  claim never panics
+  claim @spells_coded(result)
+
+  negative = (word & @sign_bit) != 0
+  code = Int(field_of(word, @exponent_at, @exponent_width))
+  fraction = Int(field_of(word, @fraction_at, @fraction_width))
+  stored = Coded { negative, code, fraction }
+  if negative { @complement(stored) } else { stored }
+}
+
+fn Wiring.join_gathered(self, coded: Coded) -> u64 {
+  claim if @spells_coded(coded) { @fits(result) and @split_gathered(result) == coded }
+
+  stored = if coded.negative { @complement(coded) } else { coded }
+  sign = if coded.negative { @sign_bit } else { 0 }
+  proof if @spells_coded(coded) {
+    prove 0 <= stored.code <= @exponent_mask() and 0 <= stored.fraction <= @fraction_mask()
+    prove if coded.negative { @complement(stored) == coded }
+    fields_read_back(self, sign, u64(stored.code), u64(stored.fraction))
+  }
+
+  sign | (u64(stored.code) << @exponent_at) | (u64(stored.fraction) << @fraction_at)
 }
 
 // Turns a negative's stored fields into its magnitude's, or the other way around.
-fn Wiring.complement(self, parts: Parts) -> Parts {
-  exponent = @exponent_mask() - parts.rank
-  fraction = @fraction_mask() - parts.fraction
+fn Wiring.complement(self, coded: Coded) -> Coded {
+  code = @exponent_mask() - coded.code
+  fraction = @fraction_mask() - coded.fraction
   match @negatives {
-    :sign_magnitude => parts
-    :ones_complement => Parts { ..parts, rank: exponent, fraction }
-    :ones_complement_fraction => Parts { ..parts, fraction }
-    :twos_complement_fraction => Parts { ..parts, fraction: fraction + 1 }
-    :twos_complement if parts.fraction != 0 => Parts {
-      ..parts,
-      rank: exponent,
-      fraction: fraction + 1,
-    }
-    // The added 1 carries into the exponent, and any carry out of that is dropped.
-    :twos_complement => Parts { ..parts, rank: (exponent + 1) & @exponent_mask() }
+    :sign_magnitude => coded
+    :ones_complement => Coded { ..coded, code, fraction }
+    :ones_complement_fraction => Coded { ..coded, fraction }
+    :twos_complement_fraction => Coded { ..coded, fraction: fraction + 1 }
+    :twos_complement if coded.fraction != 0 => Coded { ..coded, code, fraction: fraction + 1 }
+    // The added 1 carries into the code, and any carry out of that is dropped.
+    :twos_complement => Coded { ..coded, code: (code + 1) & @exponent_mask() }
   }
 }
 

@@ -1,13 +1,16 @@
 part of fast
 
+// Each of these reads a lane, for the steps at which its exponent is of that kind.
+spec fn Lanes.coded(self, i: Int) -> Coded {
+  require 0 <= i < batch_size
+
+  Coded { negative: @signs[i] != 0, code: @exponents[i], fraction: Int.wrap(@fractions[i]) }
+}
+
 spec fn Lanes.parts(self, i: Int) -> Parts {
   require 0 <= i < batch_size
 
-  parts_in(@signs[i], @exponents[i], @fractions[i])
-}
-
-spec fn parts_in(sign: u64, exponent: Int, fraction: u64) -> Parts {
-  Parts { negative: sign != 0, rank: exponent, fraction: Int.wrap(fraction) }
+  Parts { negative: @signs[i] != 0, rank: @exponents[i], fraction: Int.wrap(@fractions[i]) }
 }
 
 spec fn Lanes.has_signs(self, size: Int) -> Bool {
@@ -97,21 +100,21 @@ proof fn field_of_flipped(word: u64, flips: u64, at: Shift, width: Shift) {
 }
 
 spec fn inverts(bits: u64, wiring: Wiring) -> Bool {
-  exponent = if wiring.negatives.complements_exponent { wiring.exponent_mask() } else { 0 }
+  code = if wiring.negatives.complements_exponent { wiring.exponent_mask() } else { 0 }
   fraction = if wiring.negatives is :sign_magnitude { 0 } else { wiring.fraction_mask() }
   wiring.fits(bits)
-    and field_of(bits, wiring.exponent_at, wiring.exponent_width) == exponent
+    and field_of(bits, wiring.exponent_at, wiring.exponent_width) == code
     and field_of(bits, wiring.fraction_at, wiring.fraction_width) == fraction
 }
 
 // Whether `after` has the fields of `before`, inverted as a word of this sign has them.
 spec fn is_flipped(wiring: Wiring, before: u64, negative: Bool, after: u64) -> Bool {
-  exponent = Int(field_of(before, wiring.exponent_at, wiring.exponent_width))
+  code = Int(field_of(before, wiring.exponent_at, wiring.exponent_width))
   fraction = Int(field_of(before, wiring.fraction_at, wiring.fraction_width))
-  flips_exponent = negative and wiring.negatives.complements_exponent
+  flips_code = negative and wiring.negatives.complements_exponent
   flips_fraction = negative and wiring.negatives is not :sign_magnitude
   field_of(after, wiring.exponent_at, wiring.exponent_width)
-      == (if flips_exponent { wiring.exponent_mask() - exponent } else { exponent })
+      == (if flips_code { wiring.exponent_mask() - code } else { code })
     and field_of(after, wiring.fraction_at, wiring.fraction_width)
       == (if flips_fraction { wiring.fraction_mask() - fraction } else { fraction })
 }
@@ -145,18 +148,18 @@ proof fn carries_out(fraction: u64, width: Shift, may_carry: Bool, carry: u64) {
 }
 
 // Inverting a negative's fields, and adding 1 for a two's complement, is what `split` does.
-proof fn splits_by_cases(wiring: Wiring, word: u64, parts: Parts, plain: u64) {
+proof fn splits_by_cases(wiring: Wiring, word: u64, coded: Coded, plain: u64) {
   spec negative = (word & wiring.sign_bit) != 0
   spec fraction = field_of(plain, wiring.fraction_at, wiring.fraction_width)
     + Int(negative and wiring.negatives.is_twos_complement)
   spec carries = wiring.negatives is :twos_complement and fraction > wiring.fraction_mask()
-  spec exponent = field_of(plain, wiring.exponent_at, wiring.exponent_width) + Int(carries)
+  spec code = field_of(plain, wiring.exponent_at, wiring.exponent_width) + Int(carries)
 
-  require is_flipped(wiring, word, negative, plain), parts.negative == negative
-  require parts.fraction == if carries { 0 } else { fraction }
-  require parts.rank == if exponent > wiring.exponent_mask() { 0 } else { exponent }
+  require is_flipped(wiring, word, negative, plain), coded.negative == negative
+  require coded.fraction == if carries { 0 } else { fraction }
+  require coded.code == if code > wiring.exponent_mask() { 0 } else { code }
 
-  claim parts == wiring.split_gathered(word)
+  claim coded == wiring.split_gathered(word)
 
   stored = Int(field_of(word, wiring.exponent_at, wiring.exponent_width))
   wraps_to_zero(wiring.exponent_mask() - stored + 1, wiring.exponent_width)
@@ -184,8 +187,8 @@ spec fn is_word_for(wiring: Wiring, parts: Parts, word: u64) -> Bool {
 }
 
 // The same, of a gathered word.
-spec fn is_joined(wiring: Wiring, parts: Parts, word: u64) -> Bool {
-  if wiring.spells(parts) { wiring.fits(word) and wiring.split_gathered(word) == parts }
+spec fn is_joined(wiring: Wiring, coded: Coded, word: u64) -> Bool {
+  if wiring.spells_coded(coded) { wiring.fits(word) and wiring.split_gathered(word) == coded }
 }
 
 proof fn flips_sign(wiring: Wiring, plain: u64, sign: u64, inverted: u64) {
@@ -203,32 +206,32 @@ proof fn flips_sign(wiring: Wiring, plain: u64, sign: u64, inverted: u64) {
 // back.
 proof fn joins_by_flipping(
   wiring: Wiring,
-  parts: Parts,
+  coded: Coded,
   sign: u64,
   inverted: u64,
-  exponent: u64,
+  code: u64,
   fraction: u64,
 ) {
-  spec less = parts.fraction - Int(parts.negative and wiring.negatives.is_twos_complement)
-  spec lower = parts.rank - Int(less < 0)
-  spec plain = (exponent <<% wiring.exponent_at) | (fraction <<% wiring.fraction_at)
+  spec less = coded.fraction - Int(coded.negative and wiring.negatives.is_twos_complement)
+  spec lower = coded.code - Int(less < 0)
+  spec plain = (code <<% wiring.exponent_at) | (fraction <<% wiring.fraction_at)
   spec word = plain ^ (sign & (inverted | wiring.sign_bit))
 
-  require wiring.spells(parts), inverts(inverted, wiring)
-  require sign == if parts.negative { u64.max_value() } else { 0 }
-  require exponent == if lower < 0 { wiring.exponent_mask() } else { lower }
+  require wiring.spells_coded(coded), inverts(inverted, wiring)
+  require sign == if coded.negative { u64.max_value() } else { 0 }
+  require code == if lower < 0 { wiring.exponent_mask() } else { lower }
   require fraction == if less < 0 { wiring.fraction_mask() } else { less }
 
-  claim wiring.fits(word) and wiring.split_gathered(word) == parts
+  claim wiring.fits(word) and wiring.split_gathered(word) == coded
 
-  fields_read_back(wiring, 0, exponent, fraction)
+  fields_read_back(wiring, 0, code, fraction)
   flips_sign(wiring, plain, sign, inverted)
   field_of_union(0, inverted, wiring.sign_bit, wiring.exponent_at, wiring.exponent_width)
   field_of_union(0, inverted, wiring.sign_bit, wiring.fraction_at, wiring.fraction_width)
   width_of_union(0, inverted, wiring.sign_bit)
   flips_fields(wiring, plain, sign, inverted | wiring.sign_bit)
-  prove is_flipped(wiring, word, parts.negative, plain)
-  splits_by_cases(wiring, word, parts, plain)
+  prove is_flipped(wiring, word, coded.negative, plain)
+  splits_by_cases(wiring, word, coded, plain)
 }
 
 proof fn borrows(fraction: u64, taken: u64, width: Shift) {

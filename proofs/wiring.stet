@@ -53,24 +53,24 @@ internal proof fn width_of_union(a: u64, b: u64, c: u64) {
 }
 
 // Each field of a word that's put together from three holds what was put there.
-internal proof fn fields_read_back(wiring: Wiring, sign: u64, exponent: u64, fraction: u64) {
+internal proof fn fields_read_back(wiring: Wiring, sign: u64, code: u64, fraction: u64) {
   require sign == 0 or sign == wiring.sign_bit
-  require exponent <= low_bits(wiring.exponent_width), fraction <= low_bits(wiring.fraction_width)
+  require code <= low_bits(wiring.exponent_width), fraction <= low_bits(wiring.fraction_width)
 
-  spec high = exponent <<% wiring.exponent_at
+  spec high = code <<% wiring.exponent_at
   spec low = fraction <<% wiring.fraction_at
-  claim high == exponent << wiring.exponent_at and low == fraction << wiring.fraction_at
+  claim high == code << wiring.exponent_at and low == fraction << wiring.fraction_at
   claim (sign | high | low).bit_width() <= wiring.width
   claim ((sign | high | low) & wiring.sign_bit) == sign
-  claim field_of(sign | high | low, wiring.exponent_at, wiring.exponent_width) == exponent
+  claim field_of(sign | high | low, wiring.exponent_at, wiring.exponent_width) == code
   claim field_of(sign | high | low, wiring.fraction_at, wiring.fraction_width) == fraction
 
   Wiring { sign_bit, exponent_at, exponent_width, fraction_at, fraction_width, .. } = wiring
-  placed_in_field(exponent, exponent_at, exponent_width)
+  placed_in_field(code, exponent_at, exponent_width)
   placed_in_field(fraction, fraction_at, fraction_width)
-  misses_other_field(exponent, exponent_at, exponent_width, fraction_at, fraction_width)
+  misses_other_field(code, exponent_at, exponent_width, fraction_at, fraction_width)
   misses_other_field(fraction, fraction_at, fraction_width, exponent_at, exponent_width)
-  misses_sign(exponent, exponent_at, exponent_width, sign_bit)
+  misses_sign(code, exponent_at, exponent_width, sign_bit)
   misses_sign(fraction, fraction_at, fraction_width, sign_bit)
   field_of_union(sign, high, low, exponent_at, exponent_width)
   field_of_union(sign, high, low, fraction_at, fraction_width)
