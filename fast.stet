@@ -92,7 +92,7 @@ internal fn Plan.run(self, words: [u64], edit written: [u64], edit lanes: Lanes)
   } by {
     if not lanes.is_hard(i) {
       only_value(@from, @source, word, Magnitude {
-        exponent: read.exponents[i],
+        exponent: read.binade(i),
         bits: read.fractions[i],
       })
     }

@@ -2,19 +2,19 @@
 
 part of fast
 
-// A layout's numbers, seen as one formula over a range of exponents, with some holes in it.
+// One formula gives all the numbers over a range of levels, apart from some holes.
 data Grid {
   wiring: Wiring,
-  exponents: Span,
+  levels: Span,
   // Whether any number has an exponent of -0, which the formula then takes as +0.
   has_minus_zero: Bool,
   holes: List<Patch>,
   hidden: u64,
-  // This is 1 if exponent 0 is for subnormals, and otherwise 0.
+  // This is 1 if level 0 is for subnormals, and otherwise 0.
   first_normal: Int,
   precision: Int,
   digit_bits: u32,
-  // At an exponent e that isn't subnormal, the last bit is worth 2^(unit + e × digit_bits).
+  // At a level that isn't subnormal, the last bit is worth 2^(unit + level × digit_bits).
   unit: Int,
 }
 
@@ -22,7 +22,7 @@ fn Grid.new(layout: Layout) -> Grid {
   claim result.describes(layout)
 
   (scale, coding) = (layout.scale, layout.wiring.coding)
-  exponents = Span {
+  levels = Span {
     first: layout.blocks.map(block => coding.level(block.patch.ranks.first)).min() else 0,
     last: layout.blocks.map(block => coding.level(block.patch.ranks.last)).max() else -1,
   }
@@ -42,10 +42,11 @@ fn Grid.new(layout: Layout) -> Grid {
 
   grid = Grid {
     wiring: layout.wiring,
-    exponents,
+    levels,
     has_minus_zero,
+    // Each rank is its own level, apart from that of -0.
     holes: holes.filter(
-      patch => not patch.ranks.overlap(exponents).is_empty()
+      patch => not patch.ranks.overlap(levels).is_empty()
         or has_minus_zero and patch.ranks.has(coding.minus_zero())
     ),
     hidden: if scale.leading_bit is :stored { 0 } else { u64(1) << (scale.precision - 1) },
@@ -57,13 +58,13 @@ fn Grid.new(layout: Layout) -> Grid {
 
   prove grid.is_sound()
   prove every parts: Parts {
-    if exponents.has(grid.level(parts.rank)) { covers(grid.holes, parts) == covers(holes, parts) }
+    if levels.has(grid.level(parts.rank)) { covers(grid.holes, parts) == covers(holes, parts) }
   }
 
   prove every parts: Parts {
     if grid.has(parts) {
       layout.is_ordinary(parts)
-        and scale.significand(parts) == grid.significand(grid.leveled(parts))
+        and scale.significand(parts) == grid.significand(grid.point_of(parts))
         and scale.unit_at(parts.rank) == grid.unit_at(grid.level(parts.rank))
     }
   }

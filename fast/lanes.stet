@@ -11,8 +11,13 @@ const top_bit: u64 = 1 << 63
 internal data Lanes {
   // All ones for a negative value, and otherwise zero.
   signs: [u64; batch_size] = [0; batch_size],
-  // These two hold a word's Parts, then its Magnitude, and then the target's Parts.
+  // The steps work in place, so that one which a layout doesn't need costs nothing. Each is named
+  // for what it does to the exponent, which goes through the kinds that coding.stet defines:
+  //
+  //   reading   code -> rank -> level -> binade
+  //   writing   binade -> level, which is also its rank -> code
   exponents: [Int; batch_size] = [0; batch_size],
+  // Beside a binade, this is a Magnitude's bits. Otherwise it's the word's fraction.
   fractions: [u64; batch_size] = [0; batch_size],
   marks: [u64; batch_size] = [0; batch_size],
 }
@@ -27,6 +32,7 @@ internal spec fn Lanes.answer(self, i: Int, word: u64) -> Converted {
   Converted { word, outcome: if @is_rounded(i) { :rounded } else { :exact } }
 }
 
+// Marks each lane that's in a hole as hard. The lanes have to hold ranks.
 fn Lanes.mark_all(edit self, size: Size, holes: [Patch]) {
   require size <= batch_size
   proved require @has_signs(size)
@@ -51,11 +57,11 @@ simd fn Lanes.mark(edit self, size: Size, hole: Patch) {
   }
 
   sign = if hole.negative { u64.max_value() } else { 0 }
-  Patch { ranks: exponents, fractions, .. } = hole
+  Patch { ranks, fractions, .. } = hole
   for i in 0..size {
-    is_inside = (@signs[i] == sign)
-      & is_within(@exponents[i], exponents)
-      & is_within(Int.wrap(@fractions[i]), fractions)
+    rank = @exponents[i]
+    is_inside =
+      (@signs[i] == sign) & is_within(rank, ranks) & is_within(Int.wrap(@fractions[i]), fractions)
     @marks[i] |= if is_inside { hard } else { 0 }
   }
 }

@@ -9,51 +9,42 @@ fn Lanes.read(edit self, words: [u64], grid: Grid, edit scratch: [u64]) {
   proved require grid.is_sound()
   claim @has_signs(words.size)
   claim every i, word in words {
-    parts = grid.leveled(grid.wiring.split(word))
+    point = grid.point_of(grid.wiring.split(word))
     @marks[i] == hard
       or @marks[i] == 0
         and grid.has(grid.wiring.split(word))
-        and parts.negative == (@signs[i] != 0)
+        and point.negative == (@signs[i] != 0)
         and @fractions[i] >= top_bit
-        and is_scaled(
-          @exponents[i],
-          @fractions[i],
-          grid.significand(parts),
-          grid.unit_at(parts.rank),
-        )
+        and is_scaled(@binade(i), @fractions[i], grid.significand(point), grid.unit_at(point.level))
   }
 
   size = words.size
   @split(words, grid.wiring, edit scratch)
   @mark_all(size, grid.holes)
-  if grid.has_minus_zero { @level(size, grid.wiring.coding) }
-  if @scale(size, grid) { return }
+  if grid.has_minus_zero { @ranks_to_levels(size, grid.wiring.coding) }
+  if @levels_to_binades(size, grid) { return }
 
   spec scaled = self
   @normalize(size)
   prove every i, word in words {
-    parts = grid.leveled(grid.wiring.split(word))
+    point = grid.point_of(grid.wiring.split(word))
     @marks[i] == hard
       or @fractions[i] >= top_bit
-        and is_scaled(
-          @exponents[i],
-          @fractions[i],
-          grid.significand(parts),
-          grid.unit_at(parts.rank),
-        )
+        and is_scaled(@binade(i), @fractions[i], grid.significand(point), grid.unit_at(point.level))
   } by {
-    spelled = grid.leveled(grid.wiring.split(word))
+    spelled = grid.point_of(grid.wiring.split(word))
     if @marks[i] != hard {
       normalizes(
-        scaled.exponents[i],
+        scaled.binade(i),
         scaled.fractions[i],
         grid.significand(spelled),
-        grid.unit_at(spelled.rank),
+        grid.unit_at(spelled.level),
       )
     }
   }
 }
 
+// Takes each word apart into its sign, its rank and its fraction.
 fn Lanes.split(edit self, words: [u64], wiring: Wiring, edit scratch: [u64]) {
   require words.size <= batch_size, scratch.size == words.size
   claim @has_signs(words.size)
@@ -96,7 +87,7 @@ simd fn Lanes.split_gathered(edit self, words: [u64], wiring: Wiring) {
       carries_out(fraction, fraction_width, wiring.negatives is :twos_complement, carry)
       carries_within_field(plain, carry >> fraction_width, exponent_at, wiring.exponent_width)
       spec sum = field_of(plain, exponent_at, wiring.exponent_width) + (carry >> fraction_width)
-      prove @exponents[i] == if sum > exponent_mask { 0 } else { sum }
+      prove code == if sum > exponent_mask { 0 } else { sum }
       splits_by_cases(wiring, word, @coded(i), plain)
     }
   }
@@ -114,24 +105,24 @@ fn inverted_bits(wiring: Wiring) -> u64 {
 
 simd fn Lanes.codes_to_ranks(edit self, size: Size, coding: Coding) {
   require size <= batch_size
-  claim every i in 0..size { @exponents[i] == coding.rank_of((old self).exponents[i]) }
+  claim every i in 0..size { @parts(i).rank == coding.rank_of((old self).coded(i).code) }
 
   for i in 0..size { @exponents[i] = coding.rank_of(@exponents[i]) }
 }
 
-simd fn Lanes.level(edit self, size: Size, coding: Coding) {
+simd fn Lanes.ranks_to_levels(edit self, size: Size, coding: Coding) {
   require size <= batch_size
-  claim every i in 0..size { @exponents[i] == coding.level((old self).exponents[i]) }
+  claim every i in 0..size { @point(i).level == coding.level((old self).parts(i).rank) }
 
   for i in 0..size { @exponents[i] = coding.level(@exponents[i]) }
 }
 
-// Turns Parts into magnitudes, and returns whether they're all normalized already.
-simd fn Lanes.scale(edit self, size: Size, grid: Grid) -> Bool {
+// Turns points of the grid into magnitudes, and returns whether they're all normalized already.
+simd fn Lanes.levels_to_binades(edit self, size: Size, grid: Grid) -> Bool {
   require size <= batch_size
   proved require grid.is_sound()
   proved require every i in 0..size {
-    grid.wiring.spells(@parts(i)) and (@marks[i] == 0 or @marks[i] == hard)
+    grid.wiring.spells(@point(i).as_parts()) and (@marks[i] == 0 or @marks[i] == hard)
   }
 
   claim every i in 0..size { @has_scaled(i, old self, grid) }
@@ -139,7 +130,7 @@ simd fn Lanes.scale(edit self, size: Size, grid: Grid) -> Bool {
     every i in 0..size { @fractions[i] >= top_bit }
   }
 
-  Grid { exponents, hidden, first_normal, digit_bits, .. } = grid
+  Grid { levels, hidden, first_normal, digit_bits, .. } = grid
 
   // A two's complement fraction has one more bit for its most negative value.
   width = grid.precision + Int(grid.wiring.negatives is :twos_complement_fraction)
@@ -153,19 +144,19 @@ simd fn Lanes.scale(edit self, size: Size, grid: Grid) -> Bool {
       every done in 0..i { @fractions[done] >= top_bit }
     }
 
-    spec parts = @parts(i)
-    prove grid.wiring.spells(parts)
-    exponent = @exponents[i]
-    significand = @fractions[i] +% if exponent < first_normal { 0 } else { hidden }
-    is_number = is_within(exponent, exponents) & (significand != 0)
+    spec point = @point(i)
+    prove grid.wiring.spells(point.as_parts())
+    level = @exponents[i]
+    significand = @fractions[i] +% if level < first_normal { 0 } else { hidden }
+    is_number = is_within(level, levels) & (significand != 0)
     bits = if is_number { significand <<% spare } else { top_bit }
-    @exponents[i] = max(exponent, first_normal) *% Int(digit_bits) +% offset
+    @exponents[i] = max(level, first_normal) *% Int(digit_bits) +% offset
     @fractions[i] = bits
     @marks[i] |= if is_number { 0 } else { hard }
     unnormalized |= ~bits
-    prove significand == grid.significand(parts) and significand < 1 << width
-    prove @exponents[i] == grid.unit_at(exponent) + width - 1
-    proof if is_number { scales_up(significand, width, grid.unit_at(exponent)) }
+    prove significand == grid.significand(point) and significand < 1 << width
+    prove @binade(i) == grid.unit_at(level) + width - 1
+    proof if is_number { scales_up(significand, width, grid.unit_at(level)) }
     prove @has_scaled(i, old self, grid)
   }
 
@@ -178,12 +169,13 @@ simd fn Lanes.normalize(edit self, size: Size) {
   claim every i in 0..size {
     zeros = (old self).fractions[i].leading_zeros() & 63
     @fractions[i] == (old self).fractions[i] <<% zeros
-      and @exponents[i] == (old self).exponents[i] -% zeros
+      and @binade(i) == (old self).binade(i) -% zeros
   }
 
   for i in 0..size {
     zeros = @fractions[i].leading_zeros() & 63
+    binade = @exponents[i] -% zeros
     @fractions[i] = @fractions[i] <<% zeros
-    @exponents[i] = @exponents[i] -% zeros
+    @exponents[i] = binade
   }
 }

@@ -7,11 +7,11 @@ part of fast
 const max_binades = 1 << 24
 
 data Rounder {
-  // The magnitudes' exponents that aren't hard, for each sign.
+  // The binades that aren't hard, for each sign.
   positive: Span,
   negative: Span,
-  // No lane's exponent is lower than this one, at which the last bit is worth 2^first_unit.
-  first_exponent: Int,
+  // No lane's level is lower than this one, at which the last bit is worth 2^first_unit.
+  first_level: Int,
   first_unit: Int,
   precision: Int,
   digit_bits: u32,
@@ -27,23 +27,23 @@ fn Rounder.new(grid: Grid, target: Target) -> Rounder {
   claim result.suits(grid, target)
 
   digit_bits = Int(grid.digit_bits)
-  (lowest, highest) = (max(grid.exponents.first, grid.first_normal), grid.exponents.last)
+  (lowest, highest) = (max(grid.levels.first, grid.first_normal), grid.levels.last)
   digits = max_binades / digit_bits
   centered = (-grid.unit).floor_div(digit_bits) - digits / 2
-  first_exponent = max(lowest, min(centered, highest - digits))
-  first_unit = grid.unit + first_exponent * digit_bits
+  first_level = max(lowest, min(centered, highest - digits))
+  first_unit = grid.unit + first_level * digit_bits
 
-  // Below the first exponent's own binades, there's only room for numbers if it's the target's
+  // Below the first level's own binades, there's only room for numbers if it's the target's
   // first.
   window = Span {
-    first: if first_exponent == lowest { first_unit } else { first_unit + grid.precision },
+    first: if first_level == lowest { first_unit } else { first_unit + grid.precision },
     last: first_unit + grid.precision + max_binades,
   }
 
   Rounder {
     positive: window.overlap(inner_binades(target, false)),
     negative: window.overlap(inner_binades(target, true)),
-    first_exponent,
+    first_level,
     first_unit,
     precision: grid.precision,
     digit_bits: grid.digit_bits,
@@ -59,18 +59,18 @@ fn inner_binades(target: Target, negative: Bool) -> Span {
   Span { first: ends.smallest.magnitude.exponent + 1, last: ends.largest.magnitude.exponent - 1 }
 }
 
-// Returns one magnitude's exponent and fraction in the target, and whether it lost any bits.
-inline fn Rounder.round(self, exponent: Int, bits: u64) -> (Int, u64, Bool) {
-  claim if @is_sound() and @can_count(exponent) and bits >= top_bit {
-    @gives(Magnitude { exponent, bits }, result.0, result.1, result.2)
+// Returns one magnitude's level and fraction in the target, and whether it lost any bits.
+inline fn Rounder.round(self, binade: Int, bits: u64) -> (Int, u64, Bool) {
+  claim if @is_sound() and @can_count(binade) and bits >= top_bit {
+    @gives(Magnitude { exponent: binade, bits }, result.0, result.1, result.2)
   }
 
   headroom = @precision -% Int(@digit_bits)
   least_normal = u64(1) <<% (headroom & 63)
   too_full = least_normal <<% (Int(@digit_bits) & 63)
 
-  // Raise the exponent by as few digits as let the significand fit.
-  height = exponent -% @first_unit
+  // Raise the level by as few digits as let the significand fit.
+  height = binade -% @first_unit
   digits = (u64(u32.wrap(max(height -% headroom, 0))) * u64(@reciprocal)) >> 31
   top = (height -% Int.wrap(u64(u32.wrap(digits)) * u64(@digit_bits))) & 63
   kept = bits >> (63 - top)
@@ -81,16 +81,16 @@ inline fn Rounder.round(self, exponent: Int, bits: u64) -> (Int, u64, Bool) {
   carries = rounded == too_full
   significand = if carries { least_normal } else { rounded }
   is_subnormal = significand < @hidden
-  field = @first_exponent
+  level = @first_level
     +% Int.wrap(digits)
     +% (if carries { 1 } else { 0 })
     -% (if is_subnormal { 1 } else { 0 })
 
-  proof if @is_sound() and @can_count(exponent) and bits >= top_bit {
-    (x, unit) = (Magnitude { exponent, bits }, @unit_for(exponent))
-    prove headroom == @precision - @digit_bits and height == exponent - @first_unit
-    prove digits == @digits_for(exponent) by {
-      unfold @digits_for(exponent)
+  proof if @is_sound() and @can_count(binade) and bits >= top_bit {
+    (x, unit) = (Magnitude { exponent: binade, bits }, @unit_for(binade))
+    prove headroom == @precision - @digit_bits and height == binade - @first_unit
+    prove digits == @digits_for(binade) by {
+      unfold @digits_for(binade)
       divides_by_reciprocal(max(height - headroom, 0), @digit_bits)
     }
 
@@ -103,5 +103,5 @@ inline fn Rounder.round(self, exponent: Int, bits: u64) -> (Int, u64, Bool) {
     drops_hidden_bit(significand, @hidden, @precision)
   }
 
-  (field, significand & ~@hidden, lost != 0)
+  (level, significand & ~@hidden, lost != 0)
 }

@@ -17,12 +17,13 @@ fn Plan.write(self, edit lanes: Lanes, edit written: [u64]) {
   }
 
   size = written.size
-  lanes.round(size, @rounder)
+  lanes.binades_to_levels(size, @rounder)
   spec rounded = lanes
   if @target.wiring.negatives is :twos_complement_fraction {
     lanes.renormalize_negatives(size, @target)
   }
 
+  // Lanes never write -0, so each level is now a rank.
   lanes.mark_all(size, @target.holes)
   spec final = lanes
   lanes.join(edit written, @target.wiring)
@@ -35,8 +36,8 @@ fn Plan.write(self, edit lanes: Lanes, edit written: [u64]) {
   }
 }
 
-// Turns magnitudes into the target's Parts.
-simd fn Lanes.round(edit self, size: Size, rounder: Rounder) {
+// Rounds magnitudes to points of the target's grid.
+simd fn Lanes.binades_to_levels(edit self, size: Size, rounder: Rounder) {
   require size <= batch_size
   proved require rounder.is_sound() and every i in 0..size { @marks[i] == 0 or @marks[i] == hard }
   claim every i in 0..size { @has_rounded(i, old self, rounder) }
@@ -46,37 +47,39 @@ simd fn Lanes.round(edit self, size: Size, rounder: Rounder) {
     invariant every done in 0..i { @has_rounded(done, old self, rounder) }
     invariant every later in i..size { @is_same_at(later, old self) }
 
-    exponent = @exponents[i]
+    binade = @exponents[i]
     is_negative = @signs[i] != 0
     first = if is_negative { negative.first } else { positive.first }
     last = if is_negative { negative.last } else { positive.last }
-    (field, fraction, is_inexact) = rounder.round(exponent, @fractions[i])
-    @exponents[i] = field
+    (level, fraction, is_inexact) = rounder.round(binade, @fractions[i])
+    @exponents[i] = level
     @fractions[i] = fraction
     @marks[i] |= (if is_inexact { inexact } else { 0 })
-      | (if (exponent >= first) & (exponent <= last) { 0 } else { hard })
+      | (if (binade >= first) & (binade <= last) { 0 } else { hard })
   }
 }
 
 // A two's complement fraction reaches -1, so it writes a negative power of the base with a lower
-// exponent than the positive one.
+// level than the positive one.
 simd fn Lanes.renormalize_negatives(edit self, size: Size, grid: Grid) {
   require size <= batch_size
   proved require grid.is_sound() and grid.wiring.negatives is :twos_complement_fraction
-  claim every i in 0..size { @parts(i) == grid.renormalized((old self).parts(i)) }
+  claim every i in 0..size { @point(i) == grid.renormalized((old self).point(i)) }
 
-  first_exponent = grid.exponents.first
+  first_level = grid.levels.first
   least_normal = (u64(1) << (grid.precision - Int(grid.digit_bits))) - grid.hidden
   full = u64(1) << grid.wiring.fraction_width
   for i in 0..size {
-    invariant every done in 0..i { @parts(done) == grid.renormalized((old self).parts(done)) }
+    invariant every done in 0..i { @point(done) == grid.renormalized((old self).point(done)) }
 
-    moves = (@signs[i] != 0) & (@fractions[i] == least_normal) & (@exponents[i] > first_exponent)
-    @exponents[i] = @exponents[i] -% if moves { 1 } else { 0 }
+    level = @exponents[i]
+    moves = (@signs[i] != 0) & (@fractions[i] == least_normal) & (level > first_level)
+    @exponents[i] = level -% if moves { 1 } else { 0 }
     @fractions[i] = if moves { full } else { @fractions[i] }
   }
 }
 
+// Puts each sign, rank and fraction together as a word.
 fn Lanes.join(edit self, edit written: [u64], wiring: Wiring) {
   require written.size <= batch_size
   proved require @has_signs(written.size)
@@ -89,7 +92,7 @@ fn Lanes.join(edit self, edit written: [u64], wiring: Wiring) {
 
 simd fn Lanes.ranks_to_codes(edit self, size: Size, coding: Coding) {
   require size <= batch_size
-  claim every i in 0..size { @exponents[i] == coding.code_of((old self).exponents[i]) }
+  claim every i in 0..size { @coded(i).code == coding.code_of((old self).parts(i).rank) }
 
   for i in 0..size { @exponents[i] = coding.code_of(@exponents[i]) }
 }

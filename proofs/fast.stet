@@ -1,6 +1,14 @@
 part of fast
 
-// Each of these reads a lane, for the steps at which its exponent is of that kind.
+// A word's place on a grid. Words that differ only in having an exponent of +0 or -0 share one.
+spec data Point { negative: Bool, level: Int, fraction: Int }
+
+// A level is also the rank of its exponent, taking 0 as +0.
+spec fn Point.as_parts(self) -> Parts {
+  Parts { negative: @negative, rank: @level, fraction: @fraction }
+}
+
+// Each of these four reads a lane, for the steps at which its exponent is of that kind.
 spec fn Lanes.coded(self, i: Int) -> Coded {
   require 0 <= i < batch_size
 
@@ -13,16 +21,26 @@ spec fn Lanes.parts(self, i: Int) -> Parts {
   Parts { negative: @signs[i] != 0, rank: @exponents[i], fraction: Int.wrap(@fractions[i]) }
 }
 
+spec fn Lanes.point(self, i: Int) -> Point {
+  require 0 <= i < batch_size
+
+  Point { negative: @signs[i] != 0, level: @exponents[i], fraction: Int.wrap(@fractions[i]) }
+}
+
+spec fn Lanes.binade(self, i: Int) -> Int {
+  require 0 <= i < batch_size
+
+  @exponents[i]
+}
+
 spec fn Lanes.has_signs(self, size: Int) -> Bool {
   size <= batch_size and every i in 0..size { @signs[i] == 0 or @signs[i] == u64.max_value() }
 }
 
-// Whether a lane's exponent and bits, which needn't be normalized, make significand × 2^unit.
-spec fn is_scaled(exponent: Int, bits: u64, significand: Int, unit: Int) -> Bool {
+// Whether a lane's binade and bits, which needn't be normalized, make significand × 2^unit.
+spec fn is_scaled(binade: Int, bits: u64, significand: Int, unit: Int) -> Bool {
   opaque
-  significand > 0
-    and unit <= exponent <= unit + 63
-    and bits == significand << (63 - (exponent - unit))
+  significand > 0 and unit <= binade <= unit + 63 and bits == significand << (63 - (binade - unit))
 }
 
 spec fn Lanes.is_same_at(self, i: Int, other: Lanes) -> Bool {
@@ -36,32 +54,31 @@ spec fn Lanes.is_same_at(self, i: Int, other: Lanes) -> Bool {
 spec fn Lanes.has_scaled(self, i: Int, before: Lanes, grid: Grid) -> Bool {
   require 0 <= i < batch_size
 
-  parts = before.parts(i)
+  point = before.point(i)
   @marks[i] == hard
     or @marks[i] == 0
       and before.marks[i] == 0
-      and grid.exponents.has(parts.rank)
-      and is_scaled(@exponents[i], @fractions[i], grid.significand(parts), grid.unit_at(parts.rank))
+      and grid.levels.has(point.level)
+      and is_scaled(@binade(i), @fractions[i], grid.significand(point), grid.unit_at(point.level))
 }
 
-spec fn Grid.significand(self, parts: Parts) -> Int {
-  parts.fraction + if parts.rank < @first_normal { 0 } else { @hidden }
+spec fn Grid.significand(self, point: Point) -> Int {
+  point.fraction + if point.level < @first_normal { 0 } else { @hidden }
 }
 
-spec fn Grid.unit_at(self, exponent: Int) -> Int {
-  @unit + max(exponent, @first_normal) * @digit_bits
+spec fn Grid.unit_at(self, level: Int) -> Int { @unit + max(level, @first_normal) * @digit_bits }
+
+spec fn Grid.spells(self, point: Point, x: Magnitude) -> Bool {
+  x.is_product(@significand(point), @unit_at(point.level))
 }
 
-spec fn Grid.spells(self, parts: Parts, x: Magnitude) -> Bool {
-  x.is_product(@significand(parts), @unit_at(parts.rank))
+spec fn Grid.level(self, rank: Int) -> Int {
+  if @has_minus_zero { @wiring.coding.level(rank) } else { rank }
 }
 
-spec fn Grid.level(self, exponent: Int) -> Int {
-  if @has_minus_zero { @wiring.coding.level(exponent) } else { exponent }
+spec fn Grid.point_of(self, parts: Parts) -> Point {
+  Point { negative: parts.negative, level: @level(parts.rank), fraction: parts.fraction }
 }
-
-// The parts that the formula is given, which have +0 in place of -0.
-spec fn Grid.leveled(self, parts: Parts) -> Parts { Parts { ..parts, rank: @level(parts.rank) } }
 
 spec fn Grid.is_sound(self) -> Bool {
   @precision == @wiring.fraction_width + Int(@hidden != 0)
@@ -69,8 +86,8 @@ spec fn Grid.is_sound(self) -> Bool {
     and (@first_normal == 0 or @first_normal == 1 and @hidden != 0)
     and 1 <= @digit_bits <= min(@precision, 62)
     and -(1 << 55) <= @unit <= 1 << 55
-    and 0 <= @exponents.first <= @wiring.exponent_mask()
-    and -1 <= @exponents.last < @wiring.coding.minus_zero()
+    and 0 <= @levels.first <= @wiring.exponent_mask()
+    and -1 <= @levels.last < @wiring.coding.minus_zero()
 }
 
 // Whether the grid, less its holes, has just the layout's numbers.
@@ -79,7 +96,7 @@ spec fn Grid.describes(self, layout: Layout) -> Bool {
     and @wiring == layout.wiring
     and every parts: Parts {
       every x: Magnitude {
-        layout.holds(parts, x) == (@has(parts) and @spells(@leveled(parts), x))
+        layout.holds(parts, x) == (@has(parts) and @spells(@point_of(parts), x))
       }
     }
     and every parts: Parts {
@@ -88,7 +105,7 @@ spec fn Grid.describes(self, layout: Layout) -> Bool {
 }
 
 spec fn Grid.has(self, parts: Parts) -> Bool {
-  @wiring.spells(parts) and @exponents.has(@level(parts.rank)) and not covers(@holes, parts)
+  @wiring.spells(parts) and @levels.has(@level(parts.rank)) and not covers(@holes, parts)
 }
 
 proof fn field_of_flipped(word: u64, flips: u64, at: Shift, width: Shift) {
@@ -170,15 +187,15 @@ proof fn scales_up(significand: u64, width: Int, unit: Int) {
   claim is_scaled(unit + width - 1, significand <<% (64 - width), significand, unit)
 }
 
-proof fn normalizes(exponent: Int, bits: u64, significand: Int, unit: Int) {
-  require is_scaled(exponent, bits, significand, unit)
+proof fn normalizes(binade: Int, bits: u64, significand: Int, unit: Int) {
+  require is_scaled(binade, bits, significand, unit)
 
   spec zeros = bits.leading_zeros() & 63
-  claim is_scaled(exponent - zeros, bits <<% zeros, significand, unit)
-  claim bits <<% zeros >= top_bit and exponent - zeros >= unit
+  claim is_scaled(binade - zeros, bits <<% zeros, significand, unit)
+  claim bits <<% zeros >= top_bit and binade - zeros >= unit
 
-  unfold is_scaled(exponent, bits, significand, unit)
-  unfold is_scaled(exponent - zeros, bits <<% zeros, significand, unit)
+  unfold is_scaled(binade, bits, significand, unit)
+  unfold is_scaled(binade - zeros, bits <<% zeros, significand, unit)
 }
 
 // Whether this is the word that has these parts.
@@ -244,15 +261,15 @@ proof fn borrows(fraction: u64, taken: u64, width: Shift) {
 spec fn Lanes.has_rounded(self, i: Int, before: Lanes, rounder: Rounder) -> Bool {
   require 0 <= i < batch_size
 
-  (exponent, bits) = (before.exponents[i], before.fractions[i])
+  (binade, bits) = (before.binade(i), before.fractions[i])
   @marks[i] <= hard | inexact
     and if @marks[i] < hard {
       before.marks[i] == 0
-        and rounder.takes(@signs[i] != 0, exponent)
-        and if rounder.can_count(exponent) and bits >= top_bit {
+        and rounder.takes(@signs[i] != 0, binade)
+        and if rounder.can_count(binade) and bits >= top_bit {
           rounder.gives(
-            Magnitude { exponent, bits },
-            @exponents[i],
+            Magnitude { exponent: binade, bits },
+            @point(i).level,
             @fractions[i],
             @marks[i] == inexact,
           )
@@ -263,24 +280,24 @@ spec fn Lanes.has_rounded(self, i: Int, before: Lanes, rounder: Rounder) -> Bool
 proof fn fraction_is_small(
   rounder: Rounder,
   x: Magnitude,
-  exponent: Int,
+  level: Int,
   fraction: Int,
   is_inexact: Bool,
 ) {
   require rounder.is_sound(),
     rounder.can_count(x.exponent),
-    rounder.gives(x, exponent, fraction, is_inexact)
+    rounder.gives(x, level, fraction, is_inexact)
   require rounder.hidden != 0 or rounder.precision < 64
-  claim 0 <= fraction < 1 << 63 and exponent >= -1
+  claim 0 <= fraction < 1 << 63 and level >= -1
 }
 
 // A lane that was read as the number x has no other value.
 proof fn only_value(layout: Layout, grid: Grid, word: u64, x: Magnitude) {
   spec parts = grid.wiring.split(word)
-  spec leveled = grid.leveled(parts)
+  spec point = grid.point_of(parts)
 
   require grid.describes(layout), grid.has(parts)
-  require is_scaled(x.exponent, x.bits, grid.significand(leveled), grid.unit_at(leveled.rank))
+  require is_scaled(x.exponent, x.bits, grid.significand(point), grid.unit_at(point.level))
 
   claim every value: Value {
     if layout.stands_for(word, value) {
@@ -288,7 +305,7 @@ proof fn only_value(layout: Layout, grid: Grid, word: u64, x: Magnitude) {
     }
   }
 
-  prove grid.spells(leveled, x)
+  prove grid.spells(point, x)
 
   (significand, unit) = (layout.scale.significand(parts), layout.scale.unit_at(parts.rank))
   prove every y: Magnitude {

@@ -2,25 +2,23 @@
 
 part of fast
 
-spec fn Grid.lowest(self) -> Int { max(@exponents.first, @first_normal) }
+spec fn Grid.lowest(self) -> Int { max(@levels.first, @first_normal) }
 
-// The highest binade that an exponent field reaches, apart from a two's complement fraction's -1.
-spec fn Grid.top_binade(self, exponent: Int) -> Int {
-  @unit + exponent * @digit_bits + @precision - 1
-}
+// The highest binade that a level reaches, apart from a two's complement fraction's -1.
+spec fn Grid.top_binade(self, level: Int) -> Int { @unit + level * @digit_bits + @precision - 1 }
 
 spec fn Grid.reaches_minus_one(self, negative: Bool) -> Bool {
   negative and @wiring.negatives is :twos_complement_fraction
 }
 
-spec fn Grid.renormalized(self, parts: Parts) -> Parts {
+spec fn Grid.renormalized(self, point: Point) -> Point {
   least_normal = (1 << max(@precision - @digit_bits, 0)) - @hidden
-  if @reaches_minus_one(parts.negative)
-      and parts.fraction == least_normal
-      and parts.rank > @exponents.first {
-    Parts { ..parts, rank: parts.rank - 1, fraction: @wiring.fraction_mask() + 1 }
+  if @reaches_minus_one(point.negative)
+      and point.fraction == least_normal
+      and point.level > @levels.first {
+    Point { ..point, level: point.level - 1, fraction: @wiring.fraction_mask() + 1 }
   } else {
-    parts
+    point
   }
 }
 
@@ -30,7 +28,7 @@ spec fn Rounder.is_sound(self) -> Bool {
     and (@hidden == 0 or @hidden == 1 << (@precision - 1) and @digit_bits == 1)
     and @reciprocal == (1 << 31).ceil_div(@digit_bits)
     and (@threshold == top_bit or @threshold == u64.max_value())
-    and 0 <= @first_exponent <= 1 << 48
+    and 0 <= @first_level <= 1 << 48
     and -(1 << 56) <= @first_unit <= 1 << 56
 }
 
@@ -40,13 +38,13 @@ spec fn Rounder.suits(self, grid: Grid, target: Target) -> Bool {
     and @digit_bits == grid.digit_bits
     and @hidden == grid.hidden
     and (@threshold == top_bit) == (target.rounding is :nearest)
-    and @first_exponent >= grid.lowest()
-    and @first_unit == grid.unit_at(@first_exponent)
+    and @first_level >= grid.lowest()
+    and @first_unit == grid.unit_at(@first_level)
     and every negative: Bool {
       every binade: Int {
         if @takes(negative, binade) {
           @can_count(binade)
-            and (@first_exponent == grid.lowest() or binade >= @first_unit + @precision)
+            and (@first_level == grid.lowest() or binade >= @first_unit + @precision)
             and is_inner(target, negative, binade)
         }
       }
@@ -66,7 +64,7 @@ spec fn is_inner(target: Target, negative: Bool, binade: Int) -> Bool {
     and ends.smallest.magnitude.exponent < binade < ends.largest.magnitude.exponent
 }
 
-// The exponent goes up from the first by as few digits as let the significand fit.
+// The level goes up from the first by as few digits as let the significand fit.
 spec fn Rounder.digits_for(self, binade: Int) -> Int {
   opaque
   max(binade - @first_unit - (@precision - @digit_bits), 0) / max(Int(@digit_bits), 1)
@@ -81,13 +79,13 @@ spec fn Rounder.quotient(self, x: Magnitude) -> Int {
 }
 
 // What `Rounder.round` works out, in plain arithmetic.
-spec fn Rounder.gives(self, x: Magnitude, exponent: Int, fraction: Int, is_inexact: Bool) -> Bool {
+spec fn Rounder.gives(self, x: Magnitude, level: Int, fraction: Int, is_inexact: Bool) -> Bool {
   opaque
   unit = @unit_for(x.exponent)
   carries = @quotient(x) == 1 << max(@precision, 0)
   significand = if carries { 1 << max(@precision - @digit_bits, 0) } else { @quotient(x) }
   is_subnormal = significand < @hidden
-  exponent == @first_exponent + @digits_for(x.exponent) + Int(carries) - Int(is_subnormal)
+  level == @first_level + @digits_for(x.exponent) + Int(carries) - Int(is_subnormal)
     and fraction == (if is_subnormal { significand } else { significand - @hidden })
     and is_inexact == not x.is_product(x.floor(unit), unit)
 }
@@ -118,27 +116,25 @@ proof fn drops_hidden_bit(significand: u64, hidden: u64, precision: Int) {
     == if significand < hidden { significand } else { significand - hidden }
 }
 
-proof fn binade_of(grid: Grid, parts: Parts, x: Magnitude) {
-  require grid.is_sound(), grid.wiring.spells(parts), grid.spells(parts, x)
+proof fn binade_of(grid: Grid, point: Point, x: Magnitude) {
+  require grid.is_sound(), grid.wiring.spells(point.as_parts()), grid.spells(point, x)
 
-  spec top = grid.top_binade(parts.rank)
+  spec top = grid.top_binade(point.level)
   claim x.exponent <= top
-    or grid.reaches_minus_one(parts.negative) and x.exponent == top + 1 and x.bits == top_bit
-  claim x.exponent >= grid.unit_at(parts.rank)
-  claim if grid.hidden != 0 and parts.rank >= grid.first_normal { x.exponent >= top }
+    or grid.reaches_minus_one(point.negative) and x.exponent == top + 1 and x.bits == top_bit
+  claim x.exponent >= grid.unit_at(point.level)
+  claim if grid.hidden != 0 and point.level >= grid.first_normal { x.exponent >= top }
 
-  product_in_binade(x, grid.significand(parts), grid.unit_at(parts.rank), grid.precision)
-  product_in_binade(x, grid.significand(parts), grid.unit_at(parts.rank), grid.precision - 1)
+  product_in_binade(x, grid.significand(point), grid.unit_at(point.level), grid.precision)
+  product_in_binade(x, grid.significand(point), grid.unit_at(point.level), grid.precision - 1)
 }
 
-// Where an inner binade lies among the grid's exponents.
+// Where an inner binade lies among the grid's levels.
 spec fn Grid.surrounds(self, negative: Bool, binade: Int) -> Bool {
   (@wiring.sign_bit != 0 or not negative)
-    and @exponents.first <= @exponents.last
-    and binade < @top_binade(@exponents.last) + Int(@reaches_minus_one(negative))
-    and if @hidden != 0 and @exponents.first >= @first_normal {
-      binade > @top_binade(@exponents.first)
-    }
+    and @levels.first <= @levels.last
+    and binade < @top_binade(@levels.last) + Int(@reaches_minus_one(negative))
+    and if @hidden != 0 and @levels.first >= @first_normal { binade > @top_binade(@levels.first) }
 }
 
 proof fn inner_binade_is_surrounded(grid: Grid, target: Target, negative: Bool, binade: Int) {
@@ -147,24 +143,24 @@ proof fn inner_binade_is_surrounded(grid: Grid, target: Target, negative: Bool, 
 
   if target.side(negative).ends is some(ends) {
     prove are_ends(ends, target.layout, negative)
-    binade_of(grid, grid.leveled(ends.smallest.parts), ends.smallest.magnitude)
-    binade_of(grid, grid.leveled(ends.largest.parts), ends.largest.magnitude)
+    binade_of(grid, grid.point_of(ends.smallest.parts), ends.smallest.magnitude)
+    binade_of(grid, grid.point_of(ends.largest.parts), ends.largest.magnitude)
   }
 }
 
 // What the lemmas below know about a number that lanes round, and the unit that they round it to.
 spec fn Rounder.places(self, grid: Grid, negative: Bool, binade: Int) -> Bool {
-  exponent = @first_exponent + @digits_for(binade)
+  level = @first_level + @digits_for(binade)
   top = binade - @unit_for(binade)
   grid.is_sound()
     and @precision == grid.precision
     and @digit_bits == grid.digit_bits
     and @hidden == grid.hidden
     and grid.surrounds(negative, binade)
-    and grid.lowest() <= exponent <= 1 << 49
-    and @unit_for(binade) == grid.unit_at(exponent)
+    and grid.lowest() <= level <= 1 << 49
+    and @unit_for(binade) == grid.unit_at(level)
     and 0 <= top < @precision
-    and (exponent == grid.lowest() or top >= @precision - @digit_bits)
+    and (level == grid.lowest() or top >= @precision - @digit_bits)
 }
 
 proof fn is_placed(rounder: Rounder, grid: Grid, target: Target, negative: Bool, binade: Int) {
@@ -181,18 +177,20 @@ proof fn fields_spell_quotient(
   rounder: Rounder,
   grid: Grid,
   x: Magnitude,
-  parts: Parts,
+  point: Point,
   is_inexact: Bool,
   y: Magnitude,
 ) {
   spec unit = rounder.unit_for(x.exponent)
-  spec final = grid.renormalized(parts)
+  spec final = grid.renormalized(point)
 
-  require rounder.places(grid, parts.negative, x.exponent)
-  require rounder.gives(x, parts.rank, parts.fraction, is_inexact)
+  require rounder.places(grid, point.negative, x.exponent)
+  require rounder.gives(x, point.level, point.fraction, is_inexact)
   require y.is_product(rounder.quotient(x), unit)
 
-  claim grid.wiring.spells(final) and grid.exponents.has(final.rank) and grid.spells(final, y)
+  claim grid.wiring.spells(final.as_parts())
+    and grid.levels.has(final.level)
+    and grid.spells(final, y)
 
   (quotient, digit_bits) = (rounder.quotient(x), Int(grid.digit_bits))
   headroom = grid.precision - digit_bits
@@ -200,16 +198,16 @@ proof fn fields_spell_quotient(
   product_in_binade(y, quotient, unit, grid.precision)
   product_in_binade(y, quotient, unit, headroom)
   same_power_of_two(y, grid.precision, unit, headroom, unit + digit_bits)
-  prove parts.rank >= grid.exponents.first
-  renormalizing_keeps_value(grid, parts, y)
-  fields_are_in_range(grid, parts, x.exponent, y)
+  prove point.level >= grid.levels.first
+  renormalizing_keeps_value(grid, point, y)
+  fields_are_in_range(grid, point, x.exponent, y)
 }
 
-proof fn renormalizing_keeps_value(grid: Grid, parts: Parts, y: Magnitude) {
-  require grid.is_sound(), grid.spells(parts, y)
-  claim grid.spells(grid.renormalized(parts), y)
+proof fn renormalizing_keeps_value(grid: Grid, point: Point, y: Magnitude) {
+  require grid.is_sound(), grid.spells(point, y)
+  claim grid.spells(grid.renormalized(point), y)
 
-  unit = grid.unit_at(parts.rank)
+  unit = grid.unit_at(point.level)
   same_power_of_two(
     y,
     grid.precision,
@@ -219,21 +217,21 @@ proof fn renormalizing_keeps_value(grid: Grid, parts: Parts, y: Magnitude) {
   )
 }
 
-proof fn fields_are_in_range(grid: Grid, parts: Parts, binade: Int, y: Magnitude) {
-  spec final = grid.renormalized(parts)
+proof fn fields_are_in_range(grid: Grid, point: Point, binade: Int, y: Magnitude) {
+  spec final = grid.renormalized(point)
   spec headroom = grid.precision - grid.digit_bits
 
-  require grid.is_sound(), grid.surrounds(parts.negative, binade), grid.spells(parts, y)
+  require grid.is_sound(), grid.surrounds(point.negative, binade), grid.spells(point, y)
   require y.exponent == binade or y.exponent == binade + 1 and y.bits == top_bit
-  require 0 <= parts.fraction <= grid.wiring.fraction_mask(), parts.rank >= grid.exponents.first
-  require parts.rank == grid.exponents.first or grid.significand(parts) >= 1 << headroom
+  require 0 <= point.fraction <= grid.wiring.fraction_mask(), point.level >= grid.levels.first
+  require point.level == grid.levels.first or grid.significand(point) >= 1 << headroom
 
-  claim grid.wiring.spells(final) and grid.exponents.has(final.rank)
+  claim grid.wiring.spells(final.as_parts()) and grid.levels.has(final.level)
 
-  (significand, unit) = (grid.significand(parts), grid.unit_at(parts.rank))
+  (significand, unit) = (grid.significand(point), grid.unit_at(point.level))
   product_in_binade(y, significand, unit, headroom)
-  if parts.rank > grid.exponents.last {
-    prove unit + headroom == grid.top_binade(parts.rank - 1) + 1
+  if point.level > grid.levels.last {
+    prove unit + headroom == grid.top_binade(point.level - 1) + 1
   }
 }
 
@@ -244,21 +242,21 @@ proof fn none_is_between(
   x: Magnitude,
   low: Magnitude,
   high: Magnitude,
-  parts: Parts,
+  point: Point,
   z: Magnitude,
 ) {
   spec unit = rounder.unit_for(x.exponent)
 
-  require rounder.places(grid, parts.negative, x.exponent), grid.spells(parts, z)
-  require grid.wiring.spells(parts), grid.exponents.has(parts.rank)
+  require rounder.places(grid, point.negative, x.exponent), grid.spells(point, z)
+  require grid.wiring.spells(point.as_parts()), grid.levels.has(point.level)
   require low.is_product(x.floor(unit), unit), high.is_product(x.ceiling(unit), unit)
   require low.exponent == x.exponent
 
   claim z <= low or z >= high
 
-  (s, v) = (grid.significand(parts), grid.unit_at(parts.rank))
+  (s, v) = (grid.significand(point), grid.unit_at(point.level))
   if v < unit {
-    binade_of(grid, parts, z)
+    binade_of(grid, point, z)
   } else if z <= x {
     floor_is_nearest(x, unit, z, s, v)
   } else {
@@ -293,7 +291,7 @@ proof fn quotient_is_best(
       if parts.negative == negative and target.layout.holds(parts, z) { z <= low or z >= high }
     }
   } by {
-    none_is_between(rounder, grid, x, low, high, grid.leveled(parts), z)
+    none_is_between(rounder, grid, x, low, high, grid.point_of(parts), z)
   }
 
   prove every z: Magnitude {
@@ -309,40 +307,40 @@ proof fn lane_is_right(
   grid: Grid,
   target: Target,
   x: Magnitude,
-  parts: Parts,
+  point: Point,
   is_inexact: Bool,
 ) {
-  spec final = grid.renormalized(parts)
+  spec final = grid.renormalized(point).as_parts()
 
   require grid.describes(target.layout), rounder.suits(grid, target)
-  require rounder.takes(parts.negative, x.exponent),
-    rounder.gives(x, parts.rank, parts.fraction, is_inexact)
+  require rounder.takes(point.negative, x.exponent),
+    rounder.gives(x, point.level, point.fraction, is_inexact)
 
-  claim grid.wiring.spells(final) and grid.exponents.has(final.rank)
+  claim grid.wiring.spells(final) and grid.levels.has(grid.renormalized(point).level)
   claim every word: u64 {
     if grid.wiring.fits(word)
         and grid.wiring.split(word) == final
         and not covers(grid.holes, final) {
-      is_right_for_number(target.layout, target.rounding, parts.negative, x, Converted {
+      is_right_for_number(target.layout, target.rounding, point.negative, x, Converted {
         word,
         outcome: if is_inexact { :rounded } else { :exact },
       })
     }
   }
 
-  (to, negative, unit) = (target.layout, parts.negative, rounder.unit_for(x.exponent))
+  (to, negative, unit) = (target.layout, point.negative, rounder.unit_for(x.exponent))
   is_placed(rounder, grid, target, negative, x.exponent)
   prove -(1 << 57) <= unit <= 1 << 57
   quotients_fit(x, unit, rounder.threshold == top_bit)
   y = product(rounder.quotient(x), unit)
-  fields_spell_quotient(rounder, grid, x, parts, is_inexact, y)
+  fields_spell_quotient(rounder, grid, x, point, is_inexact, y)
   prove if not covers(grid.holes, final) { to.holds(final, y) }
   if not covers(grid.holes, final) {
     product_has_width(y, to.scale.significand(final), to.scale.unit_at(final.rank))
   }
 
   prove is_inexact == not x.is_product(x.floor(unit), unit) by {
-    unfold rounder.gives(x, parts.rank, parts.fraction, is_inexact)
+    unfold rounder.gives(x, point.level, point.fraction, is_inexact)
   }
 
   if not is_inexact {
@@ -359,14 +357,14 @@ proof fn lane_is_right(
 spec fn Plan.has_written(self, i: Int, before: Lanes, converted: Converted) -> Bool {
   require 0 <= i < batch_size
 
-  (exponent, bits) = (before.exponents[i], before.fractions[i])
+  (binade, bits) = (before.binade(i), before.fractions[i])
   before.marks[i] == 0
     and bits >= top_bit
     and is_right_for_number(
       @to.layout,
       @to.rounding,
       before.signs[i] != 0,
-      Magnitude { exponent, bits },
+      Magnitude { exponent: binade, bits },
       converted,
     )
 }
@@ -382,19 +380,19 @@ proof fn written_lane_is_right(
 ) {
   require 0 <= i < batch_size, before.marks[i] == hard or before.fractions[i] >= top_bit
   require rounded.has_rounded(i, before, plan.rounder), rounded.signs[i] == before.signs[i]
-  require after.parts(i) == plan.target.renormalized(rounded.parts(i))
+  require after.point(i) == plan.target.renormalized(rounded.point(i))
   require after.marks[i] == rounded.marks[i], after.marks[i] < hard
   require not covers(plan.target.holes, after.parts(i)),
     is_word_for(plan.target.wiring, after.parts(i), word)
   claim plan.has_written(i, before, after.answer(i, word))
 
-  x = Magnitude { exponent: before.exponents[i], bits: before.fractions[i] }
+  x = Magnitude { exponent: before.binade(i), bits: before.fractions[i] }
   fraction_is_small(
     plan.rounder,
     x,
-    rounded.exponents[i],
+    rounded.point(i).level,
     rounded.fractions[i],
     after.is_rounded(i),
   )
-  lane_is_right(plan.rounder, plan.target, plan.to, x, rounded.parts(i), after.is_rounded(i))
+  lane_is_right(plan.rounder, plan.target, plan.to, x, rounded.point(i), after.is_rounded(i))
 }
