@@ -72,7 +72,7 @@ internal fn Plan.new(source: Layout, target: Target) -> Plan {
   }
 }
 
-// Fills in `written` for each lane that isn't hard.
+// Fills in `written` for each lane that isn't hard. The others are left with rubbish.
 internal fn Plan.run(self, words: [u64], edit written: [u64], edit lanes: Lanes) -> Counts {
   require words.size <= batch_size, written.size == words.size
 
@@ -84,6 +84,8 @@ internal fn Plan.run(self, words: [u64], edit written: [u64], edit lanes: Lanes)
   claim result.hard == range_list(0, words.size).count(i => lanes.is_hard(i))
   claim result.rounded == range_list(0, words.size).count(i => lanes.is_rounded(i))
 
+  // Reading may need a copy of the words, and `written` is free until the last step. An array of
+  // its own would have to be zeroed for every piece of data, and would take up more of the cache.
   lanes.read(words, @source, scratch: edit written)
   spec read = lanes
   @write(edit lanes, edit written)

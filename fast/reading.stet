@@ -22,10 +22,10 @@ fn Lanes.read(edit self, words: [u64], grid: Grid, edit scratch: [u64]) {
   @split(words, grid.wiring, edit scratch)
   @mark_all(size, grid.holes)
   if grid.has_minus_zero { @ranks_to_levels(size, grid.wiring.coding) }
-  if @levels_to_binades(size, grid) { return }
-
+  form = @levels_to_binades(size, grid)
   spec scaled = self
-  @normalize(size)
+  if form is :unnormalized { @normalize(size) }
+
   prove every i, word in words {
     point = grid.point_of(grid.wiring.split(word))
     @marks[i] == hard
@@ -33,7 +33,7 @@ fn Lanes.read(edit self, words: [u64], grid: Grid, edit scratch: [u64]) {
         and is_scaled(@binade(i), @fractions[i], grid.significand(point), grid.unit_at(point.level))
   } by {
     spelled = grid.point_of(grid.wiring.split(word))
-    if @marks[i] != hard {
+    if form is :unnormalized and @marks[i] != hard {
       normalizes(
         scaled.binade(i),
         scaled.fractions[i],
@@ -44,7 +44,8 @@ fn Lanes.read(edit self, words: [u64], grid: Grid, edit scratch: [u64]) {
   }
 }
 
-// Takes each word apart into its sign, its rank and its fraction.
+// Takes each word apart into its sign, its rank and its fraction. If a field comes in pieces, the
+// words are gathered in `scratch`, since zeros and hard lanes are later done from the originals.
 fn Lanes.split(edit self, words: [u64], wiring: Wiring, edit scratch: [u64]) {
   require words.size <= batch_size, scratch.size == words.size
   claim @has_signs(words.size)
@@ -117,8 +118,11 @@ simd fn Lanes.ranks_to_levels(edit self, size: Size, coding: Coding) {
   for i in 0..size { @exponents[i] = coding.level(@exponents[i]) }
 }
 
-// Turns points of the grid into magnitudes, and returns whether they're all normalized already.
-simd fn Lanes.levels_to_binades(edit self, size: Size, grid: Grid) -> Bool {
+// A batch is unnormalized if any lane's top bit is clear.
+type Form = normalized | unnormalized
+
+// Turns points of the grid into magnitudes, though they may still have to be normalized.
+simd fn Lanes.levels_to_binades(edit self, size: Size, grid: Grid) -> Form {
   require size <= batch_size
   proved require grid.is_sound()
   proved require every i in 0..size {
@@ -126,7 +130,7 @@ simd fn Lanes.levels_to_binades(edit self, size: Size, grid: Grid) -> Bool {
   }
 
   claim every i in 0..size { @has_scaled(i, old self, grid) }
-  claim if result {
+  claim if result is :normalized {
     every i in 0..size { @fractions[i] >= top_bit }
   }
 
@@ -136,11 +140,11 @@ simd fn Lanes.levels_to_binades(edit self, size: Size, grid: Grid) -> Bool {
   width = grid.precision + Int(grid.wiring.negatives is :twos_complement_fraction)
   spare: Shift = 64 - width
   offset = grid.unit + width - 1
-  var unnormalized = u64(0)
+  var clear_bits = u64(0)
   for i in 0..size {
     invariant every done in 0..i { @has_scaled(done, old self, grid) }
     invariant every later in i..size { @is_same_at(later, old self) }
-    invariant if unnormalized < top_bit {
+    invariant if clear_bits < top_bit {
       every done in 0..i { @fractions[done] >= top_bit }
     }
 
@@ -153,14 +157,14 @@ simd fn Lanes.levels_to_binades(edit self, size: Size, grid: Grid) -> Bool {
     @exponents[i] = max(level, first_normal) *% Int(digit_bits) +% offset
     @fractions[i] = bits
     @marks[i] |= if is_number { 0 } else { hard }
-    unnormalized |= ~bits
+    clear_bits |= ~bits
     prove significand == grid.significand(point) and significand < 1 << width
     prove @binade(i) == grid.unit_at(level) + width - 1
     proof if is_number { scales_up(significand, width, grid.unit_at(level)) }
     prove @has_scaled(i, old self, grid)
   }
 
-  unnormalized < top_bit
+  if clear_bits < top_bit { :normalized } else { :unnormalized }
 }
 
 // This is a step by itself because only AVX-512 counts leading zeros in lanes.

@@ -1,7 +1,7 @@
 part of fast
 
 // A word's place on a grid. Words that differ only in having an exponent of +0 or -0 share one.
-spec data Point { negative: Bool, level: Int, fraction: Int }
+data Point { negative: Bool, level: Int, fraction: Int }
 
 // A level is also the rank of its exponent, taking 0 as +0.
 spec fn Point.as_parts(self) -> Parts {
