@@ -1,5 +1,5 @@
-// Finds the numbers that a layout holds on each side of a given one, whatever holes its reserved
-// patterns have left.
+// A layout's numbers come in blocks. This finds the ones that it holds on each side of a given
+// number, whatever holes its reserved patterns have left.
 
 import ./magnitude {
   Magnitude, ceiling_is_nearest, compare_by_quotient, floor_is_nearest, reaches_after,
@@ -30,8 +30,6 @@ internal data Held {
   parts: Parts,
   // The fraction's last bit is worth 2^unit.
   unit: Int,
-  // The layout also holds every multiple of that, from this number up to here.
-  end_of_run: Magnitude,
 }
 
 internal fn Block.unit_at(self, rank: Int) -> Int {
@@ -54,9 +52,7 @@ internal spec fn Block.has_number(self, x: Magnitude) -> Bool {
 
 // Whether all that `held` says is true of this block.
 internal spec fn Block.gives(self, held: Held) -> Bool {
-  @spells(held.parts, held.magnitude)
-    and held.unit == @exact_unit(held.parts.rank)
-    and held.end_of_run.is_product(@patch.fractions.last + @hidden, held.unit)
+  @spells(held.parts, held.magnitude) and held.unit == @exact_unit(held.parts.rank)
 }
 
 internal fn Block.least_significand(self) -> u64 { u64(@patch.fractions.first) + @hidden }
@@ -131,8 +127,7 @@ internal fn Block.held(self, rank: Int, significand: u64) -> Held {
 
   unit = @unit_at(rank)
   parts = Parts { negative: @patch.negative, rank, fraction: Int(significand - @hidden) }
-  end_of_run = Magnitude.of(@greatest_significand(), unit)
-  Held { magnitude: Magnitude.of(significand, unit), parts, unit, end_of_run }
+  Held { magnitude: Magnitude.of(significand, unit), parts, unit }
 }
 
 // Returns the lowest rank at which the greatest significand reaches x, even if that's past the
@@ -148,45 +143,10 @@ fn Block.rank_for(self, x: Magnitude) -> Int {
   }
 
   reach = Magnitude.of(@greatest_significand(), @first_unit)
-  doublings = x.exponent - reach.exponent + Int(x.bits > reach.bits)
-  steps = max(doublings, 0).ceil_div(@digit_bits)
+  steps = max(reach.doublings_to_reach(x), 0).ceil_div(@digit_bits)
   proof reaches_after(x, reach, greatest, @first_unit, steps * @digit_bits)
 
   @patch.ranks.first + steps
-}
-
-// Spells x in steps of at most 2^unit, if the block can. This takes the highest rank that will
-// do, since its run goes furthest.
-fn Block.run_from(self, x: Magnitude, unit: Int) -> Held? {
-  claim if result is some(held) { @gives(held) and held.magnitude == x }
-
-  least = Magnitude.of(@least_significand(), @first_unit)
-  doublings = min(x.exponent - least.exponent - Int(x.bits < least.bits), unit - @first_unit)
-  if doublings < 0 { return none }
-
-  rank = min(@patch.ranks.first + doublings / @digit_bits, @patch.ranks.last)
-  step = @unit_at(rank)
-  if x.exponent - step > 63 { return none }
-
-  cut = x.cut(step)
-  is_held = cut.is_exact() and @least_significand() <= cut.kept <= @greatest_significand()
-  if is_held { @held(rank, cut.kept) } else { none }
-}
-
-// Returns the spelling of x whose run goes furthest in steps of at most 2^unit.
-internal fn longest_run(x: Magnitude, unit: Int, blocks: [Block]) -> Held? {
-  claim if result is some(run) {
-    run.magnitude == x and any block in blocks { block.gives(run) }
-  }
-
-  var longest: Held? = none
-  for block in blocks {
-    run = block.run_from(x, unit) else continue
-    if longest is some(best) and best.end_of_run >= run.end_of_run { continue }
-    longest = run
-  }
-
-  longest
 }
 
 // The nearest numbers that are at most, and at least, some number. Where one has several spellings,

@@ -2,14 +2,12 @@
 
 part proofs/forecast
 
-import ./block { Block, Held, fields_in_order, longest_run, neighbors_of }
+import ./block { Block, Held, fields_in_order }
 import ./layout { Layout, Value, numbers_are_in_blocks }
-import ./magnitude {
-  Magnitude, compare_by_quotient, floors_in_order, on_finer_grid, product_has_width,
-  products_in_order,
-}
+import ./magnitude { Magnitude, compare_by_quotient, product_has_width, products_in_order }
 import ./patch { Span }
 import ./rules { fate_of, fate_of_number, has_counterpart }
+import ./runs { end_of_longest_run, has_run }
 import ./target { Ends, Outcome, Target, are_ends }
 import ./wiring { Parts }
 
@@ -309,94 +307,12 @@ fn find_rounded_at(rank: Int, block: Block, to: Layout, nearby: [Block], ends: E
       and is_held_up_to(significand, rank, block, to, ends)
 
     number = block.held(rank, significand)
-    spelling = spelling_of(number, rank, block, to, nearby) else return number
-    held_to = end_of_held_run(significand, number, spelling, last, to)
-    if held_to == final { break }
-    significand = held_to + 1
+    proof nearby_blocks_decide(number, block, to, nearby)
+    end = end_of_longest_run(number.magnitude, number.unit, nearby) else return number
+    proof run_is_held(number, min(end, last), end, block, to, nearby)
+    if end >= last { break }
+    significand = end.cut(number.unit).kept + 1
   }
 
   none
-}
-
-// Returns a way that the target spells one of the block's numbers, if it has any. Where it has
-// several, the most normalized would often have the shortest run.
-fn spelling_of(number: Held, rank: Int, block: Block, to: Layout, nearby: [Block]) -> Held? {
-  spec negative = block.patch.negative
-  proved require block.gives(number) and number.parts.rank == rank
-  proved require are_near(nearby, rank, block, to)
-  claim if result is some(spelling) {
-    to.gives(negative, spelling) and spelling.magnitude == number.magnitude
-  } else {
-    not to.has_number(negative, number.magnitude)
-  }
-
-  x = number.magnitude
-  if longest_run(x, number.unit, nearby) is some(run) { return run }
-
-  // The target can still have it, in steps that are coarser than the source's.
-  below = try neighbors_of(x, block.patch.negative, nearby).below
-  if below.magnitude == x { below } else { none }
-}
-
-// Given one number as the source and the target spell it, returns a significand up to which the
-// target holds all of the source's.
-//
-// If the target's steps are as fine as the source's here, it holds everything to the end of its
-// run. Otherwise the next significand is odd, and so either is lost or starts such a run.
-fn end_of_held_run(
-  significand: u64,
-  number: Held,
-  nearest: Held,
-  last: Magnitude,
-  to: Layout,
-) -> u64 {
-  spec x = number.magnitude
-  spec unit = number.unit
-  spec negative = nearest.parts.negative
-  proved require x.is_product(significand, unit) and x <= last and last.exponent - unit <= 63
-  proved require to.gives(negative, nearest) and nearest.magnitude == x
-  claim significand <= result <= last.floor(unit)
-  claim every y: Magnitude {
-    every s: u64 {
-      if y.is_product(s, unit) and significand <= s <= result { to.has_number(negative, y) }
-    }
-  }
-
-  if nearest.unit > number.unit {
-    prove every y: Magnitude {
-      if y.is_product(significand, unit) { y == x }
-    }
-
-    return significand
-  }
-
-  end = min(nearest.end_of_run, last)
-  prove x <= end by {
-    if to.blocks.first_where(each => each.gives(nearest)) is some(block) {
-      products_in_order(
-        x,
-        nearest.parts.fraction + block.hidden,
-        nearest.unit,
-        nearest.end_of_run,
-        block.patch.fractions.last + block.hidden,
-        nearest.unit,
-      )
-    }
-  }
-
-  proof compare_by_quotient(end, x, significand, unit)
-  proof floors_in_order(end, last, unit)
-  prove every y: Magnitude {
-    every s: u64 {
-      if y.is_product(s, unit) and significand <= s <= end.floor(unit) {
-        to.has_number(negative, y)
-      }
-    }
-  } by {
-    products_in_order(x, significand, unit, y, s, unit)
-    compare_by_quotient(end, y, s, unit)
-    run_is_held(to, negative, nearest, y, s, unit)
-  }
-
-  end.cut(number.unit).kept
 }

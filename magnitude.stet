@@ -44,6 +44,17 @@ internal fn Magnitude.of(significand: u64, unit: Int) -> Magnitude {
   Magnitude { exponent: unit + 63 - spare, bits: significand << spare }
 }
 
+// These two return the fewest doublings of this number that reach x, and the most that don't pass
+// it. A doubling raises the binade by one and leaves the bits alone. So the difference of the
+// binades takes it to x's, and there the bits say whether that's one too few or one too many.
+internal fn Magnitude.doublings_to_reach(self, x: Magnitude) -> Int {
+  x.exponent - @exponent + Int(@bits < x.bits)
+}
+
+internal fn Magnitude.doublings_within(self, x: Magnitude) -> Int {
+  x.exponent - @exponent - Int(@bits > x.bits)
+}
+
 // What a right shift leaves of a number. `half` is the first bit that was shifted out, and `sticky`
 // says whether any of the later ones was set.
 internal data Cut { kept: u64, half: Bool, sticky: Bool }

@@ -142,22 +142,6 @@ proof fn all_are_held(rank: Int, block: Block, to: Layout, ends: Ends) {
   }
 }
 
-// A layout holds each multiple of a number's last bit, from it to the end of its run.
-proof fn run_is_held(to: Layout, negative: Bool, start: Held, y: Magnitude, s: Int, v: Int) {
-  require to.gives(negative, start), y.is_product(s, v), start.unit <= v
-  require start.magnitude <= y <= start.end_of_run
-  claim to.has_number(negative, y)
-
-  if to.blocks.first_where(each => each.gives(start)) is some(block) {
-    (u, greatest) = (start.unit, block.patch.fractions.last + block.hidden)
-    on_finer_grid(y, s, v, u)
-    compare_by_quotient(y, start.magnitude, start.parts.fraction + block.hidden, u)
-    compare_by_quotient(y, start.end_of_run, greatest, u)
-    prove block.spells(Parts { ..start.parts, fraction: y.floor(u) - block.hidden }, y)
-    numbers_are_in_blocks(to, negative)
-  }
-}
-
 // Whether these are blocks of the target, and include each that has a number of the source's block
 // at this rank.
 spec fn are_near(nearby: [Block], rank: Int, block: Block, to: Layout) -> Bool {
@@ -171,4 +155,58 @@ spec fn are_near(nearby: [Block], rank: Int, block: Block, to: Layout) -> Bool {
         nearby.has(target)
       }
     }
+}
+
+// The target has one of the source's numbers only if a nearby block does.
+proof fn nearby_blocks_decide(number: Held, block: Block, to: Layout, nearby: [Block]) {
+  spec x = number.magnitude
+
+  require block.gives(number), are_near(nearby, number.parts.rank, block, to)
+
+  claim x.is_product(x.floor(number.unit), number.unit)
+  claim if to.has_number(block.patch.negative, x) {
+    any target in nearby { target.has_number(x) }
+  }
+
+  product_has_width(x, number.parts.fraction + block.hidden, number.unit)
+  numbers_are_in_blocks(to, block.patch.negative)
+}
+
+// So a nearby block's run is the target's, up to any point at which the search stops.
+proof fn run_is_held(
+  number: Held,
+  stop: Magnitude,
+  end: Magnitude,
+  block: Block,
+  to: Layout,
+  nearby: [Block],
+) {
+  spec (x, unit) = (number.magnitude, number.unit)
+  spec significand = number.parts.fraction + block.hidden
+
+  require block.gives(number), are_near(nearby, number.parts.rank, block, to)
+  require any target in nearby { has_run(target, x, end, unit) }
+  require x <= stop <= end, stop.exponent - unit <= 63
+
+  claim significand <= stop.floor(unit)
+  claim every y: Magnitude {
+    every s: u64 {
+      if y.is_product(s, unit) and significand <= s <= stop.floor(unit) {
+        to.has_number(block.patch.negative, y)
+      }
+    }
+  }
+
+  compare_by_quotient(stop, x, significand, unit)
+  numbers_are_in_blocks(to, block.patch.negative)
+  prove every y: Magnitude {
+    every s: u64 {
+      if y.is_product(s, unit) and significand <= s <= stop.floor(unit) {
+        to.has_number(block.patch.negative, y)
+      }
+    }
+  } by {
+    products_in_order(x, significand, unit, y, s, unit)
+    compare_by_quotient(stop, y, s, unit)
+  }
 }

@@ -89,6 +89,16 @@ internal proof fn reaches_after(x: Magnitude, y: Magnitude, s: Int, u: Int, doub
   claim x.exponent - (u + doublings) <= 63 and x.ceiling(u + doublings) <= s
 }
 
+// Counting y's doublings compares its significand with x's quotient.
+internal proof fn compare_by_doublings(x: Magnitude, y: Magnitude, s: Int, u: Int, doublings: Int) {
+  spec binades = x.exponent - y.exponent
+
+  require y.is_product(s, u), x.exponent - (u + doublings) <= 63
+
+  claim (doublings <= binades - Int(y.bits > x.bits)) == (s <= x.floor(u + doublings))
+  claim (doublings >= binades + Int(y.bits < x.bits)) == (s >= x.ceiling(u + doublings))
+}
+
 proof fn scaled_in_order(x: Magnitude, y: Magnitude, finest: Int) {
   require x <= y, finest <= x.exponent
   claim scaled(x, finest) <= scaled(y, finest)
