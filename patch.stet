@@ -37,14 +37,20 @@ internal fn Patch.has(self, parts: Parts) -> Bool {
   parts.negative == @negative and @ranks.has(parts.rank) and @fractions.has(parts.fraction)
 }
 
+// Returns the words that are in both, if there are any.
+fn Patch.overlap(self, other: Patch) -> Patch? {
+  (ranks, fractions) = (@ranks.overlap(other.ranks), @fractions.overlap(other.fractions))
+  if @negative != other.negative or ranks.is_empty() or fractions.is_empty() { return none }
+  Patch { ..self, ranks, fractions }
+}
+
 internal fn Patch.meets(self, other: Patch) -> Bool {
   claim result == any parts: Parts { @has(parts) and other.has(parts) }
 
-  (ranks, fractions) = (@ranks.overlap(other.ranks), @fractions.overlap(other.fractions))
-  spec corner = Patch { ..self, ranks, fractions }.first()
-  is_shared = @negative == other.negative and not ranks.is_empty() and not fractions.is_empty()
-  prove is_shared == (@has(corner) and other.has(corner))
-  is_shared
+  shared = @overlap(other)
+  spec corner = (shared else self).first()
+  prove (shared is not none) == (@has(corner) and other.has(corner))
+  shared is not none
 }
 
 internal spec fn Patch.is_empty(self) -> Bool { @ranks.is_empty() or @fractions.is_empty() }
@@ -143,14 +149,11 @@ fn carve(edit free: List<Patch>, wanted: Patch) -> List<Patch> {
 
   var taken = List<Patch>(), left = List<Patch>()
   for patch in free {
-    ranks = patch.ranks.overlap(wanted.ranks)
-    fractions = patch.fractions.overlap(wanted.fractions)
-    if patch.negative != wanted.negative or ranks.is_empty() or fractions.is_empty() {
+    inner = patch.overlap(wanted) else {
       left.push(patch)
       continue
     }
 
-    inner = Patch { ..patch, ranks, fractions }
     taken.push(inner)
     left.append(patch.around(inner))
   }

@@ -223,10 +223,10 @@ fn reserve_as(
         == (covers(old free, parts) and covers(wanted, parts))
   }
 
-  // A meaning is written as the lowest word of its first piece, so the lowest has to come first.
-  var pieces = carve_all(edit free, wanted)
-  pieces.sort_by(piece => (coding.code_of(piece.lowest(coding).rank), piece.fractions.first))
-  pieces.map(patch => Reservation { patch, meaning, is_unlisted })
+  // A meaning is written as the lowest word of its first patch, so the lowest has to come first.
+  var patches = carve_all(edit free, wanted)
+  patches.sort_by(patch => (coding.code_of(patch.lowest(coding).rank), patch.fractions.first))
+  patches.map(patch => Reservation { patch, meaning, is_unlisted })
 }
 
 // Returns none for a pattern that's surely a mistake, since the words that it was meant to reserve
