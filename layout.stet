@@ -6,7 +6,7 @@ import ./magnitude { Magnitude, product_has_width, products_in_order }
 import ./packing { Packing, WrongSize, batch_size, buffer_size, all_fit, goes_on, joins_up }
 import ./patch { Patch, Span, all_words, carve_all, covers, none_is_empty }
 import ./reservation {
-  Reservation, described_meaning, is_unlisted_sign, misses_a_sign, reserve, takes_effect,
+  Reservation, described_meaning, is_unlisted, misses_a_sign, reserve, takes_effect,
 }
 import ./scale { Scale }
 import ./wiring { Parts, Wiring }
@@ -56,7 +56,7 @@ pub type Layout {
       if each.patch.has(parts) {
         @wiring.spells(parts)
           and @meaning_of(parts) == each.meaning
-          and @are_unlisted(parts) == each.is_unlisted
+          and @reservation_of(parts)?.is_unlisted == each.is_unlisted
       }
     }
   }
@@ -76,20 +76,21 @@ pub type Layout {
     }
   }
 
-// This is none unless the parts are reserved.
+// These two are none unless the parts are reserved.
+spec fn Layout.reservation_of(self, parts: Parts) -> Reservation? {
+  @reserved.first_where(each => each.patch.has(parts))
+}
+
 internal spec fn Layout.meaning_of(self, parts: Parts) -> Meaning? {
-  @reserved.first_where(each => each.patch.has(parts))?.meaning
+  @reservation_of(parts)?.meaning
 }
 
-// Whether the parts are reserved, though the description doesn't list them.
-spec fn Layout.are_unlisted(self, parts: Parts) -> Bool {
-  @reserved.first_where(each => each.patch.has(parts))?.is_unlisted else false
+internal spec fn Layout.is_unlisted(self, word: u64) -> Bool {
+  @reservation_of(@wiring.split(word))?.is_unlisted == true
 }
-
-internal spec fn Layout.is_unlisted(self, word: u64) -> Bool { @are_unlisted(@wiring.split(word)) }
 
 internal spec fn Layout.lists_as_nan(self, parts: Parts) -> Bool {
-  @meaning_of(parts) == :not_a_number and not @are_unlisted(parts)
+  @reservation_of(parts) is some(found) and found.meaning is :not_a_number and not found.is_unlisted
 }
 
 internal spec fn Layout.is_ordinary(self, parts: Parts) -> Bool {
@@ -130,17 +131,19 @@ internal spec fn Layout.has_zero(self, negative: Bool) -> Bool {
   }
 }
 
-// An unlisted sign bit only counts if `or_unlisted` is true.
+// `is_unlisted` is about the word that's being converted. An unlisted sign bit only counts for
+// another.
 internal spec fn Layout.reserves(
   self,
   negative: Bool,
   meaning: Meaning,
-  or_unlisted: Bool,
+  is_unlisted: Bool,
 ) -> Bool {
   any parts: Parts {
     parts.negative == negative
-      and @meaning_of(parts) == meaning
-      and (or_unlisted or not @are_unlisted(parts))
+      and @reservation_of(parts) is some(found)
+      and found.meaning == meaning
+      and (is_unlisted or not found.is_unlisted)
   }
 }
 
@@ -155,7 +158,8 @@ pub fn Layout.new(description: Description) -> Layout fails BadDescription {
     every parts: Parts {
       if result.wiring.spells(parts) {
         result.meaning_of(parts) == described_meaning(description, result.wiring, parts)
-          and result.are_unlisted(parts) == is_unlisted_sign(description, result.wiring, parts)
+          and (result.reservation_of(parts)?.is_unlisted == true)
+            == is_unlisted(description, result.wiring, parts)
       }
     }
   }

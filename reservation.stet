@@ -21,11 +21,11 @@ internal spec fn described_meaning(
 ) -> Meaning? {
   listed = description.reserved.first_where(each => matches(each.pattern, wiring, parts))
   if listed is some(first) { return first.meaning }
-  if is_unlisted_sign(description, wiring, parts) { :not_a_number } else { none }
+  if is_unlisted(description, wiring, parts) { :not_a_number } else { none }
 }
 
 // Whether the parts are the sign bit alone in whole-word two's complement, and match no pattern.
-internal spec fn is_unlisted_sign(description: Description, wiring: Wiring, parts: Parts) -> Bool {
+internal spec fn is_unlisted(description: Description, wiring: Wiring, parts: Parts) -> Bool {
   wiring.negatives is :twos_complement
     and parts.negative
     and wiring.coding.code_of(parts.rank) == 0
@@ -102,7 +102,7 @@ internal fn reserve(
       every parts: Parts {
         if each.patch.has(parts) {
           described_meaning(description, wiring, parts) == each.meaning
-            and is_unlisted_sign(description, wiring, parts) == each.is_unlisted
+            and is_unlisted(description, wiring, parts) == each.is_unlisted
         }
       }
     }
@@ -149,7 +149,7 @@ internal fn reserve(
       every parts: Parts {
         if each.patch.has(parts) {
           described_meaning(description, wiring, parts) == each.meaning
-            and is_unlisted_sign(description, wiring, parts) == each.is_unlisted
+            and is_unlisted(description, wiring, parts) == each.is_unlisted
         }
       }
     }
@@ -164,15 +164,9 @@ internal fn reserve(
 
   // A sign bit alone is its own two's complement, so it's the negative of no number.
   if wiring.negatives is :twos_complement {
-    lone_sign = Parts { negative: true, rank: wiring.coding.rank_of(0), fraction: 0 }
+    unlisted = Parts { negative: true, rank: wiring.coding.rank_of(0), fraction: 0 }
     reservations.append(
-      reserve_as(
-        :not_a_number,
-        edit free,
-        [Patch.only(lone_sign)],
-        wiring.coding,
-        is_unlisted: true,
-      )
+      reserve_as(:not_a_number, edit free, [Patch.only(unlisted)], wiring.coding, is_unlisted: true)
     )
   }
 

@@ -51,7 +51,7 @@ internal spec fn Side.describes(self, layout: Layout, negative: Bool) -> Bool {
     and if @infinity is some(word) {
       layout.is_reserved_as(word, negative, :infinity)
     } else {
-      not layout.reserves(negative, :infinity, false)
+      not layout.reserves(negative, :infinity, is_unlisted: false)
     }
 }
 
@@ -74,7 +74,7 @@ fn Side.new(layout: Layout, negative: Bool) -> Side {
   Side {
     ends: ends_of(layout, negative),
     zero: zero_of(layout, negative),
-    infinity: word_meaning(layout, :infinity, negative, false),
+    infinity: word_meaning(layout, :infinity, negative, is_unlisted: false),
   }
 }
 
@@ -206,16 +206,17 @@ internal fn Target.write_payload(self, nan: u64, payload: u64) -> u64 {
   if stays_nan { wiring.join(parts) } else { nan }
 }
 
-fn word_meaning(layout: Layout, meaning: Meaning, negative: Bool, or_unlisted: Bool) -> u64? {
-  claim (result is not none) == layout.reserves(negative, meaning, or_unlisted)
+// `is_unlisted` is about the word that's being converted, as it is for `Layout.reserves`.
+fn word_meaning(layout: Layout, meaning: Meaning, negative: Bool, is_unlisted: Bool) -> u64? {
+  claim (result is not none) == layout.reserves(negative, meaning, is_unlisted)
   claim if result is some(word) {
-    layout.is_reserved_as(word, negative, meaning) and (or_unlisted or not layout.is_unlisted(word))
+    layout.is_reserved_as(word, negative, meaning) and (is_unlisted or not layout.is_unlisted(word))
   }
 
   found = try layout.reserved.first_where(
     each => each.meaning == meaning
       and each.patch.negative == negative
-      and (or_unlisted or not each.is_unlisted)
+      and (is_unlisted or not each.is_unlisted)
   )
   layout.wiring.join(found.patch.lowest(layout.wiring.coding))
 }
