@@ -5,9 +5,8 @@ import ./description { BadDescription, Description, LeadingBit, Meaning }
 import ./magnitude { Magnitude, product_has_width, products_in_order }
 import ./packing { Packing, WrongSize, batch_size, buffer_size, all_fit, goes_on, joins_up }
 import ./patch { Patch, Span, all_words, carve_all, covers, none_is_empty }
-import ./reservation {
-  Reservation, described_meaning, is_unlisted, misses_a_sign, reserve, takes_effect,
-}
+import ./pattern { misses_a_sign }
+import ./reservation { Reservation, described_meaning, is_unlisted, reserve, takes_effect }
 import ./scale { Scale }
 import ./wiring { Parts, Wiring }
 
