@@ -36,14 +36,17 @@ spec fn matches_sign(pattern: Pattern, wiring: Wiring, negative: Bool) -> Bool {
   }
 }
 
+// Whether the patches have just those of the layout's words that the pattern matches.
+internal spec fn are_words_of(patches: [Patch], pattern: Pattern, wiring: Wiring) -> Bool {
+  every parts: Parts {
+    if wiring.spells(parts) { covers(patches, parts) == matches(pattern, wiring, parts) }
+  }
+}
+
 // Returns none for a pattern that's surely a mistake, since the words that it was meant to reserve
 // would otherwise pass for numbers.
 internal fn patches_of(pattern: Pattern, wiring: Wiring) -> List<Patch>? {
-  claim if result is some(patches) {
-    every parts: Parts {
-      if wiring.spells(parts) { covers(patches, parts) == matches(pattern, wiring, parts) }
-    }
-  }
+  claim if result is some(patches) { are_words_of(patches, pattern, wiring) }
 
   match pattern {
     :word(word) => {
