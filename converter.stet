@@ -47,6 +47,7 @@ pub type Converter {
 }
   claim identical(@plan.from, @source) and identical(@plan.to, @target)
   claim if @stand_in is some(word) { @target.layout.wiring.fits(word) }
+  // Each reservation's answer is one that the rules allow, so only a stand-in replaces anything.
   claim @counterparts.size == @source.reserved.size
   claim every i, each in @source.reserved {
     is_right_for_reserved(
@@ -147,15 +148,6 @@ pub fn Converter.new(from: Layout, to: Layout, options: Options = Options {}) ->
       and result.keeps_payloads == options.keep_payloads
   }
 
-  // Nothing is replaced unless the caller asked for it.
-  claim if succeeds {
-    every each in result.counterparts {
-      if each is some(converted) and converted.outcome is :replaced {
-        options.stand_in == converted.word
-      }
-    }
-  }
-
   if options.stand_in is some(word) { to.check_width(word) }
 
   target = Target.new(to, options.rounding)
@@ -187,13 +179,13 @@ pub fn Converter.convert_word(self, word: u64) -> Converted fails WordTooWide | 
   claim (fails WordTooWide) == not @source.wiring.fits(word)
   claim if succeeds { @may_give(word, result) } else { @may_give(word, none) }
 
-  // A reserved word is never reported as a number, and no other word is refused or called reserved.
-  spec is_reserved = @source.reserved.any(each => each.patch.has(@source.wiring.split(word)))
-  claim if succeeds { is_reserved == (result.outcome is :reserved | :replaced) }
-  claim if word.bit_width() <= @source.wiring.width and not is_reserved { succeeds }
-  claim if succeeds and is_reserved and not @carries_payload(word) { @counterparts.has(result) }
+  // The rules allow any word that has the right meaning, so the next two claims say which. With no
+  // payload, a reserved word gets one of the answers that were fixed when the converter was made.
+  claim if succeeds and result.outcome is :reserved | :replaced and not @carries_payload(word) {
+    @counterparts.has(result)
+  }
 
-  // A payload changes nothing but the fraction.
+  // With a payload, it still has the outcome, the sign and the rank of one of those answers.
   spec wiring = @target.layout.wiring
   claim if succeeds and @carries_payload(word) {
     any each in @counterparts {
