@@ -178,8 +178,8 @@ simd fn Lanes.normalize(edit self, size: Size) {
 
   for i in 0..size {
     zeros = @fractions[i].leading_zeros() & 63
-    binade = @exponents[i] -% zeros
     @fractions[i] = @fractions[i] <<% zeros
-    @exponents[i] = binade
+    binade = @exponents[i]
+    @exponents[i] = binade -% zeros
   }
 }
