@@ -26,9 +26,8 @@
 
 ## Other rules
 ### Refusals
-- A description is refused if its word has over 64 bits, or its exponent has over 48 in all, with any
-  sign. So is one with two signs of the exponent, or with no other bit of exponent.
-- A base that isn't a power of two is refused, so there are no decimal machines.
+- A description is refused if its exponent has over 48 bits in all, with any sign. So is one with two
+  signs of the exponent, or with no other bit of exponent.
 - A fraction that's narrower than one digit of its base is refused, and so is a layout whose every
   zero is reserved.
 - A reserved pattern that's empty, runs past its field or sets an unused bit is refused. One that
