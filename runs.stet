@@ -6,7 +6,7 @@ part proofs/runs
 import ./block { Block }
 import ./magnitude {
   Magnitude, compare_by_doublings, compare_by_quotient, floors_in_order, on_finer_grid,
-  product_has_width, reaches_after,
+  product_has_width,
 }
 import ./patch { Span }
 import ./wiring { Parts }
@@ -52,7 +52,6 @@ fn end_of_run(block: Block, x: Magnitude, unit: Int) -> Magnitude? {
   last_fine = block.patch.ranks.first + (unit - block.first_unit) / block.digit_bits
   rank = last_fine.clamp(ranks.first, ranks.last)
   step = block.unit_at(rank)
-  prove is_around(block, rank, x)
   if step <= unit {
     end = Magnitude.of(block.greatest_significand(), step)
     proof fine_steps_make_run(block, rank, x, end, unit)
@@ -77,10 +76,6 @@ fn ranks_around(block: Block, x: Magnitude) -> Span {
       == (fewest <= (rank - block.patch.ranks.first) * block.digit_bits <= most)
   } by {
     doublings = (rank - block.patch.ranks.first) * block.digit_bits
-    if doublings >= fewest {
-      reaches_after(x, greatest, block.greatest_significand(), block.first_unit, doublings)
-    }
-
     if x.exponent - block.exact_unit(rank) <= 63 {
       compare_by_doublings(x, least, block.least_significand(), block.first_unit, doublings)
       compare_by_doublings(x, greatest, block.greatest_significand(), block.first_unit, doublings)

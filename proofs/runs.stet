@@ -17,7 +17,6 @@ proof fn exact_quotient_is_held(block: Block, rank: Int, x: Magnitude) {
 
   claim block.has_number(x)
 
-  product_has_width(x, x.floor(step), step)
   fraction = x.floor(step) - block.hidden
   prove block.spells(Parts { negative: block.patch.negative, rank, fraction }, x)
 }
@@ -39,8 +38,6 @@ proof fn finest_steps_decide(block: Block, ranks: Span, x: Magnitude) {
   } by {
     (s, v) = (parts.fraction + block.hidden, block.exact_unit(parts.rank))
     product_has_width(x, s, v)
-    prove is_around(block, parts.rank, x) and ranks.has(parts.rank)
-    prove is_around(block, ranks.first, x)
     on_finer_grid(x, s, v, step)
   }
 }
@@ -55,7 +52,6 @@ proof fn fine_steps_make_run(block: Block, rank: Int, x: Magnitude, end: Magnitu
   claim has_run(block, x, end, unit)
 
   compare_by_quotient(x, end, greatest, step)
-  product_has_width(end, greatest, step)
   prove every y: Magnitude {
     every s: u64 {
       if y.is_product(s, unit) and x <= y <= end { block.has_number(y) }
